@@ -1,0 +1,29 @@
+// Builds trees in memory for tests.
+import ./settings_file
+import ./tree { Folder, Tree }
+
+// Each folder is a path and the text of its settings file. The top, "", comes first, and parents
+// come before their children. A path that ends in "*" has a dashboard.
+pub fn tree_of(listed: [(Str, Str)]) -> Tree {
+  var folders = List<Folder>(), ids = Map<Text, Size>()
+  for (marked_path, text) in listed {
+    path = marked_path.trim_suffix("*")
+    (parent_path, name) = match path.cut_last('/') {
+      (above, some(last)) => (above, last)
+      (_, none) => ("", path)
+    }
+
+    folders.push(Folder {
+      name,
+      parent: ids.get(parent_path),
+      settings: settings_file.parse(text).settings,
+      text: if text.is_empty() { none } else { Text(text) },
+      dashboards: if marked_path.ends_with("*") { ["main.dashboard"] } else { [] },
+      other_names: [],
+    })
+
+    ids[path] = folders.size - 1
+  }
+
+  Tree { folders }
+}

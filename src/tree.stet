@@ -1,0 +1,125 @@
+// A tree of folders in memory, and the values that are in effect in each.
+import ./settings { Settings, Values, locks, overridden }
+
+// A folder's position in its tree's list.
+pub type Id = Size
+
+pub const top: Id = 0
+
+pub data Folder {
+  name: Text,
+  parent: Id?,
+  settings: Settings,
+  text: Text?,  // what its settings file held when it was read, if it had one
+  dashboards: List<Text>,
+  other_names: List<Text>,  // of the other things in it, apart from its subfolders
+}
+
+// Parents come before their children, so one pass down the list visits the tree from the top.
+pub data Tree { folders: List<Folder> }
+  where every id, folder in folders {
+    if folder.parent is some(parent) { parent < id }
+  }
+
+// The values in effect in each folder, by Id. Folders that change nothing share their parent's.
+pub type AllValues = List<Frozen<Values>>
+
+// The value of `key` for the dashboards in folder `id`: the nearest line about it, going up.
+pub spec fn effective(tree: Tree, id: Int, key: Text) -> Text? {
+  decreases id
+
+  folder = tree.folders.get(id) else return none
+  inherited = if folder.parent is some(parent) { effective(tree, parent, key) } else { none }
+  overridden(inherited, folder.settings, key)
+}
+
+// Whether folder `id` is `outer`, or is somewhere below it.
+pub spec fn is_within(tree: Tree, id: Int, outer: Int) -> Bool {
+  decreases id
+
+  folder = tree.folders.get(id) else return false
+  id == outer or (folder.parent is some(parent) and is_within(tree, parent, outer))
+}
+
+// The values that a folder with this parent inherits.
+pub fn inherited_from(values: [Frozen<Values>], parent: Id?) -> Frozen<Values> {
+  if parent is some(id) { values[id] } else { Frozen.of(Values()) }
+}
+
+// Like `settings.apply`, but shares the inherited values where it can.
+pub fn apply_shared(inherited: Frozen<Values>, own: Settings) -> Frozen<Values> {
+  claim every key: Text {
+    result.value.get(key) == overridden(inherited.value.get(key), own, key)
+  }
+
+  if own.is_empty() { inherited } else { Frozen.of(settings.apply(inherited.value, own)) }
+}
+
+pub fn Tree.resolve(self) -> AllValues {
+  claim result.size == @folders.size
+  claim every id in 0..result.size {
+    every key: Text { result[id].value.get(key) == effective(self, id, key) }
+  }
+
+  var values = AllValues()
+  for id, folder in @folders {
+    invariant values.size == id
+    invariant every done in 0..id {
+      every key: Text { values[done].value.get(key) == effective(self, done, key) }
+    }
+
+    values.push(apply_shared(inherited_from(values, folder.parent), folder.settings))
+  }
+
+  values
+}
+
+// Returns the nearest folder that locks `key`, starting at `from` and going up.
+pub fn Tree.find_lock(self, from: Id?, key: Str) -> Id? {
+  var at = from
+  while at is some(id) {
+    if locks(@folders[id].settings, key) { return id }
+    at = @folders[id].parent
+  }
+
+  none
+}
+
+// `folder` has another value for `key` than the one that `locker`, above it, has locked.
+pub data LockConflict { folder: Id, key: Text, locker: Id }
+
+pub fn Tree.lock_conflict(self) -> LockConflict? {
+  for id, folder in @folders {
+    for key, setting in folder.settings {
+      locker = @find_lock(folder.parent, key) else continue
+      if setting.value != @folders[locker].settings[key].value {
+        return LockConflict { folder: id, key, locker }
+      }
+    }
+  }
+
+  none
+}
+
+pub fn Tree.children(self) -> List<List<Id>> {
+  var children = List.filled(@folders.size, List<Id>())
+  for id, folder in @folders {
+    if folder.parent is some(parent) { children[parent].push(id) }
+  }
+
+  children
+}
+
+// Paths are relative to the top, whose own path is empty.
+pub fn join(folder_path: Str, name: Str) -> Text {
+  if folder_path.is_empty() { name } else { "{folder_path}/{name}" }
+}
+
+pub fn Tree.paths(self) -> List<Text> {
+  var paths = List<Text>()
+  for folder in @folders {
+    paths.push(if folder.parent is some(parent) { join(paths[parent], folder.name) } else { "" })
+  }
+
+  paths
+}
