@@ -1,0 +1,67 @@
+// Reads a list of moves. Each line is FROM -> TO, and may go on with `inherit` and some keys.
+import shlex
+import ./settings_file
+import ./tree
+
+// Both paths are relative to the top, and describe the tree as the earlier moves leave it.
+// `inherit` has patterns for the keys that the folder takes from its new parent.
+pub data Move { line_number: Int, from: Text, to: Text, inherit: List<Text> = [] }
+
+pub data BadMove { line_number: Int, message: Text }
+
+// A pattern is a key, or the start of one followed by a star.
+pub fn matches(pattern: Str, key: Str) -> Bool {
+  if pattern.strip_suffix("*") is some(start) { key.starts_with(start) } else { key == pattern }
+}
+
+fn is_pattern(word: Str) -> Bool { word == "*" or settings_file.is_key(word.trim_suffix("*")) }
+
+// Returns the path of the folder that holds `path`, and the last name in it.
+pub fn split_path(path: Str) -> (Str, Str) {
+  match path.cut_last('/') {
+    (above, some(name)) => (above, name)
+    (_, none) => ("", path)
+  }
+}
+
+fn is_below_top(path: Str) -> Bool {
+  path.split('/').all(name => name is not "" | "." | ".." and not name.has(0))
+}
+
+fn parse_move(words: [Text], line_number: Int) -> Move {
+  has_keys = words.size > 4 and words[3] == "inherit"
+  if not (words.size == 3 or has_keys) or words[1] != "->" {
+    fail BadMove { line_number, message: "expected FROM -> TO, or FROM -> TO inherit KEY..." }
+  }
+
+  from = words[0].trim_suffix("/")
+  to: Text = if words[2].strip_suffix("/") is some(parent) {
+    tree.join(parent, split_path(from).1)
+  } else {
+    words[2]
+  }
+
+  if not is_below_top(from) or not is_below_top(to) {
+    fail BadMove { line_number, message: "a path has to lead down from the top, as a/b does" }
+  }
+
+  inherit: List<Text> = if has_keys { words[4..] } else { [] }
+  if inherit.first_where(word => not is_pattern(word)) is some(word) {
+    fail BadMove { line_number, message: "{word} isn't a key, or the start of one and a *" }
+  }
+
+  Move { line_number, from, to, inherit }
+}
+
+pub fn parse(text: Str) -> List<Move> {
+  var moves = List<Move>()
+  for index, line in text.lines() {
+    line_number = index + 1
+    words = shlex.split(line, skip_comments: true)
+      else fail BadMove { line_number, message: "a quote or an escape isn't finished" }
+
+    if not words.is_empty() { moves.push(parse_move(words, line_number)) }
+  }
+
+  moves
+}

@@ -1,0 +1,29 @@
+test "a list has moves, comments and blank lines" {
+  expect parse("# Plan\n\na/b -> c/d\n'old ones/' -> c/ inherit x y.*  # Why\r\na/e -> /") == [
+    Move { line_number: 3, from: "a/b", to: "c/d" },
+    Move { line_number: 4, from: "old ones", to: "c/old ones", inherit: ["x", "y.*"] },
+    Move { line_number: 5, from: "a/e", to: "e" },
+  ]
+}
+
+test "a line with the wrong shape is refused" {
+  line = each("a", "a b", "a => b", "a -> b c", "a -> b inherit", "a -> b keep x", "'a -> b")
+  expect parse("x -> y\n{line}") fails BadMove { line_number: 2, .. }
+}
+
+test "no path leaves the tree, or names its top" {
+  path = each("..", "../a", "a/../b", "./a", "/a", "a//b", "''", "a\u{0}")
+  expect parse("{path} -> x") fails BadMove { .. }
+  expect parse("x -> {path}") fails BadMove { .. }
+}
+
+expect parse("/ -> x") fails BadMove { .. }
+expect parse("a -> b inherit x,y") fails BadMove { .. }
+expect parse("a -> b inherit *.x") fails BadMove { .. }
+
+expect matches("*", "currency") and matches("filter.*", "filter.region") and matches("a", "a")
+expect not matches("filter.*", "filters") and not matches("filter", "filter.region")
+
+test "any text is read or refused" (text: Text) {
+  _ = parse(text) catch _ {}
+}
