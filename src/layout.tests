@@ -1,0 +1,43 @@
+import ./samples { tree_of }
+
+fn arranged(list: Str) -> Layout {
+  arrange(tree_of([("", "k = 1"), ("a", ""), ("a/x*", ""), ("b", "")]), moves.parse(list))
+}
+
+test "a folder takes what's below it along" {
+  layout = arranged("a -> b/c inherit k")
+  expect layout.shape.paths() == ["", "b", "b/c", "b/c/x"]
+  expect layout.histories == [
+    History { origin: 0, has_lost_child: true },
+    History { origin: 3 },
+    History { origin: 1, is_moved: true, inherit: ["k"] },
+    History { origin: 2 },
+  ]
+}
+
+test "each move sees the tree that the last one left" {
+  layout = arranged("a -> spare\nb -> a\nspare -> b\nb/x -> /")
+  expect layout.shape.paths() == ["", "a", "b", "x"]
+  expect layout.histories.map(history => history.origin) == [0, 3, 1, 2]
+}
+
+test "a name that begins like the folder's isn't inside it" {
+  expect arranged("a -> ab").shape.paths() == ["", "ab", "ab/x", "b"]
+}
+
+test "an impossible move is refused" {
+  (line, message) = each(
+    ("b -> z", "there's no folder b"),
+    ("a/x/main.dashboard -> z", "there's no folder a/x/main.dashboard"),
+    ("a -> y/z", "there's no folder y"),
+    ("a -> a/x/", "a can't go inside itself"),
+    ("a -> a", "a already exists"),
+    ("a -> c", "c already exists"),
+    ("c -> a/x/main.dashboard", "a/x/main.dashboard already exists"),
+    ("c -> a/settings.conf", "the name settings.conf is reserved"),
+    ("c -> .git", "the name .git is reserved"),
+    ("c -> d inherit kk", "no settings file mentions kk"),
+    ("c -> d inherit z*", "no settings file mentions z*"),
+  )
+  expect arranged("b -> c\n{line}") fails BadMove { line_number: 2, message }
+}
