@@ -19,6 +19,16 @@ pub fn History.inherits_anew(self, key: Str) -> Bool {
 // The folders in their new places, each with its old settings and its history.
 pub data Layout { shape: Tree, histories: List<History> } where histories.size == shape.folders.size
 
+// Marks each folder that was moved, or that's below one that was.
+pub fn Layout.carried(self) -> List<Bool> {
+  var carried = List<Bool>()
+  for id, folder in @shape.folders {
+    carried.push(@histories[id].is_moved or (folder.parent is some(parent) and carried[parent]))
+  }
+
+  carried
+}
+
 // The tree partway through the moves. Folders keep their old Ids, so a parent may come after its
 // child.
 type Draft { folders: List<Folder>, histories: List<History>, by_name: Map<(Id, Text), Id> }

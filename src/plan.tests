@@ -1,0 +1,82 @@
+import ./moves
+import ./samples { tree_of }
+import ./settings_file
+
+// Returns the settings after the moves, as "path: line, line" for each folder that has some.
+fn planned(folders: [(Str, Str)], list: Str) -> List<Text> {
+  before = tree_of(folders)
+  after = make(before, layout.arrange(before, moves.parse(list)))
+  paths = after.paths()
+  var files = List<Text>()
+  for id, folder in after.folders {
+    text = settings_file.rewrite("", folder.settings) else continue
+    files.push("{paths[id]}: {text.lines().join(", ")}")
+  }
+
+  files
+}
+
+test "a moved folder overrides what differs, and unsets what's new" {
+  expect planned(
+    [("", ""), ("a", "c = 1\nz = 1"), ("a/x*", ""), ("b*", "f = 2\nz = 1")],
+    "a/x -> b/",
+  ) == ["a: c = 1, z = 1", "b: f = 2, z = 1", "b/x: c = 1, unset f"]
+}
+
+test "repeats are removed from what moves, and left alone elsewhere" {
+  expect planned(
+    [("", "c = 1"), ("a*", "c = 1"), ("b*", "c = 2"), ("x*", "c = 2"), ("x/y*", "c = 2")],
+    "x -> b/",
+  ) == [": c = 1", "a: c = 1", "b: c = 2"]
+}
+
+test "a folder picks nothing up on its way through" {
+  expect planned([("", "c = 1"), ("b*", "lock c = 2"), ("x*", "")], "x -> b/\nb/x -> y")
+    == [": c = 1", "b: lock c = 2"]
+}
+
+test "inheriting anew replaces the folder's own value, but not a subfolder's" {
+  expect planned(
+    [("", "z = 1"), ("b*", "c = 2\nz = 2"), ("x*", "c = 3"), ("x/y*", "c = 3")],
+    "x -> b/ inherit c",
+  ) == [": z = 1", "b: c = 2, z = 2", "b/x: z = 1", "b/x/y: c = 3"]
+}
+
+test "one folder's choice to inherit doesn't reach another that's moved into it or out of it" {
+  folders: List<(Str, Str)> = [("", "c = 1"), ("b*", "c = 2"), ("w*", ""), ("x*", ""), ("x/y*", "")]
+  expect planned(folders, "w -> x/\nx -> b/ inherit *\nb/x/y -> b/")
+    == [": c = 1", "b: c = 2", "b/x/w: c = 1", "b/y: c = 1"]
+}
+
+test "a move that breaks a lock is refused, however deep the override is" {
+  (top, inner) = each(("c = 1", ""), ("", ""), ("c = 2", "c = 1"), ("c = 2", "lock c = 1"))
+  folders: List<(Str, Str)> = [
+    ("", top),
+    ("b", "lock c = 2"),
+    ("b/d", ""),
+    ("x", ""),
+    ("x/y*", inner),
+  ]
+  expect planned(folders, "x -> b/d/") fails BreaksLock {
+    key: "c",
+    locker: 1,
+    locked: some("2"),
+    ..,
+  }
+}
+
+test "a folder may go under a lock if it agrees with it, or inherits it" {
+  (line, list) = each(("c = 2", "x -> b/"), ("c = 1", "x -> b/ inherit c"))
+  expect planned([("", ""), ("b*", "lock c = 2"), ("x*", line)], list) == ["b: lock c = 2"]
+}
+
+test "a folder's own lock stays, and can't be inherited away" {
+  folders: List<(Str, Str)> = [("", ""), ("b*", "c = 2"), ("d*", "c = 1"), ("x*", "lock c = 1")]
+  expect planned(folders, "x -> d/") == ["b: c = 2", "d: c = 1", "d/x: lock c = 1"]
+  expect planned(folders, "x -> b/ inherit c") fails BreaksLock { folder: 2, locker: 2, .. }
+}
+
+test "a folder that leaves a lock keeps its value" {
+  expect planned([("", ""), ("b*", "lock c = 2"), ("b/x*", "")], "b/x -> /")
+    == ["b: lock c = 2", "x: c = 2"]
+}
