@@ -4,6 +4,7 @@
 // overrides from those. So a list is judged by the tree that it ends with, and a folder that passes
 // through somewhere picks nothing up there.
 import ./layout { History, Layout }
+import ./lift
 import ./settings { Settings, Values, locks }
 import ./tree { AllValues, Folder, Id, Tree }
 
@@ -83,8 +84,10 @@ fn settle(shape: Tree, wanted: AllValues, to_tidy: [Bool]) -> Tree {
 
 // Returns the tree as it should be after the moves, with the same Ids as `moved`.
 pub fn make(before: Tree, moved: Layout) -> Tree {
-  wanted = wanted_values(before, before.resolve(), moved)
-  after = settle(moved.shape, wanted, moved.carried())
+  var wanted = wanted_values(before, before.resolve(), moved)
+  var to_tidy = moved.carried()
+  lift.lift_shared(moved, edit wanted, edit to_tidy)
+  after = settle(moved.shape, wanted, to_tidy)
   if after.lock_conflict() is some(conflict) {
     fail BreaksLock {
       folder: conflict.folder,

@@ -80,3 +80,58 @@ test "a folder that leaves a lock keeps its value" {
   expect planned([("", ""), ("b*", "lock c = 2"), ("b/x*", "")], "b/x -> /")
     == ["b: lock c = 2", "x: c = 2"]
 }
+
+// Moves x into b, which already has y. Both x and y need c = 1, unless the arguments say otherwise.
+fn joined(parent: (Str, Str), sibling: Str = "c = 1") -> List<Text> {
+  planned([("*", "c = 0"), parent, ("b/y*", sibling), ("x*", "c = 1")], "x -> b/")
+}
+
+test "an override that all siblings share is lifted" {
+  expect joined(("b", "")) == [": c = 0", "b: c = 1"]
+}
+
+test "nothing is lifted past a dashboard, a disagreement, a lock or the parent's own value" {
+  expect joined(("b*", "")) == [": c = 0", "b/x: c = 1", "b/y: c = 1"]
+  expect joined(("b", ""), "c = 2") == [": c = 0", "b/x: c = 1", "b/y: c = 2"]
+  expect joined(("b", ""), "lock c = 1") == [": c = 0", "b/x: c = 1", "b/y: lock c = 1"]
+  expect joined(("b", "c = 2")) == [": c = 0", "b: c = 2", "b/x: c = 1", "b/y: c = 1"]
+}
+
+test "an only child keeps its override" {
+  expect planned([("*", ""), ("b", ""), ("x*", "c = 1")], "x -> b/") == ["b/x: c = 1"]
+}
+
+test "a lift can follow a departure, and rise several levels" {
+  folders: List<(Str, Str)> = [
+    ("*", "c = 0"),
+    ("a", ""),
+    ("a/b", ""),
+    ("a/b/x*", ""),
+    ("a/b/y*", "unset c"),
+    ("a/b/z*", "unset c"),
+    ("a/d*", "unset c"),
+  ]
+  expect planned(folders, "a/b/x -> /") == [": c = 0", "a: unset c"]
+}
+
+test "a moved folder needs no override if its subfolders all want the new parent's value" {
+  folders: List<(Str, Str)> = [
+    ("*", "c = 0"),
+    ("b*", "c = 1"),
+    ("x", ""),
+    ("x/y*", "c = 1"),
+    ("x/z*", "c = 1"),
+  ]
+  expect planned(folders, "x -> b/") == [": c = 0", "b: c = 1"]
+}
+
+test "nothing is lifted where no move reaches" {
+  folders: List<(Str, Str)> = [
+    ("*", ""),
+    ("b", ""),
+    ("b/y*", "c = 1"),
+    ("b/z*", "c = 1"),
+    ("x*", ""),
+  ]
+  expect planned(folders, "x -> w") == ["b/y: c = 1", "b/z: c = 1"]
+}
