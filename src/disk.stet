@@ -1,5 +1,6 @@
 // Reads a tree from the disk. No link is followed, so nothing outside the tree is ever read.
 import io
+import ./journal
 import ./settings { Settings }
 import ./settings_file
 import ./tree { Folder, Id, Tree }
@@ -8,7 +9,7 @@ import ./tree { Folder, Id, Tree }
 pub data InvalidTree { message: Text }
 
 // Folders with these names aren't part of the tree.
-pub fn is_skipped(name: Str) -> Bool { name == ".git" }
+pub fn is_skipped(name: Str) -> Bool { name == ".git" or name == journal.folder }
 
 // A link may lead to a dashboard, or to a folder of them, so it gets a dashboard's protection.
 fn is_dashboard(entry: io.Entry) -> Bool {

@@ -1,0 +1,160 @@
+// Changes settings files and moves folders, in a way that can be undone at any point.
+//
+// The job is saved in the journal's folder before anything else is touched, and removing it from
+// there is what commits it. Until then, `undo` puts everything back, whether it's called after an
+// error or by a later run after a crash. The journal's folder holds:
+//
+//     job       what's being done
+//     old-N     the original of the Nth settings file, which was renamed to here
+//     move-N    a mark that the Nth move has begun, so all the earlier ones have finished
+//
+// The user's folders are never put there, so deleting the journal can't lose a dashboard. Callers
+// have to hold the tree's lock.
+import io
+import json { Json }
+import ./moves { split_path }
+
+pub const folder = ".rehome-journal"
+const job_path = ".rehome-journal/job"
+
+// The path is from before the moves. A text of none means that there's no file.
+pub data Edit { path: Text, old_text: Text?, new_text: Text? }
+pub data Rename { from: Text, to: Text }
+pub data Job { edits: List<Edit>, renames: List<Rename> }
+
+pub Job is Json { is_saved = true }
+
+// Something other than the disk is in the way.
+pub data Obstacle { message: Text }
+
+fn original_path(index: Int) -> Text { "{folder}/old-{index}" }
+fn mark_path(index: Int) -> Text { "{folder}/move-{index}" }
+
+// A draft is made beside its file, so that a new one gets that folder's group and default ACL.
+fn Edit.draft_path(self) -> Text { "{@path}.rehome-draft" }
+
+fn Job.edited_folders(self) -> List<Text> {
+  @edits.map(each => Text(split_path(each.path).0)) + [folder]
+}
+
+fn replace_file(root: io.Folder, index: Int, change: Edit) {
+  if change.old_text is some(text) {
+    // Once it's set aside nobody else can open it, so these checks can't go out of date.
+    original = original_path(index)
+    root.rename_new(change.path, original, durable: false)
+    if root.is_open_for_writing(original) == true or root.read(original) != text.bytes {
+      fail Obstacle { message: "another program is changing {change.path}" }
+    }
+  }
+
+  if change.new_text is not none {
+    root.rename_new(change.draft_path(), change.path, durable: false)
+  }
+}
+
+fn move_folder(root: io.Folder, index: Int, rename: Rename) {
+  // `undo` tells whether a marked move happened by which of the two names exists.
+  if not root.exists(rename.from) { fail root.error(rename.from, :missing) }
+  if root.exists(rename.to) { fail root.error(rename.to, :exists) }
+  _ = root.create_new(mark_path(index), none)
+  root.sync(folder)
+  root.rename_new(rename.from, rename.to)
+}
+
+// Does the job, but doesn't commit it. If this fails, call `undo`.
+pub fn apply(root: io.Folder, job: Job) {
+  root.make_folders(folder, mode: 0o700)
+  root.save(job_path, json.encode(job))
+
+  var drafts = List<Text>()
+  for change in job.edits {
+    text = change.new_text else continue
+    root.stage(change.path, text, at: change.draft_path(), durable: false)
+    drafts.push(change.draft_path())
+  }
+
+  root.sync_all(drafts)
+  for index, change in job.edits { replace_file(root, index, change) }
+  root.sync_all(job.edited_folders())
+  for index, rename in job.renames { move_folder(root, index, rename) }
+}
+
+// Makes the tree's present state final. If this fails, the job may or may not be committed.
+pub fn commit(root: io.Folder) { root.remove(job_path) }
+
+// Removes what a committed job has left behind.
+pub fn clean_up(root: io.Folder) {
+  // The originals mustn't go while a power cut could still bring the job back.
+  root.sync(folder)
+  root.remove_tree(folder)
+}
+
+// Whether a job has begun, and has been neither committed nor undone.
+pub fn is_pending(root: io.Folder) -> Bool { root.exists(job_path) }
+
+fn read_if_present(root: io.Folder, path: Str) -> List<u8>? {
+  root.read(path) catch io.Error { reason: :missing, .. } { return none }
+}
+
+fn move_back(root: io.Folder, index: Int, rename: Rename) {
+  if not root.exists(mark_path(index)) { return }
+
+  match (root.exists(rename.from), root.exists(rename.to)) {
+    (false, true) => root.rename_new(rename.to, rename.from)
+    // A killed run may have moved it back without syncing.
+    (true, false) => root.sync_all([split_path(rename.from).0, split_path(rename.to).0])
+    else => fail Obstacle {
+      message: "the folder has to be at either {rename.from} or {rename.to}, and the other name free",
+    }
+  }
+
+  root.remove(mark_path(index))
+}
+
+fn restore_file(root: io.Folder, index: Int, change: Edit) {
+  if root.exists(change.draft_path()) { root.remove(change.draft_path(), durable: false) }
+
+  if change.old_text is none {
+    if change.is_written(read_if_present(root, change.path)) {
+      root.remove(change.path, durable: false)
+    }
+
+    return
+  }
+
+  original = read_if_present(root, original_path(index)) else return
+  current = read_if_present(root, change.path)
+  if current is none {
+    root.rename_new(original_path(index), change.path, durable: false)
+  } else if change.is_written(current) or current == original {
+    root.rename(original_path(index), change.path, durable: false)
+  } else {
+    fail Obstacle { message: "{change.path} has been edited since, so move it out of the way" }
+  }
+}
+
+// Whether a file holds just what this edit wrote, so that removing it loses nobody's work.
+fn Edit.is_written(self, contents: List<u8>?) -> Bool {
+  @new_text is some(text) and contents is some(bytes) and bytes == text.bytes
+}
+
+// Undoes the pending job, if there is one, and removes the journal. It's safe to run again after a
+// failure or a crash.
+pub fn undo(root: io.Folder) {
+  if not root.exists(folder) { return }
+
+  if read_if_present(root, job_path) is some(saved) {
+    job = json.decode_saved<Job>(saved) catch e {
+      fail Obstacle { message: "{job_path} is damaged: {e}" }
+    }
+
+    // A killed run may have removed a mark without syncing.
+    root.sync(folder)
+    for index, rename in reverse job.renames { move_back(root, index, rename) }
+    for index, change in job.edits { restore_file(root, index, change) }
+    root.sync_all(job.edited_folders())
+    commit(root)
+  }
+
+  clean_up(root)
+}

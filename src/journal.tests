@@ -1,0 +1,125 @@
+import system { FakeDisk }
+
+const old_files: List<(Text, Text)> = [
+  ("a/data", "A"),
+  ("a/edited", "old"),
+  ("b/data", "B"),
+  ("b/removed", "old"),
+]
+
+const new_files: List<(Text, Text)> = [
+  ("a/created", "new"),
+  ("a/data", "B"),
+  ("b/data", "A"),
+  ("b/edited", "new"),
+]
+
+// Swapping two folders uses each name twice, so names alone can't tell how far it got.
+const swap_job = Job {
+  edits: [
+    Edit { path: "a/edited", old_text: "old", new_text: "new" },
+    Edit { path: "b/removed", old_text: "old", new_text: none },
+    Edit { path: "b/created", old_text: none, new_text: "new" },
+  ],
+  renames: [
+    Rename { from: "a", to: "c" },
+    Rename { from: "b", to: "a" },
+    Rename { from: "c", to: "b" },
+  ],
+}
+
+fn old_disk() -> FakeDisk {
+  var disk = FakeDisk.new()
+  for (path, text) in old_files { disk.files["t/{path}"] = text.bytes }
+  disk
+}
+
+with Fs, Disk, FileInfo, FileControl = old_disk()
+
+fn top() -> io.Folder { io.Folder.open_to_edit("t") }
+
+fn files() -> List<(Text, Text)> {
+  entries = top().walk(enter: _ => true).filter(entry => entry.stat.kind is :file)
+  entries.map(entry => (entry.name, top().read_text(entry.name)))
+}
+
+fn complete() {
+  apply(top(), swap_job)
+  commit(top())
+  clean_up(top())
+}
+
+test "a job is done, and leaves nothing else behind" {
+  complete()
+  expect files() == new_files and not top().exists(folder)
+}
+
+test "a job that isn't committed is undone" {
+  apply(top(), swap_job)
+  expect is_pending(top())
+  undo(top())
+  expect files() == old_files and not top().exists(folder)
+}
+
+test "a power cut at any point leaves the old tree or the new one" {
+  changes = each(0..=60)
+  Disk.power_loss_after = changes
+  is_done = {
+    complete()
+    true
+  } catch _ {
+    false
+  }
+
+  if changes == 60 { expect is_done }  // So no point was left out.
+  Disk.restart(each(0..10))
+  undo(top())
+  expect files() == new_files or (files() == old_files and not is_done)
+}
+
+test "a power cut during an undo doesn't stop the next one" {
+  apply(top(), swap_job)
+  changes = each(0..=50)
+  Disk.power_loss_after = changes
+  is_done = {
+    undo(top())
+    true
+  } catch _ {
+    false
+  }
+
+  if changes == 50 { expect is_done }
+  Disk.restart(each(0..10))
+  undo(top())
+  expect files() == old_files
+}
+
+test "a file that has changed since it was read is kept" {
+  path = each("a/edited", "b/removed", "b/created")
+  top().save(path, "theirs")
+  theirs = files()
+  expect apply(top(), swap_job) fails
+  undo(top())
+  expect files() == theirs
+}
+
+test "an edit made after a crash isn't overwritten" {
+  apply(top(), swap_job)
+  top().save("b/edited", "theirs")
+  expect undo(top()) fails Obstacle { .. }
+  expect top().read_text("a/edited") == "theirs"
+
+  top().remove("a/edited")
+  undo(top())
+  expect files() == old_files
+}
+
+test "a folder made after a crash isn't mistaken for the one that moved" {
+  apply(top(), swap_job)
+  top().make_folders("c")
+  expect undo(top()) fails Obstacle { .. }
+
+  top().remove("c")
+  undo(top())
+  expect files() == old_files
+}
