@@ -8,6 +8,10 @@ import ./tree { Folder, Id, Tree }
 // A tree whose effective settings can't be worked out.
 pub data InvalidTree { message: Text }
 
+pub InvalidTree is Shown {
+  fn text(self) -> Text { @message }
+}
+
 // Folders with these names aren't part of the tree.
 pub fn is_skipped(name: Str) -> Bool { name == ".git" or name == journal.folder }
 

@@ -27,6 +27,10 @@ pub Job is Json { is_saved = true }
 // Something other than the disk is in the way.
 pub data Obstacle { message: Text }
 
+pub Obstacle is Shown {
+  fn text(self) -> Text { @message }
+}
+
 fn original_path(index: Int) -> Text { "{folder}/old-{index}" }
 fn mark_path(index: Int) -> Text { "{folder}/move-{index}" }
 

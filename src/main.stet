@@ -2,43 +2,60 @@
 import cli
 import io
 import system
+import ./commands { Failure }
 import ./disk
-import ./report
+import ./moves { Move }
 
 // Moves folders without changing the settings of the dashboards in them.
 data Options { command: Command }
 
 type Command =
-  | show(tree: cli.File)  // print each dashboard's effective settings
+  // make a list of moves, one to a line: FROM -> TO [inherit KEY...]
+  | move(tree: cli.File, moves: cli.FileOrDash, MoveOptions)
+  | show(tree: cli.File)     // print each dashboard's effective settings
+  | recover(tree: cli.File)  // undo a move that a crash interrupted
 
-Options is cli.Cli { command as "COMMAND" }
-
-table Outcome | exit_code: u8 {
-  unreadable  | 2
-  output_lost | 4
+data MoveOptions {
+  dry_run: Bool,  // print the report, but change nothing
 }
 
-data Failure { outcome: Outcome, message: Text }
+Options is cli.Cli { command as "COMMAND" }
+MoveOptions is cli.Cli { dry_run as "-n --dry-run" }
 
-fn show(top: Path) -> Text {
-  root = io.Folder.open_to_read(top)
-  _lock = root.lock(shared: true)
-  report.effective_settings(disk.read_tree(root))
+fn read_moves(file: cli.FileOrDash) -> List<Move> {
+  contents = io.reader_or_stdin(file.path()).read_all()
+  text = contents.utf8()
+    else fail Failure { outcome: :unreadable, message: "the moves aren't UTF-8" }
+  moves.parse(text)
+}
+
+fn output_of(command: Command) -> Text {
+  match command {
+    :move(top, file, options) =>
+      commands.move_folders(top.path(), read_moves(file), options.dry_run)
+    :show(top) => commands.show(top.path())
+    :recover(top) => {
+      commands.recover(top.path())
+      ""
+    }
+  }
 }
 
 fn run(command: Command) {
-  output = match command {
-    :show(top) => show(top.path())
-  } catch e {
+  output = output_of(command) catch e {
     fail match e {
+      Failure(failure) => failure
+      moves.BadMove(bad) => Failure {
+        outcome: :refused,
+        message: "line {bad.line_number}: {bad.message}",
+      }
       io.Error(cause) => Failure { outcome: :unreadable, message: cause.unquoted() }
       disk.InvalidTree(cause) => Failure { outcome: :unreadable, message: cause.message }
     }
   }
 
-  // The tree is unlocked by now, so a slow reader holds nobody up.
   io.write_stdout(output) catch e {
-    fail Failure { outcome: :output_lost, message: "it's done, but the output was lost: {e}" }
+    fail Failure { outcome: :output_lost, message: "it finished, but its output was lost: {e}" }
   }
 }
 

@@ -123,3 +123,17 @@ pub fn Tree.paths(self) -> List<Text> {
 
   paths
 }
+
+// Whether both trees have the same folders, with the same settings and dashboards in each.
+pub fn Tree.is_same_as(self, other: Tree) -> Bool {
+  var ids = Map<Text, Id>()
+  for id, path in other.paths() { ids[path] = id }
+  for id, path in @paths() {
+    theirs = other.folders[ids.get(path) else return false]
+    if @folders[id].settings != theirs.settings or @folders[id].dashboards != theirs.dashboards {
+      return false
+    }
+  }
+
+  @folders.size == other.folders.size
+}

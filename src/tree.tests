@@ -23,3 +23,12 @@ test "a lock allows its own value, and doesn't bind its neighbors" {
   sample = tree_of([("", "a = 2"), ("x", "lock a = 1"), ("x/y", "a = 1"), ("z", "a = 3")])
   expect sample.lock_conflict() is none
 }
+
+test "trees are compared by path, whatever their order" {
+  sample = tree_of([("", ""), ("x*", "a = 1"), ("y", "")])
+  expect sample.is_same_as(tree_of([("", ""), ("y", ""), ("x*", "a = 1")]))
+  expect not sample.is_same_as(tree_of([("", ""), ("x*", "a = 2"), ("y", "")]))
+  expect not sample.is_same_as(tree_of([("", ""), ("x", "a = 1"), ("y", "")]))
+  expect not sample.is_same_as(tree_of([("", ""), ("x*", "a = 1"), ("x/y", "")]))
+  expect not sample.is_same_as(tree_of([("", ""), ("x*", "a = 1"), ("y", ""), ("z", "")]))
+}

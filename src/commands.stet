@@ -1,0 +1,122 @@
+// What each command does. They return their output, so the tree is unlocked before it's printed.
+import io
+import sockets
+import system
+import ./changes { FileChange }
+import ./disk
+import ./journal { Edit, Job, Rename }
+import ./layout
+import ./moves { Move }
+import ./plan
+import ./report
+import ./tree { Tree }
+
+pub table Outcome | exit_code: u8 {
+  refused         | 1
+  unreadable      | 2
+  not_made        | 3
+  unfinished      | 4
+  output_lost     | 5
+}
+
+pub data Failure { outcome: Outcome, message: Text }
+
+fn warn(message: Str) { Log.line("rehome: {system.unquoted_line(message)}") }
+
+// After a crash the tree may be half changed, so it mustn't be read until that's undone.
+fn read_settled_tree(root: io.Folder) -> Tree {
+  if journal.is_pending(root) {
+    fail Failure { outcome: :unfinished, message: "a move was interrupted: run `rehome recover`" }
+  }
+
+  disk.read_tree(root)
+}
+
+// Runs `change`, which Ctrl-C would otherwise leave half done.
+fn uninterrupted<E>(change: fn() fails E) {
+  sockets.ignore_signals([:int, :term, :hup, :quit], change)
+}
+
+fn undo_interrupted_move(root: io.Folder) {
+  was_pending = journal.is_pending(root)
+  uninterrupted(() => journal.undo(root)) catch e {
+    fail Failure { outcome: :unfinished, message: "an interrupted move can't be undone: {e}" }
+  }
+
+  if was_pending { warn("an interrupted move was undone") }
+}
+
+// The moves are only committed if the tree on the disk turns out just as it was planned.
+fn apply_and_check(root: io.Folder, job: Job, after: Tree) {
+  journal.apply(root, job)
+  if not disk.read_tree(root).is_same_as(after) {
+    fail journal.Obstacle { message: "another program changed the tree meanwhile" }
+  }
+}
+
+fn carry_out(root: io.Folder, job: Job, after: Tree) {
+  apply_and_check(root, job, after) catch cause {
+    journal.undo(root) catch e {
+      message = "{cause}, and the moves can't be undone: {e}; then run `rehome recover`"
+      fail Failure { outcome: :unfinished, message }
+    }
+
+    fail Failure { outcome: :not_made, message: "{cause}; nothing was moved" }
+  }
+
+  journal.commit(root) catch e {
+    message = "{e}; the moves may not last, so run `rehome recover` and see where the folders are"
+    fail Failure { outcome: :unfinished, message }
+  }
+
+  journal.clean_up(root) catch e {
+    warn("the moves are made, but the journal is left over: {e}")
+  }
+}
+
+fn job_for(list: [Move], files: [FileChange]) -> Job {
+  Job {
+    edits: files.map(file => Edit {
+      path: file.old_path,
+      old_text: file.old_text,
+      new_text: file.new_text,
+    }),
+    renames: list.map(move => Rename { from: move.from, to: move.to }),
+  }
+}
+
+pub fn move_folders(top: Path, list: [Move], is_dry_run: Bool) -> Text {
+  root = if is_dry_run { io.Folder.open_to_read(top) } else { io.Folder.open_to_edit(top) }
+  _lock = root.lock(shared: is_dry_run)
+  if not is_dry_run { undo_interrupted_move(root) }
+
+  before = read_settled_tree(root)
+  moved = layout.arrange(before, list)
+  after = plan.make(before, moved) catch broken {
+    fail Failure { outcome: :refused, message: report.broken_lock(moved.shape, broken) }
+  }
+
+  files = changes.of_files(before, moved, after)
+  output = report.moves_made(list, files, changes.of_dashboards(before, moved, after))
+  if is_dry_run {
+    return output + "This was a dry run, so nothing has changed.\n"
+  }
+
+  if not list.is_empty() {
+    uninterrupted(() => carry_out(root, job_for(list, files), after))
+  }
+
+  output
+}
+
+pub fn show(top: Path) -> Text {
+  root = io.Folder.open_to_read(top)
+  _lock = root.lock(shared: true)
+  report.effective_settings(read_settled_tree(root))
+}
+
+pub fn recover(top: Path) {
+  root = io.Folder.open_to_edit(top)
+  _lock = root.lock()
+  undo_interrupted_move(root)
+}
