@@ -2,6 +2,7 @@
 import server/scenarios {
   CommandResult, main_host, read_file, run_command, start_command, write_file,
 }
+import ./model { Case, Node }
 
 fn with_company(scene: fn()) {
   scenarios.run(
@@ -143,5 +144,73 @@ test "a move that the system refuses undoes the ones before it" with scenarios {
     expect run_command("move t -", input: "us/sales -> eu/\nus -> mounted/")
       == failure(3, `"t/us": the two are on different disks; nothing was moved`)
     expect all_files() == at_first
+  })
+}
+
+fn settings_path(nodes: [Node], id: Int) -> Text { "{model.prefix(nodes, id)}settings.conf" }
+
+fn write_tree(nodes: [Node]) {
+  for id, node in nodes {
+    folder = "t/{model.prefix(nodes, id)}"
+    write_file(folder + if node.has_dashboard { "d.dashboard" } else { "notes.txt" }, "{id}")
+    text = (if id == 0 { "root\n" } else { "" }) + model.format(node.lines)
+    if not text.is_empty() { write_file("t/{settings_path(nodes, id)}", text) }
+  }
+}
+
+// Checks the files on the disk and the report, after a case's moves have been made.
+fn check_against_model(case: Case, output: Str) {
+  var found = copy case.after
+  for id in 0..found.size {
+    found[id].lines = model.parse(read_file("t/{settings_path(found, id)}") else "")
+  }
+
+  var headings = List<Text>()
+  for id, node in found {
+    old_lines = case.before[id].lines
+    expect node.lines.filter(line => line.is_locked) == old_lines.filter(line => line.is_locked)
+    if node.lines != old_lines {
+      headings.push(settings_path(found, id))
+      for line in node.lines {
+        expect line.is_locked or line.value != model.value_at(found, node.parent, line.key)
+      }
+    }
+
+    path = model.prefix(found, id) + if node.has_dashboard { "d.dashboard" } else { "notes.txt" }
+    expect read_file("t/{path}") == "{id}"
+    if node.has_dashboard {
+      for key in model.keys {
+        expect model.value_at(found, id, key) == case.expected(id, key)
+      }
+
+      if model.keys.any(key => case.expected(id, key) != model.value_at(case.before, id, key)) {
+        expect case.moves.contains("inherit")
+        headings.push(path)
+      }
+    }
+  }
+
+  reported = output.lines().filter_map(line => match line.words().list() {
+    ["create" | "edit" | "remove" | "inherit", path] => some(Text(path))
+    else => none
+  })
+
+  expect reported.sorted() == headings.sorted()
+}
+
+// The seeds are listed, since lifts are too rare for the few runs that a generated seed gets.
+test "random moves match a plain model" with scenarios {
+  case = model.random_case(u64(each(0..1500)))
+  scenarios.run(main, autostart: false, () => {
+    write_tree(case.before)
+    at_first = all_files()
+    outcome = run_command("move t -", input: case.moves)
+    if case.breaks_lock() {
+      expect outcome.exit_code == 1 and outcome.stderr.contains(" locks ")
+      expect all_files() == at_first
+    } else {
+      expect outcome.exit_code == 0
+      check_against_model(case, outcome.stdout)
+    }
   })
 }

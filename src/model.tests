@@ -1,0 +1,134 @@
+// A slow, plain model of SPEC.md, with a generator of trees and moves. It uses none of the
+// program's code.
+import random
+
+pub const keys: List<Text> = ["currency", "filter.a", "filter.b"]
+
+// A value of "" stands for unset.
+pub data Line { key: Text, value: Text, is_locked: Bool }
+
+pub data Node {
+  name: Text,
+  parent: Int,  // -1 for the top
+  lines: List<Line>,
+  has_dashboard: Bool,
+  chosen: List<Text> = [],  // the keys that it was told to inherit anew
+}
+
+// A node has the same index before and after.
+pub data Case { before: List<Node>, after: List<Node>, moves: Text }
+
+// The node, its parent, and so on up to the top.
+fn chain(nodes: [Node], id: Int) -> List<Int> {
+  if id < 0 { [] } else { [id] + chain(nodes, nodes[id].parent) }
+}
+
+// The node's path, with a slash after each name.
+pub fn prefix(nodes: [Node], id: Int) -> Text {
+  if id == 0 { "" } else { "{prefix(nodes, nodes[id].parent)}{nodes[id].name}/" }
+}
+
+pub fn value_at(nodes: [Node], id: Int, key: Str) -> Text {
+  if id < 0 { return "" }
+  line = nodes[id].lines.first_where(line => line.key == key)
+  if line is some(found) { found.value } else { value_at(nodes, nodes[id].parent, key) }
+}
+
+fn locks_over(nodes: [Node], id: Int, key: Str) -> List<Line> {
+  chain(nodes, id)
+    .flat_map(at => nodes[at].lines.filter(line => line.key == key and line.is_locked))
+}
+
+pub fn Case.expected(self, id: Int, key: Str) -> Text {
+  if id < 0 { return "" }
+  node = @after[id]
+  follows = node.parent == @before[id].parent and not node.lines.any(line => line.key == key)
+  if node.chosen.has(key) or follows {
+    @expected(node.parent, key)
+  } else {
+    value_at(@before, id, key)
+  }
+}
+
+pub fn Case.breaks_lock(self) -> Bool {
+  for id in 0..@after.size {
+    for key in keys {
+      if locks_over(@after, id, key).any(lock => lock.value != @expected(id, key)) { return true }
+    }
+  }
+
+  false
+}
+
+pub fn format(lines: [Line]) -> Text {
+  lines
+    .map(line => {
+      lock = if line.is_locked { "lock " } else { "" }
+      if line.value == "" {
+        "{lock}unset {line.key}\n"
+      } else {
+        "{lock}{line.key} = {line.value}\n"
+      }
+    })
+    .join("")
+}
+
+pub fn parse(text: Str) -> List<Line> {
+  text.lines().filter(line => line != "root").map(line => {
+    is_locked = line.starts_with("lock ")
+    match line.trim_prefix("lock ").words().list() {
+      ["unset", key] => Line { key, value: "", is_locked }
+      [key, "=", value] => Line { key, value, is_locked }
+      else => panic("the program wrote a line that the model can't read")
+    }
+  })
+}
+
+const values: List<Text> = ["", "1", "1", "2"]
+
+fn random_tree(edit rng: random.Rng) -> List<Node> {
+  var nodes = List<Node>()
+  for id in 0..3 + rng.below(8) {
+    parent = if id == 0 { -1 } else { rng.below(min(id, 4)) }
+    var lines = List<Line>()
+    for key in keys {
+      if rng.below(2) == 0 { continue }
+      value = locks_over(nodes, parent, key).first()?.value else values[rng.below(values.size)]
+      lines.push(Line { key, value, is_locked: rng.below(12) == 0 })
+    }
+
+    nodes.push(Node { name: "n{id}", parent, lines, has_dashboard: id > 3 or rng.below(3) == 0 })
+  }
+
+  nodes
+}
+
+const choices: List<(Text, List<Text>)> = [
+  (" inherit currency", ["currency"]),
+  (" inherit filter.*", ["filter.a", "filter.b"]),
+  (" inherit *", keys),
+]
+
+pub fn random_case(seed: u64) -> Case {
+  var rng = random.new(seed)
+  before = random_tree(edit rng)
+  var after = copy before, moves = ""
+  for turn in 0..1 + rng.below(4) {
+    id = 1 + rng.below(after.size - 1)
+    parent = rng.below(after.size)
+    if chain(after, parent).has(id) { continue }
+
+    moves.add("{prefix(after, id)} -> {prefix(after, parent)}m{turn}")
+    (after[id].parent, after[id].name) = (parent, "m{turn}")
+    (words, chosen) = choices[rng.below(choices.size)]
+    is_known = before.any(node => node.lines.any(line => chosen.has(line.key)))
+    if is_known and rng.below(3) == 0 {
+      moves.add(words)
+      after[id].chosen.extend(chosen)
+    }
+
+    moves.add("\n")
+  }
+
+  Case { before, after, moves }
+}
