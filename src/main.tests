@@ -169,11 +169,13 @@ fn check_against_model(case: Case, output: Str) {
   for id, node in found {
     old_lines = case.before[id].lines
     expect node.lines.filter(line => line.is_locked) == old_lines.filter(line => line.is_locked)
-    if node.lines != old_lines {
-      headings.push(settings_path(found, id))
-      for line in node.lines {
-        expect line.is_locked or line.value != model.value_at(found, node.parent, line.key)
-      }
+    if node.lines != old_lines { headings.push(settings_path(found, id)) }
+
+    // The only repeats are those that were repeats already, in files that weren't touched.
+    for line in node.lines {
+      if line.is_locked or line.value != model.value_at(found, node.parent, line.key) { continue }
+      expect node.lines == old_lines
+      expect line.value == model.value_at(case.before, case.before[id].parent, line.key)
     }
 
     path = model.prefix(found, id) + if node.has_dashboard { "d.dashboard" } else { "notes.txt" }
@@ -198,7 +200,7 @@ fn check_against_model(case: Case, output: Str) {
   expect reported.sorted() == headings.sorted()
 }
 
-// The seeds are listed, since lifts are too rare for the few runs that a generated seed gets.
+// The seeds are listed, since a generated one gets only a few dozen runs in a quick test.
 test "random moves match a plain model" with scenarios {
   case = model.random_case(u64(each(0..1500)))
   scenarios.run(main, autostart: false, () => {
