@@ -1,6 +1,8 @@
 // These tests run the real main on a simulated machine.
+import sim
 import server/scenarios {
-  CommandResult, main_host, read_file, run_command, start_command, write_file,
+  CommandResult, check_all_or_nothing, check_concurrent, main_host, read_file, run_command,
+  start_command, write_file,
 }
 import ./model { Case, Node }
 
@@ -214,5 +216,97 @@ test "random moves match a plain model" with scenarios {
       expect outcome.exit_code == 0
       check_against_model(case, outcome.stdout)
     }
+  })
+}
+
+// Between them, these moves create, edit and remove a settings file, and reuse a name.
+fn write_reorganization() {
+  write_file("t/old/settings.conf", "currency = EUR\nfilter.region = eu\n")
+  write_file("moves", "us/sales -> eu/\nus -> eu/\nold -> eu/\neu -> us")
+}
+
+test "whatever fails, the tree is the old one or the new one" with scenarios {
+  set_time_limit(120s)
+  with_company(() => {
+    write_reorganization()
+    check_all_or_nothing("move t moves", reads: ["recover t", "show t"])
+  })
+}
+
+test "after a kill, show and a dry run never see half of a move" with scenarios {
+  with_company(() => {
+    write_reorganization()
+    operation = each(1..=400)
+    (_, killed) = sim.pause_at_file_operation(
+      operation,
+      1m,
+      () => run_command("move t moves"),
+      caller => sim.kill(caller),
+    )
+    if operation == 400 { expect killed is none }  // So no operation was left out.
+
+    if read_file("t/.rehome-journal/job") is not none {
+      expect run_command("show t") == failure(4, "a move was interrupted: run `rehome recover`")
+      expect run_command("move t moves -n").exit_code == 4
+      expect run_command("recover t") == failure(0, "an interrupted move was undone")
+      expect run_command("show t").stdout == company_settings
+    } else {
+      shown = run_command("show t").stdout
+      expect shown == company_settings or shown == reorganized_settings
+    }
+  })
+}
+
+const reorganized_settings = """
+  us/vat.dashboard
+    currency = EUR
+    filter.region = eu
+    timezone = UTC
+  us/sales/q1.dashboard
+    currency = USD
+    timezone = EST
+  us/us/home.dashboard
+    currency = USD
+    timezone = UTC
+
+  """
+
+table Concurrent | arguments: Str {
+  sales          | "move t sales"
+  europe         | "move t europe"
+  preview        | "move t europe --dry-run"
+  show           | "show t"
+  recover        | "recover t"
+}
+
+test "two commands at once act as if one ran after the other" (
+  first: Concurrent,
+  second: Concurrent,
+) with scenarios {
+  set_time_limit(120s)
+  with_company(() => {
+    write_file("sales", "us/sales -> eu/")
+    write_file("europe", "eu -> us/ inherit currency")
+    check_concurrent(first.arguments, second.arguments)
+  })
+}
+
+test "an edit that's saved during a move is never lost" with scenarios {
+  with_company(() => {
+    operation = each(1..=200)
+    (outcome, saved) = sim.pause_at_file_operation(
+      operation,
+      1m,
+      () => run_command("move t -", input: "us/sales -> eu/"),
+      _ => {
+        folder = if read_file("t/us/sales/q1.dashboard") is none { "eu" } else { "us" }
+        write_file("t/{folder}/sales/settings.conf", "timezone = CET\n")
+      },
+    )
+    if operation == 200 { expect saved is none }
+    if saved is none { return }
+
+    folder = if outcome.exit_code == 0 { "eu" } else { "us" }
+    expect read_file("t/{folder}/sales/settings.conf") is some(text) and text.contains("CET")
   })
 }
