@@ -16,6 +16,9 @@ pub data BadLine { line_number: Int, mistake: Mistake }
 
 type Line = blank_or_comment | root | setting(Text, Setting)
 
+// Some editors begin a file with this. `lines` skips it.
+const byte_order_mark = "\u{feff}"
+
 const key_bytes = ascii_set_where(c => c is 'a'..='z' | 'A'..='Z' | '0'..='9' | '.' | '-' | '_')
 
 pub fn is_key(word: Str) -> Bool { not word.is_empty() and word.skip(0, key_bytes) == word.size }
@@ -72,7 +75,7 @@ pub fn format_line(key: Str, setting: Setting) -> Text {
 // byte for byte, and new keys go at the end, in order. Returns none if nothing is left to keep.
 pub fn rewrite(text: Str, wanted: Settings) -> Text? {
   line_end = if text.contains("\r\n") { "\r\n" } else { "\n" }
-  var output = "", written = Set<Text>(), rest = text
+  var output = "", written = Set<Text>(), rest = text.trim_prefix(byte_order_mark)
   while not rest.is_empty() {
     size = if rest.find('\n') is some(at) { at + 1 } else { rest.size }
     line = rest[..size]
@@ -93,5 +96,6 @@ pub fn rewrite(text: Str, wanted: Settings) -> Text? {
     output.add(format_line(key, wanted[key]) + line_end)
   }
 
-  if output.is_blank() { none } else { output }
+  if output.is_blank() { return none }
+  if text.starts_with(byte_order_mark) { byte_order_mark + output } else { output }
 }

@@ -31,6 +31,11 @@ test "a file is dropped only if it has nothing left in it" {
   expect rewrite("root\na = 1\n", Settings()) == "root\n"
 }
 
+test "a byte-order mark stays at the start" {
+  expect rewrite("\u{feff}a = 1\n", settings_of("b = 2")) == "\u{feff}b = 2\n"
+  expect rewrite("\u{feff}", Settings()) is none
+}
+
 // Some keys are the format's own words.
 type Key = a | b | lock | unset | root
 
