@@ -43,3 +43,65 @@ rm t/us/settings.conf
 mkfifo t/us/settings.conf
 expect_exit 2 "$PROGRAM" show t
 rm t/us/settings.conf
+
+# A file that's edited keeps its mode, and a folder keeps its inode, whatever its name.
+odd_name=$(printf 'caf\351 1')
+mv t/us/sales "t/us/$odd_name"
+printf '# Sales\n' > "t/us/$odd_name/settings.conf"
+chmod 640 "t/us/$odd_name/settings.conf"
+inode=$(stat -c %i t/us)
+printf 'currency = GBP\n' > t/us/settings.conf
+printf 'currency = GBP\n' >> "t/us/$odd_name/settings.conf"
+touch t/us/home.dashboard
+echo 'us -> eu/' > moves
+expect_exit 0 "$PROGRAM" move t moves
+expect_text out '1 settings file touched'
+[ "$(cat "t/eu/us/$odd_name/settings.conf")" = '# Sales' ]
+[ "$(stat -c %a "t/eu/us/$odd_name/settings.conf")" = 640 ]
+[ "$(stat -c %i t/eu/us)" = "$inode" ]
+
+# No move goes through a link.
+mkdir t/spare
+echo 'spare -> eu/us/link/' > moves
+expect_exit 1 "$PROGRAM" move t moves
+
+# A settings file that another program has open for writing isn't replaced.
+printf '# Spare\n' > t/spare/settings.conf
+echo 'spare -> eu/' > moves
+cp -a t expected
+exec 3>> t/spare/settings.conf
+expect_exit 3 "$PROGRAM" move t moves
+exec 3>&-
+expect_text err 'another program is changing spare/settings.conf'
+diff -r --no-dereference expected t
+
+# Starts 300 moves, sends a signal once they're under way, and waits for the end.
+interrupt() {
+  rm -rf many
+  mkdir -p many/to
+  echo root > many/settings.conf
+  echo 'currency = EUR' > many/to/settings.conf
+  for n in $(seq 300); do echo "f$n -> to/"; done > moves
+  (cd many && seq -f f%g 300 | xargs mkdir && seq -f f%g/a.dashboard 300 | xargs touch)
+  rm -rf expected
+  cp -a many expected
+  "$PROGRAM" move many moves > out &
+  while [ -d many/f1 ] && kill -0 $! 2> /dev/null; do :; done
+  kill "-$1" $! 2> /dev/null || true
+  wait $! || true
+}
+
+# A request to stop doesn't leave the moves half done.
+interrupt TERM
+[ -d many/to/f300 ]
+[ ! -e many/.rehome-journal/job ]
+
+# A kill is undone, unless it came too late.
+interrupt KILL
+if [ -e many/.rehome-journal/job ]; then
+  expect_exit 4 "$PROGRAM" show many
+  expect_exit 0 "$PROGRAM" recover many
+  diff -r expected many
+else
+  [ -d many/to/f300 ]
+fi
