@@ -74,10 +74,64 @@ pub fn Tree.resolve(self) -> AllValues {
   values
 }
 
+// The nearest folder that locks `key`, starting at folder `id` and going up.
+spec fn nearest_lock(tree: Tree, id: Int, key: Text) -> Int? {
+  decreases id
+  claim if result is some(locker) {
+    0 <= locker <= id < tree.folders.size and locks(tree.folders[locker].settings, key)
+  }
+
+  folder = tree.folders.get(id) else return none
+  if locks(folder.settings, key) { return id }
+  if folder.parent is some(parent) { nearest_lock(tree, parent, key) } else { none }
+}
+
+// No folder has a line about `key` that differs from the nearest lock above it.
+spec fn agrees_with_lock(tree: Tree, id: Int, key: Text) -> Bool {
+  folder = tree.folders.get(id) else return true
+  setting = folder.settings.get(key) else return true
+  parent = folder.parent else return true
+  locker = nearest_lock(tree, parent, key) else return true
+  setting.value == effective(tree, locker, key)
+}
+
+// Every folder has the value that any folder above it locks.
+pub spec fn obeys_locks(tree: Tree) -> Bool {
+  every id in 0..tree.folders.size {
+    every outer in 0..tree.folders.size {
+      every key: Text {
+        if is_within(tree, id, outer) and locks(tree.folders[outer].settings, key) {
+          effective(tree, id, key) == effective(tree, outer, key)
+        }
+      }
+    }
+  }
+}
+
+proof fn lock_reaches_down(tree: Tree, id: Int, outer: Int, key: Text) {
+  require every each in 0..tree.folders.size { agrees_with_lock(tree, each, key) }
+  require 0 <= outer < tree.folders.size
+  require is_within(tree, id, outer) and locks(tree.folders[outer].settings, key)
+  claim effective(tree, id, key) == effective(tree, outer, key)
+  claim nearest_lock(tree, id, key) is some(locker)
+    and effective(tree, locker, key) == effective(tree, outer, key)
+  decreases id
+
+  if id != outer and tree.folders[id].parent is some(parent) {
+    lock_reaches_down(tree, parent, outer, key)
+    prove agrees_with_lock(tree, id, key)
+  }
+}
+
 // Returns the nearest folder that locks `key`, starting at `from` and going up.
 pub fn Tree.find_lock(self, from: Id?, key: Str) -> Id? {
+  claim result == if from is some(id) { nearest_lock(self, id, key) } else { none }
+
   var at = from
   while at is some(id) {
+    invariant (if at is some(here) { nearest_lock(self, here, key) } else { none })
+      == (if from is some(start) { nearest_lock(self, start, key) } else { none })
+
     if locks(@folders[id].settings, key) { return id }
     at = @folders[id].parent
   }
@@ -89,12 +143,37 @@ pub fn Tree.find_lock(self, from: Id?, key: Str) -> Id? {
 pub data LockConflict { folder: Id, key: Text, locker: Id }
 
 pub fn Tree.lock_conflict(self) -> LockConflict? {
+  claim if result is none { obeys_locks(self) }
+  claim if result is some(found) {
+    effective(self, found.folder, found.key) != effective(self, found.locker, found.key)
+  }
+
   for id, folder in @folders {
+    invariant every done in 0..id {
+      every key: Text { agrees_with_lock(self, done, key) }
+    }
+
     for key, setting in folder.settings {
+      invariant every done: Text { _rest.has(done) or agrees_with_lock(self, id, done) }
+
       locker = @find_lock(folder.parent, key) else continue
       if setting.value != @folders[locker].settings[key].value {
         return LockConflict { folder: id, key, locker }
       }
+    }
+  }
+
+  prove every id in 0..@folders.size {
+    every outer in 0..@folders.size {
+      every key: Text {
+        if is_within(self, id, outer) and locks(@folders[outer].settings, key) {
+          effective(self, id, key) == effective(self, outer, key)
+        }
+      }
+    }
+  } by {
+    if is_within(self, id, outer) and locks(@folders[outer].settings, key) {
+      lock_reaches_down(self, id, outer, key)
     }
   }
 
