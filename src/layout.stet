@@ -13,11 +13,23 @@ pub data History {
 }
 
 pub fn History.inherits_anew(self, key: Str) -> Bool {
+  claim never panics
+  claim if @inherit.is_empty() { not result }
+
   @inherit.any(pattern => moves.matches(pattern, key))
 }
 
 // The folders in their new places, each with its old settings and its history.
 pub data Layout { shape: Tree, histories: List<History> } where histories.size == shape.folders.size
+
+// Whether each folder has the settings and dashboards that its origin has in `before`.
+pub fn Layout.comes_from(self, before: Tree) -> Bool {
+  every id, folder in @shape.folders {
+    before.folders.get(@histories[id].origin) is some(was)
+      and folder.settings == was.settings
+      and folder.dashboards == was.dashboards
+  }
+}
 
 // Marks each folder that was moved, or that's below one that was.
 pub fn Layout.carried(self) -> List<Bool> {

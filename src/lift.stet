@@ -5,6 +5,8 @@ import ./tree { AllValues, Id }
 
 // Whether the folder's value for `key` is one that somebody chose, and a lift mustn't replace.
 fn is_deliberate(moved: Layout, values: AllValues, id: Id, key: Text) -> Bool {
+  claim if locks(moved.shape.folders[id].settings, key) { result }
+
   folder = moved.shape.folders[id]
   inherited = tree.inherited_from(values, folder.parent)
   moved.shape.find_lock(id, key) is not none
@@ -36,12 +38,34 @@ fn affected_folders(moved: Layout) -> List<Bool> {
   affected
 }
 
+// A lift never changes a value that a dashboard uses, or that a folder locks.
+pub spec fn is_pinned(moved: Layout, id: Int, key: Text) -> Bool {
+  folder = moved.shape.folders.get(id) else return false
+  not folder.dashboards.is_empty() or locks(folder.settings, key)
+}
+
 // Changes the values of the folders that take an override, and marks in `to_tidy` the subfolders
 // that no longer need it. It works from the bottom up, so an override can rise several levels.
 pub fn lift_shared(moved: Layout, edit values: AllValues, edit to_tidy: List<Bool>) {
+  claim values.size == (old values).size
+  claim every id in 0..values.size {
+    every key: Text {
+      if is_pinned(moved, id, key) { values[id].value.get(key) == (old values)[id].value.get(key) }
+    }
+  }
+
   children = moved.shape.children()
   var affected = affected_folders(moved)
   for id, folder in reverse moved.shape.folders {
+    invariant values.size == (old values).size
+    invariant every each in 0..values.size {
+      every key: Text {
+        if is_pinned(moved, each, key) {
+          values[each].value.get(key) == (old values)[each].value.get(key)
+        }
+      }
+    }
+
     // A dashboard beside the subfolders is a sibling that doesn't share the override.
     if not affected[id] or not folder.dashboards.is_empty() { continue }
 
@@ -51,6 +75,10 @@ pub fn lift_shared(moved: Layout, edit values: AllValues, edit to_tidy: List<Boo
 
     var lifted = copy values[id].value
     for key in keys {
+      invariant every each: Text {
+        if locks(folder.settings, each) { lifted.get(each) == values[id].value.get(each) }
+      }
+
       settings.set_value(edit lifted, key, values[children[id][0]].value.get(key))
     }
 

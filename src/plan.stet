@@ -5,12 +5,54 @@
 // through somewhere picks nothing up there.
 import ./layout { History, Layout }
 import ./lift
-import ./settings { Settings, Values, locks }
-import ./tree { AllValues, Folder, Id, Tree }
+import ./settings { Values, locks, overridden }
+import ./tree { AllValues, Folder, Id, Tree, effective }
 
 // A folder would have another value for `key` than the one that `locker` has locked. They're the
 // same folder if it was told to inherit a key that it locks.
 pub data BreaksLock { folder: Id, key: Text, locker: Id, locked: Text?, wanted: Text? }
+
+// Whether the user chose to have folder `id`, or one above it, inherit `key` anew.
+pub spec fn is_chosen(moved: Layout, id: Int, key: Text) -> Bool {
+  decreases id
+
+  folder = moved.shape.folders.get(id) else return false
+  moved.histories[id].inherits_anew(key)
+    or (folder.parent is some(parent) and is_chosen(moved, parent, key))
+}
+
+// The value that `key` should have in folder `id`. It's the old one, unless the folder inherits it
+// anew, or has always had it from the same parent.
+pub spec fn intended(before: Tree, moved: Layout, id: Int, key: Text) -> Text? {
+  decreases id
+  claim if 0 <= id < moved.histories.size and not is_chosen(moved, id, key) {
+    result == effective(before, moved.histories[id].origin, key)
+  }
+
+  folder = moved.shape.folders.get(id) else return none
+  history = moved.histories[id]
+  was = before.folders.get(history.origin) else return none
+  parent = folder.parent else {
+    return if history.inherits_anew(key) { none } else { effective(before, history.origin, key) }
+  }
+
+  follows = was.parent == moved.histories[parent].origin and not was.settings.has(key)
+  if follows or history.inherits_anew(key) {
+    intended(before, moved, parent, key)
+  } else {
+    effective(before, history.origin, key)
+  }
+}
+
+// Whether every line in folder `id` is a lock, or differs from what the folder inherits.
+pub spec fn has_no_repeats(after: Tree, id: Int) -> Bool {
+  folder = after.folders.get(id) else return true
+  every key, setting in folder.settings {
+    setting.is_locked
+      or setting.value
+        != if folder.parent is some(parent) { effective(after, parent, key) } else { none }
+  }
+}
 
 // Whether folder `id` is still in the folder that it began in, wherever that one has gone.
 fn keeps_parent(before: Tree, moved: Layout, id: Id) -> Bool {
@@ -21,6 +63,10 @@ fn keeps_parent(before: Tree, moved: Layout, id: Id) -> Bool {
 
 // Returns `kept`, but with the inherited value for each key that the folder inherits anew.
 fn inherit_anew(kept: Values, inherited: Values, history: History) -> Values {
+  claim every key: Text {
+    result.get(key) == if history.inherits_anew(key) { inherited.get(key) } else { kept.get(key) }
+  }
+
   var values = copy kept
   for key in settings.differing_keys(kept, inherited) {
     if history.inherits_anew(key) { settings.set_value(edit values, key, inherited.get(key)) }
@@ -29,10 +75,48 @@ fn inherit_anew(kept: Values, inherited: Values, history: History) -> Values {
   values
 }
 
+spec fn keeps_locks(own: settings.Settings, values: Values) -> Bool {
+  every key, setting in own {
+    if setting.is_locked { values.get(key) == setting.value }
+  }
+}
+
 // Returns the values that should be in effect in each folder after the moves.
 fn wanted_values(before: Tree, old_values: AllValues, moved: Layout) -> AllValues {
+  proved require old_values.size == before.folders.size
+  proved require every id in 0..old_values.size {
+    every key: Text { old_values[id].value.get(key) == effective(before, id, key) }
+  }
+
+  claim if succeeds { result.size == moved.histories.size }
+  claim if succeeds {
+    every id in 0..result.size {
+      every key: Text {
+        result[id].value.get(key) == intended(before, moved, id, key)
+      }
+    }
+  }
+
+  claim if succeeds {
+    every id in 0..result.size {
+      keeps_locks(before.folders[moved.histories[id].origin].settings, result[id].value)
+    }
+  }
+
   var values = AllValues()
   for id, folder in moved.shape.folders {
+    invariant values.size == id
+    invariant every done in 0..id {
+      every key: Text {
+        values[done].value.get(key) == intended(before, moved, done, key)
+      }
+    }
+
+    invariant every done in 0..id {
+      moved.histories[done].origin < before.folders.size
+        and keeps_locks(before.folders[moved.histories[done].origin].settings, values[done].value)
+    }
+
     history = moved.histories[id]
     own = before.folders[history.origin].settings
     inherited = tree.inherited_from(values, folder.parent)
@@ -57,17 +141,67 @@ fn wanted_values(before: Tree, old_values: AllValues, moved: Layout) -> AllValue
       }
     }
 
+    prove every key: Text { wanted.value.get(key) == intended(before, moved, id, key) }
     values.push(wanted)
   }
 
   values
 }
 
+spec fn value_in(values: [Frozen<Values>], id: Id?, key: Text) -> Text? {
+  if id is some(at) and at < values.size { values[at].value.get(key) } else { none }
+}
+
+// What `settle` does for one folder, in terms of just its own values and its parent's.
+spec fn is_settled(was: Folder, now: Folder, wanted: [Frozen<Values>], id: Id) -> Bool {
+  now.parent == was.parent
+    and now.name == was.name
+    and now.dashboards == was.dashboards
+    and (every key: Text {
+      overridden(value_in(wanted, now.parent, key), now.settings, key) == value_in(wanted, id, key)
+    })
+    and (every key: Text { locks(now.settings, key) == locks(was.settings, key) })
+    and (now.settings == was.settings or every key, setting in now.settings {
+      setting.is_locked or setting.value != value_in(wanted, now.parent, key)
+    })
+}
+
+proof fn settled_is_effective(
+  shape: Tree,
+  after: Tree,
+  wanted: [Frozen<Values>],
+  id: Id,
+  key: Text,
+) {
+  require id < wanted.size, wanted.size == shape.folders.size == after.folders.size
+  require every each in 0..wanted.size {
+    is_settled(shape.folders[each], after.folders[each], wanted, each)
+  }
+
+  claim effective(after, id, key) == wanted[id].value.get(key)
+  decreases id
+
+  prove is_settled(shape.folders[id], after.folders[id], wanted, id)
+
+  if after.folders[id].parent is some(parent) {
+    settled_is_effective(shape, after, wanted, parent, key)
+  }
+}
+
 // Gives each folder the settings that put `wanted` into effect. One that isn't marked in `to_tidy`
 // keeps its file as it is, if that still gives the right values.
 fn settle(shape: Tree, wanted: AllValues, to_tidy: [Bool]) -> Tree {
+  proved require wanted.size == shape.folders.size
+  claim result.folders.size == shape.folders.size
+  claim every id in 0..wanted.size {
+    is_settled(shape.folders[id], result.folders[id], wanted, id)
+  }
+
   var folders = List<Folder>()
   for id, folder in shape.folders {
+    invariant folders.size == id
+    invariant every done in 0..id { is_settled(shape.folders[done], folders[done], wanted, done) }
+
     inherited = tree.inherited_from(wanted, folder.parent)
     is_right = tree.apply_shared(inherited, folder.settings).value == wanted[id].value
     own = if is_right and not to_tidy[id] {
@@ -84,10 +218,70 @@ fn settle(shape: Tree, wanted: AllValues, to_tidy: [Bool]) -> Tree {
 
 // Returns the tree as it should be after the moves, with the same Ids as `moved`.
 pub fn make(before: Tree, moved: Layout) -> Tree {
+  require moved.comes_from(before)
+  claim if succeeds { result.folders.size == moved.histories.size }
+
+  // Every folder is where the moves put it, and has its dashboards.
+  claim if succeeds {
+    every id, now in result.folders {
+      now.parent == moved.shape.folders[id].parent
+        and now.name == moved.shape.folders[id].name
+        and now.dashboards == before.folders[moved.histories[id].origin].dashboards
+    }
+  }
+
+  // Every dashboard has the values that it should, which are its old ones unless the user chose.
+  claim if succeeds {
+    every id, now in result.folders {
+      every key: Text {
+        if not now.dashboards.is_empty() {
+          effective(result, id, key) == intended(before, moved, id, key)
+        }
+      }
+    }
+  }
+
+  claim if succeeds {
+    every id, now in result.folders {
+      every key: Text {
+        if not now.dashboards.is_empty() and not is_chosen(moved, id, key) {
+          effective(result, id, key) == effective(before, moved.histories[id].origin, key)
+        }
+      }
+    }
+  }
+
+  // A folder whose settings change has no override that repeats what it inherits.
+  claim if succeeds {
+    every id, now in result.folders {
+      now.settings == before.folders[moved.histories[id].origin].settings
+        or has_no_repeats(result, id)
+    }
+  }
+
+  // Every lock is obeyed, and none is added, changed or dropped.
+  claim if succeeds { tree.obeys_locks(result) }
+  claim if succeeds {
+    every id, now in result.folders {
+      every key: Text {
+        if locks(now.settings, key)
+            or locks(before.folders[moved.histories[id].origin].settings, key) {
+          now.settings.get(key) == before.folders[moved.histories[id].origin].settings.get(key)
+        }
+      }
+    }
+  }
+
   var wanted = wanted_values(before, before.resolve(), moved)
   var to_tidy = moved.carried()
   lift.lift_shared(moved, edit wanted, edit to_tidy)
   after = settle(moved.shape, wanted, to_tidy)
+  prove every id in 0..wanted.size {
+    every key: Text { effective(after, id, key) == wanted[id].value.get(key) }
+  } by {
+    settled_is_effective(moved.shape, after, wanted, id, key)
+  }
+
   if after.lock_conflict() is some(conflict) {
     fail BreaksLock {
       folder: conflict.folder,
