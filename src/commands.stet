@@ -86,6 +86,23 @@ fn job_for(list: [Move], files: [FileChange]) -> Job {
 }
 
 pub fn move_folders(top: Path, list: [Move], is_dry_run: Bool) -> Text {
+  // Only an accepted plan is carried out, and a dry run changes nothing.
+  claim before carry_out(_, _, planned) {
+    any plan.make(_, _) returned made { identical(made, planned) }
+  }
+
+  claim if is_dry_run {
+    carry_out never called and undo_interrupted_move never called
+  }
+
+  claim never uses files except [
+    files.read,
+    io.Folder.open_to_edit,
+    io.Folder.lock,
+    carry_out,
+    undo_interrupted_move,
+  ]
+
   root = if is_dry_run { io.Folder.open_to_read(top) } else { io.Folder.open_to_edit(top) }
   _lock = root.lock(shared: is_dry_run)
   if not is_dry_run { undo_interrupted_move(root) }
