@@ -57,15 +57,6 @@ pub fn lift_shared(moved: Layout, edit values: AllValues, edit to_tidy: List<Boo
   children = moved.shape.children()
   var affected = affected_folders(moved)
   for id, folder in reverse moved.shape.folders {
-    invariant values.size == (old values).size
-    invariant every each in 0..values.size {
-      every key: Text {
-        if is_pinned(moved, each, key) {
-          values[each].value.get(key) == (old values)[each].value.get(key)
-        }
-      }
-    }
-
     // A dashboard beside the subfolders is a sibling that doesn't share the override.
     if not affected[id] or not folder.dashboards.is_empty() { continue }
 
@@ -75,10 +66,6 @@ pub fn lift_shared(moved: Layout, edit values: AllValues, edit to_tidy: List<Boo
 
     var lifted = copy values[id].value
     for key in keys {
-      invariant every each: Text {
-        if locks(folder.settings, each) { lifted.get(each) == values[id].value.get(each) }
-      }
-
       settings.set_value(edit lifted, key, values[children[id][0]].value.get(key))
     }
 

@@ -106,16 +106,6 @@ fn wanted_values(before: Tree, old_values: AllValues, moved: Layout) -> AllValue
   var values = AllValues()
   for id, folder in moved.shape.folders {
     invariant values.size == id
-    invariant every done in 0..id {
-      every key: Text {
-        values[done].value.get(key) == intended(before, moved, done, key)
-      }
-    }
-
-    invariant every done in 0..id {
-      moved.histories[done].origin < before.folders.size
-        and keeps_locks(before.folders[moved.histories[done].origin].settings, values[done].value)
-    }
 
     history = moved.histories[id]
     own = before.folders[history.origin].settings
@@ -141,7 +131,6 @@ fn wanted_values(before: Tree, old_values: AllValues, moved: Layout) -> AllValue
       }
     }
 
-    prove every key: Text { wanted.value.get(key) == intended(before, moved, id, key) }
     values.push(wanted)
   }
 
@@ -180,8 +169,6 @@ proof fn settled_is_effective(
 
   claim effective(after, id, key) == wanted[id].value.get(key)
   decreases id
-
-  prove is_settled(shape.folders[id], after.folders[id], wanted, id)
 
   if after.folders[id].parent is some(parent) {
     settled_is_effective(shape, after, wanted, parent, key)

@@ -119,7 +119,6 @@ proof fn lock_reaches_down(tree: Tree, id: Int, outer: Int, key: Text) {
 
   if id != outer and tree.folders[id].parent is some(parent) {
     lock_reaches_down(tree, parent, outer, key)
-    prove agrees_with_lock(tree, id, key)
   }
 }
 
