@@ -67,6 +67,11 @@ fn move_folder(root: io.Folder, index: Int, rename: Rename) {
 
 // Does the job, but doesn't commit it. If this fails, call `undo`.
 pub fn apply(root: io.Folder, job: Job) {
+  // `undo` removes whatever has a draft's name, so nothing of the user's may have one.
+  for change in job.edits {
+    if root.exists(change.draft_path()) { fail root.error(change.draft_path(), :exists) }
+  }
+
   root.make_folders(folder, mode: 0o700)
   root.save(job_path, json.encode(job))
 

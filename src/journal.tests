@@ -94,8 +94,8 @@ test "a power cut during an undo doesn't stop the next one" {
   expect files() == old_files
 }
 
-test "a file that has changed since it was read is kept" {
-  path = each("a/edited", "b/removed", "b/created")
+test "a file that has changed since it was read, or that's in the way, is kept" {
+  path = each("a/edited", "b/removed", "b/created", "a/edited.rehome-draft")
   top().save(path, "theirs")
   theirs = files()
   expect apply(top(), swap_job) fails
