@@ -18,3 +18,35 @@
    fails. A refusal or a dry run changes nothing.
 5. Every settings file that was touched is in the report.
 6. Nothing of mine is lost: no dashboard, no comment, and no edit that I make while it runs.
+
+## Other rules
+- Overrides and locks are judged by the tree that the whole list ends with, so a folder may pass
+  through a locked one.
+- A folder that gets a new parent keeps its settings unless one of its own moves says `inherit`,
+  even if a folder above it inherits anew. One that's only renamed follows its parent.
+- A moved folder keeps its settings, and has to obey locks, even if it has no dashboards yet.
+- Inheriting a key that the moved folder itself locks is refused, if the value would change.
+- Inheriting a key that no settings file mentions is refused, since it's likely a typo.
+- The new parent has to exist, and a move never replaces or merges with anything.
+- Overrides that repeat are removed from every folder that moves, all that's below it, and any other
+  file that's rewritten. Elsewhere they're left alone.
+- Lifts are tried in what moves, in its old and new parents, and above any folder that took a lift.
+  None happens for a key that's locked in a subfolder, in the parent or above it, or that the parent
+  inherits anew.
+- A rewrite keeps comments, other lines, line ends and permissions. New keys go at the end. A file
+  that would be blank is removed.
+- The report gives each file's path after the moves. A file that only travels with its folder isn't
+  listed, and nor are those that an undo puts back.
+- Keys have letters, digits, dots, dashes and underscores. Values are compared as text, and an empty
+  one isn't the same as unset. Each filter is a key of its own, so filters aren't merged.
+- Links are never followed, and each counts as a dashboard where it stands. As with `mv`, a relative
+  one may break. A settings.conf that's a link is refused.
+- Folders named .git or .rehome-journal aren't part of the tree.
+- The whole tree is read, so an unreadable folder or a bad settings file anywhere stops every move.
+- What's moved or rewritten has to be on the same file system as the top. Nothing is copied.
+- Runs on one tree wait for each other. Once files start to change, Ctrl-C and SIGTERM are ignored
+  until the moves are finished.
+- If another program changes the tree's folders, settings or list of dashboards during a move, or
+  has a file open for writing that the move would replace, the move is undone.
+- An undo never overwrites an edit. It keeps a created file that was edited since, and stops to ask
+  about a rewritten one.
