@@ -70,6 +70,11 @@ pub fn fewest_overrides(inherited: Values, wanted: Values, own: Settings) -> Set
   var needed = Settings()
   for key in differing_keys(inherited, wanted) { needed[key] = Setting { value: wanted.get(key) } }
   for key, setting in own {
+    // The locks so far are those that have been visited. The proof is slow without this.
+    invariant every each: Text {
+      locks(needed, each) == (locks(own, each) and not _rest.has(each))
+    }
+
     if setting.is_locked {
       needed[key] = Setting { value: wanted.get(key), is_locked: true }
     }
