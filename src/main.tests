@@ -1,8 +1,8 @@
 // These tests run the real main on a simulated machine.
 import sim
 import server/scenarios {
-  CommandResult, check_all_or_nothing, check_concurrent, main_host, read_file, run_command,
-  start_command, write_file,
+  CommandResult, check_all_or_nothing, check_concurrent, main_host, read_file, remove_file,
+  run_command, start_command, write_file,
 }
 import ./model { Case, Node }
 
@@ -309,4 +309,102 @@ test "an edit that's saved during a move is never lost" with scenarios {
     folder = if outcome.exit_code == 0 { "eu" } else { "us" }
     expect read_file("t/{folder}/sales/settings.conf") is some(text) and text.contains("CET")
   })
+}
+
+// What another program does to a part of the tree that `us/sales -> eu/` doesn't rewrite.
+table Meddling    | path: Str            | text: Str {
+  new_dashboard   | "t/eu/new.dashboard" | "new"
+  new_folder      | "t/eu/new/notes.txt" | "new"
+  new_settings    | "t/us/settings.conf" | "week = monday\n"
+  edited_settings | "t/eu/settings.conf" | "currency = EUR\nweek = monday\n"
+}
+
+fn move_sales() -> CommandResult { run_command("move t -", input: "us/sales -> eu/") }
+
+type Stage = planning | under_way | moved
+
+fn stage_of_sales_move() -> Stage {
+  if read_file("t/eu/sales/q1.dashboard") is not none { return :moved }
+  if read_file("t/.rehome-journal/job") is none { :planning } else { :under_way }
+}
+
+fn files_after(scene: fn()) -> Map<Text, List<u8>> {
+  var files = Map<Text, List<u8>>()
+  with_company(() => {
+    scene()
+    files = all_files()
+  })
+
+  files
+}
+
+test "a move is undone if another program changes the tree meanwhile" with scenarios {
+  set_time_limit(120s)
+  meddling = each(Meddling.all)
+  not_moved = files_after(() => write_file(meddling.path, meddling.text))
+  moved_second = files_after(() => {
+    write_file(meddling.path, meddling.text)
+    _ = move_sales()
+  })
+
+  moved_first = files_after(() => {
+    _ = move_sales()
+    write_file(meddling.path, meddling.text)
+  })
+
+  undone = failure(3, "another program changed the tree meanwhile; nothing was moved")
+  var outcomes = List<(Stage, Int)>(), operation = 0, is_over = false
+  while not is_over {
+    operation += 1
+    with_company(() => {
+      (outcome, paused) = sim.pause_at_file_operation(operation, 1m, move_sales, _ => {
+        write_file(meddling.path, meddling.text)
+        stage_of_sales_move()
+      })
+
+      is_over = paused is none
+      stage = paused else return
+      outcomes.push((stage, outcome.exit_code))
+      if outcome.exit_code == 0 {
+        expect all_files() == if stage is :planning { moved_second } else { moved_first }
+      } else {
+        expect outcome == undone and all_files() == not_moved
+      }
+    })
+  }
+
+  // The move only stands if the change came before the first reading, or after the second.
+  outcomes.dedup()
+  expect outcomes == [(:planning, 0), (:planning, 3), (:under_way, 3), (:moved, 3), (:moved, 0)]
+}
+
+test "a move is undone if a dashboard goes meanwhile, or a settings file breaks" with scenarios {
+  is_removal = each(false, true)
+  meddled = files_after(() => remove_or_break(is_removal))
+  message = if is_removal {
+    "another program changed the tree meanwhile"
+  } else {
+    "uk/settings.conf:1: expected KEY = VALUE or unset KEY, with or without lock before it"
+  }
+
+  var operation = 0, has_meddled = false
+  while not has_meddled {
+    operation += 1
+    with_company(() => {
+      (outcome, paused) = sim.pause_at_file_operation(operation, 1m, move_sales, _ => {
+        if stage_of_sales_move() is :planning { return false }
+        remove_or_break(is_removal)
+        true
+      })
+
+      has_meddled = paused else panic("the move never got under way")
+      if has_meddled {
+        expect outcome == failure(3, "{message}; nothing was moved") and all_files() == meddled
+      }
+    })
+  }
+}
+
+fn remove_or_break(is_removal: Bool) {
+  if is_removal { remove_file("t/eu/vat.dashboard") } else { write_file("t/uk/settings.conf", "?") }
 }
