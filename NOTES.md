@@ -4,7 +4,8 @@
 - **What do the company's files look like?** SPEC.md doesn't say, so README.md defines a format.
   Dashboards are opaque, and only folders have settings.
 - **May a lift replace a value that the parent sets itself?** For now it doesn't, even if no
-  dashboard uses that value, since somebody wrote it for the dashboards to come.
+  dashboard uses that value, since somebody wrote it for the dashboards to come. It does replace a
+  line that only repeats what the parent inherits.
 - **What does a tree mean if an override already contradicts a lock?** Nobody can say which value
   its dashboards have, so the whole tree is refused until that's mended.
 - **Does a lock follow a folder that moves out from under it?** For now the folder keeps the value,

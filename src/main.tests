@@ -4,7 +4,7 @@ import server/scenarios {
   CommandResult, check_all_or_nothing, check_concurrent, main_host, read_file, remove_file,
   run_command, start_command, write_file,
 }
-import ./model { Case, Node }
+import ./model { Case, Node, TreeKind }
 
 fn with_company(scene: fn()) {
   scenarios.run(
@@ -176,8 +176,20 @@ fn check_against_model(case: Case, output: Str) {
     // The only repeats are those that were repeats already, in files that weren't touched.
     for line in node.lines {
       if line.is_locked or line.value != model.value_at(found, node.parent, line.key) { continue }
-      expect node.lines == old_lines
+      expect node.lines == old_lines and not case.is_tidied(id)
       expect line.value == model.value_at(case.before, case.before[id].parent, line.key)
+    }
+
+    // Every lift that's due is made, and no other.
+    for key in model.keys {
+      expect model.value_at(found, id, key) == case.lifted(id, key)
+    }
+
+    // A file is only rewritten if it has to be tidied, or would give a wrong value.
+    var untouched = copy found
+    untouched[id].lines = old_lines
+    if model.keys.all(key => model.value_at(untouched, id, key) == case.lifted(id, key)) {
+      expect node.lines == old_lines or case.is_tidied(id)
     }
 
     path = model.prefix(found, id) + if node.has_dashboard { "d.dashboard" } else { "notes.txt" }
@@ -204,7 +216,7 @@ fn check_against_model(case: Case, output: Str) {
 
 // The seeds are listed, since a generated one gets only a few dozen runs in a quick test.
 test "random moves match a plain model" with scenarios {
-  case = model.random_case(u64(each(0..1500)))
+  case = model.random_case(each(TreeKind.all), u64(each(0..1500)))
   scenarios.run(main, autostart: false, () => {
     write_tree(case.before)
     at_first = all_files()

@@ -13,6 +13,8 @@ pub data Node {
   lines: List<Line>,
   has_dashboard: Bool,
   chosen: List<Text> = [],  // the keys that it was told to inherit anew
+  is_moved: Bool = false,
+  is_old_parent: Bool = false,
 }
 
 // A node has the same index before and after.
@@ -60,6 +62,45 @@ pub fn Case.breaks_lock(self) -> Bool {
   false
 }
 
+pub fn children(nodes: [Node], id: Int) -> List<Int> {
+  List.filled_by(nodes.size, at => Int(at)).filter(at => nodes[at].parent == id)
+}
+
+fn Case.is_carried(self, id: Int) -> Bool { chain(@after, id).any(at => @after[at].is_moved) }
+
+// Where NOTES.md says that lifts are tried.
+fn Case.tries_lifts(self, id: Int) -> Bool {
+  @is_carried(id)
+    or @after[id].is_old_parent
+    or children(@after, id).any(child => @after[child].is_moved or @takes_a_lift(child))
+}
+
+pub fn Case.takes_a_lift(self, id: Int) -> Bool {
+  keys.any(key => @lifted(id, key) != @expected(id, key))
+}
+
+// The node's value once the lifts are made.
+pub fn Case.lifted(self, id: Int, key: Str) -> Text {
+  value = @expected(id, key)
+  if id < 0 { return value }
+  node = @after[id]
+  below = children(@after, id)
+  if node.has_dashboard or below.size < 2 or node.chosen.has(key) { return value }
+  if below.any(child => not locks_over(@after, child, key).is_empty()) { return value }
+  if node.lines.any(line => line.key == key) and value != @expected(node.parent, key) {
+    return value
+  }
+
+  shared = @lifted(below[0], key)
+  is_shared = below.all(child => @lifted(child, key) == shared)
+  if shared != value and is_shared and @tries_lifts(id) { shared } else { value }
+}
+
+// Whether the node has to be rid of overrides that repeat, even if it needs no other change.
+pub fn Case.is_tidied(self, id: Int) -> Bool {
+  @is_carried(id) or (id > 0 and @takes_a_lift(@after[id].parent))
+}
+
 pub fn format(lines: [Line]) -> Text {
   lines
     .map(line => {
@@ -103,15 +144,48 @@ fn random_tree(edit rng: random.Rng) -> List<Node> {
   nodes
 }
 
+// Any tree seldom has siblings that agree. In this kind, most of the leaves do.
+fn random_agreeing_tree(edit rng: random.Rng) -> List<Node> {
+  usual = keys.map(_ => values[rng.below(values.size)])
+  inner_count = 2 + rng.below(3)
+  var nodes = List<Node>()
+  for id in 0..inner_count + 3 + rng.below(7) {
+    parent = if id == 0 { -1 } else { rng.below(min(id, inner_count)) }
+    is_leaf = id >= inner_count
+    var lines = List<Line>()
+    for index, key in keys {
+      if not is_leaf and rng.below(4) > 0 { continue }
+      wish = if is_leaf and rng.below(12) > 0 {
+        usual[index]
+      } else {
+        values[rng.below(values.size)]
+      }
+
+      value = locks_over(nodes, parent, key).first()?.value else wish
+      lines.push(Line { key, value, is_locked: rng.below(30) == 0 })
+    }
+
+    nodes.push(Node { name: "n{id}", parent, lines, has_dashboard: is_leaf or rng.below(8) == 0 })
+  }
+
+  nodes
+}
+
+pub type TreeKind = mixed | agreeing
+
 const choices: List<(Text, List<Text>)> = [
   (" inherit currency", ["currency"]),
   (" inherit filter.*", ["filter.a", "filter.b"]),
   (" inherit *", keys),
 ]
 
-pub fn random_case(seed: u64) -> Case {
+pub fn random_case(kind: TreeKind, seed: u64) -> Case {
   var rng = random.new(seed)
-  before = random_tree(edit rng)
+  before = match kind {
+    :mixed => random_tree(edit rng)
+    :agreeing => random_agreeing_tree(edit rng)
+  }
+
   var after = copy before, moves = ""
   for turn in 0..1 + rng.below(4) {
     id = 1 + rng.below(after.size - 1)
@@ -119,6 +193,8 @@ pub fn random_case(seed: u64) -> Case {
     if chain(after, parent).has(id) { continue }
 
     moves.add("{prefix(after, id)} -> {prefix(after, parent)}m{turn}")
+    after[after[id].parent].is_old_parent = true
+    after[id].is_moved = true
     (after[id].parent, after[id].name) = (parent, "m{turn}")
     (words, chosen) = choices[rng.below(choices.size)]
     is_known = before.any(node => node.lines.any(line => chosen.has(line.key)))
@@ -131,4 +207,20 @@ pub fn random_case(seed: u64) -> Case {
   }
 
   Case { before, after, moves }
+}
+
+// A comparison on cases in which no lift is due would say nothing about lifts.
+test "the cases have lifts from many siblings, and lifts that rise" {
+  var wide = 0, rising = 0
+  for seed in 0..300 {
+    case = random_case(:agreeing, u64(seed))
+    if case.breaks_lock() { continue }
+    for id, node in case.after {
+      if not case.takes_a_lift(id) { continue }
+      if children(case.after, id).size >= 3 { wide += 1 }
+      if id > 0 and case.takes_a_lift(node.parent) { rising += 1 }
+    }
+  }
+
+  expect wide >= 50 and rising >= 20
 }

@@ -97,6 +97,35 @@ test "nothing is lifted past a dashboard, a disagreement, a lock or the parent's
   expect joined(("b", "c = 2")) == [": c = 0", "b: c = 2", "b/x: c = 1", "b/y: c = 1"]
 }
 
+test "a lift needs every sibling, however many there are" {
+  (third, files): (Str, List<Text>) =
+    each(("c = 1", ["b: c = 1"]), ("c = 2", ["b/x: c = 1", "b/y: c = 1", "b/z: c = 2"]))
+  folders: List<(Str, Str)> = [
+    ("*", ""),
+    ("b", ""),
+    ("b/y*", "c = 1"),
+    ("b/z*", third),
+    ("x*", "c = 1"),
+  ]
+  expect planned(folders, "x -> b/") == files
+}
+
+test "a key that the parent inherits anew isn't lifted into it, but the others are" {
+  folders: List<(Str, Str)> = [
+    ("*", ""),
+    ("b*", "c = 2"),
+    ("x", ""),
+    ("x/y*", "c = 1\nz = 1"),
+    ("x/z*", "c = 1\nz = 1"),
+  ]
+  expect planned(folders, "x -> b/ inherit c")
+    == ["b: c = 2", "b/x: z = 1", "b/x/y: c = 1", "b/x/z: c = 1"]
+}
+
+test "a lift may replace a line of the parent's that only repeats" {
+  expect joined(("b", "c = 0")) == [": c = 0", "b: c = 1"]
+}
+
 test "an only child keeps its override" {
   expect planned([("*", ""), ("b", ""), ("x*", "c = 1")], "x -> b/") == ["b/x: c = 1"]
 }
