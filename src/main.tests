@@ -151,13 +151,20 @@ test "a move that the system refuses undoes the ones before it" with scenarios {
 
 fn settings_path(nodes: [Node], id: Int) -> Text { "{model.prefix(nodes, id)}settings.conf" }
 
-fn write_tree(nodes: [Node]) {
+// Every file in the tree, by its path. Each but a settings file holds its folder's index.
+fn files_of(nodes: [Node]) -> Map<Text, List<u8>> {
+  var files = Map<Text, List<u8>>()
   for id, node in nodes {
-    folder = "t/{model.prefix(nodes, id)}"
-    write_file(folder + if node.has_dashboard { "d.dashboard" } else { "notes.txt" }, "{id}")
-    text = (if id == 0 { "root\n" } else { "" }) + model.format(node.lines)
-    if not text.is_empty() { write_file("t/{settings_path(nodes, id)}", text) }
+    names: List<Text> = if node.dashboards.is_empty() { ["notes.txt"] } else { node.dashboards }
+    for name in names {
+      files["t/{model.prefix(nodes, id)}{name}"] = "{id}".into_bytes()
+    }
+
+    text = model.file_text(nodes, id)
+    if not text.is_empty() { files["t/{settings_path(nodes, id)}"] = text.into_bytes() }
   }
+
+  files
 }
 
 // Checks the files on the disk and the report, after a case's moves have been made.
@@ -167,11 +174,13 @@ fn check_against_model(case: Case, output: Str) {
     found[id].lines = model.parse(read_file("t/{settings_path(found, id)}") else "")
   }
 
-  var headings = List<Text>()
+  // No dashboard or comment is lost, and nothing else is left behind.
+  expect all_files() == files_of(found)
+  expect output == case.report(found)
+
   for id, node in found {
     old_lines = case.before[id].lines
     expect node.lines.filter(line => line.is_locked) == old_lines.filter(line => line.is_locked)
-    if node.lines != old_lines { headings.push(settings_path(found, id)) }
 
     // The only repeats are those that were repeats already, in files that weren't touched.
     for line in node.lines {
@@ -192,33 +201,21 @@ fn check_against_model(case: Case, output: Str) {
       expect node.lines == old_lines or case.is_tidied(id)
     }
 
-    path = model.prefix(found, id) + if node.has_dashboard { "d.dashboard" } else { "notes.txt" }
-    expect read_file("t/{path}") == "{id}"
-    if node.has_dashboard {
-      for key in model.keys {
-        expect model.value_at(found, id, key) == case.expected(id, key)
-      }
-
-      if model.keys.any(key => case.expected(id, key) != model.value_at(case.before, id, key)) {
+    if node.dashboards.is_empty() { continue }
+    for key in model.keys {
+      expect model.value_at(found, id, key) == case.expected(id, key)
+      if case.expected(id, key) != model.value_at(case.before, id, key) {
         expect case.moves.contains("inherit")
-        headings.push(path)
       }
     }
   }
-
-  reported = output.lines().filter_map(line => match line.words().list() {
-    ["create" | "edit" | "remove" | "inherit", path] => some(Text(path))
-    else => none
-  })
-
-  expect reported.sorted() == headings.sorted()
 }
 
 // The seeds are listed, since a generated one gets only a few dozen runs in a quick test.
 test "random moves match a plain model" with scenarios {
   case = model.random_case(each(TreeKind.all), u64(each(0..1500)))
   scenarios.run(main, autostart: false, () => {
-    write_tree(case.before)
+    for path, contents in files_of(case.before) { write_file(path, contents) }
     at_first = all_files()
     outcome = run_command("move t -", input: case.moves)
     if case.breaks_lock() {

@@ -11,14 +11,15 @@ pub data Node {
   name: Text,
   parent: Int,  // -1 for the top
   lines: List<Line>,
-  has_dashboard: Bool,
+  dashboards: List<Text>,
+  comment: Text,            // the first line of its settings file, or ""
   chosen: List<Text> = [],  // the keys that it was told to inherit anew
   is_moved: Bool = false,
   is_old_parent: Bool = false,
 }
 
-// A node has the same index before and after.
-pub data Case { before: List<Node>, after: List<Node>, moves: Text }
+// A node has the same index before and after. `paths` has where each move is from and to.
+pub data Case { before: List<Node>, after: List<Node>, moves: Text, paths: List<(Text, Text)> }
 
 // The node, its parent, and so on up to the top.
 fn chain(nodes: [Node], id: Int) -> List<Int> {
@@ -85,7 +86,7 @@ pub fn Case.lifted(self, id: Int, key: Str) -> Text {
   if id < 0 { return value }
   node = @after[id]
   below = children(@after, id)
-  if node.has_dashboard or below.size < 2 or node.chosen.has(key) { return value }
+  if node.dashboards.size > 0 or below.size < 2 or node.chosen.has(key) { return value }
   if below.any(child => not locks_over(@after, child, key).is_empty()) { return value }
   if node.lines.any(line => line.key == key) and value != @expected(node.parent, key) {
     return value
@@ -114,8 +115,59 @@ pub fn format(lines: [Line]) -> Text {
     .join("")
 }
 
+// All that the node's settings file holds, or "" if it has none.
+pub fn file_text(nodes: [Node], id: Int) -> Text {
+  nodes[id].comment + (if id == 0 { "root\n" } else { "" }) + format(nodes[id].lines)
+}
+
+// Lists the lines that are only among `these`, in the order of their keys.
+fn difference(sign: Str, these: [Line], others: [Line]) -> Text {
+  only = these.filter(line => not others.has(line)).sorted_by(line => line.key[..])
+  only.map(line => "  {sign} {format([line])}").join("")
+}
+
+fn quoted(value: Str) -> Text {
+  if value == "" { "unset" } else { "\"{value}\"" }
+}
+
+fn counted(count: Int, noun: Str) -> Text {
+  if count == 1 { "1 {noun}" } else { "{count} {noun}s" }
+}
+
+// The report that's due if the moves have turned the tree into `found`.
+pub fn Case.report(self, found: [Node]) -> Text {
+  var files = List<Text>(), dashboards = List<Text>()
+  for id in List.filled_by(found.size, at => Int(at)).sorted_by(at => prefix(found, at)) {
+    (was, now) = (file_text(@before, id), file_text(found, id))
+    if now != was {
+      verb = if was == "" { "create" } else if now == "" { "remove" } else { "edit" }
+      removed = difference("-", @before[id].lines, found[id].lines)
+      added = difference("+", found[id].lines, @before[id].lines)
+      files.push("{verb} {prefix(found, id)}settings.conf\n{removed}{added}")
+    }
+
+    var changed = ""
+    for key in keys {
+      (old_value, new_value) = (value_at(@before, id, key), value_at(found, id, key))
+      if old_value == new_value { continue }
+      changed.add("  {key}: {quoted(old_value)} -> {quoted(new_value)}\n")
+    }
+
+    if changed == "" { continue }
+    for name in found[id].dashboards {
+      dashboards.push("inherit {prefix(found, id)}{name}\n{changed}")
+    }
+  }
+
+  @paths.map(((from, to)) => "move {from} -> {to}\n").join("")
+    + files.join("")
+    + dashboards.join("")
+    + "{counted(@paths.size, "move")}, {counted(files.size, "settings file")} touched, "
+    + "{counted(dashboards.size, "dashboard")} changed\n"
+}
+
 pub fn parse(text: Str) -> List<Line> {
-  text.lines().filter(line => line != "root").map(line => {
+  text.lines().filter(line => line != "root" and not line.starts_with("#")).map(line => {
     is_locked = line.starts_with("lock ")
     match line.trim_prefix("lock ").words().list() {
       ["unset", key] => Line { key, value: "", is_locked }
@@ -126,6 +178,19 @@ pub fn parse(text: Str) -> List<Line> {
 }
 
 const values: List<Text> = ["", "1", "1", "2"]
+
+fn random_node(
+  edit rng: random.Rng,
+  id: Int,
+  parent: Int,
+  lines: List<Line>,
+  has_dashboards: Bool,
+) -> Node {
+  count = if has_dashboards { 1 + rng.below(3) } else { 0 }
+  dashboards = List.filled_by(count, at => "d{at}.dashboard")
+  comment = if rng.below(4) == 0 { "# About n{id}\n" } else { "" }
+  Node { name: "n{id}", parent, lines, dashboards, comment }
+}
 
 fn random_tree(edit rng: random.Rng) -> List<Node> {
   var nodes = List<Node>()
@@ -138,7 +203,8 @@ fn random_tree(edit rng: random.Rng) -> List<Node> {
       lines.push(Line { key, value, is_locked: rng.below(12) == 0 })
     }
 
-    nodes.push(Node { name: "n{id}", parent, lines, has_dashboard: id > 3 or rng.below(3) == 0 })
+    has_dashboards = id > 3 or rng.below(3) == 0
+    nodes.push(random_node(edit rng, id, parent, lines, has_dashboards))
   }
 
   nodes
@@ -165,7 +231,8 @@ fn random_agreeing_tree(edit rng: random.Rng) -> List<Node> {
       lines.push(Line { key, value, is_locked: rng.below(30) == 0 })
     }
 
-    nodes.push(Node { name: "n{id}", parent, lines, has_dashboard: is_leaf or rng.below(8) == 0 })
+    has_dashboards = is_leaf or rng.below(8) == 0
+    nodes.push(random_node(edit rng, id, parent, lines, has_dashboards))
   }
 
   nodes
@@ -186,13 +253,15 @@ pub fn random_case(kind: TreeKind, seed: u64) -> Case {
     :agreeing => random_agreeing_tree(edit rng)
   }
 
-  var after = copy before, moves = ""
+  var after = copy before, moves = "", paths = List<(Text, Text)>()
   for turn in 0..1 + rng.below(4) {
     id = 1 + rng.below(after.size - 1)
     parent = rng.below(after.size)
     if chain(after, parent).has(id) { continue }
 
-    moves.add("{prefix(after, id)} -> {prefix(after, parent)}m{turn}")
+    (from, to) = (prefix(after, id), "{prefix(after, parent)}m{turn}")
+    moves.add("{from} -> {to}")
+    paths.push((from.trim_suffix("/"), to))
     after[after[id].parent].is_old_parent = true
     after[id].is_moved = true
     (after[id].parent, after[id].name) = (parent, "m{turn}")
@@ -206,7 +275,7 @@ pub fn random_case(kind: TreeKind, seed: u64) -> Case {
     moves.add("\n")
   }
 
-  Case { before, after, moves }
+  Case { before, after, moves, paths }
 }
 
 // A comparison on cases in which no lift is due would say nothing about lifts.

@@ -40,6 +40,22 @@ test "the report has each file that's touched, and each dashboard that changes" 
     """
 }
 
+test "a line whose value changes is reported as removed and added" {
+  expect reported([("*", "c = 0"), ("b", "c = 0"), ("b/y*", "c = 1"), ("x*", "c = 1")], "x -> b/")
+    == """
+      move x -> b/x
+      edit b/settings.conf
+        - c = 0
+        + c = 1
+      remove b/x/settings.conf
+        - c = 1
+      remove b/y/settings.conf
+        - c = 1
+      1 move, 3 settings files touched, 0 dashboards changed
+
+      """
+}
+
 test "a refusal names the lock and the folder" {
   expect reported([("", ""), ("b", "lock c = 1"), ("x*", "")], "x -> b/")
     == `b/settings.conf locks c as "1", so b/x can't keep it as unset`
