@@ -2,7 +2,7 @@
 import ./disk
 import ./moves { BadMove, Move }
 import ./settings_file
-import ./tree { Folder, Id, Tree }
+import ./tree { Folder, Id, Route, Tree, route }
 
 // What the moves did to one folder.
 pub data History {
@@ -31,6 +31,13 @@ pub fn Layout.comes_from(self, before: Tree) -> Bool {
   }
 }
 
+// Whether each of the `count` folders that there were is here just once, and no other is.
+pub spec fn Layout.has_each_once(self, count: Int) -> Bool {
+  every origin: Id {
+    @histories.map(history => history.origin).count_of(origin) == if origin < count { 1 } else { 0 }
+  }
+}
+
 // Marks each folder that was moved, or that's below one that was.
 pub fn Layout.carried(self) -> List<Bool> {
   var carried = List<Bool>()
@@ -41,24 +48,69 @@ pub fn Layout.carried(self) -> List<Bool> {
   carried
 }
 
+// Where a folder at `at` is after one move. This is what `mv` does to a path.
+pub spec fn rerouted(at: Route, move: Move) -> Route {
+  from = move.from.parts('/')
+  if from.is_prefix_of(at) { move.to.parts('/') + at[from.size..] } else { at }
+}
+
+pub spec fn route_after(start: Route, list: [Move]) -> Route {
+  move = list.last() else return start
+  rerouted(route_after(start, list[..list.size - 1]), move)
+}
+
 // The tree partway through the moves. Folders keep their old Ids, so a parent may come after its
 // child.
-type Draft { folders: List<Folder>, histories: List<History>, by_name: Map<(Id, Text), Id> }
+type Draft {
+  folders: List<Folder>,
+  histories: List<History>,
+  by_name: Map<(Id, Text), Id>,
+  routes: ProofOnly<List<Route>>,
+}
+  claim @folders.size > 0
+  claim @folders.size == @histories.size == @routes.size
+  claim every id, history in @histories { history.origin == id }
+  claim @folders[0].parent is none and @routes[0] == []
+  // Each route is longer than its parent's, so there's no cycle.
+  claim every id in 1..@folders.size {
+    @folders[id].parent is some(parent)
+      and parent < @folders.size
+      and @routes[id] == @routes[parent] + [@folders[id].name.bytes]
+      and @by_name.get((parent, @folders[id].name)) == id
+  }
+  claim every key, id in @by_name {
+    id < @folders.size and @folders[id].parent == key.0 and @folders[id].name == key.1
+  }
 
 fn Draft.new(before: Tree) -> Draft {
+  claim identical(result.folders, before.folders)
+  claim every id in 0..before.folders.size {
+    result.histories[id] == History { origin: id } and result.routes[id] == route(before, id)
+  }
+
+  if before.folders.is_empty() { panic("a tree has a top") }
   var by_name = Map<(Id, Text), Id>()
   for id, folder in before.folders {
-    if folder.parent is some(parent) { by_name[(parent, folder.name)] = id }
+    if id == tree.top { continue }
+    parent = folder.parent else panic("a tree has only one top")
+    if by_name.put((parent, folder.name), id) is not none { panic("no two folders share a path") }
   }
 
   histories = List.filled_by(before.folders.size, id => History { origin: id })
-  Draft { folders: before.folders, histories, by_name }
+  spec routes = range_list(0, before.folders.size).map(id => route(before, id))
+  Draft { folders: before.folders, histories, by_name, routes: proof_only(routes) }
 }
 
-fn Draft.find(self, path: Str) -> Id? {
+fn Draft.find(self, names: [Str]) -> Id? {
+  claim if result is some(id) { id < @folders.size and @routes[id] == names }
+
   var at = tree.top
-  if path.is_empty() { return at }
-  for name in path.split('/') { at = try @by_name.get((at, Text(name))) }
+  for depth, name in names {
+    invariant at < @folders.size and @routes[at] == names[..depth]
+
+    at = try @by_name.get((at, Text(name)))
+  }
+
   at
 }
 
@@ -71,11 +123,34 @@ fn refusal(move: Move, message: Text) -> BadMove {
   BadMove { line_number: move.line_number, message }
 }
 
+proof fn routes_differ(draft: Draft, a: Id, b: Id) {
+  require a < draft.folders.size and b < draft.folders.size
+  require draft.routes[a] == draft.routes[b]
+  claim a == b
+  decreases draft.routes[a].size
+
+  if draft.folders[a].parent is some(above_a) and draft.folders[b].parent is some(above_b) {
+    routes_differ(draft, above_a, above_b)
+  }
+}
+
 fn Draft.apply(edit self, move: Move) {
-  (parent_path, name) = moves.split_path(move.to)
-  id = @find(move.from) else fail refusal(move, "there's no folder {move.from}")
-  parent = @find(parent_path) else fail refusal(move, "there's no folder {parent_path}")
-  if move.to.starts_with("{move.from}/") {
+  claim @folders.size == (old @folders).size
+  claim every id, now in @folders {
+    identical(now.settings, (old @folders)[id].settings)
+      and now.dashboards == (old @folders)[id].dashboards
+  }
+
+  claim if succeeds {
+    every id in 0..@folders.size { @routes[id] == rerouted((old @routes)[id], move) }
+  }
+
+  from = move.from.split('/').list()
+  to = move.to.split('/').list()
+  (above, name) = (to[..to.size - 1], to[to.size - 1])
+  id = @find(from) else fail refusal(move, "there's no folder {move.from}")
+  parent = @find(above) else fail refusal(move, "there's no folder {above.join("/")}")
+  if above.first_items(from.size) == from {
     fail refusal(move, "{move.from} can't go inside itself")
   }
 
@@ -85,6 +160,12 @@ fn Draft.apply(edit self, move: Move) {
 
   if @is_taken(parent, name) { fail refusal(move, "{move.to} already exists") }
 
+  prove every other in 0..@folders.size {
+    if @routes[other] == @routes[id] { other == id }
+  } by {
+    routes_differ(self, other, id)
+  }
+
   old_parent = @folders[id].parent else panic("a move's path never names the top")
   @by_name.swap_remove((old_parent, @folders[id].name))
   @by_name[(parent, Text(name))] = id
@@ -93,25 +174,122 @@ fn Draft.apply(edit self, move: Move) {
   @histories[old_parent].has_lost_child = true
   @histories[id].is_moved = true
   @histories[id].inherit.extend(move.inherit)
+  @routes = proof_only(@routes.map(at => rerouted(at, move)))
+}
+
+// Whether `id` is the top, or has its parent among `listed`.
+spec fn is_reached(folders: [Folder], listed: [Id], id: Int) -> Bool {
+  folder = folders.get(id) else return false
+  if folder.parent is some(parent) { listed.has(parent) } else { true }
+}
+
+proof fn all_are_listed(draft: Draft, listed: [Id], id: Id) {
+  require id < draft.folders.size
+  require every each: Id {
+    if is_reached(draft.folders, listed, each) { listed.has(each) }
+  }
+
+  claim listed.has(id)
+  decreases draft.routes[id].size
+
+  if draft.folders[id].parent is some(parent) { all_are_listed(draft, listed, parent) }
+}
+
+// Lists the folders in the order of their paths.
+fn Draft.in_order(self) -> List<Id> {
+  claim every id: Id {
+    result.count_of(id) == if id < @folders.size { 1 } else { 0 }
+  }
+
+  claim every at, id in result { is_reached(@folders, result[..at], id) }
+
+  children = tree.children_of(@folders)
+  var listed = List<Id>(), waiting: List<Id> = [tree.top]
+  while waiting.pop() is some(id) {
+    // A folder is listed or waiting, just once, as soon as its parent is listed.
+    invariant every each: Id {
+      listed.count_of(each) + waiting.count_of(each)
+        == if is_reached(@folders, listed, each) { 1 } else { 0 }
+    }
+
+    invariant every at, each in listed { is_reached(@folders, listed[..at], each) }
+
+    prove is_reached(@folders, listed, id) and not listed.has(id)
+    next = children[id].sorted_by(child => @folders[child].name[..]).reversed()
+    prove every each: Id { next.count_of(each) == children[id].count_of(each) }
+    prove every each: Id {
+      is_reached(@folders, listed + [id], each)
+        == (is_reached(@folders, listed, each) or tree.is_child(@folders, each, id))
+    }
+
+    waiting.append(next)
+    listed.push(id)
+  }
+
+  prove every id in 0..@folders.size { listed.has(id) } by { all_are_listed(self, listed, id) }
+  listed
+}
+
+// Whether folder `id` among `folders` is its origin in `draft`, with its parent's new Id.
+spec fn is_renumbered(draft: Draft, folders: [Folder], histories: [History], id: Int) -> Bool {
+  now = folders.get(id) else return false
+  history = histories.get(id) else return false
+  was = draft.folders.get(history.origin) else return false
+  identical(now, Folder { ..was, parent: now.parent })
+    and history == draft.histories[history.origin]
+    and if now.parent is some(parent) {
+      parent < id and was.parent == histories[parent].origin
+    } else {
+      was.parent is none
+    }
+}
+
+proof fn route_is_kept(draft: Draft, moved: Layout, id: Id) {
+  require id < moved.histories.size
+  require every each in 0..moved.histories.size {
+    is_renumbered(draft, moved.shape.folders, moved.histories, each)
+  }
+
+  claim route(moved.shape, id) == draft.routes[moved.histories[id].origin]
+  decreases id
+
+  if moved.shape.folders[id].parent is some(parent) { route_is_kept(draft, moved, parent) }
 }
 
 // Numbers the folders again, in the order of their paths.
 fn Draft.finish(self) -> Layout {
-  var children = List.filled(@folders.size, List<Id>())
-  for (parent, _), id in @by_name { children[parent].push(id) }
-
-  var folders = List<Folder>(), histories = List<History>()
-  var unplaced: List<(Id, Id?)> = [(tree.top, none)]
-  while unplaced.pop() is some((id, parent)) {
-    for _, child in reverse children[id].sorted_by(child => @folders[child].name[..]) {
-      unplaced.push((child, folders.size))
-    }
-
-    folders.push(Folder { ..@folders[id], parent })
-    histories.push(@histories[id])
+  claim result.has_each_once(@folders.size)
+  claim every id, history in result.histories {
+    is_renumbered(self, result.shape.folders, result.histories, id)
+      and route(result.shape, id) == @routes[history.origin]
   }
 
-  Layout { shape: Tree { folders }, histories }
+  order = @in_order()
+  var new_ids = List.filled(@folders.size, tree.top)
+  var folders = List<Folder>(), histories = List<History>()
+  for new_id, id in order {
+    invariant folders.size == new_id and histories.size == new_id and new_ids.size == @folders.size
+    invariant histories.map(history => history.origin) == order[..new_id]
+    invariant every done in order[..new_id] {
+      new_ids[done] < new_id and order[new_ids[done]] == done
+    }
+
+    invariant every done in 0..new_id { is_renumbered(self, folders, histories, done) }
+
+    parent = @folders[id].parent.map(old_id => new_ids[old_id])
+    folders.push(Folder { ..@folders[id], parent })
+    histories.push(@histories[id])
+    new_ids[id] = new_id
+  }
+
+  moved = Layout { shape: Tree { folders }, histories }
+  prove every id, history in moved.histories {
+    route(moved.shape, id) == @routes[history.origin]
+  } by {
+    route_is_kept(self, moved, id)
+  }
+
+  moved
 }
 
 // A misspelled key would otherwise be ignored, and the one that was meant would keep its value.
@@ -132,8 +310,33 @@ fn check_inherited_keys(before: Tree, list: [Move]) {
 }
 
 pub fn arrange(before: Tree, list: [Move]) -> Layout {
+  // No folder is lost or repeated, and each has its own settings and dashboards.
+  claim if succeeds {
+    result.has_each_once(before.folders.size) and result.comes_from(before)
+  }
+
+  // Each is at the path where the moves, made one after another, would leave it.
+  claim if succeeds {
+    every id, history in result.histories {
+      route(result.shape, id) == route_after(route(before, history.origin), list)
+    }
+  }
+
   check_inherited_keys(before, list)
   var draft = Draft.new(before)
-  for move in list { draft.apply(move) }
+  for done, move in list {
+    invariant draft.folders.size == before.folders.size
+    invariant every id, was in before.folders {
+      identical(draft.folders[id].settings, was.settings)
+        and draft.folders[id].dashboards == was.dashboards
+    }
+
+    invariant every id in 0..before.folders.size {
+      draft.routes[id] == route_after(route(before, id), list[..done])
+    }
+
+    draft.apply(move)
+  }
+
   draft.finish()
 }

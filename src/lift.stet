@@ -54,7 +54,7 @@ pub fn lift_shared(moved: Layout, edit values: AllValues, edit to_tidy: List<Boo
     }
   }
 
-  children = moved.shape.children()
+  children = tree.children_of(moved.shape.folders)
   var affected = affected_folders(moved)
   for id, folder in reverse moved.shape.folders {
     // A dashboard beside the subfolders is a sibling that doesn't share the override.

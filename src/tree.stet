@@ -41,6 +41,17 @@ pub spec fn is_within(tree: Tree, id: Int, outer: Int) -> Bool {
   id == outer or (folder.parent is some(parent) and is_within(tree, parent, outer))
 }
 
+// A path, as the names in it.
+pub type Route = [[u8]]
+
+pub spec fn route(tree: Tree, id: Int) -> Route {
+  decreases id
+
+  folder = tree.folders.get(id) else return []
+  parent = folder.parent else return []
+  route(tree, parent) + [folder.name.bytes]
+}
+
 // The values that a folder with this parent inherits.
 pub fn inherited_from(values: [Frozen<Values>], parent: Id?) -> Frozen<Values> {
   if parent is some(id) { values[id] } else { Frozen.of(Values()) }
@@ -179,9 +190,29 @@ pub fn Tree.lock_conflict(self) -> LockConflict? {
   none
 }
 
-pub fn Tree.children(self) -> List<List<Id>> {
-  var children = List.filled(@folders.size, List<Id>())
-  for id, folder in @folders {
+pub spec fn is_child(folders: [Folder], child: Int, id: Int) -> Bool {
+  folders.get(child) is some(folder) and folder.parent is some(parent) and parent == id
+}
+
+// Lists each folder's subfolders.
+pub fn children_of(folders: [Folder]) -> List<List<Id>> {
+  claim result.size == folders.size
+  claim every id in 0..folders.size {
+    every child: Id {
+      result[id].count_of(child) == if is_child(folders, child, id) { 1 } else { 0 }
+    }
+  }
+
+  var children = List.filled(folders.size, List<Id>())
+  for id, folder in folders {
+    invariant children.size == folders.size
+    invariant every each in 0..folders.size {
+      every child: Id {
+        children[each].count_of(child)
+          == if child < id and is_child(folders, child, each) { 1 } else { 0 }
+      }
+    }
+
     if folder.parent is some(parent) { children[parent].push(id) }
   }
 

@@ -6,7 +6,7 @@ test "the nearest line about a key wins" {
   expect values[2].value == Map.of_pairs([("a", "2"), ("b", "1")])
   expect values[3].value == Map.of_pairs([("a", "2")])
   expect sample.paths() == ["", "x", "x/y", "x/y/z"]
-  expect sample.children() == [[1], [2], [3], []]
+  expect children_of(sample.folders) == [[1], [2], [3], []]
 }
 
 test "a lock binds every folder below it" {
