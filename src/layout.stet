@@ -15,6 +15,7 @@ pub data History {
 pub fn History.inherits_anew(self, key: Str) -> Bool {
   claim never panics
   claim if @inherit.is_empty() { not result }
+  claim result == any pattern in @inherit { moves.matches(pattern, key) }
 
   @inherit.any(pattern => moves.matches(pattern, key))
 }
@@ -57,6 +58,33 @@ pub spec fn rerouted(at: Route, move: Move) -> Route {
 pub spec fn route_after(start: Route, list: [Move]) -> Route {
   move = list.last() else return start
   rerouted(route_after(start, list[..list.size - 1]), move)
+}
+
+// The moves that name the folder that began at `start`, wherever it is by then.
+pub spec fn moves_of(start: Route, list: [Move]) -> [Move] {
+  move = list.last() else return []
+  earlier = list[..list.size - 1]
+  is_named = move.from.parts('/') == route_after(start, earlier)
+  moves_of(start, earlier) + if is_named { [move] } else { [] }
+}
+
+// Whether one of the moves names a subfolder of that folder.
+pub spec fn loses_child(start: Route, list: [Move]) -> Bool {
+  move = list.last() else return false
+  earlier = list[..list.size - 1]
+  loses_child(start, earlier) or old_parent_route(move) == route_after(start, earlier)
+}
+
+pub spec fn old_parent_route(move: Move) -> Route {
+  from = move.from.parts('/')
+  from[..from.size - 1]
+}
+
+// Whether this is just what the moves did to the folder that began at `start`.
+pub spec fn History.records(self, start: Route, list: [Move]) -> Bool {
+  @inherit == moves_of(start, list).flat_map(move => move.inherit)
+    and @is_moved == (moves_of(start, list).size > 0)
+    and @has_lost_child == loses_child(start, list)
 }
 
 // The tree partway through the moves. Folders keep their old Ids, so a parent may come after its
@@ -145,6 +173,17 @@ fn Draft.apply(edit self, move: Move) {
     every id in 0..@folders.size { @routes[id] == rerouted((old @routes)[id], move) }
   }
 
+  claim if succeeds {
+    every id, now in @histories {
+      was = (old @histories)[id]
+      is_named = move.from.parts('/') == (old @routes)[id]
+      now.inherit == (if is_named { was.inherit + move.inherit } else { was.inherit })
+        and now.is_moved == (was.is_moved or is_named)
+        and now.has_lost_child
+          == (was.has_lost_child or old_parent_route(move) == (old @routes)[id])
+    }
+  }
+
   from = move.from.split('/').list()
   to = move.to.split('/').list()
   (above, name) = (to[..to.size - 1], to[to.size - 1])
@@ -167,6 +206,12 @@ fn Draft.apply(edit self, move: Move) {
   }
 
   old_parent = @folders[id].parent else panic("a move's path never names the top")
+  prove every other in 0..@folders.size {
+    if @routes[other] == @routes[old_parent] { other == old_parent }
+  } by {
+    routes_differ(self, other, old_parent)
+  }
+
   @by_name.swap_remove((old_parent, @folders[id].name))
   @by_name[(parent, Text(name))] = id
   @folders[id].parent = parent
@@ -322,6 +367,11 @@ pub fn arrange(before: Tree, list: [Move]) -> Layout {
     }
   }
 
+  // Each `inherit` is on the folder that its move names, and on no other.
+  claim if succeeds {
+    every history in result.histories { history.records(route(before, history.origin), list) }
+  }
+
   check_inherited_keys(before, list)
   var draft = Draft.new(before)
   for done, move in list {
@@ -333,6 +383,10 @@ pub fn arrange(before: Tree, list: [Move]) -> Layout {
 
     invariant every id in 0..before.folders.size {
       draft.routes[id] == route_after(route(before, id), list[..done])
+    }
+
+    invariant every id in 0..before.folders.size {
+      draft.histories[id].records(route(before, id), list[..done])
     }
 
     draft.apply(move)

@@ -11,6 +11,13 @@ pub data BadMove { line_number: Int, message: Text }
 
 // A pattern is a key, or the start of one followed by a star.
 pub fn matches(pattern: Str, key: Str) -> Bool {
+  claim result
+    == if pattern.bytes.last() == '*' {
+      pattern.bytes[..pattern.size - 1].is_prefix_of(key.bytes)
+    } else {
+      key == pattern
+    }
+
   if pattern.strip_suffix("*") is some(start) { key.starts_with(start) } else { key == pattern }
 }
 
