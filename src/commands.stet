@@ -49,12 +49,31 @@ fn undo_interrupted_move(root: io.Folder) {
 // The moves are only committed if the tree on the disk turns out just as it was planned.
 fn apply_and_check(root: io.Folder, job: Job, after: Tree) {
   journal.apply(root, job)
-  if not disk.read_tree(root).is_same_as(after) {
+  if not after.is_same_as(disk.read_tree(root)) {
     fail journal.Obstacle { message: "another program changed the tree meanwhile" }
   }
 }
 
 fn carry_out(root: io.Folder, job: Job, after: Tree) {
+  // The job is only committed if the tree was read again once it was done, and was the plan's.
+  claim before disk.read_tree(_) { journal.apply returned _ }
+  claim before journal.commit(_) {
+    last disk.read_tree(_) returned found and after.is_matched_by(found)
+  }
+
+  // Nothing changes the tree in between, and a job that isn't committed is undone.
+  claim journal.apply.calls.size <= 1
+  claim before journal.commit(_) { not journal.undo called }
+  claim journal.commit called or journal.undo called
+  claim if succeeds { journal.commit returned _ }
+  claim never uses files except [
+    files.read,
+    journal.apply,
+    journal.commit,
+    journal.undo,
+    journal.clean_up,
+  ]
+
   apply_and_check(root, job, after) catch cause {
     journal.undo(root) catch e {
       message = "{cause}, and the moves can't be undone: {e}; then run `rehome recover`"

@@ -162,7 +162,7 @@ pub fn undo(root: io.Folder) {
     for index, rename in reverse job.renames { move_back(root, index, rename) }
     for index, change in job.edits { restore_file(root, index, change) }
     root.sync_all(job.edited_folders())
-    commit(root)
+    root.remove(job_path)
   }
 
   clean_up(root)

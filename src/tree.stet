@@ -233,15 +233,45 @@ pub fn Tree.paths(self) -> List<Text> {
   paths
 }
 
+// Whether two folders have the same path, settings, dashboards and effective values.
+pub spec fn are_twins(tree: Tree, id: Int, other: Tree, other_id: Int) -> Bool {
+  ours = tree.folders.get(id) else return false
+  theirs = other.folders.get(other_id) else return false
+  route(tree, id) == route(other, other_id)
+    and ours.settings == theirs.settings
+    and ours.dashboards == theirs.dashboards
+    and every key: Text { effective(tree, id, key) == effective(other, other_id, key) }
+}
+
+// Whether `other` has a twin of each of these folders, and no more folders than these.
+pub spec fn Tree.is_matched_by(self, other: Tree) -> Bool {
+  @folders.size == other.folders.size and every id in 0..@folders.size {
+    any twin in 0..other.folders.size { are_twins(self, id, other, twin) }
+  }
+}
+
 // Whether both trees have the same folders, with the same settings and dashboards in each.
 pub fn Tree.is_same_as(self, other: Tree) -> Bool {
-  var ids = Map<Text, Id>()
-  for id, path in other.paths() { ids[path] = id }
-  for id, path in @paths() {
-    theirs = other.folders[ids.get(path) else return false]
-    if @folders[id].settings != theirs.settings or @folders[id].dashboards != theirs.dashboards {
-      return false
+  claim if result { @is_matched_by(other) }
+
+  var ids = Map<(Id?, Text), Id>()
+  for id, folder in other.folders {
+    invariant every place, found in ids {
+      found < id and other.folders[found].parent == place.0 and other.folders[found].name == place.1
     }
+
+    ids[(folder.parent, folder.name)] = id
+  }
+
+  var twins = List<Id>()
+  for id, ours in @folders {
+    invariant twins.size == id
+    invariant every done in 0..id { are_twins(self, done, other, twins[done]) }
+
+    twin = ids.get((ours.parent.map(parent => twins[parent]), ours.name)) else return false
+    theirs = other.folders[twin]
+    if ours.settings != theirs.settings or ours.dashboards != theirs.dashboards { return false }
+    twins.push(twin)
   }
 
   @folders.size == other.folders.size

@@ -30,5 +30,6 @@ test "trees are compared by path, whatever their order" {
   expect not sample.is_same_as(tree_of([("", ""), ("x*", "a = 2"), ("y", "")]))
   expect not sample.is_same_as(tree_of([("", ""), ("x", "a = 1"), ("y", "")]))
   expect not sample.is_same_as(tree_of([("", ""), ("x*", "a = 1"), ("x/y", "")]))
+  expect not sample.is_same_as(tree_of([("", ""), ("x*", "a = 1"), ("z", "")]))
   expect not sample.is_same_as(tree_of([("", ""), ("x*", "a = 1"), ("y", ""), ("z", "")]))
 }
