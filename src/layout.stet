@@ -39,10 +39,22 @@ pub spec fn Layout.has_each_once(self, count: Int) -> Bool {
   }
 }
 
-// Marks each folder that was moved, or that's below one that was.
+// Whether folder `id` was moved, or is below one that was.
+pub spec fn Layout.is_carried(self, id: Int) -> Bool {
+  decreases id
+
+  folder = @shape.folders.get(id) else return false
+  @histories[id].is_moved or (folder.parent is some(parent) and @is_carried(parent))
+}
+
 pub fn Layout.carried(self) -> List<Bool> {
+  claim result.size == @histories.size
+  claim every id in 0..result.size { result[id] == @is_carried(id) }
+
   var carried = List<Bool>()
   for id, folder in @shape.folders {
+    invariant carried.size == id
+
     carried.push(@histories[id].is_moved or (folder.parent is some(parent) and carried[parent]))
   }
 
@@ -133,11 +145,7 @@ fn Draft.find(self, names: [Str]) -> Id? {
   claim if result is some(id) { id < @folders.size and @routes[id] == names }
 
   var at = tree.top
-  for depth, name in names {
-    invariant at < @folders.size and @routes[at] == names[..depth]
-
-    at = try @by_name.get((at, Text(name)))
-  }
+  for name in names { at = try @by_name.get((at, Text(name))) }
 
   at
 }
@@ -318,8 +326,6 @@ fn Draft.finish(self) -> Layout {
     invariant every done in order[..new_id] {
       new_ids[done] < new_id and order[new_ids[done]] == done
     }
-
-    invariant every done in 0..new_id { is_renumbered(self, folders, histories, done) }
 
     parent = @folders[id].parent.map(old_id => new_ids[old_id])
     folders.push(Folder { ..@folders[id], parent })

@@ -7,6 +7,7 @@ import ./layout { History, Layout }
 import ./lift
 import ./settings { Values, locks, overridden }
 import ./tree { AllValues, Folder, Id, Tree, effective }
+import ./lift_rule
 
 // A folder would have another value for `key` than the one that `locker` has locked. They're the
 // same folder if it was told to inherit a key that it locks.
@@ -150,9 +151,13 @@ spec fn is_settled(was: Folder, now: Folder, wanted: [Frozen<Values>], id: Id) -
       overridden(value_in(wanted, now.parent, key), now.settings, key) == value_in(wanted, id, key)
     })
     and (every key: Text { locks(now.settings, key) == locks(was.settings, key) })
-    and (now.settings == was.settings or every key, setting in now.settings {
-      setting.is_locked or setting.value != value_in(wanted, now.parent, key)
-    })
+    and (now.settings == was.settings or is_tidy(now, wanted))
+}
+
+spec fn is_tidy(folder: Folder, wanted: [Frozen<Values>]) -> Bool {
+  every key, setting in folder.settings {
+    setting.is_locked or setting.value != value_in(wanted, folder.parent, key)
+  }
 }
 
 proof fn settled_is_effective(
@@ -178,16 +183,23 @@ proof fn settled_is_effective(
 // Gives each folder the settings that put `wanted` into effect. One that isn't marked in `to_tidy`
 // keeps its file as it is, if that still gives the right values.
 fn settle(shape: Tree, wanted: AllValues, to_tidy: [Bool]) -> Tree {
-  proved require wanted.size == shape.folders.size
+  proved require wanted.size == shape.folders.size == to_tidy.size
   claim result.folders.size == shape.folders.size
   claim every id in 0..wanted.size {
     is_settled(shape.folders[id], result.folders[id], wanted, id)
+  }
+
+  claim every id, now in result.folders {
+    if to_tidy[id] { is_tidy(now, wanted) }
   }
 
   var folders = List<Folder>()
   for id, folder in shape.folders {
     invariant folders.size == id
     invariant every done in 0..id { is_settled(shape.folders[done], folders[done], wanted, done) }
+    invariant every done, now in folders {
+      if to_tidy[done] { is_tidy(now, wanted) }
+    }
 
     inherited = tree.inherited_from(wanted, folder.parent)
     is_right = tree.apply_shared(inherited, folder.settings).value == wanted[id].value
@@ -246,6 +258,24 @@ pub fn make(before: Tree, moved: Layout) -> Tree {
     }
   }
 
+  // Every lift that's due is made and no other, and the subfolders lose the override.
+  claim if succeeds {
+    every id in 0..result.folders.size {
+      every key: Text {
+        effective(result, id, key) == lift_rule.lifted(before, moved, id, key)
+      }
+    }
+  }
+
+  claim if succeeds {
+    every id, now in result.folders {
+      if moved.is_carried(id)
+          or (now.parent is some(parent) and lift_rule.takes_a_lift(before, moved, parent)) {
+        has_no_repeats(result, id)
+      }
+    }
+  }
+
   // Every lock is obeyed, and none is added, changed or dropped.
   claim if succeeds { tree.obeys_locks(result) }
   claim if succeeds {
@@ -261,7 +291,7 @@ pub fn make(before: Tree, moved: Layout) -> Tree {
 
   var wanted = wanted_values(before, before.resolve(), moved)
   var to_tidy = moved.carried()
-  lift.lift_shared(moved, edit wanted, edit to_tidy)
+  lift.lift_shared(proof_only(before), moved, edit wanted, edit to_tidy)
   after = settle(moved.shape, wanted, to_tidy)
   prove every id in 0..wanted.size {
     every key: Text { effective(after, id, key) == wanted[id].value.get(key) }

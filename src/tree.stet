@@ -86,7 +86,7 @@ pub fn Tree.resolve(self) -> AllValues {
 }
 
 // The nearest folder that locks `key`, starting at folder `id` and going up.
-spec fn nearest_lock(tree: Tree, id: Int, key: Text) -> Int? {
+pub spec fn nearest_lock(tree: Tree, id: Int, key: Text) -> Int? {
   decreases id
   claim if result is some(locker) {
     0 <= locker <= id < tree.folders.size and locks(tree.folders[locker].settings, key)
@@ -205,14 +205,6 @@ pub fn children_of(folders: [Folder]) -> List<List<Id>> {
 
   var children = List.filled(folders.size, List<Id>())
   for id, folder in folders {
-    invariant children.size == folders.size
-    invariant every each in 0..folders.size {
-      every child: Id {
-        children[each].count_of(child)
-          == if child < id and is_child(folders, child, each) { 1 } else { 0 }
-      }
-    }
-
     if folder.parent is some(parent) { children[parent].push(id) }
   }
 
