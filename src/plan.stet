@@ -55,6 +55,12 @@ pub spec fn has_no_repeats(after: Tree, id: Int) -> Bool {
   }
 }
 
+// Whether folder `id` would be under a lock, and should have another value than the locked one.
+pub spec fn breaks_lock(before: Tree, moved: Layout, id: Int, key: Text, locker: Int) -> Bool {
+  tree.is_locked_by(moved.shape, id, key, locker)
+    and intended(before, moved, id, key) != moved.shape.folders[locker].settings[key].value
+}
+
 // Whether folder `id` is still in the folder that it began in, wherever that one has gone.
 fn keeps_parent(before: Tree, moved: Layout, id: Id) -> Bool {
   old_parent = before.folders[moved.histories[id].origin].parent
@@ -84,6 +90,7 @@ spec fn keeps_locks(own: settings.Settings, values: Values) -> Bool {
 
 // Returns the values that should be in effect in each folder after the moves.
 fn wanted_values(before: Tree, old_values: AllValues, moved: Layout) -> AllValues {
+  proved require moved.comes_from(before)
   proved require old_values.size == before.folders.size
   proved require every id in 0..old_values.size {
     every key: Text { old_values[id].value.get(key) == effective(before, id, key) }
@@ -102,6 +109,10 @@ fn wanted_values(before: Tree, old_values: AllValues, moved: Layout) -> AllValue
     every id in 0..result.size {
       keeps_locks(before.folders[moved.histories[id].origin].settings, result[id].value)
     }
+  }
+
+  claim if fails broken {
+    breaks_lock(before, moved, broken.folder, broken.key, broken.locker)
   }
 
   var values = AllValues()
@@ -177,6 +188,18 @@ proof fn settled_is_effective(
 
   if after.folders[id].parent is some(parent) {
     settled_is_effective(shape, after, wanted, parent, key)
+  }
+}
+
+proof fn same_parents(shape: Tree, after: Tree, id: Int, outer: Int) {
+  require shape.folders.size == after.folders.size
+  require every each, now in after.folders { now.parent == shape.folders[each].parent }
+  claim tree.is_within(after, id, outer) == tree.is_within(shape, id, outer)
+}
+
+proof fn lock_stops_lifts(shape: Tree, id: Int, key: Text, locker: Int) {
+  claim if tree.is_locked_by(shape, id, key, locker) {
+    tree.nearest_lock(shape, id, key) is not none
   }
 }
 
@@ -289,6 +312,20 @@ pub fn make(before: Tree, moved: Layout) -> Tree {
     }
   }
 
+  // The moves are refused just when they would break a lock, and the refusal names one that they
+  // do.
+  claim if fails broken {
+    breaks_lock(before, moved, broken.folder, broken.key, broken.locker)
+  }
+
+  claim if succeeds {
+    every id in 0..moved.histories.size {
+      every locker in 0..moved.histories.size {
+        every key: Text { not breaks_lock(before, moved, id, key, locker) }
+      }
+    }
+  }
+
   var wanted = wanted_values(before, before.resolve(), moved)
   var to_tidy = moved.carried()
   lift.lift_shared(proof_only(before), moved, edit wanted, edit to_tidy)
@@ -297,6 +334,23 @@ pub fn make(before: Tree, moved: Layout) -> Tree {
     every key: Text { effective(after, id, key) == wanted[id].value.get(key) }
   } by {
     settled_is_effective(moved.shape, after, wanted, id, key)
+  }
+
+  prove every id in 0..wanted.size {
+    every locker in 0..wanted.size {
+      every key: Text {
+        tree.is_locked_by(after, id, key, locker) == tree.is_locked_by(moved.shape, id, key, locker)
+          and if tree.is_locked_by(after, id, key, locker) {
+            effective(after, id, key) == intended(before, moved, id, key)
+              and effective(after, locker, key) == moved.shape.folders[locker].settings[key].value
+          } else {
+            true
+          }
+      }
+    }
+  } by {
+    same_parents(moved.shape, after, id, locker)
+    lock_stops_lifts(moved.shape, id, key, locker)
   }
 
   if after.lock_conflict() is some(conflict) {

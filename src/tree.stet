@@ -41,6 +41,12 @@ pub spec fn is_within(tree: Tree, id: Int, outer: Int) -> Bool {
   id == outer or (folder.parent is some(parent) and is_within(tree, parent, outer))
 }
 
+// Whether folder `id` is bound by a lock on `key` in folder `locker`.
+pub spec fn is_locked_by(tree: Tree, id: Int, key: Text, locker: Int) -> Bool {
+  folder = tree.folders.get(locker) else return false
+  is_within(tree, id, locker) and locks(folder.settings, key)
+}
+
 // A path, as the names in it.
 pub type Route = [[u8]]
 
@@ -91,6 +97,8 @@ pub spec fn nearest_lock(tree: Tree, id: Int, key: Text) -> Int? {
   claim if result is some(locker) {
     0 <= locker <= id < tree.folders.size and locks(tree.folders[locker].settings, key)
   }
+
+  claim if result is some(locker) { is_within(tree, id, locker) }
 
   folder = tree.folders.get(id) else return none
   if locks(folder.settings, key) { return id }
@@ -157,6 +165,8 @@ pub fn Tree.lock_conflict(self) -> LockConflict? {
   claim if result is some(found) {
     effective(self, found.folder, found.key) != effective(self, found.locker, found.key)
   }
+
+  claim if result is some(found) { is_locked_by(self, found.folder, found.key, found.locker) }
 
   for id, folder in @folders {
     invariant every done in 0..id {
