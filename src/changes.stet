@@ -2,7 +2,7 @@
 import ./layout { Layout }
 import ./settings { Settings }
 import ./settings_file
-import ./tree { Tree }
+import ./tree { Tree, effective, joined, path_of }
 
 // A settings file to create, edit or remove. Its text is none when there's no file.
 pub data FileChange {
@@ -20,11 +20,44 @@ pub data ValueChange { key: Text, was: Text?, now: Text? }
 pub data DashboardChange { path: Text, values: List<ValueChange> }
 
 fn lines_only_in(these: Settings, others: Settings) -> List<Text> {
+  claim every key, setting in these {
+    others.get(key) == setting or result.has(settings_file.format_line(key, setting))
+  }
+
+  claim every line in result {
+    any key, setting in these {
+      others.get(key) != setting and line == settings_file.format_line(key, setting)
+    }
+  }
+
   keys = these.keys().sorted().filter(key => others.get(key) != these[key])
   keys.map(key => settings_file.format_line(key, these[key]))
 }
 
+// Whether this is the entry for folder `id` of `after`, whose settings have changed.
+pub spec fn FileChange.is_for(self, before: Tree, moved: Layout, after: Tree, id: Int) -> Bool {
+  origin = moved.histories.get(id)?.origin else return false
+  was = before.folders.get(origin) else return false
+  now = after.folders.get(id) else return false
+  now.settings != was.settings
+    and @old_path.bytes == joined(path_of(before, origin), settings_file.name.bytes)
+    and @new_path.bytes == joined(path_of(after, id), settings_file.name.bytes)
+    and @old_text == was.text
+    and @removed_lines == lines_only_in(was.settings, now.settings)
+    and @added_lines == lines_only_in(now.settings, was.settings)
+}
+
 pub fn of_files(before: Tree, moved: Layout, after: Tree) -> List<FileChange> {
+  // There's an entry for each folder whose settings change, and for no other.
+  claim every id, now in after.folders {
+    now.settings == before.folders[moved.histories[id].origin].settings
+      or any file in result { file.is_for(before, moved, after, id) }
+  }
+
+  claim every file in result {
+    any id in 0..after.folders.size { file.is_for(before, moved, after, id) }
+  }
+
   (old_paths, new_paths) = (before.paths(), after.paths())
   var changes = List<FileChange>()
   for id, now in after.folders {
@@ -45,19 +78,77 @@ pub fn of_files(before: Tree, moved: Layout, after: Tree) -> List<FileChange> {
   changes
 }
 
+// Whether `values` has each key that differs between two folders, and no other, with both values.
+pub spec fn lists_changes(
+  values: [ValueChange],
+  before: Tree,
+  origin: Int,
+  after: Tree,
+  id: Int,
+) -> Bool {
+  (every key: Text {
+    effective(before, origin, key) == effective(after, id, key)
+      or any value in values { value.key == key }
+  })
+    and every value in values {
+      value.was == effective(before, origin, value.key)
+        and value.now == effective(after, id, value.key)
+        and value.was != value.now
+    }
+}
+
+// Whether this is the entry for the dashboard `name`, in folder `id` of `after`.
+pub spec fn DashboardChange.is_for(
+  self,
+  before: Tree,
+  moved: Layout,
+  after: Tree,
+  id: Int,
+  name: Text,
+) -> Bool {
+  origin = moved.histories.get(id)?.origin else return false
+  @path.bytes == joined(path_of(after, id), name.bytes)
+    and lists_changes(@values, before, origin, after, id)
+}
+
+// Whether each dashboard in folder `id` has an entry, unless it keeps all of its settings.
+pub spec fn covers(
+  changes: [DashboardChange],
+  before: Tree,
+  moved: Layout,
+  after: Tree,
+  id: Int,
+) -> Bool {
+  origin = moved.histories.get(id)?.origin else return false
+  folder = after.folders.get(id) else return false
+  (every key: Text { effective(after, id, key) == effective(before, origin, key) })
+    or every name in folder.dashboards {
+      any change in changes { change.is_for(before, moved, after, id, name) }
+    }
+}
+
 pub fn of_dashboards(before: Tree, moved: Layout, after: Tree) -> List<DashboardChange> {
+  // No dashboard's settings change without an entry.
+  claim every id in 0..after.folders.size { covers(result, before, moved, after, id) }
+
   (old_values, new_values, paths) = (before.resolve(), after.resolve(), after.paths())
   var changes = List<DashboardChange>()
   for id, folder in after.folders {
+    invariant every done in 0..id { covers(changes, before, moved, after, done) }
+
     was = old_values[moved.histories[id].origin].value
     now = new_values[id].value
     if was == now { continue }
 
     keys = settings.differing_keys(was, now).keys().sorted()
     values = keys.map(key => ValueChange { key, was: was.get(key), now: now.get(key) })
-    for dashboard in folder.dashboards {
-      changes.push(DashboardChange { path: tree.join(paths[id], dashboard), values })
-    }
+    prove every key: Text { keys.has(key) == (was.get(key) != now.get(key)) }
+    prove lists_changes(values, before, moved.histories[id].origin, after, id)
+    added =
+      folder.dashboards.map(name => DashboardChange { path: tree.join(paths[id], name), values })
+    prove every at, name in folder.dashboards { added[at].is_for(before, moved, after, id, name) }
+    prove covers(added, before, moved, after, id)
+    changes.append(added)
   }
 
   changes

@@ -93,7 +93,19 @@ fn carry_out(root: io.Folder, job: Job, after: Tree) {
   }
 }
 
+// Whether the job changes just these files, and makes just these moves.
+spec fn is_job_for(job: Job, list: [Move], files: [FileChange]) -> Bool {
+  job.edits.size == files.size
+    and job.renames.size == list.size
+    and (every at, file in files { job.edits[at].path == file.old_path })
+    and every at, move in list {
+      job.renames[at].from == move.from and job.renames[at].to == move.to
+    }
+}
+
 fn job_for(list: [Move], files: [FileChange]) -> Job {
+  claim is_job_for(result, list, files)
+
   Job {
     edits: files.map(file => Edit {
       path: file.old_path,
@@ -113,6 +125,37 @@ pub fn move_folders(top: Path, list: [Move], is_dry_run: Bool) -> Text {
   claim if is_dry_run {
     carry_out never called and undo_interrupted_move never called
   }
+
+  // The plan is for these moves, on the tree that was read.
+  claim before plan.make(start, moved) {
+    (last disk.read_tree(_) returned found and identical(found, start))
+      and any layout.arrange(from, asked) returned made {
+        identical(from, start) and asked == list and identical(made, moved)
+      }
+  }
+
+  // The report compares that tree with the plan, and has every file that the job changes.
+  claim before changes.of_files(start, moved, planned) {
+    any plan.make(a, b) returned made { identical((a, b, made), (start, moved, planned)) }
+  }
+
+  claim before changes.of_dashboards(start, moved, planned) {
+    any plan.make(a, b) returned made { identical((a, b, made), (start, moved, planned)) }
+  }
+
+  claim before report.moves_made(made, files, dashboards) {
+    made == list and changes.of_files returned files and changes.of_dashboards returned dashboards
+  }
+
+  claim before carry_out(_, job, _) {
+    any report.moves_made(_, files, _) returned _ { is_job_for(job, list, files) }
+  }
+
+  claim if succeeds {
+    last report.moves_made returned text and result.starts_with(text)
+  }
+
+  claim if succeeds and not is_dry_run and not list.is_empty() { carry_out returned _ }
 
   claim never uses files except [
     files.read,

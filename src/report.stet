@@ -31,37 +31,83 @@ fn describe(value: Str?) -> Text {
   if value is some(text) { "\"{text}\"" } else { "unset" }
 }
 
+fn heading(file: FileChange) -> Text {
+  claim result.ends_with(" {file.new_path}")
+
+  verb = if file.old_text is none {
+    "create"
+  } else if file.new_text is none {
+    "remove"
+  } else {
+    "edit"
+  }
+
+  "{verb} {file.new_path}"
+}
+
+fn file_lines(file: FileChange) -> List<Text> {
+  claim result.has(heading(file))
+
+  var lines: List<Text> = [heading(file)]
+  lines.append(file.removed_lines.map(line => "  - {line}"))
+  lines.append(file.added_lines.map(line => "  + {line}"))
+  lines
+}
+
+fn dashboard_lines(dashboard: DashboardChange) -> List<Text> {
+  claim result.has("inherit {dashboard.path}")
+
+  var lines: List<Text> = ["inherit {dashboard.path}"]
+  lines.append(
+    dashboard.values.map(value => "  {value.key}: {describe(value.was)} -> {describe(value.now)}")
+  )
+  lines
+}
+
+// Whether `output` has `line`, in the form that's safe to print.
+pub spec fn says(output: Text, line: Text) -> Bool {
+  output.contains(printf.replace_control_chars(line) + "\n")
+}
+
+fn printable(lines: [Text]) -> Text {
+  claim every line in lines { says(result, line) }
+
+  var output = ""
+  for done, line in lines {
+    invariant every earlier in lines[..done] { says(output, earlier) }
+
+    add_line(edit output, line)
+  }
+
+  output
+}
+
 // Lists the moves, every settings file that they touch, and the dashboards that inherit anew.
 pub fn moves_made(list: [Move], files: [FileChange], dashboards: [DashboardChange]) -> Text {
-  var output = ""
-  for move in list { add_line(edit output, "move {move.from} -> {move.to}") }
-  for file in files {
-    verb = if file.old_text is none {
-      "create"
-    } else if file.new_text is none {
-      "remove"
-    } else {
-      "edit"
-    }
-
-    add_line(edit output, "{verb} {file.new_path}")
-    for line in file.removed_lines { add_line(edit output, "  - {line}") }
-    for line in file.added_lines { add_line(edit output, "  + {line}") }
-  }
-
-  for dashboard in dashboards {
-    add_line(edit output, "inherit {dashboard.path}")
-    for value in dashboard.values {
-      add_line(edit output, "  {value.key}: {describe(value.was)} -> {describe(value.now)}")
-    }
-  }
+  claim every file in files { says(result, heading(file)) }
+  claim every dashboard in dashboards { says(result, "inherit {dashboard.path}") }
 
   counts = [
     list.size.with_noun("move", "moves"),
     "{files.size.with_noun("settings file", "settings files")} touched",
     "{dashboards.size.with_noun("dashboard", "dashboards")} changed",
   ]
-  output + counts.join(", ") + "\n"
+  var lines = list.map(move => "move {move.from} -> {move.to}")
+  for done, file in files {
+    invariant every earlier in files[..done] { lines.has(heading(earlier)) }
+
+    lines.append(file_lines(file))
+  }
+
+  for done, dashboard in dashboards {
+    invariant every file in files { lines.has(heading(file)) }
+    invariant every earlier in dashboards[..done] { lines.has("inherit {earlier.path}") }
+
+    lines.append(dashboard_lines(dashboard))
+  }
+
+  lines.push(counts.join(", "))
+  printable(lines)
 }
 
 // `shape` has the folders where the moves would have put them.

@@ -226,7 +226,22 @@ pub fn join(folder_path: Str, name: Str) -> Text {
   if folder_path.is_empty() { name } else { "{folder_path}/{name}" }
 }
 
+pub spec fn joined(folder_path: [u8], name: [u8]) -> [u8] {
+  if folder_path.is_empty() { name } else { folder_path + ['/'] + name }
+}
+
+pub spec fn path_of(tree: Tree, id: Int) -> [u8] {
+  decreases id
+
+  folder = tree.folders.get(id) else return []
+  parent = folder.parent else return []
+  joined(path_of(tree, parent), folder.name.bytes)
+}
+
 pub fn Tree.paths(self) -> List<Text> {
+  claim result.size == @folders.size
+  claim every id, path in result { path.bytes == path_of(self, id) }
+
   var paths = List<Text>()
   for folder in @folders {
     paths.push(if folder.parent is some(parent) { join(paths[parent], folder.name) } else { "" })
