@@ -94,6 +94,71 @@ test "a power cut during an undo doesn't stop the next one" {
   expect files() == old_files
 }
 
+test "a committed edit outlasts a power cut, even where no folder moved" {
+  apply(top(), Job { ..swap_job, renames: [] })
+  commit(top())
+  Disk.restart(each(0..10))
+  undo(top())
+  expect files() == [("a/data", "A"), ("a/edited", "new"), ("b/created", "new"), ("b/data", "B")]
+}
+
+// Runs `work` with a disk that fails after this many changes. As after a kill, its last changes can
+// then be seen, but may not be durable. Returns whether it got to the end.
+fn stopped_after<E>(changes: Int, work: fn() fails E) -> Bool {
+  Disk.failing_changes = [changes]
+  is_done = {
+    work()
+    true
+  } catch _ {
+    false
+  }
+
+  Disk.failing_changes = []
+  is_done
+}
+
+// Runs an undo in which the power fails after this many changes, and then one more.
+fn undo_with_power_cut(changes: Int) {
+  Disk.power_loss_after = changes
+  undo(top()) catch _ {}
+  Disk.restart(each(0..6))
+  undo(top())
+}
+
+test "a commit that's stopped, and then a power cut, leave the old tree or the new one" {
+  apply(top(), swap_job)
+  changes = each(0..=2)
+  is_done = stopped_after(changes, () => commit(top()))
+  if changes == 2 { expect is_done }
+  undo_with_power_cut(each(0..=12))
+  expect files() == new_files or (files() == old_files and not is_done)
+}
+
+test "an undo that's stopped, and then a power cut, don't stop the next one" {
+  set_time_limit(120s)
+  apply(top(), swap_job)
+  changes = each(0..=30)
+  is_done = stopped_after(changes, () => undo(top()))
+  if changes == 30 { expect is_done }
+  undo_with_power_cut(each(0..=8))  // By then it has synced what the first one left.
+  expect files() == old_files
+}
+
+test "a folder that has gone, or a name that has been taken, doesn't stop the undo" {
+  rename = each(Rename { from: "gone", to: "free" }, Rename { from: "a", to: "b" })
+  expect apply(top(), Job { ..swap_job, renames: swap_job.renames + [rename] }) fails
+  undo(top())
+  expect files() == old_files
+}
+
+test "a damaged job is kept, with the originals" {
+  apply(top(), swap_job)
+  top().save(job_path, "\{")
+  as_found = files()
+  expect undo(top()) fails Obstacle { .. }
+  expect files() == as_found
+}
+
 test "a file that has changed since it was read, or that's in the way, is kept" {
   path = each("a/edited", "b/removed", "b/created", "a/edited.rehome-draft")
   top().save(path, "theirs")

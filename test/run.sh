@@ -99,6 +99,8 @@ interrupt TERM
 # A kill is undone, unless it came too late.
 interrupt KILL
 if [ -e many/.rehome-journal/job ]; then
+  # The journal holds the text of settings files that other users may not be allowed to read.
+  [ "$(stat -c %a many/.rehome-journal)" = 700 ]
   expect_exit 4 "$PROGRAM" show many
   expect_exit 0 "$PROGRAM" recover many
   diff -r expected many
