@@ -65,7 +65,13 @@ fn carry_out(root: io.Folder, job: Job, after: Tree) {
   claim journal.apply.calls.size <= 1
   claim before journal.commit(_) { not journal.undo called }
   claim journal.commit called or journal.undo called
+
+  // It only reports success after a commit, and that nothing was moved after an undo.
   claim if succeeds { journal.commit returned _ }
+  claim if fails failure {
+    failure.outcome == if journal.undo returned _ { Outcome.not_made } else { Outcome.unfinished }
+  }
+
   claim never uses files except [
     files.read,
     journal.apply,

@@ -1,5 +1,6 @@
 // These tests run the real main on a simulated machine.
 import sim
+import unix
 import server/scenarios {
   CommandResult, check_all_or_nothing, check_concurrent, main_host, read_file, remove_file,
   run_command, start_command, write_file,
@@ -387,6 +388,25 @@ test "a move is undone if another program changes the tree meanwhile" with scena
   expect outcomes == [(:planning, 0), (:planning, 3), (:under_way, 3), (:moved, 3), (:moved, 0)]
 }
 
+// Returns the number of the first file operation that finds `move_sales` at this stage.
+fn first_operation_at(stage: Stage) -> Int {
+  var operation = 0, is_there = false
+  while not is_there {
+    operation += 1
+    with_company(() => {
+      (_, found) =
+        sim.pause_at_file_operation(operation, 1m, move_sales, _ => stage_of_sales_move())
+      is_there = (found else panic("the move never got there")) == stage
+    })
+  }
+
+  operation
+}
+
+fn move_sales_with(operation: Int, interfere: concurrent fn(Int)) -> CommandResult {
+  sim.pause_at_file_operation(operation, 1m, move_sales, interfere).0
+}
+
 test "a move is undone if a dashboard goes meanwhile, or a settings file breaks" with scenarios {
   is_removal = each(false, true)
   meddled = files_after(() => remove_or_break(is_removal))
@@ -396,24 +416,69 @@ test "a move is undone if a dashboard goes meanwhile, or a settings file breaks"
     "uk/settings.conf:1: expected KEY = VALUE or unset KEY, with or without lock before it"
   }
 
-  var operation = 0, has_meddled = false
-  while not has_meddled {
-    operation += 1
-    with_company(() => {
-      (outcome, paused) = sim.pause_at_file_operation(operation, 1m, move_sales, _ => {
-        if stage_of_sales_move() is :planning { return false }
-        remove_or_break(is_removal)
-        true
-      })
-
-      has_meddled = paused else panic("the move never got under way")
-      if has_meddled {
-        expect outcome == failure(3, "{message}; nothing was moved") and all_files() == meddled
-      }
-    })
-  }
+  operation = first_operation_at(:under_way)
+  with_company(() => {
+    expect move_sales_with(operation, _ => remove_or_break(is_removal))
+      == failure(3, "{message}; nothing was moved")
+    expect all_files() == meddled
+  })
 }
 
 fn remove_or_break(is_removal: Bool) {
   if is_removal { remove_file("t/eu/vat.dashboard") } else { write_file("t/uk/settings.conf", "?") }
+}
+
+test "an undo that would overwrite an edit stops with its own exit code" with scenarios {
+  operation = first_operation_at(:moved)
+  with_company(() => {
+    obstacle = "us/sales/settings.conf has been edited since, so move it out of the way"
+    expect move_sales_with(
+      operation,
+      _ => write_file("t/eu/sales/settings.conf", "week = monday\n"),
+    )
+      == failure(
+        4,
+        "another program changed the tree meanwhile, and the moves can't be undone: {obstacle}; then run `rehome recover`",
+      )
+    expect run_command(each("recover t", "move t -"))
+      == failure(4, "an interrupted move can't be undone: {obstacle}")
+    expect read_file("t/us/sales/settings.conf") == "week = monday\n"
+
+    remove_file("t/us/sales/settings.conf")
+    expect run_command("recover t") == failure(0, "an interrupted move was undone")
+    expect run_command("show t").stdout == company_settings
+  })
+}
+
+test "a signal never leaves a move or an undo half done" with scenarios {
+  set_time_limit(120s)
+  signal: unix.SignalKind = each(:int, :term, :hup, :quit)
+  is_undo = each(false, true)
+  once_moved = first_operation_at(:moved)
+  not_moved = files_after(() => write_file("moves", "us/sales -> eu/"))
+  var operation = 0, is_over = false
+  while not is_over {
+    operation += 1
+    with_company(() => {
+      write_file("moves", "us/sales -> eu/")
+      if is_undo { _ = move_sales_with(once_moved, caller => sim.kill(caller)) }
+      at_first = all_files()
+      process = start_command(if is_undo { "recover t" } else { "move t moves" })
+      (_, signaled) = sim.pause_at_file_operation(
+        operation,
+        1m,
+        () => process.wait_for_exit(1m),
+        _ => process.signal(signal),
+      )
+
+      is_over = signaled is none
+      if all_files() == at_first { return }
+      if is_undo {
+        expect all_files() == not_moved
+      } else {
+        expect stage_of_sales_move() is :moved
+          and not all_files().any((path, _) => path.contains("rehome"))
+      }
+    })
+  }
 }
