@@ -50,6 +50,24 @@ test "show lists each dashboard's effective settings" with scenarios {
   })
 }
 
+test "a hidden folder is part of the tree, and only a name's end makes it a dashboard"
+    with scenarios {
+  with_company(() => {
+    write_file("t/.drafts/.q2.dashboard", "")
+    write_file("t/.drafts/q2.dashboard.bak", "")
+    expect run_command("show t").stdout
+      == ".drafts/.q2.dashboard\n  currency = USD\n  timezone = UTC\n" + company_settings
+  })
+}
+
+test "a list of moves that can't be read is reported" with scenarios {
+  with_company(() => {
+    write_file("moves", concat(["us -> caf", [0xe9]]))
+    expect run_command("move t moves") == failure(2, "the moves aren't UTF-8")
+    expect run_command("move t missing") == failure(2, "missing: no such file or folder")
+  })
+}
+
 test "a subfolder isn't taken for the whole tree" with scenarios {
   with_company(() => {
     expect run_command("show t/{each("eu", "us")}")

@@ -65,4 +65,7 @@ test "a refusal names the lock and the folder" {
 
 test "a name can't add a line of its own" {
   expect effective_settings(tree_of([("", ""), ("a\nb*", "")])) == "a\u{fffd}b/main.dashboard\n"
+  expect reported([("", "c = 1"), ("b", "c = 2"), ("x", ""), ("x/a\nb*", "c = 1")], "x -> b/")
+    .lines()
+    .has("remove b/x/a\u{fffd}b/settings.conf")
 }

@@ -53,6 +53,22 @@ test "what's written reads back" (first: [(Key, Text?, Bool)], second: [(Key, Te
   expect settings_of(rewrite(text, drawn_settings(second)) else "") == drawn_settings(second)
 }
 
+test "no comment is lost, changed or reordered" (
+  lines: [(Key, Bool, Text)],
+  wanted: [(Key, Text?, Bool)],
+) {
+  var text = "", comments = List<Text>(), used = Set<Key>()
+  for (key, is_indented, words) in lines {
+    comments.push("{if is_indented { " \t" } else { "" }}#{words.replace("\n", " ")}\n")
+    text.add(comments[comments.size - 1])
+    if used.add(key) { text.add("{key} = 1\n") }
+  }
+
+  rewritten = rewrite(text, drawn_settings(wanted)) else ""
+  kept = rewritten.split_inclusive('\n').filter(line => line.trim().starts_with("#"))
+  expect kept.join("") == comments.join("")
+}
+
 test "any text is refused, or can be rewritten" (text: Text) {
   contents = parse(text) catch _ { return }
   expect settings_of(rewrite(text, contents.settings) else "") == contents.settings

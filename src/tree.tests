@@ -32,4 +32,7 @@ test "trees are compared by path, whatever their order" {
   expect not sample.is_same_as(tree_of([("", ""), ("x*", "a = 1"), ("x/y", "")]))
   expect not sample.is_same_as(tree_of([("", ""), ("x*", "a = 1"), ("z", "")]))
   expect not sample.is_same_as(tree_of([("", ""), ("x*", "a = 1"), ("y", ""), ("z", "")]))
+
+  renamed = Folder { ..sample.folders[1], dashboards: ["other.dashboard"] }
+  expect not sample.is_same_as(Tree { folders: [sample.folders[0], renamed, sample.folders[2]] })
 }
