@@ -53,8 +53,6 @@ pub fn Layout.carried(self) -> List<Bool> {
 
   var carried = List<Bool>()
   for id, folder in @shape.folders {
-    invariant carried.size == id
-
     carried.push(@histories[id].is_moved or (folder.parent is some(parent) and carried[parent]))
   }
 

@@ -174,7 +174,6 @@ pub fn lift_shared(
   for id, folder in reverse moved.shape.folders {
     // Subfolders come later in the list, so their values are final when their parent is reached.
     invariant is_lifted_from(before, moved, values, id)
-    invariant values.size == moved.histories.size == to_tidy.size == affected.size
     invariant every each in 0..values.size {
       affected[each]
         == (is_affected(moved, each) or any child in id..values.size {

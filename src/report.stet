@@ -73,11 +73,7 @@ fn printable(lines: [Text]) -> Text {
   claim every line in lines { says(result, line) }
 
   var output = ""
-  for done, line in lines {
-    invariant every earlier in lines[..done] { says(output, earlier) }
-
-    add_line(edit output, line)
-  }
+  for line in lines { add_line(edit output, line) }
 
   output
 }
