@@ -33,7 +33,7 @@
   file that's rewritten. Elsewhere they're left alone.
 - Lifts are tried in what moves, in its old and new parents, and above any folder that took a lift.
   None happens for a key that's locked in a subfolder, in the parent or above it, or that the parent
-  inherits anew.
+  inherits anew. A folder that a move only passes through counts as an old parent.
 - A rewrite keeps comments, other lines, line ends and permissions. New keys go at the end. A file
   that would be blank is removed.
 - The report gives each file's path after the moves. A file that only travels with its folder isn't
@@ -48,6 +48,7 @@
 - Runs on one tree wait for each other. Once files start to change, Ctrl-C and SIGTERM are ignored
   until the moves are finished.
 - If another program changes the tree's folders, settings or list of dashboards during a move, or
-  has a file open for writing that the move would replace, the move is undone.
+  has a file open for writing that the move would replace, the move is undone. A change that
+  comes after the final reading of its folder counts as made after the move.
 - An undo never overwrites an edit. It keeps a created file that was edited since, and stops to ask
   about a rewritten one.

@@ -65,6 +65,7 @@ pub spec fn rerouted(at: Route, move: Move) -> Route {
   if from.is_prefix_of(at) { move.to.parts('/') + at[from.size..] } else { at }
 }
 
+// Where the folder that began at `start` is after all of these moves.
 pub spec fn route_after(start: Route, list: [Move]) -> Route {
   move = list.last() else return start
   rerouted(route_after(start, list[..list.size - 1]), move)
@@ -103,7 +104,7 @@ type Draft {
   folders: List<Folder>,
   histories: List<History>,
   by_name: Map<(Id, Text), Id>,
-  routes: ProofOnly<List<Route>>,
+  routes: ProofOnly<List<Route>>,  // where each folder is now
 }
   claim @folders.size > 0
   claim @folders.size == @histories.size == @routes.size
@@ -157,6 +158,7 @@ fn refusal(move: Move, message: Text) -> BadMove {
   BadMove { line_number: move.line_number, message }
 }
 
+// A path names only one folder.
 proof fn routes_differ(draft: Draft, a: Id, b: Id) {
   require a < draft.folders.size and b < draft.folders.size
   require draft.routes[a] == draft.routes[b]
