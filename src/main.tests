@@ -407,11 +407,12 @@ test "a move is undone if another program changes the tree meanwhile" with scena
 }
 
 // Returns the number of the first file operation that finds `move_sales` at this stage.
-fn first_operation_at(stage: Stage) -> Int {
+fn first_operation_at(stage: Stage, has_teams: Bool = false) -> Int {
   var operation = 0, is_there = false
   while not is_there {
     operation += 1
     with_company(() => {
+      if has_teams { write_teams() }
       (_, found) =
         sim.pause_at_file_operation(operation, 1m, move_sales, _ => stage_of_sales_move())
       is_there = (found else panic("the move never got there")) == stage
@@ -465,6 +466,40 @@ test "an undo that would overwrite an edit stops with its own exit code" with sc
     remove_file("t/us/sales/settings.conf")
     expect run_command("recover t") == failure(0, "an interrupted move was undone")
     expect run_command("show t").stdout == company_settings
+  })
+}
+
+// With these, `move_sales` lifts a currency out of north and south, into a new file in us.
+fn write_teams() {
+  remove_file("t/us/home.dashboard")
+  write_file("t/us/north/settings.conf", "currency = CAD\n")
+  write_file("t/us/north/n.dashboard", "n")
+  write_file("t/us/south/settings.conf", "# South\ncurrency = CAD\n")
+  write_file("t/us/south/s.dashboard", "s")
+}
+
+const new_line = "week = monday\n"
+
+// Adds a line to a folder's settings file, wherever `move_sales` has left that folder.
+fn add_line_in(folder: Str) {
+  place = if folder == "us/sales" and stage_of_sales_move() is :moved { "eu/sales" } else { folder }
+  path = "t/{place}/settings.conf"
+  write_file(path, ((read_file(path) else "").bytes) + new_line)
+}
+
+fn edited_since(folder: Str) -> CommandResult {
+  obstacle = "{folder}/settings.conf has been edited since, so move it out of the way"
+  failure(4, "an interrupted move can't be undone: {obstacle}")
+}
+
+test "an undo doesn't leave a lifted override behind in a file that was edited" with scenarios {
+  operation = first_operation_at(:moved, has_teams: true)
+  with_company(() => {
+    write_teams()
+    _ = move_sales_with(operation, caller => sim.kill(caller))
+    add_line_in("us")
+    expect run_command("recover t") == edited_since("us")
+    expect read_file("t/us/settings.conf") == "currency = CAD\n{new_line}"
   })
 }
 
