@@ -484,7 +484,8 @@ const new_line = "week = monday\n"
 fn add_line_in(folder: Str) {
   place = if folder == "us/sales" and stage_of_sales_move() is :moved { "eu/sales" } else { folder }
   path = "t/{place}/settings.conf"
-  write_file(path, ((read_file(path) else "").bytes) + new_line)
+  text = read_file(path) else ""
+  write_file(path, "{text}{new_line}")
 }
 
 fn edited_since(folder: Str) -> CommandResult {
@@ -501,6 +502,64 @@ test "an undo doesn't leave a lifted override behind in a file that was edited" 
     expect run_command("recover t") == edited_since("us")
     expect read_file("t/us/settings.conf") == "currency = CAD\n{new_line}"
   })
+}
+
+// What `move_sales` does to each folder's settings file, when there are teams.
+table Fate  | folder: Str {
+  created   | "us"
+  removed   | "us/north"
+  rewritten | "us/south"
+  moved     | "us/sales"
+  untouched | "eu"
+}
+
+data OldTrees { plain: Map<Text, List<u8>>, edited: Map<Text, List<u8>> }
+
+fn old_trees(fate: Fate) -> OldTrees {
+  OldTrees {
+    plain: files_after(write_teams),
+    edited: files_after(() => {
+      write_teams()
+      add_line_in(fate.folder)
+    }),
+  }
+}
+
+// Checks an undo that met a new line. Either the tree is the old one with just that line added, or
+// the line is kept and the user is asked, and doing what's asked brings the old tree back.
+fn check_undo(outcome: CommandResult, fate: Fate, trees: OldTrees) {
+  if outcome.exit_code == 0 or fate is :untouched {
+    expect outcome == failure(0, "an interrupted move was undone")
+    expect all_files() == trees.edited
+    return
+  }
+
+  path = "t/{fate.folder}/settings.conf"
+  expect outcome == edited_since(fate.folder)
+  expect read_file(path) is some(text) and text.ends_with(new_line)
+  remove_file(path)
+  expect run_command("recover t") == failure(0, "an interrupted move was undone")
+  expect all_files() == trees.plain
+}
+
+test "wherever a move is killed, its undo keeps a later edit and nothing of its own"
+    with scenarios {
+  set_time_limit(120s)
+  fate = each(Fate.all)
+  trees = old_trees(fate)
+  var operation = first_operation_at(:under_way, has_teams: true), is_pending = true
+  while is_pending {
+    with_company(() => {
+      write_teams()
+      _ = move_sales_with(operation, caller => sim.kill(caller))
+      is_pending = read_file("t/.rehome-journal/job") is not none
+      if not is_pending { return }
+      add_line_in(fate.folder)
+      check_undo(run_command("recover t"), fate, trees)
+    })
+
+    operation += 1
+  }
 }
 
 test "a signal never leaves a move or an undo half done" with scenarios {
