@@ -50,5 +50,5 @@
 - If another program changes the tree's folders, settings or list of dashboards during a move, or
   has a file open for writing that the move would replace, the move is undone. A change that
   comes after the final reading of its folder counts as made after the move.
-- An undo never overwrites an edit. It keeps a created file that was edited since, and stops to ask
-  about a rewritten one.
+- An undo never overwrites an edit, and never leaves the move's overrides in an edited file. It
+  stops to ask about a file that the move creates, rewrites or removes, if that was edited since.

@@ -120,12 +120,21 @@ fn move_back(root: io.Folder, index: Int, rename: Rename) {
   root.remove(mark_path(index))
 }
 
+fn Edit.edited_since(self) -> Obstacle {
+  Obstacle { message: "{@path} has been edited since, so move it out of the way" }
+}
+
 fn restore_file(root: io.Folder, index: Int, change: Edit) {
-  if root.exists(change.draft_path()) { root.remove(change.draft_path(), durable: false) }
+  has_draft = root.exists(change.draft_path())
+  if has_draft { root.remove(change.draft_path(), durable: false) }
 
   if change.old_text is none {
-    if change.is_written(read_if_present(root, change.path)) {
+    created = read_if_present(root, change.path)
+    if change.is_written(created) {
       root.remove(change.path, durable: false)
+    } else if created is not none and not has_draft {
+      // It may be our file with an edit, and our overrides in it would change the old tree.
+      fail change.edited_since()
     }
 
     return
@@ -138,7 +147,7 @@ fn restore_file(root: io.Folder, index: Int, change: Edit) {
   } else if change.is_written(current) or current == original {
     root.rename(original_path(index), change.path, durable: false)
   } else {
-    fail Obstacle { message: "{change.path} has been edited since, so move it out of the way" }
+    fail change.edited_since()
   }
 }
 
