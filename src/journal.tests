@@ -179,6 +179,14 @@ test "an edit made after a crash isn't overwritten" {
   expect files() == old_files
 }
 
+test "an undo doesn't take a file away from a program that's writing to it" {
+  apply(top(), swap_job)
+  writer = top().open_to_write("a/created")
+  expect undo(top()) fails Obstacle { .. }
+  writer.add(" and theirs")
+  expect top().read_text("b/created") == "new and theirs"
+}
+
 test "a folder made after a crash isn't mistaken for the one that moved" {
   apply(top(), swap_job)
   top().make_folders("c")
