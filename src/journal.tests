@@ -187,6 +187,22 @@ test "an undo doesn't take a file away from a program that's writing to it" {
   expect top().read_text("b/created") == "new and theirs"
 }
 
+test "what's written to an open file outlasts an undo that's stopped, and a power cut" {
+  (new_path, old_path) = each(("a/created", "b/created"), ("b/edited", "a/edited"))
+  apply(top(), swap_job)
+  writer = top().open_to_write(new_path)
+  expect not stopped_after(each(0..=30), () => undo(top()))
+  writer.add(" and theirs")
+  writer.sync()
+  if each(false, true) { Disk.restart(each(0..6)) }
+
+  expect undo(top()) fails Obstacle { .. }
+  expect top().read_text(old_path) == "new and theirs"
+  top().remove(old_path)
+  undo(top())
+  expect files() == old_files
+}
+
 test "a folder made after a crash isn't mistaken for the one that moved" {
   apply(top(), swap_job)
   top().make_folders("c")

@@ -562,6 +562,30 @@ test "wherever a move is killed, its undo keeps a later edit and nothing of its 
   }
 }
 
+test "an edit that's saved during an undo is never lost" with scenarios {
+  set_time_limit(120s)
+  fate = each(Fate.all)
+  trees = old_trees(fate)
+  once_moved = first_operation_at(:moved, has_teams: true)
+  var operation = 0, is_over = false
+  while not is_over {
+    operation += 1
+    with_company(() => {
+      write_teams()
+      _ = move_sales_with(once_moved, caller => sim.kill(caller))
+      (outcome, saved) = sim.pause_at_file_operation(
+        operation,
+        1m,
+        () => run_command("recover t"),
+        _ => add_line_in(fate.folder),
+      )
+
+      is_over = saved is none
+      if not is_over { check_undo(outcome, fate, trees) }
+    })
+  }
+}
+
 test "a signal never leaves a move or an undo half done" with scenarios {
   set_time_limit(120s)
   signal: unix.SignalKind = each(:int, :term, :hup, :quit)
