@@ -51,4 +51,5 @@
   has a file open for writing that the move would replace, the move is undone. A change that
   comes after the final reading of its folder counts as made after the move.
 - An undo never overwrites an edit, and never leaves the move's overrides in an edited file. It
-  stops to ask about a file that the move creates, rewrites or removes, if that was edited since.
+  stops to ask about a file that the move creates, rewrites or removes, if that was edited since,
+  or is a new file that's open for writing. One that holds just what the move wrote is the move's.

@@ -37,16 +37,24 @@ fn mark_path(index: Int) -> Text { "{folder}/move-{index}" }
 // A draft is made beside its file, so that a new one gets that folder's group and default ACL.
 fn Edit.draft_path(self) -> Text { "{@path}.rehome-draft" }
 
+// Where an undo puts the new file while it checks it. That's never on another disk.
+fn Edit.aside_path(self) -> Text { "{@path}.rehome-aside" }
+
 fn Job.edited_folders(self) -> List<Text> {
   @edits.map(each => Text(split_path(each.path).0)) + [folder]
 }
 
+// Whether removing a file that should hold `text` loses nobody's work. The file has to be set aside
+// first, so that nobody else can open it and the answer can't go out of date.
+fn is_untouched(root: io.Folder, path: Str, text: Str) -> Bool {
+  root.is_open_for_writing(path) != true and root.read(path) == text.bytes
+}
+
 fn replace_file(root: io.Folder, index: Int, change: Edit) {
   if change.old_text is some(text) {
-    // Once it's set aside nobody else can open it, so these checks can't go out of date.
     original = original_path(index)
     root.rename_new(change.path, original, durable: false)
-    if root.is_open_for_writing(original) == true or root.read(original) != text.bytes {
+    if not is_untouched(root, original, text) {
       fail Obstacle { message: "another program is changing {change.path}" }
     }
   }
@@ -67,9 +75,11 @@ fn move_folder(root: io.Folder, index: Int, rename: Rename) {
 
 // Does the job, but doesn't commit it. If this fails, call `undo`.
 pub fn apply(root: io.Folder, job: Job) {
-  // `undo` removes whatever has a draft's name, so nothing of the user's may have one.
+  // `undo` takes whatever has these names for its own, so nothing of the user's may have one.
   for change in job.edits {
-    if root.exists(change.draft_path()) { fail root.error(change.draft_path(), :exists) }
+    for path in [change.draft_path(), change.aside_path()] {
+      if root.exists(path) { fail root.error(path, :exists) }
+    }
   }
 
   root.make_folders(folder, mode: 0o700)
@@ -124,34 +134,50 @@ fn Edit.edited_since(self) -> Obstacle {
   Obstacle { message: "{@path} has been edited since, so move it out of the way" }
 }
 
+// Removes the new file if it has been set aside, or puts it back if somebody has touched it.
+fn discard_set_aside(root: io.Folder, change: Edit) {
+  aside = change.aside_path()
+  text = change.new_text else return
+  if not root.exists(aside) { return }
+
+  if not is_untouched(root, aside, text) {
+    root.rename_new(aside, change.path)
+    fail change.edited_since()
+  }
+
+  root.remove(aside, durable: false)
+}
+
 fn restore_file(root: io.Folder, index: Int, change: Edit) {
+  discard_set_aside(root, change)  // A killed undo may have left it.
   has_draft = root.exists(change.draft_path())
   if has_draft { root.remove(change.draft_path(), durable: false) }
 
-  if change.old_text is none {
-    created = read_if_present(root, change.path)
-    if change.is_written(created) {
-      root.remove(change.path, durable: false)
-    } else if created is not none and not has_draft {
-      // It may be our file with an edit, and our overrides in it would change the old tree.
-      fail change.edited_since()
-    }
+  is_created = change.old_text is none
+  original = read_if_present(root, original_path(index))
+  if original is none and not is_created { return }
 
+  current = read_if_present(root, change.path)
+  if change.is_written(current) {
+    root.rename_new(change.path, change.aside_path(), durable: false)
+    discard_set_aside(root, change)
+  } else if current is not none {
+    // Unless it was there before ours, it may be ours with an edit. Our overrides in it would then
+    // change the old tree.
+    if is_created and has_draft { return }
+    if current != original { fail change.edited_since() }
+    root.sync(change.path)  // Somebody has put a copy of the original back.
     return
   }
 
-  original = read_if_present(root, original_path(index)) else return
-  current = read_if_present(root, change.path)
-  if current is none {
-    root.rename_new(original_path(index), change.path, durable: false)
-  } else if change.is_written(current) or current == original {
-    root.rename(original_path(index), change.path, durable: false)
-  } else {
-    fail change.edited_since()
+  if is_created { return }
+  root.rename_new(original_path(index), change.path, durable: false) catch e {
+    if e.reason is :exists { fail change.edited_since() }
+    fail e
   }
 }
 
-// Whether a file holds just what this edit wrote, so that removing it loses nobody's work.
+// Whether a file holds just what this edit wrote.
 fn Edit.is_written(self, contents: List<u8>?) -> Bool {
   @new_text is some(text) and contents is some(bytes) and bytes == text.bytes
 }

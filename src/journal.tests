@@ -137,9 +137,9 @@ test "a commit that's stopped, and then a power cut, leave the old tree or the n
 test "an undo that's stopped, and then a power cut, don't stop the next one" {
   set_time_limit(120s)
   apply(top(), swap_job)
-  changes = each(0..=30)
+  changes = each(0..=35)
   is_done = stopped_after(changes, () => undo(top()))
-  if changes == 30 { expect is_done }
+  if changes == 35 { expect is_done }
   undo_with_power_cut(each(0..=8))  // By then it has synced what the first one left.
   expect files() == old_files
 }
@@ -160,7 +160,7 @@ test "a damaged job is kept, with the originals" {
 }
 
 test "a file that has changed since it was read, or that's in the way, is kept" {
-  path = each("a/edited", "b/removed", "b/created", "a/edited.rehome-draft")
+  path = each("a/edited", "b/removed", "b/created", "a/edited.rehome-{each("draft", "aside")}")
   top().save(path, "theirs")
   theirs = files()
   expect apply(top(), swap_job) fails
@@ -179,6 +179,14 @@ test "an edit made after a crash isn't overwritten" {
   expect files() == old_files
 }
 
+test "a file that's restored by hand after a crash doesn't stop the undo" {
+  apply(top(), swap_job)
+  top().save(each("b/edited", "a/removed"), "old", durable: false)
+  undo(top())
+  Disk.restart(each(0..6))
+  expect files() == old_files
+}
+
 test "an undo doesn't take a file away from a program that's writing to it" {
   apply(top(), swap_job)
   writer = top().open_to_write("a/created")
@@ -191,7 +199,7 @@ test "what's written to an open file outlasts an undo that's stopped, and a powe
   (new_path, old_path) = each(("a/created", "b/created"), ("b/edited", "a/edited"))
   apply(top(), swap_job)
   writer = top().open_to_write(new_path)
-  expect not stopped_after(each(0..=30), () => undo(top()))
+  expect not stopped_after(each(0..=35), () => undo(top()))
   writer.add(" and theirs")
   writer.sync()
   if each(false, true) { Disk.restart(each(0..6)) }
