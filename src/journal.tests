@@ -1,3 +1,4 @@
+import file_details
 import system { FakeDisk }
 
 const old_files: List<(Text, Text)> = [
@@ -166,6 +167,14 @@ test "a file that has changed since it was read, or that's in the way, is kept" 
   expect apply(top(), swap_job) fails
   undo(top())
   expect files() == theirs
+}
+
+test "a file that has become a link since it was read is put back" {
+  top().remove("b/removed")
+  file_details.make_symlink("data", "t/b/removed")
+  expect apply(top(), swap_job) fails
+  undo(top())
+  expect file_details.link_target("t/b/removed") == "data".bytes
 }
 
 test "an edit made after a crash isn't overwritten" {
