@@ -1,4 +1,6 @@
 // These tests run the real main on a simulated machine.
+import file_details
+import io
 import sim
 import unix
 import server/scenarios {
@@ -584,6 +586,60 @@ test "an edit that's saved during an undo is never lost" with scenarios {
       if not is_over { check_undo(outcome, fate, trees) }
     })
   }
+}
+
+// Things that can have a settings file's name, but can't be read as one.
+type Intruder = link | folder | unreadable_file
+
+fn Intruder.replace(self, path: Path) {
+  main_host().run_function(() => {
+    io.remove(path)
+    match self {
+      :link => file_details.make_symlink("elsewhere", path)
+      :folder => io.make_folders(path)
+      :unreadable_file => {
+        io.save(path, new_line)
+        file_details.chmod(path, 0)
+      }
+    }
+  })
+}
+
+test "whatever takes a settings file's place stays there, and the tree can be recovered"
+    with scenarios {
+  set_time_limit(120s)
+  intruder = each(Intruder.all)
+  path: Path = each("t/us/settings.conf", "t/us/north/settings.conf", "t/us/south/settings.conf")
+  is_undo = each(false, true)
+  once_moved = first_operation_at(:moved, has_teams: true)
+  var operation = 0, is_over = false
+  while not is_over {
+    operation += 1
+    with_company(() => {
+      write_teams()
+      if is_undo { _ = move_sales_with(once_moved, caller => sim.kill(caller)) }
+      (_, placed) = sim.pause_at_file_operation(
+        operation,
+        1m,
+        () => if is_undo { run_command("recover t") } else { move_sales() },
+        _ => {
+          intruder.replace(path)
+          inode_at(path)
+        },
+      )
+
+      is_over = placed is none
+      inode = placed else return
+      expect inode_at(path) == inode
+      main_host().run_function(() => io.remove(path))
+      expect run_command("recover t").exit_code == 0
+      expect not all_files().any((name, _) => name.contains("rehome"))
+    })
+  }
+}
+
+fn inode_at(path: Path) -> Int? {
+  main_host().run_function(() => file_details.metadata(path, follow: false)?.inode)
 }
 
 test "a signal never leaves a move or an undo half done" with scenarios {
