@@ -47,7 +47,11 @@ fn Job.edited_folders(self) -> List<Text> {
 // Whether removing a file that should hold `text` loses nobody's work. The file has to be set aside
 // first, so that nobody else can open it and the answer can't go out of date.
 fn is_untouched(root: io.Folder, path: Str, text: Str) -> Bool {
-  root.is_open_for_writing(path) != true and root.read(path) == text.bytes
+  (root.is_open_for_writing(path) != true and root.read(path) == text.bytes) catch e {
+    // It was a readable file, so somebody has replaced it or changed its mode.
+    if e.reason is :link | :is_folder | :not_file | :denied { return false }
+    fail e
+  }
 }
 
 fn replace_file(root: io.Folder, index: Int, change: Edit) {
@@ -154,8 +158,8 @@ fn restore_file(root: io.Folder, index: Int, change: Edit) {
   if has_draft { root.remove(change.draft_path(), durable: false) }
 
   is_created = change.old_text is none
-  original = read_if_present(root, original_path(index))
-  if original is none and not is_created { return }
+  original = original_path(index)
+  if not is_created and not root.exists(original) { return }
 
   current = read_if_present(root, change.path)
   if change.is_written(current) {
@@ -165,13 +169,13 @@ fn restore_file(root: io.Folder, index: Int, change: Edit) {
     // Unless it was there before ours, it may be ours with an edit. Our overrides in it would then
     // change the old tree.
     if is_created and has_draft { return }
-    if current != original { fail change.edited_since() }
+    if current != read_if_present(root, original) { fail change.edited_since() }
     root.sync(change.path)  // Somebody has put a copy of the original back.
     return
   }
 
   if is_created { return }
-  root.rename_new(original_path(index), change.path, durable: false) catch e {
+  root.rename_new(original, change.path, durable: false) catch e {
     if e.reason is :exists { fail change.edited_since() }
     fail e
   }
