@@ -107,3 +107,21 @@ if [ -e many/.rehome-journal/job ]; then
 else
   [ -d many/to/f300 ]
 fi
+
+# Once the moves are made, a request to stop doesn't cut off their report. This one is too long for
+# a pipe, so it's still being written after its first line has been read.
+mkdir -p long/from long/to
+printf 'root\nnote = %s\n' "$(head -c 3000000 /dev/zero | tr '\0' x)" > long/settings.conf
+echo 'note = short' > long/to/settings.conf
+echo 'from -> to/' > moves
+mkfifo report
+"$PROGRAM" move long moves > report &
+{
+  read -r _
+  flock -n -x long true  # A slow reader doesn't keep the tree locked.
+  kill -TERM $!
+  sleep 0.2
+  tail -n 1 > out
+} < report
+wait $! || true
+expect_text out '1 move, 1 settings file touched'
