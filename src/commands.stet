@@ -1,4 +1,4 @@
-// What each command does. They return their output, so the tree is unlocked before it's printed.
+// What each command does. They unlock the tree before they print, since the reader may be slow.
 import io
 import sockets
 import system
@@ -22,6 +22,12 @@ pub table Outcome | exit_code: u8 {
 pub data Failure { outcome: Outcome, message: Text }
 
 fn warn(message: Str) { Log.line("rehome: {system.unquoted_line(message)}") }
+
+fn print(output: Text) {
+  io.write_stdout(output) catch e {
+    fail Failure { outcome: :output_lost, message: "it finished, but its output was lost: {e}" }
+  }
+}
 
 // After a crash the tree may be half changed, so it mustn't be read until that's undone.
 fn read_settled_tree(root: io.Folder) -> Tree {
@@ -122,7 +128,7 @@ fn job_for(list: [Move], files: [FileChange]) -> Job {
   }
 }
 
-pub fn move_folders(top: Path, list: [Move], is_dry_run: Bool) -> Text {
+pub fn move_folders(top: Path, list: [Move], is_dry_run: Bool) {
   // Only an accepted plan is carried out, and a dry run changes nothing.
   claim before carry_out(_, _, planned) {
     any plan.make(_, _) returned made { identical(made, planned) }
@@ -157,11 +163,17 @@ pub fn move_folders(top: Path, list: [Move], is_dry_run: Bool) -> Text {
     any report.moves_made(_, files, _) returned _ { is_job_for(job, list, files) }
   }
 
-  claim if succeeds {
-    last report.moves_made returned text and result.starts_with(text)
+  claim before print(printed) {
+    last report.moves_made returned text and printed.starts_with(text)
   }
 
-  claim if succeeds and not is_dry_run and not list.is_empty() { carry_out returned _ }
+  claim before print(_) { is_dry_run or list.is_empty() or carry_out returned _ }
+  claim if succeeds { print returned _ }
+
+  // Once moves are made, no signal is let through until their report has been written.
+  claim before print(_) {
+    after carry_out(_, _, _) returned _ { Signals.release never called }
+  }
 
   claim never uses files except [
     files.read,
@@ -172,7 +184,7 @@ pub fn move_folders(top: Path, list: [Move], is_dry_run: Bool) -> Text {
   ]
 
   root = if is_dry_run { io.Folder.open_to_read(top) } else { io.Folder.open_to_edit(top) }
-  _lock = root.lock(shared: is_dry_run)
+  var lock: io.Lock? = root.lock(shared: is_dry_run)
   if not is_dry_run { undo_interrupted_move(root) }
 
   before = read_settled_tree(root)
@@ -183,21 +195,25 @@ pub fn move_folders(top: Path, list: [Move], is_dry_run: Bool) -> Text {
 
   files = changes.of_files(before, moved, after)
   output = report.moves_made(list, files, changes.of_dashboards(before, moved, after))
-  if is_dry_run {
-    return output + "This was a dry run, so nothing has changed.\n"
+  if is_dry_run or list.is_empty() {
+    lock = none
+    print(
+      if is_dry_run { output + "This was a dry run, so nothing has changed.\n" } else { output }
+    )
+    return
   }
 
-  if not list.is_empty() {
-    uninterrupted(() => carry_out(root, job_for(list, files), after))
-  }
-
-  output
+  uninterrupted(() => carry_out(root, job_for(list, files), after))
+  lock = none
+  print(output)
 }
 
-pub fn show(top: Path) -> Text {
+pub fn show(top: Path) {
   root = io.Folder.open_to_read(top)
-  _lock = root.lock(shared: true)
-  report.effective_settings(read_settled_tree(root))
+  lock = root.lock(shared: true)
+  shown = read_settled_tree(root)
+  drop(lock)
+  print(report.effective_settings(shown))
 }
 
 pub fn recover(top: Path) {

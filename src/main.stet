@@ -29,20 +29,17 @@ fn read_moves(file: cli.FileOrDash) -> List<Move> {
   moves.parse(text)
 }
 
-fn output_of(command: Command) -> Text {
+fn dispatch(command: Command) {
   match command {
     :move(top, file, options) =>
       commands.move_folders(top.path(), read_moves(file), options.dry_run)
     :show(top) => commands.show(top.path())
-    :recover(top) => {
-      commands.recover(top.path())
-      ""
-    }
+    :recover(top) => commands.recover(top.path())
   }
 }
 
 fn run(command: Command) {
-  output = output_of(command) catch e {
+  dispatch(command) catch e {
     fail match e {
       Failure(failure) => failure
       moves.BadMove(bad) => Failure {
@@ -52,10 +49,6 @@ fn run(command: Command) {
       io.Error(cause) => Failure { outcome: :unreadable, message: cause.unquoted() }
       disk.InvalidTree(cause) => Failure { outcome: :unreadable, message: cause.message }
     }
-  }
-
-  io.write_stdout(output) catch e {
-    fail Failure { outcome: :output_lost, message: "it finished, but its output was lost: {e}" }
   }
 }
 
