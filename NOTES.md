@@ -46,7 +46,7 @@
 - The whole tree is read, so an unreadable folder or a bad settings file anywhere stops every move.
 - What's moved or rewritten has to be on the same file system as the top. Nothing is copied.
 - Runs on one tree wait for each other. Once files start to change, Ctrl-C and SIGTERM are ignored
-  until the moves are finished.
+  until the moves are finished and their report is written. The tree is unlocked before that.
 - If another program changes the tree's folders, settings or list of dashboards during a move, or
   has a file open for writing that the move would replace, the move is undone. A change that
   comes after the final reading of its folder counts as made after the move.

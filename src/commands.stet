@@ -203,9 +203,11 @@ pub fn move_folders(top: Path, list: [Move], is_dry_run: Bool) {
     return
   }
 
-  uninterrupted(() => carry_out(root, job_for(list, files), after))
-  lock = none
-  print(output)
+  uninterrupted(() => {
+    carry_out(root, job_for(list, files), after)
+    lock = none
+    print(output)
+  })
 }
 
 pub fn show(top: Path) {
