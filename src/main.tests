@@ -70,10 +70,13 @@ test "a list of moves that can't be read is reported" with scenarios {
   })
 }
 
+fn not_the_top() -> CommandResult {
+  failure(2, "this isn't the top of a tree: settings.conf needs the line `root`")
+}
+
 test "a subfolder isn't taken for the whole tree" with scenarios {
   with_company(() => {
-    expect run_command("show t/{each("eu", "us")}")
-      == failure(2, "this isn't the top of a tree: settings.conf needs the line `root`")
+    expect run_command("show t/{each("eu", "us")}") == not_the_top()
   })
 }
 
@@ -447,6 +450,14 @@ test "a move is undone if a dashboard goes meanwhile, or a settings file breaks"
 
 fn remove_or_break(is_removal: Bool) {
   if is_removal { remove_file("t/eu/vat.dashboard") } else { write_file("t/uk/settings.conf", "?") }
+}
+
+test "recover doesn't report success from a subfolder of a half-moved tree" with scenarios {
+  operation = first_operation_at(:moved)
+  with_company(() => {
+    _ = move_sales_with(operation, caller => sim.kill(caller))
+    expect run_command("recover t/eu") == not_the_top()
+  })
 }
 
 test "an undo that would overwrite an edit stops with its own exit code" with scenarios {
