@@ -74,9 +74,14 @@ fn not_the_top() -> CommandResult {
   failure(2, "this isn't the top of a tree: settings.conf needs the line `root`")
 }
 
-test "a subfolder isn't taken for the whole tree" with scenarios {
+test "no command takes another folder for the top, or changes anything in it" with scenarios {
+  top = each("t/eu", "t/us", "t/us/sales")
+  command = each("show {top}", "recover {top}", "move {top} -", "move {top} - --dry-run")
   with_company(() => {
-    expect run_command("show t/{each("eu", "us")}") == not_the_top()
+    if each(false, true) { write_file("{top}/.rehome-journal/notes.txt", "mine") }
+    at_first = all_files()
+    expect run_command(command) == not_the_top()
+    expect all_files() == at_first
   })
 }
 
