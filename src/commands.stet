@@ -44,7 +44,10 @@ fn uninterrupted<E>(change: fn() fails E) {
 }
 
 fn undo_interrupted_move(root: io.Folder) {
+  // A pending job shows that this is the top, whose own file it may have set aside.
   was_pending = journal.is_pending(root)
+  if not was_pending { disk.check_top(root) }
+
   uninterrupted(() => journal.undo(root)) catch e {
     fail Failure { outcome: :unfinished, message: "an interrupted move can't be undone: {e}" }
   }

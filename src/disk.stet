@@ -59,6 +59,9 @@ fn read_folder(root: io.Folder, path: Str, name: Str, parent: Id?) -> (Folder, L
   (Folder { name, parent, settings: own, text, dashboards, other_names }, subfolders)
 }
 
+// Fails unless `root` is the top of a tree.
+pub fn check_top(root: io.Folder) { _ = read_folder(root, "", "", none) }
+
 data Unread { path: Text, name: Text, parent: Id? }
 
 pub fn read_tree(root: io.Folder) -> Tree {
