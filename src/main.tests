@@ -457,6 +457,39 @@ fn remove_or_break(is_removal: Bool) {
   if is_removal { remove_file("t/eu/vat.dashboard") } else { write_file("t/uk/settings.conf", "?") }
 }
 
+test "the exit code says whether a move was made, wherever the disk fails" with scenarios {
+  set_time_limit(120s)
+  not_moved = files_after(() => {})
+  moved = files_after(() => { _ = move_sales() })
+  var codes = List<Int>(), operation = 0, is_over = false
+  while not is_over {
+    operation += 1
+    with_company(() => {
+      (outcome, paused) = sim.pause_at_file_operation(operation, 1m, move_sales, _ => {
+        main_host().edit_disk(machine => { machine.failing_changes = [0] })
+      })
+
+      is_over = paused is none
+      main_host().edit_disk(machine => { machine.failing_changes = [] })
+      codes.push(outcome.exit_code)
+      if outcome.exit_code == 3 { expect all_files() == not_moved }
+      expect run_command("recover t").exit_code == 0
+      if outcome.exit_code == 0 {
+        expect all_files() == moved and outcome.stdout == sales_report
+      }
+
+      if outcome.exit_code == 4 {
+        expect outcome.stderr.contains("the moves may not last")
+        expect all_files() == not_moved or all_files() == moved
+      }
+    })
+  }
+
+  // The failure comes before the commit, in it, or after it.
+  codes.dedup()
+  expect codes == [3, 4, 0]
+}
+
 test "recover doesn't report success from a subfolder of a half-moved tree" with scenarios {
   operation = first_operation_at(:moved)
   with_company(() => {
