@@ -30,6 +30,11 @@ fn read_moves(file: cli.FileOrDash) -> List<Move> {
 }
 
 fn dispatch(command: Command) {
+  // Moves are only made by `move`, and only without --dry-run.
+  claim before commands.move_folders(_, _, is_dry_run) {
+    command is :move(_, _, options) and is_dry_run == options.dry_run
+  }
+
   match command {
     :move(top, file, options) =>
       commands.move_folders(top.path(), read_moves(file), options.dry_run)
