@@ -152,6 +152,18 @@ test "a folder that has gone, or a name that has been taken, doesn't stop the un
   expect files() == old_files
 }
 
+// A crash may be followed by an upgrade, so this is the job as earlier builds wrote it.
+const saved_swap_job = `{"edits":[{"path":"a/edited","old_text":"old","new_text":"new"},`
+  + `{"path":"b/removed","old_text":"old"},{"path":"b/created","new_text":"new"}],`
+  + `"renames":[{"from":"a","to":"c"},{"from":"b","to":"a"},{"from":"c","to":"b"}]}`
+
+test "a job that an earlier build saved is undone" {
+  apply(top(), swap_job)
+  top().save(job_path, saved_swap_job)
+  undo(top())
+  expect files() == old_files
+}
+
 test "a damaged job is kept, with the originals" {
   apply(top(), swap_job)
   top().save(job_path, "\{")
