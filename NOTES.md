@@ -10,6 +10,22 @@
   its dashboards have, so the whole tree is refused until that's mended.
 - **Does a lock follow a folder that moves out from under it?** For now the folder keeps the value,
   but not the lock.
+- **Which parent does `inherit` mean, if the list moves that folder again?** For now the last one,
+  so `a -> eu/ inherit currency` and then `eu/a -> old/` give it the currency of old. As two runs,
+  they give it that of eu. The alternative is the parent on the line that says `inherit`.
+- **Should a move that breaks a link be refused?** For now, as with `mv`, a link into a moved folder
+  or a relative one out of it may break, and the report doesn't say so. Its dashboard stops working.
+- **Who may read a settings file that a move creates?** For now it's like any new file of the
+  user's. With umask 077 other users can't read it, and with 022 they can, even if its values came
+  from a private file. The alternative is the owner and mode of the nearest settings file above it.
+- **Should a move go ahead if Linux can't say whether a file is open for writing?** It can't on a
+  network disk, or for a colleague's file unless you're root. For now the move goes ahead, and
+  what's later written through a file that was already open is lost, despite rule 6. Refusing would
+  rule out those disks and files altogether.
+- **Should the report be saved too?** For now it's only printed, so after a kill, a failed commit or
+  lost output, the moves may be made and the report gone. A dry run beforehand prints the same one.
+- **How many keys are in effect in a folder?** For now it's taken to be dozens. Memory grows with
+  that number times the number of settings files (see README.md).
 
 ## Rules that must always hold
 1. A move never changes a dashboard's settings, except those that I chose to inherit anew.
@@ -25,7 +41,8 @@
   through a locked one.
 - A folder that gets a new parent keeps its settings unless one of its own moves says `inherit`,
   even if a folder above it inherits anew. One that's only renamed follows its parent.
-- A moved folder keeps its settings, and has to obey locks, even if it has no dashboards yet.
+- A moved folder keeps its settings, apart from lifts, and has to obey locks, even if it has no
+  dashboards yet.
 - Inheriting a key that the moved folder itself locks is refused, if the value would change.
 - Inheriting a key that no settings file mentions is refused, since it's likely a typo.
 - The new parent has to exist, and a move never replaces or merges with anything.
@@ -40,16 +57,19 @@
   listed, and nor are those that an undo puts back.
 - Keys have letters, digits, dots, dashes and underscores. Values are compared as text, and an empty
   one isn't the same as unset. Each filter is a key of its own, so filters aren't merged.
-- Links are never followed, and each counts as a dashboard where it stands. As with `mv`, a relative
-  one may break. A settings.conf that's a link is refused.
-- Folders named .git or .rehome-journal aren't part of the tree.
+- Links are never followed, and each counts as a dashboard where it stands. A settings.conf that's
+  a link is refused.
+- Folders named .git or .rehome-journal aren't part of the tree. The top's .rehome-journal is the
+  program's own, and `move` and `recover` remove it with all that's in it.
 - The whole tree is read, so an unreadable folder or a bad settings file anywhere stops every move.
 - What's moved or rewritten has to be on the same file system as the top. Nothing is copied.
 - Runs on one tree wait for each other. Once files start to change, Ctrl-C and SIGTERM are ignored
   until the moves are finished and their report is written. The tree is unlocked before that.
 - If another program changes the tree's folders, settings or list of dashboards during a move, or
-  has a file open for writing that the move would replace, the move is undone. A change that
-  comes after the final reading of its folder counts as made after the move.
+  is seen to have a file open for writing that the move would replace, the move is undone. A change
+  that comes after the final reading of its folder counts as made after the move.
 - An undo never overwrites an edit, and never leaves the move's overrides in an edited file. It
   stops to ask about a file that the move creates, rewrites or removes, if that was edited since,
   or is a new file that's open for writing. One that holds just what the move wrote is the move's.
+- An undo knows folders by their paths, so leave them where they are until it has run. It stops if
+  one that it needs has gone, but takes another folder at the same path for the one that moved.
