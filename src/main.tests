@@ -2,6 +2,7 @@
 import file_details
 import io
 import sim
+import system
 import unix
 import server/scenarios {
   CommandResult, check_all_or_nothing, check_concurrent, main_host, read_file, remove_file,
@@ -722,4 +723,35 @@ test "a signal never leaves a move or an undo half done" with scenarios {
       }
     })
   }
+}
+
+// Makes a link that holds just this text, wherever it leads.
+fn write_link(path: Str, target: Str) {
+  main_host().run_function(() => {
+    file_details.with_parent(system.any_path(path), (folder, name) => {
+      expect FileControl.any_link_in(target, folder.handle, name) is :done
+    })
+  })
+}
+
+fn broken_links(paths: [Text]) -> CommandResult {
+  heading = "rehome: these links would no longer lead to the same file or folder:\n"
+  CommandResult { exit_code: 1, stderr: heading + paths.map(path => "  {path}\n").join("") }
+}
+
+test "a move that would break or swap a linked dashboard is refused" with scenarios {
+  with_company(() => {
+    write_file("t/us/kpi.dashboard", "us")
+    if each(false, true) { write_file("t/eu/kpi.dashboard", "eu") }
+    write_file("t/shared/kpi.dashboard", "shared")
+    write_link("t/us/sales/kpi.dashboard", "../kpi.dashboard")
+    write_link("t/shared/q1.dashboard", "../us/sales/q1.dashboard")
+    write_link("t/us/sales/travels.dashboard", "q1.dashboard")
+    write_link("t/us/sales/shared.dashboard", "../../shared/kpi.dashboard")
+    write_link("t/us/sales/broken.dashboard", "../missing.dashboard")
+    at_first = all_files()
+    expect run_command(each("move t -", "move t - --dry-run"), input: "us/sales -> eu/")
+      == broken_links(["shared/q1.dashboard", "us/sales/kpi.dashboard"])
+    expect all_files() == at_first
+  })
 }
