@@ -2,12 +2,12 @@
 import file_details
 import io
 import sim
-import system
 import unix
 import server/scenarios {
   CommandResult, check_all_or_nothing, check_concurrent, main_host, read_file, remove_file,
   run_command, start_command, write_file,
 }
+import ./linked_trees
 import ./model { Case, Node, TreeKind }
 
 fn with_company(scene: fn()) {
@@ -725,13 +725,8 @@ test "a signal never leaves a move or an undo half done" with scenarios {
   }
 }
 
-// Makes a link that holds just this text, wherever it leads.
 fn write_link(path: Str, target: Str) {
-  main_host().run_function(() => {
-    file_details.with_parent(system.any_path(path), (folder, name) => {
-      expect FileControl.any_link_in(target, folder.handle, name) is :done
-    })
-  })
+  main_host().run_function(() => linked_trees.make_link(path, target))
 }
 
 fn broken_links(paths: [Text]) -> CommandResult {
@@ -754,4 +749,32 @@ test "a move that would break or swap a linked dashboard is refused" with scenar
       == broken_links(["shared/q1.dashboard", "us/sales/kpi.dashboard"])
     expect all_files() == at_first
   })
+}
+
+test "a list is refused just when mv would make a link lead elsewhere, and each one is named"
+    with scenarios {
+  set_time_limit(120s)
+  var refused = 0, accepted = 0
+  for seed in 0..1500 {
+    scenarios.run(main, autostart: false, () => {
+      case = main_host().run_function(() => linked_trees.write_random(u64(seed)))
+      at_first = all_files()
+      for command in ["move t - --dry-run", "move {if seed % 2 == 0 { "t" } else { "alias" }} -"] {
+        outcome = run_command(command, input: case.moves)
+        if case.harmed.is_empty() {
+          expect outcome.exit_code == 0
+        } else {
+          expect outcome == broken_links(case.harmed) and all_files() == at_first
+        }
+      }
+
+      if not case.harmed.is_empty() {
+        refused += 1
+      } else if not case.working.is_empty() and not case.moves.is_empty() {
+        accepted += 1
+      }
+    })
+  }
+
+  expect refused >= 300 and accepted >= 300
 }

@@ -1,0 +1,126 @@
+// Makes random trees of links on a simulated disk, and asks that disk where they lead. It uses none
+// of the program's code, and doesn't work out any link's route for itself.
+import file_details
+import io
+import random
+import system { any_path }
+
+// Makes a link that holds just this text, wherever it leads.
+pub fn make_link(path: Str, target: Str) {
+  file_details.with_parent(any_path(path), (folder, name) => {
+    expect FileControl.any_link_in(target, folder.handle, name) is :done
+  })
+}
+
+// Paths are relative to the top, which is t. The lists of links are sorted.
+pub data LinkedTree {
+  moves: Text,
+  working: List<Text>,  // the links that lead somewhere
+  harmed: List<Text>,   // those of them that wouldn't lead there once `mv` had made the moves
+}
+
+// There are few names, so that a route often finds something else after a move.
+const names: List<Text> = ["a", "b", "c"]
+
+fn pick(edit rng: random.Rng, choices: [Text]) -> Text { choices[rng.below(choices.size)] }
+
+fn inode_behind(path: Str) -> Int? {
+  file_details.metadata(
+    any_path(path),
+    follow: true,
+  )?.inode catch io.Error { reason: :invalid, .. } {
+    none  // The links form a loop.
+  }
+}
+
+// Wanders from `folder`, mostly by names that exist, which may be links.
+fn random_target(edit rng: random.Rng, folder: Str) -> Text {
+  var route: List<Text> = if rng.below(4) == 0 {
+    ["/here", pick(edit rng, ["t", "alias"])]
+  } else {
+    []
+  }
+
+  for _ in 0..1 + rng.below(5) {
+    so_far = route.join("/")
+    here = if so_far.starts_with("/") { so_far } else { "{folder}/{so_far}" }
+    listed = io.list_names(any_path(here)) catch _ { break }  // It has come to a file, or nothing.
+    route.push(match rng.below(12) {
+      0 => pick(edit rng, names + ["."])
+      1..=4 => ".."
+      else => pick(edit rng, listed + [".."])
+    })
+  }
+
+  route.join("/") + if rng.below(8) == 0 { pick(edit rng, ["/", "/.", "//.."]) } else { "" }
+}
+
+fn moved(path: Str, from: Str, to: Str) -> Text {
+  if path == from or path.starts_with("{from}/") { "{to}{path[from.size..]}" } else { path }
+}
+
+// Tries some random moves with plain renames, and then takes them back.
+fn try_moves(edit rng: random.Rng, take folders: List<Text>, links: [Text]) -> LinkedTree {
+  inodes = links.map(link => inode_behind(link))
+  var places: List<Text> = copy links, renames = List<(Text, Text)>()
+  for _ in 0..1 + rng.below(4) {
+    from = pick(edit rng, folders[1..])
+    to = "{pick(edit rng, folders)}/{pick(edit rng, names)}"
+    if to.starts_with("{from}/") or folders.has(to) { continue }
+    io.rename_new(any_path(from), any_path(to))
+    folders = folders.map(path => moved(path, from, to))
+    places = places.map(path => moved(path, from, to))
+    renames.push((from, to))
+  }
+
+  var found = LinkedTree { moves: "", working: [], harmed: [] }
+  for at, link in links {
+    if inodes[at] is none { continue }
+    found.working.push(link.trim_prefix("t/"))
+    if inode_behind(places[at]) != inodes[at] { found.harmed.push(link.trim_prefix("t/")) }
+  }
+
+  for _, (from, to) in reverse renames {
+    io.rename_new(any_path(to), any_path(from))
+    found.moves = "{from.trim_prefix("t/")} -> {to.trim_prefix("t/")}\n{found.moves}"
+  }
+
+  found
+}
+
+// Writes a tree, and some things beside it. Its only settings file is the top's.
+pub fn write_random(seed: u64) -> LinkedTree {
+  var rng = random.new(seed)
+  var folders: List<Text> = ["t", "t/a"]
+  for _ in 0..2 + rng.below(6) {
+    folders.push_unique("{pick(edit rng, folders)}/{pick(edit rng, names)}")
+  }
+
+  everywhere = folders + ["outside", "{pick(edit rng, folders)}/.git"]
+  var files = List<Text>()
+  for folder in everywhere {
+    io.make_folders(any_path(folder))
+    file = "{folder}/kpi.dashboard"
+    match rng.below(4) {
+      0 => continue
+      1 if not files.is_empty() =>
+        file_details.make_hard_link(any_path(pick(edit rng, files)), any_path(file))
+      else => io.save(any_path(file), folder)
+    }
+
+    files.push(file)
+  }
+
+  io.save("t/settings.conf", "root\n")
+  make_link("alias", "t")
+  var links = List<Text>()
+  for _ in 0..1 + rng.below(8) {
+    folder = pick(edit rng, everywhere)
+    link = "{folder}/link{rng.below(2)}"
+    if file_details.metadata(any_path(link), follow: false) is not none { continue }
+    make_link(link, random_target(edit rng, folder))
+    if folders.has(folder) { links.push(link) }
+  }
+
+  try_moves(edit rng, folders, links.sorted())
+}
