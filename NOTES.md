@@ -13,8 +13,6 @@
 - **Which parent does `inherit` mean, if the list moves that folder again?** For now the last one,
   so `a -> eu/ inherit currency` and then `eu/a -> old/` give it the currency of old. As two runs,
   they give it that of eu. The alternative is the parent on the line that says `inherit`.
-- **Should a move that breaks a link be refused?** For now, as with `mv`, a link into a moved folder
-  or a relative one out of it may break, and the report doesn't say so. Its dashboard stops working.
 - **Who may read a settings file that a move creates?** For now it's like any new file of the
   user's. With umask 077 other users can't read it, and with 022 they can, even if its values came
   from a private file. The alternative is the owner and mode of the nearest settings file above it.
@@ -35,6 +33,7 @@
    fails. A refusal or a dry run changes nothing.
 5. Every settings file that was touched is in the report.
 6. Nothing of mine is lost: no dashboard, no comment, and no edit that I make while it runs.
+7. Every link in the tree that worked before a move leads to the same thing after it.
 
 ## Other rules
 - Overrides and locks are judged by the tree that the whole list ends with, so a folder may pass
@@ -57,8 +56,14 @@
   listed, and nor are those that an undo puts back.
 - Keys have letters, digits, dots, dashes and underscores. Values are compared as text, and an empty
   one isn't the same as unset. Each filter is a key of its own, so filters aren't merged.
-- Links are never followed, and each counts as a dashboard where it stands. A settings.conf that's
-  a link is refused.
+- Each link counts as a dashboard where it stands, and no move's path goes through one. A
+  settings.conf that's a link is refused.
+- Links are judged by the tree that the whole list ends with. Their routes are followed wherever
+  they go, even through .git or a link outside the tree, but nothing there is opened.
+- Two hard links are the same file. A rewritten settings file is still the same file, but a link to
+  one that the move would remove stops the list.
+- A link into a folder that I may not search could work for others. So it stops the list unless it
+  would still enter that folder by the same names. What lies beyond isn't seen.
 - Folders named .git or .rehome-journal aren't part of the tree. The top's .rehome-journal is the
   program's own, and `move` and `recover` remove it with all that's in it.
 - The whole tree is read, so an unreadable folder or a bad settings file anywhere stops every move.

@@ -6,6 +6,7 @@ import ./changes { FileChange }
 import ./disk
 import ./journal { Edit, Job, Rename }
 import ./layout
+import ./links
 import ./moves { Move }
 import ./plan
 import ./report
@@ -19,7 +20,8 @@ pub table Outcome | exit_code: u8 {
   output_lost     | 5
 }
 
-pub data Failure { outcome: Outcome, message: Text }
+// `paths` are listed below the message.
+pub data Failure { outcome: Outcome, message: Text, paths: List<Text> = [] }
 
 fn warn(message: Str) { Log.line("rehome: {system.unquoted_line(message)}") }
 
@@ -162,6 +164,13 @@ pub fn move_folders(top: Path, list: [Move], is_dry_run: Bool) {
     made == list and changes.of_files returned files and changes.of_dashboards returned dashboards
   }
 
+  // Neither a move nor a dry run goes on unless the plan was found to harm no link.
+  claim before links.harmed(_, _, start, moved, files) {
+    any changes.of_files(a, b, _) returned made { identical((a, b, made), (start, moved, files)) }
+  }
+
+  claim before report.moves_made(_, _, _) { last links.harmed returned found and found.is_empty() }
+
   claim before carry_out(_, job, _) {
     any report.moves_made(_, files, _) returned _ { is_job_for(job, list, files) }
   }
@@ -197,6 +206,12 @@ pub fn move_folders(top: Path, list: [Move], is_dry_run: Bool) {
   }
 
   files = changes.of_files(before, moved, after)
+  harmed = links.harmed(top, root, before, moved, files)
+  if not harmed.is_empty() {
+    message = "these links would no longer lead to the same file or folder:"
+    fail Failure { outcome: :refused, message, paths: harmed }
+  }
+
   output = report.moves_made(list, files, changes.of_dashboards(before, moved, after))
   if is_dry_run or list.is_empty() {
     lock = none

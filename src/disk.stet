@@ -43,6 +43,7 @@ fn read_folder(root: io.Folder, path: Str, name: Str, parent: Id?) -> (Folder, L
   settings_path = tree.join(path, settings_file.name)
   var text: Text? = none
   var subfolders = List<Text>(), dashboards = List<Text>(), other_names = List<Text>()
+  var links = List<Text>()
   for entry in root.list(path) {
     if entry.name == settings_file.name {
       text = root.read_text(settings_path)
@@ -50,13 +51,14 @@ fn read_folder(root: io.Folder, path: Str, name: Str, parent: Id?) -> (Folder, L
       if not is_skipped(entry.name) { subfolders.push(entry.name) }
     } else if is_dashboard(entry) {
       dashboards.push(entry.name)
+      if entry.stat.kind is :link { links.push(entry.name) }
     } else {
       other_names.push(entry.name)
     }
   }
 
   own = parse_settings(settings_path, text else "", parent is none)
-  (Folder { name, parent, settings: own, text, dashboards, other_names }, subfolders)
+  (Folder { name, parent, settings: own, text, dashboards, links, other_names }, subfolders)
 }
 
 // Fails unless `root` is the top of a tree.

@@ -60,7 +60,9 @@ fn run(command: Command) {
 fn main() -> u8 {
   options = cli.read<Options>("rehome") catch e { return cli.report(e) }
   run(options.command) catch failure {
-    return io.report(failure.outcome.exit_code, "rehome: {system.unquoted_line(failure.message)}")
+    Log.line("rehome: {system.unquoted_line(failure.message)}")
+    for path in failure.paths { Log.line("  {system.unquoted_line(path)}") }
+    return failure.outcome.exit_code
   }
 
   0

@@ -778,3 +778,54 @@ test "a list is refused just when mv would make a link lead elsewhere, and each 
 
   expect refused >= 300 and accepted >= 300
 }
+
+test "a link may lead to a settings file that's rewritten, but not to one that's removed"
+    with scenarios {
+  with_company(() => {
+    write_teams()
+    write_link("t/eu/rewritten", "../us/south/settings.conf")
+    write_link("t/eu/removed", "../us/north/settings.conf")
+    write_link("t/eu/created", "../us/settings.conf")
+    expect move_sales() == broken_links(["eu/removed"])
+  })
+}
+
+test "a settings file's other name is no longer the same file once it's rewritten" with scenarios {
+  with_company(() => {
+    write_teams()
+    main_host().run_function(() => {
+      io.make_folders("t/eu/south")
+      file_details.make_hard_link("t/us/south/settings.conf", "t/eu/south/settings.conf")
+    })
+
+    write_link("t/us/sales/south", "../south/settings.conf")
+    expect move_sales() == broken_links(["us/sales/south"])
+  })
+}
+
+test "a link to where I can't look has to keep its way there" with scenarios {
+  with_company(() => {
+    write_file("private/kpi.dashboard", "")
+    write_link("t/us/sales/absolute", "/here/private/kpi.dashboard")
+    write_link("t/us/sales/relative", "../../../private/kpi.dashboard")
+    main_host().run_function(() => file_details.chmod("private", 0))
+    expect run_command("move t -", input: "us/sales -> /") == broken_links(["us/sales/relative"])
+    expect move_sales().exit_code == 0
+  })
+}
+
+test "a route may have 40 links in it, and one with more is broken" with scenarios {
+  with_company(() => {
+    for n in 1..=39 {
+      write_link("t/{n}", if n == 1 { "us/home.dashboard" } else { "{n - 1}" })
+    }
+
+    write_link("t/us/forty", "../39")
+    write_link("t/us/sales/forty", "../../39")
+    write_link("t/us/sales/more", "../forty")
+    write_link("t/us/sales/loop", "../sales/loop")
+    write_link("t/us/sales/grows", "../home.dashboard")
+    write_link("t/eu/home.dashboard", "../39")
+    expect move_sales() == broken_links(["us/sales/grows"])
+  })
+}

@@ -3,6 +3,9 @@ import shlex
 import ./settings_file
 import ./tree
 
+// Linux has no longer name for a file or a folder.
+pub const max_name_bytes = 255
+
 // Both paths are relative to the top, and describe the tree as the earlier moves leave it.
 // `inherit` has patterns for the keys that the folder takes from its new parent.
 pub data Move { line_number: Int, from: Text, to: Text, inherit: List<Text> = [] }

@@ -19,6 +19,7 @@ pub fn tree_of(listed: [(Str, Str)]) -> Tree {
       settings: settings_file.parse(text).settings,
       text: if text.is_empty() { none } else { Text(text) },
       dashboards: if marked_path.ends_with("*") { ["main.dashboard"] } else { [] },
+      links: [],
       other_names: [],
     })
 

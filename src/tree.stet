@@ -12,6 +12,7 @@ pub data Folder {
   settings: Settings,
   text: Text?,  // what its settings file held when it was read, if it had one
   dashboards: List<Text>,
+  links: List<Text>,        // those of the dashboards that are symbolic links
   other_names: List<Text>,  // of the other things in it, apart from its subfolders
 }
 

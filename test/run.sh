@@ -24,7 +24,7 @@ printf 'currency = EUR\n' > t/eu/settings.conf
 touch t/us/sales/q1.dashboard t/eu/vat.dashboard outside/secret.dashboard
 
 # A link counts as a dashboard, and isn't followed.
-ln -s ../../outside t/us/link
+ln -s "$PWD/outside" t/us/link
 expect_exit 0 "$PROGRAM" show t
 diff - out <<END
 eu/vat.dashboard
@@ -64,6 +64,36 @@ expect_text out '1 settings file touched'
 mkdir t/spare
 echo 'spare -> eu/us/link/' > moves
 expect_exit 1 "$PROGRAM" move t moves
+
+# Links are followed out of the tree and back, however the tree is named, and whatever their names.
+mkdir -p linked/us/sales linked/eu linked/shared
+echo root > linked/settings.conf
+touch "linked/us/sales/$odd_name"
+ln -s linked alias
+ln -s "$PWD/alias/us/sales/$odd_name" linked/shared/absolute
+ln -s ../../alias/us/sales linked/shared/roundabout
+ln -s ../../../outside/secret.dashboard linked/us/sales/outward
+ln -s ../../../outside/missing.dashboard linked/us/sales/broken
+ln -s "../$(printf '%0300d' 0)" linked/us/sales/too-long
+ln -s "$PWD/outside" linked/us/sales/fixed
+echo 'us/sales -> /' > moves
+expect_exit 1 "$PROGRAM" move alias moves
+diff - err <<END
+rehome: these links would no longer lead to the same file or folder:
+  shared/absolute
+  shared/roundabout
+  us/sales/outward
+END
+rm linked/shared/*
+echo 'us/sales -> eu/' > moves
+expect_exit 0 "$PROGRAM" move alias moves
+[ linked/eu/sales/outward -ef outside/secret.dashboard ]
+
+# Every link is named, however many there are.
+(cd linked/shared && seq -f ../eu/f%g 5000 | xargs touch && seq -f ../eu/f%g 5000 | xargs ln -s -t .)
+echo 'eu -> europe' > moves
+expect_exit 1 "$PROGRAM" move linked moves --dry-run
+[ "$(grep -c '^  shared/f' err)" = 5000 ]
 
 # A settings file that another program has open for writing isn't replaced.
 printf '# Spare\n' > t/spare/settings.conf

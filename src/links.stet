@@ -1,0 +1,174 @@
+// Works out whether the moves would change where a link in the tree leads. It follows each link a
+// name at a time, as Linux does, and changes nothing.
+//
+// Everything goes by the path that it has before the moves, which has no link in it. That's
+// relative to the top for what's in the tree, and absolute for the rest.
+import file_details
+import io
+import system
+import ./changes { FileChange }
+import ./layout { Layout }
+import ./moves { split_path }
+import ./tree { Tree }
+
+// Linux gives up on a path after following this many links.
+const max_links = 40
+
+// What's at a path.
+type Item =
+  | folder(path: Text)
+  | file(device: Int, inode: Int)
+  | link(target: Text)
+  | nothing
+  | hidden  // this user may not look there, or the path is too long to ask about
+
+// What a link leads to. A file goes by its inode, since it may have several names.
+type Destination = path(Text) | file(device: Int, inode: Int)
+
+// How the tree differs from the one on the disk.
+data Differences {
+  new_parents: Map<Text, Text> = Map(),       // of each folder that's moved
+  arrivals: Map<(Text, Text), Text> = Map(),  // the same folders, by their new parents and names
+  removed_files: Set<Text> = Set(),
+}
+
+fn differences_after(paths: [Text], moved: Layout, files: [FileChange]) -> Differences {
+  removed = files.filter(file => file.new_text is none).map(file => file.old_path)
+  var found = Differences { removed_files: Set.of(removed) }
+  for id, folder in moved.shape.folders {
+    if not moved.histories[id].is_moved { continue }
+    parent = folder.parent else panic("the top never moves")
+    path = paths[moved.histories[id].origin]
+    parent_path = paths[moved.histories[parent].origin]
+    found.new_parents[path] = parent_path
+    found.arrivals[(parent_path, folder.name)] = path
+  }
+
+  found
+}
+
+// The folder above the top is "..", until it's looked up.
+fn parent_of(path: Str) -> Text {
+  if path.is_empty() { return ".." }
+  above = split_path(path).0
+  if above.is_empty() and path.starts_with("/") { "/" } else { above }
+}
+
+// Returns the path of what would have this name in `folder`, or none if that has been taken away.
+fn Differences.step(self, folder: Text, name: Text) -> Text? {
+  if name == "/" { return name }
+  if name == ".." { return @new_parents.get(folder) else parent_of(folder) }
+  if @arrivals.get((folder, name)) is some(path) { return path }
+
+  path: Text = if folder == "/" { "/{name}" } else { tree.join(folder, name) }
+  if @new_parents.has(path) or @removed_files.has(path) { none } else { path }
+}
+
+fn look_inside(root: io.Folder, path: Str) -> Item {
+  stat = root.stat(path) else return :nothing
+  match stat.kind {
+    :folder => :folder(path)
+    :link => :link(system.decode_file_name(file_details.link_target_in(root, path)))
+    else => :file(stat.device, stat.inode)
+  }
+}
+
+// A link out there may lead back into the tree, so it's followed too. Nothing is opened.
+fn look_outside(root: io.Folder, path: Str) -> Item {
+  anywhere = system.any_path(path)
+  found = file_details.metadata(anywhere, follow: false) else return :nothing
+  match found.kind {
+    :folder => :folder(if found.is_same_file(file_details.metadata_of(root)) { "" } else { path })
+    :link => :link(system.decode_file_name(file_details.link_target(anywhere)))
+    else => :file(found.device, found.inode)
+  }
+}
+
+fn look(top: Path, root: io.Folder, path: Str) -> Item {
+  {
+    if path == ".." { return look_outside(root, parent_of(io.real_path(top))) }
+    if path.starts_with("/") { look_outside(root, path) } else { look_inside(root, path) }
+  } catch e {
+    if system.raw_name_bytes(split_path(path).1).size > moves.max_name_bytes { return :nothing }
+    if e.reason is :denied | :invalid { return :hidden }
+    fail e
+  }
+}
+
+// Each path is only looked at once, so both routes of a link are judged by the same facts.
+type Survey {
+  top: Path,
+  root: read io.Folder,
+  seen: Map<Text, Item>,
+  changed_files: Set<Text>,  // these get new inodes, so they go by their paths
+}
+
+// Returns where the link `name` in folder `start` leads, or none if it's broken.
+fn Survey.follow(edit self, start: Text, name: Text, differences: Differences) -> Destination? {
+  var folder = copy start, links_followed = 0
+  var ahead: List<Text> = [name]  // The next name is last.
+  while ahead.pop() is some(next) {
+    if next is "" | "." { continue }
+    path = try differences.step(folder, next)
+    if not @seen.has(path) { @seen[path] = look(@top, @root, path) }
+    match @seen[path] {
+      :folder(entered) => folder = entered
+      :link(target) => {
+        links_followed += 1
+        if links_followed > max_links { return none }
+        for _, part in reverse target.split('/').list() { ahead.push(part) }
+        if target.starts_with("/") { ahead.push("/") }
+      }
+      :file(device, inode) => {
+        if not ahead.is_empty() { return none }
+        return if @changed_files.has(path) { :path(path) } else { :file(device, inode) }
+      }
+      :nothing => return none
+      // It may work for others, so it has to reach the same point with the same way to go.
+      :hidden => return :path(([path] + ahead.reversed()).join("/"))
+    }
+  }
+
+  :path(folder)
+}
+
+// Lists the links that work now, and would lead to something else or to nothing after the moves.
+pub fn harmed(
+  top: Path,
+  root: io.Folder,
+  before: Tree,
+  moved: Layout,
+  files: [FileChange],
+) -> List<Text> {
+  claim never uses files except [
+    io.Folder.stat,
+    io.real_path,
+    file_details.metadata,
+    file_details.metadata_of,
+    file_details.link_target,
+    file_details.link_target_in,
+  ]
+
+  if before.folders.all(folder => folder.links.is_empty()) { return [] }
+
+  paths = before.paths()
+  (now, then) = (Differences {}, differences_after(paths, moved, files))
+  var survey = Survey {
+    top,
+    root,
+    seen: Map(),
+    changed_files: Set.of(files.map(file => file.old_path)),
+  }
+
+  var found = List<Text>()
+  for id, folder in before.folders {
+    for name in folder.links {
+      destination = survey.follow(paths[id], name, now) else continue
+      if survey.follow(paths[id], name, then) != destination {
+        found.push(tree.join(paths[id], name))
+      }
+    }
+  }
+
+  found.sorted()
+}
