@@ -70,9 +70,9 @@
 - What's moved or rewritten has to be on the same file system as the top. Nothing is copied.
 - Runs on one tree wait for each other. Once files start to change, Ctrl-C and SIGTERM are ignored
   until the moves are finished and their report is written. The tree is unlocked before that.
-- If another program changes the tree's folders, settings or list of dashboards during a move, or
-  is seen to have a file open for writing that the move would replace, the move is undone. A change
-  that comes after the final reading of its folder counts as made after the move.
+- If another program changes the tree's folders, settings, links or list of dashboards during a
+  move, or is seen to have a file open for writing that the move would replace, the move is undone.
+  A change that comes after the final reading of its folder counts as made after the move.
 - An undo never overwrites an edit, and never leaves the move's overrides in an edited file. It
   stops to ask about a file that the move creates, rewrites or removes, if that was edited since,
   or is a new file that's open for writing. One that holds just what the move wrote is the move's.

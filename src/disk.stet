@@ -3,7 +3,7 @@ import io
 import ./journal
 import ./settings { Settings }
 import ./settings_file
-import ./tree { Folder, Id, Tree }
+import ./tree { Folder, Id, Link, Tree }
 
 // A tree whose effective settings can't be worked out.
 pub data InvalidTree { message: Text }
@@ -43,7 +43,7 @@ fn read_folder(root: io.Folder, path: Str, name: Str, parent: Id?) -> (Folder, L
   settings_path = tree.join(path, settings_file.name)
   var text: Text? = none
   var subfolders = List<Text>(), dashboards = List<Text>(), other_names = List<Text>()
-  var links = List<Text>()
+  var links = List<Link>()
   for entry in root.list(path) {
     if entry.name == settings_file.name {
       text = root.read_text(settings_path)
@@ -51,7 +51,9 @@ fn read_folder(root: io.Folder, path: Str, name: Str, parent: Id?) -> (Folder, L
       if not is_skipped(entry.name) { subfolders.push(entry.name) }
     } else if is_dashboard(entry) {
       dashboards.push(entry.name)
-      if entry.stat.kind is :link { links.push(entry.name) }
+      if entry.stat.kind is :link {
+        links.push(Link { name: entry.name, made: entry.stat.modified })
+      }
     } else {
       other_names.push(entry.name)
     }

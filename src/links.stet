@@ -162,7 +162,8 @@ pub fn harmed(
 
   var found = List<Text>()
   for id, folder in before.folders {
-    for name in folder.links {
+    for link in folder.links {
+      name = link.name
       destination = survey.follow(paths[id], name, now) else continue
       if survey.follow(paths[id], name, then) != destination {
         found.push(tree.join(paths[id], name))

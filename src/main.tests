@@ -2,6 +2,7 @@
 import file_details
 import io
 import sim
+import system
 import unix
 import server/scenarios {
   CommandResult, check_all_or_nothing, check_concurrent, main_host, read_file, remove_file,
@@ -828,4 +829,28 @@ test "a route may have 40 links in it, and one with more is broken" with scenari
     write_link("t/eu/home.dashboard", "../39")
     expect move_sales() == broken_links(["us/sales/grows"])
   })
+}
+
+test "a move is undone if a link is pointed elsewhere meanwhile, or replaces a dashboard"
+    with scenarios {
+  path = each("t/us/sales/kpi.dashboard", "t/us/sales/q1.dashboard")
+  var is_relinked = false, operation = 0
+  while not is_relinked {
+    operation += 1
+    with_company(() => {
+      write_link("t/us/sales/kpi.dashboard", "../../eu/vat.dashboard")
+      (outcome, relinked) = sim.pause_at_file_operation(operation, 1m, move_sales, _ => {
+        if stage_of_sales_move() is :planning { return false }
+        main_host().run_function(() => io.remove(system.any_path(path)))
+        write_link(path, "..//////home.dashboard")  // It's as long as the old target.
+        true
+      })
+
+      is_relinked = relinked else panic("the move never got under way")
+      if is_relinked {
+        expect outcome
+          == failure(3, "another program changed the tree meanwhile; nothing was moved")
+      }
+    })
+  }
 }

@@ -1,4 +1,5 @@
 // A tree of folders in memory, and the values that are in effect in each.
+import system { FileTime }
 import ./settings { Settings, Values, locks, overridden }
 
 // A folder's position in its tree's list.
@@ -6,13 +7,16 @@ pub type Id = Size
 
 pub const top: Id = 0
 
+// A link can only be pointed elsewhere by making it again, which gives it a new time.
+pub data Link { name: Text, made: FileTime }
+
 pub data Folder {
   name: Text,
   parent: Id?,
   settings: Settings,
   text: Text?,  // what its settings file held when it was read, if it had one
   dashboards: List<Text>,
-  links: List<Text>,        // those of the dashboards that are symbolic links
+  links: List<Link>,        // those of the dashboards that are symbolic links
   other_names: List<Text>,  // of the other things in it, apart from its subfolders
 }
 
@@ -251,13 +255,14 @@ pub fn Tree.paths(self) -> List<Text> {
   paths
 }
 
-// Whether two folders have the same path, settings, dashboards and effective values.
+// Whether two folders have the same path, settings, dashboards, links and effective values.
 pub spec fn are_twins(tree: Tree, id: Int, other: Tree, other_id: Int) -> Bool {
   ours = tree.folders.get(id) else return false
   theirs = other.folders.get(other_id) else return false
   route(tree, id) == route(other, other_id)
     and ours.settings == theirs.settings
     and ours.dashboards == theirs.dashboards
+    and ours.links == theirs.links
     and every key: Text { effective(tree, id, key) == effective(other, other_id, key) }
 }
 
@@ -268,7 +273,7 @@ pub spec fn Tree.is_matched_by(self, other: Tree) -> Bool {
   }
 }
 
-// Whether both trees have the same folders, with the same settings and dashboards in each.
+// Whether both trees have the same folders, with the same settings, dashboards and links in each.
 pub fn Tree.is_same_as(self, other: Tree) -> Bool {
   claim if result { @is_matched_by(other) }
 
@@ -289,6 +294,7 @@ pub fn Tree.is_same_as(self, other: Tree) -> Bool {
     twin = ids.get((ours.parent.map(parent => twins[parent]), ours.name)) else return false
     theirs = other.folders[twin]
     if ours.settings != theirs.settings or ours.dashboards != theirs.dashboards { return false }
+    if ours.links != theirs.links { return false }
     twins.push(twin)
   }
 
