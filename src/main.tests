@@ -854,3 +854,40 @@ test "a move is undone if a link is pointed elsewhere meanwhile, or replaces a d
     })
   }
 }
+
+data Permissions { mode: Int, user: Int = 0, group: Int = 0 }
+
+fn set_permissions(path: Str, to: Permissions) {
+  main_host().run_function(() => {
+    file_details.chown(system.any_path(path), to.user, to.group)
+    file_details.chmod(system.any_path(path), to.mode)
+  })
+}
+
+fn permissions_of(path: Str) -> Permissions? {
+  main_host().run_function(() => {
+    found = file_details.metadata(system.any_path(path), follow: false) else return none
+    Permissions { mode: found.mode, user: found.user, group: found.group }
+  })
+}
+
+fn set_umask(mask: Int) {
+  main_host().edit_disk(machine => { machine.default_umask = mask })
+}
+
+test "a created file takes its permissions from the nearest one above its old place"
+    with scenarios {
+  (umask, above, wanted) = each(
+    (0o077, "t/settings.conf", Permissions { mode: 0o644 }),
+    (0o022, "t/us/settings.conf", Permissions { mode: 0o640 }),
+    (0o022, "t/settings.conf", Permissions { mode: 0o644, user: 1000, group: 50 }),
+  )
+  with_company(() => {
+    remove_file("t/us/sales/settings.conf")
+    if read_file(above) is none { write_file(above, "filter.region = us\n") }
+    set_permissions(above, wanted)
+    set_umask(umask)
+    expect move_sales().exit_code == 0
+    expect permissions_of("t/eu/sales/settings.conf") == wanted
+  })
+}
