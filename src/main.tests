@@ -198,6 +198,12 @@ fn files_of(nodes: [Node]) -> Map<Text, List<u8>> {
   files
 }
 
+// No two nodes' files begin with the same owner or group.
+fn first_permissions(id: Int) -> Permissions {
+  modes = [0o644, 0o640, 0o600, 0o666, 0o664]
+  Permissions { mode: modes[id % modes.size], user: 1000 + id, group: 2000 + id }
+}
+
 // Checks the files on the disk and the report, after a case's moves have been made.
 fn check_against_model(case: Case, output: Str) {
   var found = copy case.after
@@ -212,6 +218,10 @@ fn check_against_model(case: Case, output: Str) {
   for id, node in found {
     old_lines = case.before[id].lines
     expect node.lines.filter(line => line.is_locked) == old_lines.filter(line => line.is_locked)
+
+    if permissions_of("t/{settings_path(found, id)}") is some(permissions) {
+      expect permissions == first_permissions(case.permissions_source(id))
+    }
 
     // The only repeats are those that were repeats already, in files that weren't touched.
     for line in node.lines {
@@ -244,9 +254,16 @@ fn check_against_model(case: Case, output: Str) {
 
 // The seeds are listed, since a generated one gets only a few dozen runs in a quick test.
 test "random moves match a plain model" with scenarios {
-  case = model.random_case(each(TreeKind.all), u64(each(0..1500)))
+  seed = each(0..1500)
+  case = model.random_case(each(TreeKind.all), u64(seed))
   scenarios.run(main, autostart: false, () => {
     for path, contents in files_of(case.before) { write_file(path, contents) }
+    for id in 0..case.before.size {
+      path = "t/{settings_path(case.before, id)}"
+      if read_file(path) is not none { set_permissions(path, first_permissions(id)) }
+    }
+
+    set_umask([0o077, 0o022, 0][seed % 3])
     at_first = all_files()
     outcome = run_command("move t -", input: case.moves)
     if case.breaks_lock() {
@@ -890,4 +907,58 @@ test "a created file takes its permissions from the nearest one above its old pl
     expect move_sales().exit_code == 0
     expect permissions_of("t/eu/sales/settings.conf") == wanted
   })
+}
+
+const staff_only = Permissions { mode: 0o640, user: 1000, group: 50 }
+
+test "a created file is never readable more widely on the way" with scenarios {
+  var operation = 0, is_over = false, times_seen = 0
+  while not is_over {
+    operation += 1
+    with_company(() => {
+      write_teams()
+      set_permissions("t/settings.conf", staff_only)
+      set_umask(0)
+      (_, paused) = sim.pause_at_file_operation(operation, 1m, move_sales, _ => {
+        all_files()
+          .keys()
+          .filter(path => path.starts_with("t/us/settings.conf"))
+          .filter_map(permissions_of)
+      })
+
+      is_over = paused is none
+      for found in paused else [] {
+        expect found == staff_only or (found.mode & 0o077) == 0
+        times_seen += 1
+      }
+    })
+  }
+
+  expect times_seen > 0
+}
+
+test "a created file's permissions aren't left to chance if the file above goes meanwhile"
+    with scenarios {
+  var operation = 0, is_over = false
+  while not is_over {
+    operation += 1
+    with_company(() => {
+      remove_file("t/us/sales/settings.conf")
+      write_file("t/us/settings.conf", "# No settings, so the final check won't miss this.\n")
+      set_permissions("t/us/settings.conf", staff_only)
+      top_permissions = Permissions { mode: 0o664, group: 60 }
+      set_permissions("t/settings.conf", top_permissions)
+      (outcome, removed) = sim.pause_at_file_operation(operation, 1m, move_sales, _ => {
+        remove_file("t/us/settings.conf")
+      })
+
+      is_over = removed is none
+      if outcome.exit_code == 0 {
+        created = permissions_of("t/eu/sales/settings.conf")
+        expect created == staff_only or created == top_permissions
+      } else {
+        expect stage_of_sales_move() is :planning and read_file("t/us/sales/settings.conf") is none
+      }
+    })
+  }
 }

@@ -120,6 +120,12 @@ pub fn file_text(nodes: [Node], id: Int) -> Text {
   nodes[id].comment + (if id == 0 { "root\n" } else { "" }) + format(nodes[id].lines)
 }
 
+// The node whose old file's permissions this node's file should have.
+pub fn Case.permissions_source(self, id: Int) -> Int {
+  chain(@before, id).first_where(at => file_text(@before, at) != "")
+    else panic("the top has a file")
+}
+
 // Lists the lines that are only among `these`, in the order of their keys.
 fn difference(sign: Str, these: [Line], others: [Line]) -> Text {
   only = these.filter(line => not others.has(line)).sorted_by(line => line.key[..])
