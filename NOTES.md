@@ -13,9 +13,6 @@
 - **Which parent does `inherit` mean, if the list moves that folder again?** For now the last one,
   so `a -> eu/ inherit currency` and then `eu/a -> old/` give it the currency of old. As two runs,
   they give it that of eu. The alternative is the parent on the line that says `inherit`.
-- **Who may read a settings file that a move creates?** For now it's like any new file of the
-  user's. With umask 077 other users can't read it, and with 022 they can, even if its values came
-  from a private file. The alternative is the owner and mode of the nearest settings file above it.
 - **Should a move go ahead if Linux can't say whether a file is open for writing?** It can't on a
   network disk, or for a colleague's file unless you're root. For now the move goes ahead, and
   what's later written through a file that was already open is lost, despite rule 6. Refusing would
@@ -34,6 +31,7 @@
 5. Every settings file that was touched is in the report.
 6. Nothing of mine is lost: no dashboard, no comment, and no edit that I make while it runs.
 7. Every link in the tree that worked before a move leads to the same thing after it.
+8. Who may read a created settings file never depends on my umask.
 
 ## Other rules
 - Overrides and locks are judged by the tree that the whole list ends with, so a folder may pass
@@ -52,6 +50,8 @@
   inherits anew. A folder that a move only passes through counts as an old parent.
 - A rewrite keeps comments, other lines, line ends and permissions. New keys go at the end. A file
   that would be blank is removed.
+- A created file takes the ACL and extended attributes of the file above it too, as a rewritten one
+  keeps its own. If that file changes or goes just then, the move is undone.
 - The report gives each file's path after the moves. A file that only travels with its folder isn't
   listed, and nor are those that an undo puts back.
 - Keys have letters, digits, dots, dashes and underscores. Values are compared as text, and an empty

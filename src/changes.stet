@@ -7,7 +7,8 @@ import ./tree { Tree, effective, joined, path_of }
 // A settings file to create, edit or remove. Its text is none when there's no file.
 pub data FileChange {
   old_path: Text,
-  new_path: Text,  // where it is once the folders have moved
+  new_path: Text,          // where it is once the folders have moved
+  permissions_from: Text,  // the old path of the file itself, or else of the nearest one above
   old_text: Text?,
   new_text: Text?,
   removed_lines: List<Text>,
@@ -42,6 +43,10 @@ pub spec fn FileChange.is_for(self, before: Tree, moved: Layout, after: Tree, id
   now.settings != was.settings
     and @old_path.bytes == joined(path_of(before, origin), settings_file.name.bytes)
     and @new_path.bytes == joined(path_of(after, id), settings_file.name.bytes)
+    and (any source in 0..before.folders.size {
+      tree.is_nearest_file(before, origin, source)
+        and @permissions_from.bytes == joined(path_of(before, source), settings_file.name.bytes)
+    })
     and @old_text == was.text
     and @removed_lines == lines_only_in(was.settings, now.settings)
     and @added_lines == lines_only_in(now.settings, was.settings)
@@ -68,6 +73,7 @@ pub fn of_files(before: Tree, moved: Layout, after: Tree) -> List<FileChange> {
     changes.push(FileChange {
       old_path: tree.join(old_paths[origin], settings_file.name),
       new_path: tree.join(new_paths[id], settings_file.name),
+      permissions_from: tree.join(old_paths[before.find_file(origin)], settings_file.name),
       old_text: was.text,
       new_text: settings_file.rewrite(was.text else "", now.settings),
       removed_lines: lines_only_in(was.settings, now.settings),

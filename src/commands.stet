@@ -114,7 +114,10 @@ fn carry_out(root: io.Folder, job: Job, after: Tree) {
 spec fn is_job_for(job: Job, list: [Move], files: [FileChange]) -> Bool {
   job.edits.size == files.size
     and job.renames.size == list.size
-    and (every at, file in files { job.edits[at].path == file.old_path })
+    and (every at, file in files {
+      job.edits[at].path == file.old_path
+        and job.edits[at].permissions_from == file.permissions_from
+    })
     and every at, move in list {
       job.renames[at].from == move.from and job.renames[at].to == move.to
     }
@@ -128,6 +131,7 @@ fn job_for(list: [Move], files: [FileChange]) -> Job {
       path: file.old_path,
       old_text: file.old_text,
       new_text: file.new_text,
+      permissions_from: file.permissions_from,
     }),
     renames: list.map(move => Rename { from: move.from, to: move.to }),
   }

@@ -17,8 +17,14 @@ import ./moves { split_path }
 pub const folder = ".rehome-journal"
 const job_path = ".rehome-journal/job"
 
-// The path is from before the moves. A text of none means that there's no file.
-pub data Edit { path: Text, old_text: Text?, new_text: Text? }
+// The paths are from before the moves. A text of none means that there's no file.
+pub data Edit {
+  path: Text,
+  old_text: Text?,
+  new_text: Text?,
+  permissions_from: Text? = none,  // the file whose mode, group and owner it takes, or else its own
+}
+
 pub data Rename { from: Text, to: Text }
 pub data Job { edits: List<Edit>, renames: List<Rename> }
 
@@ -34,7 +40,7 @@ pub Obstacle is Shown {
 fn original_path(index: Int) -> Text { "{folder}/old-{index}" }
 fn mark_path(index: Int) -> Text { "{folder}/move-{index}" }
 
-// A draft is made beside its file, so that a new one gets that folder's group and default ACL.
+// A draft is made beside its file, so that it's never on another disk.
 fn Edit.draft_path(self) -> Text { "{@path}.rehome-draft" }
 
 // Where an undo puts the new file while it checks it. That's never on another disk.
@@ -51,6 +57,17 @@ fn is_untouched(root: io.Folder, path: Str, text: Str) -> Bool {
     // It was a readable file, so somebody has replaced it or changed its mode.
     if e.reason is :link | :is_folder | :not_file | :denied { return false }
     fail e
+  }
+}
+
+fn write_draft(root: io.Folder, change: Edit, text: Str) {
+  source = change.permissions_from else change.path
+  was = root.stat(source)
+
+  // The mode only applies if the source has gone, and then the draft isn't used.
+  root.stage(source, text, at: change.draft_path(), mode: 0o600, durable: false)
+  if was is none or root.stat(source) != was {
+    fail Obstacle { message: "another program is changing {source}" }
   }
 }
 
@@ -92,7 +109,7 @@ pub fn apply(root: io.Folder, job: Job) {
   var drafts = List<Text>()
   for change in job.edits {
     text = change.new_text else continue
-    root.stage(change.path, text, at: change.draft_path(), durable: false)
+    write_draft(root, change, text)
     drafts.push(change.draft_path())
   }
 

@@ -20,7 +20,7 @@ const swap_job = Job {
   edits: [
     Edit { path: "a/edited", old_text: "old", new_text: "new" },
     Edit { path: "b/removed", old_text: "old", new_text: none },
-    Edit { path: "b/created", old_text: none, new_text: "new" },
+    Edit { path: "b/created", old_text: none, new_text: "new", permissions_from: "b/removed" },
   ],
   renames: [
     Rename { from: "a", to: "c" },

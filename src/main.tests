@@ -962,3 +962,16 @@ test "a created file's permissions aren't left to chance if the file above goes 
     })
   }
 }
+
+test "a created file gets as much of a colleague's permissions as a rewritten one keeps"
+    with scenarios {
+  theirs = Permissions { mode: each(0o664, 0o644, 0o646), user: 1000, group: each(50, 60) }
+  with_company(() => {
+    write_teams()
+    for path in ["t/settings.conf", "t/us/south/settings.conf"] { set_permissions(path, theirs) }
+    main_host().edit_disk(machine => { (machine.user, machine.group) = (1001, 50) })
+    set_umask(0o077)
+    expect move_sales().exit_code == 0
+    expect permissions_of("t/us/settings.conf") == permissions_of("t/us/south/settings.conf")
+  })
+}

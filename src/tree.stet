@@ -162,6 +162,26 @@ pub fn Tree.find_lock(self, from: Id?, key: Str) -> Id? {
   none
 }
 
+// Whether `outer` is the first folder, from `id` up, that has a settings file or is the top.
+pub spec fn is_nearest_file(tree: Tree, id: Int, outer: Int) -> Bool {
+  folder = tree.folders.get(outer) else return false
+  is_within(tree, id, outer)
+    and (folder.text is not none or folder.parent is none)
+    and every other in outer + 1..tree.folders.size {
+      if is_within(tree, id, other) { tree.folders[other].text is none }
+    }
+}
+
+// Returns the nearest folder with a settings file, starting at `id` and going up to the top.
+pub fn Tree.find_file(self, id: Id) -> Id {
+  claim is_nearest_file(self, id, result)
+
+  var at = id
+  while @folders[at].text is none and @folders[at].parent is some(parent) { at = parent }
+
+  at
+}
+
 // `folder` has another value for `key` than the one that `locker`, above it, has locked.
 pub data LockConflict { folder: Id, key: Text, locker: Id }
 

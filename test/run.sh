@@ -60,6 +60,16 @@ expect_text out '1 settings file touched'
 [ "$(stat -c %a "t/eu/us/$odd_name/settings.conf")" = 640 ]
 [ "$(stat -c %i t/eu/us)" = "$inode" ]
 
+# A created file takes the mode of the nearest one above its old place, whatever the umask.
+for mask in 000 022 077; do
+  mkdir -p "modes$mask/us/sales" "modes$mask/eu"
+  echo root > "modes$mask/settings.conf"
+  echo 'filter.region = us' > "modes$mask/us/settings.conf"
+  chmod 640 "modes$mask/us/settings.conf"
+  echo 'us/sales -> eu/' | (umask "$mask" && "$PROGRAM" move "modes$mask" -) > out
+  [ "$(stat -c %a "modes$mask/eu/sales/settings.conf")" = 640 ]
+done
+
 # No move goes through a link.
 mkdir t/spare
 echo 'spare -> eu/us/link/' > moves
