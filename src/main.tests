@@ -180,6 +180,11 @@ test "a move that the system refuses undoes the ones before it" with scenarios {
   })
 }
 
+fn misplaced_inherit(line_number: Int) -> CommandResult {
+  advice = "so put `inherit` on the folder's last move"
+  failure(1, "line {line_number}: a later move takes this folder to another parent, {advice}")
+}
+
 fn settings_path(nodes: [Node], id: Int) -> Text { "{model.prefix(nodes, id)}settings.conf" }
 
 // Every file in the tree, by its path. Each but a settings file holds its folder's index.
@@ -973,5 +978,15 @@ test "a created file gets as much of a colleague's permissions as a rewritten on
     set_umask(0o077)
     expect move_sales().exit_code == 0
     expect permissions_of("t/us/settings.conf") == permissions_of("t/us/south/settings.conf")
+  })
+}
+
+test "a list is refused if a folder leaves the parent that it inherits from" with scenarios {
+  with_company(() => {
+    write_file("t/old/settings.conf", "currency = GBP\n")
+    at_first = all_files()
+    list = "us/sales -> eu/ inherit currency\neu/sales -> old/\n"
+    expect run_command(each("move t -", "move t - --dry-run"), input: list) == misplaced_inherit(1)
+    expect all_files() == at_first
   })
 }
