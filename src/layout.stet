@@ -98,6 +98,15 @@ pub spec fn History.records(self, start: Route, list: [Move]) -> Bool {
     and @has_lost_child == loses_child(start, list)
 }
 
+// Whether the folder that move `at` names is in the parent that it gives it, once the later moves
+// have been made.
+pub spec fn stays_in_parent(list: [Move], at: Int) -> Bool {
+  move = list.get(at) else return false
+  (to, later) = (move.to.parts('/'), list[at + 1..])
+  end = route_after(to, later)
+  end.size > 0 and end[..end.size - 1] == route_after(to[..to.size - 1], later)
+}
+
 // The tree partway through the moves. Folders keep their old Ids, so a parent may come after its
 // child.
 type Draft {
@@ -376,6 +385,11 @@ pub fn arrange(before: Tree, list: [Move]) -> Layout {
   // Each `inherit` is on the folder that its move names, and on no other.
   claim if succeeds {
     every history in result.histories { history.records(route(before, history.origin), list) }
+  }
+
+  // That folder ends in the parent that the move names, so it inherits from no other.
+  claim if succeeds {
+    every at, move in list { move.inherit.is_empty() or stays_in_parent(list, at) }
   }
 
   check_inherited_keys(before, list)

@@ -271,7 +271,9 @@ test "random moves match a plain model" with scenarios {
     set_umask([0o077, 0o022, 0][seed % 3])
     at_first = all_files()
     outcome = run_command("move t -", input: case.moves)
-    if case.breaks_lock() {
+    if case.misplaced_inherit() is some(line_number) {
+      expect outcome == misplaced_inherit(line_number) and all_files() == at_first
+    } else if case.breaks_lock() {
       expect outcome.exit_code == 1 and outcome.stderr.contains(" locks ")
       expect all_files() == at_first
     } else {

@@ -19,7 +19,21 @@ pub data Node {
 }
 
 // A node has the same index before and after. `paths` has where each move is from and to.
-pub data Case { before: List<Node>, after: List<Node>, moves: Text, paths: List<(Text, Text)> }
+pub data Case {
+  before: List<Node>,
+  after: List<Node>,
+  moves: Text,
+  paths: List<(Text, Text)>,
+  inherits: List<Inherit>,
+}
+
+// A line with `inherit`, and the parent that it gives its node.
+pub data Inherit { line_number: Int, id: Int, parent: Int }
+
+// The first line with `inherit` whose node ends in another parent.
+pub fn Case.misplaced_inherit(self) -> Int? {
+  @inherits.first_where(line => @after[line.id].parent != line.parent)?.line_number
+}
 
 // The node, its parent, and so on up to the top.
 fn chain(nodes: [Node], id: Int) -> List<Int> {
@@ -260,6 +274,7 @@ pub fn random_case(kind: TreeKind, seed: u64) -> Case {
   }
 
   var after = copy before, moves = "", paths = List<(Text, Text)>()
+  var inherits = List<Inherit>()
   for turn in 0..1 + rng.below(4) {
     id = 1 + rng.below(after.size - 1)
     parent = rng.below(after.size)
@@ -276,12 +291,13 @@ pub fn random_case(kind: TreeKind, seed: u64) -> Case {
     if is_known and rng.below(3) == 0 {
       moves.add(words)
       after[id].chosen.extend(chosen)
+      inherits.push(Inherit { line_number: paths.size, id, parent })
     }
 
     moves.add("\n")
   }
 
-  Case { before, after, moves, paths }
+  Case { before, after, moves, paths, inherits }
 }
 
 // A comparison on cases in which no lift is due would say nothing about lifts.
@@ -289,7 +305,7 @@ test "the cases have lifts from many siblings, and lifts that rise" {
   var wide = 0, rising = 0
   for seed in 0..300 {
     case = random_case(:agreeing, u64(seed))
-    if case.breaks_lock() { continue }
+    if case.breaks_lock() or case.misplaced_inherit() is not none { continue }
     for id, node in case.after {
       if not case.takes_a_lift(id) { continue }
       if children(case.after, id).size >= 3 { wide += 1 }
