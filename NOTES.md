@@ -10,9 +10,6 @@
   its dashboards have, so the whole tree is refused until that's mended.
 - **Does a lock follow a folder that moves out from under it?** For now the folder keeps the value,
   but not the lock.
-- **Which parent does `inherit` mean, if the list moves that folder again?** For now the last one,
-  so `a -> eu/ inherit currency` and then `eu/a -> old/` give it the currency of old. As two runs,
-  they give it that of eu. The alternative is the parent on the line that says `inherit`.
 - **Should a move go ahead if Linux can't say whether a file is open for writing?** It can't on a
   network disk, or for a colleague's file unless you're root. For now the move goes ahead, and
   what's later written through a file that was already open is lost, despite rule 6. Refusing would

@@ -179,7 +179,18 @@ proof fn routes_differ(draft: Draft, a: Id, b: Id) {
   }
 }
 
-fn Draft.apply(edit self, move: Move) {
+// The folder that a move names, and the parent that it gives it.
+data Placement { folder: Id, parent: Id }
+
+// Whether those two are where the `later` moves would take them from the end of `move`.
+spec fn Draft.tracks(self, placed: Placement, move: Move, later: [Move]) -> Bool {
+  to = move.to.parts('/')
+  @routes.get(placed.folder) == route_after(to, later)
+    and @routes.get(placed.parent) == route_after(to[..to.size - 1], later)
+}
+
+fn Draft.apply(edit self, move: Move) -> Placement {
+  claim if succeeds { @tracks(result, move, []) }
   claim @folders.size == (old @folders).size
   claim every id, now in @folders {
     identical(now.settings, (old @folders)[id].settings)
@@ -237,6 +248,7 @@ fn Draft.apply(edit self, move: Move) {
   @histories[id].is_moved = true
   @histories[id].inherit.extend(move.inherit)
   @routes = proof_only(@routes.map(at => rerouted(at, move)))
+  Placement { folder: id, parent }
 }
 
 // Whether `id` is the top, or has its parent among `listed`.
@@ -369,6 +381,23 @@ fn check_inherited_keys(before: Tree, list: [Move]) {
   }
 }
 
+// A folder inherits from the parent that it ends in, so that has to be the one that the user named.
+fn Draft.check_parents(self, list: [Move], placements: [Placement]) {
+  proved require placements.size == list.size
+  proved require every at, placed in placements { @tracks(placed, list[at], list[at + 1..]) }
+  claim if succeeds {
+    every at, move in list { move.inherit.is_empty() or stays_in_parent(list, at) }
+  }
+
+  for at, move in list {
+    placed = placements[at]
+    if not move.inherit.is_empty() and @folders[placed.folder].parent != placed.parent {
+      advice = "so put `inherit` on the folder's last move"
+      fail refusal(move, "a later move takes this folder to another parent, {advice}")
+    }
+  }
+}
+
 pub fn arrange(before: Tree, list: [Move]) -> Layout {
   // No folder is lost or repeated, and each has its own settings and dashboards.
   claim if succeeds {
@@ -393,7 +422,7 @@ pub fn arrange(before: Tree, list: [Move]) -> Layout {
   }
 
   check_inherited_keys(before, list)
-  var draft = Draft.new(before)
+  var draft = Draft.new(before), placements = List<Placement>()
   for done, move in list {
     invariant draft.folders.size == before.folders.size
     invariant every id, was in before.folders {
@@ -409,8 +438,13 @@ pub fn arrange(before: Tree, list: [Move]) -> Layout {
       draft.histories[id].records(route(before, id), list[..done])
     }
 
-    draft.apply(move)
+    invariant placements.size == done
+    invariant every at, placed in placements { draft.tracks(placed, list[at], list[at + 1..done]) }
+
+    placements.push(draft.apply(move))
   }
+
+  draft.check_parents(list, placements)
 
   draft.finish()
 }

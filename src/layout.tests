@@ -41,3 +41,12 @@ test "an impossible move is refused" {
   )
   expect arranged("b -> c\n{line}") fails BadMove { line_number: 2, message }
 }
+
+test "the first inherit whose folder ends in another parent is refused" {
+  (list, line_number) = each(
+    ("a -> c inherit *\nc -> b/ inherit k", 1),
+    ("# Why\na/x -> / inherit k\na -> b/ inherit k\nb/a -> /\nx -> b/", 2),
+    ("b -> c\na/x -> c/ inherit k\nc/x -> a/\nc -> d\na -> c", 2),  // Only the path is the same.
+  )
+  expect arranged(list) fails BadMove { line_number, .. }
+}

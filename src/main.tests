@@ -992,3 +992,20 @@ test "a list is refused if a folder leaves the parent that it inherits from" wit
     expect all_files() == at_first
   })
 }
+
+test "inherit takes the named parent's value, wherever else the list goes" with scenarios {
+  (list, place, currency) = each(
+    ("us/sales -> eu/\neu/sales -> old/ inherit currency", "old/sales", "GBP"),
+    ("us/sales -> eu/ inherit currency\neu/sales -> eu/revenue", "eu/revenue", "EUR"),
+    ("us/sales -> eu/ inherit currency\neu/sales -> old/\nold/sales -> eu/x", "eu/x", "EUR"),
+    ("us/sales -> eu/ inherit currency\neu -> old/", "old/eu/sales", "EUR"),
+  )
+  with_company(() => {
+    write_file("t/old/settings.conf", "currency = GBP\n")
+    outcome = run_command("move t -", input: list)
+    expect outcome.exit_code == 0
+    expect outcome.stdout.contains(
+      "inherit {place}/q1.dashboard\n  currency: \"USD\" -> \"{currency}\"\n"
+    )
+  })
+}
