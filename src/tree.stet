@@ -167,17 +167,29 @@ pub spec fn is_nearest_file(tree: Tree, id: Int, outer: Int) -> Bool {
   folder = tree.folders.get(outer) else return false
   is_within(tree, id, outer)
     and (folder.text is not none or folder.parent is none)
-    and every other in outer + 1..tree.folders.size {
-      if is_within(tree, id, other) { tree.folders[other].text is none }
+    and every other, above in tree.folders {
+      if is_within(tree, id, other) and above.text is not none { is_within(tree, outer, other) }
     }
 }
 
 // Returns the nearest folder with a settings file, starting at `id` and going up to the top.
 pub fn Tree.find_file(self, id: Id) -> Id {
+  require id < @folders.size
   claim is_nearest_file(self, id, result)
 
   var at = id
-  while @folders[at].text is none and @folders[at].parent is some(parent) { at = parent }
+  while @folders[at].text is none and @folders[at].parent is some(parent) {
+    invariant at < @folders.size and is_within(self, id, at)
+    invariant every other in 0..@folders.size {
+      if is_within(self, at, other) { is_within(self, id, other) }
+    }
+
+    invariant every other, above in @folders {
+      if is_within(self, id, other) and above.text is not none { is_within(self, at, other) }
+    }
+
+    at = parent
+  }
 
   at
 }
