@@ -1009,3 +1009,14 @@ test "inherit takes the named parent's value, wherever else the list goes" with 
     )
   })
 }
+
+test "a new name of over 255 bytes is refused, even if it's only passed through" with scenarios {
+  name = each("a".repeat(300), "a".repeat(256), "é".repeat(128))
+  list = "eu -> europe\nus/sales -> us/{name}\n" + each("", "us/{name} -> us/revenue\n")
+  with_company(() => {
+    at_first = all_files()
+    expect run_command(each("move t - --dry-run", "move t -"), input: list)
+      == failure(1, "line 2: the new name is over the limit of 255 bytes")
+    expect all_files() == at_first
+  })
+}
