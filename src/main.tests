@@ -1020,3 +1020,24 @@ test "a new name of over 255 bytes is refused, even if it's only passed through"
     expect all_files() == at_first
   })
 }
+
+// The last two stand for bytes that aren't UTF-8, as in a listing. Together they would be UTF-8,
+// and no name is spelled that way.
+const name_pieces: List<Text> = ["a", "é", "€", "😀", "\u{10fec3}", "\u{10fea9}"]
+
+test "a new name is accepted just when the disk allows it, in a dry run too" with scenarios {
+  piece = name_pieces[each(0..name_pieces.size)]
+  count = each(1, 63, 64, 84, 85, 127, 128, 253, 254, 255, 256)
+  name = piece.repeat(count) + each("", "a", "\u{10fea9}")
+  with_company(() => {
+    can_exist = main_host().run_function(() => {
+      io.Folder.open_or_create("spare").make_folders(name) catch _ { return false }
+      true
+    })
+
+    for command in ["move t - --dry-run", "move t -"] {
+      outcome = run_command(command, input: "us/sales -> us/{name}")
+      expect outcome.exit_code == if can_exist { 0 } else { 1 }
+    }
+  })
+}
