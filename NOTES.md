@@ -39,6 +39,8 @@
   dashboards yet.
 - Inheriting a key that the moved folder itself locks is refused, if the value would change.
 - Inheriting a key that no settings file mentions is refused, since it's likely a typo.
+- In a list, U+10FE80 to U+10FEFF stand for the bytes of a name that isn't UTF-8, and count as one
+  byte each. A new name in which they would spell valid UTF-8 is refused.
 - The new parent has to exist, and a move never replaces or merges with anything.
 - Overrides that repeat are removed from every folder that moves, all that's below it, and any other
   file that's rewritten. Elsewhere they're left alone.

@@ -1,5 +1,6 @@
 // Reads a list of moves. Each line is FROM -> TO, and may go on with `inherit` and some keys.
 import shlex
+import system
 import ./settings_file
 import ./tree
 
@@ -38,6 +39,18 @@ fn is_below_top(path: Str) -> Bool {
   path.split('/').all(name => name is not "" | "." | ".." and not name.has(0))
 }
 
+// A name is measured as the disk holds it, where an escape for a raw byte is just that byte.
+fn check_new_name(name: Str, line_number: Int) {
+  if system.raw_name_bytes(name).size > max_name_bytes {
+    message = "the new name is over the limit of {max_name_bytes} bytes"
+    fail BadMove { line_number, message }
+  }
+
+  if system.encode_file_name(name) is none {
+    fail BadMove { line_number, message: "no folder can have the new name" }
+  }
+}
+
 fn parse_move(words: [Text], line_number: Int) -> Move {
   has_keys = words.size > 4 and words[3] == "inherit"
   if not (words.size == 3 or has_keys) or words[1] != "->" {
@@ -54,6 +67,8 @@ fn parse_move(words: [Text], line_number: Int) -> Move {
   if not is_below_top(from) or not is_below_top(to) {
     fail BadMove { line_number, message: "a path has to lead down from the top, as a/b does" }
   }
+
+  check_new_name(split_path(to).1, line_number)
 
   inherit: List<Text> = if has_keys { words[4..] } else { [] }
   if inherit.first_where(word => not is_pattern(word)) is some(word) {
