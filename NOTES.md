@@ -1,36 +1,26 @@
 # Notes
 
 ## Open questions
-- **What do the company's files look like?** SPEC.md doesn't say, so README.md defines a format.
-  Dashboards are opaque, and only folders have settings.
-- **May a lift replace a value that the parent sets itself?** For now it doesn't, even if no
-  dashboard uses that value, since somebody wrote it for the dashboards to come. It does replace a
-  line that only repeats what the parent inherits.
-- **What does a tree mean if an override already contradicts a lock?** Nobody can say which value
-  its dashboards have, so the whole tree is refused until that's mended.
-- **Does a lock follow a folder that moves out from under it?** For now the folder keeps the value,
-  but not the lock.
-- **Should a move go ahead if Linux can't say whether a file is open for writing?** It can't on a
-  network disk, or for a colleague's file unless you're root. For now the move goes ahead, and
-  what's later written through a file that was already open is lost, despite rule 6. Refusing would
-  rule out those disks and files altogether.
-- **Should the report be saved too?** For now it's only printed, so after a kill, a failed commit or
-  lost output, the moves may be made and the report gone. A dry run beforehand prints the same one.
-- **How many keys are in effect in a folder?** For now it's taken to be dozens. Memory grows with
-  that number times the number of settings files (see README.md).
+- **Is a link broken if it leads into a folder that I may not search?** It could work for others,
+  so for now it stops the list unless it would still enter that folder by the same names.
 
 ## Rules that must always hold
 1. A move never changes a dashboard's settings, except those that I chose to inherit anew.
 2. No settings file is written with an override that merely repeats what it inherits.
 3. A move that would break a lock is refused, and no lock is ever added, changed or dropped.
 4. My list of moves happens completely or not at all, even if the program is killed or the power
-   fails. A refusal or a dry run changes nothing.
+   fails. A refusal or a dry run changes nothing, and a dry run refuses what a real run would.
 5. Every settings file that was touched is in the report.
-6. Nothing of mine is lost: no dashboard, no comment, and no edit that I make while it runs.
+6. Nothing of mine is lost: no dashboard, no comment, and no edit that I make while it runs. The one
+   exception is a write through an open file that Linux can't tell of (see README.md).
 7. Every link in the tree that worked before a move leads to the same thing after it.
 8. Who may read a created settings file never depends on my umask.
 
 ## Other rules
+- The files have the format that README.md gives. Dashboards are opaque, and only folders have
+  settings.
+- A tree in which an override already contradicts a lock is refused as a whole, until that's mended.
+- A folder that moves out from under a lock keeps the value, but not the lock.
 - Overrides and locks are judged by the tree that the whole list ends with, so a folder may pass
   through a locked one.
 - A folder that gets a new parent keeps its settings unless one of its own moves says `inherit`,
@@ -47,12 +37,17 @@
 - Lifts are tried in what moves, in its old and new parents, and above any folder that took a lift.
   None happens for a key that's locked in a subfolder, in the parent or above it, or that the parent
   inherits anew. A folder that a move only passes through counts as an old parent.
+- A lift never replaces a value that the parent sets itself, even if no dashboard uses it. It does
+  replace a line that only repeats what the parent inherits.
 - A rewrite keeps comments, other lines, line ends and permissions. New keys go at the end. A file
   that would be blank is removed.
 - A created file takes the ACL and extended attributes of the file above it too, as a rewritten one
   keeps its own. If that file changes or goes just then, the move is undone.
 - The report gives each file's path after the moves. A file that only travels with its folder isn't
   listed, and nor are those that an undo puts back.
+- The report is only printed, so after a kill, a failed commit or lost output, the moves may be made
+  and the report gone. A dry run beforehand prints the same one.
+- A folder is taken to have dozens of keys in effect. More aren't refused, but cost memory.
 - Keys have letters, digits, dots, dashes and underscores. Values are compared as text, and an empty
   one isn't the same as unset. Each filter is a key of its own, so filters aren't merged.
 - Each link counts as a dashboard where it stands, and no move's path goes through one. A
@@ -61,8 +56,6 @@
   they go, even through .git or a link outside the tree, but nothing there is opened.
 - Two hard links are the same file. A rewritten settings file is still the same file, but a link to
   one that the move would remove stops the list.
-- A link into a folder that I may not search could work for others. So it stops the list unless it
-  would still enter that folder by the same names. What lies beyond isn't seen.
 - Folders named .git or .rehome-journal aren't part of the tree. The top's .rehome-journal is the
   program's own, and `move` and `recover` remove it with all that's in it.
 - The whole tree is read, so an unreadable folder or a bad settings file anywhere stops every move.
