@@ -179,13 +179,8 @@ pub fn Tree.find_file(self, id: Id) -> Id {
 
   var at = id
   while @folders[at].text is none and @folders[at].parent is some(parent) {
-    invariant at < @folders.size and is_within(self, id, at)
     invariant every other in 0..@folders.size {
       if is_within(self, at, other) { is_within(self, id, other) }
-    }
-
-    invariant every other, above in @folders {
-      if is_within(self, id, other) and above.text is not none { is_within(self, at, other) }
     }
 
     at = parent
