@@ -163,10 +163,9 @@ pub fn harmed(
   var found = List<Text>()
   for id, folder in before.folders {
     for link in folder.links {
-      name = link.name
-      destination = survey.follow(paths[id], name, now) else continue
-      if survey.follow(paths[id], name, then) != destination {
-        found.push(tree.join(paths[id], name))
+      destination = survey.follow(paths[id], link.name, now) else continue
+      if survey.follow(paths[id], link.name, then) != destination {
+        found.push(tree.join(paths[id], link.name))
       }
     }
   }
