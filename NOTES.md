@@ -1,8 +1,7 @@
 # Notes
 
 ## Open questions
-- **Is a link broken if it leads into a folder that I may not search?** It could work for others,
-  so for now it stops the list unless it would still enter that folder by the same names.
+None.
 
 ## Rules that must always hold
 1. A move never changes a dashboard's settings, except those that I chose to inherit anew.
@@ -14,7 +13,10 @@
 6. Nothing of mine is lost: no dashboard, no comment, and no edit that I make while it runs. The one
    exception is a write through an open file that Linux can't tell of (see README.md).
 7. Every link in the tree that worked before a move leads to the same thing after it.
-8. Who may read a created settings file never depends on my umask.
+8. Who may read a created settings file, or enter a new folder, never depends on my umask.
+9. Moving a dashboard never changes its contents.
+10. A list that's refused, undone or only a dry run leaves no new folder, and every dashboard where
+    it was.
 
 ## Other rules
 - The files have the format that README.md gives. Dashboards are opaque, and only folders have
@@ -27,6 +29,17 @@
   even if a folder above it inherits anew. One that's only renamed follows its parent.
 - A moved folder keeps its settings, apart from lifts, and has to obey locks, even if it has no
   dashboards yet.
+- A dashboard that ends in another folder keeps every setting, unset keys included, except the keys
+  that its own moves inherit. One that ends in its own folder follows it, as if it had never moved.
+  A new folder is another folder, even at the path that the dashboard's own one had.
+- A folder that already existed never changes its settings to suit an arriving dashboard.
+- For each key, a new folder takes the old value of the dashboards that end directly in it and keep
+  that key. If they differ, the one whose last move is earliest counts. It inherits all other keys,
+  and has to obey locks.
+- A list is refused if a dashboard would still lose a setting that it keeps. Broken locks are
+  reported first, then such settings, and then links.
+- A new folder can't be moved or renamed by the list that makes it, but a folder above it can.
+- The line `new ->` is taken for an unfinished move. `new ->/` makes a folder of that name.
 - Inheriting a key that the moved folder itself locks is refused, if the value would change.
 - Inheriting a key that no settings file mentions is refused, since it's likely a typo.
 - In a list, U+10FE80 to U+10FEFF stand for the bytes of a name that isn't UTF-8, and count as one
@@ -36,13 +49,18 @@
   file that's rewritten. Elsewhere they're left alone.
 - Lifts are tried in what moves, in its old and new parents, and above any folder that took a lift.
   None happens for a key that's locked in a subfolder, in the parent or above it, or that the parent
-  inherits anew. A folder that a move only passes through counts as an old parent.
+  inherits anew. A new folder counts as one that was moved there. A folder that a dashboard leaves,
+  or that any move only passes through, counts as an old parent.
+- Only a folder that ends with no dashboards can take a lift.
 - A lift never replaces a value that the parent sets itself, even if no dashboard uses it. It does
   replace a line that only repeats what the parent inherits.
 - A rewrite keeps comments, other lines, line ends and permissions. New keys go at the end. A file
   that would be blank is removed.
 - A created file takes the ACL and extended attributes of the file above it too, as a rewritten one
   keeps its own. If that file changes or goes just then, the move is undone.
+- A new folder takes its parent's mode, group, owner and ACL, as far as a created file would. The
+  mode includes the set-group-ID and sticky bits. Its settings file gets the permissions that its
+  parent's has, or would get.
 - The report gives each file's path after the moves. A file that only travels with its folder isn't
   listed, and nor are those that an undo puts back.
 - The report is only printed, so after a kill, a failed commit or lost output, the moves may be made
@@ -54,6 +72,8 @@
   settings.conf that's a link is refused.
 - Links are judged by the tree that the whole list ends with. Their routes are followed wherever
   they go, even through .git or a link outside the tree, but nothing there is opened.
+- A link that leads into a folder that I may not search could work for others, so it stops the list
+  unless it would still enter that folder by the same names.
 - Two hard links are the same file. A rewritten settings file is still the same file, but a link to
   one that the move would remove stops the list.
 - Folders named .git or .rehome-journal aren't part of the tree. The top's .rehome-journal is the
@@ -68,5 +88,7 @@
 - An undo never overwrites an edit, and never leaves the move's overrides in an edited file. It
   stops to ask about a file that the move creates, rewrites or removes, if that was edited since,
   or is a new file that's open for writing. One that holds just what the move wrote is the move's.
-- An undo knows folders by their paths, so leave them where they are until it has run. It stops if
-  one that it needs has gone, but takes another folder at the same path for the one that moved.
+- An undo stops to ask about a new folder that somebody else has put anything in.
+- An undo knows folders and dashboards by their paths, so leave them where they are until it has
+  run. It stops if one that it needs has gone, but takes another at the same path for the one that
+  it moved or made.
