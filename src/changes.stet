@@ -128,7 +128,7 @@ pub spec fn covers(
   origin = moved.histories.get(id)?.origin else return false
   folder = after.folders.get(id) else return false
   (every key: Text { effective(after, id, key) == effective(before, origin, key) })
-    or every name in folder.dashboards {
+    or every name, _ in folder.dashboards {
       any change in changes { change.is_for(before, moved, after, id, name) }
     }
 }
@@ -150,9 +150,9 @@ pub fn of_dashboards(before: Tree, moved: Layout, after: Tree) -> List<Dashboard
     values = keys.map(key => ValueChange { key, was: was.get(key), now: now.get(key) })
     prove every key: Text { keys.has(key) == (was.get(key) != now.get(key)) }
     prove lists_changes(values, before, moved.histories[id].origin, after, id)
-    added =
-      folder.dashboards.map(name => DashboardChange { path: tree.join(paths[id], name), values })
-    prove every at, name in folder.dashboards { added[at].is_for(before, moved, after, id, name) }
+    names = folder.dashboards.keys().sorted()
+    added = names.map(name => DashboardChange { path: tree.join(paths[id], name), values })
+    prove every at, name in names { added[at].is_for(before, moved, after, id, name) }
     prove covers(added, before, moved, after, id)
     changes.append(added)
   }

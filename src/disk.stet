@@ -3,7 +3,7 @@ import io
 import ./journal
 import ./settings { Settings }
 import ./settings_file
-import ./tree { Folder, Id, Link, Tree }
+import ./tree { Dashboard, Folder, Id, Tree }
 
 // A tree whose effective settings can't be worked out.
 pub data InvalidTree { message: Text }
@@ -15,10 +15,7 @@ pub InvalidTree is Shown {
 // Folders with these names aren't part of the tree.
 pub fn is_skipped(name: Str) -> Bool { name == ".git" or name == journal.folder }
 
-// A link may lead to a dashboard, or to a folder of them, so it gets a dashboard's protection.
-fn is_dashboard(entry: io.Entry) -> Bool {
-  entry.stat.kind is :link or entry.name.ends_with(".dashboard")
-}
+pub fn is_dashboard_name(name: Str) -> Bool { name.ends_with(".dashboard") }
 
 // Without the root line, the user may have named a subfolder of the real tree. The settings and
 // locks above it would then be missed, and a move could change its dashboards.
@@ -42,25 +39,25 @@ fn parse_settings(path: Str, text: Str, is_top: Bool) -> Settings {
 fn read_folder(root: io.Folder, path: Str, name: Str, parent: Id?) -> (Folder, List<Text>) {
   settings_path = tree.join(path, settings_file.name)
   var text: Text? = none
-  var subfolders = List<Text>(), dashboards = List<Text>(), other_names = List<Text>()
-  var links = List<Link>()
+  var subfolders = List<Text>(), found = Map<Text, Dashboard>(), other_names = List<Text>()
   for entry in root.list(path) {
     if entry.name == settings_file.name {
       text = root.read_text(settings_path)
     } else if entry.stat.kind is :folder {
       if not is_skipped(entry.name) { subfolders.push(entry.name) }
-    } else if is_dashboard(entry) {
-      dashboards.push(entry.name)
-      if entry.stat.kind is :link {
-        links.push(Link { name: entry.name, made: entry.stat.modified })
-      }
+    } else if entry.stat.kind is :link {
+      // It may lead to a dashboard, or to a folder of them, so it gets a dashboard's protection.
+      found[entry.name] = :link(entry.stat.modified)
+    } else if is_dashboard_name(entry.name) {
+      found[entry.name] = :file
     } else {
       other_names.push(entry.name)
     }
   }
 
   own = parse_settings(settings_path, text else "", parent is none)
-  (Folder { name, parent, settings: own, text, dashboards, links, other_names }, subfolders)
+  dashboards = Frozen.of(found)
+  (Folder { name, parent, settings: own, text, dashboards, other_names }, subfolders)
 }
 
 // Fails unless `root` is the top of a tree.

@@ -149,7 +149,7 @@ pub fn harmed(
     file_details.link_target_in,
   ]
 
-  if before.folders.all(folder => folder.links.is_empty()) { return [] }
+  if before.folders.all(folder => folder.dashboards.all((_, kind) => kind is :file)) { return [] }
 
   paths = before.paths()
   (now, then) = (Differences {}, differences_after(paths, moved, files))
@@ -162,10 +162,11 @@ pub fn harmed(
 
   var found = List<Text>()
   for id, folder in before.folders {
-    for link in folder.links {
-      destination = survey.follow(paths[id], link.name, now) else continue
-      if survey.follow(paths[id], link.name, then) != destination {
-        found.push(tree.join(paths[id], link.name))
+    for name, dashboard in folder.dashboards {
+      if dashboard is :file { continue }
+      destination = survey.follow(paths[id], name, now) else continue
+      if survey.follow(paths[id], name, then) != destination {
+        found.push(tree.join(paths[id], name))
       }
     }
   }

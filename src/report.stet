@@ -18,8 +18,8 @@ pub fn effective_settings(shown: Tree) -> Text {
     in_effect = values[id].value
     var lines = ""
     for key in in_effect.keys().sorted() { add_line(edit lines, "  {key} = {in_effect[key]}") }
-    for dashboard in folder.dashboards {
-      add_line(edit output, tree.join(paths[id], dashboard))
+    for name, _ in folder.dashboards {
+      add_line(edit output, tree.join(paths[id], name))
       output.add(lines)
     }
   }

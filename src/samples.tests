@@ -1,6 +1,10 @@
 // Builds trees in memory for tests.
 import ./settings_file
-import ./tree { Folder, Tree }
+import ./tree { Dashboard, Dashboards, Folder, Tree }
+
+pub fn dashboards_of(names: List<Text>) -> Dashboards {
+  Frozen.of(Map.of(names, name => (name, Dashboard.file)))
+}
 
 // Each folder is a path and the text of its settings file. The top, "", comes first, and parents
 // come before their children. A path that ends in "*" has a dashboard.
@@ -18,8 +22,7 @@ pub fn tree_of(listed: [(Str, Str)]) -> Tree {
       parent: ids.get(parent_path),
       settings: settings_file.parse(text).settings,
       text: if text.is_empty() { none } else { Text(text) },
-      dashboards: if marked_path.ends_with("*") { ["main.dashboard"] } else { [] },
-      links: [],
+      dashboards: dashboards_of(if marked_path.ends_with("*") { ["main.dashboard"] } else { [] }),
       other_names: [],
     })
 

@@ -8,15 +8,17 @@ pub type Id = Size
 pub const top: Id = 0
 
 // A link can only be pointed elsewhere by making it again, which gives it a new time.
-pub data Link { name: Text, made: FileTime }
+pub type Dashboard = file | link(made: FileTime)
+
+// One folder's dashboards, by name. The trees before and after the moves share most of these.
+pub type Dashboards = Frozen<Map<Text, Dashboard>>
 
 pub data Folder {
   name: Text,
   parent: Id?,
   settings: Settings,
   text: Text?,  // what its settings file held when it was read, if it had one
-  dashboards: List<Text>,
-  links: List<Link>,        // those of the dashboards that are symbolic links
+  dashboards: Dashboards,
   other_names: List<Text>,  // of the other things in it, apart from its subfolders
 }
 
@@ -289,7 +291,6 @@ pub spec fn are_twins(tree: Tree, id: Int, other: Tree, other_id: Int) -> Bool {
   route(tree, id) == route(other, other_id)
     and ours.settings == theirs.settings
     and ours.dashboards == theirs.dashboards
-    and ours.links == theirs.links
     and every key: Text { effective(tree, id, key) == effective(other, other_id, key) }
 }
 
@@ -321,7 +322,6 @@ pub fn Tree.is_same_as(self, other: Tree) -> Bool {
     twin = ids.get((ours.parent.map(parent => twins[parent]), ours.name)) else return false
     theirs = other.folders[twin]
     if ours.settings != theirs.settings or ours.dashboards != theirs.dashboards { return false }
-    if ours.links != theirs.links { return false }
     twins.push(twin)
   }
 

@@ -1,4 +1,4 @@
-import ./samples { tree_of }
+import ./samples { dashboards_of, tree_of }
 
 test "the nearest line about a key wins" {
   sample = tree_of([("", "a = 1\nb = 1"), ("x", "a = 2"), ("x/y", ""), ("x/y/z", "unset b")])
@@ -33,6 +33,6 @@ test "trees are compared by path, whatever their order" {
   expect not sample.is_same_as(tree_of([("", ""), ("x*", "a = 1"), ("z", "")]))
   expect not sample.is_same_as(tree_of([("", ""), ("x*", "a = 1"), ("y", ""), ("z", "")]))
 
-  renamed = Folder { ..sample.folders[1], dashboards: ["other.dashboard"] }
+  renamed = Folder { ..sample.folders[1], dashboards: dashboards_of(["other.dashboard"]) }
   expect not sample.is_same_as(Tree { folders: [sample.folders[0], renamed, sample.folders[2]] })
 }
