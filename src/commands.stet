@@ -4,7 +4,7 @@ import sockets
 import system
 import ./changes { FileChange }
 import ./disk
-import ./journal { Edit, Job, Rename }
+import ./journal { Edit, Job, Step }
 import ./layout
 import ./links
 import ./moves { Move }
@@ -113,13 +113,13 @@ fn carry_out(root: io.Folder, job: Job, after: Tree) {
 // Whether the job changes just these files, and makes just these moves.
 spec fn is_job_for(job: Job, list: [Move], files: [FileChange]) -> Bool {
   job.edits.size == files.size
-    and job.renames.size == list.size
+    and job.steps.size == list.size
     and (every at, file in files {
       job.edits[at].path == file.old_path
         and job.edits[at].permissions_from == file.permissions_from
     })
     and every at, move in list {
-      job.renames[at].from == move.from and job.renames[at].to == move.to
+      job.steps[at].from == move.from and job.steps[at].to == move.to
     }
 }
 
@@ -133,7 +133,7 @@ fn job_for(list: [Move], files: [FileChange]) -> Job {
       new_text: file.new_text,
       permissions_from: file.permissions_from,
     }),
-    renames: list.map(move => Rename { from: move.from, to: move.to }),
+    steps: list.map(move => Step { from: move.from, to: move.to }),
   }
 }
 

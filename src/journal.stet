@@ -1,4 +1,4 @@
-// Changes settings files and moves folders, in a way that can be undone at any point.
+// Changes settings files, and moves and makes folders, in a way that can be undone at any point.
 //
 // The job is saved in the journal's folder before anything else is touched, and removing it from
 // there is what commits it. Until then, `undo` puts everything back, whether it's called after an
@@ -6,13 +6,15 @@
 //
 //     job       what's being done
 //     old-N     the original of the Nth settings file, which was renamed to here
-//     move-N    a mark that the Nth move has begun, so all the earlier ones have finished
+//     move-N    a mark that the Nth step has begun, so all the earlier ones have finished
 //
 // The user's folders are never put there, so deleting the journal can't lose a dashboard. Callers
 // have to hold the tree's lock.
 import io
 import json { Json }
 import ./moves { split_path }
+import ./new_folder
+import ./tree
 
 pub const folder = ".rehome-journal"
 const job_path = ".rehome-journal/job"
@@ -25,10 +27,15 @@ pub data Edit {
   permissions_from: Text? = none,  // the file whose mode, group and owner it takes, or else its own
 }
 
-pub data Rename { from: Text, to: Text }
-pub data Job { edits: List<Edit>, renames: List<Rename> }
+// A rename. With no `from`, it makes a new folder.
+pub data Step { from: Text?, to: Text }
 
-pub Job is Json { is_saved = true }
+pub data Job { edits: List<Edit>, steps: List<Step> }
+
+pub Job is Json {
+  is_saved = true
+  steps as "renames"
+}
 
 // Something other than the disk is in the way.
 pub data Obstacle { message: Text }
@@ -45,6 +52,11 @@ fn Edit.draft_path(self) -> Text { "{@path}.rehome-draft" }
 
 // Where an undo puts the new file while it checks it. That's never on another disk.
 fn Edit.aside_path(self) -> Text { "{@path}.rehome-aside" }
+
+// A new folder only gets its name once it has its permissions, and never takes over another.
+fn folder_draft_path(index: Int, path: Str) -> Text {
+  tree.join(split_path(path).0, ".rehome-draft-{index}")
+}
 
 fn Job.edited_folders(self) -> List<Text> {
   @edits.map(each => Text(split_path(each.path).0)) + [folder]
@@ -85,22 +97,38 @@ fn replace_file(root: io.Folder, index: Int, change: Edit) {
   }
 }
 
-fn move_folder(root: io.Folder, index: Int, rename: Rename) {
-  // `undo` tells whether a marked move happened by which of the two names exists.
-  if not root.exists(rename.from) { fail root.error(rename.from, :missing) }
-  if root.exists(rename.to) { fail root.error(rename.to, :exists) }
+fn mark(root: io.Folder, index: Int) {
   _ = root.create_new(mark_path(index), none)
   root.sync(folder)
-  root.rename_new(rename.from, rename.to)
+}
+
+fn check_is_free(root: io.Folder, path: Str) {
+  if root.exists(path) { fail root.error(path, :exists) }
+}
+
+fn move(root: io.Folder, index: Int, from: Str, to: Str) {
+  // `undo` tells whether a marked move happened by which of the two names exists.
+  if not root.exists(from) { fail root.error(from, :missing) }
+  check_is_free(root, to)
+  mark(root, index)
+  root.rename_new(from, to)
+}
+
+fn make_folder(root: io.Folder, index: Int, path: Str) {
+  draft = folder_draft_path(index, path)
+  check_is_free(root, draft)
+  check_is_free(root, path)
+  mark(root, index)
+  root.with_parent(draft, (parent, name) => new_folder.make(parent, name))
+  root.rename_new(draft, path)
 }
 
 // Does the job, but doesn't commit it. If this fails, call `undo`.
 pub fn apply(root: io.Folder, job: Job) {
   // `undo` takes whatever has these names for its own, so nothing of the user's may have one.
   for change in job.edits {
-    for path in [change.draft_path(), change.aside_path()] {
-      if root.exists(path) { fail root.error(path, :exists) }
-    }
+    check_is_free(root, change.draft_path())
+    check_is_free(root, change.aside_path())
   }
 
   root.make_folders(folder, mode: 0o700)
@@ -116,7 +144,12 @@ pub fn apply(root: io.Folder, job: Job) {
   root.sync_all(drafts)
   for index, change in job.edits { replace_file(root, index, change) }
   root.sync_all(job.edited_folders())
-  for index, rename in job.renames { move_folder(root, index, rename) }
+  for index, step in job.steps {
+    match step.from {
+      some(from) => move(root, index, from, step.to)
+      none => make_folder(root, index, step.to)
+    }
+  }
 }
 
 // Makes the tree's present state final. If this fails, the job may or may not be committed.
@@ -136,16 +169,34 @@ fn read_if_present(root: io.Folder, path: Str) -> List<u8>? {
   root.read(path) catch io.Error { reason: :missing, .. } { return none }
 }
 
-fn move_back(root: io.Folder, index: Int, rename: Rename) {
+fn move_back(root: io.Folder, from: Str, to: Str) {
+  match (root.exists(from), root.exists(to)) {
+    (false, true) => root.rename_new(to, from)
+    // A killed run may have moved it back without syncing.
+    (true, false) => root.sync_all([split_path(from).0, split_path(to).0])
+    else => fail Obstacle {
+      message: "the folder has to be at either {from} or {to}, and the other name free",
+    }
+  }
+}
+
+fn remove_new_folder(root: io.Folder, index: Int, path: Str) {
+  // While the draft is there, whatever has the folder's name is somebody else's.
+  draft = folder_draft_path(index, path)
+  ours: Text = if root.exists(draft) { draft } else { path }
+  if root.stat(ours)?.kind == :folder and not root.remove_folder_if_empty(ours, durable: false) {
+    fail Obstacle { message: "something has been put in {ours} since, so move it out of the way" }
+  }
+
+  root.sync(split_path(path).0)  // A killed run may have removed it without syncing.
+}
+
+fn undo_step(root: io.Folder, index: Int, step: Step) {
   if not root.exists(mark_path(index)) { return }
 
-  match (root.exists(rename.from), root.exists(rename.to)) {
-    (false, true) => root.rename_new(rename.to, rename.from)
-    // A killed run may have moved it back without syncing.
-    (true, false) => root.sync_all([split_path(rename.from).0, split_path(rename.to).0])
-    else => fail Obstacle {
-      message: "the folder has to be at either {rename.from} or {rename.to}, and the other name free",
-    }
+  match step.from {
+    some(from) => move_back(root, from, step.to)
+    none => remove_new_folder(root, index, step.to)
   }
 
   root.remove(mark_path(index))
@@ -215,7 +266,7 @@ pub fn undo(root: io.Folder) {
 
     // A killed run may have removed a mark without syncing.
     root.sync(folder)
-    for index, rename in reverse job.renames { move_back(root, index, rename) }
+    for index, step in reverse job.steps { undo_step(root, index, step) }
     for index, change in job.edits { restore_file(root, index, change) }
     root.sync_all(job.edited_folders())
     root.remove(job_path)

@@ -22,11 +22,7 @@ const swap_job = Job {
     Edit { path: "b/removed", old_text: "old", new_text: none },
     Edit { path: "b/created", old_text: none, new_text: "new", permissions_from: "b/removed" },
   ],
-  renames: [
-    Rename { from: "a", to: "c" },
-    Rename { from: "b", to: "a" },
-    Rename { from: "c", to: "b" },
-  ],
+  steps: [Step { from: "a", to: "c" }, Step { from: "b", to: "a" }, Step { from: "c", to: "b" }],
 }
 
 fn old_disk() -> FakeDisk {
@@ -96,7 +92,7 @@ test "a power cut during an undo doesn't stop the next one" {
 }
 
 test "a committed edit outlasts a power cut, even where no folder moved" {
-  apply(top(), Job { ..swap_job, renames: [] })
+  apply(top(), Job { ..swap_job, steps: [] })
   commit(top())
   Disk.restart(each(0..10))
   undo(top())
@@ -146,8 +142,8 @@ test "an undo that's stopped, and then a power cut, don't stop the next one" {
 }
 
 test "a folder that has gone, or a name that has been taken, doesn't stop the undo" {
-  rename = each(Rename { from: "gone", to: "free" }, Rename { from: "a", to: "b" })
-  expect apply(top(), Job { ..swap_job, renames: swap_job.renames + [rename] }) fails
+  step = each(Step { from: "gone", to: "free" }, Step { from: "a", to: "b" })
+  expect apply(top(), Job { ..swap_job, steps: swap_job.steps + [step] }) fails
   undo(top())
   expect files() == old_files
 }
@@ -240,4 +236,85 @@ test "a folder made after a crash isn't mistaken for the one that moved" {
   top().remove("c")
   undo(top())
   expect files() == old_files
+}
+
+// A new folder takes the name of one that has left, and another is made inside it.
+const regroup_job = Job {
+  edits: [Edit { path: "a/edited", old_text: "old", new_text: "new" }],
+  steps: [
+    Step { from: "a", to: "b/c" },
+    Step { from: none, to: "a" },
+    Step { from: none, to: "a/d" },
+    Step { from: "b", to: "a/d/b" },
+  ],
+}
+
+// The path of everything in the tree, with each file's text.
+fn listing() -> List<Text> {
+  top().walk(enter: _ => true).map(entry => {
+    if entry.stat.kind is :file { "{entry.name}={top().read_text(entry.name)}" } else { entry.name }
+  })
+}
+
+const old_listing: List<Text> = ["a", "a/data=A", "a/edited=old", "b", "b/data=B", "b/removed=old"]
+
+const regrouped_listing: List<Text> = [
+  "a",
+  "a/d",
+  "a/d/b",
+  "a/d/b/c",
+  "a/d/b/c/data=A",
+  "a/d/b/c/edited=new",
+  "a/d/b/data=B",
+  "a/d/b/removed=old",
+]
+
+test "a power cut at any point leaves every new folder, with its mode, or none" {
+  file_details.chmod("t", 0o751)
+  top().sync()
+  changes = each(0..=90)
+  Disk.power_loss_after = changes
+  is_done = {
+    apply(top(), regroup_job)
+    commit(top())
+    true
+  } catch _ {
+    false
+  }
+
+  if changes == 90 { expect is_done }
+  Disk.restart(each(0..10))
+  undo(top())
+  expect listing() == regrouped_listing or (listing() == old_listing and not is_done)
+  if file_details.metadata("t/a/d", follow: false) is some(made) { expect made.mode == 0o751 }
+}
+
+test "an undo that's stopped, and then a power cut, leave no new folder" {
+  set_time_limit(120s)
+  apply(top(), regroup_job)
+  changes = each(0..=50)
+  is_done = stopped_after(changes, () => undo(top()))
+  if changes == 50 { expect is_done }
+  undo_with_power_cut(each(0..=8))
+  expect listing() == old_listing
+}
+
+test "an undo doesn't remove what somebody has put in a new folder" {
+  (parent, name) = (each("a", "a/d"), each("notes.txt", "settings.conf", ".git/config"))
+  apply(top(), regroup_job)
+  Fs.write_file("t/{parent}/{name}", "theirs")
+  message = "something has been put in {parent} since, so move it out of the way"
+  expect undo(top()) fails Obstacle { message }
+  expect top().read_text("{parent}/{name}") == "theirs"
+
+  top().remove_tree("{parent}/{name.cut('/').0}")
+  undo(top())
+  expect listing() == old_listing
+}
+
+test "a folder that has taken a new one's name is kept, even if it's empty" {
+  top().make_folders("c")
+  expect apply(top(), Job { edits: [], steps: [Step { from: none, to: "c" }] }) fails
+  undo(top())
+  expect listing() == old_listing + ["c"]
 }
