@@ -6,6 +6,7 @@
 //
 //     job       what's being done
 //     old-N     the original of the Nth settings file, which was renamed to here
+//     like-N    an empty file with the permissions that the Nth settings file is to have
 //     move-N    a mark that the Nth step has begun, so all the earlier ones have finished
 //
 // The user's folders are never put there, so deleting the journal can't lose a dashboard. Callers
@@ -19,7 +20,8 @@ import ./tree
 pub const folder = ".rehome-journal"
 const job_path = ".rehome-journal/job"
 
-// The paths are from before the moves. A text of none means that there's no file.
+// The paths are from before the moves, except for a late edit's own. A text of none means that
+// there's no file.
 pub data Edit {
   path: Text,
   old_text: Text?,
@@ -30,7 +32,8 @@ pub data Edit {
 // A rename. With no `from`, it makes a new folder.
 pub data Step { from: Text?, to: Text }
 
-pub data Job { edits: List<Edit>, steps: List<Step> }
+// The late edits create the files in new folders. They count as one more step, after the others.
+pub data Job { edits: List<Edit>, steps: List<Step>, late_edits: List<Edit> = [] }
 
 pub Job is Json {
   is_saved = true
@@ -45,6 +48,7 @@ pub Obstacle is Shown {
 }
 
 fn original_path(index: Int) -> Text { "{folder}/old-{index}" }
+fn template_path(index: Int) -> Text { "{folder}/like-{index}" }
 fn mark_path(index: Int) -> Text { "{folder}/move-{index}" }
 
 // A draft is made beside its file, so that it's never on another disk.
@@ -58,8 +62,8 @@ fn folder_draft_path(index: Int, path: Str) -> Text {
   tree.join(split_path(path).0, ".rehome-draft-{index}")
 }
 
-fn Job.edited_folders(self) -> List<Text> {
-  @edits.map(each => Text(split_path(each.path).0)) + [folder]
+fn edited_folders(edits: [Edit]) -> List<Text> {
+  edits.map(each => Text(split_path(each.path).0)) + [folder]
 }
 
 // Whether removing a file that should hold `text` loses nobody's work. The file has to be set aside
@@ -72,12 +76,14 @@ fn is_untouched(root: io.Folder, path: Str, text: Str) -> Bool {
   }
 }
 
-fn write_draft(root: io.Folder, change: Edit, text: Str) {
-  source = change.permissions_from else change.path
+fn Edit.source(self) -> Text { @permissions_from else @path }
+
+// Writes a new file at `path`, with the permissions of `source`.
+fn write_like(root: io.Folder, source: Str, path: Str, text: Str) {
   was = root.stat(source)
 
-  // The mode only applies if the source has gone, and then the draft isn't used.
-  root.stage(source, text, at: change.draft_path(), mode: 0o600, durable: false)
+  // The mode only applies if the source has gone, and then the file isn't used.
+  root.stage(source, text, at: path, mode: 0o600, durable: false)
   if was is none or root.stat(source) != was {
     fail Obstacle { message: "another program is changing {source}" }
   }
@@ -123,33 +129,53 @@ fn make_folder(root: io.Folder, index: Int, path: Str) {
   root.rename_new(draft, path)
 }
 
-// Does the job, but doesn't commit it. If this fails, call `undo`.
-pub fn apply(root: io.Folder, job: Job) {
-  // `undo` takes whatever has these names for its own, so nothing of the user's may have one.
-  for change in job.edits {
+// `undo` takes whatever has these names for its own, so nothing of the user's may have one.
+fn check_spare_names(root: io.Folder, edits: [Edit]) {
+  for change in edits {
     check_is_free(root, change.draft_path())
     check_is_free(root, change.aside_path())
   }
+}
 
-  root.make_folders(folder, mode: 0o700)
-  root.save(job_path, json.encode(job))
-
+fn replace_files(root: io.Folder, edits: [Edit], first_index: Int) {
   var drafts = List<Text>()
-  for change in job.edits {
+  for change in edits {
     text = change.new_text else continue
-    write_draft(root, change, text)
+    write_like(root, change.source(), change.draft_path(), text)
     drafts.push(change.draft_path())
   }
 
   root.sync_all(drafts)
-  for index, change in job.edits { replace_file(root, index, change) }
-  root.sync_all(job.edited_folders())
+  for at, change in edits { replace_file(root, first_index + at, change) }
+  root.sync_all(edited_folders(edits))
+}
+
+// Does the job, but doesn't commit it. If this fails, call `undo`.
+pub fn apply(root: io.Folder, job: Job) {
+  check_spare_names(root, job.edits)
+  root.make_folders(folder, mode: 0o700)
+  root.save(job_path, json.encode(job))
+
+  // The file that a late edit takes its permissions from may have moved or gone by then.
+  var late_edits = List<Edit>()
+  for at, change in job.late_edits {
+    template = template_path(job.edits.size + at)
+    write_like(root, change.source(), template, "")
+    late_edits.push(Edit { ..change, permissions_from: template })
+  }
+
+  replace_files(root, job.edits, 0)
   for index, step in job.steps {
     match step.from {
       some(from) => move(root, index, from, step.to)
       none => make_folder(root, index, step.to)
     }
   }
+
+  if late_edits.is_empty() { return }
+  check_spare_names(root, late_edits)
+  mark(root, job.steps.size)
+  replace_files(root, late_edits, job.edits.size)
 }
 
 // Makes the tree's present state final. If this fails, the job may or may not be committed.
@@ -249,6 +275,11 @@ fn restore_file(root: io.Folder, index: Int, change: Edit) {
   }
 }
 
+fn restore_files(root: io.Folder, edits: [Edit], first_index: Int) {
+  for at, change in edits { restore_file(root, first_index + at, change) }
+  root.sync_all(edited_folders(edits))
+}
+
 // Whether a file holds just what this edit wrote.
 fn Edit.is_written(self, contents: List<u8>?) -> Bool {
   @new_text is some(text) and contents is some(bytes) and bytes == text.bytes
@@ -266,9 +297,13 @@ pub fn undo(root: io.Folder) {
 
     // A killed run may have removed a mark without syncing.
     root.sync(folder)
+    if root.exists(mark_path(job.steps.size)) {
+      restore_files(root, job.late_edits, job.edits.size)
+      root.remove(mark_path(job.steps.size))
+    }
+
     for index, step in reverse job.steps { undo_step(root, index, step) }
-    for index, change in job.edits { restore_file(root, index, change) }
-    root.sync_all(job.edited_folders())
+    restore_files(root, job.edits, 0)
     root.remove(job_path)
   }
 

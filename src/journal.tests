@@ -238,7 +238,8 @@ test "a folder made after a crash isn't mistaken for the one that moved" {
   expect files() == old_files
 }
 
-// A new folder takes the name of one that has left, and another is made inside it.
+// A new folder takes the name of one that has left, and another is made inside it. Its file has
+// the path and the text of an old one, so only the marks can tell them apart.
 const regroup_job = Job {
   edits: [Edit { path: "a/edited", old_text: "old", new_text: "new" }],
   steps: [
@@ -246,6 +247,9 @@ const regroup_job = Job {
     Step { from: none, to: "a" },
     Step { from: none, to: "a/d" },
     Step { from: "b", to: "a/d/b" },
+  ],
+  late_edits: [
+    Edit { path: "a/edited", old_text: none, new_text: "old", permissions_from: "b/data" },
   ],
 }
 
@@ -267,12 +271,13 @@ const regrouped_listing: List<Text> = [
   "a/d/b/c/edited=new",
   "a/d/b/data=B",
   "a/d/b/removed=old",
+  "a/edited=old",
 ]
 
 test "a power cut at any point leaves every new folder, with its mode, or none" {
   file_details.chmod("t", 0o751)
   top().sync()
-  changes = each(0..=90)
+  changes = each(0..=110)
   Disk.power_loss_after = changes
   is_done = {
     apply(top(), regroup_job)
@@ -282,7 +287,7 @@ test "a power cut at any point leaves every new folder, with its mode, or none" 
     false
   }
 
-  if changes == 90 { expect is_done }
+  if changes == 110 { expect is_done }
   Disk.restart(each(0..10))
   undo(top())
   expect listing() == regrouped_listing or (listing() == old_listing and not is_done)
@@ -292,9 +297,9 @@ test "a power cut at any point leaves every new folder, with its mode, or none" 
 test "an undo that's stopped, and then a power cut, leave no new folder" {
   set_time_limit(120s)
   apply(top(), regroup_job)
-  changes = each(0..=50)
+  changes = each(0..=60)
   is_done = stopped_after(changes, () => undo(top()))
-  if changes == 50 { expect is_done }
+  if changes == 60 { expect is_done }
   undo_with_power_cut(each(0..=8))
   expect listing() == old_listing
 }
@@ -317,4 +322,24 @@ test "a folder that has taken a new one's name is kept, even if it's empty" {
   expect apply(top(), Job { edits: [], steps: [Step { from: none, to: "c" }] }) fails
   undo(top())
   expect listing() == old_listing + ["c"]
+}
+
+test "a file in a new folder takes its permissions from one that has moved by then" {
+  file_details.chmod("t/b/data", 0o604)
+  apply(top(), regroup_job)
+  expect file_details.metadata("t/a/edited", follow: false)?.mode == 0o604
+}
+
+test "an edit to a new folder's file isn't removed, even if it's the text of an original" {
+  late = Edit { ..regroup_job.late_edits[0], new_text: "new" }
+  apply(top(), Job { ..regroup_job, late_edits: [late] })
+  text = each("theirs", "old")
+  top().save("a/edited", text)
+  message = "a/edited has been edited since, so move it out of the way"
+  expect undo(top()) fails Obstacle { message }
+  expect top().read_text("a/edited") == text
+
+  top().remove("a/edited")
+  undo(top())
+  expect listing() == old_listing
 }
