@@ -2,11 +2,11 @@
 import ./layout { Layout }
 import ./settings { Settings }
 import ./settings_file
-import ./tree { Tree, effective, joined, path_of }
+import ./tree { Id, Tree, effective, joined, path_of }
 
 // A settings file to create, edit or remove. Its text is none when there's no file.
 pub data FileChange {
-  old_path: Text,
+  old_path: Text?,         // none in a new folder
   new_path: Text,          // where it is once the folders have moved
   permissions_from: Text,  // the old path of the file itself, or else of the nearest one above
   old_text: Text?,
@@ -35,16 +35,44 @@ fn lines_only_in(these: Settings, others: Settings) -> List<Text> {
   keys.map(key => settings_file.format_line(key, these[key]))
 }
 
+// The old Id of folder `id`, or if that's new, of the nearest one above it that isn't.
+pub spec fn old_folder_at(moved: Layout, id: Int) -> Int {
+  decreases id
+
+  history = moved.histories.get(id) else return 0
+  if history.is_new() and moved.shape.folders[id].parent is some(parent) {
+    old_folder_at(moved, parent)
+  } else {
+    history.origin
+  }
+}
+
+fn find_old_folder(moved: Layout, id: Id) -> Id {
+  claim result == old_folder_at(moved, id)
+
+  var at = id
+  while moved.histories[at].is_new() and moved.shape.folders[at].parent is some(parent) {
+    at = parent
+  }
+
+  moved.histories[at].origin
+}
+
 // Whether this is the entry for folder `id` of `after`, whose settings have changed.
 pub spec fn FileChange.is_for(self, before: Tree, moved: Layout, after: Tree, id: Int) -> Bool {
-  origin = moved.histories.get(id)?.origin else return false
-  was = before.folders.get(origin) else return false
+  was = moved.shape.folders.get(id) else return false
   now = after.folders.get(id) else return false
+  history = moved.histories[id]
   now.settings != was.settings
-    and @old_path.bytes == joined(path_of(before, origin), settings_file.name.bytes)
+    and (if @old_path is some(path) {
+      path.bytes == joined(path_of(before, history.origin), settings_file.name.bytes)
+        and not history.is_new()
+    } else {
+      history.is_new()
+    })
     and @new_path.bytes == joined(path_of(after, id), settings_file.name.bytes)
     and (any source in 0..before.folders.size {
-      tree.is_nearest_file(before, origin, source)
+      tree.is_nearest_file(before, old_folder_at(moved, id), source)
         and @permissions_from.bytes == joined(path_of(before, source), settings_file.name.bytes)
     })
     and @old_text == was.text
@@ -55,7 +83,7 @@ pub spec fn FileChange.is_for(self, before: Tree, moved: Layout, after: Tree, id
 pub fn of_files(before: Tree, moved: Layout, after: Tree) -> List<FileChange> {
   // There's an entry for each folder whose settings change, and for no other.
   claim every id, now in after.folders {
-    now.settings == before.folders[moved.histories[id].origin].settings
+    now.settings == moved.shape.folders[id].settings
       or any file in result { file.is_for(before, moved, after, id) }
   }
 
@@ -66,14 +94,15 @@ pub fn of_files(before: Tree, moved: Layout, after: Tree) -> List<FileChange> {
   (old_paths, new_paths) = (before.paths(), after.paths())
   var changes = List<FileChange>()
   for id, now in after.folders {
-    origin = moved.histories[id].origin
-    was = before.folders[origin]
+    was = moved.shape.folders[id]
     if now.settings == was.settings { continue }
 
+    old_id = find_old_folder(moved, id)
+    old_path = tree.join(old_paths[old_id], settings_file.name)
     changes.push(FileChange {
-      old_path: tree.join(old_paths[origin], settings_file.name),
+      old_path: if moved.histories[id].is_new() { none } else { old_path },
       new_path: tree.join(new_paths[id], settings_file.name),
-      permissions_from: tree.join(old_paths[before.find_file(origin)], settings_file.name),
+      permissions_from: tree.join(old_paths[before.find_file(old_id)], settings_file.name),
       old_text: was.text,
       new_text: settings_file.rewrite(was.text else "", now.settings),
       removed_lines: lines_only_in(was.settings, now.settings),
@@ -142,6 +171,7 @@ pub fn of_dashboards(before: Tree, moved: Layout, after: Tree) -> List<Dashboard
   for id, folder in after.folders {
     invariant every done in 0..id { covers(changes, before, moved, after, done) }
 
+    if folder.dashboards.is_empty() { continue }
     was = old_values[moved.histories[id].origin].value
     now = new_values[id].value
     if was == now { continue }

@@ -110,30 +110,41 @@ fn carry_out(root: io.Folder, job: Job, after: Tree) {
   }
 }
 
+spec fn are_edits_for(edits: [Edit], files: [FileChange]) -> Bool {
+  edits.size == files.size and every at, file in files {
+    edits[at].path == (file.old_path else file.new_path)
+      and edits[at].permissions_from == file.permissions_from
+  }
+}
+
 // Whether the job changes just these files, and makes just these moves.
 spec fn is_job_for(job: Job, list: [Move], files: [FileChange]) -> Bool {
-  job.edits.size == files.size
+  are_edits_for(job.edits, files.filter(file => file.old_path is not none))
+    and are_edits_for(job.late_edits, files.filter(file => file.old_path is none))
     and job.steps.size == list.size
-    and (every at, file in files {
-      job.edits[at].path == file.old_path
-        and job.edits[at].permissions_from == file.permissions_from
-    })
     and every at, move in list {
       job.steps[at].from == move.from and job.steps[at].to == move.to
     }
+}
+
+fn edits_for(files: [FileChange]) -> List<Edit> {
+  claim are_edits_for(result, files)
+
+  files.map(file => Edit {
+    path: file.old_path else file.new_path,
+    old_text: file.old_text,
+    new_text: file.new_text,
+    permissions_from: file.permissions_from,
+  })
 }
 
 fn job_for(list: [Move], files: [FileChange]) -> Job {
   claim is_job_for(result, list, files)
 
   Job {
-    edits: files.map(file => Edit {
-      path: file.old_path,
-      old_text: file.old_text,
-      new_text: file.new_text,
-      permissions_from: file.permissions_from,
-    }),
+    edits: edits_for(files.filter(file => file.old_path is not none)),
     steps: list.map(move => Step { from: move.from, to: move.to }),
+    late_edits: edits_for(files.filter(file => file.old_path is none)),
   }
 }
 

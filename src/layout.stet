@@ -6,11 +6,14 @@ import ./tree { Folder, Id, Route, Tree, route }
 
 // What the moves did to one folder.
 pub data History {
-  origin: Id,  // its Id before the moves
-  is_moved: Bool = false,
+  origin: Id,  // its Id before the moves. New folders are numbered on from the last of those.
+  made_by: Size? = none,  // for a new folder, where its line is in the list
+  is_moved: Bool = false,  // a new folder counts as moved to its place
   has_lost_child: Bool = false,
   inherit: List<Text> = [],  // the patterns from all of its moves
 }
+
+pub fn History.is_new(self) -> Bool { @made_by is not none }
 
 pub fn History.inherits_anew(self, key: Str) -> Bool {
   claim never panics
@@ -23,16 +26,25 @@ pub fn History.inherits_anew(self, key: Str) -> Bool {
 // The folders in their new places, each with its old settings and its history.
 pub data Layout { shape: Tree, histories: List<History> } where histories.size == shape.folders.size
 
-// Whether each folder has the settings and dashboards that its origin has in `before`.
+// Whether each folder has the settings and dashboards that its origin has in `before`, or none if
+// it's new.
 pub fn Layout.comes_from(self, before: Tree) -> Bool {
   every id, folder in @shape.folders {
-    before.folders.get(@histories[id].origin) is some(was)
-      and folder.settings == was.settings
-      and folder.dashboards == was.dashboards
+    if before.folders.get(@histories[id].origin) is some(was) {
+      not @histories[id].is_new()
+        and folder.settings == was.settings
+        and folder.text == was.text
+        and folder.dashboards == was.dashboards
+    } else {
+      @histories[id].is_new()
+        and folder.settings.is_empty()
+        and folder.text is none
+        and folder.dashboards.is_empty()
+    }
   }
 }
 
-// Whether each of the `count` folders that there were is here just once, and no other is.
+// Whether each of the `count` folders, old and new, is here just once, and no other is.
 pub spec fn Layout.has_each_once(self, count: Int) -> Bool {
   every origin: Id {
     @histories.map(history => history.origin).count_of(origin) == if origin < count { 1 } else { 0 }
@@ -61,7 +73,8 @@ pub fn Layout.carried(self) -> List<Bool> {
 
 // Where a folder at `at` is after one move. This is what `mv` does to a path.
 pub spec fn rerouted(at: Route, move: Move) -> Route {
-  from = move.from.parts('/')
+  path = move.from else return at
+  from = path.parts('/')
   if from.is_prefix_of(at) { move.to.parts('/') + at[from.size..] } else { at }
 }
 
@@ -75,20 +88,25 @@ pub spec fn route_after(start: Route, list: [Move]) -> Route {
 pub spec fn moves_of(start: Route, list: [Move]) -> [Move] {
   move = list.last() else return []
   earlier = list[..list.size - 1]
-  is_named = move.from.parts('/') == route_after(start, earlier)
-  moves_of(start, earlier) + if is_named { [move] } else { [] }
+  moves_of(start, earlier) + if names(move, route_after(start, earlier)) { [move] } else { [] }
 }
 
 // Whether one of the moves names a subfolder of that folder.
 pub spec fn loses_child(start: Route, list: [Move]) -> Bool {
   move = list.last() else return false
   earlier = list[..list.size - 1]
-  loses_child(start, earlier) or old_parent_route(move) == route_after(start, earlier)
+  loses_child(start, earlier) or takes_from(move, route_after(start, earlier))
 }
 
-pub spec fn old_parent_route(move: Move) -> Route {
-  from = move.from.parts('/')
-  from[..from.size - 1]
+pub spec fn names(move: Move, at: Route) -> Bool {
+  move.from is some(path) and path.parts('/') == at
+}
+
+// Whether a move names something that's directly in the folder at `at`.
+pub spec fn takes_from(move: Move, at: Route) -> Bool {
+  path = move.from else return false
+  from = path.parts('/')
+  from[..from.size - 1] == at
 }
 
 // Whether this is just what the moves did to the folder that began at `start`.
@@ -96,6 +114,19 @@ pub spec fn History.records(self, start: Route, list: [Move]) -> Bool {
   @inherit == moves_of(start, list).flat_map(move => move.inherit)
     and @is_moved == (moves_of(start, list).size > 0)
     and @has_lost_child == loses_child(start, list)
+}
+
+// Whether this is a folder that a line makes and no other moves, and they leave it at `end`.
+pub spec fn History.records_new(self, end: Route, list: [Move]) -> Bool {
+  at = @made_by else return false
+  line = list.get(at) else return false
+  (start, later) = (line.to.parts('/'), list[at + 1..])
+  line.from is none
+    and end == route_after(start, later)
+    and moves_of(start, later).size == 0
+    and @inherit.is_empty()
+    and @is_moved
+    and @has_lost_child == loses_child(start, later)
 }
 
 // Whether the folder that move `at` names is in the parent that it gives it, once the later moves
@@ -149,11 +180,11 @@ fn Draft.new(before: Tree) -> Draft {
   Draft { folders: before.folders, histories, by_name, routes: proof_only(routes) }
 }
 
-fn Draft.find(self, names: [Str]) -> Id? {
-  claim if result is some(id) { id < @folders.size and @routes[id] == names }
+fn Draft.find(self, path: [Str]) -> Id? {
+  claim if result is some(id) { id < @folders.size and @routes[id] == path }
 
   var at = tree.top
-  for name in names { at = try @by_name.get((at, Text(name))) }
+  for name in path { at = try @by_name.get((at, Text(name))) }
 
   at
 }
@@ -189,7 +220,51 @@ spec fn Draft.tracks(self, placed: Placement, move: Move, later: [Move]) -> Bool
     and @routes.get(placed.parent) == route_after(to[..to.size - 1], later)
 }
 
-fn Draft.apply(edit self, move: Move) -> Placement {
+// A name in a folder.
+data Place { folder: Id, name: Text }
+
+// Returns the place that a line puts something in, which has to be free.
+fn Draft.destination(self, move: Move) -> Place {
+  claim if succeeds {
+    result.folder < @folders.size
+      and @routes[result.folder] + [result.name.bytes] == move.to.parts('/')
+      and not @is_taken(result.folder, result.name)
+  }
+
+  to = move.to.split('/').list()
+  (above, name) = (to[..to.size - 1], to[to.size - 1])
+  parent = @find(above) else fail refusal(move, "there's no folder {above.join("/")}")
+  if move.from is some(path) and above.starts_with(path.split('/').list()) {
+    fail refusal(move, "{path} can't go inside itself")
+  }
+
+  if name == settings_file.name or disk.is_skipped(name) {
+    fail refusal(move, "the name {name} is reserved")
+  }
+
+  if @is_taken(parent, name) { fail refusal(move, "{move.to} already exists") }
+  Place { folder: parent, name }
+}
+
+fn Draft.make_folder(edit self, line: Move, at: Size) -> Placement {
+  Place { folder: parent, name } = @destination(line)
+  id = @folders.size
+  @by_name[(parent, name)] = id
+  @routes = proof_only(@routes + [@routes[parent] + [name.bytes]])
+  @histories.push(History { origin: id, made_by: at, is_moved: true })
+  @folders.push(Folder {
+    name,
+    parent,
+    settings: Map(),
+    text: none,
+    dashboards: Frozen.of(Map()),
+    other_names: [],
+  })
+
+  Placement { folder: id, parent }
+}
+
+fn Draft.move_folder(edit self, move: Move, from: Str) -> Placement {
   claim if succeeds { @tracks(result, move, []) }
   claim @folders.size == (old @folders).size
   claim every id, now in @folders {
@@ -204,29 +279,19 @@ fn Draft.apply(edit self, move: Move) -> Placement {
   claim if succeeds {
     every id, now in @histories {
       was = (old @histories)[id]
-      is_named = move.from.parts('/') == (old @routes)[id]
+      is_named = names(move, (old @routes)[id])
       now.inherit == (if is_named { was.inherit + move.inherit } else { was.inherit })
         and now.is_moved == (was.is_moved or is_named)
-        and now.has_lost_child
-          == (was.has_lost_child or old_parent_route(move) == (old @routes)[id])
+        and now.has_lost_child == (was.has_lost_child or takes_from(move, (old @routes)[id]))
     }
   }
 
-  from = move.from.split('/').list()
-  to = move.to.split('/').list()
-  (above, name) = (to[..to.size - 1], to[to.size - 1])
-  id = @find(from) else fail refusal(move, "there's no folder {move.from}")
-  parent = @find(above) else fail refusal(move, "there's no folder {above.join("/")}")
-  if above.first_items(from.size) == from {
-    fail refusal(move, "{move.from} can't go inside itself")
+  id = @find(from.split('/').list()) else fail refusal(move, "there's no folder {from}")
+  if @histories[id].is_new() {
+    fail refusal(move, "{from} is a new folder, so make it where it's to end up")
   }
 
-  if name == settings_file.name or disk.is_skipped(name) {
-    fail refusal(move, "the name {name} is reserved")
-  }
-
-  if @is_taken(parent, name) { fail refusal(move, "{move.to} already exists") }
-
+  Place { folder: parent, name } = @destination(move)
   prove every other in 0..@folders.size {
     if @routes[other] == @routes[id] { other == id }
   } by {
@@ -241,7 +306,7 @@ fn Draft.apply(edit self, move: Move) -> Placement {
   }
 
   @by_name.swap_remove((old_parent, @folders[id].name))
-  @by_name[(parent, Text(name))] = id
+  @by_name[(parent, name)] = id
   @folders[id].parent = parent
   @folders[id].name = name
   @histories[old_parent].has_lost_child = true
@@ -401,19 +466,26 @@ fn Draft.check_parents(self, list: [Move], placements: [Placement]) {
 pub fn arrange(before: Tree, list: [Move]) -> Layout {
   // No folder is lost or repeated, and each has its own settings and dashboards.
   claim if succeeds {
-    result.has_each_once(before.folders.size) and result.comes_from(before)
+    result.has_each_once(before.folders.size + list.count(line => line.from is none))
+      and result.comes_from(before)
   }
 
   // Each is at the path where the moves, made one after another, would leave it.
   claim if succeeds {
     every id, history in result.histories {
-      route(result.shape, id) == route_after(route(before, history.origin), list)
+      if history.is_new() {
+        history.records_new(route(result.shape, id), list)
+      } else {
+        route(result.shape, id) == route_after(route(before, history.origin), list)
+      }
     }
   }
 
   // Each `inherit` is on the folder that its move names, and on no other.
   claim if succeeds {
-    every history in result.histories { history.records(route(before, history.origin), list) }
+    every history in result.histories {
+      history.is_new() or history.records(route(before, history.origin), list)
+    }
   }
 
   // That folder ends in the parent that the move names, so it inherits from no other.
@@ -424,7 +496,8 @@ pub fn arrange(before: Tree, list: [Move]) -> Layout {
   check_inherited_keys(before, list)
   var draft = Draft.new(before), placements = List<Placement>()
   for done, move in list {
-    invariant draft.folders.size == before.folders.size
+    invariant draft.folders.size
+      == before.folders.size + list[..done].count(line => line.from is none)
     invariant every id, was in before.folders {
       identical(draft.folders[id].settings, was.settings)
         and draft.folders[id].dashboards == was.dashboards
@@ -441,7 +514,10 @@ pub fn arrange(before: Tree, list: [Move]) -> Layout {
     invariant placements.size == done
     invariant every at, placed in placements { draft.tracks(placed, list[at], list[at + 1..done]) }
 
-    placements.push(draft.apply(move))
+    placements.push(match move.from {
+      some(from) => draft.move_folder(move, from)
+      none => draft.make_folder(move, done)
+    })
   }
 
   draft.check_parents(list, placements)

@@ -36,6 +36,10 @@ test "an impossible move is refused" {
     ("c -> a/x/main.dashboard", "a/x/main.dashboard already exists"),
     ("c -> a/settings.conf", "the name settings.conf is reserved"),
     ("c -> .git", "the name .git is reserved"),
+    ("new b/z", "there's no folder b"),
+    ("new c", "c already exists"),
+    ("new a/x/main.dashboard", "a/x/main.dashboard already exists"),
+    ("new a/settings.conf", "the name settings.conf is reserved"),
     ("c -> d inherit kk", "no settings file mentions kk"),
     ("c -> d inherit z*", "no settings file mentions z*"),
   )
@@ -49,4 +53,18 @@ test "the first inherit whose folder ends in another parent is refused" {
     ("b -> c\na/x -> c/ inherit k\nc/x -> a/\nc -> d\na -> c", 2),  // Only the path is the same.
   )
   expect arranged(list) fails BadMove { line_number, .. }
+}
+
+test "later lines may use a new folder, or move one above it" {
+  layout = arranged("new b/n\nnew b/n/m\na -> b/n/m/\nb -> c")
+  expect layout.shape.paths() == ["", "c", "c/n", "c/n/m", "c/n/m/a", "c/n/m/a/x"]
+  expect layout.histories[3] == History { origin: 5, made_by: 1, is_moved: true }
+}
+
+test "a new folder can't be moved itself" {
+  message = "c/n is a new folder, so make it where it's to end up"
+  expect arranged("new b/n\nb -> c\nc/n -> {each("c/m", "a/")}") fails BadMove {
+    line_number: 3,
+    message,
+  }
 }

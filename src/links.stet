@@ -2,14 +2,15 @@
 // name at a time, as Linux does, and changes nothing.
 //
 // Everything goes by the path that it has before the moves, which has no link in it. That's
-// relative to the top for what's in the tree, and absolute for the rest.
+// relative to the top for what's in the tree, and absolute for the rest. A new folder goes by a
+// made-up path.
 import file_details
 import io
 import system
 import ./changes { FileChange }
-import ./layout { Layout }
+import ./layout { History, Layout }
 import ./moves { split_path }
-import ./tree { Tree }
+import ./tree { Id, Tree }
 
 // Linux gives up on a path after following this many links.
 const max_links = 40
@@ -27,19 +28,27 @@ type Destination = path(Text) | file(device: Int, inode: Int)
 
 // How the tree differs from the one on the disk.
 data Differences {
-  new_parents: Map<Text, Text> = Map(),       // of each folder that's moved
+  new_parents: Map<Text, Text> = Map(),       // of each folder that's moved or new
   arrivals: Map<(Text, Text), Text> = Map(),  // the same folders, by their new parents and names
   removed_files: Set<Text> = Set(),
 }
 
+// No real path has a zero byte, so this one isn't mistaken for a folder whose name it takes.
+fn new_folder_path(origin: Id) -> Text { "\u{0}{origin}" }
+fn is_new_folder(path: Str) -> Bool { path.starts_with("\u{0}") }
+
+fn path_before(paths: [Text], history: History) -> Text {
+  if history.is_new() { new_folder_path(history.origin) } else { paths[history.origin] }
+}
+
 fn differences_after(paths: [Text], moved: Layout, files: [FileChange]) -> Differences {
-  removed = files.filter(file => file.new_text is none).map(file => file.old_path)
+  removed = files.filter(file => file.new_text is none).filter_map(file => file.old_path)
   var found = Differences { removed_files: Set.of(removed) }
   for id, folder in moved.shape.folders {
     if not moved.histories[id].is_moved { continue }
     parent = folder.parent else panic("the top never moves")
-    path = paths[moved.histories[id].origin]
-    parent_path = paths[moved.histories[parent].origin]
+    path = path_before(paths, moved.histories[id])
+    parent_path = path_before(paths, moved.histories[parent])
     found.new_parents[path] = parent_path
     found.arrivals[(parent_path, folder.name)] = path
   }
@@ -59,6 +68,7 @@ fn Differences.step(self, folder: Text, name: Text) -> Text? {
   if name == "/" { return name }
   if name == ".." { return @new_parents.get(folder) else parent_of(folder) }
   if @arrivals.get((folder, name)) is some(path) { return path }
+  if is_new_folder(folder) { return none }
 
   path: Text = if folder == "/" { "/{name}" } else { tree.join(folder, name) }
   if @new_parents.has(path) or @removed_files.has(path) { none } else { path }
@@ -86,6 +96,7 @@ fn look_outside(root: io.Folder, path: Str) -> Item {
 
 fn look(top: Path, root: io.Folder, path: Str) -> Item {
   {
+    if is_new_folder(path) { return :folder(path) }
     if path == ".." { return look_outside(root, parent_of(io.real_path(top))) }
     if path.starts_with("/") { look_outside(root, path) } else { look_inside(root, path) }
   } catch e {
@@ -157,7 +168,7 @@ pub fn harmed(
     top,
     root,
     seen: Map(),
-    changed_files: Set.of(files.map(file => file.old_path)),
+    changed_files: Set.of(files.filter_map(file => file.old_path)),
   }
 
   var found = List<Text>()

@@ -1041,3 +1041,48 @@ test "a new name is accepted just when the disk allows it, in a dry run too" wit
     }
   })
 }
+
+test "a list makes the parents that it needs, and a dry run doesn't" with scenarios {
+  list = "new teams\nnew teams/spare\neu -> teams/\nus/sales -> teams/"
+  report = """
+    new teams
+    new teams/spare
+    move eu -> teams/eu
+    move us/sales -> teams/sales
+    2 moves, 0 settings files touched, 0 dashboards changed
+
+    """
+  with_company(() => {
+    expect run_command("move t - -n", input: list).stdout.starts_with(report)
+    expect inode_at("t/teams") is none
+    expect run_command("move t -", input: list) == CommandResult { stdout: report }
+    expect inode_at("t/teams/spare") is not none and read_file("t/teams/eu/vat.dashboard") == "vat"
+  })
+}
+
+test "a new folder and its file take their permissions from the parent and its file"
+    with scenarios {
+  (folder, file) = (Permissions { mode: 0o2750, user: 7, group: 8 }, staff_only)
+  with_company(() => {
+    write_teams()
+    write_file("t/eu/old/notes.txt", "")
+    set_permissions("t/eu/old", folder)
+    set_permissions("t/eu/settings.conf", file)
+    set_umask(each(0, 0o077))
+    list = "eu/old -> /\nnew old/a\nnew old/a/b\nus/north -> old/a/b/\nus/south -> old/a/b/"
+    expect run_command("move t -", input: list).exit_code == 0
+    expect permissions_of("t/old/a") == folder and permissions_of("t/old/a/b") == folder
+    expect permissions_of("t/old/a/b/settings.conf") == file
+  })
+}
+
+test "a new folder isn't the one whose name it takes, but a link may pass through it"
+    with scenarios {
+  with_company(() => {
+    write_link("t/folder", "eu")
+    write_link("t/dashboard", "eu/vat.dashboard")
+    write_link("t/through", "eu/../us/home.dashboard")
+    expect run_command("move t -", input: "eu -> europe\nnew eu")
+      == broken_links(["dashboard", "folder"])
+  })
+}

@@ -1,4 +1,5 @@
-// Reads a list of moves. Each line is FROM -> TO, and may go on with `inherit` and some keys.
+// Reads a list of moves. Each line is FROM -> TO, and may go on with `inherit` and some keys, or
+// else `new` and a path.
 import shlex
 import system
 import ./settings_file
@@ -8,8 +9,9 @@ import ./tree
 pub const max_name_bytes = 255
 
 // Both paths are relative to the top, and describe the tree as the earlier moves leave it.
-// `inherit` has patterns for the keys that the folder takes from its new parent.
-pub data Move { line_number: Int, from: Text, to: Text, inherit: List<Text> = [] }
+// `inherit` has patterns for the keys that the folder takes from its new parent. A line with no
+// `from` makes a new folder.
+pub data Move { line_number: Int, from: Text?, to: Text, inherit: List<Text> = [] }
 
 pub data BadMove { line_number: Int, message: Text }
 
@@ -35,8 +37,10 @@ pub fn split_path(path: Str) -> (Str, Str) {
   }
 }
 
-fn is_below_top(path: Str) -> Bool {
-  path.split('/').all(name => name is not "" | "." | ".." and not name.has(0))
+fn check_below_top(path: Str, line_number: Int) {
+  if path.split('/').any(name => name is "" | "." | ".." or name.has(0)) {
+    fail BadMove { line_number, message: "a path has to lead down from the top, as a/b does" }
+  }
 }
 
 // A name is measured as the disk holds it, where an escape for a raw byte is just that byte.
@@ -51,10 +55,21 @@ fn check_new_name(name: Str, line_number: Int) {
   }
 }
 
+fn parse_new_folder(path: Str, line_number: Int) -> Move {
+  to = path.trim_suffix("/")
+  check_below_top(to, line_number)
+  check_new_name(split_path(to).1, line_number)
+  Move { line_number, from: none, to }
+}
+
 fn parse_move(words: [Text], line_number: Int) -> Move {
+  if words is ["new", path] and path != "->" { return parse_new_folder(path, line_number) }
+
   has_keys = words.size > 4 and words[3] == "inherit"
   if not (words.size == 3 or has_keys) or words[1] != "->" {
-    fail BadMove { line_number, message: "expected FROM -> TO, or FROM -> TO inherit KEY..." }
+    other = if words[0] == "new" { "new PATH, " } else { "" }
+    message = "expected {other}FROM -> TO, or FROM -> TO inherit KEY..."
+    fail BadMove { line_number, message }
   }
 
   from = words[0].trim_suffix("/")
@@ -64,10 +79,8 @@ fn parse_move(words: [Text], line_number: Int) -> Move {
     words[2]
   }
 
-  if not is_below_top(from) or not is_below_top(to) {
-    fail BadMove { line_number, message: "a path has to lead down from the top, as a/b does" }
-  }
-
+  check_below_top(from, line_number)
+  check_below_top(to, line_number)
   check_new_name(split_path(to).1, line_number)
 
   inherit: List<Text> = if has_keys { words[4..] } else { [] }

@@ -27,3 +27,17 @@ expect not matches("filter.*", "filters") and not matches("filter", "filter.regi
 test "any text is read or refused" (text: Text) {
   _ = parse(text) catch _ {}
 }
+
+test "`new` and a path makes a folder, and one that's called new can still be moved" {
+  expect parse("new a/b\nnew 'c d/'  # Why\nnew -> e\nnew new") == [
+    Move { line_number: 1, from: none, to: "a/b" },
+    Move { line_number: 2, from: none, to: "c d" },
+    Move { line_number: 3, from: "new", to: "e" },
+    Move { line_number: 4, from: none, to: "new" },
+  ]
+}
+
+test "a new folder needs just one path, which a move could have" {
+  rest = each("", "->", "a b", "a inherit k", "/", "..", "/a", "a//b", "''", "a".repeat(256))
+  expect parse("new {rest}") fails BadMove { line_number: 1, .. }
+}

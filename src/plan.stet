@@ -23,16 +23,21 @@ pub spec fn is_chosen(moved: Layout, id: Int, key: Text) -> Bool {
 }
 
 // The value that `key` should have in folder `id`. It's the old one, unless the folder inherits it
-// anew, or has always had it from the same parent.
+// anew, or has always had it from the same parent. A new folder inherits it.
 pub spec fn intended(before: Tree, moved: Layout, id: Int, key: Text) -> Text? {
   decreases id
-  claim if 0 <= id < moved.histories.size and not is_chosen(moved, id, key) {
+  claim if 0 <= id < moved.histories.size
+      and moved.histories[id].origin < before.folders.size
+      and not is_chosen(moved, id, key) {
     result == effective(before, moved.histories[id].origin, key)
   }
 
   folder = moved.shape.folders.get(id) else return none
   history = moved.histories[id]
-  was = before.folders.get(history.origin) else return none
+  was = before.folders.get(history.origin) else {
+    return if folder.parent is some(parent) { intended(before, moved, parent, key) } else { none }
+  }
+
   parent = folder.parent else {
     return if history.inherits_anew(key) { none } else { effective(before, history.origin, key) }
   }
@@ -107,7 +112,7 @@ fn wanted_values(before: Tree, old_values: AllValues, moved: Layout) -> AllValue
 
   claim if succeeds {
     every id in 0..result.size {
-      keeps_locks(before.folders[moved.histories[id].origin].settings, result[id].value)
+      keeps_locks(moved.shape.folders[id].settings, result[id].value)
     }
   }
 
@@ -120,11 +125,13 @@ fn wanted_values(before: Tree, old_values: AllValues, moved: Layout) -> AllValue
     invariant values.size == id
 
     history = moved.histories[id]
-    own = before.folders[history.origin].settings
+    own = folder.settings
     inherited = tree.inherited_from(values, folder.parent)
 
     // A folder that's carried along follows its parent, which may be inheriting something anew.
-    kept = if keeps_parent(before, moved, id) {
+    kept = if history.is_new() {
+      inherited
+    } else if keeps_parent(before, moved, id) {
       tree.apply_shared(inherited, own)
     } else {
       old_values[history.origin]
@@ -248,7 +255,7 @@ pub fn make(before: Tree, moved: Layout) -> Tree {
     every id, now in result.folders {
       now.parent == moved.shape.folders[id].parent
         and now.name == moved.shape.folders[id].name
-        and now.dashboards == before.folders[moved.histories[id].origin].dashboards
+        and now.dashboards == moved.shape.folders[id].dashboards
     }
   }
 
@@ -276,8 +283,7 @@ pub fn make(before: Tree, moved: Layout) -> Tree {
   // A folder whose settings change has no override that repeats what it inherits.
   claim if succeeds {
     every id, now in result.folders {
-      now.settings == before.folders[moved.histories[id].origin].settings
-        or has_no_repeats(result, id)
+      now.settings == moved.shape.folders[id].settings or has_no_repeats(result, id)
     }
   }
 
@@ -304,9 +310,8 @@ pub fn make(before: Tree, moved: Layout) -> Tree {
   claim if succeeds {
     every id, now in result.folders {
       every key: Text {
-        if locks(now.settings, key)
-            or locks(before.folders[moved.histories[id].origin].settings, key) {
-          now.settings.get(key) == before.folders[moved.histories[id].origin].settings.get(key)
+        if locks(now.settings, key) or locks(moved.shape.folders[id].settings, key) {
+          now.settings.get(key) == moved.shape.folders[id].settings.get(key)
         }
       }
     }

@@ -164,3 +164,20 @@ test "nothing is lifted where no move reaches" {
   ]
   expect planned(folders, "x -> w") == ["b/y: c = 1", "b/z: c = 1"]
 }
+
+test "a new folder inherits, and folders that move into it keep their settings" {
+  expect planned([("*", "c = 0"), ("b*", "c = 1"), ("x*", "")], "new b/n\nx -> b/n/")
+    == [": c = 0", "b: c = 1", "b/n/x: c = 0"]
+}
+
+test "a new folder takes a lift, and passes it up, as one that was moved there would" {
+  folders: List<(Str, Str)> = [
+    ("*", ""),
+    ("b", ""),
+    ("b/z*", "c = 1"),
+    ("x*", "c = 1"),
+    ("y*", "c = 1"),
+  ]
+  expect planned(folders, "new n\nx -> n/\ny -> n/") == ["b/z: c = 1", "n: c = 1"]
+  expect planned(folders, "new b/n\nx -> b/n/\ny -> b/n/") == ["b: c = 1"]
+}

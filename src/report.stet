@@ -31,6 +31,10 @@ fn describe(value: Str?) -> Text {
   if value is some(text) { "\"{text}\"" } else { "unset" }
 }
 
+fn move_line(move: Move) -> Text {
+  if move.from is some(from) { "move {from} -> {move.to}" } else { "new {move.to}" }
+}
+
 fn heading(file: FileChange) -> Text {
   claim result.ends_with(" {file.new_path}")
 
@@ -84,11 +88,11 @@ pub fn moves_made(list: [Move], files: [FileChange], dashboards: [DashboardChang
   claim every dashboard in dashboards { says(result, "inherit {dashboard.path}") }
 
   counts = [
-    list.size.with_noun("move", "moves"),
+    list.count(move => move.from is not none).with_noun("move", "moves"),
     "{files.size.with_noun("settings file", "settings files")} touched",
     "{dashboards.size.with_noun("dashboard", "dashboards")} changed",
   ]
-  var lines = list.map(move => "move {move.from} -> {move.to}")
+  var lines = list.map(move_line)
   for done, file in files {
     invariant every earlier in files[..done] { lines.has(heading(earlier)) }
 
