@@ -1,6 +1,6 @@
 // Compares the tree before and after the moves.
 import ./layout { Layout }
-import ./settings { Settings }
+import ./settings { Settings, Values }
 import ./settings_file
 import ./tree { Id, Tree, effective, joined, path_of }
 
@@ -141,9 +141,9 @@ pub spec fn DashboardChange.is_for(
   id: Int,
   name: Text,
 ) -> Bool {
-  origin = moved.histories.get(id)?.origin else return false
+  history = moved.histories.get(id) else return false
   @path.bytes == joined(path_of(after, id), name.bytes)
-    and lists_changes(@values, before, origin, after, id)
+    and lists_changes(@values, before, history.start_of(name).folder, after, id)
 }
 
 // Whether each dashboard in folder `id` has an entry, unless it keeps all of its settings.
@@ -154,12 +154,18 @@ pub spec fn covers(
   after: Tree,
   id: Int,
 ) -> Bool {
-  origin = moved.histories.get(id)?.origin else return false
+  history = moved.histories.get(id) else return false
   folder = after.folders.get(id) else return false
-  (every key: Text { effective(after, id, key) == effective(before, origin, key) })
-    or every name, _ in folder.dashboards {
-      any change in changes { change.is_for(before, moved, after, id, name) }
-    }
+  every name, _ in folder.dashboards {
+    home = history.start_of(name).folder
+    (every key: Text { effective(after, id, key) == effective(before, home, key) })
+      or any change in changes { change.is_for(before, moved, after, id, name) }
+  }
+}
+
+fn value_changes(was: Values, now: Values) -> List<ValueChange> {
+  keys = settings.differing_keys(was, now).keys().sorted()
+  keys.map(key => ValueChange { key, was: was.get(key), now: now.get(key) })
 }
 
 pub fn of_dashboards(before: Tree, moved: Layout, after: Tree) -> List<DashboardChange> {
@@ -172,19 +178,17 @@ pub fn of_dashboards(before: Tree, moved: Layout, after: Tree) -> List<Dashboard
     invariant every done in 0..id { covers(changes, before, moved, after, done) }
 
     if folder.dashboards.is_empty() { continue }
-    was = old_values[moved.histories[id].origin].value
-    now = new_values[id].value
-    if was == now { continue }
+    (history, now) = (moved.histories[id], new_values[id].value)
+    if history.arrivals.is_empty() and old_values[history.origin].value == now { continue }
 
-    keys = settings.differing_keys(was, now).keys().sorted()
-    values = keys.map(key => ValueChange { key, was: was.get(key), now: now.get(key) })
-    prove every key: Text { keys.has(key) == (was.get(key) != now.get(key)) }
-    prove lists_changes(values, before, moved.histories[id].origin, after, id)
-    names = folder.dashboards.keys().sorted()
-    added = names.map(name => DashboardChange { path: tree.join(paths[id], name), values })
-    prove every at, name in names { added[at].is_for(before, moved, after, id, name) }
-    prove covers(added, before, moved, after, id)
-    changes.append(added)
+    for name in folder.dashboards.keys().sorted() {
+      was = old_values[history.start_of(name).folder].value
+      if was == now { continue }
+      changes.push(DashboardChange {
+        path: tree.join(paths[id], name),
+        values: value_changes(was, now),
+      })
+    }
   }
 
   changes

@@ -20,8 +20,8 @@ pub table Outcome | exit_code: u8 {
   output_lost     | 5
 }
 
-// `paths` are listed below the message.
-pub data Failure { outcome: Outcome, message: Text, paths: List<Text> = [] }
+// `details` are listed below the message.
+pub data Failure { outcome: Outcome, message: Text, details: List<Text> = [] }
 
 fn warn(message: Str) { Log.line("rehome: {system.unquoted_line(message)}") }
 
@@ -216,15 +216,25 @@ pub fn move_folders(top: Path, list: [Move], is_dry_run: Bool) {
 
   before = read_settled_tree(root)
   moved = layout.arrange(before, list)
-  after = plan.make(before, moved) catch broken {
-    fail Failure { outcome: :refused, message: report.broken_lock(moved.shape, broken) }
+  after = plan.make(before, moved) catch e {
+    fail match e {
+      plan.BreaksLock(broken) => Failure {
+        outcome: :refused,
+        message: report.broken_lock(moved.shape, broken),
+      }
+      plan.LosesSettings(lost) => Failure {
+        outcome: :refused,
+        message: "these settings would change, so use `inherit` or a new folder for the dashboard:",
+        details: report.lost_settings(before, lost.losses),
+      }
+    }
   }
 
   files = changes.of_files(before, moved, after)
   harmed = links.harmed(top, root, before, moved, files)
   if not harmed.is_empty() {
     message = "these links would no longer lead to the same file or folder:"
-    fail Failure { outcome: :refused, message, paths: harmed }
+    fail Failure { outcome: :refused, message, details: harmed }
   }
 
   output = report.moves_made(list, files, changes.of_dashboards(before, moved, after))

@@ -1,16 +1,40 @@
-// Works out where each folder ends up after a list of moves. No setting is changed here.
+// Works out where each folder and dashboard ends up after a list of moves. No setting is changed
+// here.
 import ./disk
 import ./moves { BadMove, Move }
 import ./settings_file
 import ./tree { Folder, Id, Route, Tree, route }
+
+// A name in a folder, which goes by its origin.
+pub data Place { folder: Id, name: Text }
+
+// What the moves did to a dashboard that they name.
+pub data Trip {
+  start: Place,
+  inherit: List<Text>,  // the patterns from all of its moves
+  line_number: Int,     // of its last move
+}
+
+pub fn Trip.keeps(self, key: Str) -> Bool {
+  claim never panics
+  claim result == every pattern in @inherit { not moves.matches(pattern, key) }
+
+  not @inherit.any(pattern => moves.matches(pattern, key))
+}
 
 // What the moves did to one folder.
 pub data History {
   origin: Id,  // its Id before the moves. New folders are numbered on from the last of those.
   made_by: Size? = none,  // for a new folder, where its line is in the list
   is_moved: Bool = false,  // a new folder counts as moved to its place
-  has_lost_child: Bool = false,
+  has_lost_child: Bool = false,  // a subfolder or a dashboard
   inherit: List<Text> = [],  // the patterns from all of its moves
+  arrivals: Map<Text, Trip> = Map(),  // those of its dashboards that were moved, by their new names
+}
+
+// Where the folder's dashboard `name` was before the moves.
+pub fn History.start_of(self, name: Text) -> Place {
+  if @arrivals.get(name) is some(trip) { trip.start } else { Place { folder: @origin, name } }
 }
 
 pub fn History.is_new(self) -> Bool { @made_by is not none }
@@ -26,22 +50,24 @@ pub fn History.inherits_anew(self, key: Str) -> Bool {
 // The folders in their new places, each with its old settings and its history.
 pub data Layout { shape: Tree, histories: List<History> } where histories.size == shape.folders.size
 
-// Whether each folder has the settings and dashboards that its origin has in `before`, or none if
-// it's new.
-pub fn Layout.comes_from(self, before: Tree) -> Bool {
-  every id, folder in @shape.folders {
-    if before.folders.get(@histories[id].origin) is some(was) {
-      not @histories[id].is_new()
-        and folder.settings == was.settings
-        and folder.text == was.text
-        and folder.dashboards == was.dashboards
-    } else {
-      @histories[id].is_new()
-        and folder.settings.is_empty()
-        and folder.text is none
-        and folder.dashboards.is_empty()
+// Whether each folder has the settings that its origin has in `before`, or none if it's new, and
+// each dashboard is the one that was at its start.
+pub spec fn Layout.comes_from(self, before: Tree) -> Bool {
+  every id, folder in @shape.folders { @histories[id].explains(folder, before) }
+}
+
+pub spec fn History.explains(self, folder: Folder, before: Tree) -> Bool {
+  (if before.folders.get(@origin) is some(was) {
+    not @is_new() and folder.settings == was.settings and folder.text == was.text
+  } else {
+    @is_new() and folder.settings.is_empty() and folder.text is none
+  })
+    and (every name, _ in @arrivals { folder.dashboards.has(name) })
+    and every name, dashboard in folder.dashboards {
+      start = @start_of(name)
+      before.folders.get(start.folder) is some(home)
+        and home.dashboards.get(start.name) == dashboard
     }
-  }
 }
 
 // Whether each of the `count` folders, old and new, is here just once, and no other is.
@@ -91,7 +117,7 @@ pub spec fn moves_of(start: Route, list: [Move]) -> [Move] {
   moves_of(start, earlier) + if names(move, route_after(start, earlier)) { [move] } else { [] }
 }
 
-// Whether one of the moves names a subfolder of that folder.
+// Whether one of the moves names a subfolder or a dashboard of that folder.
 pub spec fn loses_child(start: Route, list: [Move]) -> Bool {
   move = list.last() else return false
   earlier = list[..list.size - 1]
@@ -129,7 +155,7 @@ pub spec fn History.records_new(self, end: Route, list: [Move]) -> Bool {
     and @has_lost_child == loses_child(start, later)
 }
 
-// Whether the folder that move `at` names is in the parent that it gives it, once the later moves
+// Whether what move `at` names is in the parent that it gives it, once the later moves
 // have been made.
 pub spec fn stays_in_parent(list: [Move], at: Int) -> Bool {
   move = list.get(at) else return false
@@ -144,6 +170,7 @@ type Draft {
   folders: List<Folder>,
   histories: List<History>,
   by_name: Map<(Id, Text), Id>,
+  whereabouts: Map<Place, Place>,  // of the dashboards that have moved, by where they started
   routes: ProofOnly<List<Route>>,  // where each folder is now
 }
   claim @folders.size > 0
@@ -177,7 +204,13 @@ fn Draft.new(before: Tree) -> Draft {
 
   histories = List.filled_by(before.folders.size, id => History { origin: id })
   spec routes = range_list(0, before.folders.size).map(id => route(before, id))
-  Draft { folders: before.folders, histories, by_name, routes: proof_only(routes) }
+  Draft {
+    folders: before.folders,
+    histories,
+    by_name,
+    whereabouts: Map(),
+    routes: proof_only(routes),
+  }
 }
 
 fn Draft.find(self, path: [Str]) -> Id? {
@@ -210,18 +243,29 @@ proof fn routes_differ(draft: Draft, a: Id, b: Id) {
   }
 }
 
-// The folder that a move names, and the parent that it gives it.
-data Placement { folder: Id, parent: Id }
+// A dashboard goes by where it started.
+type Item = folder(Id) | dashboard(Place)
+
+// What a move names, and the parent that it gives it.
+data Placement { item: Item, parent: Id }
+
+spec fn Draft.route_of(self, item: Item) -> Route? {
+  match item {
+    :folder(id) => @routes.get(id)
+    :dashboard(start) => {
+      place = @whereabouts.get(start) else return none
+      above = @routes.get(place.folder) else return none
+      above + [place.name.bytes]
+    }
+  }
+}
 
 // Whether those two are where the `later` moves would take them from the end of `move`.
 spec fn Draft.tracks(self, placed: Placement, move: Move, later: [Move]) -> Bool {
   to = move.to.parts('/')
-  @routes.get(placed.folder) == route_after(to, later)
+  @route_of(placed.item) == route_after(to, later)
     and @routes.get(placed.parent) == route_after(to[..to.size - 1], later)
 }
-
-// A name in a folder.
-data Place { folder: Id, name: Text }
 
 // Returns the place that a line puts something in, which has to be free.
 fn Draft.destination(self, move: Move) -> Place {
@@ -261,34 +305,29 @@ fn Draft.make_folder(edit self, line: Move, at: Size) -> Placement {
     other_names: [],
   })
 
-  Placement { folder: id, parent }
+  Placement { item: :folder(id), parent }
 }
 
-fn Draft.move_folder(edit self, move: Move, from: Str) -> Placement {
+fn Draft.move_folder(edit self, move: Move, id: Id) -> Placement {
   claim if succeeds { @tracks(result, move, []) }
   claim @folders.size == (old @folders).size
-  claim every id, now in @folders {
-    identical(now.settings, (old @folders)[id].settings)
-      and now.dashboards == (old @folders)[id].dashboards
+  claim every each, now in @folders {
+    identical(now.settings, (old @folders)[each].settings)
+      and now.dashboards == (old @folders)[each].dashboards
   }
 
   claim if succeeds {
-    every id in 0..@folders.size { @routes[id] == rerouted((old @routes)[id], move) }
+    every each in 0..@folders.size { @routes[each] == rerouted((old @routes)[each], move) }
   }
 
   claim if succeeds {
-    every id, now in @histories {
-      was = (old @histories)[id]
-      is_named = names(move, (old @routes)[id])
+    every each, now in @histories {
+      was = (old @histories)[each]
+      is_named = names(move, (old @routes)[each])
       now.inherit == (if is_named { was.inherit + move.inherit } else { was.inherit })
         and now.is_moved == (was.is_moved or is_named)
-        and now.has_lost_child == (was.has_lost_child or takes_from(move, (old @routes)[id]))
+        and now.has_lost_child == (was.has_lost_child or takes_from(move, (old @routes)[each]))
     }
-  }
-
-  id = @find(from.split('/').list()) else fail refusal(move, "there's no folder {from}")
-  if @histories[id].is_new() {
-    fail refusal(move, "{from} is a new folder, so make it where it's to end up")
   }
 
   Place { folder: parent, name } = @destination(move)
@@ -313,7 +352,47 @@ fn Draft.move_folder(edit self, move: Move, from: Str) -> Placement {
   @histories[id].is_moved = true
   @histories[id].inherit.extend(move.inherit)
   @routes = proof_only(@routes.map(at => rerouted(at, move)))
-  Placement { folder: id, parent }
+  Placement { item: :folder(id), parent }
+}
+
+fn Draft.move_dashboard(edit self, move: Move, from: Place) -> Placement {
+  to = @destination(move)
+  dashboard = @folders[from.folder].dashboards[from.name]
+  if dashboard is :file and not disk.is_dashboard_name(to.name) {
+    fail refusal(move, "a dashboard's new name has to end in .dashboard")
+  }
+
+  start = @histories[from.folder].start_of(from.name)
+  earlier = @histories[from.folder].arrivals.swap_remove(from.name)
+  inherit = (earlier?.inherit else []) + move.inherit
+  @histories[to.folder].arrivals[to.name] = Trip { start, inherit, line_number: move.line_number }
+  @histories[from.folder].has_lost_child = true
+  _ = @folders[from.folder].dashboards.edit_value(all => all.swap_remove(from.name))
+  @folders[to.folder].dashboards.edit_value(all => { all[to.name] = dashboard })
+  @whereabouts[start] = to
+  Placement { item: :dashboard(start), parent: to.folder }
+}
+
+// Makes the line of the list that's at position `at`.
+fn Draft.apply(edit self, move: Move, at: Size) -> Placement {
+  path = move.from else return @make_folder(move, at)
+  from = path.split('/').list()
+  name = Text(from[from.size - 1])
+  noun = if disk.is_dashboard_name(name) { "dashboard" } else { "folder" }
+  missing = refusal(move, "there's no {noun} {path}")
+  parent = @find(from[..from.size - 1]) else fail missing
+  subfolder = @by_name.get((parent, name))
+  if @folders[parent].dashboards.has(name) {
+    if subfolder is not none { panic("a folder and a dashboard never share a path") }
+    return @move_dashboard(move, Place { folder: parent, name })
+  }
+
+  id = subfolder else fail missing
+  if @histories[id].is_new() {
+    fail refusal(move, "{path} is a new folder, so make it where it's to end up")
+  }
+
+  @move_folder(move, id)
 }
 
 // Whether `id` is the top, or has its parent among `listed`.
@@ -446,7 +525,8 @@ fn check_inherited_keys(before: Tree, list: [Move]) {
   }
 }
 
-// A folder inherits from the parent that it ends in, so that has to be the one that the user named.
+// What moves inherits from the parent that it ends in, so that has to be the one that the user
+// named.
 fn Draft.check_parents(self, list: [Move], placements: [Placement]) {
   proved require placements.size == list.size
   proved require every at, placed in placements { @tracks(placed, list[at], list[at + 1..]) }
@@ -455,10 +535,14 @@ fn Draft.check_parents(self, list: [Move], placements: [Placement]) {
   }
 
   for at, move in list {
-    placed = placements[at]
-    if not move.inherit.is_empty() and @folders[placed.folder].parent != placed.parent {
-      advice = "so put `inherit` on the folder's last move"
-      fail refusal(move, "a later move takes this folder to another parent, {advice}")
+    (noun, parent): (Str, Id?) = match placements[at].item {
+      :folder(id) => ("folder", @folders[id].parent)
+      :dashboard(start) => ("dashboard", @whereabouts[start].folder)
+    }
+
+    if not move.inherit.is_empty() and parent != placements[at].parent {
+      advice = "so put `inherit` on the {noun}'s last move"
+      fail refusal(move, "a later move takes this {noun} to another parent, {advice}")
     }
   }
 }
@@ -500,7 +584,6 @@ pub fn arrange(before: Tree, list: [Move]) -> Layout {
       == before.folders.size + list[..done].count(line => line.from is none)
     invariant every id, was in before.folders {
       identical(draft.folders[id].settings, was.settings)
-        and draft.folders[id].dashboards == was.dashboards
     }
 
     invariant every id in 0..before.folders.size {
@@ -514,10 +597,7 @@ pub fn arrange(before: Tree, list: [Move]) -> Layout {
     invariant placements.size == done
     invariant every at, placed in placements { draft.tracks(placed, list[at], list[at + 1..done]) }
 
-    placements.push(match move.from {
-      some(from) => draft.move_folder(move, from)
-      none => draft.make_folder(move, done)
-    })
+    placements.push(draft.apply(move, done))
   }
 
   draft.check_parents(list, placements)

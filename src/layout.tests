@@ -28,7 +28,10 @@ test "a name that begins like the folder's isn't inside it" {
 test "an impossible move is refused" {
   (line, message) = each(
     ("b -> z", "there's no folder b"),
-    ("a/x/main.dashboard -> z", "there's no folder a/x/main.dashboard"),
+    ("a/x/main.dashboard -> z", "a dashboard's new name has to end in .dashboard"),
+    ("a/main.dashboard -> /", "there's no dashboard a/main.dashboard"),
+    ("a/x/main.dashboard -> a/x/", "a/x/main.dashboard already exists"),
+    ("a/x/main.dashboard -> b/", "there's no folder b"),
     ("a -> y/z", "there's no folder y"),
     ("a -> a/x/", "a can't go inside itself"),
     ("a -> a", "a already exists"),
@@ -51,6 +54,7 @@ test "the first inherit whose folder ends in another parent is refused" {
     ("a -> c inherit *\nc -> b/ inherit k", 1),
     ("# Why\na/x -> / inherit k\na -> b/ inherit k\nb/a -> /\nx -> b/", 2),
     ("b -> c\na/x -> c/ inherit k\nc/x -> a/\nc -> d\na -> c", 2),  // Only the path is the same.
+    ("b -> c\na/x/main.dashboard -> c/ inherit k\nc/main.dashboard -> a/x/\na -> c/", 2),
   )
   expect arranged(list) fails BadMove { line_number, .. }
 }
@@ -66,5 +70,22 @@ test "a new folder can't be moved itself" {
   expect arranged("new b/n\nb -> c\nc/n -> {each("c/m", "a/")}") fails BadMove {
     line_number: 3,
     message,
+  }
+}
+
+test "a dashboard is followed through its moves, and frees its name" {
+  layout = arranged("""
+    a/x/main.dashboard -> b/ inherit k
+    a/x -> a/y
+    b/main.dashboard -> b/kpi.dashboard inherit k*
+    new a/y/main.dashboard
+    """)
+  expect layout.shape.paths() == ["", "a", "a/y", "a/y/main.dashboard", "b"]
+  expect layout.shape.folders.flat_map(folder => folder.dashboards.keys()) == ["kpi.dashboard"]
+  expect layout.histories[2].has_lost_child
+  expect layout.histories[4].arrivals["kpi.dashboard"] == Trip {
+    start: Place { folder: 2, name: "main.dashboard" },
+    inherit: ["k", "k*"],
+    line_number: 3,
   }
 }

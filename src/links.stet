@@ -28,9 +28,14 @@ type Destination = path(Text) | file(device: Int, inode: Int)
 
 // How the tree differs from the one on the disk.
 data Differences {
-  new_parents: Map<Text, Text> = Map(),       // of each folder that's moved or new
-  arrivals: Map<(Text, Text), Text> = Map(),  // the same folders, by their new parents and names
+  new_places: Map<Text, (Text, Text)> = Map(),  // the parent and name of all that's moved or new
+  arrivals: Map<(Text, Text), Text> = Map(),    // the same things, by those places
   removed_files: Set<Text> = Set(),
+}
+
+fn Differences.add(edit self, path: Text, parent: Text, name: Text) {
+  @new_places[path] = (parent, name)
+  @arrivals[(parent, name)] = path
 }
 
 // No real path has a zero byte, so this one isn't mistaken for a folder whose name it takes.
@@ -45,12 +50,15 @@ fn differences_after(paths: [Text], moved: Layout, files: [FileChange]) -> Diffe
   removed = files.filter(file => file.new_text is none).filter_map(file => file.old_path)
   var found = Differences { removed_files: Set.of(removed) }
   for id, folder in moved.shape.folders {
-    if not moved.histories[id].is_moved { continue }
+    history = moved.histories[id]
+    path = path_before(paths, history)
+    for name, trip in history.arrivals {
+      found.add(tree.join(paths[trip.start.folder], trip.start.name), path, name)
+    }
+
+    if not history.is_moved { continue }
     parent = folder.parent else panic("the top never moves")
-    path = path_before(paths, moved.histories[id])
-    parent_path = path_before(paths, moved.histories[parent])
-    found.new_parents[path] = parent_path
-    found.arrivals[(parent_path, folder.name)] = path
+    found.add(path, path_before(paths, moved.histories[parent]), folder.name)
   }
 
   found
@@ -66,12 +74,12 @@ fn parent_of(path: Str) -> Text {
 // Returns the path of what would have this name in `folder`, or none if that has been taken away.
 fn Differences.step(self, folder: Text, name: Text) -> Text? {
   if name == "/" { return name }
-  if name == ".." { return @new_parents.get(folder) else parent_of(folder) }
+  if name == ".." { return @new_places.get(folder)?.0 else parent_of(folder) }
   if @arrivals.get((folder, name)) is some(path) { return path }
   if is_new_folder(folder) { return none }
 
   path: Text = if folder == "/" { "/{name}" } else { tree.join(folder, name) }
-  if @new_parents.has(path) or @removed_files.has(path) { none } else { path }
+  if @new_places.has(path) or @removed_files.has(path) { none } else { path }
 }
 
 fn look_inside(root: io.Folder, path: Str) -> Item {
@@ -176,9 +184,9 @@ pub fn harmed(
     for name, dashboard in folder.dashboards {
       if dashboard is :file { continue }
       destination = survey.follow(paths[id], name, now) else continue
-      if survey.follow(paths[id], name, then) != destination {
-        found.push(tree.join(paths[id], name))
-      }
+      path = tree.join(paths[id], name)
+      (parent, new_name) = then.new_places.get(path) else (paths[id], name)
+      if survey.follow(parent, new_name, then) != destination { found.push(path) }
     }
   }
 

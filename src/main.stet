@@ -6,11 +6,11 @@ import ./commands { Failure }
 import ./disk
 import ./moves { Move }
 
-// Moves folders without changing the settings of the dashboards in them.
+// Moves folders and dashboards without changing any dashboard's settings.
 data Options { command: Command }
 
 type Command =
-  // make a list of moves, one to a line: FROM -> TO [inherit KEY...]
+  // make a list of moves, one to a line: FROM -> TO [inherit KEY...], or new PATH
   | move(tree: cli.File, moves: cli.FileOrDash, MoveOptions)
   | show(tree: cli.File)     // print each dashboard's effective settings
   | recover(tree: cli.File)  // undo a move that a crash interrupted
@@ -61,7 +61,7 @@ fn main() -> u8 {
   options = cli.read<Options>("rehome") catch e { return cli.report(e) }
   run(options.command) catch failure {
     Log.line("rehome: {system.unquoted_line(failure.message)}")
-    for path in failure.paths { Log.line("  {system.unquoted_line(path)}") }
+    for line in failure.details { Log.line("  {system.unquoted_line(line)}") }
     return failure.outcome.exit_code
   }
 

@@ -1086,3 +1086,61 @@ test "a new folder isn't the one whose name it takes, but a link may pass throug
       == broken_links(["dashboard", "folder"])
   })
 }
+
+// Each line names a dashboard and a setting that it would lose.
+fn lost_settings(lines: [Text]) -> CommandResult {
+  heading = "these settings would change, so use `inherit` or a new folder for the dashboard:"
+  failure(1, heading + lines.map(line => "\n  {line}").join(""))
+}
+
+test "every setting that a dashboard would lose is named" with scenarios {
+  list =
+    "eu/vat.dashboard -> /\nus/home.dashboard -> uk/\nvat.dashboard -> us/sales/ inherit currency"
+  with_company(() => {
+    at_first = all_files()
+    expect run_command(each("move t -", "move t - --dry-run"), input: list) == lost_settings([
+      `line 2: us/home.dashboard: currency: "USD" -> "GBP"`,
+      `line 3: eu/vat.dashboard: filter.region: "eu" -> unset`,
+      `line 3: eu/vat.dashboard: timezone: "UTC" -> "EST"`,
+    ])
+    expect all_files() == at_first
+  })
+}
+
+test "a dashboard that moves is the same file, and is listed if it inherits anew" with scenarios {
+  with_company(() => {
+    inode = inode_at("t/us/home.dashboard")
+    expect run_command("move t -", input: "us/home.dashboard -> uk/a.dashboard inherit *").stdout
+      == """
+        move us/home.dashboard -> uk/a.dashboard
+        inherit uk/a.dashboard
+          currency: "USD" -> "GBP"
+        1 move, 0 settings files touched, 1 dashboard changed
+
+        """
+    expect inode_at("t/uk/a.dashboard") == inode and read_file("t/uk/a.dashboard") == "home"
+  })
+}
+
+test "no other file can be moved" with scenarios {
+  path = each("uk/notes.txt", "uk/settings.conf")
+  with_company(() => {
+    expect run_command("move t -", input: "{path} -> uk/a.dashboard")
+      == failure(1, "line 1: there's no folder {path}")
+  })
+}
+
+test "a link itself moves, by any name, if it and the links to it still work" with scenarios {
+  with_company(() => {
+    write_link("t/us/link", "home.dashboard")
+    write_link("t/us/other", "link")
+    expect run_command("move t -", input: "us/link -> /") == broken_links(["us/link", "us/other"])
+    expect run_command("move t -", input: "us/home.dashboard -> /")
+      == broken_links(["us/link", "us/other"])
+
+    inode = inode_at("t/us/other")
+    list = "us/link -> /\nus/home.dashboard -> /\nus/other -> renamed"
+    expect run_command("move t -", input: list).exit_code == 0
+    expect inode_at("t/renamed") == inode
+  })
+}

@@ -9,7 +9,7 @@ import ./tree
 pub const max_name_bytes = 255
 
 // Both paths are relative to the top, and describe the tree as the earlier moves leave it.
-// `inherit` has patterns for the keys that the folder takes from its new parent. A line with no
+// `inherit` has patterns for the keys that what moves takes from its new parent. A line with no
 // `from` makes a new folder.
 pub data Move { line_number: Int, from: Text?, to: Text, inherit: List<Text> = [] }
 

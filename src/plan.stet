@@ -3,7 +3,7 @@
 // It first works out the values that should be in effect in every folder, and only then derives the
 // overrides from those. So a list is judged by the tree that it ends with, and a folder that passes
 // through somewhere picks nothing up there.
-import ./layout { History, Layout }
+import ./layout { History, Layout, Trip }
 import ./lift
 import ./settings { Values, locks, overridden }
 import ./tree { AllValues, Folder, Id, Tree, effective }
@@ -13,6 +13,11 @@ import ./lift_rule
 // same folder if it was told to inherit a key that it locks.
 pub data BreaksLock { folder: Id, key: Text, locker: Id, locked: Text?, wanted: Text? }
 
+// A dashboard that keeps `key` would end in folder `folder`, where its value differs.
+pub data Loss { folder: Id, trip: Trip, key: Text, was: Text?, now: Text? }
+
+pub data LosesSettings { losses: List<Loss> }
+
 // Whether the user chose to have folder `id`, or one above it, inherit `key` anew.
 pub spec fn is_chosen(moved: Layout, id: Int, key: Text) -> Bool {
   decreases id
@@ -20,6 +25,16 @@ pub spec fn is_chosen(moved: Layout, id: Int, key: Text) -> Bool {
   folder = moved.shape.folders.get(id) else return false
   moved.histories[id].inherits_anew(key)
     or (folder.parent is some(parent) and is_chosen(moved, parent, key))
+}
+
+// The same for a dashboard in that folder. If it came from another, only its own moves count.
+pub spec fn is_chosen_for(moved: Layout, id: Int, name: Text, key: Text) -> Bool {
+  history = moved.histories.get(id) else return false
+  if history.arrivals.get(name) is some(trip) and trip.start.folder != history.origin {
+    not trip.keeps(key)
+  } else {
+    is_chosen(moved, id, key)
+  }
 }
 
 // The value that `key` should have in folder `id`. It's the old one, unless the folder inherits it
@@ -156,6 +171,27 @@ fn wanted_values(before: Tree, old_values: AllValues, moved: Layout) -> AllValue
   values
 }
 
+// Lists the settings that moved dashboards keep and wouldn't have, in the order of their lines.
+fn losses_of(old_values: AllValues, moved: Layout, wanted: AllValues) -> List<Loss> {
+  var losses = List<Loss>()
+  for id, history in moved.histories {
+    for _, trip in history.arrivals {
+      if trip.start.folder == history.origin { continue }  // It follows its own folder.
+      (was, now) = (old_values[trip.start.folder].value, wanted[id].value)
+      keys = settings.differing_keys(was, now).keys().sorted().filter(key => trip.keeps(key))
+      losses.append(keys.map(key => Loss {
+        folder: id,
+        trip,
+        key,
+        was: was.get(key),
+        now: now.get(key),
+      }))
+    }
+  }
+
+  losses.sorted_by(loss => loss.trip.line_number)
+}
+
 spec fn value_in(values: [Frozen<Values>], id: Id?, key: Text) -> Text? {
   if id is some(at) and at < values.size { values[at].value.get(key) } else { none }
 }
@@ -247,7 +283,7 @@ fn settle(shape: Tree, wanted: AllValues, to_tidy: [Bool]) -> Tree {
 
 // Returns the tree as it should be after the moves, with the same Ids as `moved`.
 pub fn make(before: Tree, moved: Layout) -> Tree {
-  require moved.comes_from(before)
+  proved require moved.comes_from(before)
   claim if succeeds { result.folders.size == moved.histories.size }
 
   // Every folder is where the moves put it, and has its dashboards.
@@ -272,9 +308,12 @@ pub fn make(before: Tree, moved: Layout) -> Tree {
 
   claim if succeeds {
     every id, now in result.folders {
-      every key: Text {
-        if not now.dashboards.is_empty() and not is_chosen(moved, id, key) {
-          effective(result, id, key) == effective(before, moved.histories[id].origin, key)
+      every name, _ in now.dashboards {
+        every key: Text {
+          if not is_chosen_for(moved, id, name, key) {
+            effective(result, id, key)
+              == effective(before, moved.histories[id].start_of(name).folder, key)
+          }
         }
       }
     }
@@ -319,7 +358,7 @@ pub fn make(before: Tree, moved: Layout) -> Tree {
 
   // The moves are refused just when they would break a lock, and the refusal names one that they
   // do.
-  claim if fails broken {
+  claim if fails BreaksLock(broken) {
     breaks_lock(before, moved, broken.folder, broken.key, broken.locker)
   }
 
@@ -331,7 +370,9 @@ pub fn make(before: Tree, moved: Layout) -> Tree {
     }
   }
 
-  var wanted = wanted_values(before, before.resolve(), moved)
+  old_values = before.resolve()
+  var wanted = wanted_values(before, old_values, moved)
+  losses = losses_of(old_values, moved, wanted)
   var to_tidy = moved.carried()
   lift.lift_shared(proof_only(before), moved, edit wanted, edit to_tidy)
   after = settle(moved.shape, wanted, to_tidy)
@@ -368,5 +409,6 @@ pub fn make(before: Tree, moved: Layout) -> Tree {
     }
   }
 
+  if not losses.is_empty() { fail LosesSettings { losses } }
   after
 }

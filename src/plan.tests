@@ -181,3 +181,31 @@ test "a new folder takes a lift, and passes it up, as one that was moved there w
   expect planned(folders, "new n\nx -> n/\ny -> n/") == ["b/z: c = 1", "n: c = 1"]
   expect planned(folders, "new b/n\nx -> b/n/\ny -> b/n/") == ["b: c = 1"]
 }
+
+test "a folder that loses its last dashboard takes a lift, and one that gains a dashboard doesn't" {
+  folders: List<(Str, Str)> = [
+    ("", ""),
+    ("a*", ""),
+    ("a/y*", "c = 1"),
+    ("a/z*", "c = 1"),
+    ("b", ""),
+    ("b/y*", "c = 2"),
+    ("x*", "c = 2"),
+  ]
+  expect planned(folders, "a/main.dashboard -> b/\nx -> b/")
+    == ["a: c = 1", "b/x: c = 2", "b/y: c = 2"]
+}
+
+test "a folder never changes to suit a dashboard, even if it has no others" {
+  (home, destination) = each(("c = 1", ""), ("", "c = 1"), ("c = 1", "lock c = 2"))
+  folders: List<(Str, Str)> = [("", ""), ("a*", home), ("b", destination)]
+  expect planned(folders, "a/main.dashboard -> b/") fails LosesSettings { .. }
+  expect planned(folders, "a/main.dashboard -> b/ inherit c") == planned(folders, "")
+}
+
+test "a dashboard only follows a folder that inherits anew if it ends in that folder" {
+  folders: List<(Str, Str)> = [("", ""), ("a*", "c = 1"), ("b", "c = 2")]
+  list = "a -> b/ inherit c\nb/a/main.dashboard -> b/\n"
+  expect planned(folders, list) fails LosesSettings { .. }
+  expect planned(folders, list + "b/main.dashboard -> b/a/") == ["b: c = 2"]
+}

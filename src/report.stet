@@ -2,7 +2,7 @@
 import printf
 import ./changes { DashboardChange, FileChange }
 import ./moves { Move }
-import ./plan { BreaksLock }
+import ./plan { BreaksLock, Loss }
 import ./settings_file
 import ./tree { Tree }
 
@@ -117,4 +117,14 @@ pub fn broken_lock(shape: Tree, broken: BreaksLock) -> Text {
   verb = if broken.folder == broken.locker { "inherit" } else { "keep" }
   "{lock_file} locks {broken.key} as {describe(broken.locked)}, so "
     + "{paths[broken.folder]} can't {verb} it as {describe(broken.wanted)}"
+}
+
+// Names each dashboard by its path in `before`.
+pub fn lost_settings(before: Tree, losses: [Loss]) -> List<Text> {
+  paths = before.paths()
+  losses.map(loss => {
+    path = tree.join(paths[loss.trip.start.folder], loss.trip.start.name)
+    change = "{loss.key}: {describe(loss.was)} -> {describe(loss.now)}"
+    "line {loss.trip.line_number}: {path}: {change}"
+  })
 }

@@ -5,7 +5,10 @@ fn reported(folders: [(Str, Str)], text: Str) -> Text {
   before = tree_of(folders)
   list = moves.parse(text)
   moved = layout.arrange(before, list)
-  after = plan.make(before, moved) catch broken { return broken_lock(moved.shape, broken) }
+  after = plan.make(before, moved) catch BreaksLock(broken) {
+    return broken_lock(moved.shape, broken)
+  }
+
   moves_made(
     list,
     changes.of_files(before, moved, after),
