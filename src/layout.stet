@@ -37,6 +37,21 @@ pub fn History.start_of(self, name: Text) -> Place {
   if @arrivals.get(name) is some(trip) { trip.start } else { Place { folder: @origin, name } }
 }
 
+// The dashboards that were moved into the folder, in the order of their last moves.
+pub fn History.trips(self) -> List<Trip> {
+  claim never panics
+  claim every _, trip in @arrivals { result.has(trip) }
+  claim every trip in result {
+    any _, arrival in @arrivals { arrival == trip }
+  }
+
+  claim every later in 0..result.size {
+    every earlier in 0..later { result[earlier].line_number <= result[later].line_number }
+  }
+
+  @arrivals.values().sorted_by(trip => trip.line_number)
+}
+
 pub fn History.is_new(self) -> Bool { @made_by is not none }
 
 pub fn History.inherits_anew(self, key: Str) -> Bool {

@@ -1144,3 +1144,187 @@ test "a link itself moves, by any name, if it and the links to it still work" wi
     expect inode_at("t/renamed") == inode
   })
 }
+
+fn with_regions(scene: fn()) {
+  scenarios.run(
+    main,
+    autostart: false,
+    files: [
+      ("c/settings.conf", "root\ncurrency = USD\ntimezone = UTC\n"),
+      ("c/us/settings.conf", "timezone = EST\n"),
+      ("c/us/kpi.dashboard", "us kpi"),
+      ("c/us/churn.dashboard", "us churn"),
+      ("c/us/sales/settings.conf", "filter.team = sales\n"),
+      ("c/us/sales/q1.dashboard", "us q1"),
+      ("c/eu/settings.conf", "currency = EUR\ntimezone = CET\nfilter.region = eu\n"),
+      ("c/eu/kpi.dashboard", "eu kpi"),
+      ("c/eu/sales/settings.conf", "filter.team = sales\n"),
+      ("c/eu/sales/q1.dashboard", "eu q1"),
+    ],
+    scene,
+  )
+}
+
+test "a dashboard can't lose a setting in an old folder or a new one, or lose its name's end"
+    with scenarios {
+  with_regions(() => {
+    at_first = all_files()
+    list = """
+      us/kpi.dashboard -> /
+      eu/kpi.dashboard -> us/eu.dashboard inherit timezone filter.*
+      """
+    expect run_command("move c -", input: list) == lost_settings([
+      `line 1: us/kpi.dashboard: timezone: "EST" -> "UTC"`,
+      `line 2: eu/kpi.dashboard: currency: "EUR" -> "USD"`,
+    ])
+
+    to_new_folder = """
+      new exec
+      eu/kpi.dashboard -> exec/eu.dashboard
+      us/kpi.dashboard -> exec/us.dashboard inherit currency timezone
+      """
+    expect run_command("move c -", input: to_new_folder)
+      == lost_settings([`line 3: us/kpi.dashboard: filter.region: unset -> "eu"`])
+    expect run_command("move c -", input: "us/kpi.dashboard -> us/kpi\n")
+      == failure(1, "line 1: a dashboard's new name has to end in .dashboard")
+    expect all_files() == at_first and inode_at("c/exec") is none
+  })
+}
+
+const regrouping = """
+  new sales
+  us/sales -> sales/us
+  eu/sales -> sales/eu
+  new eu/exec
+  us/kpi.dashboard -> eu/exec/us.dashboard inherit timezone
+  eu/kpi.dashboard -> eu/exec/eu.dashboard inherit currency filter.*
+  """
+
+test "new folders take their dashboards' settings, and lifts" with scenarios {
+  with_regions(() => {
+    expect run_command("move c -", input: regrouping) == CommandResult {
+      stdout: """
+        new sales
+        move us/sales -> sales/us
+        move eu/sales -> sales/eu
+        new eu/exec
+        move us/kpi.dashboard -> eu/exec/us.dashboard
+        move eu/kpi.dashboard -> eu/exec/eu.dashboard
+        create eu/exec/settings.conf
+          + currency = USD
+          + unset filter.region
+        create sales/settings.conf
+          + filter.team = sales
+        edit sales/eu/settings.conf
+          - filter.team = sales
+          + currency = EUR
+          + filter.region = eu
+          + timezone = CET
+        edit sales/us/settings.conf
+          - filter.team = sales
+          + timezone = EST
+        inherit eu/exec/eu.dashboard
+          currency: "EUR" -> "USD"
+          filter.region: "eu" -> unset
+        inherit eu/exec/us.dashboard
+          timezone: "EST" -> "CET"
+        4 moves, 4 settings files touched, 2 dashboards changed
+
+        """,
+    }
+
+    expect run_command("show c").stdout == """
+      eu/exec/eu.dashboard
+        currency = USD
+        timezone = CET
+      eu/exec/us.dashboard
+        currency = USD
+        timezone = CET
+      sales/eu/q1.dashboard
+        currency = EUR
+        filter.region = eu
+        filter.team = sales
+        timezone = CET
+      sales/us/q1.dashboard
+        currency = USD
+        filter.team = sales
+        timezone = EST
+      us/churn.dashboard
+        currency = USD
+        timezone = EST
+
+      """
+  })
+}
+
+test "a new folder isn't a dashboard's own, even at the same path" with scenarios {
+  list = """
+    us -> eu/old inherit timezone
+    new us
+    eu/old/kpi.dashboard -> us/
+    eu/old/churn.dashboard -> eu/old/lost.dashboard
+    """
+  with_regions(() => {
+    expect run_command("move c - --dry-run", input: list) == CommandResult {
+      stdout: """
+        move us -> eu/old
+        new us
+        move eu/old/kpi.dashboard -> us/kpi.dashboard
+        move eu/old/churn.dashboard -> eu/old/lost.dashboard
+        edit eu/old/settings.conf
+          - timezone = EST
+          + currency = USD
+          + unset filter.region
+        create us/settings.conf
+          + timezone = EST
+        inherit eu/old/lost.dashboard
+          timezone: "EST" -> "CET"
+        inherit eu/old/sales/q1.dashboard
+          timezone: "EST" -> "CET"
+        3 moves, 2 settings files touched, 2 dashboards changed
+        This was a dry run, so nothing has changed.
+
+        """,
+    }
+  })
+}
+
+test "a new folder obeys locks, but a dashboard may pass through it" with scenarios {
+  scenarios.run(main, autostart: false, () => {
+    write_file("c/settings.conf", "root\ncurrency = USD\n")
+    write_file("c/top.dashboard", "top")
+    write_file("c/new/all.dashboard", "all")
+    write_file("c/new/de/settings.conf", "currency = EUR\n")
+    write_file("c/new/de/d.dashboard", "d")
+    write_file("c/new/fr/settings.conf", "currency = EUR\n")
+    write_file("c/new/fr/f.dashboard", "f")
+    write_file("c/audit/settings.conf", "lock currency = CHF\n")
+    expect run_command("move c -", input: "new audit/us\ntop.dashboard -> audit/us/\n") == failure(
+      1,
+      `audit/settings.conf locks currency as "CHF", so audit/us can't keep it as "USD"`,
+    )
+
+    list = """
+      new audit/us
+      new/all.dashboard -> audit/us/
+      audit/us/all.dashboard -> /
+      new -> europe
+      """
+    expect run_command("move c -", input: list) == CommandResult {
+      stdout: """
+        new audit/us
+        move new/all.dashboard -> audit/us/all.dashboard
+        move audit/us/all.dashboard -> all.dashboard
+        move new -> europe
+        create europe/settings.conf
+          + currency = EUR
+        remove europe/de/settings.conf
+          - currency = EUR
+        remove europe/fr/settings.conf
+          - currency = EUR
+        3 moves, 3 settings files touched, 0 dashboards changed
+
+        """,
+    }
+  })
+}

@@ -38,7 +38,8 @@ pub spec fn is_chosen_for(moved: Layout, id: Int, name: Text, key: Text) -> Bool
 }
 
 // The value that `key` should have in folder `id`. It's the old one, unless the folder inherits it
-// anew, or has always had it from the same parent. A new folder inherits it.
+// anew, or has always had it from the same parent. A new folder has that of the first dashboard in
+// it that keeps it, or else inherits it.
 pub spec fn intended(before: Tree, moved: Layout, id: Int, key: Text) -> Text? {
   decreases id
   claim if 0 <= id < moved.histories.size
@@ -50,6 +51,10 @@ pub spec fn intended(before: Tree, moved: Layout, id: Int, key: Text) -> Text? {
   folder = moved.shape.folders.get(id) else return none
   history = moved.histories[id]
   was = before.folders.get(history.origin) else {
+    if history.trips().first_where(trip => trip.keeps(key)) is some(first) {
+      return effective(before, first.start.folder, key)
+    }
+
     return if folder.parent is some(parent) { intended(before, moved, parent, key) } else { none }
   }
 
@@ -102,6 +107,22 @@ fn inherit_anew(kept: Values, inherited: Values, history: History) -> Values {
   values
 }
 
+// Returns the values for a new folder that these dashboards end in. The first to keep a key counts.
+fn suited_to(trips: [Trip], old_values: AllValues, inherited: Values) -> Values {
+  var keys = Set<Text>()
+  for trip in trips {
+    keys.add_all(settings.differing_keys(inherited, old_values[trip.start.folder].value))
+  }
+
+  var values = copy inherited
+  for key in keys {
+    first = trips.first_where(trip => trip.keeps(key)) else continue
+    settings.set_value(edit values, key, old_values[first.start.folder].value.get(key))
+  }
+
+  values
+}
+
 spec fn keeps_locks(own: settings.Settings, values: Values) -> Bool {
   every key, setting in own {
     if setting.is_locked { values.get(key) == setting.value }
@@ -145,7 +166,7 @@ fn wanted_values(before: Tree, old_values: AllValues, moved: Layout) -> AllValue
 
     // A folder that's carried along follows its parent, which may be inheriting something anew.
     kept = if history.is_new() {
-      inherited
+      Frozen.of(suited_to(history.trips(), old_values, inherited.value))
     } else if keeps_parent(before, moved, id) {
       tree.apply_shared(inherited, own)
     } else {

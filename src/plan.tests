@@ -209,3 +209,21 @@ test "a dashboard only follows a folder that inherits anew if it ends in that fo
   expect planned(folders, list) fails LosesSettings { .. }
   expect planned(folders, list + "b/main.dashboard -> b/a/") == ["b: c = 2"]
 }
+
+test "where a new folder's dashboards differ, the one whose last move is earliest counts" {
+  folders: List<(Str, Str)> = [("", ""), ("a*", "c = 1"), ("b*", "c = 2")]
+  list = "new n\na/main.dashboard -> n/\nb/main.dashboard -> n/b.dashboard\n"
+  expect planned(folders, list) fails LosesSettings { losses: [Loss { now: some("1"), .. }] }
+  expect planned(folders, list + "n/main.dashboard -> n/a.dashboard") fails LosesSettings {
+    losses: [Loss { now: some("2"), .. }],
+  }
+
+  expect planned(folders, list + "n/main.dashboard -> n/a.dashboard inherit c")
+    == ["a: c = 1", "b: c = 2", "n: c = 2"]
+}
+
+test "what inherits from a new folder gets the values of its dashboards" {
+  folders: List<(Str, Str)> = [("*", ""), ("a*", "c = 1"), ("x*", "c = 2")]
+  expect planned(folders, "new n\nnew n/m\nx -> n/m/ inherit c\na/main.dashboard -> n/")
+    == ["a: c = 1", "n: c = 1"]
+}
