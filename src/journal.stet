@@ -1,4 +1,5 @@
-// Changes settings files, and moves and makes folders, in a way that can be undone at any point.
+// Changes settings files, and makes folders and moves things, in a way that can be undone at any
+// point.
 //
 // The job is saved in the journal's folder before anything else is touched, and removing it from
 // there is what commits it. Until then, `undo` puts everything back, whether it's called after an
@@ -196,12 +197,18 @@ fn read_if_present(root: io.Folder, path: Str) -> List<u8>? {
 }
 
 fn move_back(root: io.Folder, from: Str, to: Str) {
-  match (root.exists(from), root.exists(to)) {
-    (false, true) => root.rename_new(to, from)
+  parents: List<Text> = [split_path(from).0, split_path(to).0]
+  match (root.stat(from), root.stat(to)) {
+    (none, some(_)) => root.rename_new(to, from)
     // A killed run may have moved it back without syncing.
-    (true, false) => root.sync_all([split_path(from).0, split_path(to).0])
+    (some(_), none) => root.sync_all(parents)
+    // A crash in the middle of a file's rename can leave it with both names.
+    (some(one), some(other)) if one.kind is not :folder and one.is_same_file(other) => {
+      root.sync_all(parents)
+      root.remove(to)
+    }
     else => fail Obstacle {
-      message: "the folder has to be at either {from} or {to}, and the other name free",
+      message: "what moved has to be at either {from} or {to}, and the other name free",
     }
   }
 }

@@ -246,6 +246,7 @@ const regroup_job = Job {
     Step { from: "a", to: "b/c" },
     Step { from: none, to: "a" },
     Step { from: none, to: "a/d" },
+    Step { from: "b/c/data", to: "a/data" },
     Step { from: "b", to: "a/d/b" },
   ],
   late_edits: [
@@ -267,17 +268,17 @@ const regrouped_listing: List<Text> = [
   "a/d",
   "a/d/b",
   "a/d/b/c",
-  "a/d/b/c/data=A",
   "a/d/b/c/edited=new",
   "a/d/b/data=B",
   "a/d/b/removed=old",
+  "a/data=A",
   "a/edited=old",
 ]
 
 test "a power cut at any point leaves every new folder, with its mode, or none" {
   file_details.chmod("t", 0o751)
   top().sync()
-  changes = each(0..=110)
+  changes = each(0..=120)
   Disk.power_loss_after = changes
   is_done = {
     apply(top(), regroup_job)
@@ -287,7 +288,7 @@ test "a power cut at any point leaves every new folder, with its mode, or none" 
     false
   }
 
-  if changes == 110 { expect is_done }
+  if changes == 120 { expect is_done }
   Disk.restart(each(0..10))
   undo(top())
   expect listing() == regrouped_listing or (listing() == old_listing and not is_done)
@@ -297,9 +298,9 @@ test "a power cut at any point leaves every new folder, with its mode, or none" 
 test "an undo that's stopped, and then a power cut, leave no new folder" {
   set_time_limit(120s)
   apply(top(), regroup_job)
-  changes = each(0..=60)
+  changes = each(0..=70)
   is_done = stopped_after(changes, () => undo(top()))
-  if changes == 60 { expect is_done }
+  if changes == 70 { expect is_done }
   undo_with_power_cut(each(0..=8))
   expect listing() == old_listing
 }
@@ -342,4 +343,18 @@ test "an edit to a new folder's file isn't removed, even if it's the text of an 
   top().remove("a/edited")
   undo(top())
   expect listing() == old_listing
+}
+
+test "a move that's killed with both names on the file, as it can be on NFS, is undone" {
+  apply(top(), Job { edits: [], steps: [Step { from: "a/data", to: "b/moved" }] })
+  file_details.make_hard_link("t/b/moved", "t/a/data")
+  undo(top())
+  expect listing() == old_listing
+}
+
+test "a file that's saved at a moved one's old name isn't mistaken for it" {
+  apply(top(), Job { edits: [], steps: [Step { from: "a/data", to: "b/moved" }] })
+  top().save("a/data", "A")
+  expect undo(top()) fails Obstacle { .. }
+  expect top().exists("a/data") and top().exists("b/moved")
 }

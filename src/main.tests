@@ -339,6 +339,7 @@ table Concurrent | arguments: Str {
   sales          | "move t sales"
   europe         | "move t europe"
   preview        | "move t europe --dry-run"
+  regroup        | "move t regroup"
   show           | "show t"
   recover        | "recover t"
 }
@@ -351,6 +352,7 @@ test "two commands at once act as if one ran after the other" (
   with_company(() => {
     write_file("sales", "us/sales -> eu/")
     write_file("europe", "eu -> us/ inherit currency")
+    write_file("regroup", "new us/exec\neu/vat.dashboard -> us/exec/")
     check_concurrent(first.arguments, second.arguments)
   })
 }
@@ -1327,4 +1329,96 @@ test "a new folder obeys locks, but a dashboard may pass through it" with scenar
         """,
     }
   })
+}
+
+// This makes a folder with a settings file in it, and moves dashboards, a link and their folder.
+fn write_regrouping() {
+  write_link("t/us/vat", "/here/t/uk/notes.txt")
+  write_file(
+    "moves",
+    """
+      new us/exec
+      eu/vat.dashboard -> us/exec/
+      us/vat -> /
+      us -> eu/
+      """,
+  )
+}
+
+// Every name in the tree, with each folder's permissions and each file's text.
+fn snapshot() -> Map<Text, Text> {
+  main_host().run_function(() => {
+    top = io.Folder.open_to_read("t")
+    Map.of(top.walk(enter: _ => true), entry => {
+      found = file_details.metadata_in(top, entry.name) else panic("it was just listed")
+      text: Text = if found.kind is :file { top.read_text(entry.name) } else { "" }
+      (entry.name, "{found.mode} {found.user} {found.group} {text}")
+    })
+  })
+}
+
+fn regroup() -> CommandResult { run_command("move t moves") }
+
+test "whatever fails, dashboards and new folders are all in place or all put back" with scenarios {
+  set_time_limit(120s)
+  with_company(() => {
+    write_regrouping()
+    check_all_or_nothing("move t moves", reads: ["recover t", "show t"])
+  })
+}
+
+test "wherever a list is killed, its undo leaves no new folder, and asks about one that's in use"
+    with scenarios {
+  set_time_limit(120s)
+  is_used = each(false, true)
+  var operation = 0, is_over = false, times_asked = 0
+  while not is_over {
+    operation += 1
+    with_company(() => {
+      write_regrouping()
+      at_first = snapshot()
+      (_, killed) = sim.pause_at_file_operation(operation, 1m, regroup, caller => sim.kill(caller))
+      is_over = killed is none
+      if read_file("t/.rehome-journal/job") is none { return }
+
+      made = snapshot().keys().first_where(path => path.ends_with("/exec"))
+      if is_used and made is some(path) {
+        write_file("t/{path}/mine.dashboard", "mine")
+        obstacle = "something has been put in us/exec since, so move it out of the way"
+        expect run_command("recover t")
+          == failure(4, "an interrupted move can't be undone: {obstacle}")
+        expect read_file("t/us/exec/mine.dashboard") == "mine"
+        remove_file("t/us/exec/mine.dashboard")
+        times_asked += 1
+      }
+
+      expect run_command("recover t") == failure(0, "an interrupted move was undone")
+      expect snapshot() == at_first
+    })
+  }
+
+  expect is_used == (times_asked > 0)
+}
+
+test "a folder that somebody makes meanwhile is never taken for the new one" with scenarios {
+  set_time_limit(120s)
+  theirs = Permissions { mode: 0o700, user: 1000 }
+  var operation = 0, is_over = false
+  while not is_over {
+    operation += 1
+    with_company(() => {
+      write_file("moves", "new exec")
+      (outcome, made) = sim.pause_at_file_operation(operation, 1m, regroup, _ => {
+        if inode_at("t/exec") is not none { return false }
+        main_host().run_function(() => io.make_folders("t/exec"))
+        set_permissions("t/exec", theirs)
+        true
+      })
+
+      is_over = made != true
+      if is_over { return }
+      expect outcome.exit_code is 1 | 3 and permissions_of("t/exec") == theirs
+      expect not snapshot().any((path, _) => path.contains("rehome"))
+    })
+  }
 }
