@@ -9,7 +9,7 @@ import server/scenarios {
   run_command, start_command, write_file,
 }
 import ./linked_trees
-import ./model { Case, Node, TreeKind }
+import ./model { Case, ListKind, Node, TreeKind }
 
 fn with_company(scene: fn()) {
   scenarios.run(
@@ -180,20 +180,22 @@ test "a move that the system refuses undoes the ones before it" with scenarios {
   })
 }
 
-fn misplaced_inherit(line_number: Int) -> CommandResult {
-  advice = "so put `inherit` on the folder's last move"
-  failure(1, "line {line_number}: a later move takes this folder to another parent, {advice}")
+fn misplaced_inherit(line_number: Int, noun: Str = "folder") -> CommandResult {
+  advice = "so put `inherit` on the {noun}'s last move"
+  failure(1, "line {line_number}: a later move takes this {noun} to another parent, {advice}")
 }
 
+fn folder_path(nodes: [Node], id: Int) -> Text { "t/{model.prefix(nodes, id)}".trim_suffix("/") }
 fn settings_path(nodes: [Node], id: Int) -> Text { "{model.prefix(nodes, id)}settings.conf" }
 
-// Every file in the tree, by its path. Each but a settings file holds its folder's index.
+// Every file in the tree, by its path. Each but a settings file says where it began.
 fn files_of(nodes: [Node]) -> Map<Text, List<u8>> {
   var files = Map<Text, List<u8>>()
   for id, node in nodes {
-    names: List<Text> = if node.dashboards.is_empty() { ["notes.txt"] } else { node.dashboards }
-    for name in names {
-      files["t/{model.prefix(nodes, id)}{name}"] = "{id}".into_bytes()
+    folder = "t/{model.prefix(nodes, id)}"
+    if node.has_notes { files["{folder}notes.txt"] = "{id}".into_bytes() }
+    for dashboard in node.dashboards {
+      files["{folder}{dashboard.name}"] = "{dashboard.home} {dashboard.first_name}".into_bytes()
     }
 
     text = model.file_text(nodes, id)
@@ -221,7 +223,12 @@ fn check_against_model(case: Case, output: Str) {
   expect output == case.report(found)
 
   for id, node in found {
-    old_lines = case.before[id].lines
+    if case.is_new(id) {
+      expect permissions_of(folder_path(found, id))
+        == permissions_of(folder_path(found, node.parent))
+    }
+
+    old_lines = case.old_lines(id)
     expect node.lines.filter(line => line.is_locked) == old_lines.filter(line => line.is_locked)
 
     if permissions_of("t/{settings_path(found, id)}") is some(permissions) {
@@ -247,11 +254,13 @@ fn check_against_model(case: Case, output: Str) {
       expect node.lines == old_lines or case.is_tidied(id)
     }
 
-    if node.dashboards.is_empty() { continue }
-    for key in model.keys {
-      expect model.value_at(found, id, key) == case.expected(id, key)
-      if case.expected(id, key) != model.value_at(case.before, id, key) {
-        expect case.moves.contains("inherit")
+    for dashboard in node.dashboards {
+      for key in model.keys {
+        expect model.value_at(found, id, key) == case.expected(id, key)
+        if case.expected(id, key) != model.value_at(case.before, dashboard.home, key) {
+          expect case.moves.contains("inherit")
+          expect dashboard.home == id or dashboard.chosen.has(key)
+        }
       }
     }
   }
@@ -259,23 +268,29 @@ fn check_against_model(case: Case, output: Str) {
 
 // The seeds are listed, since a generated one gets only a few dozen runs in a quick test.
 test "random moves match a plain model" with scenarios {
+  set_time_limit(120s)
   seed = each(0..1500)
-  case = model.random_case(each(TreeKind.all), u64(seed))
+  case = model.random_case(each(TreeKind.all), each(ListKind.all), u64(seed))
   scenarios.run(main, autostart: false, () => {
     for path, contents in files_of(case.before) { write_file(path, contents) }
     for id in 0..case.before.size {
       path = "t/{settings_path(case.before, id)}"
       if read_file(path) is not none { set_permissions(path, first_permissions(id)) }
+      mode = [0o755, 0o2770, 0o700][id % 3]
+      set_permissions(folder_path(case.before, id), Permissions { ..first_permissions(id), mode })
     }
 
     set_umask([0o077, 0o022, 0][seed % 3])
     at_first = all_files()
     outcome = run_command("move t -", input: case.moves)
-    if case.misplaced_inherit() is some(line_number) {
-      expect outcome == misplaced_inherit(line_number) and all_files() == at_first
+    if case.misplaced_inherit() is some(line) {
+      noun = if line.dashboard is none { "folder" } else { "dashboard" }
+      expect outcome == misplaced_inherit(line.line_number, noun) and all_files() == at_first
     } else if case.breaks_lock() {
       expect outcome.exit_code == 1 and outcome.stderr.contains(" locks ")
       expect all_files() == at_first
+    } else if not case.losses().is_empty() {
+      expect outcome == lost_settings(case.losses()) and all_files() == at_first
     } else {
       expect outcome.exit_code == 0
       check_against_model(case, outcome.stdout)

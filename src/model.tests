@@ -7,32 +7,47 @@ pub const keys: List<Text> = ["currency", "filter.a", "filter.b"]
 // A value of "" stands for unset.
 pub data Line { key: Text, value: Text, is_locked: Bool }
 
+pub data Dashboard {
+  name: Text,
+  home: Int,  // the node that it began in
+  first_name: Text,
+  chosen: List<Text> = [],  // the keys that its own moves inherit
+  last_line: Int = 0,
+}
+
 pub data Node {
   name: Text,
   parent: Int,  // -1 for the top
   lines: List<Line>,
-  dashboards: List<Text>,
+  dashboards: List<Dashboard>,
+  has_notes: Bool,          // a file that isn't a dashboard
   comment: Text,            // the first line of its settings file, or ""
   chosen: List<Text> = [],  // the keys that it was told to inherit anew
   is_moved: Bool = false,
   is_old_parent: Bool = false,
 }
 
-// A node has the same index before and after. `paths` has where each move is from and to.
+// A node has the same index before and after, and new ones come last. `reported` has the report's
+// line for each line of the list.
 pub data Case {
   before: List<Node>,
   after: List<Node>,
   moves: Text,
-  paths: List<(Text, Text)>,
+  reported: List<Text>,
   inherits: List<Inherit>,
 }
 
-// A line with `inherit`, and the parent that it gives its node.
-pub data Inherit { line_number: Int, id: Int, parent: Int }
+// A line with `inherit`, and the parent that it gives its node, or one of that node's dashboards.
+pub data Inherit { line_number: Int, id: Int, dashboard: Text? = none, parent: Int }
 
-// The first line with `inherit` whose node ends in another parent.
-pub fn Case.misplaced_inherit(self) -> Int? {
-  @inherits.first_where(line => @after[line.id].parent != line.parent)?.line_number
+fn Case.is_misplaced(self, line: Inherit) -> Bool {
+  name = line.dashboard else return @after[line.id].parent != line.parent
+  not @after[line.parent].dashboards.any(each => each.home == line.id and each.first_name == name)
+}
+
+// The first line with `inherit` whose node or dashboard ends in another parent.
+pub fn Case.misplaced_inherit(self) -> Inherit? {
+  @inherits.first_where(line => @is_misplaced(line))
 }
 
 // The node, its parent, and so on up to the top.
@@ -56,9 +71,21 @@ fn locks_over(nodes: [Node], id: Int, key: Str) -> List<Line> {
     .flat_map(at => nodes[at].lines.filter(line => line.key == key and line.is_locked))
 }
 
+pub fn Case.is_new(self, id: Int) -> Bool { id >= @before.size }
+
+pub fn Case.old_lines(self, id: Int) -> List<Line> {
+  if @is_new(id) { [] } else { @before[id].lines }
+}
+
 pub fn Case.expected(self, id: Int, key: Str) -> Text {
   if id < 0 { return "" }
   node = @after[id]
+  if @is_new(id) {
+    keepers = node.dashboards.filter(dashboard => not dashboard.chosen.has(key))
+    first = keepers.min_by(dashboard => dashboard.last_line) else return @expected(node.parent, key)
+    return value_at(@before, first.home, key)
+  }
+
   follows = node.parent == @before[id].parent and not node.lines.any(line => line.key == key)
   if node.chosen.has(key) or follows {
     @expected(node.parent, key)
@@ -75,6 +102,23 @@ pub fn Case.breaks_lock(self) -> Bool {
   }
 
   false
+}
+
+// The refusal's line for each setting that a dashboard keeps, and wouldn't have.
+pub fn Case.losses(self) -> List<Text> {
+  var found = List<(Int, Text)>()
+  for id, node in @after {
+    for dashboard in node.dashboards {
+      for key in keys {
+        (was, now) = (value_at(@before, dashboard.home, key), @expected(id, key))
+        if dashboard.home == id or dashboard.chosen.has(key) or was == now { continue }
+        path = "{prefix(@before, dashboard.home)}{dashboard.first_name}"
+        found.push((dashboard.last_line, "{path}: {key}: {quoted(was)} -> {quoted(now)}"))
+      }
+    }
+  }
+
+  found.sorted().map(((line_number, rest)) => "line {line_number}: {rest}")
 }
 
 pub fn children(nodes: [Node], id: Int) -> List<Int> {
@@ -136,6 +180,7 @@ pub fn file_text(nodes: [Node], id: Int) -> Text {
 
 // The node whose old file's permissions this node's file should have.
 pub fn Case.permissions_source(self, id: Int) -> Int {
+  if @is_new(id) { return @permissions_source(@after[id].parent) }
   chain(@before, id).first_where(at => file_text(@before, at) != "")
     else panic("the top has a file")
 }
@@ -158,31 +203,33 @@ fn counted(count: Int, noun: Str) -> Text {
 pub fn Case.report(self, found: [Node]) -> Text {
   var files = List<Text>(), dashboards = List<Text>()
   for id in List.filled_by(found.size, at => Int(at)).sorted_by(at => prefix(found, at)) {
-    (was, now) = (file_text(@before, id), file_text(found, id))
+    (was, now) = (if @is_new(id) { "" } else { file_text(@before, id) }, file_text(found, id))
     if now != was {
       verb = if was == "" { "create" } else if now == "" { "remove" } else { "edit" }
-      removed = difference("-", @before[id].lines, found[id].lines)
-      added = difference("+", found[id].lines, @before[id].lines)
+      removed = difference("-", @old_lines(id), found[id].lines)
+      added = difference("+", found[id].lines, @old_lines(id))
       files.push("{verb} {prefix(found, id)}settings.conf\n{removed}{added}")
     }
 
-    var changed = ""
-    for key in keys {
-      (old_value, new_value) = (value_at(@before, id, key), value_at(found, id, key))
-      if old_value == new_value { continue }
-      changed.add("  {key}: {quoted(old_value)} -> {quoted(new_value)}\n")
-    }
+    for dashboard in found[id].dashboards.sorted_by(each => each.name[..]) {
+      var changed = ""
+      for key in keys {
+        (old_value, new_value) = (value_at(@before, dashboard.home, key), value_at(found, id, key))
+        if old_value == new_value { continue }
+        changed.add("  {key}: {quoted(old_value)} -> {quoted(new_value)}\n")
+      }
 
-    if changed == "" { continue }
-    for name in found[id].dashboards {
-      dashboards.push("inherit {prefix(found, id)}{name}\n{changed}")
+      if changed != "" {
+        dashboards.push("inherit {prefix(found, id)}{dashboard.name}\n{changed}")
+      }
     }
   }
 
-  @paths.map(((from, to)) => "move {from} -> {to}\n").join("")
+  move_count = @reported.count(line => line.starts_with("move "))
+  @reported.join("")
     + files.join("")
     + dashboards.join("")
-    + "{counted(@paths.size, "move")}, {counted(files.size, "settings file")} touched, "
+    + "{counted(move_count, "move")}, {counted(files.size, "settings file")} touched, "
     + "{counted(dashboards.size, "dashboard")} changed\n"
 }
 
@@ -207,9 +254,13 @@ fn random_node(
   has_dashboards: Bool,
 ) -> Node {
   count = if has_dashboards { 1 + rng.below(3) } else { 0 }
-  dashboards = List.filled_by(count, at => "d{at}.dashboard")
+  dashboards = List.filled_by(count, at => {
+    name = "d{at}.dashboard"
+    Dashboard { name, home: id, first_name: name }
+  })
+
   comment = if rng.below(4) == 0 { "# About n{id}\n" } else { "" }
-  Node { name: "n{id}", parent, lines, dashboards, comment }
+  Node { name: "n{id}", parent, lines, dashboards, has_notes: not has_dashboards, comment }
 }
 
 fn random_tree(edit rng: random.Rng) -> List<Node> {
@@ -266,45 +317,109 @@ const choices: List<(Text, List<Text>)> = [
   (" inherit *", keys),
 ]
 
-pub fn random_case(kind: TreeKind, seed: u64) -> Case {
+// Adds a move to the list, with `inherit` one time in `odds`. Returns the keys that it inherits.
+fn Case.add_move(edit self, edit rng: random.Rng, from: Str, to: Str, odds: Int) -> List<Text> {
+  (words, chosen) = choices[rng.below(choices.size)]
+  is_known = @before.any(node => node.lines.any(line => chosen.has(line.key)))
+  inherits = is_known and rng.below(odds) == 0
+  @moves.add("{from} -> {to}{if inherits { words } else { "" }}\n")
+  @reported.push("move {from.trim_suffix("/")} -> {to}\n")
+  if inherits { chosen } else { [] }
+}
+
+fn Case.move_folder(edit self, edit rng: random.Rng, name: Text) {
+  id = 1 + rng.below(@before.size - 1)
+  parent = rng.below(@after.size)
+  if chain(@after, parent).has(id) { return }
+
+  chosen = @add_move(edit rng, prefix(@after, id), "{prefix(@after, parent)}{name}", odds: 3)
+  @after[@after[id].parent].is_old_parent = true
+  @after[id].is_moved = true
+  (@after[id].parent, @after[id].name) = (parent, name)
+  @after[id].chosen.extend(chosen)
+  if not chosen.is_empty() {
+    @inherits.push(Inherit { line_number: @reported.size, id, parent })
+  }
+}
+
+// New folders are likelier than the others to be chosen.
+fn Case.random_parent(self, edit rng: random.Rng) -> Int {
+  first = if @after.size > @before.size and rng.below(3) > 0 { @before.size } else { 0 }
+  first + rng.below(@after.size - first)
+}
+
+fn Case.make_folder(edit self, edit rng: random.Rng, name: Text) {
+  parent = rng.below(@after.size)
+  line = "new {prefix(@after, parent)}{name}\n"
+  @moves.add(line)
+  @reported.push(line)
+  @after.push(Node {
+    name,
+    parent,
+    lines: [],
+    dashboards: [],
+    has_notes: false,
+    comment: "",
+    is_moved: true,
+  })
+}
+
+fn Case.move_dashboard(edit self, edit rng: random.Rng, name: Text) {
+  holders = List.filled_by(@after.size, at => Int(at)).filter(at => @after[at].dashboards.size > 0)
+  if holders.is_empty() { return }
+
+  id = holders[rng.below(holders.size)]
+  var dashboard = @after[id].dashboards.remove(rng.below(@after[id].dashboards.size))
+  parent = if rng.below(8) == 0 { dashboard.home } else { @random_parent(edit rng) }
+  (from, to) = ("{prefix(@after, id)}{dashboard.name}", "{prefix(@after, parent)}{name}")
+  chosen = @add_move(edit rng, from, to, odds: 2)
+  (dashboard.name, dashboard.last_line) = (name, @reported.size)
+  dashboard.chosen.extend(chosen)
+  if not chosen.is_empty() {
+    @inherits.push(Inherit {
+      line_number: @reported.size,
+      id: dashboard.home,
+      dashboard: dashboard.first_name,
+      parent,
+    })
+  }
+
+  @after[id].is_old_parent = true
+  @after[parent].dashboards.push(dashboard)
+}
+
+pub type ListKind = only_folders | regrouping
+
+pub fn random_case(kind: TreeKind, list: ListKind, seed: u64) -> Case {
   var rng = random.new(seed)
   before = match kind {
     :mixed => random_tree(edit rng)
     :agreeing => random_agreeing_tree(edit rng)
   }
 
-  var after = copy before, moves = "", paths = List<(Text, Text)>()
-  var inherits = List<Inherit>()
-  for turn in 0..1 + rng.below(4) {
-    id = 1 + rng.below(after.size - 1)
-    parent = rng.below(after.size)
-    if chain(after, parent).has(id) { continue }
-
-    (from, to) = (prefix(after, id), "{prefix(after, parent)}m{turn}")
-    moves.add("{from} -> {to}")
-    paths.push((from.trim_suffix("/"), to))
-    after[after[id].parent].is_old_parent = true
-    after[id].is_moved = true
-    (after[id].parent, after[id].name) = (parent, "m{turn}")
-    (words, chosen) = choices[rng.below(choices.size)]
-    is_known = before.any(node => node.lines.any(line => chosen.has(line.key)))
-    if is_known and rng.below(3) == 0 {
-      moves.add(words)
-      after[id].chosen.extend(chosen)
-      inherits.push(Inherit { line_number: paths.size, id, parent })
-    }
-
-    moves.add("\n")
+  var case = Case { before, after: before, moves: "", reported: [], inherits: [] }
+  if list is :only_folders {
+    for turn in 0..1 + rng.below(4) { case.move_folder(edit rng, "m{turn}") }
+    return case
   }
 
-  Case { before, after, moves, paths, inherits }
+  for turn in 0..2 + rng.below(7) {
+    match rng.below(turn + 3) {
+      0 | 1 => case.make_folder(edit rng, "m{turn}")
+      3 | 7 => case.move_folder(edit rng, "m{turn}")
+      else =>
+        case.move_dashboard(edit rng, "{if turn % 2 == 0 { "a" } else { "z" }}{turn}.dashboard")
+    }
+  }
+
+  case
 }
 
 // A comparison on cases in which no lift is due would say nothing about lifts.
 test "the cases have lifts from many siblings, and lifts that rise" {
   var wide = 0, rising = 0
   for seed in 0..300 {
-    case = random_case(:agreeing, u64(seed))
+    case = random_case(:agreeing, :only_folders, u64(seed))
     if case.breaks_lock() or case.misplaced_inherit() is not none { continue }
     for id, node in case.after {
       if not case.takes_a_lift(id) { continue }
@@ -314,4 +429,23 @@ test "the cases have lifts from many siblings, and lifts that rise" {
   }
 
   expect wide >= 50 and rising >= 20
+}
+
+test "the cases that regroup have refusals, shared new folders and lifts" {
+  var refused = 0, shared = 0, lifts = 0
+  for seed in 0..1500 {
+    case = random_case(:agreeing, :regrouping, u64(seed))
+    if case.breaks_lock() or case.misplaced_inherit() is not none { continue }
+    if not case.losses().is_empty() {
+      refused += 1
+      continue
+    }
+
+    for id, node in case.after {
+      if case.is_new(id) and node.dashboards.size >= 2 { shared += 1 }
+      if case.takes_a_lift(id) { lifts += 1 }
+    }
+  }
+
+  expect refused >= 100 and shared >= 100 and lifts >= 100
 }
