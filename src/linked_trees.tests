@@ -59,18 +59,52 @@ fn moved(path: Str, from: Str, to: Str) -> Text {
   if path == from or path.starts_with("{from}/") { "{to}{path[from.size..]}" } else { path }
 }
 
-// Tries some random moves with plain renames, and then takes them back.
-fn try_moves(edit rng: random.Rng, take folders: List<Text>, links: [Text]) -> LinkedTree {
+// A line of the list. One with no `from` makes a folder.
+data Line { from: Text?, to: Text }
+
+// Picks a line that makes a folder, or moves one of `items`. It's often at a name that was in use.
+fn random_regrouping(edit rng: random.Rng, folders: [Text], items: [Text], lines: [Line]) -> Line {
+  folder = pick(edit rng, folders)
+  if items.is_empty() or rng.below(3) == 0 {
+    vacated = lines.filter_map(line => line.from).filter(path => folders.has(path.cut_last('/').0))
+    return Line { from: none, to: pick(edit rng, vacated + ["{folder}/{pick(edit rng, names)}"]) }
+  }
+
+  from = pick(edit rng, items)
+  name: Text = if from.ends_with(".dashboard") { "kpi.dashboard" } else { "link{rng.below(2)}" }
+  Line { from, to: "{folder}/{name}" }
+}
+
+// Tries some random lines with plain renames and mkdirs, and then takes them back.
+fn try_moves(
+  edit rng: random.Rng,
+  take folders: List<Text>,
+  links: [Text],
+  files: [Text],
+  regroups: Bool,
+) -> LinkedTree {
   inodes = links.map(link => inode_behind(link))
-  var places: List<Text> = copy links, renames = List<(Text, Text)>()
-  for _ in 0..1 + rng.below(4) {
-    from = pick(edit rng, folders[1..])
-    to = "{pick(edit rng, folders)}/{pick(edit rng, names)}"
-    if to.starts_with("{from}/") or folders.has(to) { continue }
-    io.rename_new(any_path(from), any_path(to))
-    folders = folders.map(path => moved(path, from, to))
-    places = places.map(path => moved(path, from, to))
-    renames.push((from, to))
+  var places = links + files, lines = List<Line>(), old_count = folders.size
+  for _ in 0..1 + rng.below(if regroups { 6 } else { 4 }) {
+    line = if regroups and rng.below(3) > 0 {
+      random_regrouping(edit rng, folders, places, lines)
+    } else {
+      from = pick(edit rng, folders[1..old_count])
+      Line { from, to: "{pick(edit rng, folders)}/{pick(edit rng, names)}" }
+    }
+
+    if file_details.metadata(any_path(line.to), follow: false) is not none { continue }
+    if line.from is some(from) {
+      if line.to.starts_with("{from}/") { continue }
+      io.rename_new(any_path(from), any_path(line.to))
+      folders = folders.map(path => moved(path, from, line.to))
+      places = places.map(path => moved(path, from, line.to))
+    } else {
+      io.make_folders(any_path(line.to))
+      folders.push(line.to)
+    }
+
+    lines.push(line)
   }
 
   var found = LinkedTree { moves: "", working: [], harmed: [] }
@@ -80,16 +114,23 @@ fn try_moves(edit rng: random.Rng, take folders: List<Text>, links: [Text]) -> L
     if inode_behind(places[at]) != inodes[at] { found.harmed.push(link.trim_prefix("t/")) }
   }
 
-  for _, (from, to) in reverse renames {
-    io.rename_new(any_path(to), any_path(from))
-    found.moves = "{from.trim_prefix("t/")} -> {to.trim_prefix("t/")}\n{found.moves}"
+  for _, line in reverse lines {
+    to = line.to.trim_prefix("t/")
+    if line.from is some(from) {
+      io.rename_new(any_path(line.to), any_path(from))
+      found.moves = "{from.trim_prefix("t/")} -> {to}\n{found.moves}"
+    } else {
+      io.remove(any_path(line.to))
+      found.moves = "new {to}\n{found.moves}"
+    }
   }
 
   found
 }
 
-// Writes a tree, and some things beside it. Its only settings file is the top's.
-pub fn write_random(seed: u64) -> LinkedTree {
+// Writes a tree, and some things beside it. Its only settings file is the top's. If it
+// `regroups`, its list also makes folders, and moves dashboards and links.
+pub fn write_random(seed: u64, regroups: Bool) -> LinkedTree {
   var rng = random.new(seed)
   var folders: List<Text> = ["t", "t/a"]
   for _ in 0..2 + rng.below(6) {
@@ -122,5 +163,6 @@ pub fn write_random(seed: u64) -> LinkedTree {
     if folders.has(folder) { links.push(link) }
   }
 
-  try_moves(edit rng, folders, links.sorted())
+  in_tree = files.filter(file => folders.has(file.cut_last('/').0))
+  try_moves(edit rng, folders, links.sorted(), in_tree, regroups)
 }

@@ -796,10 +796,11 @@ test "a move that would break or swap a linked dashboard is refused" with scenar
 test "a list is refused just when mv would make a link lead elsewhere, and each one is named"
     with scenarios {
   set_time_limit(120s)
+  regroups = each(false, true)
   var refused = 0, accepted = 0
   for seed in 0..1500 {
     scenarios.run(main, autostart: false, () => {
-      case = main_host().run_function(() => linked_trees.write_random(u64(seed)))
+      case = main_host().run_function(() => linked_trees.write_random(u64(seed), regroups))
       at_first = all_files()
       for command in ["move t - --dry-run", "move {if seed % 2 == 0 { "t" } else { "alias" }} -"] {
         outcome = run_command(command, input: case.moves)

@@ -30,3 +30,30 @@ settings > after
 [ "$(wc -l < before)" -eq $((teams * 400)) ]
 cmp before after
 tr -d , < report | grep -q "^$teams moves .* 0 dashboards changed$"
+
+# Moves ten dashboards for each team out of one crowded folder, into new folders.
+mkdir t/region0/crowded
+awk -v teams="$teams" 'BEGIN {
+  for (n = 0; n < teams * 50; n++) printf "t/region0/crowded/%d.dashboard\n", n > "crowd"
+  for (team = 0; team < teams; team++) {
+    printf "new region1/group%d\n", team
+    for (n = team * 50; n < team * 50 + 10; n++) {
+      printf "region0/crowded/%d.dashboard -> region1/group%d/\n", n, team
+    }
+  }
+}' > moves
+xargs touch < crowd
+
+# Prints a line for each of those dashboards and its settings, without its folder.
+crowd_settings() {
+  "$PROGRAM" show t > shown
+  awk '/^ / { print name $0; next } { name = $0; sub(/.*\//, "", name) }' shown |
+    grep '^[0-9]' | sort
+}
+
+crowd_settings > before
+"$PROGRAM" move t moves > report
+crowd_settings > after
+[ "$(grep -c 'currency = USD' before)" -eq $((teams * 50)) ]
+cmp before after
+tr -d , < report | grep -q "^$((teams * 10)) moves $teams settings .* 0 dashboards changed$"

@@ -70,6 +70,23 @@ for mask in 000 022 077; do
   [ "$(stat -c %a "modes$mask/eu/sales/settings.conf")" = 640 ]
 done
 
+# A new folder takes its parent's mode, whatever the umask, and a dashboard stays the same file.
+for mask in 000 022 077; do
+  top=modes$mask
+  chmod 3750 "$top/us"
+  echo sales > "$top/eu/sales/q1.dashboard"
+  inode=$(stat -c %i "$top/eu/sales/q1.dashboard")
+  echo 'week = monday' >> "$top/eu/sales/settings.conf"
+  chmod 600 "$top/eu/sales/settings.conf"
+  ln -s "$PWD/outside" "$top/eu/sales/link"
+  printf 'new us/exec\neu/sales/q1.dashboard -> us/exec/\neu/sales/link -> us/exec/\n' > moves
+  (umask "$mask" && "$PROGRAM" move "$top" moves) > out
+  [ "$(stat -c %a "$top/us/exec")" = 3750 ]
+  [ "$(stat -c %a "$top/us/exec/settings.conf")" = 640 ]
+  [ "$(stat -c %i "$top/us/exec/q1.dashboard")" = "$inode" ]
+  [ "$(readlink "$top/us/exec/link")" = "$PWD/outside" ]
+done
+
 # No move goes through a link.
 mkdir t/spare
 echo 'spare -> eu/us/link/' > moves
