@@ -164,11 +164,21 @@ pub spec fn covers(
 }
 
 fn value_changes(was: Values, now: Values) -> List<ValueChange> {
+  claim every key: Text {
+    was.get(key) == now.get(key) or any value in result { value.key == key }
+  }
+
+  claim every value in result {
+    value.was == was.get(value.key) and value.now == now.get(value.key) and value.was != value.now
+  }
+
   keys = settings.differing_keys(was, now).keys().sorted()
   keys.map(key => ValueChange { key, was: was.get(key), now: now.get(key) })
 }
 
 pub fn of_dashboards(before: Tree, moved: Layout, after: Tree) -> List<DashboardChange> {
+  proved require moved.histories.size == after.folders.size
+
   // No dashboard's settings change without an entry.
   claim every id in 0..after.folders.size { covers(result, before, moved, after, id) }
 
@@ -181,14 +191,20 @@ pub fn of_dashboards(before: Tree, moved: Layout, after: Tree) -> List<Dashboard
     (history, now) = (moved.histories[id], new_values[id].value)
     if history.arrivals.is_empty() and old_values[history.origin].value == now { continue }
 
-    for name in folder.dashboards.keys().sorted() {
-      was = old_values[history.start_of(name).folder].value
-      if was == now { continue }
-      changes.push(DashboardChange {
-        path: tree.join(paths[id], name),
-        values: value_changes(was, now),
-      })
+    names = folder.dashboards.keys().sorted()
+    changed = names.filter(name => old_values[history.start_of(name).folder].value != now)
+    added = changed.map(name => DashboardChange {
+      path: tree.join(paths[id], name),
+      values: value_changes(old_values[history.start_of(name).folder].value, now),
+    })
+
+    prove every at, name in changed { added[at].is_for(before, moved, after, id, name) }
+    prove every name, _ in folder.dashboards {
+      changed.has(name) or old_values[history.start_of(name).folder].value == now
     }
+
+    prove covers(added, before, moved, after, id)
+    changes.append(added)
   }
 
   changes

@@ -9,6 +9,7 @@ type Draft {
   by_name: Map<(Id, Text), Id>,
   whereabouts: Map<Place, Place>,  // of the dashboards that have moved, by where they started
   routes: ProofOnly<List<Route>>,  // where each folder is now
+  before: ProofOnly<Tree>,
 }
   claim @folders.size > 0
   claim @folders.size == @histories.size == @routes.size
@@ -24,11 +25,75 @@ type Draft {
   claim every key, id in @by_name {
     id < @folders.size and @folders[id].parent == key.0 and @folders[id].name == key.1
   }
+  claim @before.folders.size <= @folders.size
+  claim every id, history in @histories { history.explains(@folders[id], @before) }
+  // The dashboards that there were and those that there are match one to one.
+  claim every start: Place {
+    if is_dashboard(@before.folders, start) {
+      place = locate(@whereabouts, start)
+      is_dashboard(@folders, place) and @histories[place.folder].start_of(place.name) == start
+    }
+  }
+  claim every place: Place {
+    if is_dashboard(@folders, place) {
+      locate(@whereabouts, @histories[place.folder].start_of(place.name)) == place
+    }
+  }
+
+spec fn locate(whereabouts: Map<Place, Place>, start: Place) -> Place {
+  whereabouts.get(start) else start
+}
+
+// Where the dashboard that started at `start` is now.
+spec fn Draft.route_to(self, start: Place) -> Route {
+  place = locate(@whereabouts, start)
+  above = @routes.get(place.folder) else return []
+  above + [place.name.bytes]
+}
+
+spec fn Draft.trip_of(self, start: Place) -> Trip? {
+  place = locate(@whereabouts, start)
+  history = @histories.get(place.folder) else return none
+  history.arrivals.get(place.name)
+}
+
+// Whether each folder that was in `earlier` has had just what `move` does to it.
+spec fn Draft.has_folders_after(self, earlier: Draft, move: Move) -> Bool {
+  earlier.folders.size <= @folders.size and every id, was in earlier.histories {
+    (now, at) = (@histories[id], earlier.routes[id])
+    @routes[id] == rerouted(at, move)
+      and now.made_by == was.made_by
+      and now.inherit == (if names(move, at) { was.inherit + move.inherit } else { was.inherit })
+      and now.is_moved == (was.is_moved or names(move, at))
+      and now.has_lost_child == (was.has_lost_child or takes_from(move, at))
+      and not (was.is_new() and names(move, at))
+  }
+}
+
+// The same for each dashboard.
+spec fn Draft.has_dashboards_after(self, earlier: Draft, move: Move) -> Bool {
+  identical(@before, earlier.before) and every start: Place {
+    if is_dashboard(@before.folders, start) {
+      (at, was) = (earlier.route_to(start), earlier.trip_of(start))
+      @route_to(start) == rerouted(at, move)
+        and if names(move, at) {
+          @trip_of(start) is some(trip)
+            and trip.line_number == move.line_number
+            and trip.inherit
+              == if was is some(so_far) { so_far.inherit + move.inherit } else { move.inherit }
+        } else {
+          @trip_of(start) == was
+        }
+    }
+  }
+}
 
 fn Draft.new(before: Tree) -> Draft {
-  claim identical(result.folders, before.folders)
+  claim identical(result.folders, before.folders) and identical(result.before, before)
+  claim result.whereabouts.is_empty()
   claim every id in 0..before.folders.size {
-    result.histories[id] == History { origin: id } and result.routes[id] == route(before, id)
+    identical(result.histories[id], History { origin: id })
+      and result.routes[id] == route(before, id)
   }
 
   if before.folders.is_empty() { panic("a tree has a top") }
@@ -47,6 +112,7 @@ fn Draft.new(before: Tree) -> Draft {
     by_name,
     whereabouts: Map(),
     routes: proof_only(routes),
+    before: proof_only(before),
   }
 }
 
@@ -80,6 +146,21 @@ proof fn routes_differ(draft: Draft, a: Id, b: Id) {
   }
 }
 
+// Nothing is at or below a name that no subfolder has.
+proof fn nothing_below(draft: Draft, place: Place, id: Id) {
+  require id < draft.folders.size and place.folder < draft.folders.size
+  require not draft.by_name.has((place.folder, place.name))
+  claim not (draft.routes[place.folder] + [place.name.bytes]).is_prefix_of(draft.routes[id])
+  decreases draft.routes[id].size
+
+  if draft.folders[id].parent is some(parent) {
+    nothing_below(draft, place, parent)
+    if draft.routes[parent] == draft.routes[place.folder] {
+      routes_differ(draft, parent, place.folder)
+    }
+  }
+}
+
 // A dashboard goes by where it started.
 type Item = folder(Id) | dashboard(Place)
 
@@ -89,11 +170,7 @@ data Placement { item: Item, parent: Id }
 spec fn Draft.route_of(self, item: Item) -> Route? {
   match item {
     :folder(id) => @routes.get(id)
-    :dashboard(start) => {
-      place = @whereabouts.get(start) else return none
-      above = @routes.get(place.folder) else return none
-      above + [place.name.bytes]
-    }
+    :dashboard(start) => if is_dashboard(@before.folders, start) { @route_to(start) } else { none }
   }
 }
 
@@ -109,7 +186,9 @@ fn Draft.destination(self, move: Move) -> Place {
   claim if succeeds {
     result.folder < @folders.size
       and @routes[result.folder] + [result.name.bytes] == move.to.parts('/')
-      and not @is_taken(result.folder, result.name)
+      and not @by_name.has((result.folder, result.name))
+      and not is_dashboard(@folders, result)
+      and not (move.from is some(path) and path.parts('/').is_prefix_of(@routes[result.folder]))
   }
 
   to = move.to.split('/').list()
@@ -128,6 +207,19 @@ fn Draft.destination(self, move: Move) -> Place {
 }
 
 fn Draft.make_folder(edit self, line: Move, at: Size) -> Placement {
+  proved require line.from is none
+  claim if succeeds { @tracks(result, line, []) }
+  claim if succeeds {
+    @has_folders_after(old self, line) and @has_dashboards_after(old self, line)
+  }
+
+  claim if succeeds {
+    id = (old @folders).size
+    @folders.size == id + 1
+      and @routes[id] == line.to.parts('/')
+      and identical(@histories[id], History { origin: id, made_by: at, is_moved: true })
+  }
+
   Place { folder: parent, name } = @destination(line)
   id = @folders.size
   @by_name[(parent, name)] = id
@@ -146,26 +238,15 @@ fn Draft.make_folder(edit self, line: Move, at: Size) -> Placement {
 }
 
 fn Draft.move_folder(edit self, move: Move, id: Id) -> Placement {
-  claim if succeeds { @tracks(result, move, []) }
-  claim @folders.size == (old @folders).size
-  claim every each, now in @folders {
-    identical(now.settings, (old @folders)[each].settings)
-      and now.dashboards == (old @folders)[each].dashboards
+  proved require id < @folders.size and names(move, @routes[id]) and not @histories[id].is_new()
+  proved require @folders[id].parent is some(above)
+    and not @folders[above].dashboards.has(@folders[id].name)
+  claim if succeeds {
+    @tracks(result, move, []) and @folders.size == (old @folders).size
   }
 
-  claim if succeeds {
-    every each in 0..@folders.size { @routes[each] == rerouted((old @routes)[each], move) }
-  }
-
-  claim if succeeds {
-    every each, now in @histories {
-      was = (old @histories)[each]
-      is_named = names(move, (old @routes)[each])
-      now.inherit == (if is_named { was.inherit + move.inherit } else { was.inherit })
-        and now.is_moved == (was.is_moved or is_named)
-        and now.has_lost_child == (was.has_lost_child or takes_from(move, (old @routes)[each]))
-    }
-  }
+  claim if succeeds { @has_folders_after(old self, move) }
+  claim if succeeds { @has_dashboards_after(old self, move) }
 
   Place { folder: parent, name } = @destination(move)
   prove every other in 0..@folders.size {
@@ -193,7 +274,28 @@ fn Draft.move_folder(edit self, move: Move, id: Id) -> Placement {
 }
 
 fn Draft.move_dashboard(edit self, move: Move, from: Place) -> Placement {
+  proved require is_dashboard(@folders, from) and not @by_name.has((from.folder, from.name))
+  proved require names(move, @routes[from.folder] + [from.name.bytes])
+  claim if succeeds {
+    @tracks(result, move, []) and @folders.size == (old @folders).size
+  }
+
+  claim if succeeds { @has_folders_after(old self, move) }
+  claim if succeeds { @has_dashboards_after(old self, move) }
+
   to = @destination(move)
+  prove every other in 0..@folders.size {
+    if @routes[other] == @routes[from.folder] { other == from.folder }
+  } by {
+    routes_differ(self, other, from.folder)
+  }
+
+  prove every other in 0..@folders.size {
+    not (@routes[from.folder] + [from.name.bytes]).is_prefix_of(@routes[other])
+  } by {
+    nothing_below(self, from, other)
+  }
+
   dashboard = @folders[from.folder].dashboards[from.name]
   if dashboard is :file and not disk.is_dashboard_name(to.name) {
     fail refusal(move, "a dashboard's new name has to end in .dashboard")
@@ -212,6 +314,22 @@ fn Draft.move_dashboard(edit self, move: Move, from: Place) -> Placement {
 
 // Makes the line of the list that's at position `at`.
 fn Draft.apply(edit self, move: Move, at: Size) -> Placement {
+  claim if succeeds { @tracks(result, move, []) }
+  claim if succeeds {
+    @has_folders_after(old self, move) and @has_dashboards_after(old self, move)
+  }
+
+  claim if succeeds {
+    id = (old @folders).size
+    if move.from is none {
+      @folders.size == id + 1
+        and @routes[id] == move.to.parts('/')
+        and identical(@histories[id], History { origin: id, made_by: at, is_moved: true })
+    } else {
+      @folders.size == id
+    }
+  }
+
   path = move.from else return @make_folder(move, at)
   from = path.split('/').list()
   name = Text(from[from.size - 1])
@@ -244,7 +362,7 @@ fn Draft.check_parents(self, list: [Move], placements: [Placement]) {
   for at, move in list {
     (noun, parent): (Str, Id?) = match placements[at].item {
       :folder(id) => ("folder", @folders[id].parent)
-      :dashboard(start) => ("dashboard", @whereabouts[start].folder)
+      :dashboard(start) => ("dashboard", (@whereabouts.get(start) else start).folder)
     }
 
     if not move.inherit.is_empty() and parent != placements[at].parent {
@@ -313,7 +431,7 @@ spec fn is_renumbered(draft: Draft, folders: [Folder], histories: [History], id:
   history = histories.get(id) else return false
   was = draft.folders.get(history.origin) else return false
   identical(now, Folder { ..was, parent: now.parent })
-    and history == draft.histories[history.origin]
+    and identical(history, draft.histories[history.origin])
     and if now.parent is some(parent) {
       parent < id and was.parent == histories[parent].origin
     } else {
@@ -333,13 +451,53 @@ proof fn route_is_kept(draft: Draft, moved: Layout, id: Id) {
   if moved.shape.folders[id].parent is some(parent) { route_is_kept(draft, moved, parent) }
 }
 
+spec fn Draft.is_finished_as(self, moved: Layout) -> Bool {
+  moved.has_each_once(@folders.size) and every id, history in moved.histories {
+    is_renumbered(self, moved.shape.folders, moved.histories, id)
+      and route(moved.shape, id) == @routes[history.origin]
+  }
+}
+
+proof fn is_in_layout(draft: Draft, moved: Layout, origin: Id) {
+  require draft.is_finished_as(moved) and origin < draft.folders.size
+  claim any history in moved.histories {
+    history.origin == origin and identical(history, draft.histories[origin])
+  }
+
+  prove moved.histories.map(history => history.origin).has(origin)
+}
+
+proof fn dashboard_is_kept(draft: Draft, moved: Layout, start: Place) {
+  require draft.is_finished_as(moved) and is_dashboard(draft.before.folders, start)
+  claim moved.holds(start)
+
+  place = locate(draft.whereabouts, start)
+  is_in_layout(draft, moved, place.folder)
+  if moved.histories.find_where(history => history.origin == place.folder) is some(id) {
+    prove is_renumbered(draft, moved.shape.folders, moved.histories, id)
+    prove moved.shape.folders[id].dashboards.has(place.name)
+    prove moved.histories[id].start_of(place.name) == start
+  }
+}
+
+proof fn dashboard_is_found(draft: Draft, moved: Layout, id: Id, name: Text) {
+  require draft.is_finished_as(moved)
+    and is_dashboard(moved.shape.folders, Place { folder: id, name })
+
+  spec start = moved.histories[id].start_of(name)
+  claim is_dashboard(draft.before.folders, start)
+  claim route(moved.shape, id) + [name.bytes] == draft.route_to(start)
+  claim moved.histories[id].arrivals.get(name) == draft.trip_of(start)
+
+  place = Place { folder: moved.histories[id].origin, name }
+  prove is_renumbered(draft, moved.shape.folders, moved.histories, id)
+  prove is_dashboard(draft.folders, place)
+  prove locate(draft.whereabouts, start) == place
+}
+
 // Numbers the folders again, in the order of their paths.
 fn Draft.finish(self) -> Layout {
-  claim result.has_each_once(@folders.size)
-  claim every id, history in result.histories {
-    is_renumbered(self, result.shape.folders, result.histories, id)
-      and route(result.shape, id) == @routes[history.origin]
-  }
+  claim @is_finished_as(result)
 
   order = @in_order()
   var new_ids = List.filled(@folders.size, tree.top)

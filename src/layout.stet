@@ -13,6 +13,14 @@ import ./tree { Folder, Id, Route, Tree, route }
 // A name in a folder, which goes by its origin.
 pub data Place { folder: Id, name: Text }
 
+pub spec fn is_dashboard(folders: [Folder], place: Place) -> Bool {
+  folders.get(place.folder) is some(folder) and folder.dashboards.has(place.name)
+}
+
+pub spec fn route_to(shape: Tree, place: Place) -> Route {
+  route(shape, place.folder) + [place.name.bytes]
+}
+
 // What the moves did to a dashboard that they name.
 pub data Trip {
   start: Place,
@@ -80,7 +88,7 @@ pub spec fn History.explains(self, folder: Folder, before: Tree) -> Bool {
   (if before.folders.get(@origin) is some(was) {
     not @is_new() and folder.settings == was.settings and folder.text == was.text
   } else {
-    @is_new() and folder.settings.is_empty() and folder.text is none
+    @is_new() and @inherit.is_empty() and folder.settings.is_empty() and folder.text is none
   })
     and (every name, _ in @arrivals { folder.dashboards.has(name) })
     and every name, dashboard in folder.dashboards {
@@ -94,6 +102,13 @@ pub spec fn History.explains(self, folder: Folder, before: Tree) -> Bool {
 pub spec fn Layout.has_each_once(self, count: Int) -> Bool {
   every origin: Id {
     @histories.map(history => history.origin).count_of(origin) == if origin < count { 1 } else { 0 }
+  }
+}
+
+// Whether the dashboard that started at `start` is here.
+pub spec fn Layout.holds(self, start: Place) -> Bool {
+  any id, folder in @shape.folders {
+    any name, _ in folder.dashboards { @histories[id].start_of(name) == start }
   }
 }
 
@@ -122,6 +137,15 @@ pub spec fn History.records(self, start: Route, list: [Move]) -> Bool {
   @inherit == moves_of(start, list).flat_map(move => move.inherit)
     and @is_moved == (moves_of(start, list).size > 0)
     and @has_lost_child == loses_child(start, list)
+}
+
+// The same for a dashboard, which has no trip if no move names it.
+pub spec fn is_trip_of(trip: Trip?, start: Route, list: [Move]) -> Bool {
+  own = moves_of(start, list)
+  last = own.last() else return trip is none
+  trip is some(made)
+    and made.inherit == own.flat_map(move => move.inherit)
+    and made.line_number == last.line_number
 }
 
 // Whether this is a folder that a line makes and no other moves, and they leave it at `end`.
@@ -179,7 +203,31 @@ pub fn arrange(before: Tree, list: [Move]) -> Layout {
     }
   }
 
-  // That folder ends in the parent that the move names, so it inherits from no other.
+  // Each `new` line has its folder.
+  claim if succeeds {
+    every at, line in list {
+      line.from is not none or any history in result.histories { history.made_by == at }
+    }
+  }
+
+  // No dashboard is lost. Each is where the moves would leave it, with just its own `inherit`s.
+  claim if succeeds {
+    every start: Place {
+      if is_dashboard(before.folders, start) { result.holds(start) }
+    }
+  }
+
+  claim if succeeds {
+    every id, folder in result.shape.folders {
+      every name, _ in folder.dashboards {
+        start = route_to(before, result.histories[id].start_of(name))
+        route(result.shape, id) + [name.bytes] == route_after(start, list)
+          and is_trip_of(result.histories[id].arrivals.get(name), start, list)
+      }
+    }
+  }
+
+  // Whatever inherits ends in the parent that the move names, so it inherits from no other.
   claim if succeeds {
     every at, move in list { move.inherit.is_empty() or stays_in_parent(list, at) }
   }
@@ -189,9 +237,7 @@ pub fn arrange(before: Tree, list: [Move]) -> Layout {
   for done, move in list {
     invariant draft.folders.size
       == before.folders.size + list[..done].count(line => line.from is none)
-    invariant every id, was in before.folders {
-      identical(draft.folders[id].settings, was.settings)
-    }
+    invariant identical(draft.before, before)
 
     invariant every id in 0..before.folders.size {
       draft.routes[id] == route_after(route(before, id), list[..done])
@@ -199,6 +245,21 @@ pub fn arrange(before: Tree, list: [Move]) -> Layout {
 
     invariant every id in 0..before.folders.size {
       draft.histories[id].records(route(before, id), list[..done])
+    }
+
+    invariant every id in before.folders.size..draft.folders.size {
+      draft.histories[id].records_new(draft.routes[id], list[..done])
+    }
+
+    invariant every at, line in list[..done] {
+      line.from is not none or any history in draft.histories { history.made_by == at }
+    }
+
+    invariant every start: Place {
+      if is_dashboard(before.folders, start) {
+        draft.route_to(start) == route_after(route_to(before, start), list[..done])
+          and is_trip_of(draft.trip_of(start), route_to(before, start), list[..done])
+      }
     }
 
     invariant placements.size == done
@@ -209,5 +270,31 @@ pub fn arrange(before: Tree, list: [Move]) -> Layout {
 
   draft.check_parents(list, placements)
 
-  draft.finish()
+  moved = draft.finish()
+  prove every at, line in list {
+    line.from is not none or any history in moved.histories { history.made_by == at }
+  } by {
+    if draft.histories.find_where(history => history.made_by == at) is some(origin) {
+      is_in_layout(draft, moved, origin)
+    }
+  }
+
+  prove every start: Place {
+    if is_dashboard(before.folders, start) { moved.holds(start) }
+  } by {
+    dashboard_is_kept(draft, moved, start)
+  }
+
+  prove every id, folder in moved.shape.folders {
+    every name, _ in folder.dashboards {
+      start = moved.histories[id].start_of(name)
+      is_dashboard(before.folders, start)
+        and route(moved.shape, id) + [name.bytes] == draft.route_to(start)
+        and moved.histories[id].arrivals.get(name) == draft.trip_of(start)
+    }
+  } by {
+    dashboard_is_found(draft, moved, id, name)
+  }
+
+  moved
 }

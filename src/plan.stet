@@ -37,6 +37,11 @@ pub spec fn is_chosen_for(moved: Layout, id: Int, name: Text, key: Text) -> Bool
   }
 }
 
+// The folder that the first of these dashboards to keep `key` came from.
+pub spec fn first_keeper(trips: [Trip], key: Text) -> Id? {
+  trips.first_where(trip => trip.keeps(key))?.start.folder
+}
+
 // The value that `key` should have in folder `id`. It's the old one, unless the folder inherits it
 // anew, or has always had it from the same parent. A new folder has that of the first dashboard in
 // it that keeps it, or else inherits it.
@@ -51,10 +56,7 @@ pub spec fn intended(before: Tree, moved: Layout, id: Int, key: Text) -> Text? {
   folder = moved.shape.folders.get(id) else return none
   history = moved.histories[id]
   was = before.folders.get(history.origin) else {
-    if history.trips().first_where(trip => trip.keeps(key)) is some(first) {
-      return effective(before, first.start.folder, key)
-    }
-
+    if first_keeper(history.trips(), key) is some(home) { return effective(before, home, key) }
     return if folder.parent is some(parent) { intended(before, moved, parent, key) } else { none }
   }
 
@@ -86,6 +88,40 @@ pub spec fn breaks_lock(before: Tree, moved: Layout, id: Int, key: Text, locker:
     and intended(before, moved, id, key) != moved.shape.folders[locker].settings[key].value
 }
 
+// Whether a dashboard that has come to folder `id` from another keeps `key`, and wouldn't have it.
+pub spec fn loses(before: Tree, moved: Layout, id: Int, trip: Trip, key: Text) -> Bool {
+  history = moved.histories.get(id) else return false
+  trip.start.folder != history.origin
+    and trip.keeps(key)
+    and intended(before, moved, id, key) != effective(before, trip.start.folder, key)
+}
+
+// Whether these are just the settings that dashboards would lose, each with both of its values.
+pub spec fn are_the_losses(losses: [Loss], before: Tree, moved: Layout) -> Bool {
+  (every loss in losses { loss.is_real(before, moved) })
+    and every id in 0..moved.histories.size { has_losses_in(losses, before, moved, id) }
+}
+
+pub spec fn Loss.is_real(self, before: Tree, moved: Layout) -> Bool {
+  loses(before, moved, @folder, @trip, @key)
+    and (any _, trip in moved.histories[@folder].arrivals { trip == @trip })
+    and @was == effective(before, @trip.start.folder, @key)
+    and @now == intended(before, moved, @folder, @key)
+}
+
+pub spec fn has_losses_in(losses: [Loss], before: Tree, moved: Layout, id: Int) -> Bool {
+  history = moved.histories.get(id) else return true
+  every _, trip in history.arrivals {
+    every key: Text {
+      if loses(before, moved, id, trip, key) { lists(losses, id, trip, key) }
+    }
+  }
+}
+
+pub spec fn lists(losses: [Loss], id: Int, trip: Trip, key: Text) -> Bool {
+  any loss in losses { loss.folder == id and loss.trip == trip and loss.key == key }
+}
+
 // Whether folder `id` is still in the folder that it began in, wherever that one has gone.
 fn keeps_parent(before: Tree, moved: Layout, id: Id) -> Bool {
   old_parent = before.folders[moved.histories[id].origin].parent
@@ -109,6 +145,14 @@ fn inherit_anew(kept: Values, inherited: Values, history: History) -> Values {
 
 // Returns the values for a new folder that these dashboards end in. The first to keep a key counts.
 fn suited_to(trips: [Trip], old_values: AllValues, inherited: Values) -> Values {
+  claim every key: Text {
+    if first_keeper(trips, key) is some(home) {
+      home < old_values.size and result.get(key) == old_values[home].value.get(key)
+    } else {
+      result.get(key) == inherited.get(key)
+    }
+  }
+
   var keys = Set<Text>()
   for trip in trips {
     keys.add_all(settings.differing_keys(inherited, old_values[trip.start.folder].value))
@@ -159,6 +203,11 @@ fn wanted_values(before: Tree, old_values: AllValues, moved: Layout) -> AllValue
   var values = AllValues()
   for id, folder in moved.shape.folders {
     invariant values.size == id
+    invariant every done in 0..id {
+      every key: Text {
+        values[done].value.get(key) == intended(before, moved, done, key)
+      }
+    }
 
     history = moved.histories[id]
     own = folder.settings
@@ -179,6 +228,19 @@ fn wanted_values(before: Tree, old_values: AllValues, moved: Layout) -> AllValue
       Frozen.of(inherit_anew(kept.value, inherited.value, history))
     }
 
+    prove history.explains(folder, before)
+    prove if not history.is_new() {
+      every key: Text {
+        own.get(key) == before.folders[history.origin].settings.get(key)
+      }
+    }
+
+    prove if history.is_new() {
+      every key: Text { wanted.value.get(key) == intended(before, moved, id, key) }
+    }
+
+    prove every key: Text { wanted.value.get(key) == intended(before, moved, id, key) }
+
     for key, setting in own {
       if setting.is_locked and wanted.value.get(key) != setting.value {
         value = wanted.value.get(key)
@@ -192,21 +254,66 @@ fn wanted_values(before: Tree, old_values: AllValues, moved: Layout) -> AllValue
   values
 }
 
+// What a dashboard loses by going from the values `was` to those of folder `id`.
+fn losses_on(trip: Trip, id: Id, was: Values, now: Values) -> List<Loss> {
+  claim every key: Text {
+    if trip.keeps(key) and was.get(key) != now.get(key) { lists(result, id, trip, key) }
+  }
+
+  claim every loss in result {
+    loss.folder == id
+      and loss.trip == trip
+      and trip.keeps(loss.key)
+      and loss.was == was.get(loss.key)
+      and loss.now == now.get(loss.key)
+      and loss.was != loss.now
+  }
+
+  keys = settings.differing_keys(was, now).keys().sorted().filter(key => trip.keeps(key))
+  prove every key: Text {
+    keys.has(key) == (trip.keeps(key) and was.get(key) != now.get(key))
+  }
+
+  keys.map(key => Loss { folder: id, trip, key, was: was.get(key), now: now.get(key) })
+}
+
 // Lists the settings that moved dashboards keep and wouldn't have, in the order of their lines.
-fn losses_of(old_values: AllValues, moved: Layout, wanted: AllValues) -> List<Loss> {
+fn losses_of(
+  before: ProofOnly<Tree>,
+  old_values: AllValues,
+  moved: Layout,
+  wanted: AllValues,
+) -> List<Loss> {
+  proved require every id in 0..old_values.size {
+    every key: Text { old_values[id].value.get(key) == effective(before, id, key) }
+  }
+
+  proved require every id in 0..wanted.size {
+    every key: Text {
+      wanted[id].value.get(key) == intended(before, moved, id, key)
+    }
+  }
+
+  claim are_the_losses(result, before, moved)
+
   var losses = List<Loss>()
   for id, history in moved.histories {
+    invariant every loss in losses { loss.is_real(before, moved) }
+    invariant every done in 0..id { has_losses_in(losses, before, moved, done) }
+
     for _, trip in history.arrivals {
+      invariant every loss in losses { loss.is_real(before, moved) }
+      invariant every done in 0..id { has_losses_in(losses, before, moved, done) }
+      invariant every name, done in history.arrivals {
+        every key: Text {
+          if not _rest.has(name) and loses(before, moved, id, done, key) {
+            lists(losses, id, done, key)
+          }
+        }
+      }
+
       if trip.start.folder == history.origin { continue }  // It follows its own folder.
-      (was, now) = (old_values[trip.start.folder].value, wanted[id].value)
-      keys = settings.differing_keys(was, now).keys().sorted().filter(key => trip.keeps(key))
-      losses.append(keys.map(key => Loss {
-        folder: id,
-        trip,
-        key,
-        was: was.get(key),
-        now: now.get(key),
-      }))
+      losses.append(losses_on(trip, id, old_values[trip.start.folder].value, wanted[id].value))
     }
   }
 
@@ -377,8 +484,12 @@ pub fn make(before: Tree, moved: Layout) -> Tree {
     }
   }
 
-  // The moves are refused just when they would break a lock, and the refusal names one that they
-  // do.
+  // The moves are refused just when they would break a lock or lose a dashboard's setting. The
+  // refusal names one such lock, or every such setting.
+  claim if fails LosesSettings(lost) {
+    not lost.losses.is_empty() and are_the_losses(lost.losses, before, moved)
+  }
+
   claim if fails BreaksLock(broken) {
     breaks_lock(before, moved, broken.folder, broken.key, broken.locker)
   }
@@ -393,7 +504,7 @@ pub fn make(before: Tree, moved: Layout) -> Tree {
 
   old_values = before.resolve()
   var wanted = wanted_values(before, old_values, moved)
-  losses = losses_of(old_values, moved, wanted)
+  losses = losses_of(proof_only(before), old_values, moved, wanted)
   var to_tidy = moved.carried()
   lift.lift_shared(proof_only(before), moved, edit wanted, edit to_tidy)
   after = settle(moved.shape, wanted, to_tidy)
