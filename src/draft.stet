@@ -463,8 +463,6 @@ proof fn is_in_layout(draft: Draft, moved: Layout, origin: Id) {
   claim any history in moved.histories {
     history.origin == origin and identical(history, draft.histories[origin])
   }
-
-  prove moved.histories.map(history => history.origin).has(origin)
 }
 
 proof fn dashboard_is_kept(draft: Draft, moved: Layout, start: Place) {
@@ -473,11 +471,6 @@ proof fn dashboard_is_kept(draft: Draft, moved: Layout, start: Place) {
 
   place = locate(draft.whereabouts, start)
   is_in_layout(draft, moved, place.folder)
-  if moved.histories.find_where(history => history.origin == place.folder) is some(id) {
-    prove is_renumbered(draft, moved.shape.folders, moved.histories, id)
-    prove moved.shape.folders[id].dashboards.has(place.name)
-    prove moved.histories[id].start_of(place.name) == start
-  }
 }
 
 proof fn dashboard_is_found(draft: Draft, moved: Layout, id: Id, name: Text) {

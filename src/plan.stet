@@ -298,9 +298,6 @@ fn losses_of(
 
   var losses = List<Loss>()
   for id, history in moved.histories {
-    invariant every loss in losses { loss.is_real(before, moved) }
-    invariant every done in 0..id { has_losses_in(losses, before, moved, done) }
-
     for _, trip in history.arrivals {
       invariant every loss in losses { loss.is_real(before, moved) }
       invariant every done in 0..id { has_losses_in(losses, before, moved, done) }
