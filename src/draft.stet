@@ -302,6 +302,13 @@ fn Draft.move_dashboard(edit self, move: Move, from: Place) -> Placement {
   }
 
   start = @histories[from.folder].start_of(from.name)
+
+  // Without these steps, the proof that each history still explains its folder is slow.
+  prove @histories[from.folder].explains(@folders[from.folder], @before)
+  prove @histories[to.folder].explains(@folders[to.folder], @before)
+  prove is_dashboard(@before.folders, start)
+    and @before.folders[start.folder].dashboards[start.name] == dashboard
+
   earlier = @histories[from.folder].arrivals.swap_remove(from.name)
   inherit = (earlier?.inherit else []) + move.inherit
   @histories[to.folder].arrivals[to.name] = Trip { start, inherit, line_number: move.line_number }
@@ -309,6 +316,10 @@ fn Draft.move_dashboard(edit self, move: Move, from: Place) -> Placement {
   _ = @folders[from.folder].dashboards.edit_value(all => all.swap_remove(from.name))
   @folders[to.folder].dashboards.edit_value(all => { all[to.name] = dashboard })
   @whereabouts[start] = to
+
+  // It needs these too.
+  prove @histories[to.folder].explains(@folders[to.folder], @before)
+  prove @histories[from.folder].explains(@folders[from.folder], @before)
   Placement { item: :dashboard(start), parent: to.folder }
 }
 
