@@ -1,7 +1,9 @@
 # Notes
 
 ## Open questions
-None.
+- Should `--prune` remove an emptied folder whose settings file has a lock or a comment, or that a
+  link needs? Its ticket says that an emptied folder goes with its file, but rules 3, 6 and 7 forbid
+  that and the ticket doesn't lift them. So such a folder is kept, and standard error says why.
 
 ## Rules that must always hold
 1. A move never changes a dashboard's settings, except those that I chose to inherit anew.
@@ -16,7 +18,10 @@ None.
 8. Who may read a created settings file, or enter a new folder, never depends on my umask.
 9. Moving a dashboard never changes its contents.
 10. A list that's refused, undone or only a dry run leaves no new folder, and every dashboard where
-    it was.
+    it was. It prunes nothing.
+11. Pruning never removes a dashboard, or changes one's settings.
+12. Every folder that's pruned is in the report.
+13. Overrides, lifts and refusals don't depend on `--prune`, so whatever stays ends the same.
 
 ## Other rules
 - The files have the format that README.md gives. Dashboards are opaque, and only folders have
@@ -64,7 +69,8 @@ None.
 - The report gives each file's path after the moves. A file that only travels with its folder isn't
   listed, and nor are those that an undo puts back.
 - The report is only printed, so after a kill, a failed commit or lost output, the moves may be made
-  and the report gone. A dry run beforehand prints the same one.
+  and the report gone. A dry run beforehand prints the same one, except that it can't foresee a
+  folder that the system won't let go, or that another program is using.
 - A folder is taken to have dozens of keys in effect. More aren't refused, but cost memory.
 - Keys have letters, digits, dots, dashes and underscores. Values are compared as text, and an empty
   one isn't the same as unset. Each filter is a key of its own, so filters aren't merged.
@@ -77,9 +83,10 @@ None.
 - Two hard links are the same file. A rewritten settings file is still the same file, but a link to
   one that the move would remove stops the list.
 - Folders named .git or .rehome-journal aren't part of the tree. The top's .rehome-journal is the
-  program's own, and `move` and `recover` remove it with all that's in it.
+  program's own, and `move` and `recover` remove it with all that's in it, unless somebody has put
+  something in a pruned folder there. They then stop to ask.
 - The whole tree is read, so an unreadable folder or a bad settings file anywhere stops every move.
-- What's moved or rewritten has to be on the same file system as the top. Nothing is copied.
+- What's moved, rewritten or pruned has to be on the same file system as the top. Nothing is copied.
 - Runs on one tree wait for each other. Once files start to change, Ctrl-C and SIGTERM are ignored
   until the moves are finished and their report is written. The tree is unlocked before that.
 - If another program changes the tree's folders, settings, links or list of dashboards during a
@@ -92,3 +99,14 @@ None.
 - An undo knows folders and dashboards by their paths, so leave them where they are until it has
   run. It stops if one that it needs has gone, but takes another at the same path for the one that
   it moved or made.
+- A folder that was empty before the list is never emptied, even if something passes through it.
+  Like a folder that's kept, it stops its parent from being emptied, so that parent gets no line.
+- A folder named .git or .rehome-journal counts as some other file in an emptied folder.
+- A link needs every folder that its route enters after the moves, even one that it leaves again by
+  `..`. A link that was broken before the list needs none.
+- One reason is given for each folder that's kept, and another file in it comes first.
+- An emptied folder is also kept if the system won't let it or its settings file be removed, or if
+  another program puts some other file in it meanwhile, adds a comment or is seen to have the
+  settings file open for writing. A failing disk undoes the whole list.
+- An undo brings back the very folders and files that were pruned. It stops to ask if something else
+  has taken such a folder's name.
