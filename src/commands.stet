@@ -59,7 +59,7 @@ fn undo_interrupted_move(root: io.Folder) {
 
 // The moves are only committed if the tree on the disk turns out just as it was planned.
 fn apply_and_check(root: io.Folder, job: Job, after: Tree) {
-  journal.apply(root, job)
+  _ = journal.apply(root, job)
   if not after.is_same_as(disk.read_tree(root)) {
     fail journal.Obstacle { message: "another program changed the tree meanwhile" }
   }

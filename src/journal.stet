@@ -1,5 +1,5 @@
-// Changes settings files, and makes folders and moves things, in a way that can be undone at any
-// point.
+// Changes settings files, makes folders, moves things and prunes folders, in a way that can be
+// undone at any point.
 //
 // The job is saved in the journal's folder before anything else is touched, and removing it from
 // there is what commits it. Until then, `undo` puts everything back, whether it's called after an
@@ -9,13 +9,16 @@
 //     old-N     the original of the Nth settings file, which was renamed to here
 //     like-N    an empty file with the permissions that the Nth settings file is to have
 //     move-N    a mark that the Nth step has begun, so all the earlier ones have finished
+//     pruned-N  the Nth folder to prune, which was renamed to here
+//     file-N    that folder's settings file
 //
-// The user's folders are never put there, so deleting the journal can't lose a dashboard. Callers
-// have to hold the tree's lock.
+// A pruned folder is only ever removed while it's empty, and no other folder of the user's is put
+// there, so `clean_up` can't lose a dashboard. Callers have to hold the tree's lock.
 import io
 import json { Json }
 import ./moves { split_path }
 import ./new_folder
+import ./settings_file
 import ./tree
 
 pub const folder = ".rehome-journal"
@@ -33,8 +36,17 @@ pub data Edit {
 // A rename. With no `from`, it makes a new folder.
 pub data Step { from: Text?, to: Text }
 
+// A folder to remove, and what its settings file should hold once the rest of the job is done.
+pub data Prune { path: Text, text: Text? }
+
 // The late edits create the files in new folders. They count as one more step, after the others.
-pub data Job { edits: List<Edit>, steps: List<Step>, late_edits: List<Edit> = [] }
+// The prunes come last, with subfolders before their parents.
+pub data Job {
+  edits: List<Edit>,
+  steps: List<Step>,
+  late_edits: List<Edit> = [],
+  prunes: List<Prune> = [],
+}
 
 pub Job is Json {
   is_saved = true
@@ -51,6 +63,11 @@ pub Obstacle is Shown {
 fn original_path(index: Int) -> Text { "{folder}/old-{index}" }
 fn template_path(index: Int) -> Text { "{folder}/like-{index}" }
 fn mark_path(index: Int) -> Text { "{folder}/move-{index}" }
+fn pruned_path(index: Int) -> Text { "{folder}/pruned-{index}" }
+fn pruned_file_path(index: Int) -> Text { "{folder}/file-{index}" }
+
+// A prune counts as two steps: one for the folder, and then one for its settings file.
+fn Job.prune_step(self, index: Int) -> Int { @steps.size + 1 + 2 * index }
 
 // A draft is made beside its file, so that it's never on another disk.
 fn Edit.draft_path(self) -> Text { "{@path}.rehome-draft" }
@@ -151,8 +168,47 @@ fn replace_files(root: io.Folder, edits: [Edit], first_index: Int) {
   root.sync_all(edited_folders(edits))
 }
 
-// Does the job, but doesn't commit it. If this fails, call `undo`.
-pub fn apply(root: io.Folder, job: Job) {
+// Renames a folder into the journal, so that an undo can bring back the very same one. Returns why
+// it has to stay, if it does, and then it has to be put back.
+fn set_aside(root: io.Folder, job: Job, index: Int) -> Text? {
+  Prune { path, text } = job.prunes[index]
+  if root.list_names(path).first_where(name => name != settings_file.name) is some(name) {
+    return "{tree.join(path, name)} is in it"
+  }
+
+  (step, aside) = (job.prune_step(index), pruned_path(index))
+  move(root, step, path, aside)
+  if text is some(expected) {
+    move(root, step + 1, tree.join(aside, settings_file.name), pruned_file_path(index))
+    if not is_untouched(root, pruned_file_path(index), expected) {
+      return "another program is changing {tree.join(path, settings_file.name)}"
+    }
+  }
+
+  root.list_names(aside).first().map(name => "{tree.join(path, name)} is in it")
+}
+
+// Returns why each folder that has to stay does, by its path.
+fn prune_folders(root: io.Folder, job: Job) -> Map<Text, Text> {
+  var kept = Map<Text, Text>()
+  for index, prune in job.prunes {
+    why_kept = set_aside(root, job, index) catch io.Error(e) {
+      if e.reason is not (:denied | :busy | :read_only | :cross_device) { fail e }
+      "it can't be removed: {e.reason}"
+    }
+
+    if why_kept is some(reason) {
+      put_back(root, job, index)
+      kept[prune.path] = reason
+    }
+  }
+
+  kept
+}
+
+// Does the job, but doesn't commit it. If this fails, call `undo`. Returns the folders that it
+// couldn't prune, each with the reason.
+pub fn apply(root: io.Folder, job: Job) -> Map<Text, Text> {
   check_spare_names(root, job.edits)
   root.make_folders(folder, mode: 0o700)
   root.save(job_path, json.encode(job))
@@ -173,10 +229,29 @@ pub fn apply(root: io.Folder, job: Job) {
     }
   }
 
-  if late_edits.is_empty() { return }
-  check_spare_names(root, late_edits)
-  mark(root, job.steps.size)
-  replace_files(root, late_edits, job.edits.size)
+  if not late_edits.is_empty() {
+    check_spare_names(root, late_edits)
+    mark(root, job.steps.size)
+    replace_files(root, late_edits, job.edits.size)
+  }
+
+  prune_folders(root, job)
+}
+
+fn pruned_folders(root: io.Folder) -> List<Text> {
+  root.list_names(folder).filter(name => name.starts_with("pruned-")).map(name => "{folder}/{name}")
+}
+
+// Fails unless the pruned folders are still empty. A program that was already in one can save
+// there.
+pub fn check_pruned(root: io.Folder) {
+  if pruned_folders(root).any(path => not root.list_names(path).is_empty()) {
+    fail Obstacle { message: "another program is using a folder that was to be pruned" }
+  }
+}
+
+fn not_empty(path: Str) -> Obstacle {
+  Obstacle { message: "something has been put in {path} since, so move it out of the way" }
 }
 
 // Makes the tree's present state final. If this fails, the job may or may not be committed.
@@ -186,6 +261,10 @@ pub fn commit(root: io.Folder) { root.remove(job_path) }
 pub fn clean_up(root: io.Folder) {
   // The originals mustn't go while a power cut could still bring the job back.
   root.sync(folder)
+  for path in pruned_folders(root) {
+    if not root.remove_folder_if_empty(path, durable: false) { fail not_empty(path) }
+  }
+
   root.remove_tree(folder)
 }
 
@@ -218,7 +297,7 @@ fn remove_new_folder(root: io.Folder, index: Int, path: Str) {
   draft = folder_draft_path(index, path)
   ours: Text = if root.exists(draft) { draft } else { path }
   if root.stat(ours)?.kind == :folder and not root.remove_folder_if_empty(ours, durable: false) {
-    fail Obstacle { message: "something has been put in {ours} since, so move it out of the way" }
+    fail not_empty(ours)
   }
 
   root.sync(split_path(path).0)  // A killed run may have removed it without syncing.
@@ -233,6 +312,18 @@ fn undo_step(root: io.Folder, index: Int, step: Step) {
   }
 
   root.remove(mark_path(index))
+}
+
+// Undoes as much of a prune as was done.
+fn put_back(root: io.Folder, job: Job, index: Int) {
+  (path, step, aside) = (job.prunes[index].path, job.prune_step(index), pruned_path(index))
+  if root.exists(aside) and root.exists(path) {
+    fail Obstacle { message: "{path} has been made again since, so move it out of the way" }
+  }
+
+  file = Step { from: tree.join(aside, settings_file.name), to: pruned_file_path(index) }
+  undo_step(root, step + 1, file)
+  undo_step(root, step, Step { from: path, to: aside })
 }
 
 fn Edit.edited_since(self) -> Obstacle {
@@ -304,6 +395,7 @@ pub fn undo(root: io.Folder) {
 
     // A killed run may have removed a mark without syncing.
     root.sync(folder)
+    for index in reverse 0..job.prunes.size { put_back(root, job, index) }
     if root.exists(mark_path(job.steps.size)) {
       restore_files(root, job.late_edits, job.edits.size)
       root.remove(mark_path(job.steps.size))

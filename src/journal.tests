@@ -41,7 +41,7 @@ fn files() -> List<(Text, Text)> {
 }
 
 fn complete() {
-  apply(top(), swap_job)
+  _ = apply(top(), swap_job)
   commit(top())
   clean_up(top())
 }
@@ -52,7 +52,7 @@ test "a job is done, and leaves nothing else behind" {
 }
 
 test "a job that isn't committed is undone" {
-  apply(top(), swap_job)
+  _ = apply(top(), swap_job)
   expect is_pending(top())
   undo(top())
   expect files() == old_files and not top().exists(folder)
@@ -75,7 +75,7 @@ test "a power cut at any point leaves the old tree or the new one" {
 }
 
 test "a power cut during an undo doesn't stop the next one" {
-  apply(top(), swap_job)
+  _ = apply(top(), swap_job)
   changes = each(0..=50)
   Disk.power_loss_after = changes
   is_done = {
@@ -92,7 +92,7 @@ test "a power cut during an undo doesn't stop the next one" {
 }
 
 test "a committed edit outlasts a power cut, even where no folder moved" {
-  apply(top(), Job { ..swap_job, steps: [] })
+  _ = apply(top(), Job { ..swap_job, steps: [] })
   commit(top())
   Disk.restart(each(0..10))
   undo(top())
@@ -123,7 +123,7 @@ fn undo_with_power_cut(changes: Int) {
 }
 
 test "a commit that's stopped, and then a power cut, leave the old tree or the new one" {
-  apply(top(), swap_job)
+  _ = apply(top(), swap_job)
   changes = each(0..=2)
   is_done = stopped_after(changes, () => commit(top()))
   if changes == 2 { expect is_done }
@@ -133,7 +133,7 @@ test "a commit that's stopped, and then a power cut, leave the old tree or the n
 
 test "an undo that's stopped, and then a power cut, don't stop the next one" {
   set_time_limit(120s)
-  apply(top(), swap_job)
+  _ = apply(top(), swap_job)
   changes = each(0..=35)
   is_done = stopped_after(changes, () => undo(top()))
   if changes == 35 { expect is_done }
@@ -154,14 +154,14 @@ const saved_swap_job = `{"edits":[{"path":"a/edited","old_text":"old","new_text"
   + `"renames":[{"from":"a","to":"c"},{"from":"b","to":"a"},{"from":"c","to":"b"}]}`
 
 test "a job that an earlier build saved is undone" {
-  apply(top(), swap_job)
+  _ = apply(top(), swap_job)
   top().save(job_path, saved_swap_job)
   undo(top())
   expect files() == old_files
 }
 
 test "a damaged job is kept, with the originals" {
-  apply(top(), swap_job)
+  _ = apply(top(), swap_job)
   top().save(job_path, "\{")
   as_found = files()
   expect undo(top()) fails Obstacle { .. }
@@ -186,7 +186,7 @@ test "a file that has become a link since it was read is put back" {
 }
 
 test "an edit made after a crash isn't overwritten" {
-  apply(top(), swap_job)
+  _ = apply(top(), swap_job)
   top().save("b/edited", "theirs")
   expect undo(top()) fails Obstacle { .. }
   expect top().read_text("a/edited") == "theirs"
@@ -197,7 +197,7 @@ test "an edit made after a crash isn't overwritten" {
 }
 
 test "a file that's restored by hand after a crash doesn't stop the undo" {
-  apply(top(), swap_job)
+  _ = apply(top(), swap_job)
   top().save(each("b/edited", "a/removed"), "old", durable: false)
   undo(top())
   Disk.restart(each(0..6))
@@ -205,7 +205,7 @@ test "a file that's restored by hand after a crash doesn't stop the undo" {
 }
 
 test "an undo doesn't take a file away from a program that's writing to it" {
-  apply(top(), swap_job)
+  _ = apply(top(), swap_job)
   writer = top().open_to_write("a/created")
   expect undo(top()) fails Obstacle { .. }
   writer.add(" and theirs")
@@ -214,7 +214,7 @@ test "an undo doesn't take a file away from a program that's writing to it" {
 
 test "what's written to an open file outlasts an undo that's stopped, and a power cut" {
   (new_path, old_path) = each(("a/created", "b/created"), ("b/edited", "a/edited"))
-  apply(top(), swap_job)
+  _ = apply(top(), swap_job)
   writer = top().open_to_write(new_path)
   expect not stopped_after(each(0..=35), () => undo(top()))
   writer.add(" and theirs")
@@ -229,7 +229,7 @@ test "what's written to an open file outlasts an undo that's stopped, and a powe
 }
 
 test "a folder made after a crash isn't mistaken for the one that moved" {
-  apply(top(), swap_job)
+  _ = apply(top(), swap_job)
   top().make_folders("c")
   expect undo(top()) fails Obstacle { .. }
 
@@ -281,7 +281,7 @@ test "a power cut at any point leaves every new folder, with its mode, or none" 
   changes = each(0..=120)
   Disk.power_loss_after = changes
   is_done = {
-    apply(top(), regroup_job)
+    _ = apply(top(), regroup_job)
     commit(top())
     true
   } catch _ {
@@ -297,7 +297,7 @@ test "a power cut at any point leaves every new folder, with its mode, or none" 
 
 test "an undo that's stopped, and then a power cut, leave no new folder" {
   set_time_limit(120s)
-  apply(top(), regroup_job)
+  _ = apply(top(), regroup_job)
   changes = each(0..=70)
   is_done = stopped_after(changes, () => undo(top()))
   if changes == 70 { expect is_done }
@@ -307,7 +307,7 @@ test "an undo that's stopped, and then a power cut, leave no new folder" {
 
 test "an undo doesn't remove what somebody has put in a new folder" {
   (parent, name) = (each("a", "a/d"), each("notes.txt", "settings.conf", ".git/config"))
-  apply(top(), regroup_job)
+  _ = apply(top(), regroup_job)
   Fs.write_file("t/{parent}/{name}", "theirs")
   message = "something has been put in {parent} since, so move it out of the way"
   expect undo(top()) fails Obstacle { message }
@@ -327,13 +327,13 @@ test "a folder that has taken a new one's name is kept, even if it's empty" {
 
 test "a file in a new folder takes its permissions from one that has moved by then" {
   file_details.chmod("t/b/data", 0o604)
-  apply(top(), regroup_job)
+  _ = apply(top(), regroup_job)
   expect file_details.metadata("t/a/edited", follow: false)?.mode == 0o604
 }
 
 test "an edit to a new folder's file isn't removed, even if it's the text of an original" {
   late = Edit { ..regroup_job.late_edits[0], new_text: "new" }
-  apply(top(), Job { ..regroup_job, late_edits: [late] })
+  _ = apply(top(), Job { ..regroup_job, late_edits: [late] })
   text = each("theirs", "old")
   top().save("a/edited", text)
   message = "a/edited has been edited since, so move it out of the way"
@@ -346,15 +346,114 @@ test "an edit to a new folder's file isn't removed, even if it's the text of an 
 }
 
 test "a move that's killed with both names on the file, as it can be on NFS, is undone" {
-  apply(top(), Job { edits: [], steps: [Step { from: "a/data", to: "b/moved" }] })
+  _ = apply(top(), Job { edits: [], steps: [Step { from: "a/data", to: "b/moved" }] })
   file_details.make_hard_link("t/b/moved", "t/a/data")
   undo(top())
   expect listing() == old_listing
 }
 
 test "a file that's saved at a moved one's old name isn't mistaken for it" {
-  apply(top(), Job { edits: [], steps: [Step { from: "a/data", to: "b/moved" }] })
+  _ = apply(top(), Job { edits: [], steps: [Step { from: "a/data", to: "b/moved" }] })
   top().save("a/data", "A")
   expect undo(top()) fails Obstacle { .. }
   expect top().exists("a/data") and top().exists("b/moved")
+}
+
+// This empties a, which is by then in b, and then b. The file in b is one that the job creates.
+const prune_job = Job {
+  edits: [
+    Edit { path: "a/edited", old_text: "old", new_text: none },
+    Edit { path: "b/removed", old_text: "old", new_text: none },
+    Edit { path: "b/settings.conf", old_text: none, new_text: "new", permissions_from: "b/data" },
+  ],
+  steps: [
+    Step { from: "a/data", to: "one" },
+    Step { from: "b/data", to: "two" },
+    Step { from: "a", to: "b/a" },
+  ],
+  prunes: [Prune { path: "b/a", text: none }, Prune { path: "b", text: "new" }],
+}
+
+const pruned_listing: List<Text> = ["one=A", "two=B"]
+
+fn inodes() -> List<Int> { top().walk(enter: _ => true).map(entry => entry.stat.inode) }
+
+// Does the whole of `job`, and returns the folders that it kept.
+fn kept_by(job: Job) -> Map<Text, Text> {
+  kept = apply(top(), job)
+  check_pruned(top())
+  commit(top())
+  clean_up(top())
+  kept
+}
+
+test "a power cut at any point leaves every folder pruned, or the very same ones as before" {
+  at_first = inodes()
+  changes = each(0..=110)
+  Disk.power_loss_after = changes
+  is_done = kept_by(prune_job).is_empty() catch _ { false }
+  if changes == 110 { expect is_done }
+  Disk.restart(each(0..10))
+  undo(top())
+  expect listing() == pruned_listing
+    or (listing() == old_listing and inodes() == at_first and not is_done)
+}
+
+test "an undo that's stopped, and then a power cut, lose no pruned folder" {
+  set_time_limit(120s)
+  _ = apply(top(), prune_job)
+  changes = each(0..=70)
+  is_done = stopped_after(changes, () => undo(top()))
+  if changes == 70 { expect is_done }
+  undo_with_power_cut(each(0..=8))
+  expect listing() == old_listing
+}
+
+test "a folder with anything else in it is kept, and so is its parent" {
+  name = each("x.dashboard", "settings.conf")
+  top().save("a/{name}", "theirs")
+  expect kept_by(prune_job) == Map.of_pairs([("b/a", "b/a/{name} is in it"), ("b", "b/a is in it")])
+  expect listing() == ["b", "b/a", "b/a/{name}=theirs", "b/settings.conf=new"] + pruned_listing
+}
+
+test "a folder is kept if its settings file has changed, or is open for writing" {
+  is_open = each(false, true)
+  top().make_folders("c")
+  top().save("c/settings.conf", "theirs")
+  _writer: io.File? = if is_open { top().open_to_write("c/settings.conf") } else { none }
+  prune = Prune { path: "c", text: if is_open { "theirs" } else { "old" } }
+  expect kept_by(Job { edits: [], steps: [], prunes: [prune] })
+    == Map.of_pairs([("c", "another program is changing c/settings.conf")])
+  expect listing() == old_listing + ["c", "c/settings.conf=theirs"]
+}
+
+test "what's saved in a pruned folder, by a program that was already in it, is never removed" {
+  theirs = top().subfolder("b")
+  _ = apply(top(), prune_job)
+  theirs.save("x.dashboard", "theirs")
+  expect check_pruned(top()) fails Obstacle { .. }
+  if each(false, true) {
+    undo(top())
+    expect listing() == old_listing + ["b/x.dashboard=theirs"]
+    return
+  }
+
+  commit(top())
+  message = "something has been put in {folder}/pruned-1 since, so move it out of the way"
+  expect clean_up(top()) fails Obstacle { message }
+  expect undo(top()) fails Obstacle { message }
+  top().rename_new("{folder}/pruned-1/x.dashboard", "x.dashboard")
+  undo(top())
+  expect listing() == pruned_listing + ["x.dashboard=theirs"]
+}
+
+test "a folder that has taken a pruned one's name stops the undo" {
+  _ = apply(top(), prune_job)
+  top().make_folders("b")
+  message = "b has been made again since, so move it out of the way"
+  expect undo(top()) fails Obstacle { message }
+
+  top().remove("b")
+  undo(top())
+  expect listing() == old_listing
 }
