@@ -23,9 +23,13 @@ const key_bytes = ascii_set_where(c => c is 'a'..='z' | 'A'..='Z' | '0'..='9' | 
 
 pub fn is_key(word: Str) -> Bool { not word.is_empty() and word.skip(0, key_bytes) == word.size }
 
+fn is_comment(line: Str) -> Bool { line.trim().starts_with("#") }
+
+pub fn has_comment(text: Str) -> Bool { text.lines().any(is_comment) }
+
 fn parse_line(line: Str) -> Line {
   trimmed = line.trim()
-  if trimmed.is_empty() or trimmed.starts_with("#") { return :blank_or_comment }
+  if trimmed.is_empty() or is_comment(trimmed) { return :blank_or_comment }
   if trimmed == "root" { return :root }
 
   (left, right) = trimmed.cut('=')
