@@ -1,11 +1,13 @@
 // Compares the tree before and after the moves.
 import ./layout { Layout }
+import ./prune { EmptiedFolders, is_pruned }
 import ./settings { Settings, Values }
 import ./settings_file
 import ./tree { Id, Tree, effective, joined, path_of }
 
 // A settings file to create, edit or remove. Its text is none when there's no file.
 pub data FileChange {
+  folder: Id,              // after the moves
   old_path: Text?,         // none in a new folder
   new_path: Text,          // where it is once the folders have moved
   permissions_from: Text,  // the old path of the file itself, or else of the nearest one above
@@ -64,6 +66,7 @@ pub spec fn FileChange.is_for(self, before: Tree, moved: Layout, after: Tree, id
   now = after.folders.get(id) else return false
   history = moved.histories[id]
   now.settings != was.settings
+    and @folder == id
     and (if @old_path is some(path) {
       path.bytes == joined(path_of(before, history.origin), settings_file.name.bytes)
         and not history.is_new()
@@ -100,6 +103,7 @@ pub fn of_files(before: Tree, moved: Layout, after: Tree) -> List<FileChange> {
     old_id = find_old_folder(moved, id)
     old_path = tree.join(old_paths[old_id], settings_file.name)
     changes.push(FileChange {
+      folder: id,
       old_path: if moved.histories[id].is_new() { none } else { old_path },
       new_path: tree.join(new_paths[id], settings_file.name),
       permissions_from: tree.join(old_paths[before.find_file(old_id)], settings_file.name),
@@ -111,6 +115,38 @@ pub fn of_files(before: Tree, moved: Layout, after: Tree) -> List<FileChange> {
   }
 
   changes
+}
+
+// What `files` comes to once folders are pruned. Whatever the moves do to such a folder's file, it
+// ends up removed, with the settings that it had before them.
+pub fn after_pruning(
+  files: [FileChange],
+  before: Tree,
+  moved: Layout,
+  emptied: EmptiedFolders,
+) -> List<FileChange> {
+  if emptied.is_empty() { return files }
+
+  old_paths = before.paths()
+  var changes = files.filter(file => not is_pruned(emptied, file.folder))
+  for id, folder in emptied {
+    was = moved.shape.folders[id]
+    if folder.why_kept is not none or was.text is none { continue }
+
+    old_path = tree.join(old_paths[moved.histories[id].origin], settings_file.name)
+    changes.push(FileChange {
+      folder: id,
+      old_path,
+      new_path: tree.join(folder.path, settings_file.name),
+      permissions_from: old_path,
+      old_text: was.text,
+      new_text: none,
+      removed_lines: lines_only_in(was.settings, Settings()),
+      added_lines: [],
+    })
+  }
+
+  changes.sorted_by(file => file.folder)
 }
 
 // Whether `values` has each key that differs between two folders, and no other, with both values.

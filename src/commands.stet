@@ -4,11 +4,12 @@ import sockets
 import system
 import ./changes { FileChange }
 import ./disk
-import ./journal { Edit, Job, Step }
+import ./journal { Edit, Job, Prune, Step }
 import ./layout
 import ./links
 import ./moves { Move }
 import ./plan
+import ./prune { EmptiedFolders }
 import ./report
 import ./tree { Tree }
 
@@ -58,18 +59,29 @@ fn undo_interrupted_move(root: io.Folder) {
 }
 
 // The moves are only committed if the tree on the disk turns out just as it was planned.
-fn apply_and_check(root: io.Folder, job: Job, after: Tree) {
-  _ = journal.apply(root, job)
-  if not after.is_same_as(disk.read_tree(root)) {
+fn apply_and_check(
+  root: io.Folder,
+  job: Job,
+  after: Tree,
+  planned: EmptiedFolders,
+) -> EmptiedFolders {
+  emptied = prune.keeping(after, planned, journal.apply(root, job))
+  if not after.is_same_as(disk.read_tree(root), prune.pruned_ids(emptied)) {
     fail journal.Obstacle { message: "another program changed the tree meanwhile" }
   }
+
+  journal.check_pruned(root)
+  emptied
 }
 
-fn carry_out(root: io.Folder, job: Job, after: Tree) {
+// Returns what became of the emptied folders, since one that was to be pruned may have to stay.
+fn carry_out(root: io.Folder, job: Job, after: Tree, planned: EmptiedFolders) -> EmptiedFolders {
   // The job is only committed if the tree was read again once it was done, and was the plan's.
   claim before disk.read_tree(_) { journal.apply returned _ }
   claim before journal.commit(_) {
-    last disk.read_tree(_) returned found and after.is_matched_by(found)
+    last disk.read_tree(_) returned found
+      and last prune.keeping returned emptied
+      and after.is_matched_by(found, prune.pruned_ids(emptied))
   }
 
   // Nothing changes the tree in between, and a job that isn't committed is undone.
@@ -91,7 +103,7 @@ fn carry_out(root: io.Folder, job: Job, after: Tree) {
     journal.clean_up,
   ]
 
-  apply_and_check(root, job, after) catch cause {
+  emptied = apply_and_check(root, job, after, planned) catch cause {
     journal.undo(root) catch e {
       message = "{cause}, and the moves can't be undone: {e}; then run `rehome recover`"
       fail Failure { outcome: :unfinished, message }
@@ -108,6 +120,8 @@ fn carry_out(root: io.Folder, job: Job, after: Tree) {
   journal.clean_up(root) catch e {
     warn("the moves are made, but the journal is left over: {e}")
   }
+
+  emptied
 }
 
 spec fn are_edits_for(edits: [Edit], files: [FileChange]) -> Bool {
@@ -138,20 +152,38 @@ fn edits_for(files: [FileChange]) -> List<Edit> {
   })
 }
 
-fn job_for(list: [Move], files: [FileChange]) -> Job {
+// A folder is pruned once the moves have changed its file as usual, so it can still be kept then.
+fn prunes_for(emptied: EmptiedFolders, after: Tree, files: [FileChange]) -> List<Prune> {
+  if emptied.is_empty() { return [] }
+
+  new_texts = Map.of(files, file => (file.folder, file.new_text))
+  emptied.keys().filter(id => prune.is_pruned(emptied, id)).reversed().map(id => Prune {
+    path: emptied[id].path,
+    text: if new_texts.has(id) { new_texts[id] } else { after.folders[id].text },
+  })
+}
+
+fn job_for(list: [Move], files: [FileChange], take prunes: List<Prune>) -> Job {
   claim is_job_for(result, list, files)
 
   Job {
     edits: edits_for(files.filter(file => file.old_path is not none)),
     steps: list.map(move => Step { from: move.from, to: move.to }),
     late_edits: edits_for(files.filter(file => file.old_path is none)),
+    prunes,
   }
 }
 
-pub fn move_folders(top: Path, list: [Move], is_dry_run: Bool) {
+fn explain_kept(emptied: EmptiedFolders) {
+  for _, folder in emptied {
+    if folder.why_kept is some(reason) { warn("{folder.path} is kept, since {reason}") }
+  }
+}
+
+pub fn move_folders(top: Path, list: [Move], is_dry_run: Bool, should_prune: Bool) {
   // Only an accepted plan is carried out, and a dry run changes nothing.
-  claim before carry_out(_, _, planned) {
-    any plan.make(_, _) returned made { identical(made, planned) }
+  claim before carry_out(_, _, after_moves, _) {
+    any plan.make(_, _) returned made { identical(made, after_moves) }
   }
 
   claim if is_dry_run {
@@ -175,19 +207,29 @@ pub fn move_folders(top: Path, list: [Move], is_dry_run: Bool) {
     any plan.make(a, b) returned made { identical((a, b, made), (start, moved, planned)) }
   }
 
-  claim before report.moves_made(made, files, dashboards) {
-    made == list and changes.of_files returned files and changes.of_dashboards returned dashboards
-  }
-
-  // Neither a move nor a dry run goes on unless the plan was found to harm no link.
-  claim before links.harmed(_, _, start, moved, files) {
+  claim before changes.after_pruning(files, start, moved, _) {
     any changes.of_files(a, b, _) returned made { identical((a, b, made), (start, moved, files)) }
   }
 
-  claim before report.moves_made(_, _, _) { last links.harmed returned found and found.is_empty() }
+  claim before report.moves_made(made, emptied, files, dashboards) {
+    made == list
+      and changes.after_pruning(emptied: emptied) returned files
+      and changes.of_dashboards returned dashboards
+  }
 
-  claim before carry_out(_, job, _) {
-    any report.moves_made(_, files, _) returned _ { is_job_for(job, list, files) }
+  // Neither a move nor a dry run goes on unless the plan was found to harm no link.
+  claim before links.check(_, _, start, moved, files) {
+    any changes.of_files(a, b, _) returned made { identical((a, b, made), (start, moved, files)) }
+  }
+
+  claim before report.moves_made(_, _, _, _) {
+    last links.check returned found and found.harmed.is_empty()
+  }
+
+  claim before carry_out(_, _, _, _) { last links.check returned found and found.harmed.is_empty() }
+
+  claim before carry_out(_, job, _, _) {
+    last changes.of_files returned files and is_job_for(job, list, files)
   }
 
   claim before print(printed) {
@@ -199,7 +241,7 @@ pub fn move_folders(top: Path, list: [Move], is_dry_run: Bool) {
 
   // Once moves are made, no signal is let through until their report has been written.
   claim before print(_) {
-    after carry_out(_, _, _) returned _ { Signals.release never called }
+    after carry_out(_, _, _, _) returned _ { Signals.release never called }
   }
 
   claim never uses files except [
@@ -231,25 +273,32 @@ pub fn move_folders(top: Path, list: [Move], is_dry_run: Bool) {
   }
 
   files = changes.of_files(before, moved, after)
-  harmed = links.harmed(top, root, before, moved, files)
+  links.Findings { harmed, needed } = links.check(top, root, before, moved, files)
   if not harmed.is_empty() {
     message = "these links would no longer lead to the same file or folder:"
     fail Failure { outcome: :refused, message, details: harmed }
   }
 
-  output = report.moves_made(list, files, changes.of_dashboards(before, moved, after))
+  dashboards = changes.of_dashboards(before, moved, after)
+  planned = if should_prune { prune.find(before, moved, needed) } else { EmptiedFolders() }
   if is_dry_run or list.is_empty() {
     lock = none
+    touched = changes.after_pruning(files, before, moved, planned)
+    output = report.moves_made(list, planned, touched, dashboards)
+    explain_kept(planned)
     print(
       if is_dry_run { output + "This was a dry run, so nothing has changed.\n" } else { output }
     )
     return
   }
 
+  job = job_for(list, files, prunes_for(planned, after, files))
   uninterrupted(() => {
-    carry_out(root, job_for(list, files), after)
+    emptied = carry_out(root, job, after, planned)
     lock = none
-    print(output)
+    touched = changes.after_pruning(files, before, moved, emptied)
+    explain_kept(emptied)
+    print(report.moves_made(list, emptied, touched, dashboards))
   })
 }
 

@@ -44,7 +44,11 @@ fn read_folder(root: io.Folder, path: Str, name: Str, parent: Id?) -> (Folder, L
     if entry.name == settings_file.name {
       text = root.read_text(settings_path)
     } else if entry.stat.kind is :folder {
-      if not is_skipped(entry.name) { subfolders.push(entry.name) }
+      if is_skipped(entry.name) {
+        other_names.push(entry.name)
+      } else {
+        subfolders.push(entry.name)
+      }
     } else if entry.stat.kind is :link {
       // It may lead to a dashboard, or to a folder of them, so it gets a dashboard's protection.
       found[entry.name] = :link(entry.stat.modified)

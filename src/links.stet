@@ -120,18 +120,23 @@ type Survey {
   root: read io.Folder,
   seen: Map<Text, Item>,
   changed_files: Set<Text>,  // these get new inodes, so they go by their paths
+  entered: List<Text> = [],  // the folders on the last route that was followed
 }
 
 // Returns where the link `name` in folder `start` leads, or none if it's broken.
 fn Survey.follow(edit self, start: Text, name: Text, differences: Differences) -> Destination? {
   var folder = copy start, links_followed = 0
   var ahead: List<Text> = [name]  // The next name is last.
+  @entered.clear()
   while ahead.pop() is some(next) {
     if next is "" | "." { continue }
     path = try differences.step(folder, next)
     if not @seen.has(path) { @seen[path] = look(@top, @root, path) }
     match @seen[path] {
-      :folder(entered) => folder = entered
+      :folder(entered) => {
+        folder = entered
+        @entered.push(entered)
+      }
       :link(target) => {
         links_followed += 1
         if links_followed > max_links { return none }
@@ -151,14 +156,21 @@ fn Survey.follow(edit self, start: Text, name: Text, differences: Differences) -
   :path(folder)
 }
 
-// Lists the links that work now, and would lead to something else or to nothing after the moves.
-pub fn harmed(
+// These are about the links that work now.
+pub data Findings {
+  // Those that would lead to something else or to nothing after the moves.
+  harmed: List<Text> = [],
+  // The folders that their routes enter then, each with one such link. All are as after the moves.
+  needed: Map<Id, Text> = Map(),
+}
+
+pub fn check(
   top: Path,
   root: io.Folder,
   before: Tree,
   moved: Layout,
   files: [FileChange],
-) -> List<Text> {
+) -> Findings {
   claim never uses files except [
     io.Folder.stat,
     io.real_path,
@@ -168,7 +180,9 @@ pub fn harmed(
     file_details.link_target_in,
   ]
 
-  if before.folders.all(folder => folder.dashboards.all((_, kind) => kind is :file)) { return [] }
+  if before.folders.all(folder => folder.dashboards.all((_, kind) => kind is :file)) {
+    return Findings {}
+  }
 
   paths = before.paths()
   (now, then) = (Differences {}, differences_after(paths, moved, files))
@@ -179,16 +193,28 @@ pub fn harmed(
     changed_files: Set.of(files.filter_map(file => file.old_path)),
   }
 
-  var found = List<Text>()
-  for id, folder in before.folders {
+  new_paths = moved.shape.paths()
+  var harmed = List<Text>(), users = Map<Text, Text>()
+  for id, folder in moved.shape.folders {
+    history = moved.histories[id]
     for name, dashboard in folder.dashboards {
       if dashboard is :file { continue }
-      destination = survey.follow(paths[id], name, now) else continue
-      path = tree.join(paths[id], name)
-      (parent, new_name) = then.new_places.get(path) else (paths[id], name)
-      if survey.follow(parent, new_name, then) != destination { found.push(path) }
+      start = history.start_of(name)
+      destination = survey.follow(paths[start.folder], start.name, now) else continue
+      if survey.follow(path_before(paths, history), name, then) != destination {
+        harmed.push(tree.join(paths[start.folder], start.name))
+      }
+
+      for path in survey.entered {
+        if not users.has(path) { users[path] = tree.join(new_paths[id], name) }
+      }
     }
   }
 
-  found.sorted()
+  var needed = Map<Id, Text>()
+  for id, history in moved.histories {
+    if users.get(path_before(paths, history)) is some(link) { needed[id] = link }
+  }
+
+  Findings { harmed: harmed.sorted(), needed }
 }

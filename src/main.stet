@@ -17,6 +17,7 @@ type Command =
 
 data MoveOptions {
   dry_run: Bool,  // print the report, but change nothing
+  prune: Bool,    // remove the folders that the list empties
 }
 
 Options is cli.Cli { command as "COMMAND" }
@@ -30,14 +31,16 @@ fn read_moves(file: cli.FileOrDash) -> List<Move> {
 }
 
 fn dispatch(command: Command) {
-  // Moves are only made by `move`, and only without --dry-run.
-  claim before commands.move_folders(_, _, is_dry_run) {
-    command is :move(_, _, options) and is_dry_run == options.dry_run
+  // Moves are only made by `move`, and only without --dry-run. It only prunes with --prune.
+  claim before commands.move_folders(_, _, is_dry_run, should_prune) {
+    command is :move(_, _, options)
+      and is_dry_run == options.dry_run
+      and should_prune == options.prune
   }
 
   match command {
     :move(top, file, options) =>
-      commands.move_folders(top.path(), read_moves(file), options.dry_run)
+      commands.move_folders(top.path(), read_moves(file), options.dry_run, options.prune)
     :show(top) => commands.show(top.path())
     :recover(top) => commands.recover(top.path())
   }

@@ -1438,3 +1438,216 @@ test "a folder that somebody makes meanwhile is never taken for the new one" wit
     })
   }
 }
+
+// Runs `scene` on a tree that has these files, and one at the top with a currency and a time zone.
+fn with_tree(files: [(Text, Text)], scene: fn()) {
+  scenarios.run(main, autostart: false, () => {
+    write_file("t/settings.conf", "root\ncurrency = USD\ntimezone = UTC\n")
+    for (path, text) in files { write_file("t/{path}", text) }
+    scene()
+  })
+}
+
+// Checks a dry run and then a real one, and that just the folders that they name are pruned.
+fn expect_pruning(list: Str, report: Str, reasons: [Text] = []) {
+  stderr = reasons.map(reason => "rehome: {reason}\n").join("")
+  at_first = snapshot()
+  expect run_command("move t - --prune --dry-run", input: list)
+    == CommandResult { stdout: "{report}This was a dry run, so nothing has changed.\n", stderr }
+  expect snapshot() == at_first
+
+  expect run_command("move t - --prune", input: list) == CommandResult { stdout: report, stderr }
+  names = snapshot()
+  for line in report.lines() {
+    if line.strip_prefix("prune ") is some(path) { expect not names.has(path) }
+    if line.strip_prefix("keep ") is some(path) { expect names.has(path) }
+  }
+
+  expect not names.any((path, _) => path.contains("rehome"))
+}
+
+test "the folders that a list empties are pruned, with their settings files" with scenarios {
+  files: List<(Text, Text)> = [
+    ("us/settings.conf", "timezone = EST\n"),
+    ("us/sales/q1.dashboard", "us q1"),
+    ("eu/settings.conf", "timezone = CET\ncurrency = EUR\n"),
+    ("eu/sales/q1.dashboard", "eu q1"),
+    ("kpi.dashboard", "kpi"),
+  ]
+  list = "new sales\nus/sales -> sales/us\neu/sales -> sales/eu\n"
+  report = """
+    new sales
+    move us/sales -> sales/us
+    move eu/sales -> sales/eu
+    prune eu
+    prune us
+    remove eu/settings.conf
+      - currency = EUR
+      - timezone = CET
+    create sales/eu/settings.conf
+      + currency = EUR
+      + timezone = CET
+    create sales/us/settings.conf
+      + timezone = EST
+    remove us/settings.conf
+      - timezone = EST
+    2 moves, 4 settings files touched, 0 dashboards changed
+
+    """
+  with_tree(files, () => {
+    expect_pruning(list, report)
+    expect_pruning(
+      "new us\nnew eu\n",
+      "new us\nnew eu\n0 moves, 0 settings files touched, 0 dashboards changed\n",
+    )
+  })
+}
+
+test "a parent is pruned in turn, unless it has a folder that was empty already" with scenarios {
+  files: List<(Text, Text)> = [
+    ("old/2025/q4/a.dashboard", "a"),
+    ("old/2025/settings.conf", "filter.year = 2025\n"),
+    ("ops/b.dashboard", "b"),
+    ("ops/spare/settings.conf", "timezone = JST\n"),
+  ]
+  list = "old/2025/q4/a.dashboard -> / inherit filter.year\nops/b.dashboard -> /\n"
+  report = """
+    move old/2025/q4/a.dashboard -> a.dashboard
+    move ops/b.dashboard -> b.dashboard
+    prune old
+    prune old/2025
+    prune old/2025/q4
+    remove old/2025/settings.conf
+      - filter.year = 2025
+    inherit a.dashboard
+      filter.year: "2025" -> unset
+    2 moves, 1 settings file touched, 1 dashboard changed
+
+    """
+  with_tree(files, () => { expect_pruning(list, report) })
+}
+
+test "an emptied folder with another file in it is kept" with scenarios {
+  files: List<(Text, Text)> = [
+    ("us/east/a.dashboard", "a"),
+    ("us/west/b.dashboard", "b"),
+    ("us/west/todo.txt", "ask finance\n"),
+  ]
+  list = "us/east/a.dashboard -> /\nus/west/b.dashboard -> /\n"
+  report = """
+    move us/east/a.dashboard -> a.dashboard
+    move us/west/b.dashboard -> b.dashboard
+    prune us/east
+    keep us/west
+    2 moves, 0 settings files touched, 0 dashboards changed
+
+    """
+  with_tree(files, () => {
+    expect_pruning(list, report, ["us/west is kept, since us/west/todo.txt is in it"])
+  })
+}
+
+test "a pruned folder's file is reported at its new path, with its old settings" with scenarios {
+  files: List<(Text, Text)> = [
+    ("us/settings.conf", "timezone = EST\n"),
+    ("us/sales/settings.conf", "timezone = EST\nfilter.team = sales\n"),
+    ("us/sales/q1.dashboard", "q1"),
+    ("archive/x.dashboard", "x"),
+  ]
+  list = "new sales\nus/sales/q1.dashboard -> sales/\nus -> archive/\n"
+  report = """
+    new sales
+    move us/sales/q1.dashboard -> sales/q1.dashboard
+    move us -> archive/us
+    prune archive/us/sales
+    remove archive/us/sales/settings.conf
+      - filter.team = sales
+      - timezone = EST
+    create sales/settings.conf
+      + filter.team = sales
+      + timezone = EST
+    2 moves, 2 settings files touched, 0 dashboards changed
+
+    """
+  with_tree(files, () => { expect_pruning(list, report) })
+}
+
+test "a folder that's pruned still counts as a sibling for lifts" with scenarios {
+  files: List<(Text, Text)> = [
+    ("team/a/settings.conf", "currency = EUR\n"),
+    ("team/a/a.dashboard", "a"),
+    ("eu/settings.conf", "currency = EUR\n"),
+    ("eu/e.dashboard", "e"),
+    ("team/c/c.dashboard", "c"),
+  ]
+  list = "eu -> team/\nteam/c/c.dashboard -> /\n"
+  report = """
+    move eu -> team/eu
+    move team/c/c.dashboard -> c.dashboard
+    prune team/c
+    2 moves, 0 settings files touched, 0 dashboards changed
+
+    """
+  with_tree(files, () => { expect_pruning(list, report) })
+}
+
+test "a folder that's filled again isn't emptied" with scenarios {
+  files: List<(Text, Text)> = [("live/a.dashboard", "a"), ("drafts/b.dashboard", "b")]
+  list = "live/a.dashboard -> /\ndrafts/b.dashboard -> live/\n"
+  report = """
+    move live/a.dashboard -> a.dashboard
+    move drafts/b.dashboard -> live/b.dashboard
+    prune drafts
+    2 moves, 0 settings files touched, 0 dashboards changed
+
+    """
+  with_tree(files, () => { expect_pruning(list, report) })
+}
+
+const kept_report = """
+  move us/east/a.dashboard -> a.dashboard
+  keep us/east
+  1 move, 0 settings files touched, 0 dashboards changed
+
+  """
+
+test "no repository, lock or comment is pruned" with scenarios {
+  (path, text, reason) = each(
+    (".git/config", "", ".git is in it"),
+    ("settings.conf", "lock currency = USD\n", "settings.conf locks currency"),
+    ("settings.conf", "# Ask finance.\n", "settings.conf has a comment"),
+  )
+  with_tree([("us/east/a.dashboard", "a"), ("us/east/{path}", text)], () => {
+    expect_pruning("us/east/a.dashboard -> /", kept_report, [
+      "us/east is kept, since us/east/{reason}",
+    ])
+    expect read_file("t/us/east/{path}") == text
+  })
+}
+
+test "a folder that a link needs is kept" with scenarios {
+  target = each("us/east", "us/east/settings.conf", "us/east/../../b.dashboard", "/here/t/us/east/")
+  with_tree(
+    [("us/east/a.dashboard", "a"), ("us/east/settings.conf", ""), ("b.dashboard", "")],
+    () => {
+      write_link("t/link", target)
+      reason = "us/east is kept, since the link link leads to it or through it"
+      expect_pruning("us/east/a.dashboard -> /", kept_report, [reason])
+    },
+  )
+}
+
+test "a broken link keeps no folder, and nor does one that has left it" with scenarios {
+  report = """
+    move us/link -> eu/link
+    prune us
+    1 move, 0 settings files touched, 0 dashboards changed
+
+    """
+  with_tree([("eu/a.dashboard", "a"), ("us/settings.conf", "")], () => {
+    write_link("t/broken", "us/missing.dashboard")
+    write_link("t/us/link", "../eu/a.dashboard")
+    remove_file("t/us/settings.conf")
+    expect_pruning("us/link -> eu/", report)
+  })
+}

@@ -13,6 +13,10 @@ pub fn is_pruned(emptied: EmptiedFolders, id: Id) -> Bool {
   emptied.get(id) is some(folder) and folder.why_kept is none
 }
 
+pub fn pruned_ids(emptied: EmptiedFolders) -> Set<Id> {
+  Set.of(emptied.keys().filter(id => is_pruned(emptied, id)))
+}
+
 // Marks the folders that hold a dashboard or a subfolder.
 fn occupied(folders: [Folder]) -> List<Bool> {
   var marks = folders.map(folder => not folder.dashboards.is_empty())
@@ -62,4 +66,13 @@ pub fn find(before: Tree, moved: Layout, needed: Map<Id, Text>) -> EmptiedFolder
   }
 
   without_holders(moved.shape, candidates)
+}
+
+// Corrects `planned` for the folders that turned out to have to stay. `kept` says why, by path.
+pub fn keeping(shape: Tree, take planned: EmptiedFolders, kept: Map<Text, Text>) -> EmptiedFolders {
+  for _, edit folder in planned {
+    if kept.get(folder.path) is some(reason) { folder.why_kept = reason }
+  }
+
+  without_holders(shape, planned)
 }

@@ -3,6 +3,7 @@ import printf
 import ./changes { DashboardChange, FileChange }
 import ./moves { Move }
 import ./plan { BreaksLock, Loss }
+import ./prune { Emptied, EmptiedFolders }
 import ./settings_file
 import ./tree { Tree }
 
@@ -33,6 +34,10 @@ fn describe(value: Str?) -> Text {
 
 fn move_line(move: Move) -> Text {
   if move.from is some(from) { "move {from} -> {move.to}" } else { "new {move.to}" }
+}
+
+fn emptied_line(folder: Emptied) -> Text {
+  if folder.why_kept is none { "prune {folder.path}" } else { "keep {folder.path}" }
 }
 
 fn heading(file: FileChange) -> Text {
@@ -82,8 +87,14 @@ fn printable(lines: [Text]) -> Text {
   output
 }
 
-// Lists the moves, every settings file that they touch, and the dashboards that inherit anew.
-pub fn moves_made(list: [Move], files: [FileChange], dashboards: [DashboardChange]) -> Text {
+// Lists the moves, the folders that they empty, every settings file that they touch, and the
+// dashboards that inherit anew.
+pub fn moves_made(
+  list: [Move],
+  emptied: EmptiedFolders,
+  files: [FileChange],
+  dashboards: [DashboardChange],
+) -> Text {
   claim every file in files { says(result, heading(file)) }
   claim every dashboard in dashboards { says(result, "inherit {dashboard.path}") }
 
@@ -92,7 +103,7 @@ pub fn moves_made(list: [Move], files: [FileChange], dashboards: [DashboardChang
     "{files.size.with_noun("settings file", "settings files")} touched",
     "{dashboards.size.with_noun("dashboard", "dashboards")} changed",
   ]
-  var lines = list.map(move_line)
+  var lines = list.map(move_line) + emptied.values().map(emptied_line)
   for done, file in files {
     invariant every earlier in files[..done] { lines.has(heading(earlier)) }
 

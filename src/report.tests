@@ -11,6 +11,7 @@ fn reported(folders: [(Str, Str)], text: Str) -> Text {
 
   moves_made(
     list,
+    Map(),
     changes.of_files(before, moved, after),
     changes.of_dashboards(before, moved, after),
   )

@@ -294,16 +294,17 @@ pub spec fn are_twins(tree: Tree, id: Int, other: Tree, other_id: Int) -> Bool {
     and every key: Text { effective(tree, id, key) == effective(other, other_id, key) }
 }
 
-// Whether `other` has a twin of each of these folders, and no more folders than these.
-pub spec fn Tree.is_matched_by(self, other: Tree) -> Bool {
-  @folders.size == other.folders.size and every id in 0..@folders.size {
-    any twin in 0..other.folders.size { are_twins(self, id, other, twin) }
+// Whether `other` has a twin of each of these folders that isn't `gone`, and no more than those.
+pub spec fn Tree.is_matched_by(self, other: Tree, gone: Set<Id>) -> Bool {
+  @folders.size == other.folders.size + gone.size and every id in 0..@folders.size {
+    gone.has(id) or any twin in 0..other.folders.size { are_twins(self, id, other, twin) }
   }
 }
 
 // Whether both trees have the same folders, with the same settings, dashboards and links in each.
-pub fn Tree.is_same_as(self, other: Tree) -> Bool {
-  claim if result { @is_matched_by(other) }
+// Those of this tree's folders that are `gone` have to be missing from the other.
+pub fn Tree.is_same_as(self, other: Tree, gone: Set<Id> = Set()) -> Bool {
+  claim if result { @is_matched_by(other, gone) }
 
   var ids = Map<(Id?, Text), Id>()
   for id, folder in other.folders {
@@ -317,7 +318,12 @@ pub fn Tree.is_same_as(self, other: Tree) -> Bool {
   var twins = List<Id>()
   for id, ours in @folders {
     invariant twins.size == id
-    invariant every done in 0..id { are_twins(self, done, other, twins[done]) }
+    invariant every done in 0..id { gone.has(done) or are_twins(self, done, other, twins[done]) }
+
+    if gone.has(id) {
+      twins.push(other.folders.size)  // This is nobody's parent, so nothing below it has a twin.
+      continue
+    }
 
     twin = ids.get((ours.parent.map(parent => twins[parent]), ours.name)) else return false
     theirs = other.folders[twin]
@@ -325,5 +331,5 @@ pub fn Tree.is_same_as(self, other: Tree) -> Bool {
     twins.push(twin)
   }
 
-  @folders.size == other.folders.size
+  @folders.size == other.folders.size + gone.size
 }
