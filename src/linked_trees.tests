@@ -16,7 +16,8 @@ pub fn make_link(path: Str, target: Str) {
 pub data LinkedTree {
   moves: Text,
   working: List<Text>,  // the links that lead somewhere
-  harmed: List<Text>,   // those of them that wouldn't lead there once `mv` had made the moves
+  harmed: List<Text>,  // those of them that wouldn't lead there once `mv` had made the moves
+  destinations: Map<Text, Int> = Map(),  // their inodes, by their whole paths after the moves
 }
 
 // There are few names, so that a route often finds something else after a move.
@@ -24,7 +25,7 @@ const names: List<Text> = ["a", "b", "c"]
 
 fn pick(edit rng: random.Rng, choices: [Text]) -> Text { choices[rng.below(choices.size)] }
 
-fn inode_behind(path: Str) -> Int? {
+pub fn inode_behind(path: Str) -> Int? {
   file_details.metadata(
     any_path(path),
     follow: true,
@@ -75,18 +76,30 @@ fn random_regrouping(edit rng: random.Rng, folders: [Text], items: [Text], lines
   Line { from, to: "{folder}/{name}" }
 }
 
+// Lists that regroup also make folders, and move dashboards and links. Those that empty folders
+// take each dashboard to the top.
+pub type Lines = only_folders | regrouping | emptying
+
 // Tries some random lines with plain renames and mkdirs, and then takes them back.
 fn try_moves(
   edit rng: random.Rng,
   take folders: List<Text>,
   links: [Text],
   files: [Text],
-  regroups: Bool,
+  kind: Lines,
 ) -> LinkedTree {
   inodes = links.map(link => inode_behind(link))
   var places = links + files, lines = List<Line>(), old_count = folders.size
-  for _ in 0..1 + rng.below(if regroups { 6 } else { 4 }) {
-    line = if regroups and rng.below(3) > 0 {
+  count = match kind {
+    :only_folders => 1 + rng.below(4)
+    :regrouping => 1 + rng.below(6)
+    :emptying => files.size + rng.below(2)
+  }
+
+  for turn in 0..count {
+    line = if kind is :emptying and turn < files.size {
+      Line { from: files[turn], to: "t/{turn}.dashboard" }
+    } else if kind is :regrouping and rng.below(3) > 0 {
       random_regrouping(edit rng, folders, places, lines)
     } else {
       from = pick(edit rng, folders[1..old_count])
@@ -109,7 +122,7 @@ fn try_moves(
 
   var found = LinkedTree { moves: "", working: [], harmed: [] }
   for at, link in links {
-    if inodes[at] is none { continue }
+    found.destinations[places[at]] = inodes[at] else continue
     found.working.push(link.trim_prefix("t/"))
     if inode_behind(places[at]) != inodes[at] { found.harmed.push(link.trim_prefix("t/")) }
   }
@@ -128,9 +141,8 @@ fn try_moves(
   found
 }
 
-// Writes a tree, and some things beside it. Its only settings file is the top's. If it
-// `regroups`, its list also makes folders, and moves dashboards and links.
-pub fn write_random(seed: u64, regroups: Bool) -> LinkedTree {
+// Writes a tree, and some things beside it. Its only settings file is the top's.
+pub fn write_random(seed: u64, kind: Lines) -> LinkedTree {
   var rng = random.new(seed)
   var folders: List<Text> = ["t", "t/a"]
   for _ in 0..2 + rng.below(6) {
@@ -164,5 +176,5 @@ pub fn write_random(seed: u64, regroups: Bool) -> LinkedTree {
   }
 
   in_tree = files.filter(file => folders.has(file.cut_last('/').0))
-  try_moves(edit rng, folders, links.sorted(), in_tree, regroups)
+  try_moves(edit rng, folders, links.sorted(), in_tree, kind)
 }

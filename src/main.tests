@@ -211,12 +211,19 @@ fn first_permissions(id: Int) -> Permissions {
   Permissions { mode: modes[id % modes.size], user: 1000 + id, group: 2000 + id }
 }
 
-// Checks the files on the disk and the report, after a case's moves have been made.
-fn check_against_model(case: Case, output: Str) {
+// The case's nodes after its moves, with the lines that are on the disk.
+fn read_nodes(case: Case) -> List<Node> {
   var found = copy case.after
   for id in 0..found.size {
     found[id].lines = model.parse(read_file("t/{settings_path(found, id)}") else "")
   }
+
+  found
+}
+
+// Checks the files on the disk and the report, after a case's moves have been made.
+fn check_against_model(case: Case, output: Str) {
+  found = read_nodes(case)
 
   // No dashboard or comment is lost, and nothing else is left behind.
   expect all_files() == files_of(found)
@@ -796,11 +803,11 @@ test "a move that would break or swap a linked dashboard is refused" with scenar
 test "a list is refused just when mv would make a link lead elsewhere, and each one is named"
     with scenarios {
   set_time_limit(120s)
-  regroups = each(false, true)
+  kind: linked_trees.Lines = each(:only_folders, :regrouping)
   var refused = 0, accepted = 0
   for seed in 0..1500 {
     scenarios.run(main, autostart: false, () => {
-      case = main_host().run_function(() => linked_trees.write_random(u64(seed), regroups))
+      case = main_host().run_function(() => linked_trees.write_random(u64(seed), kind))
       at_first = all_files()
       for command in ["move t - --dry-run", "move {if seed % 2 == 0 { "t" } else { "alias" }} -"] {
         outcome = run_command(command, input: case.moves)
@@ -1650,4 +1657,74 @@ test "a broken link keeps no folder, and nor does one that has left it" with sce
     remove_file("t/us/settings.conf")
     expect_pruning("us/link -> eu/", report)
   })
+}
+
+// Runs a case's list on its tree. Returns the outcome, and what's then in the tree.
+fn run_case(case: Case, options: Str) -> (CommandResult, Map<Text, Text>, List<Node>) {
+  var ending: (CommandResult, Map<Text, Text>, List<Node>)? = none
+  scenarios.run(main, autostart: false, () => {
+    main_host().run_function(() => {
+      for id in 0..case.before.size {
+        io.make_folders(system.any_path(folder_path(case.before, id)))
+      }
+    })
+
+    for path, contents in files_of(case.before) { write_file(path, contents) }
+    outcome = run_command("move t - {options}", input: case.moves)
+    ending = (outcome, snapshot(), read_nodes(case))
+  })
+
+  ending else panic("the scene ran")
+}
+
+test "pruning matches a plain model, and whatever stays ends as it would have" with scenarios {
+  set_time_limit(120s)
+  case = model.random_emptying_case(each(TreeKind.all), u64(each(0..1500)))
+  (plain, plain_tree, found) = run_case(case, "")
+  (outcome, pruned_tree, _) = run_case(case, "--prune")
+  if case.is_refused() {
+    expect outcome.exit_code == 1 and outcome == plain and pruned_tree == plain_tree
+    return
+  }
+
+  expect plain == CommandResult { stdout: case.report(found) }
+  expect outcome.exit_code == 0 and outcome.stdout == case.report(found, prunes: true)
+
+  var expected = copy plain_tree, kept_count = 0
+  for id in 0..found.size {
+    path = model.prefix(found, id).trim_suffix("/")
+    if case.is_pruned(id) {
+      expected.retain((name, _) => name != path and name != "{path}/settings.conf")
+    } else if case.is_emptied(id) {
+      expect outcome.stderr.contains("rehome: {path} is kept, since {path}/")
+      kept_count += 1
+    }
+  }
+
+  expect pruned_tree == expected and outcome.stderr.lines().size == kept_count
+}
+
+test "pruning breaks no link, and refuses the same lists" with scenarios {
+  set_time_limit(120s)
+  var kept = 0, pruned = 0
+  for seed in 0..1500 {
+    scenarios.run(main, autostart: false, () => {
+      case = main_host().run_function(() => linked_trees.write_random(u64(seed), :emptying))
+      outcome = run_command("move t - --prune", input: case.moves)
+      if not case.harmed.is_empty() {
+        expect outcome == broken_links(case.harmed)
+        return
+      }
+
+      expect outcome.exit_code == 0
+      for path, inode in case.destinations {
+        expect main_host().run_function(() => linked_trees.inode_behind(path)) == inode
+      }
+
+      kept += outcome.stderr.lines().count(line => line.contains("since the link"))
+      pruned += outcome.stdout.lines().count(line => line.starts_with("prune "))
+    })
+  }
+
+  expect kept >= 50 and pruned >= 500
 }

@@ -199,10 +199,32 @@ fn counted(count: Int, noun: Str) -> Text {
   if count == 1 { "1 {noun}" } else { "{count} {noun}s" }
 }
 
-// The report that's due if the moves have turned the tree into `found`.
-pub fn Case.report(self, found: [Node]) -> Text {
-  var files = List<Text>(), dashboards = List<Text>()
+pub fn Case.is_emptied(self, id: Int) -> Bool {
+  if id == 0 or @is_new(id) or @after[id].is_moved { return false }
+  held_something = @before[id].dashboards.size > 0 or children(@before, id).size > 0
+  held_something
+    and @after[id].dashboards.is_empty()
+    and children(@after, id).all(child => @is_pruned(child))
+}
+
+pub fn Case.is_pruned(self, id: Int) -> Bool {
+  node = @after[id]
+  @is_emptied(id)
+    and not node.has_notes
+    and node.comment == ""
+    and not node.lines.any(line => line.is_locked)
+}
+
+// The report that's due if the moves have turned the tree into `found`, before any pruning.
+pub fn Case.report(self, take found: List<Node>, prunes: Bool = false) -> Text {
+  var emptied = "", files = List<Text>(), dashboards = List<Text>()
   for id in List.filled_by(found.size, at => Int(at)).sorted_by(at => prefix(found, at)) {
+    if prunes and @is_emptied(id) {
+      verb = if @is_pruned(id) { "prune" } else { "keep" }
+      emptied.add("{verb} {prefix(found, id).trim_suffix("/")}\n")
+      if @is_pruned(id) { found[id].lines = [] }  // No dashboard is below it.
+    }
+
     (was, now) = (if @is_new(id) { "" } else { file_text(@before, id) }, file_text(found, id))
     if now != was {
       verb = if was == "" { "create" } else if now == "" { "remove" } else { "edit" }
@@ -227,6 +249,7 @@ pub fn Case.report(self, found: [Node]) -> Text {
 
   move_count = @reported.count(line => line.starts_with("move "))
   @reported.join("")
+    + emptied
     + files.join("")
     + dashboards.join("")
     + "{counted(move_count, "move")}, {counted(files.size, "settings file")} touched, "
@@ -390,13 +413,16 @@ fn Case.move_dashboard(edit self, edit rng: random.Rng, name: Text) {
 
 pub type ListKind = only_folders | regrouping
 
-pub fn random_case(kind: TreeKind, list: ListKind, seed: u64) -> Case {
-  var rng = random.new(seed)
-  before = match kind {
+fn random_tree_of(edit rng: random.Rng, kind: TreeKind) -> List<Node> {
+  match kind {
     :mixed => random_tree(edit rng)
     :agreeing => random_agreeing_tree(edit rng)
   }
+}
 
+pub fn random_case(kind: TreeKind, list: ListKind, seed: u64) -> Case {
+  var rng = random.new(seed)
+  before = random_tree_of(edit rng, kind)
   var case = Case { before, after: before, moves: "", reported: [], inherits: [] }
   if list is :only_folders {
     for turn in 0..1 + rng.below(4) { case.move_folder(edit rng, "m{turn}") }
@@ -413,6 +439,47 @@ pub fn random_case(kind: TreeKind, list: ListKind, seed: u64) -> Case {
   }
 
   case
+}
+
+// In these, few folders have notes or a second dashboard, so that many are pruned.
+pub fn random_emptying_case(kind: TreeKind, seed: u64) -> Case {
+  var rng = random.new(seed)
+  var before = random_tree_of(edit rng, kind)
+  for edit node in before {
+    node.has_notes = rng.below(8) == 0
+    node.dashboards.truncate(1)
+  }
+
+  var case = Case { before, after: before, moves: "", reported: [], inherits: [] }
+  for turn in 0..2 + rng.below(7) {
+    match rng.below(turn + 1) {
+      0 => case.make_folder(edit rng, "m{turn}")
+      2 => case.move_folder(edit rng, "m{turn}")
+      else => case.move_dashboard(edit rng, "a{turn}.dashboard")
+    }
+  }
+
+  case
+}
+
+pub fn Case.is_refused(self) -> Bool {
+  @misplaced_inherit() is not none or @breaks_lock() or not @losses().is_empty()
+}
+
+test "the cases that empty folders have some that are kept, nested and carried along" {
+  var kept = 0, nested = 0, carried = 0
+  for seed in 0..1500 {
+    case = random_emptying_case(:agreeing, u64(seed))
+    if case.is_refused() { continue }
+    for id, node in case.after {
+      if case.is_emptied(id) and not case.is_pruned(id) { kept += 1 }
+      if not case.is_pruned(id) { continue }
+      if case.is_pruned(node.parent) { nested += 1 }
+      if case.is_carried(id) { carried += 1 }
+    }
+  }
+
+  expect kept >= 200 and nested >= 15 and carried >= 15
 }
 
 // A comparison on cases in which no lift is due would say nothing about lifts.
