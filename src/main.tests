@@ -362,6 +362,7 @@ table Concurrent | arguments: Str {
   europe         | "move t europe"
   preview        | "move t europe --dry-run"
   regroup        | "move t regroup"
+  prune          | "move t emptying --prune"
   show           | "show t"
   recover        | "recover t"
 }
@@ -375,6 +376,7 @@ test "two commands at once act as if one ran after the other" (
     write_file("sales", "us/sales -> eu/")
     write_file("europe", "eu -> us/ inherit currency")
     write_file("regroup", "new us/exec\neu/vat.dashboard -> us/exec/")
+    write_file("emptying", "new exec\nus/sales -> /\neu/vat.dashboard -> exec/")
     check_concurrent(first.arguments, second.arguments)
   })
 }
@@ -1727,4 +1729,143 @@ test "pruning breaks no link, and refuses the same lists" with scenarios {
   }
 
   expect kept >= 50 and pruned >= 500
+}
+
+// `prune_teams` empties all three of these folders, and lifts their currency into a new file in us.
+const teams: List<(Text, Text)> = [
+  ("us/home.dashboard", "home"),
+  ("us/north/settings.conf", "currency = CAD\nweek = monday\n"),
+  ("us/north/n.dashboard", "n"),
+  ("us/south/settings.conf", "currency = CAD\n"),
+  ("us/south/s.dashboard", "s"),
+]
+
+fn with_teams(scene: fn()) {
+  with_tree(teams, () => {
+    write_file(
+      "moves",
+      """
+        us/home.dashboard -> /
+        us/north/n.dashboard -> / inherit *
+        us/south/s.dashboard -> / inherit *
+        """,
+    )
+    scene()
+  })
+}
+
+fn prune_teams() -> CommandResult { run_command("move t moves --prune") }
+
+// The lines of a report about folders and settings files.
+fn pruning_lines(outcome: CommandResult) -> List<Text> {
+  lines = outcome.stdout.lines().map(line => Text(line))
+  lines.filter(line => line.cut(' ').0 is "prune" | "keep" | "create" | "edit" | "remove")
+}
+
+const pruned_names: List<Text> = ["home.dashboard", "n.dashboard", "s.dashboard", "settings.conf"]
+
+const all_teams_pruned: List<Text> = [
+  "prune us",
+  "prune us/north",
+  "prune us/south",
+  "remove us/north/settings.conf",
+  "remove us/south/settings.conf",
+]
+
+// The lift is made after all, just as it is without --prune.
+const north_kept: List<Text> = [
+  "keep us/north",
+  "prune us/south",
+  "create us/settings.conf",
+  "edit us/north/settings.conf",
+  "remove us/south/settings.conf",
+]
+
+test "a file that's lifted into a pruned folder isn't listed" with scenarios {
+  with_teams(() => {
+    outcome = prune_teams()
+    expect pruning_lines(outcome) == all_teams_pruned
+    expect outcome.stdout.contains("north/settings.conf\n  - currency = CAD\n  - week = monday\n")
+    expect snapshot().keys() == pruned_names
+  })
+}
+
+test "a folder that the system won't let go is kept, and the moves are made" with scenarios {
+  with_tree([("old/us/settings.conf", "week = monday\n"), ("old/us/a/a.dashboard", "a")], () => {
+    set_permissions("t/old", Permissions { mode: 0o555 })
+    outcome = run_command("move t - --prune", input: "old/us/a -> /")
+    expect outcome.exit_code == 0
+    expect pruning_lines(outcome) == ["keep old/us", "create a/settings.conf"]
+    expect outcome.stderr == "rehome: old/us is kept, since it can't be removed: access is denied\n"
+    expect read_file("t/old/us/settings.conf") == "week = monday\n"
+  })
+}
+
+test "a folder on another disk is kept, and the moves are made" with scenarios {
+  with_tree([("mounted/us/a.dashboard", "a")], () => {
+    main_host().edit_disk(machine => machine.mount("t/mounted"))
+    outcome = run_command("move t - --prune", input: "mounted/us/a.dashboard -> mounted/")
+    expect outcome.exit_code == 0 and pruning_lines(outcome) == ["keep mounted/us"]
+  })
+}
+
+test "whatever fails, the folders are all pruned or all put back" with scenarios {
+  set_time_limit(120s)
+  with_teams(() => check_all_or_nothing("move t moves --prune", reads: ["recover t", "show t"]))
+}
+
+test "wherever pruning is killed, the tree is the old one or the pruned one" with scenarios {
+  set_time_limit(120s)
+  var operation = 0, is_over = false
+  while not is_over {
+    operation += 1
+    with_teams(() => {
+      set_permissions("t/us/north", Permissions { mode: 0o2770, user: 7, group: 8 })
+      (at_first, inode) = (snapshot(), inode_at("t/us/north"))
+      (_, killed) =
+        sim.pause_at_file_operation(operation, 1m, prune_teams, caller => sim.kill(caller))
+      is_over = killed is none
+      expect run_command("recover t").exit_code == 0
+      expect (snapshot() == at_first and inode_at("t/us/north") == inode)
+        or snapshot().keys() == pruned_names
+    })
+  }
+}
+
+// What somebody saves in us/north during `prune_teams`.
+table Latecomer | name: Str {
+  dashboard     | "late.dashboard"
+  other_file    | "todo.txt"
+}
+
+test "what's saved in an emptied folder meanwhile is never lost" with scenarios {
+  set_time_limit(120s)
+  latecomer = each(Latecomer.all)
+  var codes = List<Int>(), operation = 0, is_over = false
+  while not is_over {
+    operation += 1
+    with_teams(() => {
+      (outcome, saved) = sim.pause_at_file_operation(operation, 1m, prune_teams, _ => {
+        if inode_at("t/us/north") is none { return false }
+        write_file("t/us/north/{latecomer.name}", "mine")
+        true
+      })
+
+      is_over = saved != true
+      if is_over { return }
+      codes.push(outcome.exit_code)
+      expect read_file("t/us/north/{latecomer.name}") == "mine"
+      if latecomer is :dashboard {
+        shown = "us/north/late.dashboard\n  currency = CAD\n  timezone = UTC\n  week = monday\n"
+        expect run_command("show t").stdout.contains(shown)
+      } else {
+        expect pruning_lines(outcome) == north_kept
+        expect outcome.stderr == "rehome: us/north is kept, since us/north/todo.txt is in it\n"
+      }
+    })
+  }
+
+  // As without --prune, a new dashboard undoes a move that's under way, and another file doesn't.
+  codes.dedup()
+  expect codes == if latecomer is :dashboard { [0, 3] } else { [0] }
 }

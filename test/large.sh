@@ -57,3 +57,18 @@ crowd_settings > after
 [ "$(grep -c 'currency = USD' before)" -eq $((teams * 50)) ]
 cmp before after
 tr -d , < report | grep -q "^$((teams * 10)) moves $teams settings .* 0 dashboards changed$"
+
+# Takes every dashboard out of a tenth of the teams, and prunes their folders.
+awk -v teams="$teams" 'BEGIN {
+  for (team = 0; team < teams; team += 10) {
+    for (n = 0; n < 100; n++) {
+      from = sprintf("region1/team%d/project%d-%d/%s", team, team, n / 2, n % 2 ? "a" : "b")
+      printf "%s.dashboard -> region1/x%d-%d.dashboard inherit *\n", from, team, n
+    }
+  }
+}' > moves
+"$PROGRAM" move t moves --prune > report
+[ "$(grep -c '^prune ' report)" -eq $((teams / 10 * 51)) ]
+[ ! -e t/region1/team0 ]
+"$PROGRAM" show t > shown
+[ "$(grep -c 'dashboard$' shown)" -eq $((teams * 150)) ]

@@ -132,6 +132,28 @@ exec 3>&-
 expect_text err 'another program is changing spare/settings.conf'
 diff -r --no-dereference expected t
 
+# An emptied folder is pruned, unless its settings file is open for writing.
+mkdir -p shells/us/east shells/us/west
+echo root > shells/settings.conf
+touch shells/us/east/a.dashboard shells/us/west/b.dashboard
+touch shells/us/east/settings.conf shells/us/west/settings.conf
+printf 'us/east/a.dashboard -> /\nus/west/b.dashboard -> /\n' > moves
+exec 3>> shells/us/west/settings.conf
+expect_exit 0 "$PROGRAM" move shells moves --prune
+exec 3>&-
+diff - out <<END
+move us/east/a.dashboard -> a.dashboard
+move us/west/b.dashboard -> b.dashboard
+prune us/east
+keep us/west
+remove us/east/settings.conf
+2 moves, 1 settings file touched, 0 dashboards changed
+END
+expect_text err 'another program is changing us/west/settings.conf'
+[ "$(ls -A shells/us)" = west ]
+[ -f shells/us/west/settings.conf ]
+[ ! -e shells/.rehome-journal ]
+
 # Starts 300 moves, sends a signal once they're under way, and waits for the end.
 interrupt() {
   rm -rf many
