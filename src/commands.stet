@@ -218,7 +218,7 @@ pub fn move_folders(top: Path, list: [Move], is_dry_run: Bool, should_prune: Boo
   }
 
   // Neither a move nor a dry run goes on unless the plan was found to harm no link.
-  claim before links.check(_, _, start, moved, files) {
+  claim before links.check(_, _, start, moved, files, _) {
     any changes.of_files(a, b, _) returned made { identical((a, b, made), (start, moved, files)) }
   }
 
@@ -273,7 +273,7 @@ pub fn move_folders(top: Path, list: [Move], is_dry_run: Bool, should_prune: Boo
   }
 
   files = changes.of_files(before, moved, after)
-  links.Findings { harmed, needed } = links.check(top, root, before, moved, files)
+  links.Findings { harmed, needed } = links.check(top, root, before, moved, files, should_prune)
   if not harmed.is_empty() {
     message = "these links would no longer lead to the same file or folder:"
     fail Failure { outcome: :refused, message, details: harmed }

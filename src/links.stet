@@ -164,12 +164,14 @@ pub data Findings {
   needed: Map<Id, Text> = Map(),
 }
 
+// Only pruning has a use for `needed`, which costs memory, so it's left empty otherwise.
 pub fn check(
   top: Path,
   root: io.Folder,
   before: Tree,
   moved: Layout,
   files: [FileChange],
+  should_prune: Bool,
 ) -> Findings {
   claim never uses files except [
     io.Folder.stat,
@@ -193,7 +195,7 @@ pub fn check(
     changed_files: Set.of(files.filter_map(file => file.old_path)),
   }
 
-  new_paths = moved.shape.paths()
+  new_paths: List<Text> = if should_prune { moved.shape.paths() } else { [] }
   var harmed = List<Text>(), users = Map<Text, Text>()
   for id, folder in moved.shape.folders {
     history = moved.histories[id]
@@ -205,6 +207,7 @@ pub fn check(
         harmed.push(tree.join(paths[start.folder], start.name))
       }
 
+      if not should_prune { continue }
       for path in survey.entered {
         if not users.has(path) { users[path] = tree.join(new_paths[id], name) }
       }
