@@ -117,24 +117,19 @@ pub fn of_files(before: Tree, moved: Layout, after: Tree) -> List<FileChange> {
   changes
 }
 
-// What `files` comes to once folders are pruned. Whatever the moves do to such a folder's file, it
-// ends up removed, with the settings that it had before them.
-pub fn after_pruning(
-  files: [FileChange],
-  before: Tree,
-  moved: Layout,
-  emptied: EmptiedFolders,
-) -> List<FileChange> {
-  if emptied.is_empty() { return files }
+// Whatever the moves do to a pruned folder's file, it ends up removed, with the settings that it
+// had before them.
+pub fn of_pruned(before: Tree, moved: Layout, emptied: EmptiedFolders) -> List<FileChange> {
+  if emptied.is_empty() { return [] }
 
   old_paths = before.paths()
-  var changes = files.filter(file => not is_pruned(emptied, file.folder))
+  var removals = List<FileChange>()
   for id, folder in emptied {
     was = moved.shape.folders[id]
     if folder.why_kept is not none or was.text is none { continue }
 
     old_path = tree.join(old_paths[moved.histories[id].origin], settings_file.name)
-    changes.push(FileChange {
+    removals.push(FileChange {
       folder: id,
       old_path,
       new_path: tree.join(folder.path, settings_file.name),
@@ -146,7 +141,18 @@ pub fn after_pruning(
     })
   }
 
-  changes.sorted_by(file => file.folder)
+  removals
+}
+
+// Takes the entries for pruned folders from `removals`, and those for the others from `files`.
+pub fn after_pruning(
+  files: [FileChange],
+  removals: [FileChange],
+  emptied: EmptiedFolders,
+) -> List<FileChange> {
+  staying = files.filter(file => not is_pruned(emptied, file.folder))
+  gone = removals.filter(file => is_pruned(emptied, file.folder))
+  (staying + gone).sorted_by(file => file.folder)
 }
 
 // Whether `values` has each key that differs between two folders, and no other, with both values.

@@ -207,8 +207,8 @@ pub fn move_folders(top: Path, list: [Move], is_dry_run: Bool, should_prune: Boo
     any plan.make(a, b) returned made { identical((a, b, made), (start, moved, planned)) }
   }
 
-  claim before changes.after_pruning(files, start, moved, _) {
-    any changes.of_files(a, b, _) returned made { identical((a, b, made), (start, moved, files)) }
+  claim before changes.after_pruning(files, removals, _) {
+    changes.of_files returned files and changes.of_pruned returned removals
   }
 
   claim before report.moves_made(made, emptied, files, dashboards) {
@@ -281,9 +281,10 @@ pub fn move_folders(top: Path, list: [Move], is_dry_run: Bool, should_prune: Boo
 
   dashboards = changes.of_dashboards(before, moved, after)
   planned = if should_prune { prune.find(before, moved, needed) } else { EmptiedFolders() }
+  removals = changes.of_pruned(before, moved, planned)
   if is_dry_run or list.is_empty() {
     lock = none
-    touched = changes.after_pruning(files, before, moved, planned)
+    touched = changes.after_pruning(files, removals, planned)
     output = report.moves_made(list, planned, touched, dashboards)
     explain_kept(planned)
     print(
@@ -296,7 +297,7 @@ pub fn move_folders(top: Path, list: [Move], is_dry_run: Bool, should_prune: Boo
   uninterrupted(() => {
     emptied = carry_out(root, job, after, planned)
     lock = none
-    touched = changes.after_pruning(files, before, moved, emptied)
+    touched = changes.after_pruning(files, removals, emptied)
     explain_kept(emptied)
     print(report.moves_made(list, emptied, touched, dashboards))
   })
