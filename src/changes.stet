@@ -117,9 +117,29 @@ pub fn of_files(before: Tree, moved: Layout, after: Tree) -> List<FileChange> {
   changes
 }
 
+// Whether this says that a pruned folder's file is removed, with the settings that it had at first.
+pub spec fn FileChange.is_removal(self, moved: Layout, emptied: EmptiedFolders) -> Bool {
+  was = moved.shape.folders.get(@folder) else return false
+  folder = emptied.get(@folder) else return false
+  was.text is not none
+    and @new_path.bytes == joined(folder.path.bytes, settings_file.name.bytes)
+    and @old_text == was.text
+    and @new_text is none
+    and @removed_lines == lines_only_in(was.settings, Settings())
+    and @added_lines.is_empty()
+}
+
 // Whatever the moves do to a pruned folder's file, it ends up removed, with the settings that it
 // had before them.
 pub fn of_pruned(before: Tree, moved: Layout, emptied: EmptiedFolders) -> List<FileChange> {
+  claim every id, _ in emptied {
+    if is_pruned(emptied, id) and moved.shape.folders[id].text is not none {
+      any file in result { file.folder == id }
+    }
+  }
+
+  claim every file in result { file.is_removal(moved, emptied) }
+
   if emptied.is_empty() { return [] }
 
   old_paths = before.paths()
@@ -150,6 +170,11 @@ pub fn after_pruning(
   removals: [FileChange],
   emptied: EmptiedFolders,
 ) -> List<FileChange> {
+  claim every file: FileChange {
+    result.has(file)
+      == if is_pruned(emptied, file.folder) { removals.has(file) } else { files.has(file) }
+  }
+
   staying = files.filter(file => not is_pruned(emptied, file.folder))
   gone = removals.filter(file => is_pruned(emptied, file.folder))
   (staying + gone).sorted_by(file => file.folder)

@@ -11,7 +11,7 @@ import ./moves { Move }
 import ./plan
 import ./prune { EmptiedFolders }
 import ./report
-import ./tree { Tree }
+import ./tree { Id, Tree }
 
 pub table Outcome | exit_code: u8 {
   refused         | 1
@@ -84,6 +84,17 @@ fn carry_out(root: io.Folder, job: Job, after: Tree, planned: EmptiedFolders) ->
       and after.is_matched_by(found, prune.pruned_ids(emptied))
   }
 
+  // It returns the emptied folders as that check found them.
+  claim if succeeds {
+    last prune.keeping returned emptied and identical(emptied, result)
+  }
+
+  claim if succeeds {
+    every id: Id {
+      if prune.is_pruned(result, id) { prune.is_pruned(planned, id) }
+    }
+  }
+
   // Nothing changes the tree in between, and a job that isn't committed is undone.
   claim journal.apply.calls.size <= 1
   claim before journal.commit(_) { not journal.undo called }
@@ -152,8 +163,17 @@ fn edits_for(files: [FileChange]) -> List<Edit> {
   })
 }
 
+// Whether each of these is a folder that's to be pruned.
+spec fn are_prunes_for(prunes: [Prune], emptied: EmptiedFolders) -> Bool {
+  every each in prunes {
+    any _, folder in emptied { folder.path == each.path and folder.why_kept is none }
+  }
+}
+
 // A folder is pruned once the moves have changed its file as usual, so it can still be kept then.
 fn prunes_for(emptied: EmptiedFolders, after: Tree, files: [FileChange]) -> List<Prune> {
+  claim are_prunes_for(result, emptied)
+
   if emptied.is_empty() { return [] }
 
   new_texts = Map.of(files, file => (file.folder, file.new_text))
@@ -164,7 +184,7 @@ fn prunes_for(emptied: EmptiedFolders, after: Tree, files: [FileChange]) -> List
 }
 
 fn job_for(list: [Move], files: [FileChange], take prunes: List<Prune>) -> Job {
-  claim is_job_for(result, list, files)
+  claim is_job_for(result, list, files) and result.prunes == old prunes
 
   Job {
     edits: edits_for(files.filter(file => file.old_path is not none)),
@@ -230,6 +250,32 @@ pub fn move_folders(top: Path, list: [Move], is_dry_run: Bool, should_prune: Boo
 
   claim before carry_out(_, job, _, _) {
     last changes.of_files returned files and is_job_for(job, list, files)
+  }
+
+  // The job only prunes what was found for these moves and links, and nothing without --prune.
+  claim before prune.find(start, moved, needed) {
+    any links.check(_, _, a, b, _, has_needed) returned found {
+      has_needed and identical((a, b, found.needed), (start, moved, needed))
+    }
+  }
+
+  claim before carry_out(_, job, _, chosen) {
+    are_prunes_for(job.prunes, chosen)
+      and if should_prune {
+        last prune.find returned found and identical(found, chosen)
+      } else {
+        chosen.is_empty()
+      }
+  }
+
+  // The report has the folders that really were pruned, and their files.
+  claim before changes.of_pruned(start, moved, chosen) {
+    not should_prune
+      or any prune.find(a, b, _) returned made { identical((a, b, made), (start, moved, chosen)) }
+  }
+
+  claim before report.moves_made(_, emptied, _, _) {
+    is_dry_run or list.is_empty() or (last carry_out returned done and identical(done, emptied))
   }
 
   claim before print(printed) {

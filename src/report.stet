@@ -37,6 +37,8 @@ fn move_line(move: Move) -> Text {
 }
 
 fn emptied_line(folder: Emptied) -> Text {
+  claim if folder.why_kept is none { result == "prune {folder.path}" }
+
   if folder.why_kept is none { "prune {folder.path}" } else { "keep {folder.path}" }
 }
 
@@ -95,6 +97,7 @@ pub fn moves_made(
   files: [FileChange],
   dashboards: [DashboardChange],
 ) -> Text {
+  claim every _, folder in emptied { says(result, emptied_line(folder)) }
   claim every file in files { says(result, heading(file)) }
   claim every dashboard in dashboards { says(result, "inherit {dashboard.path}") }
 
@@ -105,12 +108,14 @@ pub fn moves_made(
   ]
   var lines = list.map(move_line) + emptied.values().map(emptied_line)
   for done, file in files {
+    invariant every _, folder in emptied { lines.has(emptied_line(folder)) }
     invariant every earlier in files[..done] { lines.has(heading(earlier)) }
 
     lines.append(file_lines(file))
   }
 
   for done, dashboard in dashboards {
+    invariant every _, folder in emptied { lines.has(emptied_line(folder)) }
     invariant every file in files { lines.has(heading(file)) }
     invariant every earlier in dashboards[..done] { lines.has("inherit {earlier.path}") }
 

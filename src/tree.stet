@@ -318,7 +318,13 @@ pub fn Tree.is_same_as(self, other: Tree, gone: Set<Id> = Set()) -> Bool {
   var twins = List<Id>()
   for id, ours in @folders {
     invariant twins.size == id
-    invariant every done in 0..id { gone.has(done) or are_twins(self, done, other, twins[done]) }
+    invariant every done in 0..id {
+      if gone.has(done) {
+        twins[done] == other.folders.size
+      } else {
+        are_twins(self, done, other, twins[done])
+      }
+    }
 
     if gone.has(id) {
       twins.push(other.folders.size)  // This is nobody's parent, so nothing below it has a twin.
