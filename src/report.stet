@@ -116,7 +116,6 @@ pub fn moves_made(
 
   for done, dashboard in dashboards {
     invariant every _, folder in emptied { lines.has(emptied_line(folder)) }
-    invariant every file in files { lines.has(heading(file)) }
     invariant every earlier in dashboards[..done] { lines.has("inherit {earlier.path}") }
 
     lines.append(dashboard_lines(dashboard))

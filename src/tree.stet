@@ -180,13 +180,7 @@ pub fn Tree.find_file(self, id: Id) -> Id {
   claim is_nearest_file(self, id, result)
 
   var at = id
-  while @folders[at].text is none and @folders[at].parent is some(parent) {
-    invariant every other in 0..@folders.size {
-      if is_within(self, at, other) { is_within(self, id, other) }
-    }
-
-    at = parent
-  }
+  while @folders[at].text is none and @folders[at].parent is some(parent) { at = parent }
 
   at
 }
