@@ -1869,3 +1869,144 @@ test "what's saved in an emptied folder meanwhile is never lost" with scenarios 
   codes.dedup()
   expect codes == if latecomer is :dashboard { [0, 3] } else { [0] }
 }
+
+fn rename(from: Str, to: Str) {
+  main_host().run_function(() => io.Folder.open_to_edit("t").rename_new(from, to))
+}
+
+fn make_folder(path: Str) {
+  main_host().run_function(() => io.Folder.open_to_edit("t").make_folders(path))
+}
+
+fn remove_folder(path: Str) {
+  main_host().run_function(() => io.Folder.open_to_edit("t").remove_tree(path))
+}
+
+fn recover() -> CommandResult { run_command("recover t") }
+fn was_undone() -> CommandResult { failure(0, "an interrupted move was undone") }
+
+fn cannot_undo(obstacle: Str) -> CommandResult {
+  failure(4, "an interrupted move can't be undone: {obstacle}")
+}
+
+// Runs a command on the tree from `set_up`, and calls `interfere` as soon as something is at
+// `path`. Then `check` gets the command's outcome.
+fn once_there(
+  path: Str,
+  set_up: fn(),
+  command: Str,
+  interfere: concurrent fn(Int),
+  check: fn(CommandResult),
+) {
+  var operation = 0, is_there = false
+  while not is_there {
+    operation += 1
+    with_tree([], () => {
+      set_up()
+      (outcome, found) = sim.pause_at_file_operation(
+        operation,
+        1m,
+        () => run_command(command),
+        caller => {
+          if not snapshot().has(path) { return false }
+          interfere(caller)
+          true
+        },
+      )
+
+      is_there = found else panic("the command never got there")
+      if is_there { check(outcome) }
+    })
+  }
+}
+
+// These moves lift EUR into a new file in hub, once its own dashboard has left.
+fn write_hub() {
+  write_file("t/eu/settings.conf", "currency = EUR\n")
+  for name in ["eu/de/a", "eu/fr/b", "x/x", "hub/kpi"] { write_file("t/{name}.dashboard", name) }
+  write_file("moves", "x -> y\nhub/kpi.dashboard -> /\neu/de -> hub/\neu/fr -> hub/")
+}
+
+fn write_sales() {
+  write_file("t/eu/settings.conf", "currency = EUR\n")
+  write_file("t/us/sales/q1.dashboard", "q1")
+  write_file("moves", "us/sales -> eu/")
+}
+
+fn snapshot_after(set_up: fn()) -> Map<Text, Text> {
+  var found = Map<Text, Text>()
+  with_tree([], () => {
+    set_up()
+    found = snapshot()
+  })
+
+  found
+}
+
+test "an undo stops at a renamed folder that has the move's override in it" with scenarios {
+  is_killed = each(false, true)
+  at_first = snapshot_after(write_hub)
+  once_there(
+    "y",
+    write_hub,
+    "move t moves",
+    caller => {
+      if is_killed { sim.kill(caller) }
+      rename("hub", "central")
+    },
+    outcome => {
+      obstacle = "hub has been renamed to central, so rename it back"
+      if not is_killed {
+        expect outcome.exit_code == 4 and outcome.stderr.contains(obstacle)
+      }
+
+      expect recover() == cannot_undo(obstacle)
+      rename("central", "hub")
+      expect recover() == was_undone() and snapshot() == at_first
+    },
+  )
+}
+
+test "an undo stops at a new folder that has been renamed" with scenarios {
+  once_there("exec", () => write_file("moves", "new exec"), "move t moves", sim.kill, _ => {
+    rename("exec", "board")
+    expect recover() == cannot_undo("exec has been renamed to board, so rename it back")
+    rename("board", "exec")
+    expect recover() == was_undone() and snapshot().keys() == ["settings.conf"]
+  })
+}
+
+test "an undo doesn't take another folder for the one that moved" with scenarios {
+  at_first = snapshot_after(write_sales)
+  once_there("eu/sales", write_sales, "move t moves", sim.kill, _ => {
+    rename("eu/sales", "eu/old")
+    write_file("t/eu/sales/new.dashboard", "new")
+    expect recover() == cannot_undo("eu/sales has been renamed to eu/old, so rename it back")
+    remove_folder("eu/sales")
+    rename("eu/old", "eu/sales")
+    expect recover() == was_undone() and snapshot() == at_first
+  })
+}
+
+// This is the job of `write_hub`, as earlier builds saved it. It knows folders only by their names.
+const saved_hub_job = `{"edits":[{"path":"hub/settings.conf","new_text":"currency = EUR\n",`
+  + `"permissions_from":"settings.conf"}],"renames":[{"from":"x","to":"y"},`
+  + `{"from":"hub/kpi.dashboard","to":"kpi.dashboard"},{"from":"eu/de","to":"hub/de"},`
+  + `{"from":"eu/fr","to":"hub/fr"}],"late_edits":[],"prunes":[]}`
+
+test "an undo that goes by names stops at a folder that isn't there" with scenarios {
+  with_tree([], () => {
+    write_hub()
+    at_first = snapshot()
+    write_file("t/hub/settings.conf", "currency = EUR\n")
+    write_file("t/.rehome-journal/job", saved_hub_job)
+    write_file("t/.rehome-journal/move-0", "")
+    rename("hub", "central")
+    expect recover()
+      == cannot_undo("hub has gone, so put it back, or make an empty folder there if it's deleted")
+    expect run_command("show t") == failure(4, "a move was interrupted: run `rehome recover`")
+
+    rename("central", "hub")
+    expect recover() == was_undone() and snapshot() == at_first
+  })
+}
