@@ -10,6 +10,7 @@ import server/scenarios {
 }
 import ./linked_trees
 import ./model { Case, ListKind, Node, TreeKind }
+import ./tree
 
 fn with_company(scene: fn()) {
   scenarios.run(
@@ -2009,4 +2010,126 @@ test "an undo that goes by names stops at a folder that isn't there" with scenar
     rename("central", "hub")
     expect recover() == was_undone() and snapshot() == at_first
   })
+}
+
+// These moves need folders in every way. They move sales from us to eu and create a file in it,
+// rewrite one in q, make exec with a file and a dashboard in it, make spare, and prune us.
+fn write_overhaul() {
+  write_file("t/eu/settings.conf", "currency = EUR\n")
+  write_file("t/eu/vat.dashboard", "vat")
+  write_file("t/us/sales/all.dashboard", "all")
+  write_file("t/us/sales/q/settings.conf", "# Quarters\ntimezone = UTC\n")
+  write_file("t/us/sales/q/q1.dashboard", "q1")
+  write_file("moves", "us/sales -> eu/\nnew exec\neu/vat.dashboard -> exec/\nnew spare")
+}
+
+const overhauled_names: List<Text> = ["us", "eu", "sales", "q", "exec", "spare"]
+
+fn overhaul() -> CommandResult { run_command("move t moves --prune") }
+fn is_pending() -> Bool { read_file("t/.rehome-journal/job") is not none }
+
+// The path of what has this name, wherever that is in the tree.
+fn path_named(name: Str) -> Text? {
+  main_host().run_function(() => {
+    found = io.Folder.open_to_read("t").walk(enter: path => path != ".rehome-journal")
+    found.first_where(entry => moves.split_path(entry.name).1 == name)?.name
+  })
+}
+
+fn beside(path: Str, name: Str) -> Text { tree.join(moves.split_path(path).0, name) }
+
+// Renames a folder if a move is under way, and may make another in its place.
+fn rename_away(name: Str, is_replaced: Bool) -> Bool {
+  if not is_pending() { return false }
+  path = path_named(name) else return false
+  rename(path, beside(path, "renamed"))
+  if is_replaced { write_file("t/{path}/theirs.dashboard", "theirs") }
+  true
+}
+
+// Checks an undo that met `rename_away`. Whatever it has said, only that rename may be left of the
+// move once it says that all was put back, and the other folder has to be untouched.
+fn check_renamed(outcome: CommandResult, name: Str, is_replaced: Bool, at_first: Map<Text, Text>) {
+  renamed = path_named("renamed") else panic("it isn't the undo's to remove")
+  path = beside(renamed, name)
+  if is_replaced {
+    expect snapshot().keys().filter(each => each.starts_with("{path}/"))
+      == ["{path}/theirs.dashboard"]
+    remove_folder(path)
+  }
+
+  rename(renamed, path)
+  if outcome.exit_code == 4 {
+    expect outcome.stderr.contains(path)
+    expect recover() == was_undone()
+  } else {
+    expect outcome == was_undone() or outcome.stderr.ends_with("; nothing was moved\n")
+  }
+
+  expect snapshot() == at_first
+}
+
+// When somebody meddles with the overhaul.
+type Timing = during_move | after_kill | during_undo
+
+// Kills the overhaul at this operation, or lets `meddle` interrupt it or its undo there. Returns
+// the outcome of the command that met the meddling, and none for that if there wasn't any.
+fn meet(
+  timing: Timing,
+  operation: Int,
+  last_pending: Int,
+  meddle: concurrent fn() -> Bool,
+) -> (CommandResult, Bool?) {
+  match timing {
+    :during_move => sim.pause_at_file_operation(operation, 1m, overhaul, _ => meddle())
+    :after_kill => {
+      (_, killed) = sim.pause_at_file_operation(operation, 1m, overhaul, sim.kill)
+      meddled = killed.map(_ => meddle())
+      (recover(), meddled)
+    }
+    :during_undo => {
+      _ = sim.pause_at_file_operation(last_pending, 1m, overhaul, sim.kill)
+      sim.pause_at_file_operation(operation, 1m, recover, _ => meddle())
+    }
+  }
+}
+
+// The first file operation that finds all of the overhaul's changes made.
+fn once_overhauled() -> Int {
+  var operation = 0, is_there = false
+  while not is_there {
+    operation += 1
+    with_tree([], () => {
+      write_overhaul()
+      (_, found) = sim.pause_at_file_operation(operation, 1m, overhaul, _ => inode_at("t/us"))
+      is_there = (found else panic("us was never pruned")) is none
+    })
+  }
+
+  operation
+}
+
+test "whichever folder is renamed, and whenever, an undo is complete or names it" with scenarios {
+  set_time_limit(120s)
+  (name, is_replaced) = (overhauled_names[each(0..overhauled_names.size)], each(false, true))
+  timing = each(Timing.all)
+  at_first = snapshot_after(write_overhaul)
+  last_pending = if timing is :during_undo { once_overhauled() } else { 0 }
+  var operation = 0, is_over = false, times_stopped = 0
+  while not is_over {
+    operation += 1
+    with_tree([], () => {
+      write_overhaul()
+      (outcome, renamed) =
+        meet(timing, operation, last_pending, () => rename_away(name, is_replaced))
+      is_over = renamed is none
+
+      // A rename that comes after the final reading counts as made after the move.
+      if renamed != true or not outcome.stdout.is_empty() { return }
+      check_renamed(outcome, name, is_replaced, at_first)
+      if outcome.exit_code == 4 { times_stopped += 1 }
+    })
+  }
+
+  expect times_stopped > 0
 }
