@@ -1,9 +1,7 @@
 # Notes
 
 ## Open questions
-- Should `--prune` remove an emptied folder whose settings file has a lock or a comment, or that a
-  link needs? Its ticket says that an emptied folder goes with its file, but rules 3, 6 and 7 forbid
-  that and the ticket doesn't lift them. So such a folder is kept, and standard error says why.
+None.
 
 ## Rules that must always hold
 1. A move never changes a dashboard's settings, except those that I chose to inherit anew.
@@ -22,6 +20,8 @@
 11. Pruning never removes a dashboard, or changes one's settings.
 12. Every folder that's pruned is in the report.
 13. Overrides, lifts and refusals don't depend on `--prune`, so whatever stays ends the same.
+14. An undo that says all was put back leaves none of the move's overrides or new folders in the
+    tree.
 
 ## Other rules
 - The files have the format that README.md gives. Dashboards are opaque, and only folders have
@@ -96,9 +96,10 @@
   stops to ask about a file that the move creates, rewrites or removes, if that was edited since,
   or is a new file that's open for writing. One that holds just what the move wrote is the move's.
 - An undo stops to ask about a new folder that somebody else has put anything in.
-- An undo knows folders and dashboards by their paths, so leave them where they are until it has
-  run. It stops if one that it needs has gone, but takes another at the same path for the one that
-  it moved or made.
+- An undo needs each folder that the move made, moved or pruned, took something from or to, or
+  changed a file in. It undoes the later steps before it stops at one, so the paths in its message
+  are as the tree is then. A rename of any other folder doesn't stop it.
+- An undo knows dashboards only by their names. It stops if one that moved has gone.
 - A folder that was empty before the list is never emptied, even if something passes through it.
   Like a folder that's kept, it stops its parent from being emptied, so that parent gets no line.
 - A folder named .git or .rehome-journal counts as some other file in an emptied folder.

@@ -12,12 +12,17 @@
 //     pruned-N  the Nth folder to prune, which was renamed to here
 //     file-N    that folder's settings file
 //
+// It has the roster's files too. Changes are made through the open folders that the roster hands
+// out, so a rename by somebody else can't send them astray.
+//
 // A pruned folder is only ever removed while it's empty, and no other folder of the user's is put
 // there, so `clean_up` can't lose a dashboard. Callers have to hold the tree's lock.
+import file_details
 import io
 import json { Json }
 import ./moves { split_path }
 import ./new_folder
+import ./roster { Roster }
 import ./settings_file
 import ./tree
 
@@ -69,19 +74,30 @@ fn pruned_file_path(index: Int) -> Text { "{folder}/file-{index}" }
 // A prune counts as two steps: one for the folder, and then one for its settings file.
 fn Job.prune_step(self, index: Int) -> Int { @steps.size + 1 + 2 * index }
 
+fn parent_of(path: Str) -> Str { split_path(path).0 }
+fn name_of(path: Str) -> Str { split_path(path).1 }
+
+fn Edit.folder(self) -> Str { parent_of(@path) }
+fn Edit.name(self) -> Str { name_of(@path) }
+
 // A draft is made beside its file, so that it's never on another disk.
-fn Edit.draft_path(self) -> Text { "{@path}.rehome-draft" }
+fn Edit.draft_name(self) -> Text { "{@name()}.rehome-draft" }
 
 // Where an undo puts the new file while it checks it. That's never on another disk.
-fn Edit.aside_path(self) -> Text { "{@path}.rehome-aside" }
+fn Edit.aside_name(self) -> Text { "{@name()}.rehome-aside" }
 
 // A new folder only gets its name once it has its permissions, and never takes over another.
-fn folder_draft_path(index: Int, path: Str) -> Text {
-  tree.join(split_path(path).0, ".rehome-draft-{index}")
-}
+fn folder_draft_name(index: Int) -> Text { ".rehome-draft-{index}" }
 
-fn edited_folders(edits: [Edit]) -> List<Text> {
-  edits.map(each => Text(split_path(each.path).0)) + [folder]
+fn edited_folders(edits: [Edit]) -> List<Text> { edits.map(each => Text(each.folder())) + [folder] }
+
+// The edits that are made together at one stage. They're numbered on from `first_index`.
+data Batch { edits: [Edit], first_index: Int, stage: Int }
+
+fn Job.early(self) -> Batch { Batch { edits: @edits, first_index: 0, stage: 0 } }
+
+fn Job.late(self) -> Batch {
+  Batch { edits: @late_edits, first_index: @edits.size, stage: @steps.size }
 }
 
 // Whether removing a file that should hold `text` loses nobody's work. The file has to be set aside
@@ -96,28 +112,28 @@ fn is_untouched(root: io.Folder, path: Str, text: Str) -> Bool {
 
 fn Edit.source(self) -> Text { @permissions_from else @path }
 
-// Writes a new file at `path`, with the permissions of `source`.
-fn write_like(root: io.Folder, source: Str, path: Str, text: Str) {
+// Writes a new file in `home`, with the permissions of `source`.
+fn write_like(root: io.Folder, source: Str, home: io.Folder, name: Str, text: Str) {
   was = root.stat(source)
 
   // The mode only applies if the source has gone, and then the file isn't used.
-  root.stage(source, text, at: path, mode: 0o600, durable: false)
+  root.stage(source, text, at: name, mode: 0o600, durable: false, drafts: home)
   if was is none or root.stat(source) != was {
     fail Obstacle { message: "another program is changing {source}" }
   }
 }
 
-fn replace_file(root: io.Folder, index: Int, change: Edit) {
+fn replace_file(root: io.Folder, home: io.Folder, index: Int, change: Edit) {
   if change.old_text is some(text) {
     original = original_path(index)
-    root.rename_new(change.path, original, durable: false)
+    home.rename_new(change.name(), original, durable: false, into: root)
     if not is_untouched(root, original, text) {
       fail Obstacle { message: "another program is changing {change.path}" }
     }
   }
 
   if change.new_text is not none {
-    root.rename_new(change.draft_path(), change.path, durable: false)
+    home.rename_new(change.draft_name(), change.name(), durable: false)
   }
 }
 
@@ -130,56 +146,78 @@ fn check_is_free(root: io.Folder, path: Str) {
   if root.exists(path) { fail root.error(path, :exists) }
 }
 
-fn move(root: io.Folder, index: Int, from: Str, to: Str) {
-  // `undo` tells whether a marked move happened by which of the two names exists.
-  if not root.exists(from) { fail root.error(from, :missing) }
-  check_is_free(root, to)
-  mark(root, index)
-  root.rename_new(from, to)
+// Renames something from one open folder to another. `ours` is that thing, if it's a folder.
+fn rename(source: io.Folder, from: Str, target: io.Folder, to: Str, ours: io.Folder?) {
+  source.rename_new(name_of(from), name_of(to), into: target)
+
+  // A rename takes whatever has the name by then. If ours is still here, that was somebody else's.
+  meant = ours?.stat() else return
+  if target.stat(name_of(to)) is some(moved)
+      and not moved.is_same_file(meant)
+      and source.list().any(entry => entry.stat.is_same_file(meant)) {
+    target.rename_new(name_of(to), name_of(from), into: source)
+    fail Obstacle { message: "another program has replaced {from}" }
+  }
 }
 
-fn make_folder(root: io.Folder, index: Int, path: Str) {
-  draft = folder_draft_path(index, path)
-  check_is_free(root, draft)
-  check_is_free(root, path)
+fn move(root: io.Folder, folders: Roster, index: Int, from: Str, to: Str) {
+  (source, target) = (folders.open(parent_of(from), index), folders.open(parent_of(to), index))
+
+  // `undo` tells whether a marked move happened by which of the two names exists.
+  if not source.exists(name_of(from)) { fail root.error(from, :missing) }
+  check_is_free(target, name_of(to))
   mark(root, index)
-  root.with_parent(draft, (parent, name) => new_folder.make(parent, name))
-  root.rename_new(draft, path)
+  ours: io.Folder? = if folders.knows(from, index) { folders.open(from, index) } else { none }
+  rename(source, from, target, to, ours)
+}
+
+fn make_folder(root: io.Folder, edit folders: Roster, index: Int, path: Str) {
+  (parent, draft) = (folders.open(parent_of(path), index), folder_draft_name(index))
+  check_is_free(parent, draft)
+  check_is_free(parent, name_of(path))
+  mark(root, index)
+  new_folder.make(parent, draft)
+  folders.add_made(index, parent.subfolder(draft))
+  parent.rename_new(draft, name_of(path))
 }
 
 // `undo` takes whatever has these names for its own, so nothing of the user's may have one.
 fn check_spare_names(root: io.Folder, edits: [Edit]) {
   for change in edits {
-    check_is_free(root, change.draft_path())
-    check_is_free(root, change.aside_path())
+    check_is_free(root, tree.join(change.folder(), change.draft_name()))
+    check_is_free(root, tree.join(change.folder(), change.aside_name()))
   }
 }
 
-fn replace_files(root: io.Folder, edits: [Edit], first_index: Int) {
+fn replace_files(root: io.Folder, folders: Roster, batch: Batch) {
   var drafts = List<Text>()
-  for change in edits {
+  for change in batch.edits {
     text = change.new_text else continue
-    write_like(root, change.source(), change.draft_path(), text)
-    drafts.push(change.draft_path())
+    home = folders.open(change.folder(), batch.stage)
+    write_like(root, change.source(), home, change.draft_name(), text)
+    drafts.push(tree.join(change.folder(), change.draft_name()))
   }
 
   root.sync_all(drafts)
-  for at, change in edits { replace_file(root, first_index + at, change) }
-  root.sync_all(edited_folders(edits))
+  for at, change in batch.edits {
+    replace_file(root, folders.open(change.folder(), batch.stage), batch.first_index + at, change)
+  }
+
+  root.sync_all(edited_folders(batch.edits))
 }
 
 // Renames a folder into the journal, so that an undo can bring back the very same one. Returns why
 // it has to stay, if it does, and then it has to be put back.
-fn set_aside(root: io.Folder, job: Job, index: Int) -> Text? {
+fn set_aside(root: io.Folder, folders: Roster, job: Job, index: Int) -> Text? {
   Prune { path, text } = job.prunes[index]
   if root.list_names(path).first_where(name => name != settings_file.name) is some(name) {
     return "{tree.join(path, name)} is in it"
   }
 
   (step, aside) = (job.prune_step(index), pruned_path(index))
-  move(root, step, path, aside)
+  move(root, folders, step, path, aside)
   if text is some(expected) {
-    move(root, step + 1, tree.join(aside, settings_file.name), pruned_file_path(index))
+    move(root, folders, step + 1, tree.join(aside, settings_file.name), pruned_file_path(index))
     if not is_untouched(root, pruned_file_path(index), expected) {
       return "another program is changing {tree.join(path, settings_file.name)}"
     }
@@ -189,16 +227,16 @@ fn set_aside(root: io.Folder, job: Job, index: Int) -> Text? {
 }
 
 // Returns why each folder that has to stay does, by its path.
-fn prune_folders(root: io.Folder, job: Job) -> Map<Text, Text> {
+fn prune_folders(root: io.Folder, edit folders: Roster, job: Job) -> Map<Text, Text> {
   var kept = Map<Text, Text>()
   for index, prune in job.prunes {
-    why_kept = set_aside(root, job, index) catch io.Error(e) {
+    why_kept = set_aside(root, folders, job, index) catch io.Error(e) {
       if e.reason is not (:denied | :busy | :read_only | :cross_device) { fail e }
       "it can't be removed: {e.reason}"
     }
 
     if why_kept is some(reason) {
-      put_back(root, job, index)
+      put_back(root, edit folders, job, index)
       kept[prune.path] = reason
     }
   }
@@ -211,31 +249,32 @@ fn prune_folders(root: io.Folder, job: Job) -> Map<Text, Text> {
 pub fn apply(root: io.Folder, job: Job) -> Map<Text, Text> {
   check_spare_names(root, job.edits)
   root.make_folders(folder, mode: 0o700)
+  var folders = roster.record(root, job)
   root.save(job_path, json.encode(job))
 
   // The file that a late edit takes its permissions from may have moved or gone by then.
   var late_edits = List<Edit>()
   for at, change in job.late_edits {
     template = template_path(job.edits.size + at)
-    write_like(root, change.source(), template, "")
+    write_like(root, change.source(), root, template, "")
     late_edits.push(Edit { ..change, permissions_from: template })
   }
 
-  replace_files(root, job.edits, 0)
+  replace_files(root, folders, job.early())
   for index, step in job.steps {
     match step.from {
-      some(from) => move(root, index, from, step.to)
-      none => make_folder(root, index, step.to)
+      some(from) => move(root, folders, index, from, step.to)
+      none => make_folder(root, edit folders, index, step.to)
     }
   }
 
   if not late_edits.is_empty() {
     check_spare_names(root, late_edits)
     mark(root, job.steps.size)
-    replace_files(root, late_edits, job.edits.size)
+    replace_files(root, folders, Batch { ..job.late(), edits: late_edits })
   }
 
-  prune_folders(root, job)
+  prune_folders(root, edit folders, job)
 }
 
 fn pruned_folders(root: io.Folder) -> List<Text> {
@@ -275,55 +314,97 @@ fn read_if_present(root: io.Folder, path: Str) -> List<u8>? {
   root.read(path) catch io.Error { reason: :missing, .. } { return none }
 }
 
-fn move_back(root: io.Folder, from: Str, to: Str) {
-  parents: List<Text> = [split_path(from).0, split_path(to).0]
-  match (root.stat(from), root.stat(to)) {
-    (none, some(_)) => root.rename_new(to, from)
+// Reads one of the journal's own files, if it's there.
+pub fn read_saved<T: Json + Owned>(root: io.Folder, path: Str) -> T? {
+  saved = try read_if_present(root, path)
+  json.decode_saved<T>(saved) catch e { fail Obstacle { message: "{path} is damaged: {e}" } }
+}
+
+fn move_back(root: io.Folder, edit folders: Roster, index: Int, from: Str, to: Str) {
+  target = folders.reclaim(parent_of(to), index)
+  source = folders.reclaim(parent_of(from), index)
+  parents: List<Text> = [parent_of(from), parent_of(to)]
+  is_known = folders.knows(from, index)
+  rule = "what moved has to be at either {from} or {to}"
+  match (source.stat(name_of(from)), target.stat(name_of(to))) {
+    (none, some(_)) => {
+      ours: io.Folder? = if is_known { folders.reclaim(to, index + 1) } else { none }
+      rename(target, to, source, from, ours)
+    }
     // A killed run may have moved it back without syncing.
     (some(_), none) => root.sync_all(parents)
     // A crash in the middle of a file's rename can leave it with both names.
     (some(one), some(other)) if one.kind is not :folder and one.is_same_file(other) => {
       root.sync_all(parents)
-      root.remove(to)
+      target.remove(name_of(to))
     }
-    else => fail Obstacle {
-      message: "what moved has to be at either {from} or {to}, and the other name free",
+    (some(_), some(_)) => fail Obstacle { message: "{rule}, and the other name free" }
+    (none, none) => {
+      if folders.find(from, index) is some(now) {
+        fail Obstacle { message: "{rule}, but it has been renamed to {now}" }
+      }
+
+      fail Obstacle { message: "{rule}, so put it back, or an empty one if it's deleted" }
     }
   }
+
+  if is_known { _ = folders.reclaim(from, index) }
 }
 
-fn remove_new_folder(root: io.Folder, index: Int, path: Str) {
-  // While the draft is there, whatever has the folder's name is somebody else's.
-  draft = folder_draft_path(index, path)
-  ours: Text = if root.exists(draft) { draft } else { path }
-  if root.stat(ours)?.kind == :folder and not root.remove_folder_if_empty(ours, durable: false) {
-    fail not_empty(ours)
+// Removes a new folder that the job has given its name.
+fn remove_made(edit folders: Roster, parent: io.Folder, path: Str, stage: Int) {
+  if folders.knows(path, stage) and not parent.exists(name_of(path)) {
+    return folders.check_has_gone(path, stage)
   }
 
-  root.sync(split_path(path).0)  // A killed run may have removed it without syncing.
+  ours = folders.reclaim(path, stage)
+  if not parent.remove_folder_if_empty(name_of(path), durable: false) {
+    _ = folders.reclaim(path, stage)
+    fail not_empty(path)
+  }
+
+  // A removal too takes whatever has the name by then.
+  is_linked = (file_details.metadata_of(ours).links > 0) catch _ { true }
+  if is_linked { folders.check_has_gone(path, stage) }
 }
 
-fn undo_step(root: io.Folder, index: Int, step: Step) {
+fn remove_new_folder(edit folders: Roster, index: Int, path: Str) {
+  (parent, draft) = (folders.reclaim(parent_of(path), index), folder_draft_name(index))
+  if parent.exists(draft) {
+    // While the draft is there, whatever has the folder's name is somebody else's.
+    folders.forget_made(index)
+    if not parent.remove_folder_if_empty(draft, durable: false) {
+      fail not_empty(tree.join(parent_of(path), draft))
+    }
+  } else if folders.was_made(index)
+      or (folders.goes_by_names and parent.stat(name_of(path))?.kind == :folder) {
+    remove_made(edit folders, parent, path, index + 1)
+  }
+
+  parent.sync()  // A killed run may have removed it without syncing.
+}
+
+fn undo_step(root: io.Folder, edit folders: Roster, index: Int, step: Step) {
   if not root.exists(mark_path(index)) { return }
 
   match step.from {
-    some(from) => move_back(root, from, step.to)
-    none => remove_new_folder(root, index, step.to)
+    some(from) => move_back(root, edit folders, index, from, step.to)
+    none => remove_new_folder(edit folders, index, step.to)
   }
 
   root.remove(mark_path(index))
 }
 
 // Undoes as much of a prune as was done.
-fn put_back(root: io.Folder, job: Job, index: Int) {
+fn put_back(root: io.Folder, edit folders: Roster, job: Job, index: Int) {
   (path, step, aside) = (job.prunes[index].path, job.prune_step(index), pruned_path(index))
   if root.exists(aside) and root.exists(path) {
     fail Obstacle { message: "{path} has been made again since, so move it out of the way" }
   }
 
   file = Step { from: tree.join(aside, settings_file.name), to: pruned_file_path(index) }
-  undo_step(root, step + 1, file)
-  undo_step(root, step, Step { from: path, to: aside })
+  undo_step(root, edit folders, step + 1, file)
+  undo_step(root, edit folders, step, Step { from: path, to: aside })
 }
 
 fn Edit.edited_since(self) -> Obstacle {
@@ -331,51 +412,55 @@ fn Edit.edited_since(self) -> Obstacle {
 }
 
 // Removes the new file if it has been set aside, or puts it back if somebody has touched it.
-fn discard_set_aside(root: io.Folder, change: Edit) {
-  aside = change.aside_path()
+fn discard_set_aside(home: io.Folder, change: Edit) {
+  aside = change.aside_name()
   text = change.new_text else return
-  if not root.exists(aside) { return }
+  if not home.exists(aside) { return }
 
-  if not is_untouched(root, aside, text) {
-    root.rename_new(aside, change.path)
+  if not is_untouched(home, aside, text) {
+    home.rename_new(aside, change.name())
     fail change.edited_since()
   }
 
-  root.remove(aside, durable: false)
+  home.remove(aside, durable: false)
 }
 
-fn restore_file(root: io.Folder, index: Int, change: Edit) {
-  discard_set_aside(root, change)  // A killed undo may have left it.
-  has_draft = root.exists(change.draft_path())
-  if has_draft { root.remove(change.draft_path(), durable: false) }
+fn restore_file(root: io.Folder, home: io.Folder, index: Int, change: Edit) {
+  discard_set_aside(home, change)  // A killed undo may have left it.
+  has_draft = home.exists(change.draft_name())
+  if has_draft { home.remove(change.draft_name(), durable: false) }
 
   is_created = change.old_text is none
   original = original_path(index)
   if not is_created and not root.exists(original) { return }
 
-  current = read_if_present(root, change.path)
+  current = read_if_present(home, change.name())
   if change.is_written(current) {
-    root.rename_new(change.path, change.aside_path(), durable: false)
-    discard_set_aside(root, change)
+    home.rename_new(change.name(), change.aside_name(), durable: false)
+    discard_set_aside(home, change)
   } else if current is not none {
     // Unless it was there before ours, it may be ours with an edit. Our overrides in it would then
     // change the old tree.
     if is_created and has_draft { return }
     if current != read_if_present(root, original) { fail change.edited_since() }
-    root.sync(change.path)  // Somebody has put a copy of the original back.
+    home.sync(change.name())  // Somebody has put a copy of the original back.
     return
   }
 
   if is_created { return }
-  root.rename_new(original, change.path, durable: false) catch e {
+  root.rename_new(original, change.name(), durable: false, into: home) catch e {
     if e.reason is :exists { fail change.edited_since() }
     fail e
   }
 }
 
-fn restore_files(root: io.Folder, edits: [Edit], first_index: Int) {
-  for at, change in edits { restore_file(root, first_index + at, change) }
-  root.sync_all(edited_folders(edits))
+fn restore_files(root: io.Folder, edit folders: Roster, batch: Batch) {
+  for at, change in batch.edits {
+    home = folders.reclaim(change.folder(), batch.stage)
+    restore_file(root, home, batch.first_index + at, change)
+  }
+
+  root.sync_all(edited_folders(batch.edits))
 }
 
 // Whether a file holds just what this edit wrote.
@@ -388,21 +473,19 @@ fn Edit.is_written(self, contents: List<u8>?) -> Bool {
 pub fn undo(root: io.Folder) {
   if not root.exists(folder) { return }
 
-  if read_if_present(root, job_path) is some(saved) {
-    job = json.decode_saved<Job>(saved) catch e {
-      fail Obstacle { message: "{job_path} is damaged: {e}" }
-    }
+  if read_saved<Job>(root, job_path) is some(job) {
+    var folders = roster.load(root, job)
 
     // A killed run may have removed a mark without syncing.
     root.sync(folder)
-    for index in reverse 0..job.prunes.size { put_back(root, job, index) }
+    for index in reverse 0..job.prunes.size { put_back(root, edit folders, job, index) }
     if root.exists(mark_path(job.steps.size)) {
-      restore_files(root, job.late_edits, job.edits.size)
+      restore_files(root, edit folders, job.late())
       root.remove(mark_path(job.steps.size))
     }
 
-    for index, step in reverse job.steps { undo_step(root, index, step) }
-    restore_files(root, job.edits, 0)
+    for index, step in reverse job.steps { undo_step(root, edit folders, index, step) }
+    restore_files(root, edit folders, job.early())
     root.remove(job_path)
   }
 

@@ -1,0 +1,185 @@
+// Knows the folders that a job needs, so that one that's been renamed is missed, and another that
+// has its name isn't taken for it. It keeps these files in the journal's folder:
+//
+//     folders   the identity of each old folder that the job needs
+//     made-N    that of the folder that the Nth step makes, from before it has its name
+//
+// Where `folders` is missing or was saved in another journal, as in a copy, it goes by names.
+import file_details
+import io
+import json { Json }
+import unix { FileControl, FileInfo }
+import ./disk
+import ./journal { Job, Obstacle }
+import ./moves { split_path }
+import ./origins { Origins }
+import ./tree
+
+const saved_path = "{journal.folder}/folders"
+
+fn made_path(index: Int) -> Text { "{journal.folder}/made-{index}" }
+
+// An inode's number is reused, but not with the same time of creation. The device is left out,
+// since its number can change when the machine restarts.
+data Identity { inode: Int, created: Int? }
+
+Identity is Json { is_saved = true }
+
+// The folders go by their origins.
+data Saved { journal: Identity, folders: Map<Text, Identity> }
+
+Saved is Json { is_saved = true }
+
+fn identity_of(folder: io.Folder) -> Identity {
+  stat = folder.stat() else fail folder.error("", :missing)
+  created = match FileInfo.id_of(folder.handle) {
+    :ok(found) => found.created
+    :unsupported => none
+    :failed(reason) => fail folder.error("", reason)
+  }
+
+  Identity { inode: stat.inode, created }
+}
+
+// Like `subfolder`, but an empty path opens the top again.
+fn open_below(root: io.Folder, path: Str) -> io.Folder {
+  if not path.is_empty() { return root.subfolder(path) }
+
+  match FileControl.reopen(root.handle) {
+    :ok(handle) => file_details.folder_of(io.File.of(handle, root.name))
+    :failed(reason) => fail root.error("", reason)
+  }
+}
+
+// A path here is as the job leaves it at the stage that's passed with it (see origins.stet).
+pub type Roster {
+  root: read io.Folder,
+  origins: Origins,
+  pub readonly goes_by_names: Bool,
+  known: Map<Text, Identity> = Map(),
+  last_seen: Map<Identity, Text>? = none,  // all the tree's folders, once one has been searched for
+}
+
+// Saves which folders the job needs, before it changes any.
+pub fn record(root: io.Folder, job: Job) -> Roster {
+  var roster = Roster { root, origins: Origins(job.steps), goes_by_names: false }
+  for change in job.edits { roster.add(split_path(change.path).0, 0) }
+  for index, step in job.steps {
+    if step.from is some(from) { roster.add(from, index) }
+    roster.add(split_path(step.to).0, index)
+  }
+
+  for prune in job.prunes { roster.add(prune.path, job.steps.size) }
+
+  saved = Saved { journal: identity_of(root.subfolder(journal.folder)), folders: roster.known }
+  root.save(saved_path, json.encode(saved))
+  roster
+}
+
+// Adds what's at `path` if it's an old folder, and the folders that it began in.
+fn Roster.add(edit self, path: Str, stage: Int) {
+  var origin = @origins.of(path, stage)
+  while not (origin.is_empty() or origins.is_new(origin) or @known.has(origin)) {
+    stat = @root.stat(origin) else fail @root.error(origin, :missing)
+    if stat.kind is :folder { @known[origin] = identity_of(@root.subfolder(origin)) }
+    origin = Text(split_path(origin).0)
+  }
+}
+
+pub fn load(root: io.Folder, job: Job) -> Roster {
+  by_names = Roster { root, origins: Origins(job.steps), goes_by_names: true }
+  saved = journal.read_saved<Saved>(root, saved_path) else return by_names
+  if saved.journal != identity_of(root.subfolder(journal.folder)) { return by_names }
+
+  var known = take saved.folders
+  for index, step in job.steps {
+    if step.from is none and journal.read_saved<Identity>(root, made_path(index)) is some(made) {
+      known[origins.of_new_folder(index)] = made
+    }
+  }
+
+  Roster { ..by_names, goes_by_names: false, known }
+}
+
+pub fn Roster.add_made(edit self, index: Int, made: io.Folder) {
+  identity = identity_of(made)
+  @root.save(made_path(index), json.encode(identity))
+  @known[origins.of_new_folder(index)] = identity
+}
+
+pub fn Roster.was_made(self, index: Int) -> Bool { @root.exists(made_path(index)) }
+
+pub fn Roster.forget_made(edit self, index: Int) {
+  @root.remove(made_path(index))
+  _ = @known.swap_remove(origins.of_new_folder(index))
+}
+
+fn Roster.expected(self, path: Str, stage: Int) -> Identity? {
+  @known.get(@origins.of(path, stage))
+}
+
+// Whether the job has a folder at `path` that can be told from others.
+pub fn Roster.knows(self, path: Str, stage: Int) -> Bool { @expected(path, stage) is not none }
+
+// Opens a folder for the job to change. Only the inode is compared, since on overlayfs a folder's
+// first change gives it a new time of creation.
+pub fn Roster.open(self, path: Str, stage: Int) -> io.Folder {
+  folder = open_below(@root, path)
+  if @expected(path, stage) is some(ours) and folder.stat()?.inode != ours.inode {
+    fail Obstacle { message: "another program has replaced {path}" }
+  }
+
+  folder
+}
+
+fn all_folders(root: io.Folder) -> Map<Identity, Text> {
+  var found = Map<Identity, Text>(), unread: List<Text> = [""]
+  while unread.pop() is some(path) {
+    folder = open_below(root, path)
+    found[identity_of(folder)] = path
+    for entry in folder.list() {
+      if entry.stat.kind is :folder and not disk.is_skipped(entry.name) {
+        unread.push(tree.join(path, entry.name))
+      }
+    }
+  }
+
+  found
+}
+
+// Searches the tree for the folder that belongs at `path`, and returns where it is.
+pub fn Roster.find(edit self, path: Str, stage: Int) -> Text? {
+  ours = try @expected(path, stage)
+
+  // An undo changes where folders are, but brings none into the tree that has left it.
+  if @last_seen is some(seen) and not seen.has(ours) { return none }
+  found = all_folders(@root)
+  now: Text? = found.get(ours)
+  @last_seen = found
+  now
+}
+
+// Fails if the folder that belongs at `path` is anywhere in the tree.
+pub fn Roster.check_has_gone(edit self, path: Str, stage: Int) {
+  if @find(path, stage) is some(now) {
+    fail Obstacle { message: "{path} has been renamed to {now}, so rename it back" }
+  }
+}
+
+// Opens a folder for an undo to change, or fails with what the user has to do first.
+pub fn Roster.reclaim(edit self, path: Str, stage: Int) -> io.Folder {
+  if @root.stat(path)?.kind == :folder {
+    present = open_below(@root, path)
+    if @expected(path, stage) is some(ours) and identity_of(present) != ours {
+      @check_has_gone(path, stage)
+    }
+
+    return present
+  }
+
+  _ = @reclaim(split_path(path).0, stage)  // It may be a folder above that was renamed.
+  @check_has_gone(path, stage)
+  fail Obstacle {
+    message: "{path} has gone, so put it back, or make an empty folder there if it's deleted",
+  }
+}
