@@ -99,7 +99,11 @@ None.
 - An undo needs each folder that the move made, moved or pruned, took something from or to, or
   changed a file in. It undoes the later steps before it stops at one, so the paths in its message
   are as the tree is then. A rename of any other folder doesn't stop it.
-- An undo knows dashboards only by their names. It stops if one that moved has gone.
+- An undo can't tell a deleted folder from one that was taken out of the tree, so it stops at both,
+  unless it only had to remove that folder. It accepts a stand-in that has nothing but folders and
+  settings files in it, and makes the folders that it needs below that one itself.
+- An undo knows dashboards only by their names. It stops if one that moved has gone, unless the
+  folder that it moved to has a stand-in.
 - A folder that was empty before the list is never emptied, even if something passes through it.
   Like a folder that's kept, it stops its parent from being emptied, so that parent gets no line.
 - A folder named .git or .rehome-journal counts as some other file in an emptied folder.

@@ -344,7 +344,12 @@ fn move_back(root: io.Folder, edit folders: Roster, index: Int, from: Str, to: S
         fail Obstacle { message: "{rule}, but it has been renamed to {now}" }
       }
 
-      fail Obstacle { message: "{rule}, so put it back, or an empty one if it's deleted" }
+      if not folders.is_stand_in(target) {
+        fail Obstacle { message: "{rule}, so put it back, or an empty one if it's deleted" }
+      }
+
+      // It was deleted with its parent, but earlier steps may need a folder in its place.
+      if is_known { new_folder.make(source, name_of(from)) }
     }
   }
 

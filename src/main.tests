@@ -2133,3 +2133,127 @@ test "whichever folder is renamed, and whenever, an undo is complete or names it
 
   expect times_stopped > 0
 }
+
+// Does what an undo asks about something that's been deleted, and returns the path that it gave.
+fn stand_in_for(outcome: CommandResult) -> Text {
+  obstacle = outcome.stderr.trim_prefix("rehome: an interrupted move can't be undone: ")
+  expect outcome.exit_code == 4 and obstacle.ends_with(" if it's deleted\n")
+  path = obstacle.trim_prefix("what moved has to be at either ").cut(' ').0
+  if path.ends_with(".dashboard") { write_file("t/{path}", "vat") } else { make_folder(path) }
+  path
+}
+
+fn dashboard_names() -> List<Text> {
+  names = snapshot().keys().map(path => Text(moves.split_path(path).1))
+  names.filter(name => name.ends_with(".dashboard"))
+}
+
+// The simulated disk reuses a deleted folder's inode, and has no times of creation to tell the next
+// one from it. A folder that's moved out of the tree looks like a deleted one on a disk with them.
+fn move_to_trash(path: Str) {
+  main_host().run_function(() => {
+    trash = io.Folder.open_or_create("trash")
+    io.Folder.open_to_edit("t").rename_new(path, moves.split_path(path).1, into: trash)
+  })
+}
+
+test "whichever folder is deleted after a kill, an empty one lets the undo finish" with scenarios {
+  set_time_limit(120s)
+  (name, is_inode_reused) = (overhauled_names[each(0..overhauled_names.size)], each(false, true))
+  at_first = snapshot_after(write_overhaul)
+  var operation = 0, is_over = false
+  while not is_over {
+    operation += 1
+    with_tree([], () => {
+      write_overhaul()
+      is_over = sim.pause_at_file_operation(operation, 1m, overhaul, sim.kill).1 is none
+      if not is_pending() { return }
+      deleted = path_named(name) else return
+      if is_inode_reused { remove_folder(deleted) } else { move_to_trash(deleted) }
+      survivors = dashboard_names()
+
+      // It only asks again about what the kill caught on its way out of that folder. But if it
+      // takes the empty one for the old one, it asks about each thing that it needs in there.
+      var outcome = recover()
+      for _ in 0..(if is_inode_reused { 4 } else { 2 }) {
+        if outcome == was_undone() { break }
+        _ = stand_in_for(outcome)
+        outcome = recover()
+      }
+
+      expect outcome == was_undone()
+      expect snapshot().all((path, found) => at_first.get(path) == found)
+      expect Set.of(dashboard_names()).has_all(Set.of(survivors))
+    })
+  }
+}
+
+test "one empty folder stands in for all that was deleted with it" with scenarios {
+  once_there("spare", write_overhaul, "move t moves", sim.kill, _ => {
+    for path in ["spare", "exec", "eu"] { move_to_trash(path) }
+    expect stand_in_for(recover()) == "exec"
+    expect stand_in_for(recover()) == "eu"
+    write_file("t/eu/settings.conf", "currency = EUR\n")
+    expect recover() == was_undone()
+    expect snapshot().keys().filter(path => path.starts_with("us/"))
+      == ["us/sales", "us/sales/q", "us/sales/q/settings.conf"]
+  })
+}
+
+test "an undo doesn't take a folder that's in use for one that has left the tree" with scenarios {
+  at_first = snapshot_after(write_sales)
+  once_there("eu/sales", write_sales, "move t moves", sim.kill, _ => {
+    move_to_trash("eu/sales")
+    write_file("t/eu/sales/{each("new.dashboard", "deep/notes.txt")}", "new")
+    as_found = snapshot()
+    advice = "so put that back, or make an empty one in its place if it's deleted"
+    expect recover() == cannot_undo("eu/sales isn't the folder that was there, {advice}")
+    expect snapshot() == as_found
+
+    remove_folder("eu/sales")
+    main_host().run_function(() => io.rename("trash/sales", "t/eu/sales"))
+    expect recover() == was_undone() and snapshot() == at_first
+  })
+}
+
+test "a copy of the tree with its journal is undone by names" with scenarios {
+  at_first = snapshot_after(write_overhaul)
+  once_there("spare", write_overhaul, "move t moves", sim.kill, _ => {
+    main_host().run_function(() => {
+      io.rename("t", "original")
+      (original, copied) = (io.Folder.open_to_read("original"), io.Folder.open_or_create("t"))
+      for entry in original.walk(enter: _ => true) {
+        if entry.stat.kind is :folder {
+          copied.make_folders(entry.name)
+        } else {
+          copied.save(entry.name, original.read(entry.name))
+        }
+      }
+    })
+
+    rename("spare", "other")
+    expect recover().stderr.contains("spare has gone")
+    rename("other", "spare")
+    expect recover() == was_undone() and snapshot() == at_first
+  })
+}
+
+fn write_takeover() {
+  write_sales()
+  write_file("moves", "eu -> us/")
+}
+
+test "a stand-in isn't taken for another deleted folder whose inode it gets" with scenarios {
+  once_there("us/eu", write_takeover, "move t moves", sim.kill, _ => {
+    inode = inode_at("t/us/eu")
+    remove_folder("us")
+    for n in 0..10 {
+      make_folder("empty{n}")
+      if inode_at("t/empty{n}") == inode { rename("empty{n}", "us") }
+    }
+
+    // The others have the inodes of us and sales, and the undo would take them for those.
+    for n in 0..10 { remove_folder("empty{n}") }
+    expect inode_at("t/us") == inode and recover() == was_undone()
+  })
+}

@@ -1,8 +1,9 @@
 // Knows the folders that a job needs, so that one that's been renamed is missed, and another that
 // has its name isn't taken for it. It keeps these files in the journal's folder:
 //
-//     folders   the identity of each old folder that the job needs
-//     made-N    that of the folder that the Nth step makes, from before it has its name
+//     folders      the identity of each old folder that the job needs
+//     made-N       that of the folder that the Nth step makes, from before it has its name
+//     stand-in-ID  a mark that an undo has accepted this folder in place of a deleted one
 //
 // Where `folders` is missing or was saved in another journal, as in a copy, it goes by names.
 import file_details
@@ -12,12 +13,18 @@ import unix { FileControl, FileInfo }
 import ./disk
 import ./journal { Job, Obstacle }
 import ./moves { split_path }
+import ./new_folder
 import ./origins { Origins }
+import ./settings_file
 import ./tree
 
 const saved_path = "{journal.folder}/folders"
 
 fn made_path(index: Int) -> Text { "{journal.folder}/made-{index}" }
+
+fn stand_in_path(identity: Identity) -> Text {
+  "{journal.folder}/stand-in-{identity.inode}-{identity.created else 0}"
+}
 
 // An inode's number is reused, but not with the same time of creation. The device is left out,
 // since its number can change when the machine restarts.
@@ -156,7 +163,9 @@ pub fn Roster.find(edit self, path: Str, stage: Int) -> Text? {
   found = all_folders(@root)
   now: Text? = found.get(ours)
   @last_seen = found
-  now
+
+  // On a disk with no times of creation, a stand-in can get a deleted folder's whole identity.
+  if @root.exists(stand_in_path(ours)) { none } else { now }
 }
 
 // Fails if the folder that belongs at `path` is anywhere in the tree.
@@ -166,20 +175,46 @@ pub fn Roster.check_has_gone(edit self, path: Str, stage: Int) {
   }
 }
 
-// Opens a folder for an undo to change, or fails with what the user has to do first.
+// If so, the user has said that the real one is deleted, with all that was in it.
+pub fn Roster.is_stand_in(self, folder: io.Folder) -> Bool {
+  @root.exists(stand_in_path(identity_of(folder)))
+}
+
+// Whether an undo can move the folder, or change its settings, without harm to anybody's files.
+fn is_unused(folder: io.Folder) -> Bool {
+  folder.walk(enter: _ => true).all(entry => {
+    entry.stat.kind is :folder or split_path(entry.name).1 == settings_file.name
+  })
+}
+
+fn Roster.open_if_ours(self, path: Str, stage: Int) -> io.Folder? {
+  if @root.stat(path)?.kind != :folder { return none }
+  present = open_below(@root, path)
+  if @expected(path, stage) is some(ours) and identity_of(present) != ours { none } else { present }
+}
+
+// Opens a folder for an undo to change, or fails with what the user has to do first. One that's
+// nowhere in the tree may only have been taken out of it, so the user has to supply a stand-in.
 pub fn Roster.reclaim(edit self, path: Str, stage: Int) -> io.Folder {
-  if @root.stat(path)?.kind == :folder {
-    present = open_below(@root, path)
-    if @expected(path, stage) is some(ours) and identity_of(present) != ours {
-      @check_has_gone(path, stage)
-    }
+  if @open_if_ours(path, stage) is some(ours) { return ours }
 
-    return present
-  }
-
-  _ = @reclaim(split_path(path).0, stage)  // It may be a folder above that was renamed.
+  (above, name) = split_path(path)
+  parent = @reclaim(above, stage)  // It may be a folder above that was renamed or deleted.
   @check_has_gone(path, stage)
-  fail Obstacle {
-    message: "{path} has gone, so put it back, or make an empty folder there if it's deleted",
+  if not parent.exists(name) and @is_stand_in(parent) { new_folder.make(parent, name) }
+  if parent.stat(name)?.kind != :folder {
+    advice = "so put it back, or make an empty folder there if it's deleted"
+    fail Obstacle { message: "{path} has gone, {advice}" }
   }
+
+  other = parent.subfolder(name)
+  if @is_stand_in(other) { return other }
+  if not is_unused(other) {
+    advice = "so put that back, or make an empty one in its place if it's deleted"
+    fail Obstacle { message: "{path} isn't the folder that was there, {advice}" }
+  }
+
+  parent.sync()
+  @root.save(stand_in_path(identity_of(other)), "")
+  other
 }
