@@ -6,3 +6,4 @@ limits src/main.stet
   may read anything
   may edit $1
   only src/links may use system.any_path
+  only src/new_folder may use ProcessControl.umask

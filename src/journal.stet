@@ -7,7 +7,6 @@
 //
 //     job       what's being done
 //     old-N     the original of the Nth settings file, which was renamed to here
-//     like-N    an empty file with the permissions that the Nth settings file is to have
 //     move-N    a mark that the Nth step has begun, so all the earlier ones have finished
 //     pruned-N  the Nth folder to prune, which was renamed to here
 //     file-N    that folder's settings file
@@ -22,6 +21,7 @@ import io
 import json { Json }
 import ./moves { split_path }
 import ./new_folder
+import ./origins { Origins }
 import ./roster { Roster }
 import ./settings_file
 import ./tree
@@ -66,7 +66,6 @@ pub Obstacle is Shown {
 }
 
 fn original_path(index: Int) -> Text { "{folder}/old-{index}" }
-fn template_path(index: Int) -> Text { "{folder}/like-{index}" }
 fn mark_path(index: Int) -> Text { "{folder}/move-{index}" }
 fn pruned_path(index: Int) -> Text { "{folder}/pruned-{index}" }
 fn pruned_file_path(index: Int) -> Text { "{folder}/file-{index}" }
@@ -244,6 +243,18 @@ fn prune_folders(root: io.Folder, edit folders: Roster, job: Job) -> Map<Text, T
   kept
 }
 
+// The late edits, with the paths that their sources of permissions have by then. A copy of those
+// made earlier wouldn't do, since the user may not be able to give a file in the journal its group.
+fn with_moved_sources(job: Job, places: Origins) -> List<Edit> {
+  var originals = Map<Text, Text>()
+  for index, change in job.edits { originals[change.path] = original_path(index) }
+
+  job.late_edits.map(change => Edit {
+    ..change,
+    permissions_from: originals.get(change.source()) else places.last_path(change.source()),
+  })
+}
+
 // Does the job, but doesn't commit it. If this fails, call `undo`. Returns the folders that it
 // couldn't prune, each with the reason.
 pub fn apply(root: io.Folder, job: Job) -> Map<Text, Text> {
@@ -251,14 +262,6 @@ pub fn apply(root: io.Folder, job: Job) -> Map<Text, Text> {
   root.make_folders(folder, mode: 0o700)
   var folders = roster.record(root, job)
   root.save(job_path, json.encode(job))
-
-  // The file that a late edit takes its permissions from may have moved or gone by then.
-  var late_edits = List<Edit>()
-  for at, change in job.late_edits {
-    template = template_path(job.edits.size + at)
-    write_like(root, change.source(), root, template, "")
-    late_edits.push(Edit { ..change, permissions_from: template })
-  }
 
   replace_files(root, folders, job.early())
   for index, step in job.steps {
@@ -268,7 +271,8 @@ pub fn apply(root: io.Folder, job: Job) -> Map<Text, Text> {
     }
   }
 
-  if not late_edits.is_empty() {
+  if not job.late_edits.is_empty() {
+    late_edits = with_moved_sources(job, folders.origins)
     check_spare_names(root, late_edits)
     mark(root, job.steps.size)
     replace_files(root, folders, Batch { ..job.late(), edits: late_edits })
@@ -375,6 +379,7 @@ fn remove_made(edit folders: Roster, parent: io.Folder, path: Str, stage: Int) {
 
 fn remove_new_folder(edit folders: Roster, index: Int, path: Str) {
   (parent, draft) = (folders.reclaim(parent_of(path), index), folder_draft_name(index))
+  new_folder.remove_mold(parent, draft)
   if parent.exists(draft) {
     // While the draft is there, whatever has the folder's name is somebody else's.
     folders.forget_made(index)

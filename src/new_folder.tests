@@ -1,6 +1,7 @@
-import system { FakeDisk }
+import system { Disks, FakeDisk }
+import unix { FakeProcess }
 
-with Fs, Disk, FileInfo, FileControl = FakeDisk.new()
+with Fs, Disk, Disks, FileInfo, FileControl = FakeDisk.new(), ProcessControl = FakeProcess.new()
 
 fn permissions_of(path: Path) -> (Int, Int, Int) {
   found = file_details.metadata(path, follow: false) else panic("it was made")
@@ -35,4 +36,27 @@ test "a new folder gets as much of a colleague's permissions as a created file d
   root.stage("file", "", at: "created")
   make(root, "new")
   expect permissions_of("t/new") == permissions_of("t/created")
+}
+
+// test/groups.sh tries what the mold is for, since the simulated disk never clears the bit.
+test "a folder from a mold has its mode whatever the umask, and a crash leaves nothing else" {
+  io.make_folders("t")
+  root = io.Folder.open_to_edit("t")
+  Fs.default_umask = each(0, 0o077, 0o777)
+  changes = each(0..=12)
+  Disk.power_loss_after = changes
+  is_done = {
+    make_in_mold(root, "new", 0o1770)
+    true
+  } catch _ {
+    false
+  }
+
+  if changes == 12 { expect is_done }
+  Disk.restart(each(0..6))
+  after = io.Folder.open_to_edit("t")
+  remove_mold(after, "new")
+  if is_done or not after.list_names().is_empty() {
+    expect after.list_names() == ["new"] and permissions_of("t/new").0 == 0o1770
+  }
 }

@@ -9,19 +9,25 @@ import ./tree
 // The step at `index` brings this to some name.
 data Arrival { index: Int, origin: Text }
 
-// Each list is in the order of the steps, and goes by its folder's origin and the name in that.
-pub type Origins { arrivals: Map<(Text, Text), List<Arrival>> }
+// A folder's origin, and a name in that folder.
+type Place = (Text, Text)
+
+pub type Origins {
+  arrivals: Map<Place, List<Arrival>> = Map(),  // in the order of the steps
+  last_places: Map<Text, Place> = Map(),        // of all that the steps move or make
+}
 
 // No real path has a zero byte.
 pub fn of_new_folder(index: Int) -> Text { "\u{0}{index}" }
 pub fn is_new(origin: Str) -> Bool { origin.starts_with("\u{0}") }
 
 pub fn Origins.new(steps: [Step]) -> Origins {
-  var found = Origins { arrivals: Map() }
+  var found = Origins {}
   for index, step in steps {
     origin = if step.from is some(from) { found.of(from, index) } else { of_new_folder(index) }
     (parent, name) = split_path(step.to)
     place = (found.of(parent, index), Text(name))
+    found.last_places[origin] = place
     found.arrivals.get_or_insert(place, []).push(Arrival { index, origin })
   }
 
@@ -38,7 +44,16 @@ pub fn Origins.of(self, path: Str, stage: Int) -> Text {
   origin
 }
 
-fn Origins.last_arrival(self, place: (Text, Text), stage: Int) -> Text? {
+fn Origins.last_arrival(self, place: Place, stage: Int) -> Text? {
   arrivals = try @arrivals.get(place)
   arrivals[..arrivals.partition_point(each => each.index < stage)].last()?.origin
+}
+
+// Where the steps leave what has this origin.
+pub fn Origins.last_path(self, origin: Str) -> Text {
+  if origin.is_empty() { return "" }
+  if @last_places.get(origin) is some((parent, name)) { return tree.join(@last_path(parent), name) }
+
+  (parent, name) = split_path(origin)
+  tree.join(@last_path(parent), name)
 }

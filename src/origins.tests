@@ -41,4 +41,6 @@ test "every path has the origin that plain renaming gives it" {
   for stage, paths in stages {
     for path, origin in paths { expect found.of(path, stage) == origin }
   }
+
+  for path, origin in stages[steps.size] { expect found.last_path(origin) == path }
 }

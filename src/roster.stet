@@ -61,7 +61,7 @@ fn open_below(root: io.Folder, path: Str) -> io.Folder {
 // A path here is as the job leaves it at the stage that's passed with it (see origins.stet).
 pub type Roster {
   root: read io.Folder,
-  origins: Origins,
+  pub readonly origins: Origins,
   pub readonly goes_by_names: Bool,
   known: Map<Text, Identity> = Map(),
   last_seen: Map<Identity, Text>? = none,  // all the tree's folders, once one has been searched for

@@ -38,9 +38,12 @@ END
   diff /dev/null err
 done
 
+# This skips any launcher, which can take longer than the rest of the test.
+python=$(python3 -c 'import sys; print(sys.executable)')
+
 # Gives eu an ACL of this kind, in which another group has these rights.
 set_acl() {
-  python3 -c '
+  "$python" -S -c '
 import os, struct, sys
 entries = [(1, 7, -1), (4, 1, -1), (8, int(sys.argv[2]), 4343), (16, 7, -1), (32, 0, -1)]
 acl = struct.pack("<I", 2) + b"".join(struct.pack("<HHi", *entry) for entry in entries)
@@ -49,7 +52,7 @@ os.setxattr("t/eu", "system.posix_acl_" + sys.argv[1], acl)' "$@"
 
 # Fails unless each file or folder has the mode, owner, group and ACLs of the first.
 expect_like() {
-  python3 -c '
+  "$python" -S -c '
 import os, sys
 def permissions(path):
     found = os.stat(path)
