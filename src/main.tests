@@ -2257,3 +2257,23 @@ test "a stand-in isn't taken for another deleted folder whose inode it gets" wit
     expect inode_at("t/us") == inode and recover() == was_undone()
   })
 }
+
+test "a list that's run from the top moves and prunes as usual" with scenarios {
+  files: List<(Str, [u8])> = [
+    ("settings.conf", "root\ncurrency = USD\n"),
+    ("eu/settings.conf", "currency = EUR\n"),
+    ("us/sales/q1.dashboard", "q1"),
+  ]
+  scenarios.run(main, autostart: false, files: files, () => {
+    expect run_command("move . - --prune", input: "us/sales -> eu/\n") == CommandResult {
+      stdout: """
+        move us/sales -> eu/sales
+        prune us
+        create eu/sales/settings.conf
+          + currency = USD
+        1 move, 1 settings file touched, 0 dashboards changed
+
+        """,
+    }
+  })
+}
