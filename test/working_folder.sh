@@ -52,3 +52,44 @@ exit 4
 END
 run_from t/eu recover .. | grep -qx 'exit 0'
 [ "$(ls t/us/sales)" = q1.dashboard ]
+
+# Wherever it's run from, and however the tree is named, a dry run says just what the real one
+# does. That's what a run from outside says, unless it says to run from elsewhere.
+odd_name=$(printf 'caf\351')
+ln -s t alias
+make_deep_tree() {
+  make_tree
+  mkdir -p "t/us/$odd_name/.git" t/us/east t/usa
+  touch "t/us/$odd_name/a.dashboard" t/us/east/b.dashboard t/usa/c.dashboard
+}
+
+for list in 'us -> eu/' 'us -> away\naway -> us' 'usa -> us/\nus/usa/c.dashboard -> /' \
+  'us/east/b.dashboard -> /\nus/sales -> /' 'new x\nus/sales/q1.dashboard -> x/'; do
+  printf "$list\n" > moves
+  make_deep_tree
+  run_from . move t moves --prune > outside
+  for folder in . us usa eu us/sales us/east "us/$odd_name" "us/$odd_name/.git"; do
+    for top in t alias; do
+      echo "$list, from $folder, as $top"
+      make_deep_tree
+      run_from "t/$folder" move "$here/$top" "$here/moves" --prune --dry-run > dry
+      run_from "t/$folder" move "$here/$top" "$here/moves" --prune > real
+      diff dry real
+
+      # The list is hindered just if a run from outside takes that folder away at some point.
+      if grep -E '^(move|prune) ' outside | cut -d ' ' -f 2 | while read -r gone; do
+        case "$folder/" in "$gone/"*) echo "$gone" ;; esac
+      done | grep -q .; then
+        grep -q 'run rehome from elsewhere' real
+      else
+        diff outside real
+      fi
+    done
+  done
+done
+
+# A working folder that has been deleted hinders nothing.
+make_tree
+echo 'us/sales -> eu/' > moves
+mkdir t/us/sales/gone
+(cd t/us/sales/gone && rmdir ../gone && "$PROGRAM" move "$here/t" "$here/moves") > out
