@@ -42,7 +42,7 @@ None.
   that key. If they differ, the one whose last move is earliest counts. It inherits all other keys,
   and has to obey locks.
 - A list is refused if a dashboard would still lose a setting that it keeps. Broken locks are
-  reported first, then such settings, and then links.
+  reported first, then such settings, then links, and then a move of the working folder.
 - A new folder can't be moved or renamed by the list that makes it, but a folder above it can.
 - The line `new ->` is taken for an unfinished move. `new ->/` makes a folder of that name.
 - Inheriting a key that the moved folder itself locks is refused, if the value would change.
@@ -109,7 +109,8 @@ None.
 - A folder named .git or .rehome-journal counts as some other file in an emptied folder.
 - A link needs every folder that its route enters after the moves, even one that it leaves again by
   `..`. A link that was broken before the list needs none.
-- One reason is given for each folder that's kept, and another file in it comes first.
+- One reason is given for each folder that's kept, and another file in it comes first. Being the
+  working folder comes last, since running from elsewhere wouldn't mend the others.
 - An emptied folder is also kept if the system won't let it or its settings file be removed, or if
   another program puts some other file in it meanwhile, adds a comment or is seen to have the
   settings file open for writing. A failing disk undoes the whole list.

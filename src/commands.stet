@@ -12,6 +12,7 @@ import ./plan
 import ./prune { EmptiedFolders }
 import ./report
 import ./tree { Id, Tree }
+import ./working_folder
 
 pub table Outcome | exit_code: u8 {
   refused         | 1
@@ -46,12 +47,12 @@ fn uninterrupted<E>(change: fn() fails E) {
   sockets.ignore_signals([:int, :term, :hup, :quit], change)
 }
 
-fn undo_interrupted_move(root: io.Folder) {
+fn undo_interrupted_move(root: io.Folder, working: Text?) {
   // A pending job shows that this is the top, whose own file it may have set aside.
   was_pending = journal.is_pending(root)
   if not was_pending { disk.check_top(root) }
 
-  uninterrupted(() => journal.undo(root)) catch e {
+  uninterrupted(() => journal.undo(root, working)) catch e {
     fail Failure { outcome: :unfinished, message: "an interrupted move can't be undone: {e}" }
   }
 
@@ -194,6 +195,14 @@ fn job_for(list: [Move], files: [FileChange], take prunes: List<Prune>) -> Job {
   }
 }
 
+// The working folder's path is the same for every line up to the first that would move it.
+fn check_working_folder(list: [Move], working: Str?) {
+  for move in list {
+    reason = working_folder.obstacle(working, move.from else continue) else continue
+    fail Failure { outcome: :refused, message: "line {move.line_number}: {reason}" }
+  }
+}
+
 fn explain_kept(emptied: EmptiedFolders) {
   for _, folder in emptied {
     if folder.why_kept is some(reason) { warn("{folder.path} is kept, since {reason}") }
@@ -253,7 +262,7 @@ pub fn move_folders(top: Path, list: [Move], is_dry_run: Bool, should_prune: Boo
   }
 
   // The job only prunes what was found for these moves and links, and nothing without --prune.
-  claim before prune.find(start, moved, needed) {
+  claim before prune.find(start, moved, needed, _) {
     any links.check(_, _, a, b, _, has_needed) returned found {
       has_needed and identical((a, b, found.needed), (start, moved, needed))
     }
@@ -270,8 +279,9 @@ pub fn move_folders(top: Path, list: [Move], is_dry_run: Bool, should_prune: Boo
 
   // The report has the folders that really were pruned, and their files.
   claim before changes.of_pruned(start, moved, chosen) {
-    not should_prune
-      or any prune.find(a, b, _) returned made { identical((a, b, made), (start, moved, chosen)) }
+    not should_prune or any prune.find(a, b, _, _) returned made {
+      identical((a, b, made), (start, moved, chosen))
+    }
   }
 
   claim before report.moves_made(_, emptied, _, _) {
@@ -300,7 +310,8 @@ pub fn move_folders(top: Path, list: [Move], is_dry_run: Bool, should_prune: Boo
 
   root = if is_dry_run { io.Folder.open_to_read(top) } else { io.Folder.open_to_edit(top) }
   var lock: io.Lock? = root.lock(shared: is_dry_run)
-  if not is_dry_run { undo_interrupted_move(root) }
+  working = working_folder.find(top)
+  if not is_dry_run { undo_interrupted_move(root, working) }
 
   before = read_settled_tree(root)
   moved = layout.arrange(before, list)
@@ -325,8 +336,9 @@ pub fn move_folders(top: Path, list: [Move], is_dry_run: Bool, should_prune: Boo
     fail Failure { outcome: :refused, message, details: harmed }
   }
 
+  check_working_folder(list, working)
   dashboards = changes.of_dashboards(before, moved, after)
-  planned = if should_prune { prune.find(before, moved, needed) } else { EmptiedFolders() }
+  planned = if should_prune { prune.find(before, moved, needed, working) } else { EmptiedFolders() }
   removals = changes.of_pruned(before, moved, planned)
   if is_dry_run or list.is_empty() {
     lock = none
@@ -360,5 +372,5 @@ pub fn show(top: Path) {
 pub fn recover(top: Path) {
   root = io.Folder.open_to_edit(top)
   _lock = root.lock()
-  undo_interrupted_move(root)
+  undo_interrupted_move(root, working_folder.find(top))
 }

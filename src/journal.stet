@@ -333,6 +333,7 @@ fn move_back(root: io.Folder, edit folders: Roster, index: Int, from: Str, to: S
   match (source.stat(name_of(from)), target.stat(name_of(to))) {
     (none, some(_)) => {
       ours: io.Folder? = if is_known { folders.reclaim(to, index + 1) } else { none }
+      folders.check_can_rename(to)
       rename(target, to, source, from, ours)
     }
     // A killed run may have moved it back without syncing.
@@ -479,12 +480,12 @@ fn Edit.is_written(self, contents: List<u8>?) -> Bool {
 }
 
 // Undoes the pending job, if there is one, and removes the journal. It's safe to run again after a
-// failure or a crash.
-pub fn undo(root: io.Folder) {
+// failure or a crash. `working` is the working folder's path, if the job may have moved that.
+pub fn undo(root: io.Folder, working: Text? = none) {
   if not root.exists(folder) { return }
 
   if read_saved<Job>(root, job_path) is some(job) {
-    var folders = roster.load(root, job)
+    var folders = roster.load(root, job, working)
 
     // A killed run may have removed a mark without syncing.
     root.sync(folder)

@@ -81,8 +81,8 @@ fn occupied(folders: [Folder]) -> List<Bool> {
 
 // Pruning mustn't lose anything but plain settings that no dashboard uses. `link` is one that needs
 // the folder.
-fn reason_to_keep(folder: Folder, path: Str, link: Str?) -> Text? {
-  claim (result is not none) == (has_keepsakes(folder) or link is not none)
+fn reason_to_keep(folder: Folder, path: Str, link: Str?, is_working: Bool) -> Text? {
+  claim (result is not none) == (has_keepsakes(folder) or link is not none or is_working)
 
   if folder.other_names.first() is some(name) { return "{tree.join(path, name)} is in it" }
 
@@ -92,7 +92,9 @@ fn reason_to_keep(folder: Folder, path: Str, link: Str?) -> Text? {
   }
 
   if folder.text is some(text) and settings_file.has_comment(text) { return "{file} has a comment" }
-  link.map(name => "the link {name} leads to it or through it")
+  if link is some(name) { return "the link {name} leads to it or through it" }
+  if not is_working { return none }
+  "it's the working folder: run rehome from elsewhere to prune such a folder"
 }
 
 // Leaves out each folder that has a subfolder that stays.
@@ -119,8 +121,9 @@ fn without_holders(shape: Tree, take candidates: EmptiedFolders) -> EmptiedFolde
   candidates
 }
 
-// `needed` has the folders that a link needs, each with such a link's path.
-pub fn find(before: Tree, moved: Layout, needed: Map<Id, Text>) -> EmptiedFolders {
+// `needed` has the folders that a link needs, each with such a link's path. `working` is the
+// working folder's path.
+pub fn find(before: Tree, moved: Layout, needed: Map<Id, Text>, working: Text?) -> EmptiedFolders {
   claim every id: Id {
     result.has(id)
       == (is_vacated(before, moved, id) and has_only_pruned_children(moved.shape, result, id))
@@ -128,7 +131,8 @@ pub fn find(before: Tree, moved: Layout, needed: Map<Id, Text>) -> EmptiedFolder
 
   claim every id, folder in result {
     folder.path.bytes == path_of(moved.shape, id)
-      and is_pruned(result, id) == not (has_keepsakes(moved.shape.folders[id]) or needed.has(id))
+      and is_pruned(result, id)
+        == not (has_keepsakes(moved.shape.folders[id]) or needed.has(id) or working == folder.path)
   }
 
   claim are_hollow(moved.shape, result)
@@ -143,7 +147,7 @@ pub fn find(before: Tree, moved: Layout, needed: Map<Id, Text>) -> EmptiedFolder
     history = moved.histories[id]
     if folder.parent is none or history.is_moved or not was_occupied[history.origin] { continue }
     if not folder.dashboards.is_empty() { continue }
-    why_kept = reason_to_keep(folder, paths[id], needed.get(id))
+    why_kept = reason_to_keep(folder, paths[id], needed.get(id), working == paths[id])
     candidates[id] = Emptied { path: paths[id], why_kept }
   }
 

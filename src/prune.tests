@@ -3,7 +3,7 @@ import ./samples { tree_of }
 
 fn fates(folders: [(Str, Str)], text: Str) -> List<Text> {
   before = tree_of(folders)
-  find(before, layout.arrange(before, moves.parse(text)), Map()).map((_, folder) => {
+  find(before, layout.arrange(before, moves.parse(text)), Map(), none).map((_, folder) => {
     if folder.why_kept is some(reason) { "keep {folder.path}: {reason}" } else { folder.path }
   })
 }

@@ -17,6 +17,7 @@ import ./new_folder
 import ./origins { Origins }
 import ./settings_file
 import ./tree
+import ./working_folder
 
 const saved_path = "{journal.folder}/folders"
 
@@ -63,6 +64,7 @@ pub type Roster {
   root: read io.Folder,
   pub readonly origins: Origins,
   pub readonly goes_by_names: Bool,
+  working: Text? = none,  // the working folder's path
   known: Map<Text, Identity> = Map(),
   last_seen: Map<Identity, Text>? = none,  // all the tree's folders, once one has been searched for
 }
@@ -93,8 +95,8 @@ fn Roster.add(edit self, path: Str, stage: Int) {
   }
 }
 
-pub fn load(root: io.Folder, job: Job) -> Roster {
-  by_names = Roster { root, origins: Origins(job.steps), goes_by_names: true }
+pub fn load(root: io.Folder, job: Job, working: Text?) -> Roster {
+  by_names = Roster { root, origins: Origins(job.steps), goes_by_names: true, working }
   saved = journal.read_saved<Saved>(root, saved_path) else return by_names
   if saved.journal != identity_of(root.subfolder(journal.folder)) { return by_names }
 
@@ -137,6 +139,10 @@ pub fn Roster.open(self, path: Str, stage: Int) -> io.Folder {
   }
 
   folder
+}
+
+pub fn Roster.check_can_rename(self, path: Str) {
+  if working_folder.obstacle(@working, path) is some(message) { fail Obstacle { message } }
 }
 
 fn all_folders(root: io.Folder) -> Map<Identity, Text> {

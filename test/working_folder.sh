@@ -88,8 +88,12 @@ for list in 'us -> eu/' 'us -> away\naway -> us' 'usa -> us/\nus/usa/c.dashboard
   done
 done
 
-# A working folder that has been deleted hinders nothing.
-make_tree
+# A working folder that has been deleted still holds back the ones above it, and no other.
 echo 'us/sales -> eu/' > moves
-mkdir t/us/sales/gone
-(cd t/us/sales/gone && rmdir ../gone && "$PROGRAM" move "$here/t" "$here/moves") > out
+for folder in us/sales eu; do
+  make_tree
+  mkdir -p "t/$folder/gone/too"
+  (cd "t/$folder/gone/too" && rm -r ../../gone && "$PROGRAM" move "$here/t" "$here/moves") \
+    > out 2> err || echo "$folder $?" >> refused
+done
+[ "$(cat refused)" = 'us/sales 1' ]
