@@ -2277,3 +2277,25 @@ test "a list that's run from the top moves and prunes as usual" with scenarios {
     }
   })
 }
+
+test "a chmod or a chgrp of a file that's being rewritten undoes the move" with scenarios {
+  mine = each(Permissions { mode: 0o600 }, Permissions { mode: 0o644, group: 50 })
+  path = "t/us/sales/settings.conf"
+  var operation = 0, is_there = false
+  while not is_there {
+    operation += 1
+    with_company(() => {
+      (outcome, found) = sim.pause_at_file_operation(operation, 1m, move_sales, _ => {
+        if (read_file("{path}.rehome-draft") else "").is_empty() { return false }
+        set_permissions(path, mine)
+        true
+      })
+
+      is_there = found else panic("no draft was written")
+      if not is_there { return }
+      expect outcome
+        == failure(3, "another program is changing us/sales/settings.conf; nothing was moved")
+      expect permissions_of(path) == mine
+    })
+  }
+}
