@@ -2299,3 +2299,76 @@ test "a chmod or a chgrp of a file that's being rewritten undoes the move" with 
     })
   }
 }
+
+test "permissions that are set at any point of a move or its undo are kept" with scenarios {
+  set_time_limit(120s)
+  mine = each(
+    Permissions { mode: 0o600 },
+    Permissions { mode: 0o644, group: 50 },
+    Permissions { mode: 0o644, user: 1000 },
+  )
+  (name, timing) = (each("q", "eu", "sales"), each(Timing.all))  // rewritten, untouched, created
+  last_pending = if timing is :during_undo { once_overhauled() } else { 0 }
+  var operation = 0, is_over = false
+  while not is_over {
+    operation += 1
+    with_tree([], () => {
+      write_overhaul()
+      (outcome, was_set) = meet(timing, operation, last_pending, () => {
+        path = settings_file_in(name)
+        if read_file(path) is none { return false }
+        set_permissions(path, mine)
+        true
+      })
+
+      is_over = was_set is none
+      if was_set != true { return }
+      expect outcome.exit_code is 0 | 3
+      is_undone = inode_at("t/us") is not none
+      expect permissions_of(settings_file_in(name))
+        == if name == "sales" and is_undone { none } else { mine }
+    })
+  }
+}
+
+fn settings_file_in(name: Str) -> Text {
+  "t/{path_named(name) else panic("no move takes it away")}/settings.conf"
+}
+
+// The other name reaches the original even in the journal, as a program that has it open can.
+fn write_linked_overhaul() {
+  write_overhaul()
+  main_host().run_function(() => file_details.make_hard_link("t/us/sales/q/settings.conf", "other"))
+}
+
+test "a chmod that reaches a file after it was set aside undoes the move" with scenarios {
+  mine = Permissions { mode: 0o600 }
+  once_there(
+    "spare",
+    write_linked_overhaul,
+    "move t moves",
+    _ => set_permissions("other", mine),
+    outcome => {
+      expect outcome
+        == failure(3, "another program is changing us/sales/q/settings.conf; nothing was moved")
+      expect permissions_of("t/us/sales/q/settings.conf") == mine
+    },
+  )
+}
+
+fn write_read_only_overhaul() {
+  write_overhaul()
+  set_permissions("t/us/sales/q/settings.conf", Permissions { mode: 0o444 })
+}
+
+test "an undo asks about new permissions that it can't give the original" with scenarios {
+  once_there("spare", write_read_only_overhaul, "move t moves", sim.kill, _ => {
+    (path, mine) = ("us/sales/q/settings.conf", Permissions { mode: 0o400 })
+    set_permissions("t/eu/sales/q/settings.conf", mine)
+    expect recover()
+      == cannot_undo("{path} has new permissions that its original can't take, so move it away")
+    expect permissions_of("t/{path}") == mine
+    remove_file("t/{path}")
+    expect recover() == was_undone()
+  })
+}
