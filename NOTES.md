@@ -22,6 +22,7 @@ None.
 13. Overrides, lifts and refusals don't depend on `--prune`, so whatever stays ends the same.
 14. An undo that says all was put back leaves none of the move's overrides or new folders in the
     tree.
+15. Permissions that I set during a run are never silently reversed.
 
 ## Other rules
 - The files have the format that README.md gives. Dashboards are opaque, and only folders have
@@ -95,6 +96,8 @@ None.
 - An undo never overwrites an edit, and never leaves the move's overrides in an edited file. It
   stops to ask about a file that the move creates, rewrites or removes, if that was edited since,
   or is a new file that's open for writing. One that holds just what the move wrote is the move's.
+- A file's permissions are its mode, group, owner and ACL. A change to those of a file that the
+  move removes can undo the move too. An undo removes a created file whatever its permissions are.
 - An undo stops to ask about a new folder that somebody else has put anything in.
 - An undo needs each folder that the move made, moved or pruned, took something from or to, or
   changed a file in. It undoes the later steps before it stops at one, so the paths in its message

@@ -71,6 +71,7 @@ fn apply_and_check(
     fail journal.Obstacle { message: "another program changed the tree meanwhile" }
   }
 
+  journal.check_originals(root)
   journal.check_pruned(root)
   emptied
 }

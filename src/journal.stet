@@ -7,6 +7,7 @@
 //
 //     job       what's being done
 //     old-N     the original of the Nth settings file, which was renamed to here
+//     modes     the permissions of each original, and of the file that replaces it
 //     move-N    a mark that the Nth step has begun, so all the earlier ones have finished
 //     pruned-N  the Nth folder to prune, which was renamed to here
 //     file-N    that folder's settings file
@@ -22,12 +23,14 @@ import json { Json }
 import ./moves { split_path }
 import ./new_folder
 import ./origins { Origins }
+import ./permissions { Permissions }
 import ./roster { Roster }
 import ./settings_file
 import ./tree
 
 pub const folder = ".rehome-journal"
 const job_path = ".rehome-journal/job"
+const modes_path = ".rehome-journal/modes"
 
 // The paths are from before the moves, except for a late edit's own. A text of none means that
 // there's no file.
@@ -57,6 +60,15 @@ pub Job is Json {
   is_saved = true
   steps as "renames"
 }
+
+// The permissions that a file had when its draft was written, and those that the draft was given.
+// Any others that either of them is found with were set by somebody else.
+data Modes { path: Text, original: Permissions, draft: Permissions? }
+
+// By the edits' numbers.
+data SavedModes { by_index: Map<Int, Modes> }
+
+SavedModes is Json { is_saved = true }
 
 // Something other than the disk is in the way.
 pub data Obstacle { message: Text }
@@ -109,6 +121,10 @@ fn is_untouched(root: io.Folder, path: Str, text: Str) -> Bool {
   }
 }
 
+fn being_changed(path: Str) -> Obstacle {
+  Obstacle { message: "another program is changing {path}" }
+}
+
 fn Edit.source(self) -> Text { @permissions_from else @path }
 
 // Writes a new file in `home`, with the permissions of `source`.
@@ -117,18 +133,34 @@ fn write_like(root: io.Folder, source: Str, home: io.Folder, name: Str, text: St
 
   // The mode only applies if the source has gone, and then the file isn't used.
   root.stage(source, text, at: name, mode: 0o600, durable: false, drafts: home)
-  if was is none or root.stat(source) != was {
-    fail Obstacle { message: "another program is changing {source}" }
+  if was is none or root.stat(source) != was { fail being_changed(source) }
+}
+
+// Writes the draft, unless the file is to be removed. Returns none if there's no file yet.
+fn prepare(root: io.Folder, home: io.Folder, change: Edit) -> Modes? {
+  original = permissions.of(home, change.name())
+  if change.new_text is some(text) {
+    write_like(root, change.source(), home, change.draft_name(), text)
+  }
+
+  if change.old_text is none { return none }
+  Modes {
+    path: change.path,
+    original: original else fail being_changed(change.path),
+    draft: permissions.of(home, change.draft_name()),
   }
 }
 
-fn replace_file(root: io.Folder, home: io.Folder, index: Int, change: Edit) {
+fn check_original(root: io.Folder, index: Int, modes: Modes) {
+  if permissions.of(root, original_path(index)) != modes.original { fail being_changed(modes.path) }
+}
+
+fn replace_file(root: io.Folder, home: io.Folder, index: Int, change: Edit, modes: Modes?) {
   if change.old_text is some(text) {
     original = original_path(index)
     home.rename_new(change.name(), original, durable: false, into: root)
-    if not is_untouched(root, original, text) {
-      fail Obstacle { message: "another program is changing {change.path}" }
-    }
+    if not is_untouched(root, original, text) { fail being_changed(change.path) }
+    if modes is some(expected) { check_original(root, index, expected) }
   }
 
   if change.new_text is not none {
@@ -189,17 +221,22 @@ fn check_spare_names(root: io.Folder, edits: [Edit]) {
 }
 
 fn replace_files(root: io.Folder, folders: Roster, batch: Batch) {
-  var drafts = List<Text>()
-  for change in batch.edits {
-    text = change.new_text else continue
+  var drafts = List<Text>(), modes = Map<Int, Modes>()
+  for at, change in batch.edits {
     home = folders.open(change.folder(), batch.stage)
-    write_like(root, change.source(), home, change.draft_name(), text)
-    drafts.push(tree.join(change.folder(), change.draft_name()))
+    if prepare(root, home, change) is some(found) { modes[batch.first_index + at] = found }
+    if change.new_text is not none { drafts.push(tree.join(change.folder(), change.draft_name())) }
+  }
+
+  // Late edits have no originals, so this is only saved once.
+  if not modes.is_empty() {
+    root.save(modes_path, json.encode(SavedModes { by_index: modes }))
   }
 
   root.sync_all(drafts)
   for at, change in batch.edits {
-    replace_file(root, folders.open(change.folder(), batch.stage), batch.first_index + at, change)
+    (home, index) = (folders.open(change.folder(), batch.stage), batch.first_index + at)
+    replace_file(root, home, index, change, modes.get(index))
   }
 
   root.sync_all(edited_folders(batch.edits))
@@ -291,6 +328,16 @@ pub fn check_pruned(root: io.Folder) {
   if pruned_folders(root).any(path => not root.list_names(path).is_empty()) {
     fail Obstacle { message: "another program is using a folder that was to be pruned" }
   }
+}
+
+fn saved_modes(root: io.Folder) -> Map<Int, Modes> {
+  read_saved<SavedModes>(root, modes_path)?.by_index else Map()
+}
+
+// Fails unless the originals still have their permissions. A program that has one open can change
+// them.
+pub fn check_originals(root: io.Folder) {
+  for index, modes in saved_modes(root) { check_original(root, index, modes) }
 }
 
 fn not_empty(path: Str) -> Obstacle {
@@ -422,8 +469,22 @@ fn Edit.edited_since(self) -> Obstacle {
   Obstacle { message: "{@path} has been edited since, so move it out of the way" }
 }
 
-// Removes the new file if it has been set aside, or puts it back if somebody has touched it.
-fn discard_set_aside(home: io.Folder, change: Edit) {
+// If somebody has set the permissions of the new file, which is at `aside`, its original gets them.
+// Returns false if it can't.
+fn pass_on_permissions(
+  root: io.Folder,
+  home: io.Folder,
+  aside: Str,
+  index: Int,
+  modes: Modes,
+) -> Bool {
+  permissions.of(home, aside) == modes.draft
+    or not root.exists(original_path(index))
+    or permissions.copy_to(home.open(aside), root, original_path(index))
+}
+
+// Removes the new file if it has been set aside, or puts it back if that would lose a change.
+fn discard_set_aside(root: io.Folder, home: io.Folder, index: Int, change: Edit, modes: Modes?) {
   aside = change.aside_name()
   text = change.new_text else return
   if not home.exists(aside) { return }
@@ -433,11 +494,17 @@ fn discard_set_aside(home: io.Folder, change: Edit) {
     fail change.edited_since()
   }
 
+  if modes is some(given) and not pass_on_permissions(root, home, aside, index, given) {
+    home.rename_new(aside, change.name())
+    message = "{change.path} has new permissions that its original can't take, so move it away"
+    fail Obstacle { message }
+  }
+
   home.remove(aside, durable: false)
 }
 
-fn restore_file(root: io.Folder, home: io.Folder, index: Int, change: Edit) {
-  discard_set_aside(home, change)  // A killed undo may have left it.
+fn restore_file(root: io.Folder, home: io.Folder, index: Int, change: Edit, modes: Modes?) {
+  discard_set_aside(root, home, index, change, modes)  // A killed undo may have left it.
   has_draft = home.exists(change.draft_name())
   if has_draft { home.remove(change.draft_name(), durable: false) }
 
@@ -448,7 +515,7 @@ fn restore_file(root: io.Folder, home: io.Folder, index: Int, change: Edit) {
   current = read_if_present(home, change.name())
   if change.is_written(current) {
     home.rename_new(change.name(), change.aside_name(), durable: false)
-    discard_set_aside(home, change)
+    discard_set_aside(root, home, index, change, modes)
   } else if current is not none {
     // Unless it was there before ours, it may be ours with an edit. Our overrides in it would then
     // change the old tree.
@@ -466,9 +533,10 @@ fn restore_file(root: io.Folder, home: io.Folder, index: Int, change: Edit) {
 }
 
 fn restore_files(root: io.Folder, edit folders: Roster, batch: Batch) {
+  modes = saved_modes(root)
   for at, change in batch.edits {
-    home = folders.reclaim(change.folder(), batch.stage)
-    restore_file(root, home, batch.first_index + at, change)
+    (home, index) = (folders.reclaim(change.folder(), batch.stage), batch.first_index + at)
+    restore_file(root, home, index, change, modes.get(index))
   }
 
   root.sync_all(edited_folders(batch.edits))

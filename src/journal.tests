@@ -59,7 +59,7 @@ test "a job that isn't committed is undone" {
 }
 
 test "a power cut at any point leaves the old tree or the new one" {
-  changes = each(0..=60)
+  changes = each(0..=70)
   Disk.power_loss_after = changes
   is_done = {
     complete()
@@ -68,7 +68,7 @@ test "a power cut at any point leaves the old tree or the new one" {
     false
   }
 
-  if changes == 60 { expect is_done }  // So no point was left out.
+  if changes == 70 { expect is_done }  // So no point was left out.
   Disk.restart(each(0..10))
   undo(top())
   expect files() == new_files or (files() == old_files and not is_done)
@@ -134,9 +134,9 @@ test "a commit that's stopped, and then a power cut, leave the old tree or the n
 test "an undo that's stopped, and then a power cut, don't stop the next one" {
   set_time_limit(120s)
   _ = apply(top(), swap_job)
-  changes = each(0..=35)
+  changes = each(0..=40)
   is_done = stopped_after(changes, () => undo(top()))
-  if changes == 35 { expect is_done }
+  if changes == 40 { expect is_done }
   undo_with_power_cut(each(0..=8))  // By then it has synced what the first one left.
   expect files() == old_files
 }
@@ -216,7 +216,7 @@ test "what's written to an open file outlasts an undo that's stopped, and a powe
   (new_path, old_path) = each(("a/created", "b/created"), ("b/edited", "a/edited"))
   _ = apply(top(), swap_job)
   writer = top().open_to_write(new_path)
-  expect not stopped_after(each(0..=35), () => undo(top()))
+  expect not stopped_after(each(0..=40), () => undo(top()))
   writer.add(" and theirs")
   writer.sync()
   if each(false, true) { Disk.restart(each(0..6)) }
