@@ -2372,3 +2372,91 @@ test "an undo asks about new permissions that it can't give the original" with s
     expect recover() == was_undone()
   })
 }
+
+fn write_pruned_settings() {
+  write_sales()
+  write_file("t/us/settings.conf", "week = monday\n")
+}
+
+// Prunes us, while a program that's already in it saves a file at this operation. Returns none for
+// the second part if the move ended first.
+fn prune_with_late_save(name: Str, operation: Int) -> (CommandResult, Bool?) {
+  write_pruned_settings()
+  inode = inode_at("t/us")
+  sim.pause_at_file_operation(operation, 1m, overhaul, _ => {
+    for path in ["t/us", "t/.rehome-journal/pruned-0"] {
+      if inode_at(system.any_path(path)) != inode { continue }
+      write_file("{path}/{name}", "# Mine\n")
+      return true
+    }
+
+    false
+  })
+}
+
+// Calls `check` after the last operation at which a save can still land in us.
+fn after_latest_save(name: Str, check: fn(CommandResult)) {
+  var operation = 0, is_saved = true
+  while is_saved {
+    operation += 1
+    with_tree([], () => { is_saved = prune_with_late_save(name, operation).1 == true })
+  }
+
+  with_tree([], () => check(prune_with_late_save(name, operation - 1).0))
+}
+
+fn left_in_journal(code: Int, heading: Str, file: Str) -> CommandResult {
+  failure(
+    code,
+    "{heading}, but these files were saved too late, so move them out of the journal:\n  {file}",
+  )
+}
+
+test "a save that comes after the commit is named, and the moves are said to be made"
+    with scenarios {
+  after_latest_save("late.dashboard", outcome => {
+    file = ".rehome-journal/pruned-0/late.dashboard, which was saved in us"
+    expect outcome.exit_code == 0
+    expect outcome.stderr == left_in_journal(0, "the moves were made", file).stderr
+    expect run_command(each("recover t", "move t -"))
+      == left_in_journal(4, "the moves were made by an earlier run", file)
+
+    rename(".rehome-journal/pruned-0/late.dashboard", "late.dashboard")
+    expect recover() == CommandResult {} and inode_at("t/.rehome-journal") is none
+  })
+}
+
+test "a late save is named in an earlier build's journal too" with scenarios {
+  with_tree([("eu/settings.conf", "currency = EUR\n")], () => {
+    write_file("t/eu/sales/settings.conf", "currency = USD\n")
+    write_file("t/eu/sales/q1.dashboard", "q1")
+    for name in ["move-0", "move-2", "pruned-0/late.dashboard"] {
+      write_file("t/.rehome-journal/{name}", "")
+    }
+
+    file = ".rehome-journal/pruned-0/late.dashboard, which was saved in a pruned folder"
+    expect recover() == left_in_journal(4, "the moves were made by an earlier run", file)
+    expect run_command("show t")
+      == CommandResult { stdout: "eu/sales/q1.dashboard\n  currency = USD\n  timezone = UTC\n" }
+  })
+}
+
+test "a late save of a pruned folder's settings file says which one to move away" with scenarios {
+  at_first = snapshot_after(write_pruned_settings)
+  late = ".rehome-journal/pruned-0/settings.conf"
+  save = "t/{late}"
+  once_there(
+    ".rehome-journal/file-0",
+    write_pruned_settings,
+    "move t moves --prune",
+    _ => write_file(save, "# Mine\n"),
+    outcome => {
+      obstacle =
+        "a second settings.conf was saved in us, and is now at {late}, so move that one away"
+      expect outcome.exit_code == 4 and outcome.stderr.contains(obstacle)
+      expect recover() == cannot_undo(obstacle)
+      remove_file(save)
+      expect recover() == was_undone() and snapshot() == at_first
+    },
+  )
+}
