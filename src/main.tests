@@ -2460,3 +2460,50 @@ test "a late save of a pruned folder's settings file says which one to move away
     },
   )
 }
+
+test "whenever a save lands in a pruned folder, what's said about it is true and enough"
+    with scenarios {
+  set_time_limit(120s)
+  name = each("late.dashboard", "settings.conf", "notes.txt")
+  var operation = 0, is_saved = true, times_stranded = 0
+  while is_saved {
+    operation += 1
+    with_tree([], () => {
+      (outcome, saved) = prune_with_late_save(name, operation)
+      is_saved = saved == true
+      if not is_saved { return }
+
+      path = snapshot().keys().first_where(each => read_file("t/{each}") == "# Mine\n")
+        else panic("the save was lost")
+      if not path.starts_with(".rehome-journal/") { return }
+
+      times_stranded += 1
+      is_made = not is_pending()
+      again = recover()
+      expect outcome.exit_code == (if is_made { 0 } else { 4 }) and again.exit_code == 4
+      for message in [outcome.stderr, again.stderr] {
+        expect message.contains(path) and message.contains("saved in us")
+        expect message.contains("the moves were made") == is_made
+        expect message.contains("can't be undone") != is_made
+      }
+
+      remove_file("t/{path}")
+      expect recover().exit_code == 0 and inode_at("t/.rehome-journal") is none
+      expect (inode_at("t/eu/sales") is not none) == is_made
+    })
+  }
+
+  expect times_stranded > 0
+}
+
+test "wherever recover fails on a finished move's journal, it doesn't speak of an undo"
+    with scenarios {
+  changes = each(0..4)
+  with_company(() => {
+    write_file("t/.rehome-journal/move-0", "")
+    main_host().edit_disk(machine => { machine.failing_changes = [changes] })
+    outcome = recover()
+    if changes == 0 { expect outcome.exit_code == 4 }
+    expect not outcome.stderr.contains("undone")
+  })
+}
