@@ -25,7 +25,10 @@ pub table Outcome | exit_code: u8 {
 // `details` are listed below the message.
 pub data Failure { outcome: Outcome, message: Text, details: List<Text> = [] }
 
-fn warn(message: Str) { Log.line("rehome: {system.unquoted_line(message)}") }
+pub fn warn(message: Str, details: [Text] = []) {
+  Log.line("rehome: {system.unquoted_line(message)}")
+  for line in details { Log.line("  {system.unquoted_line(line)}") }
+}
 
 fn print(output: Text) {
   io.write_stdout(output) catch e {
@@ -53,7 +56,22 @@ fn undo_interrupted_move(root: io.Folder, working: Text?) {
   if not was_pending { disk.check_top(root) }
 
   uninterrupted(() => journal.undo(root, working)) catch e {
-    fail Failure { outcome: :unfinished, message: "an interrupted move can't be undone: {e}" }
+    fail match e {
+      journal.LateSaves(late) => Failure {
+        outcome: :unfinished,
+        message: "the moves were made by an earlier run, but {late}",
+        details: late.lines,
+      }
+      else => {
+        what: Str = if was_pending {
+          "an interrupted move can't be undone"
+        } else {
+          "an earlier run's journal can't be removed"
+        }
+
+        Failure { outcome: :unfinished, message: "{what}: {e}" }
+      }
+    }
   }
 
   if was_pending { warn("an interrupted move was undone") }
@@ -118,7 +136,8 @@ fn carry_out(root: io.Folder, job: Job, after: Tree, planned: EmptiedFolders) ->
 
   emptied = apply_and_check(root, job, after, planned) catch cause {
     journal.undo(root) catch e {
-      message = "{cause}, and the moves can't be undone: {e}; then run `rehome recover`"
+      start: Text = if "{cause}" == "{e}" { "" } else { "{cause}, and " }
+      message = "{start}the moves can't be undone: {e}; then run `rehome recover`"
       fail Failure { outcome: :unfinished, message }
     }
 
@@ -131,7 +150,10 @@ fn carry_out(root: io.Folder, job: Job, after: Tree, planned: EmptiedFolders) ->
   }
 
   journal.clean_up(root) catch e {
-    warn("the moves are made, but the journal is left over: {e}")
+    match e {
+      journal.LateSaves(late) => warn("the moves were made, but {late}", late.lines)
+      else => warn("the moves are made, but the journal is left over: {e}")
+    }
   }
 
   emptied

@@ -1,11 +1,12 @@
 // Changes settings files, makes folders, moves things and prunes folders, in a way that can be
 // undone at any point.
 //
-// The job is saved in the journal's folder before anything else is touched, and removing it from
+// The job is saved in the journal's folder before anything else is touched, and renaming it
 // there is what commits it. Until then, `undo` puts everything back, whether it's called after an
 // error or by a later run after a crash. The journal's folder holds:
 //
 //     job       what's being done
+//     done      the same, once it's committed
 //     old-N     the original of the Nth settings file, which was renamed to here
 //     modes     the permissions of each original, and of the file that replaces it
 //     move-N    a mark that the Nth step has begun, so all the earlier ones have finished
@@ -30,6 +31,7 @@ import ./tree
 
 pub const folder = ".rehome-journal"
 const job_path = ".rehome-journal/job"
+const done_path = ".rehome-journal/done"
 const modes_path = ".rehome-journal/modes"
 
 // The paths are from before the moves, except for a late edit's own. A text of none means that
@@ -75,6 +77,16 @@ pub data Obstacle { message: Text }
 
 pub Obstacle is Shown {
   fn text(self) -> Text { @message }
+}
+
+// What was saved in pruned folders too late for the move to notice. Each line says where a file is
+// now, and where it was saved.
+pub data LateSaves { lines: List<Text> }
+
+pub LateSaves is Shown {
+  fn text(self) -> Text {
+    "these files were saved too late, so move them out of the journal:"
+  }
 }
 
 fn original_path(index: Int) -> Text { "{folder}/old-{index}" }
@@ -345,16 +357,33 @@ fn not_empty(path: Str) -> Obstacle {
 }
 
 // Makes the tree's present state final. If this fails, the job may or may not be committed.
-pub fn commit(root: io.Folder) { root.remove(job_path) }
+pub fn commit(root: io.Folder) { root.rename(job_path, done_path) }
+
+// `asides` are pruned folders that aren't empty.
+fn late_saves(root: io.Folder, asides: [Text]) -> LateSaves {
+  // An earlier build didn't keep the job.
+  var old_paths = Map<Text, Text>()
+  if read_saved<Job>(root, done_path) is some(job) {
+    for index, prune in job.prunes { old_paths[pruned_path(index)] = prune.path }
+  }
+
+  LateSaves {
+    lines: asides.flat_map(aside => root.list_names(aside).map(name => {
+      "{aside}/{name}, which was saved in {old_paths.get(aside) else "a pruned folder"}"
+    })),
+  }
+}
 
 // Removes what a committed job has left behind.
 pub fn clean_up(root: io.Folder) {
   // The originals mustn't go while a power cut could still bring the job back.
   root.sync(folder)
+  var in_use = List<Text>()
   for path in pruned_folders(root) {
-    if not root.remove_folder_if_empty(path, durable: false) { fail not_empty(path) }
+    if not root.remove_folder_if_empty(path, durable: false) { in_use.push(path) }
   }
 
+  if not in_use.is_empty() { fail late_saves(root, in_use) }
   root.remove_tree(folder)
 }
 
@@ -460,8 +489,15 @@ fn put_back(root: io.Folder, edit folders: Roster, job: Job, index: Int) {
     fail Obstacle { message: "{path} has been made again since, so move it out of the way" }
   }
 
-  file = Step { from: tree.join(aside, settings_file.name), to: pruned_file_path(index) }
-  undo_step(root, edit folders, step + 1, file)
+  (file, file_aside) = (tree.join(aside, settings_file.name), pruned_file_path(index))
+  if root.stat(file_aside) is some(first)
+      and root.stat(file) is some(second)
+      and not second.is_same_file(first) {
+    saved = "a second {settings_file.name} was saved in {path}"
+    fail Obstacle { message: "{saved}, and is now at {file}, so move that one away" }
+  }
+
+  undo_step(root, edit folders, step + 1, Step { from: file, to: file_aside })
   undo_step(root, edit folders, step, Step { from: path, to: aside })
 }
 

@@ -124,9 +124,9 @@ fn undo_with_power_cut(changes: Int) {
 
 test "a commit that's stopped, and then a power cut, leave the old tree or the new one" {
   _ = apply(top(), swap_job)
-  changes = each(0..=2)
+  changes = each(0..=4)
   is_done = stopped_after(changes, () => commit(top()))
-  if changes == 2 { expect is_done }
+  if changes == 4 { expect is_done }
   undo_with_power_cut(each(0..=12))
   expect files() == new_files or (files() == old_files and not is_done)
 }
@@ -439,9 +439,9 @@ test "what's saved in a pruned folder, by a program that was already in it, is n
   }
 
   commit(top())
-  message = "something has been put in {folder}/pruned-1 since, so move it out of the way"
-  expect clean_up(top()) fails Obstacle { message }
-  expect undo(top()) fails Obstacle { message }
+  lines: List<Text> = ["{folder}/pruned-1/x.dashboard, which was saved in b"]
+  expect clean_up(top()) fails LateSaves { lines }
+  expect undo(top()) fails LateSaves { lines }
   top().rename_new("{folder}/pruned-1/x.dashboard", "x.dashboard")
   undo(top())
   expect listing() == pruned_listing + ["x.dashboard=theirs"]

@@ -1,7 +1,6 @@
 // rehome: moves folders through a tree of inherited settings. README.md describes the commands.
 import cli
 import io
-import system
 import ./commands { Failure }
 import ./disk
 import ./moves { Move }
@@ -63,8 +62,7 @@ fn run(command: Command) {
 fn main() -> u8 {
   options = cli.read<Options>("rehome") catch e { return cli.report(e) }
   run(options.command) catch failure {
-    Log.line("rehome: {system.unquoted_line(failure.message)}")
-    for line in failure.details { Log.line("  {system.unquoted_line(line)}") }
+    commands.warn(failure.message, failure.details)
     return failure.outcome.exit_code
   }
 
