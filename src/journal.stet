@@ -1,9 +1,9 @@
 // Changes settings files, makes folders, moves things and prunes folders, in a way that can be
 // undone at any point.
 //
-// The job is saved in the journal's folder before anything else is touched, and renaming it
-// there is what commits it. Until then, `undo` puts everything back, whether it's called after an
-// error or by a later run after a crash. The journal's folder holds:
+// The job is saved in the journal's folder before anything else is touched, and renaming it there
+// is what commits it. Until then, `undo` puts everything back, whether it's called after an error
+// or by a later run after a crash. The journal's folder holds:
 //
 //     job       what's being done
 //     done      the same, once it's committed
@@ -583,6 +583,16 @@ fn Edit.is_written(self, contents: List<u8>?) -> Bool {
   @new_text is some(text) and contents is some(bytes) and bytes == text.bytes
 }
 
+// An earlier build didn't note its new folders, but each was made if a later step has begun. The
+// undo will remove that step's mark first.
+fn note_made_folders(root: io.Folder, folders: Roster, job: Job) {
+  marks = root.list_names(folder).filter_map(name => name.strip_prefix("move-")?.to_int())
+  last = marks.max() else return
+  for index, step in job.steps {
+    if step.from is none and index < last { folders.note_made(index) }
+  }
+}
+
 // Undoes the pending job, if there is one, and removes the journal. It's safe to run again after a
 // failure or a crash. `working` is the working folder's path, if the job may have moved that.
 pub fn undo(root: io.Folder, working: Text? = none) {
@@ -593,6 +603,7 @@ pub fn undo(root: io.Folder, working: Text? = none) {
 
     // A killed run may have removed a mark without syncing.
     root.sync(folder)
+    if folders.goes_by_names { note_made_folders(root, folders, job) }
     for index in reverse 0..job.prunes.size { put_back(root, edit folders, job, index) }
     if root.exists(mark_path(job.steps.size)) {
       restore_files(root, edit folders, job.late())

@@ -457,3 +457,19 @@ test "a folder that has taken a pruned one's name stops the undo" {
   undo(top())
   expect listing() == old_listing
 }
+
+test "an earlier build's journal misses a new folder that a later step shows was made" {
+  _ = apply(top(), Job {
+    edits: [],
+    steps: [Step { from: none, to: "c" }, Step { from: "a", to: "d" }],
+  })
+
+  for name in ["folders", "made-0"] { top().remove("{folder}/{name}") }
+  top().rename_new("c", "renamed")
+  message = "c has gone, so put it back, or make an empty folder there if it's deleted"
+  for _ in 0..2 { expect undo(top()) fails Obstacle { message } }
+
+  top().rename_new("renamed", "c")
+  undo(top())
+  expect listing() == old_listing
+}

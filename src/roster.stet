@@ -116,6 +116,11 @@ pub fn Roster.add_made(edit self, index: Int, made: io.Folder) {
   @known[origins.of_new_folder(index)] = identity
 }
 
+// For a roster that goes by names, which needs no identity.
+pub fn Roster.note_made(self, index: Int) {
+  if not @was_made(index) { @root.save(made_path(index), "") }
+}
+
 pub fn Roster.was_made(self, index: Int) -> Bool { @root.exists(made_path(index)) }
 
 pub fn Roster.forget_made(edit self, index: Int) {
