@@ -34,6 +34,25 @@ fn failure(exit_code: Int, message: Str) -> CommandResult {
   CommandResult { exit_code, stderr: "rehome: {message}\n" }
 }
 
+fn move_sales() -> CommandResult { run_command("move t -", input: "us/sales -> eu/") }
+
+// These two make the list that's in the file `moves`.
+fn move_listed() -> CommandResult { run_command("move t moves") }
+fn move_and_prune() -> CommandResult { run_command("move t moves --prune") }
+
+fn recover() -> CommandResult { run_command("recover t") }
+fn is_pending() -> Bool { read_file("t/.rehome-journal/job") is not none }
+
+const tree_changed = "another program changed the tree meanwhile"
+
+fn not_made(cause: Str) -> CommandResult { failure(3, "{cause}; nothing was moved") }
+fn needs_recovery() -> CommandResult { failure(4, "a move was interrupted: run `rehome recover`") }
+fn was_undone() -> CommandResult { failure(0, "an interrupted move was undone") }
+
+fn cannot_undo(obstacle: Str) -> CommandResult {
+  failure(4, "an interrupted move can't be undone: {obstacle}")
+}
+
 const company_settings = """
   eu/vat.dashboard
     currency = EUR
@@ -129,8 +148,7 @@ test "a folder moves with the overrides that it needs, and sheds them on its way
     with scenarios {
   with_company(() => {
     at_first = all_files()
-    expect run_command("move t -", input: "us/sales -> eu/")
-      == CommandResult { stdout: sales_report }
+    expect move_sales() == CommandResult { stdout: sales_report }
     expect read_file("t/eu/sales/settings.conf")
       == "# Sales\ntimezone = EST\ncurrency = USD\nunset filter.region\n"
     expect read_file("t/eu/sales/q1.dashboard") == "q1"
@@ -176,7 +194,7 @@ test "a move that the system refuses undoes the ones before it" with scenarios {
     main_host().edit_disk(machine => machine.mount("t/mounted"))
     at_first = all_files()
     expect run_command("move t -", input: "us/sales -> eu/\nus -> mounted/")
-      == failure(3, `"t/us": the two are on different disks; nothing was moved`)
+      == not_made(`"t/us": the two are on different disks`)
     expect all_files() == at_first
   })
 }
@@ -324,18 +342,13 @@ test "after a kill, show and a dry run never see half of a move" with scenarios 
   with_company(() => {
     write_reorganization()
     operation = each(1..=400)
-    (_, killed) = sim.pause_at_file_operation(
-      operation,
-      1m,
-      () => run_command("move t moves"),
-      caller => sim.kill(caller),
-    )
+    (_, killed) = sim.pause_at_file_operation(operation, 1m, move_listed, sim.kill)
     if operation == 400 { expect killed is none }  // So no operation was left out.
 
-    if read_file("t/.rehome-journal/job") is not none {
-      expect run_command("show t") == failure(4, "a move was interrupted: run `rehome recover`")
+    if is_pending() {
+      expect run_command("show t") == needs_recovery()
       expect run_command("move t moves -n").exit_code == 4
-      expect run_command("recover t") == failure(0, "an interrupted move was undone")
+      expect recover() == was_undone()
       expect run_command("show t").stdout == company_settings
     } else {
       shown = run_command("show t").stdout
@@ -385,15 +398,11 @@ test "two commands at once act as if one ran after the other" (
 test "an edit that's saved during a move is never lost" with scenarios {
   with_company(() => {
     operation = each(1..=200)
-    (outcome, saved) = sim.pause_at_file_operation(
-      operation,
-      1m,
-      () => run_command("move t -", input: "us/sales -> eu/"),
-      _ => {
-        folder = if read_file("t/us/sales/q1.dashboard") is none { "eu" } else { "us" }
-        write_file("t/{folder}/sales/settings.conf", "timezone = CET\n")
-      },
-    )
+    (outcome, saved) = sim.pause_at_file_operation(operation, 1m, move_sales, _ => {
+      folder = if read_file("t/us/sales/q1.dashboard") is none { "eu" } else { "us" }
+      write_file("t/{folder}/sales/settings.conf", "timezone = CET\n")
+    })
+
     if operation == 200 { expect saved is none }
     if saved is none { return }
 
@@ -410,13 +419,11 @@ table Meddling    | path: Str            | text: Str {
   edited_settings | "t/eu/settings.conf" | "currency = EUR\nweek = monday\n"
 }
 
-fn move_sales() -> CommandResult { run_command("move t -", input: "us/sales -> eu/") }
-
 type Stage = planning | under_way | moved
 
 fn stage_of_sales_move() -> Stage {
   if read_file("t/eu/sales/q1.dashboard") is not none { return :moved }
-  if read_file("t/.rehome-journal/job") is none { :planning } else { :under_way }
+  if is_pending() { :under_way } else { :planning }
 }
 
 fn files_after(scene: fn()) -> Map<Text, List<u8>> {
@@ -443,7 +450,6 @@ test "a move is undone if another program changes the tree meanwhile" with scena
     write_file(meddling.path, meddling.text)
   })
 
-  undone = failure(3, "another program changed the tree meanwhile; nothing was moved")
   var outcomes = List<(Stage, Int)>(), operation = 0, is_over = false
   while not is_over {
     operation += 1
@@ -459,7 +465,7 @@ test "a move is undone if another program changes the tree meanwhile" with scena
       if outcome.exit_code == 0 {
         expect all_files() == if stage is :planning { moved_second } else { moved_first }
       } else {
-        expect outcome == undone and all_files() == not_moved
+        expect outcome == not_made(tree_changed) and all_files() == not_moved
       }
     })
   }
@@ -493,15 +499,14 @@ test "a move is undone if a dashboard goes meanwhile, or a settings file breaks"
   is_removal = each(false, true)
   meddled = files_after(() => remove_or_break(is_removal))
   message = if is_removal {
-    "another program changed the tree meanwhile"
+    tree_changed
   } else {
     "uk/settings.conf:1: expected KEY = VALUE or unset KEY, with or without lock before it"
   }
 
   operation = first_operation_at(:under_way)
   with_company(() => {
-    expect move_sales_with(operation, _ => remove_or_break(is_removal))
-      == failure(3, "{message}; nothing was moved")
+    expect move_sales_with(operation, _ => remove_or_break(is_removal)) == not_made(message)
     expect all_files() == meddled
   })
 }
@@ -526,7 +531,7 @@ test "the exit code says whether a move was made, wherever the disk fails" with 
       main_host().edit_disk(machine => { machine.failing_changes = [] })
       codes.push(outcome.exit_code)
       if outcome.exit_code == 3 { expect all_files() == not_moved }
-      expect run_command("recover t").exit_code == 0
+      expect recover().exit_code == 0
       if outcome.exit_code == 0 {
         expect all_files() == moved and outcome.stdout == sales_report
       }
@@ -546,7 +551,7 @@ test "the exit code says whether a move was made, wherever the disk fails" with 
 test "recover doesn't report success from a subfolder of a half-moved tree" with scenarios {
   operation = first_operation_at(:moved)
   with_company(() => {
-    _ = move_sales_with(operation, caller => sim.kill(caller))
+    _ = move_sales_with(operation, sim.kill)
     expect run_command("recover t/eu") == not_the_top()
   })
 }
@@ -563,12 +568,11 @@ test "an undo that would overwrite an edit stops with its own exit code" with sc
         4,
         "another program changed the tree meanwhile, and the moves can't be undone: {obstacle}; then run `rehome recover`",
       )
-    expect run_command(each("recover t", "move t -"))
-      == failure(4, "an interrupted move can't be undone: {obstacle}")
+    expect run_command(each("recover t", "move t -")) == cannot_undo(obstacle)
     expect read_file("t/us/sales/settings.conf") == "week = monday\n"
 
     remove_file("t/us/sales/settings.conf")
-    expect run_command("recover t") == failure(0, "an interrupted move was undone")
+    expect recover() == was_undone()
     expect run_command("show t").stdout == company_settings
   })
 }
@@ -594,16 +598,16 @@ fn add_line_in(folder: Str) {
 
 fn edited_since(folder: Str) -> CommandResult {
   obstacle = "{folder}/settings.conf has been edited since, so move it out of the way"
-  failure(4, "an interrupted move can't be undone: {obstacle}")
+  cannot_undo(obstacle)
 }
 
 test "an undo doesn't leave a lifted override behind in a file that was edited" with scenarios {
   operation = first_operation_at(:moved, has_teams: true)
   with_company(() => {
     write_teams()
-    _ = move_sales_with(operation, caller => sim.kill(caller))
+    _ = move_sales_with(operation, sim.kill)
     add_line_in("us")
-    expect run_command("recover t") == edited_since("us")
+    expect recover() == edited_since("us")
     expect read_file("t/us/settings.conf") == "currency = CAD\n{new_line}"
   })
 }
@@ -633,7 +637,7 @@ fn old_trees(fate: Fate) -> OldTrees {
 // the line is kept and the user is asked, and doing what's asked brings the old tree back.
 fn check_undo(outcome: CommandResult, fate: Fate, trees: OldTrees) {
   if outcome.exit_code == 0 or fate is :untouched {
-    expect outcome == failure(0, "an interrupted move was undone")
+    expect outcome == was_undone()
     expect all_files() == trees.edited
     return
   }
@@ -642,7 +646,7 @@ fn check_undo(outcome: CommandResult, fate: Fate, trees: OldTrees) {
   expect outcome == edited_since(fate.folder)
   expect read_file(path) is some(text) and text.ends_with(new_line)
   remove_file(path)
-  expect run_command("recover t") == failure(0, "an interrupted move was undone")
+  expect recover() == was_undone()
   expect all_files() == trees.plain
 }
 
@@ -651,15 +655,15 @@ test "wherever a move is killed, its undo keeps a later edit and nothing of its 
   set_time_limit(120s)
   fate = each(Fate.all)
   trees = old_trees(fate)
-  var operation = first_operation_at(:under_way, has_teams: true), is_pending = true
-  while is_pending {
+  var operation = first_operation_at(:under_way, has_teams: true), is_over = false
+  while not is_over {
     with_company(() => {
       write_teams()
-      _ = move_sales_with(operation, caller => sim.kill(caller))
-      is_pending = read_file("t/.rehome-journal/job") is not none
-      if not is_pending { return }
+      _ = move_sales_with(operation, sim.kill)
+      is_over = not is_pending()
+      if is_over { return }
       add_line_in(fate.folder)
-      check_undo(run_command("recover t"), fate, trees)
+      check_undo(recover(), fate, trees)
     })
 
     operation += 1
@@ -676,13 +680,9 @@ test "an edit that's saved during an undo is never lost" with scenarios {
     operation += 1
     with_company(() => {
       write_teams()
-      _ = move_sales_with(once_moved, caller => sim.kill(caller))
-      (outcome, saved) = sim.pause_at_file_operation(
-        operation,
-        1m,
-        () => run_command("recover t"),
-        _ => add_line_in(fate.folder),
-      )
+      _ = move_sales_with(once_moved, sim.kill)
+      (outcome, saved) =
+        sim.pause_at_file_operation(operation, 1m, recover, _ => add_line_in(fate.folder))
 
       is_over = saved is none
       if not is_over { check_undo(outcome, fate, trees) }
@@ -719,11 +719,11 @@ test "whatever takes a settings file's place stays there, and the tree can be re
     operation += 1
     with_company(() => {
       write_teams()
-      if is_undo { _ = move_sales_with(once_moved, caller => sim.kill(caller)) }
+      if is_undo { _ = move_sales_with(once_moved, sim.kill) }
       (_, placed) = sim.pause_at_file_operation(
         operation,
         1m,
-        () => if is_undo { run_command("recover t") } else { move_sales() },
+        () => if is_undo { recover() } else { move_sales() },
         _ => {
           intruder.replace(path)
           inode_at(path)
@@ -734,7 +734,7 @@ test "whatever takes a settings file's place stays there, and the tree can be re
       inode = placed else return
       expect inode_at(path) == inode
       main_host().run_function(() => io.remove(path))
-      expect run_command("recover t").exit_code == 0
+      expect recover().exit_code == 0
       expect not all_files().any((name, _) => name.contains("rehome"))
     })
   }
@@ -755,7 +755,7 @@ test "a signal never leaves a move or an undo half done" with scenarios {
     operation += 1
     with_company(() => {
       write_file("moves", "us/sales -> eu/")
-      if is_undo { _ = move_sales_with(once_moved, caller => sim.kill(caller)) }
+      if is_undo { _ = move_sales_with(once_moved, sim.kill) }
       at_first = all_files()
       process = start_command(if is_undo { "recover t" } else { "move t moves" })
       (_, signaled) = sim.pause_at_file_operation(
@@ -899,10 +899,7 @@ test "a move is undone if a link is pointed elsewhere meanwhile, or replaces a d
       })
 
       is_relinked = relinked else panic("the move never got under way")
-      if is_relinked {
-        expect outcome
-          == failure(3, "another program changed the tree meanwhile; nothing was moved")
-      }
+      if is_relinked { expect outcome == not_made(tree_changed) }
     })
   }
 }
@@ -1383,8 +1380,6 @@ fn snapshot() -> Map<Text, Text> {
   })
 }
 
-fn regroup() -> CommandResult { run_command("move t moves") }
-
 test "whatever fails, dashboards and new folders are all in place or all put back" with scenarios {
   set_time_limit(120s)
   with_company(() => {
@@ -1403,22 +1398,21 @@ test "wherever a list is killed, its undo leaves no new folder, and asks about o
     with_company(() => {
       write_regrouping()
       at_first = snapshot()
-      (_, killed) = sim.pause_at_file_operation(operation, 1m, regroup, caller => sim.kill(caller))
+      (_, killed) = sim.pause_at_file_operation(operation, 1m, move_listed, sim.kill)
       is_over = killed is none
-      if read_file("t/.rehome-journal/job") is none { return }
+      if not is_pending() { return }
 
       made = snapshot().keys().first_where(path => path.ends_with("/exec"))
       if is_used and made is some(path) {
         write_file("t/{path}/mine.dashboard", "mine")
         obstacle = "something has been put in us/exec since, so move it out of the way"
-        expect run_command("recover t")
-          == failure(4, "an interrupted move can't be undone: {obstacle}")
+        expect recover() == cannot_undo(obstacle)
         expect read_file("t/us/exec/mine.dashboard") == "mine"
         remove_file("t/us/exec/mine.dashboard")
         times_asked += 1
       }
 
-      expect run_command("recover t") == failure(0, "an interrupted move was undone")
+      expect recover() == was_undone()
       expect snapshot() == at_first
     })
   }
@@ -1434,7 +1428,7 @@ test "a folder that somebody makes meanwhile is never taken for the new one" wit
     operation += 1
     with_company(() => {
       write_file("moves", "new exec")
-      (outcome, made) = sim.pause_at_file_operation(operation, 1m, regroup, _ => {
+      (outcome, made) = sim.pause_at_file_operation(operation, 1m, move_listed, _ => {
         if inode_at("t/exec") is not none { return false }
         main_host().run_function(() => io.make_folders("t/exec"))
         set_permissions("t/exec", theirs)
@@ -1732,7 +1726,8 @@ test "pruning breaks no link, and refuses the same lists" with scenarios {
   expect kept >= 50 and pruned >= 500
 }
 
-// `prune_teams` empties all three of these folders, and lifts their currency into a new file in us.
+// `move_and_prune` empties all three of these folders, and lifts their currency into a new file in
+// us.
 const teams: List<(Text, Text)> = [
   ("us/home.dashboard", "home"),
   ("us/north/settings.conf", "currency = CAD\nweek = monday\n"),
@@ -1754,8 +1749,6 @@ fn with_teams(scene: fn()) {
     scene()
   })
 }
-
-fn prune_teams() -> CommandResult { run_command("move t moves --prune") }
 
 // The lines of a report about folders and settings files.
 fn pruning_lines(outcome: CommandResult) -> List<Text> {
@@ -1784,7 +1777,7 @@ const north_kept: List<Text> = [
 
 test "a file that's lifted into a pruned folder isn't listed" with scenarios {
   with_teams(() => {
-    outcome = prune_teams()
+    outcome = move_and_prune()
     expect pruning_lines(outcome) == all_teams_pruned
     expect outcome.stdout.contains("north/settings.conf\n  - currency = CAD\n  - week = monday\n")
     expect snapshot().keys() == pruned_names
@@ -1823,17 +1816,16 @@ test "wherever pruning is killed, the tree is the old one or the pruned one" wit
     with_teams(() => {
       set_permissions("t/us/north", Permissions { mode: 0o2770, user: 7, group: 8 })
       (at_first, inode) = (snapshot(), inode_at("t/us/north"))
-      (_, killed) =
-        sim.pause_at_file_operation(operation, 1m, prune_teams, caller => sim.kill(caller))
+      (_, killed) = sim.pause_at_file_operation(operation, 1m, move_and_prune, sim.kill)
       is_over = killed is none
-      expect run_command("recover t").exit_code == 0
+      expect recover().exit_code == 0
       expect (snapshot() == at_first and inode_at("t/us/north") == inode)
         or snapshot().keys() == pruned_names
     })
   }
 }
 
-// What somebody saves in us/north during `prune_teams`.
+// What somebody saves in us/north during `move_and_prune`.
 table Latecomer | name: Str {
   dashboard     | "late.dashboard"
   other_file    | "todo.txt"
@@ -1846,7 +1838,7 @@ test "what's saved in an emptied folder meanwhile is never lost" with scenarios 
   while not is_over {
     operation += 1
     with_teams(() => {
-      (outcome, saved) = sim.pause_at_file_operation(operation, 1m, prune_teams, _ => {
+      (outcome, saved) = sim.pause_at_file_operation(operation, 1m, move_and_prune, _ => {
         if inode_at("t/us/north") is none { return false }
         write_file("t/us/north/{latecomer.name}", "mine")
         true
@@ -1883,19 +1875,12 @@ fn remove_folder(path: Str) {
   main_host().run_function(() => io.Folder.open_to_edit("t").remove_tree(path))
 }
 
-fn recover() -> CommandResult { run_command("recover t") }
-fn was_undone() -> CommandResult { failure(0, "an interrupted move was undone") }
-
-fn cannot_undo(obstacle: Str) -> CommandResult {
-  failure(4, "an interrupted move can't be undone: {obstacle}")
-}
-
 // Runs a command on the tree from `set_up`, and calls `interfere` as soon as something is at
 // `path`. Then `check` gets the command's outcome.
 fn once_there(
   path: Str,
   set_up: fn(),
-  command: Str,
+  command: concurrent fn() -> CommandResult,
   interfere: concurrent fn(Int),
   check: fn(CommandResult),
 ) {
@@ -1904,16 +1889,11 @@ fn once_there(
     operation += 1
     with_tree([], () => {
       set_up()
-      (outcome, found) = sim.pause_at_file_operation(
-        operation,
-        1m,
-        () => run_command(command),
-        caller => {
-          if not snapshot().has(path) { return false }
-          interfere(caller)
-          true
-        },
-      )
+      (outcome, found) = sim.pause_at_file_operation(operation, 1m, command, caller => {
+        if not snapshot().has(path) { return false }
+        interfere(caller)
+        true
+      })
 
       is_there = found else panic("the command never got there")
       if is_there { check(outcome) }
@@ -1950,7 +1930,7 @@ test "an undo stops at a renamed folder that has the move's override in it" with
   once_there(
     "y",
     write_hub,
-    "move t moves",
+    move_listed,
     caller => {
       if is_killed { sim.kill(caller) }
       rename("hub", "central")
@@ -1969,7 +1949,7 @@ test "an undo stops at a renamed folder that has the move's override in it" with
 }
 
 test "an undo stops at a new folder that has been renamed" with scenarios {
-  once_there("exec", () => write_file("moves", "new exec"), "move t moves", sim.kill, _ => {
+  once_there("exec", () => write_file("moves", "new exec"), move_listed, sim.kill, _ => {
     rename("exec", "board")
     expect recover() == cannot_undo("exec has been renamed to board, so rename it back")
     rename("board", "exec")
@@ -1979,7 +1959,7 @@ test "an undo stops at a new folder that has been renamed" with scenarios {
 
 test "an undo doesn't take another folder for the one that moved" with scenarios {
   at_first = snapshot_after(write_sales)
-  once_there("eu/sales", write_sales, "move t moves", sim.kill, _ => {
+  once_there("eu/sales", write_sales, move_listed, sim.kill, _ => {
     rename("eu/sales", "eu/old")
     write_file("t/eu/sales/new.dashboard", "new")
     expect recover() == cannot_undo("eu/sales has been renamed to eu/old, so rename it back")
@@ -2005,7 +1985,7 @@ test "an undo that goes by names stops at a folder that isn't there" with scenar
     rename("hub", "central")
     expect recover()
       == cannot_undo("hub has gone, so put it back, or make an empty folder there if it's deleted")
-    expect run_command("show t") == failure(4, "a move was interrupted: run `rehome recover`")
+    expect run_command("show t") == needs_recovery()
 
     rename("central", "hub")
     expect recover() == was_undone() and snapshot() == at_first
@@ -2024,9 +2004,6 @@ fn write_overhaul() {
 }
 
 const overhauled_names: List<Text> = ["us", "eu", "sales", "q", "exec", "spare"]
-
-fn overhaul() -> CommandResult { run_command("move t moves --prune") }
-fn is_pending() -> Bool { read_file("t/.rehome-journal/job") is not none }
 
 // The path of what has this name, wherever that is in the tree.
 fn path_named(name: Str) -> Text? {
@@ -2081,14 +2058,14 @@ fn meet(
   meddle: concurrent fn() -> Bool,
 ) -> (CommandResult, Bool?) {
   match timing {
-    :during_move => sim.pause_at_file_operation(operation, 1m, overhaul, _ => meddle())
+    :during_move => sim.pause_at_file_operation(operation, 1m, move_and_prune, _ => meddle())
     :after_kill => {
-      (_, killed) = sim.pause_at_file_operation(operation, 1m, overhaul, sim.kill)
+      (_, killed) = sim.pause_at_file_operation(operation, 1m, move_and_prune, sim.kill)
       meddled = killed.map(_ => meddle())
       (recover(), meddled)
     }
     :during_undo => {
-      _ = sim.pause_at_file_operation(last_pending, 1m, overhaul, sim.kill)
+      _ = sim.pause_at_file_operation(last_pending, 1m, move_and_prune, sim.kill)
       sim.pause_at_file_operation(operation, 1m, recover, _ => meddle())
     }
   }
@@ -2101,7 +2078,7 @@ fn once_overhauled() -> Int {
     operation += 1
     with_tree([], () => {
       write_overhaul()
-      (_, found) = sim.pause_at_file_operation(operation, 1m, overhaul, _ => inode_at("t/us"))
+      (_, found) = sim.pause_at_file_operation(operation, 1m, move_and_prune, _ => inode_at("t/us"))
       is_there = (found else panic("us was never pruned")) is none
     })
   }
@@ -2166,7 +2143,7 @@ test "whichever folder is deleted after a kill, an empty one lets the undo finis
     operation += 1
     with_tree([], () => {
       write_overhaul()
-      is_over = sim.pause_at_file_operation(operation, 1m, overhaul, sim.kill).1 is none
+      is_over = sim.pause_at_file_operation(operation, 1m, move_and_prune, sim.kill).1 is none
       if not is_pending() { return }
       deleted = path_named(name) else return
       if is_inode_reused { remove_folder(deleted) } else { move_to_trash(deleted) }
@@ -2189,7 +2166,7 @@ test "whichever folder is deleted after a kill, an empty one lets the undo finis
 }
 
 test "one empty folder stands in for all that was deleted with it" with scenarios {
-  once_there("spare", write_overhaul, "move t moves", sim.kill, _ => {
+  once_there("spare", write_overhaul, move_listed, sim.kill, _ => {
     for path in ["spare", "exec", "eu"] { move_to_trash(path) }
     expect stand_in_for(recover()) == "exec"
     expect stand_in_for(recover()) == "eu"
@@ -2202,7 +2179,7 @@ test "one empty folder stands in for all that was deleted with it" with scenario
 
 test "an undo doesn't take a folder that's in use for one that has left the tree" with scenarios {
   at_first = snapshot_after(write_sales)
-  once_there("eu/sales", write_sales, "move t moves", sim.kill, _ => {
+  once_there("eu/sales", write_sales, move_listed, sim.kill, _ => {
     move_to_trash("eu/sales")
     write_file("t/eu/sales/{each("new.dashboard", "deep/notes.txt")}", "new")
     as_found = snapshot()
@@ -2218,7 +2195,7 @@ test "an undo doesn't take a folder that's in use for one that has left the tree
 
 test "a copy of the tree with its journal is undone by names" with scenarios {
   at_first = snapshot_after(write_overhaul)
-  once_there("spare", write_overhaul, "move t moves", sim.kill, _ => {
+  once_there("spare", write_overhaul, move_listed, sim.kill, _ => {
     main_host().run_function(() => {
       io.rename("t", "original")
       (original, copied) = (io.Folder.open_to_read("original"), io.Folder.open_or_create("t"))
@@ -2244,7 +2221,7 @@ fn write_takeover() {
 }
 
 test "a stand-in isn't taken for another deleted folder whose inode it gets" with scenarios {
-  once_there("us/eu", write_takeover, "move t moves", sim.kill, _ => {
+  once_there("us/eu", write_takeover, move_listed, sim.kill, _ => {
     inode = inode_at("t/us/eu")
     remove_folder("us")
     for n in 0..10 {
@@ -2293,8 +2270,7 @@ test "a chmod or a chgrp of a file that's being rewritten undoes the move" with 
 
       is_there = found else panic("no draft was written")
       if not is_there { return }
-      expect outcome
-        == failure(3, "another program is changing us/sales/settings.conf; nothing was moved")
+      expect outcome == not_made("another program is changing us/sales/settings.conf")
       expect permissions_of(path) == mine
     })
   }
@@ -2346,11 +2322,10 @@ test "a chmod that reaches a file after it was set aside undoes the move" with s
   once_there(
     "spare",
     write_linked_overhaul,
-    "move t moves",
+    move_listed,
     _ => set_permissions("other", mine),
     outcome => {
-      expect outcome
-        == failure(3, "another program is changing us/sales/q/settings.conf; nothing was moved")
+      expect outcome == not_made("another program is changing us/sales/q/settings.conf")
       expect permissions_of("t/us/sales/q/settings.conf") == mine
     },
   )
@@ -2362,7 +2337,7 @@ fn write_read_only_overhaul() {
 }
 
 test "an undo asks about new permissions that it can't give the original" with scenarios {
-  once_there("spare", write_read_only_overhaul, "move t moves", sim.kill, _ => {
+  once_there("spare", write_read_only_overhaul, move_listed, sim.kill, _ => {
     (path, mine) = ("us/sales/q/settings.conf", Permissions { mode: 0o400 })
     set_permissions("t/eu/sales/q/settings.conf", mine)
     expect recover()
@@ -2383,7 +2358,7 @@ fn write_pruned_settings() {
 fn prune_with_late_save(name: Str, operation: Int) -> (CommandResult, Bool?) {
   write_pruned_settings()
   inode = inode_at("t/us")
-  sim.pause_at_file_operation(operation, 1m, overhaul, _ => {
+  sim.pause_at_file_operation(operation, 1m, move_and_prune, _ => {
     for path in ["t/us", "t/.rehome-journal/pruned-0"] {
       if inode_at(system.any_path(path)) != inode { continue }
       write_file("{path}/{name}", "# Mine\n")
@@ -2448,7 +2423,7 @@ test "a late save of a pruned folder's settings file says which one to move away
   once_there(
     ".rehome-journal/file-0",
     write_pruned_settings,
-    "move t moves --prune",
+    move_and_prune,
     _ => write_file(save, "# Mine\n"),
     outcome => {
       obstacle =
