@@ -12,23 +12,36 @@ import ./linked_trees
 import ./model { Case, ListKind, Node, TreeKind }
 import ./tree
 
-fn with_company(scene: fn()) {
-  scenarios.run(
-    main,
-    autostart: false,
-    files: [
-      ("t/settings.conf", "root\ncurrency = USD\ntimezone = UTC\n"),
-      ("t/eu/settings.conf", "currency = EUR\nfilter.region = eu\n"),
-      ("t/eu/vat.dashboard", "vat"),
-      ("t/uk/settings.conf", "lock currency = GBP\n"),
-      ("t/uk/notes.txt", "notes"),
-      ("t/us/home.dashboard", "home"),
-      ("t/us/sales/settings.conf", "# Sales\ntimezone = EST\n"),
-      ("t/us/sales/q1.dashboard", "q1"),
-    ],
-    scene,
-  )
+fn with_machine(scene: fn()) { scenarios.run(main, autostart: false, scene) }
+
+// Runs `scene` on a new machine, once `set_up` has written a tree there.
+fn with_tree(set_up: fn(), scene: fn()) {
+  with_machine(() => {
+    set_up()
+    scene()
+  })
 }
+
+// Returns what `look` finds on a new machine, once `set_up` has run there.
+fn seen_after<T: Owned>(set_up: fn(), look: fn() -> T) -> T {
+  var seen: T? = none
+  with_tree(set_up, () => { seen = look() })
+  seen else panic("the scene ran")
+}
+
+fn write_company() {
+  write_tree([
+    ("eu/settings.conf", "currency = EUR\nfilter.region = eu\n"),
+    ("eu/vat.dashboard", "vat"),
+    ("uk/settings.conf", "lock currency = GBP\n"),
+    ("uk/notes.txt", "notes"),
+    ("us/home.dashboard", "home"),
+    ("us/sales/settings.conf", "# Sales\ntimezone = EST\n"),
+    ("us/sales/q1.dashboard", "q1"),
+  ])
+}
+
+fn with_company(scene: fn()) { with_tree(write_company, scene) }
 
 fn failure(exit_code: Int, message: Str) -> CommandResult {
   CommandResult { exit_code, stderr: "rehome: {message}\n" }
@@ -297,7 +310,7 @@ test "random moves match a plain model" with scenarios {
   set_time_limit(120s)
   seed = each(0..1500)
   case = model.random_case(each(TreeKind.all), each(ListKind.all), u64(seed))
-  scenarios.run(main, autostart: false, () => {
+  with_machine(() => {
     for path, contents in files_of(case.before) { write_file(path, contents) }
     for id in 0..case.before.size {
       path = "t/{settings_path(case.before, id)}"
@@ -326,21 +339,20 @@ test "random moves match a plain model" with scenarios {
 
 // Between them, these moves create, edit and remove a settings file, and reuse a name.
 fn write_reorganization() {
+  write_company()
   write_file("t/old/settings.conf", "currency = EUR\nfilter.region = eu\n")
   write_file("moves", "us/sales -> eu/\nus -> eu/\nold -> eu/\neu -> us")
 }
 
 test "whatever fails, the tree is the old one or the new one" with scenarios {
   set_time_limit(120s)
-  with_company(() => {
-    write_reorganization()
+  with_tree(write_reorganization, () => {
     check_all_or_nothing("move t moves", reads: ["recover t", "show t"])
   })
 }
 
 test "after a kill, show and a dry run never see half of a move" with scenarios {
-  with_company(() => {
-    write_reorganization()
+  with_tree(write_reorganization, () => {
     operation = each(1..=400)
     (_, killed) = sim.pause_at_file_operation(operation, 1m, move_listed, sim.kill)
     if operation == 400 { expect killed is none }  // So no operation was left out.
@@ -426,26 +438,23 @@ fn stage_of_sales_move() -> Stage {
   if is_pending() { :under_way } else { :planning }
 }
 
-fn files_after(scene: fn()) -> Map<Text, List<u8>> {
-  var files = Map<Text, List<u8>>()
-  with_company(() => {
-    scene()
-    files = all_files()
+fn company_files_after(change: fn()) -> Map<Text, List<u8>> {
+  seen_after(write_company, () => {
+    change()
+    all_files()
   })
-
-  files
 }
 
 test "a move is undone if another program changes the tree meanwhile" with scenarios {
   set_time_limit(120s)
   meddling = each(Meddling.all)
-  not_moved = files_after(() => write_file(meddling.path, meddling.text))
-  moved_second = files_after(() => {
+  not_moved = company_files_after(() => write_file(meddling.path, meddling.text))
+  moved_second = company_files_after(() => {
     write_file(meddling.path, meddling.text)
     _ = move_sales()
   })
 
-  moved_first = files_after(() => {
+  moved_first = company_files_after(() => {
     _ = move_sales()
     write_file(meddling.path, meddling.text)
   })
@@ -476,12 +485,11 @@ test "a move is undone if another program changes the tree meanwhile" with scena
 }
 
 // Returns the number of the first file operation that finds `move_sales` at this stage.
-fn first_operation_at(stage: Stage, has_teams: Bool = false) -> Int {
+fn first_operation_at(stage: Stage, set_up: fn()) -> Int {
   var operation = 0, is_there = false
   while not is_there {
     operation += 1
-    with_company(() => {
-      if has_teams { write_teams() }
+    with_tree(set_up, () => {
       (_, found) =
         sim.pause_at_file_operation(operation, 1m, move_sales, _ => stage_of_sales_move())
       is_there = (found else panic("the move never got there")) == stage
@@ -497,14 +505,14 @@ fn move_sales_with(operation: Int, interfere: concurrent fn(Int)) -> CommandResu
 
 test "a move is undone if a dashboard goes meanwhile, or a settings file breaks" with scenarios {
   is_removal = each(false, true)
-  meddled = files_after(() => remove_or_break(is_removal))
+  meddled = company_files_after(() => remove_or_break(is_removal))
   message = if is_removal {
     tree_changed
   } else {
     "uk/settings.conf:1: expected KEY = VALUE or unset KEY, with or without lock before it"
   }
 
-  operation = first_operation_at(:under_way)
+  operation = first_operation_at(:under_way, write_company)
   with_company(() => {
     expect move_sales_with(operation, _ => remove_or_break(is_removal)) == not_made(message)
     expect all_files() == meddled
@@ -517,8 +525,8 @@ fn remove_or_break(is_removal: Bool) {
 
 test "the exit code says whether a move was made, wherever the disk fails" with scenarios {
   set_time_limit(120s)
-  not_moved = files_after(() => {})
-  moved = files_after(() => { _ = move_sales() })
+  not_moved = seen_after(write_company, all_files)
+  moved = company_files_after(() => { _ = move_sales() })
   var codes = List<Int>(), operation = 0, is_over = false
   while not is_over {
     operation += 1
@@ -549,7 +557,7 @@ test "the exit code says whether a move was made, wherever the disk fails" with 
 }
 
 test "recover doesn't report success from a subfolder of a half-moved tree" with scenarios {
-  operation = first_operation_at(:moved)
+  operation = first_operation_at(:moved, write_company)
   with_company(() => {
     _ = move_sales_with(operation, sim.kill)
     expect run_command("recover t/eu") == not_the_top()
@@ -557,7 +565,7 @@ test "recover doesn't report success from a subfolder of a half-moved tree" with
 }
 
 test "an undo that would overwrite an edit stops with its own exit code" with scenarios {
-  operation = first_operation_at(:moved)
+  operation = first_operation_at(:moved, write_company)
   with_company(() => {
     obstacle = "us/sales/settings.conf has been edited since, so move it out of the way"
     expect move_sales_with(
@@ -577,8 +585,9 @@ test "an undo that would overwrite an edit stops with its own exit code" with sc
   })
 }
 
-// With these, `move_sales` lifts a currency out of north and south, into a new file in us.
-fn write_teams() {
+// The company, with two branches in us. `move_sales` lifts their currency into a new file there.
+fn write_branches() {
+  write_company()
   remove_file("t/us/home.dashboard")
   write_file("t/us/north/settings.conf", "currency = CAD\n")
   write_file("t/us/north/n.dashboard", "n")
@@ -602,9 +611,8 @@ fn edited_since(folder: Str) -> CommandResult {
 }
 
 test "an undo doesn't leave a lifted override behind in a file that was edited" with scenarios {
-  operation = first_operation_at(:moved, has_teams: true)
-  with_company(() => {
-    write_teams()
+  operation = first_operation_at(:moved, write_branches)
+  with_tree(write_branches, () => {
     _ = move_sales_with(operation, sim.kill)
     add_line_in("us")
     expect recover() == edited_since("us")
@@ -612,7 +620,7 @@ test "an undo doesn't leave a lifted override behind in a file that was edited" 
   })
 }
 
-// What `move_sales` does to each folder's settings file, when there are teams.
+// What `move_sales` does to each folder's settings file, when there are branches.
 table Fate  | folder: Str {
   created   | "us"
   removed   | "us/north"
@@ -625,10 +633,10 @@ data OldTrees { plain: Map<Text, List<u8>>, edited: Map<Text, List<u8>> }
 
 fn old_trees(fate: Fate) -> OldTrees {
   OldTrees {
-    plain: files_after(write_teams),
-    edited: files_after(() => {
-      write_teams()
+    plain: seen_after(write_branches, all_files),
+    edited: seen_after(write_branches, () => {
       add_line_in(fate.folder)
+      all_files()
     }),
   }
 }
@@ -655,10 +663,9 @@ test "wherever a move is killed, its undo keeps a later edit and nothing of its 
   set_time_limit(120s)
   fate = each(Fate.all)
   trees = old_trees(fate)
-  var operation = first_operation_at(:under_way, has_teams: true), is_over = false
+  var operation = first_operation_at(:under_way, write_branches), is_over = false
   while not is_over {
-    with_company(() => {
-      write_teams()
+    with_tree(write_branches, () => {
       _ = move_sales_with(operation, sim.kill)
       is_over = not is_pending()
       if is_over { return }
@@ -674,12 +681,11 @@ test "an edit that's saved during an undo is never lost" with scenarios {
   set_time_limit(120s)
   fate = each(Fate.all)
   trees = old_trees(fate)
-  once_moved = first_operation_at(:moved, has_teams: true)
+  once_moved = first_operation_at(:moved, write_branches)
   var operation = 0, is_over = false
   while not is_over {
     operation += 1
-    with_company(() => {
-      write_teams()
+    with_tree(write_branches, () => {
       _ = move_sales_with(once_moved, sim.kill)
       (outcome, saved) =
         sim.pause_at_file_operation(operation, 1m, recover, _ => add_line_in(fate.folder))
@@ -713,12 +719,11 @@ test "whatever takes a settings file's place stays there, and the tree can be re
   intruder = each(Intruder.all)
   path: Path = each("t/us/settings.conf", "t/us/north/settings.conf", "t/us/south/settings.conf")
   is_undo = each(false, true)
-  once_moved = first_operation_at(:moved, has_teams: true)
+  once_moved = first_operation_at(:moved, write_branches)
   var operation = 0, is_over = false
   while not is_over {
     operation += 1
-    with_company(() => {
-      write_teams()
+    with_tree(write_branches, () => {
       if is_undo { _ = move_sales_with(once_moved, sim.kill) }
       (_, placed) = sim.pause_at_file_operation(
         operation,
@@ -748,8 +753,8 @@ test "a signal never leaves a move or an undo half done" with scenarios {
   set_time_limit(120s)
   signal: unix.SignalKind = each(:int, :term, :hup, :quit)
   is_undo = each(false, true)
-  once_moved = first_operation_at(:moved)
-  not_moved = files_after(() => write_file("moves", "us/sales -> eu/"))
+  once_moved = first_operation_at(:moved, write_company)
+  not_moved = company_files_after(() => write_file("moves", "us/sales -> eu/"))
   var operation = 0, is_over = false
   while not is_over {
     operation += 1
@@ -809,7 +814,7 @@ test "a list is refused just when mv would make a link lead elsewhere, and each 
   kind: linked_trees.Lines = each(:only_folders, :regrouping)
   var refused = 0, accepted = 0
   for seed in 0..1500 {
-    scenarios.run(main, autostart: false, () => {
+    with_machine(() => {
       case = main_host().run_function(() => linked_trees.write_random(u64(seed), kind))
       at_first = all_files()
       for command in ["move t - --dry-run", "move {if seed % 2 == 0 { "t" } else { "alias" }} -"] {
@@ -834,8 +839,7 @@ test "a list is refused just when mv would make a link lead elsewhere, and each 
 
 test "a link may lead to a settings file that's rewritten, but not to one that's removed"
     with scenarios {
-  with_company(() => {
-    write_teams()
+  with_tree(write_branches, () => {
     write_link("t/eu/rewritten", "../us/south/settings.conf")
     write_link("t/eu/removed", "../us/north/settings.conf")
     write_link("t/eu/created", "../us/settings.conf")
@@ -844,8 +848,7 @@ test "a link may lead to a settings file that's rewritten, but not to one that's
 }
 
 test "a settings file's other name is no longer the same file once it's rewritten" with scenarios {
-  with_company(() => {
-    write_teams()
+  with_tree(write_branches, () => {
     main_host().run_function(() => {
       io.make_folders("t/eu/south")
       file_details.make_hard_link("t/us/south/settings.conf", "t/eu/south/settings.conf")
@@ -947,8 +950,7 @@ test "a created file is never readable more widely on the way" with scenarios {
   var operation = 0, is_over = false, times_seen = 0
   while not is_over {
     operation += 1
-    with_company(() => {
-      write_teams()
+    with_tree(write_branches, () => {
       set_permissions("t/settings.conf", staff_only)
       set_umask(0)
       (_, paused) = sim.pause_at_file_operation(operation, 1m, move_sales, _ => {
@@ -998,8 +1000,7 @@ test "a created file's permissions aren't left to chance if the file above goes 
 test "a created file gets as much of a colleague's permissions as a rewritten one keeps"
     with scenarios {
   theirs = Permissions { mode: each(0o664, 0o644, 0o646), user: 1000, group: each(50, 60) }
-  with_company(() => {
-    write_teams()
+  with_tree(write_branches, () => {
     for path in ["t/settings.conf", "t/us/south/settings.conf"] { set_permissions(path, theirs) }
     main_host().edit_disk(machine => { (machine.user, machine.group) = (1001, 50) })
     set_umask(0o077)
@@ -1088,8 +1089,7 @@ test "a list makes the parents that it needs, and a dry run doesn't" with scenar
 test "a new folder and its file take their permissions from the parent and its file"
     with scenarios {
   (folder, file) = (Permissions { mode: 0o2750, user: 7, group: 8 }, staff_only)
-  with_company(() => {
-    write_teams()
+  with_tree(write_branches, () => {
     write_file("t/eu/old/notes.txt", "")
     set_permissions("t/eu/old", folder)
     set_permissions("t/eu/settings.conf", file)
@@ -1170,35 +1170,29 @@ test "a link itself moves, by any name, if it and the links to it still work" wi
   })
 }
 
-fn with_regions(scene: fn()) {
-  scenarios.run(
-    main,
-    autostart: false,
-    files: [
-      ("c/settings.conf", "root\ncurrency = USD\ntimezone = UTC\n"),
-      ("c/us/settings.conf", "timezone = EST\n"),
-      ("c/us/kpi.dashboard", "us kpi"),
-      ("c/us/churn.dashboard", "us churn"),
-      ("c/us/sales/settings.conf", "filter.team = sales\n"),
-      ("c/us/sales/q1.dashboard", "us q1"),
-      ("c/eu/settings.conf", "currency = EUR\ntimezone = CET\nfilter.region = eu\n"),
-      ("c/eu/kpi.dashboard", "eu kpi"),
-      ("c/eu/sales/settings.conf", "filter.team = sales\n"),
-      ("c/eu/sales/q1.dashboard", "eu q1"),
-    ],
-    scene,
-  )
+fn write_regions() {
+  write_tree([
+    ("us/settings.conf", "timezone = EST\n"),
+    ("us/kpi.dashboard", "us kpi"),
+    ("us/churn.dashboard", "us churn"),
+    ("us/sales/settings.conf", "filter.team = sales\n"),
+    ("us/sales/q1.dashboard", "us q1"),
+    ("eu/settings.conf", "currency = EUR\ntimezone = CET\nfilter.region = eu\n"),
+    ("eu/kpi.dashboard", "eu kpi"),
+    ("eu/sales/settings.conf", "filter.team = sales\n"),
+    ("eu/sales/q1.dashboard", "eu q1"),
+  ])
 }
 
 test "a dashboard can't lose a setting in an old folder or a new one, or lose its name's end"
     with scenarios {
-  with_regions(() => {
+  with_tree(write_regions, () => {
     at_first = all_files()
     list = """
       us/kpi.dashboard -> /
       eu/kpi.dashboard -> us/eu.dashboard inherit timezone filter.*
       """
-    expect run_command("move c -", input: list) == lost_settings([
+    expect run_command("move t -", input: list) == lost_settings([
       `line 1: us/kpi.dashboard: timezone: "EST" -> "UTC"`,
       `line 2: eu/kpi.dashboard: currency: "EUR" -> "USD"`,
     ])
@@ -1208,11 +1202,11 @@ test "a dashboard can't lose a setting in an old folder or a new one, or lose it
       eu/kpi.dashboard -> exec/eu.dashboard
       us/kpi.dashboard -> exec/us.dashboard inherit currency timezone
       """
-    expect run_command("move c -", input: to_new_folder)
+    expect run_command("move t -", input: to_new_folder)
       == lost_settings([`line 3: us/kpi.dashboard: filter.region: unset -> "eu"`])
-    expect run_command("move c -", input: "us/kpi.dashboard -> us/kpi\n")
+    expect run_command("move t -", input: "us/kpi.dashboard -> us/kpi\n")
       == failure(1, "line 1: a dashboard's new name has to end in .dashboard")
-    expect all_files() == at_first and inode_at("c/exec") is none
+    expect all_files() == at_first and inode_at("t/exec") is none
   })
 }
 
@@ -1226,8 +1220,8 @@ const regrouping = """
   """
 
 test "new folders take their dashboards' settings, and lifts" with scenarios {
-  with_regions(() => {
-    expect run_command("move c -", input: regrouping) == CommandResult {
+  with_tree(write_regions, () => {
+    expect run_command("move t -", input: regrouping) == CommandResult {
       stdout: """
         new sales
         move us/sales -> sales/us
@@ -1258,7 +1252,7 @@ test "new folders take their dashboards' settings, and lifts" with scenarios {
         """,
     }
 
-    expect run_command("show c").stdout == """
+    expect run_command("show t").stdout == """
       eu/exec/eu.dashboard
         currency = USD
         timezone = CET
@@ -1289,8 +1283,8 @@ test "a new folder isn't a dashboard's own, even at the same path" with scenario
     eu/old/kpi.dashboard -> us/
     eu/old/churn.dashboard -> eu/old/lost.dashboard
     """
-  with_regions(() => {
-    expect run_command("move c - --dry-run", input: list) == CommandResult {
+  with_tree(write_regions, () => {
+    expect run_command("move t - --dry-run", input: list) == CommandResult {
       stdout: """
         move us -> eu/old
         new us
@@ -1315,16 +1309,16 @@ test "a new folder isn't a dashboard's own, even at the same path" with scenario
 }
 
 test "a new folder obeys locks, but a dashboard may pass through it" with scenarios {
-  scenarios.run(main, autostart: false, () => {
-    write_file("c/settings.conf", "root\ncurrency = USD\n")
-    write_file("c/top.dashboard", "top")
-    write_file("c/new/all.dashboard", "all")
-    write_file("c/new/de/settings.conf", "currency = EUR\n")
-    write_file("c/new/de/d.dashboard", "d")
-    write_file("c/new/fr/settings.conf", "currency = EUR\n")
-    write_file("c/new/fr/f.dashboard", "f")
-    write_file("c/audit/settings.conf", "lock currency = CHF\n")
-    expect run_command("move c -", input: "new audit/us\ntop.dashboard -> audit/us/\n") == failure(
+  with_machine(() => {
+    write_file("t/settings.conf", "root\ncurrency = USD\n")
+    write_file("t/top.dashboard", "top")
+    write_file("t/new/all.dashboard", "all")
+    write_file("t/new/de/settings.conf", "currency = EUR\n")
+    write_file("t/new/de/d.dashboard", "d")
+    write_file("t/new/fr/settings.conf", "currency = EUR\n")
+    write_file("t/new/fr/f.dashboard", "f")
+    write_file("t/audit/settings.conf", "lock currency = CHF\n")
+    expect run_command("move t -", input: "new audit/us\ntop.dashboard -> audit/us/\n") == failure(
       1,
       `audit/settings.conf locks currency as "CHF", so audit/us can't keep it as "USD"`,
     )
@@ -1335,7 +1329,7 @@ test "a new folder obeys locks, but a dashboard may pass through it" with scenar
       audit/us/all.dashboard -> /
       new -> europe
       """
-    expect run_command("move c -", input: list) == CommandResult {
+    expect run_command("move t -", input: list) == CommandResult {
       stdout: """
         new audit/us
         move new/all.dashboard -> audit/us/all.dashboard
@@ -1356,6 +1350,7 @@ test "a new folder obeys locks, but a dashboard may pass through it" with scenar
 
 // This makes a folder with a settings file in it, and moves dashboards, a link and their folder.
 fn write_regrouping() {
+  write_company()
   write_link("t/us/vat", "/here/t/uk/notes.txt")
   write_file(
     "moves",
@@ -1382,8 +1377,7 @@ fn snapshot() -> Map<Text, Text> {
 
 test "whatever fails, dashboards and new folders are all in place or all put back" with scenarios {
   set_time_limit(120s)
-  with_company(() => {
-    write_regrouping()
+  with_tree(write_regrouping, () => {
     check_all_or_nothing("move t moves", reads: ["recover t", "show t"])
   })
 }
@@ -1395,8 +1389,7 @@ test "wherever a list is killed, its undo leaves no new folder, and asks about o
   var operation = 0, is_over = false, times_asked = 0
   while not is_over {
     operation += 1
-    with_company(() => {
-      write_regrouping()
+    with_tree(write_regrouping, () => {
       at_first = snapshot()
       (_, killed) = sim.pause_at_file_operation(operation, 1m, move_listed, sim.kill)
       is_over = killed is none
@@ -1443,14 +1436,13 @@ test "a folder that somebody makes meanwhile is never taken for the new one" wit
   }
 }
 
-// Runs `scene` on a tree that has these files, and one at the top with a currency and a time zone.
-fn with_tree(files: [(Text, Text)], scene: fn()) {
-  scenarios.run(main, autostart: false, () => {
-    write_file("t/settings.conf", "root\ncurrency = USD\ntimezone = UTC\n")
-    for (path, text) in files { write_file("t/{path}", text) }
-    scene()
-  })
+// Writes these files in a tree whose top has a currency and a time zone.
+fn write_tree(files: [(Text, Text)]) {
+  write_file("t/settings.conf", "root\ncurrency = USD\ntimezone = UTC\n")
+  for (path, text) in files { write_file("t/{path}", text) }
 }
+
+fn with_files(files: [(Text, Text)], scene: fn()) { with_tree(() => write_tree(files), scene) }
 
 // Checks a dry run and then a real one, and that just the folders that they name are pruned.
 fn expect_pruning(list: Str, report: Str, reasons: [Text] = []) {
@@ -1498,7 +1490,7 @@ test "the folders that a list empties are pruned, with their settings files" wit
     2 moves, 4 settings files touched, 0 dashboards changed
 
     """
-  with_tree(files, () => {
+  with_files(files, () => {
     expect_pruning(list, report)
     expect_pruning(
       "new us\nnew eu\n",
@@ -1528,7 +1520,7 @@ test "a parent is pruned in turn, unless it has a folder that was empty already"
     2 moves, 1 settings file touched, 1 dashboard changed
 
     """
-  with_tree(files, () => { expect_pruning(list, report) })
+  with_files(files, () => { expect_pruning(list, report) })
 }
 
 test "an emptied folder with another file in it is kept" with scenarios {
@@ -1546,7 +1538,7 @@ test "an emptied folder with another file in it is kept" with scenarios {
     2 moves, 0 settings files touched, 0 dashboards changed
 
     """
-  with_tree(files, () => {
+  with_files(files, () => {
     expect_pruning(list, report, ["us/west is kept, since us/west/todo.txt is in it"])
   })
 }
@@ -1573,7 +1565,7 @@ test "a pruned folder's file is reported at its new path, with its old settings"
     2 moves, 2 settings files touched, 0 dashboards changed
 
     """
-  with_tree(files, () => { expect_pruning(list, report) })
+  with_files(files, () => { expect_pruning(list, report) })
 }
 
 test "a folder that's pruned still counts as a sibling for lifts" with scenarios {
@@ -1592,7 +1584,7 @@ test "a folder that's pruned still counts as a sibling for lifts" with scenarios
     2 moves, 0 settings files touched, 0 dashboards changed
 
     """
-  with_tree(files, () => { expect_pruning(list, report) })
+  with_files(files, () => { expect_pruning(list, report) })
 }
 
 test "a folder that's filled again isn't emptied" with scenarios {
@@ -1605,7 +1597,7 @@ test "a folder that's filled again isn't emptied" with scenarios {
     2 moves, 0 settings files touched, 0 dashboards changed
 
     """
-  with_tree(files, () => { expect_pruning(list, report) })
+  with_files(files, () => { expect_pruning(list, report) })
 }
 
 const kept_report = """
@@ -1621,7 +1613,7 @@ test "no repository, lock or comment is pruned" with scenarios {
     ("settings.conf", "lock currency = USD\n", "settings.conf locks currency"),
     ("settings.conf", "# Ask finance.\n", "settings.conf has a comment"),
   )
-  with_tree([("us/east/a.dashboard", "a"), ("us/east/{path}", text)], () => {
+  with_files([("us/east/a.dashboard", "a"), ("us/east/{path}", text)], () => {
     expect_pruning("us/east/a.dashboard -> /", kept_report, [
       "us/east is kept, since us/east/{reason}",
     ])
@@ -1631,7 +1623,7 @@ test "no repository, lock or comment is pruned" with scenarios {
 
 test "a folder that a link needs is kept" with scenarios {
   target = each("us/east", "us/east/settings.conf", "us/east/../../b.dashboard", "/here/t/us/east/")
-  with_tree(
+  with_files(
     [("us/east/a.dashboard", "a"), ("us/east/settings.conf", ""), ("b.dashboard", "")],
     () => {
       write_link("t/link", target)
@@ -1648,7 +1640,7 @@ test "a broken link keeps no folder, and nor does one that has left it" with sce
     1 move, 0 settings files touched, 0 dashboards changed
 
     """
-  with_tree([("eu/a.dashboard", "a"), ("us/settings.conf", "")], () => {
+  with_files([("eu/a.dashboard", "a"), ("us/settings.conf", "")], () => {
     write_link("t/broken", "us/missing.dashboard")
     write_link("t/us/link", "../eu/a.dashboard")
     remove_file("t/us/settings.conf")
@@ -1656,22 +1648,25 @@ test "a broken link keeps no folder, and nor does one that has left it" with sce
   })
 }
 
-// Runs a case's list on its tree. Returns the outcome, and what's then in the tree.
-fn run_case(case: Case, options: Str) -> (CommandResult, Map<Text, Text>, List<Node>) {
-  var ending: (CommandResult, Map<Text, Text>, List<Node>)? = none
-  scenarios.run(main, autostart: false, () => {
-    main_host().run_function(() => {
-      for id in 0..case.before.size {
-        io.make_folders(system.any_path(folder_path(case.before, id)))
-      }
-    })
-
-    for path, contents in files_of(case.before) { write_file(path, contents) }
-    outcome = run_command("move t - {options}", input: case.moves)
-    ending = (outcome, snapshot(), read_nodes(case))
+fn write_case(case: Case) {
+  main_host().run_function(() => {
+    for id in 0..case.before.size {
+      io.make_folders(system.any_path(folder_path(case.before, id)))
+    }
   })
 
-  ending else panic("the scene ran")
+  for path, contents in files_of(case.before) { write_file(path, contents) }
+}
+
+// Runs a case's list on its tree. Returns the outcome, and what's then in the tree.
+fn run_case(case: Case, options: Str) -> (CommandResult, Map<Text, Text>, List<Node>) {
+  seen_after(
+    () => write_case(case),
+    () => {
+      outcome = run_command("move t - {options}", input: case.moves)
+      (outcome, snapshot(), read_nodes(case))
+    },
+  )
 }
 
 test "pruning matches a plain model, and whatever stays ends as it would have" with scenarios {
@@ -1705,7 +1700,7 @@ test "pruning breaks no link, and refuses the same lists" with scenarios {
   set_time_limit(120s)
   var kept = 0, pruned = 0
   for seed in 0..1500 {
-    scenarios.run(main, autostart: false, () => {
+    with_machine(() => {
       case = main_host().run_function(() => linked_trees.write_random(u64(seed), :emptying))
       outcome = run_command("move t - --prune", input: case.moves)
       if not case.harmed.is_empty() {
@@ -1726,28 +1721,23 @@ test "pruning breaks no link, and refuses the same lists" with scenarios {
   expect kept >= 50 and pruned >= 500
 }
 
-// `move_and_prune` empties all three of these folders, and lifts their currency into a new file in
-// us.
-const teams: List<(Text, Text)> = [
-  ("us/home.dashboard", "home"),
-  ("us/north/settings.conf", "currency = CAD\nweek = monday\n"),
-  ("us/north/n.dashboard", "n"),
-  ("us/south/settings.conf", "currency = CAD\n"),
-  ("us/south/s.dashboard", "s"),
-]
-
-fn with_teams(scene: fn()) {
-  with_tree(teams, () => {
-    write_file(
-      "moves",
-      """
-        us/home.dashboard -> /
-        us/north/n.dashboard -> / inherit *
-        us/south/s.dashboard -> / inherit *
-        """,
-    )
-    scene()
-  })
+// These moves empty all three folders, and lift the teams' currency into a new file in us.
+fn write_teams() {
+  write_tree([
+    ("us/home.dashboard", "home"),
+    ("us/north/settings.conf", "currency = CAD\nweek = monday\n"),
+    ("us/north/n.dashboard", "n"),
+    ("us/south/settings.conf", "currency = CAD\n"),
+    ("us/south/s.dashboard", "s"),
+  ])
+  write_file(
+    "moves",
+    """
+      us/home.dashboard -> /
+      us/north/n.dashboard -> / inherit *
+      us/south/s.dashboard -> / inherit *
+      """,
+  )
 }
 
 // The lines of a report about folders and settings files.
@@ -1776,7 +1766,7 @@ const north_kept: List<Text> = [
 ]
 
 test "a file that's lifted into a pruned folder isn't listed" with scenarios {
-  with_teams(() => {
+  with_tree(write_teams, () => {
     outcome = move_and_prune()
     expect pruning_lines(outcome) == all_teams_pruned
     expect outcome.stdout.contains("north/settings.conf\n  - currency = CAD\n  - week = monday\n")
@@ -1785,7 +1775,7 @@ test "a file that's lifted into a pruned folder isn't listed" with scenarios {
 }
 
 test "a folder that the system won't let go is kept, and the moves are made" with scenarios {
-  with_tree([("old/us/settings.conf", "week = monday\n"), ("old/us/a/a.dashboard", "a")], () => {
+  with_files([("old/us/settings.conf", "week = monday\n"), ("old/us/a/a.dashboard", "a")], () => {
     set_permissions("t/old", Permissions { mode: 0o555 })
     outcome = run_command("move t - --prune", input: "old/us/a -> /")
     expect outcome.exit_code == 0
@@ -1796,7 +1786,7 @@ test "a folder that the system won't let go is kept, and the moves are made" wit
 }
 
 test "a folder on another disk is kept, and the moves are made" with scenarios {
-  with_tree([("mounted/us/a.dashboard", "a")], () => {
+  with_files([("mounted/us/a.dashboard", "a")], () => {
     main_host().edit_disk(machine => machine.mount("t/mounted"))
     outcome = run_command("move t - --prune", input: "mounted/us/a.dashboard -> mounted/")
     expect outcome.exit_code == 0 and pruning_lines(outcome) == ["keep mounted/us"]
@@ -1805,7 +1795,9 @@ test "a folder on another disk is kept, and the moves are made" with scenarios {
 
 test "whatever fails, the folders are all pruned or all put back" with scenarios {
   set_time_limit(120s)
-  with_teams(() => check_all_or_nothing("move t moves --prune", reads: ["recover t", "show t"]))
+  with_tree(write_teams, () => check_all_or_nothing("move t moves --prune", reads: [
+    "recover t", "show t",
+  ]))
 }
 
 test "wherever pruning is killed, the tree is the old one or the pruned one" with scenarios {
@@ -1813,7 +1805,7 @@ test "wherever pruning is killed, the tree is the old one or the pruned one" wit
   var operation = 0, is_over = false
   while not is_over {
     operation += 1
-    with_teams(() => {
+    with_tree(write_teams, () => {
       set_permissions("t/us/north", Permissions { mode: 0o2770, user: 7, group: 8 })
       (at_first, inode) = (snapshot(), inode_at("t/us/north"))
       (_, killed) = sim.pause_at_file_operation(operation, 1m, move_and_prune, sim.kill)
@@ -1837,7 +1829,7 @@ test "what's saved in an emptied folder meanwhile is never lost" with scenarios 
   var codes = List<Int>(), operation = 0, is_over = false
   while not is_over {
     operation += 1
-    with_teams(() => {
+    with_tree(write_teams, () => {
       (outcome, saved) = sim.pause_at_file_operation(operation, 1m, move_and_prune, _ => {
         if inode_at("t/us/north") is none { return false }
         write_file("t/us/north/{latecomer.name}", "mine")
@@ -1887,8 +1879,7 @@ fn once_there(
   var operation = 0, is_there = false
   while not is_there {
     operation += 1
-    with_tree([], () => {
-      set_up()
+    with_tree(set_up, () => {
       (outcome, found) = sim.pause_at_file_operation(operation, 1m, command, caller => {
         if not snapshot().has(path) { return false }
         interfere(caller)
@@ -1903,30 +1894,24 @@ fn once_there(
 
 // These moves lift EUR into a new file in hub, once its own dashboard has left.
 fn write_hub() {
-  write_file("t/eu/settings.conf", "currency = EUR\n")
+  write_tree([("eu/settings.conf", "currency = EUR\n")])
   for name in ["eu/de/a", "eu/fr/b", "x/x", "hub/kpi"] { write_file("t/{name}.dashboard", name) }
   write_file("moves", "x -> y\nhub/kpi.dashboard -> /\neu/de -> hub/\neu/fr -> hub/")
 }
 
 fn write_sales() {
-  write_file("t/eu/settings.conf", "currency = EUR\n")
-  write_file("t/us/sales/q1.dashboard", "q1")
+  write_tree([("eu/settings.conf", "currency = EUR\n"), ("us/sales/q1.dashboard", "q1")])
   write_file("moves", "us/sales -> eu/")
 }
 
-fn snapshot_after(set_up: fn()) -> Map<Text, Text> {
-  var found = Map<Text, Text>()
-  with_tree([], () => {
-    set_up()
-    found = snapshot()
-  })
-
-  found
+fn write_lone_new_folder() {
+  write_tree([])
+  write_file("moves", "new exec")
 }
 
 test "an undo stops at a renamed folder that has the move's override in it" with scenarios {
   is_killed = each(false, true)
-  at_first = snapshot_after(write_hub)
+  at_first = seen_after(write_hub, snapshot)
   once_there(
     "y",
     write_hub,
@@ -1949,7 +1934,7 @@ test "an undo stops at a renamed folder that has the move's override in it" with
 }
 
 test "an undo stops at a new folder that has been renamed" with scenarios {
-  once_there("exec", () => write_file("moves", "new exec"), move_listed, sim.kill, _ => {
+  once_there("exec", write_lone_new_folder, move_listed, sim.kill, _ => {
     rename("exec", "board")
     expect recover() == cannot_undo("exec has been renamed to board, so rename it back")
     rename("board", "exec")
@@ -1958,7 +1943,7 @@ test "an undo stops at a new folder that has been renamed" with scenarios {
 }
 
 test "an undo doesn't take another folder for the one that moved" with scenarios {
-  at_first = snapshot_after(write_sales)
+  at_first = seen_after(write_sales, snapshot)
   once_there("eu/sales", write_sales, move_listed, sim.kill, _ => {
     rename("eu/sales", "eu/old")
     write_file("t/eu/sales/new.dashboard", "new")
@@ -1976,8 +1961,7 @@ const saved_hub_job = `{"edits":[{"path":"hub/settings.conf","new_text":"currenc
   + `{"from":"eu/fr","to":"hub/fr"}],"late_edits":[],"prunes":[]}`
 
 test "an undo that goes by names stops at a folder that isn't there" with scenarios {
-  with_tree([], () => {
-    write_hub()
+  with_tree(write_hub, () => {
     at_first = snapshot()
     write_file("t/hub/settings.conf", "currency = EUR\n")
     write_file("t/.rehome-journal/job", saved_hub_job)
@@ -1995,11 +1979,13 @@ test "an undo that goes by names stops at a folder that isn't there" with scenar
 // These moves need folders in every way. They move sales from us to eu and create a file in it,
 // rewrite one in q, make exec with a file and a dashboard in it, make spare, and prune us.
 fn write_overhaul() {
-  write_file("t/eu/settings.conf", "currency = EUR\n")
-  write_file("t/eu/vat.dashboard", "vat")
-  write_file("t/us/sales/all.dashboard", "all")
-  write_file("t/us/sales/q/settings.conf", "# Quarters\ntimezone = UTC\n")
-  write_file("t/us/sales/q/q1.dashboard", "q1")
+  write_tree([
+    ("eu/settings.conf", "currency = EUR\n"),
+    ("eu/vat.dashboard", "vat"),
+    ("us/sales/all.dashboard", "all"),
+    ("us/sales/q/settings.conf", "# Quarters\ntimezone = UTC\n"),
+    ("us/sales/q/q1.dashboard", "q1"),
+  ])
   write_file("moves", "us/sales -> eu/\nnew exec\neu/vat.dashboard -> exec/\nnew spare")
 }
 
@@ -2076,8 +2062,7 @@ fn once_overhauled() -> Int {
   var operation = 0, is_there = false
   while not is_there {
     operation += 1
-    with_tree([], () => {
-      write_overhaul()
+    with_tree(write_overhaul, () => {
       (_, found) = sim.pause_at_file_operation(operation, 1m, move_and_prune, _ => inode_at("t/us"))
       is_there = (found else panic("us was never pruned")) is none
     })
@@ -2090,13 +2075,12 @@ test "whichever folder is renamed, and whenever, an undo is complete or names it
   set_time_limit(120s)
   (name, is_replaced) = (overhauled_names[each(0..overhauled_names.size)], each(false, true))
   timing = each(Timing.all)
-  at_first = snapshot_after(write_overhaul)
+  at_first = seen_after(write_overhaul, snapshot)
   last_pending = if timing is :during_undo { once_overhauled() } else { 0 }
   var operation = 0, is_over = false, times_stopped = 0
   while not is_over {
     operation += 1
-    with_tree([], () => {
-      write_overhaul()
+    with_tree(write_overhaul, () => {
       (outcome, renamed) =
         meet(timing, operation, last_pending, () => rename_away(name, is_replaced))
       is_over = renamed is none
@@ -2137,12 +2121,11 @@ fn move_to_trash(path: Str) {
 test "whichever folder is deleted after a kill, an empty one lets the undo finish" with scenarios {
   set_time_limit(120s)
   (name, is_inode_reused) = (overhauled_names[each(0..overhauled_names.size)], each(false, true))
-  at_first = snapshot_after(write_overhaul)
+  at_first = seen_after(write_overhaul, snapshot)
   var operation = 0, is_over = false
   while not is_over {
     operation += 1
-    with_tree([], () => {
-      write_overhaul()
+    with_tree(write_overhaul, () => {
       is_over = sim.pause_at_file_operation(operation, 1m, move_and_prune, sim.kill).1 is none
       if not is_pending() { return }
       deleted = path_named(name) else return
@@ -2178,7 +2161,7 @@ test "one empty folder stands in for all that was deleted with it" with scenario
 }
 
 test "an undo doesn't take a folder that's in use for one that has left the tree" with scenarios {
-  at_first = snapshot_after(write_sales)
+  at_first = seen_after(write_sales, snapshot)
   once_there("eu/sales", write_sales, move_listed, sim.kill, _ => {
     move_to_trash("eu/sales")
     write_file("t/eu/sales/{each("new.dashboard", "deep/notes.txt")}", "new")
@@ -2194,7 +2177,7 @@ test "an undo doesn't take a folder that's in use for one that has left the tree
 }
 
 test "a copy of the tree with its journal is undone by names" with scenarios {
-  at_first = snapshot_after(write_overhaul)
+  at_first = seen_after(write_overhaul, snapshot)
   once_there("spare", write_overhaul, move_listed, sim.kill, _ => {
     main_host().run_function(() => {
       io.rename("t", "original")
@@ -2236,12 +2219,10 @@ test "a stand-in isn't taken for another deleted folder whose inode it gets" wit
 }
 
 test "a list that's run from the top moves and prunes as usual" with scenarios {
-  files: List<(Str, [u8])> = [
-    ("settings.conf", "root\ncurrency = USD\n"),
-    ("eu/settings.conf", "currency = EUR\n"),
-    ("us/sales/q1.dashboard", "q1"),
-  ]
-  scenarios.run(main, autostart: false, files: files, () => {
+  with_machine(() => {
+    write_file("settings.conf", "root\ncurrency = USD\n")
+    write_file("eu/settings.conf", "currency = EUR\n")
+    write_file("us/sales/q1.dashboard", "q1")
     expect run_command("move . - --prune", input: "us/sales -> eu/\n") == CommandResult {
       stdout: """
         move us/sales -> eu/sales
@@ -2288,8 +2269,7 @@ test "permissions that are set at any point of a move or its undo are kept" with
   var operation = 0, is_over = false
   while not is_over {
     operation += 1
-    with_tree([], () => {
-      write_overhaul()
+    with_tree(write_overhaul, () => {
       (outcome, was_set) = meet(timing, operation, last_pending, () => {
         path = settings_file_in(name)
         if read_file(path) is none { return false }
@@ -2356,7 +2336,6 @@ fn write_pruned_settings() {
 // Prunes us, while a program that's already in it saves a file at this operation. Returns none for
 // the second part if the move ended first.
 fn prune_with_late_save(name: Str, operation: Int) -> (CommandResult, Bool?) {
-  write_pruned_settings()
   inode = inode_at("t/us")
   sim.pause_at_file_operation(operation, 1m, move_and_prune, _ => {
     for path in ["t/us", "t/.rehome-journal/pruned-0"] {
@@ -2374,10 +2353,12 @@ fn after_latest_save(name: Str, check: fn(CommandResult)) {
   var operation = 0, is_saved = true
   while is_saved {
     operation += 1
-    with_tree([], () => { is_saved = prune_with_late_save(name, operation).1 == true })
+    with_tree(write_pruned_settings, () => {
+      is_saved = prune_with_late_save(name, operation).1 == true
+    })
   }
 
-  with_tree([], () => check(prune_with_late_save(name, operation - 1).0))
+  with_tree(write_pruned_settings, () => check(prune_with_late_save(name, operation - 1).0))
 }
 
 fn left_in_journal(code: Int, heading: Str, file: Str) -> CommandResult {
@@ -2402,7 +2383,7 @@ test "a save that comes after the commit is named, and the moves are said to be 
 }
 
 test "a late save is named in an earlier build's journal too" with scenarios {
-  with_tree([("eu/settings.conf", "currency = EUR\n")], () => {
+  with_files([("eu/settings.conf", "currency = EUR\n")], () => {
     write_file("t/eu/sales/settings.conf", "currency = USD\n")
     write_file("t/eu/sales/q1.dashboard", "q1")
     for name in ["move-0", "move-2", "pruned-0/late.dashboard"] {
@@ -2417,7 +2398,7 @@ test "a late save is named in an earlier build's journal too" with scenarios {
 }
 
 test "a late save of a pruned folder's settings file says which one to move away" with scenarios {
-  at_first = snapshot_after(write_pruned_settings)
+  at_first = seen_after(write_pruned_settings, snapshot)
   late = ".rehome-journal/pruned-0/settings.conf"
   save = "t/{late}"
   once_there(
@@ -2443,7 +2424,7 @@ test "whenever a save lands in a pruned folder, what's said about it is true and
   var operation = 0, is_saved = true, times_stranded = 0
   while is_saved {
     operation += 1
-    with_tree([], () => {
+    with_tree(write_pruned_settings, () => {
       (outcome, saved) = prune_with_late_save(name, operation)
       is_saved = saved == true
       if not is_saved { return }
