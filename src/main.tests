@@ -43,6 +43,68 @@ fn write_company() {
 
 fn with_company(scene: fn()) { with_tree(write_company, scene) }
 
+// A point at which to interrupt a command: just before one of its file operations.
+type Pause { operation: Int = 0, is_last: Bool = false }
+
+// Runs `command`, with `interfere` at this point. Returns both results, or none for the second if
+// the command ended first. `interfere` is passed the command's task, for `sim.kill`.
+fn Pause.during<A: Owned, B: Owned>(
+  edit self,
+  command: concurrent fn() -> A,
+  interfere: concurrent fn(Int) -> B,
+) -> (A, B?) {
+  results = sim.pause_at_file_operation(@operation, 1m, command, interfere)
+  @is_last = results.1 is none
+  results
+}
+
+// Runs `scene` on a new tree for each file operation of the command that it pauses, in order, and
+// then once more, when the command ends without a pause.
+fn at_each_operation(set_up: fn(), scene: fn(edit Pause)) {
+  var pause = Pause {}
+  while not pause.is_last {
+    pause.operation += 1
+    with_tree(set_up, () => scene(edit pause))
+  }
+}
+
+// The number of the first of the command's file operations at which `is_there` holds.
+fn first_operation_where(
+  is_there: concurrent fn() -> Bool,
+  set_up: fn(),
+  command: concurrent fn() -> CommandResult,
+) -> Int {
+  var first = 0
+  at_each_operation(set_up, (edit pause) => {
+    first = pause.operation
+    found = pause.during(command, _ => is_there()).1 else panic("the command never got there")
+    pause.is_last = found
+  })
+
+  first
+}
+
+fn interrupt_at(
+  operation: Int,
+  command: concurrent fn() -> CommandResult,
+  interfere: concurrent fn(Int),
+) -> CommandResult {
+  sim.pause_at_file_operation(operation, 1m, command, interfere).0
+}
+
+// Runs `command` on a new tree, with `interfere` as soon as `is_there` holds. Then `check` gets the
+// command's outcome.
+fn interrupt_when(
+  is_there: concurrent fn() -> Bool,
+  set_up: fn(),
+  command: concurrent fn() -> CommandResult,
+  interfere: concurrent fn(Int),
+  check: fn(CommandResult),
+) {
+  operation = first_operation_where(is_there, set_up, command)
+  with_tree(set_up, () => check(interrupt_at(operation, command, interfere)))
+}
+
 fn failure(exit_code: Int, message: Str) -> CommandResult {
   CommandResult { exit_code, stderr: "rehome: {message}\n" }
 }
@@ -352,11 +414,9 @@ test "whatever fails, the tree is the old one or the new one" with scenarios {
 }
 
 test "after a kill, show and a dry run never see half of a move" with scenarios {
-  with_tree(write_reorganization, () => {
-    operation = each(1..=400)
-    (_, killed) = sim.pause_at_file_operation(operation, 1m, move_listed, sim.kill)
-    if operation == 400 { expect killed is none }  // So no operation was left out.
-
+  set_time_limit(120s)
+  at_each_operation(write_reorganization, (edit pause) => {
+    _ = pause.during(move_listed, sim.kill)
     if is_pending() {
       expect run_command("show t") == needs_recovery()
       expect run_command("move t moves -n").exit_code == 4
@@ -408,16 +468,14 @@ test "two commands at once act as if one ran after the other" (
 }
 
 test "an edit that's saved during a move is never lost" with scenarios {
-  with_company(() => {
-    operation = each(1..=200)
-    (outcome, saved) = sim.pause_at_file_operation(operation, 1m, move_sales, _ => {
-      folder = if read_file("t/us/sales/q1.dashboard") is none { "eu" } else { "us" }
+  set_time_limit(120s)
+  at_each_operation(write_company, (edit pause) => {
+    (outcome, saved) = pause.during(move_sales, _ => {
+      folder = if has_sales_moved() { "eu" } else { "us" }
       write_file("t/{folder}/sales/settings.conf", "timezone = CET\n")
     })
 
-    if operation == 200 { expect saved is none }
     if saved is none { return }
-
     folder = if outcome.exit_code == 0 { "eu" } else { "us" }
     expect read_file("t/{folder}/sales/settings.conf") is some(text) and text.contains("CET")
   })
@@ -433,9 +491,10 @@ table Meddling    | path: Str            | text: Str {
 
 type Stage = planning | under_way | moved
 
+fn has_sales_moved() -> Bool { read_file("t/eu/sales/q1.dashboard") is not none }
+
 fn stage_of_sales_move() -> Stage {
-  if read_file("t/eu/sales/q1.dashboard") is not none { return :moved }
-  if is_pending() { :under_way } else { :planning }
+  if has_sales_moved() { :moved } else if is_pending() { :under_way } else { :planning }
 }
 
 fn company_files_after(change: fn()) -> Map<Text, List<u8>> {
@@ -459,64 +518,46 @@ test "a move is undone if another program changes the tree meanwhile" with scena
     write_file(meddling.path, meddling.text)
   })
 
-  var outcomes = List<(Stage, Int)>(), operation = 0, is_over = false
-  while not is_over {
-    operation += 1
-    with_company(() => {
-      (outcome, paused) = sim.pause_at_file_operation(operation, 1m, move_sales, _ => {
-        write_file(meddling.path, meddling.text)
-        stage_of_sales_move()
-      })
-
-      is_over = paused is none
-      stage = paused else return
-      outcomes.push((stage, outcome.exit_code))
-      if outcome.exit_code == 0 {
-        expect all_files() == if stage is :planning { moved_second } else { moved_first }
-      } else {
-        expect outcome == not_made(tree_changed) and all_files() == not_moved
-      }
+  var outcomes = List<(Stage, Int)>()
+  at_each_operation(write_company, (edit pause) => {
+    (outcome, paused) = pause.during(move_sales, _ => {
+      write_file(meddling.path, meddling.text)
+      stage_of_sales_move()
     })
-  }
+
+    stage = paused else return
+    outcomes.push((stage, outcome.exit_code))
+    if outcome.exit_code == 0 {
+      expect all_files() == if stage is :planning { moved_second } else { moved_first }
+    } else {
+      expect outcome == not_made(tree_changed) and all_files() == not_moved
+    }
+  })
 
   // The move only stands if the change came before the first reading, or after the second.
   outcomes.dedup()
   expect outcomes == [(:planning, 0), (:planning, 3), (:under_way, 3), (:moved, 3), (:moved, 0)]
 }
 
-// Returns the number of the first file operation that finds `move_sales` at this stage.
-fn first_operation_at(stage: Stage, set_up: fn()) -> Int {
-  var operation = 0, is_there = false
-  while not is_there {
-    operation += 1
-    with_tree(set_up, () => {
-      (_, found) =
-        sim.pause_at_file_operation(operation, 1m, move_sales, _ => stage_of_sales_move())
-      is_there = (found else panic("the move never got there")) == stage
-    })
-  }
-
-  operation
-}
-
-fn move_sales_with(operation: Int, interfere: concurrent fn(Int)) -> CommandResult {
-  sim.pause_at_file_operation(operation, 1m, move_sales, interfere).0
-}
-
 test "a move is undone if a dashboard goes meanwhile, or a settings file breaks" with scenarios {
   is_removal = each(false, true)
   meddled = company_files_after(() => remove_or_break(is_removal))
-  message = if is_removal {
+  message: Str = if is_removal {
     tree_changed
   } else {
     "uk/settings.conf:1: expected KEY = VALUE or unset KEY, with or without lock before it"
   }
 
-  operation = first_operation_at(:under_way, write_company)
-  with_company(() => {
-    expect move_sales_with(operation, _ => remove_or_break(is_removal)) == not_made(message)
-    expect all_files() == meddled
-  })
+  interrupt_when(
+    is_pending,
+    write_company,
+    move_sales,
+    _ => remove_or_break(is_removal),
+    outcome => {
+      expect outcome == not_made(message)
+      expect all_files() == meddled
+    },
+  )
 }
 
 fn remove_or_break(is_removal: Bool) {
@@ -527,29 +568,25 @@ test "the exit code says whether a move was made, wherever the disk fails" with 
   set_time_limit(120s)
   not_moved = seen_after(write_company, all_files)
   moved = company_files_after(() => { _ = move_sales() })
-  var codes = List<Int>(), operation = 0, is_over = false
-  while not is_over {
-    operation += 1
-    with_company(() => {
-      (outcome, paused) = sim.pause_at_file_operation(operation, 1m, move_sales, _ => {
-        main_host().edit_disk(machine => { machine.failing_changes = [0] })
-      })
-
-      is_over = paused is none
-      main_host().edit_disk(machine => { machine.failing_changes = [] })
-      codes.push(outcome.exit_code)
-      if outcome.exit_code == 3 { expect all_files() == not_moved }
-      expect recover().exit_code == 0
-      if outcome.exit_code == 0 {
-        expect all_files() == moved and outcome.stdout == sales_report
-      }
-
-      if outcome.exit_code == 4 {
-        expect outcome.stderr.contains("the moves may not last")
-        expect all_files() == not_moved or all_files() == moved
-      }
+  var codes = List<Int>()
+  at_each_operation(write_company, (edit pause) => {
+    (outcome, _) = pause.during(move_sales, _ => {
+      main_host().edit_disk(machine => { machine.failing_changes = [0] })
     })
-  }
+
+    main_host().edit_disk(machine => { machine.failing_changes = [] })
+    codes.push(outcome.exit_code)
+    if outcome.exit_code == 3 { expect all_files() == not_moved }
+    expect recover().exit_code == 0
+    if outcome.exit_code == 0 {
+      expect all_files() == moved and outcome.stdout == sales_report
+    }
+
+    if outcome.exit_code == 4 {
+      expect outcome.stderr.contains("the moves may not last")
+      expect all_files() == not_moved or all_files() == moved
+    }
+  })
 
   // The failure comes before the commit, in it, or after it.
   codes.dedup()
@@ -557,19 +594,18 @@ test "the exit code says whether a move was made, wherever the disk fails" with 
 }
 
 test "recover doesn't report success from a subfolder of a half-moved tree" with scenarios {
-  operation = first_operation_at(:moved, write_company)
-  with_company(() => {
-    _ = move_sales_with(operation, sim.kill)
+  interrupt_when(has_sales_moved, write_company, move_sales, sim.kill, _ => {
     expect run_command("recover t/eu") == not_the_top()
   })
 }
 
 test "an undo that would overwrite an edit stops with its own exit code" with scenarios {
-  operation = first_operation_at(:moved, write_company)
+  operation = first_operation_where(has_sales_moved, write_company, move_sales)
   with_company(() => {
     obstacle = "us/sales/settings.conf has been edited since, so move it out of the way"
-    expect move_sales_with(
+    expect interrupt_at(
       operation,
+      move_sales,
       _ => write_file("t/eu/sales/settings.conf", "week = monday\n"),
     )
       == failure(
@@ -599,7 +635,7 @@ const new_line = "week = monday\n"
 
 // Adds a line to a folder's settings file, wherever `move_sales` has left that folder.
 fn add_line_in(folder: Str) {
-  place = if folder == "us/sales" and stage_of_sales_move() is :moved { "eu/sales" } else { folder }
+  place = if folder == "us/sales" and has_sales_moved() { "eu/sales" } else { folder }
   path = "t/{place}/settings.conf"
   text = read_file(path) else ""
   write_file(path, "{text}{new_line}")
@@ -611,9 +647,7 @@ fn edited_since(folder: Str) -> CommandResult {
 }
 
 test "an undo doesn't leave a lifted override behind in a file that was edited" with scenarios {
-  operation = first_operation_at(:moved, write_branches)
-  with_tree(write_branches, () => {
-    _ = move_sales_with(operation, sim.kill)
+  interrupt_when(has_sales_moved, write_branches, move_sales, sim.kill, _ => {
     add_line_in("us")
     expect recover() == edited_since("us")
     expect read_file("t/us/settings.conf") == "currency = CAD\n{new_line}"
@@ -663,37 +697,29 @@ test "wherever a move is killed, its undo keeps a later edit and nothing of its 
   set_time_limit(120s)
   fate = each(Fate.all)
   trees = old_trees(fate)
-  var operation = first_operation_at(:under_way, write_branches), is_over = false
-  while not is_over {
-    with_tree(write_branches, () => {
-      _ = move_sales_with(operation, sim.kill)
-      is_over = not is_pending()
-      if is_over { return }
-      add_line_in(fate.folder)
-      check_undo(recover(), fate, trees)
-    })
+  var times_pending = 0
+  at_each_operation(write_branches, (edit pause) => {
+    _ = pause.during(move_sales, sim.kill)
+    if not is_pending() { return }
+    times_pending += 1
+    add_line_in(fate.folder)
+    check_undo(recover(), fate, trees)
+  })
 
-    operation += 1
-  }
+  expect times_pending > 0
 }
 
 test "an edit that's saved during an undo is never lost" with scenarios {
   set_time_limit(120s)
   fate = each(Fate.all)
   trees = old_trees(fate)
-  once_moved = first_operation_at(:moved, write_branches)
-  var operation = 0, is_over = false
-  while not is_over {
-    operation += 1
-    with_tree(write_branches, () => {
-      _ = move_sales_with(once_moved, sim.kill)
-      (outcome, saved) =
-        sim.pause_at_file_operation(operation, 1m, recover, _ => add_line_in(fate.folder))
+  once_moved = first_operation_where(has_sales_moved, write_branches, move_sales)
+  at_each_operation(write_branches, (edit pause) => {
+    _ = interrupt_at(once_moved, move_sales, sim.kill)
+    (outcome, saved) = pause.during(recover, _ => add_line_in(fate.folder))
 
-      is_over = saved is none
-      if not is_over { check_undo(outcome, fate, trees) }
-    })
-  }
+    if saved is not none { check_undo(outcome, fate, trees) }
+  })
 }
 
 // Things that can have a settings file's name, but can't be read as one.
@@ -719,67 +745,51 @@ test "whatever takes a settings file's place stays there, and the tree can be re
   intruder = each(Intruder.all)
   path: Path = each("t/us/settings.conf", "t/us/north/settings.conf", "t/us/south/settings.conf")
   is_undo = each(false, true)
-  once_moved = first_operation_at(:moved, write_branches)
-  var operation = 0, is_over = false
-  while not is_over {
-    operation += 1
-    with_tree(write_branches, () => {
-      if is_undo { _ = move_sales_with(once_moved, sim.kill) }
-      (_, placed) = sim.pause_at_file_operation(
-        operation,
-        1m,
-        () => if is_undo { recover() } else { move_sales() },
-        _ => {
-          intruder.replace(path)
-          inode_at(path)
-        },
-      )
+  once_moved = first_operation_where(has_sales_moved, write_branches, move_sales)
+  at_each_operation(write_branches, (edit pause) => {
+    if is_undo { _ = interrupt_at(once_moved, move_sales, sim.kill) }
+    (_, placed) = pause.during(
+      () => if is_undo { recover() } else { move_sales() },
+      _ => {
+        intruder.replace(path)
+        inode_at(path)
+      },
+    )
 
-      is_over = placed is none
-      inode = placed else return
-      expect inode_at(path) == inode
-      main_host().run_function(() => io.remove(path))
-      expect recover().exit_code == 0
-      expect not all_files().any((name, _) => name.contains("rehome"))
-    })
-  }
+    inode = placed else return
+    expect inode_at(path) == inode
+    main_host().run_function(() => io.remove(path))
+    expect recover().exit_code == 0
+    expect not all_files().any((name, _) => name.contains("rehome"))
+  })
 }
 
 fn inode_at(path: Path) -> Int? {
   main_host().run_function(() => file_details.metadata(path, follow: false)?.inode)
 }
 
+fn exists(path: Str) -> Bool { inode_at(system.any_path(path)) is not none }
+
 test "a signal never leaves a move or an undo half done" with scenarios {
   set_time_limit(120s)
   signal: unix.SignalKind = each(:int, :term, :hup, :quit)
   is_undo = each(false, true)
-  once_moved = first_operation_at(:moved, write_company)
+  once_moved = first_operation_where(has_sales_moved, write_company, move_sales)
   not_moved = company_files_after(() => write_file("moves", "us/sales -> eu/"))
-  var operation = 0, is_over = false
-  while not is_over {
-    operation += 1
-    with_company(() => {
-      write_file("moves", "us/sales -> eu/")
-      if is_undo { _ = move_sales_with(once_moved, sim.kill) }
-      at_first = all_files()
-      process = start_command(if is_undo { "recover t" } else { "move t moves" })
-      (_, signaled) = sim.pause_at_file_operation(
-        operation,
-        1m,
-        () => process.wait_for_exit(1m),
-        _ => process.signal(signal),
-      )
+  at_each_operation(write_company, (edit pause) => {
+    write_file("moves", "us/sales -> eu/")
+    if is_undo { _ = interrupt_at(once_moved, move_sales, sim.kill) }
+    at_first = all_files()
+    process = start_command(if is_undo { "recover t" } else { "move t moves" })
+    _ = pause.during(() => process.wait_for_exit(1m), _ => process.signal(signal))
 
-      is_over = signaled is none
-      if all_files() == at_first { return }
-      if is_undo {
-        expect all_files() == not_moved
-      } else {
-        expect stage_of_sales_move() is :moved
-          and not all_files().any((path, _) => path.contains("rehome"))
-      }
-    })
-  }
+    if all_files() == at_first { return }
+    if is_undo {
+      expect all_files() == not_moved
+    } else {
+      expect has_sales_moved() and not all_files().any((path, _) => path.contains("rehome"))
+    }
+  })
 }
 
 fn write_link(path: Str, target: Str) {
@@ -886,25 +896,24 @@ test "a route may have 40 links in it, and one with more is broken" with scenari
   })
 }
 
+fn write_linked_company() {
+  write_company()
+  write_link("t/us/sales/kpi.dashboard", "../../eu/vat.dashboard")
+}
+
 test "a move is undone if a link is pointed elsewhere meanwhile, or replaces a dashboard"
     with scenarios {
   path = each("t/us/sales/kpi.dashboard", "t/us/sales/q1.dashboard")
-  var is_relinked = false, operation = 0
-  while not is_relinked {
-    operation += 1
-    with_company(() => {
-      write_link("t/us/sales/kpi.dashboard", "../../eu/vat.dashboard")
-      (outcome, relinked) = sim.pause_at_file_operation(operation, 1m, move_sales, _ => {
-        if stage_of_sales_move() is :planning { return false }
-        main_host().run_function(() => io.remove(system.any_path(path)))
-        write_link(path, "..//////home.dashboard")  // It's as long as the old target.
-        true
-      })
-
-      is_relinked = relinked else panic("the move never got under way")
-      if is_relinked { expect outcome == not_made(tree_changed) }
-    })
-  }
+  interrupt_when(
+    is_pending,
+    write_linked_company,
+    move_sales,
+    _ => {
+      main_host().run_function(() => io.remove(system.any_path(path)))
+      write_link(path, "..//////home.dashboard")  // It's as long as the old target.
+    },
+    outcome => { expect outcome == not_made(tree_changed) },
+  )
 }
 
 data Permissions { mode: Int, user: Int = 0, group: Int = 0 }
@@ -947,54 +956,43 @@ test "a created file takes its permissions from the nearest one above its old pl
 const staff_only = Permissions { mode: 0o640, user: 1000, group: 50 }
 
 test "a created file is never readable more widely on the way" with scenarios {
-  var operation = 0, is_over = false, times_seen = 0
-  while not is_over {
-    operation += 1
-    with_tree(write_branches, () => {
-      set_permissions("t/settings.conf", staff_only)
-      set_umask(0)
-      (_, paused) = sim.pause_at_file_operation(operation, 1m, move_sales, _ => {
-        all_files()
-          .keys()
-          .filter(path => path.starts_with("t/us/settings.conf"))
-          .filter_map(permissions_of)
-      })
-
-      is_over = paused is none
-      for found in paused else [] {
-        expect found == staff_only or (found.mode & 0o077) == 0
-        times_seen += 1
-      }
+  var times_seen = 0
+  at_each_operation(write_branches, (edit pause) => {
+    set_permissions("t/settings.conf", staff_only)
+    set_umask(0)
+    (_, paused) = pause.during(move_sales, _ => {
+      all_files()
+        .keys()
+        .filter(path => path.starts_with("t/us/settings.conf"))
+        .filter_map(permissions_of)
     })
-  }
+
+    for found in paused else [] {
+      expect found == staff_only or (found.mode & 0o077) == 0
+      times_seen += 1
+    }
+  })
 
   expect times_seen > 0
 }
 
 test "a created file's permissions aren't left to chance if the file above goes meanwhile"
     with scenarios {
-  var operation = 0, is_over = false
-  while not is_over {
-    operation += 1
-    with_company(() => {
-      remove_file("t/us/sales/settings.conf")
-      write_file("t/us/settings.conf", "# No settings, so the final check won't miss this.\n")
-      set_permissions("t/us/settings.conf", staff_only)
-      top_permissions = Permissions { mode: 0o664, group: 60 }
-      set_permissions("t/settings.conf", top_permissions)
-      (outcome, removed) = sim.pause_at_file_operation(operation, 1m, move_sales, _ => {
-        remove_file("t/us/settings.conf")
-      })
+  at_each_operation(write_company, (edit pause) => {
+    remove_file("t/us/sales/settings.conf")
+    write_file("t/us/settings.conf", "# No settings, so the final check won't miss this.\n")
+    set_permissions("t/us/settings.conf", staff_only)
+    top_permissions = Permissions { mode: 0o664, group: 60 }
+    set_permissions("t/settings.conf", top_permissions)
+    (outcome, _) = pause.during(move_sales, _ => { remove_file("t/us/settings.conf") })
 
-      is_over = removed is none
-      if outcome.exit_code == 0 {
-        created = permissions_of("t/eu/sales/settings.conf")
-        expect created == staff_only or created == top_permissions
-      } else {
-        expect stage_of_sales_move() is :planning and read_file("t/us/sales/settings.conf") is none
-      }
-    })
-  }
+    if outcome.exit_code == 0 {
+      created = permissions_of("t/eu/sales/settings.conf")
+      expect created == staff_only or created == top_permissions
+    } else {
+      expect stage_of_sales_move() is :planning and read_file("t/us/sales/settings.conf") is none
+    }
+  })
 }
 
 test "a created file gets as much of a colleague's permissions as a rewritten one keeps"
@@ -1080,9 +1078,9 @@ test "a list makes the parents that it needs, and a dry run doesn't" with scenar
     """
   with_company(() => {
     expect run_command("move t - -n", input: list).stdout.starts_with(report)
-    expect inode_at("t/teams") is none
+    expect not exists("t/teams")
     expect run_command("move t -", input: list) == CommandResult { stdout: report }
-    expect inode_at("t/teams/spare") is not none and read_file("t/teams/eu/vat.dashboard") == "vat"
+    expect exists("t/teams/spare") and read_file("t/teams/eu/vat.dashboard") == "vat"
   })
 }
 
@@ -1206,7 +1204,7 @@ test "a dashboard can't lose a setting in an old folder or a new one, or lose it
       == lost_settings([`line 3: us/kpi.dashboard: filter.region: unset -> "eu"`])
     expect run_command("move t -", input: "us/kpi.dashboard -> us/kpi\n")
       == failure(1, "line 1: a dashboard's new name has to end in .dashboard")
-    expect all_files() == at_first and inode_at("t/exec") is none
+    expect all_files() == at_first and not exists("t/exec")
   })
 }
 
@@ -1386,29 +1384,25 @@ test "wherever a list is killed, its undo leaves no new folder, and asks about o
     with scenarios {
   set_time_limit(120s)
   is_used = each(false, true)
-  var operation = 0, is_over = false, times_asked = 0
-  while not is_over {
-    operation += 1
-    with_tree(write_regrouping, () => {
-      at_first = snapshot()
-      (_, killed) = sim.pause_at_file_operation(operation, 1m, move_listed, sim.kill)
-      is_over = killed is none
-      if not is_pending() { return }
+  var times_asked = 0
+  at_each_operation(write_regrouping, (edit pause) => {
+    at_first = snapshot()
+    _ = pause.during(move_listed, sim.kill)
+    if not is_pending() { return }
 
-      made = snapshot().keys().first_where(path => path.ends_with("/exec"))
-      if is_used and made is some(path) {
-        write_file("t/{path}/mine.dashboard", "mine")
-        obstacle = "something has been put in us/exec since, so move it out of the way"
-        expect recover() == cannot_undo(obstacle)
-        expect read_file("t/us/exec/mine.dashboard") == "mine"
-        remove_file("t/us/exec/mine.dashboard")
-        times_asked += 1
-      }
+    made = snapshot().keys().first_where(path => path.ends_with("/exec"))
+    if is_used and made is some(path) {
+      write_file("t/{path}/mine.dashboard", "mine")
+      obstacle = "something has been put in us/exec since, so move it out of the way"
+      expect recover() == cannot_undo(obstacle)
+      expect read_file("t/us/exec/mine.dashboard") == "mine"
+      remove_file("t/us/exec/mine.dashboard")
+      times_asked += 1
+    }
 
-      expect recover() == was_undone()
-      expect snapshot() == at_first
-    })
-  }
+    expect recover() == was_undone()
+    expect snapshot() == at_first
+  })
 
   expect is_used == (times_asked > 0)
 }
@@ -1416,24 +1410,19 @@ test "wherever a list is killed, its undo leaves no new folder, and asks about o
 test "a folder that somebody makes meanwhile is never taken for the new one" with scenarios {
   set_time_limit(120s)
   theirs = Permissions { mode: 0o700, user: 1000 }
-  var operation = 0, is_over = false
-  while not is_over {
-    operation += 1
-    with_company(() => {
-      write_file("moves", "new exec")
-      (outcome, made) = sim.pause_at_file_operation(operation, 1m, move_listed, _ => {
-        if inode_at("t/exec") is not none { return false }
-        main_host().run_function(() => io.make_folders("t/exec"))
-        set_permissions("t/exec", theirs)
-        true
-      })
-
-      is_over = made != true
-      if is_over { return }
-      expect outcome.exit_code is 1 | 3 and permissions_of("t/exec") == theirs
-      expect not snapshot().any((path, _) => path.contains("rehome"))
+  at_each_operation(write_company, (edit pause) => {
+    write_file("moves", "new exec")
+    (outcome, made) = pause.during(move_listed, _ => {
+      if exists("t/exec") { return false }
+      main_host().run_function(() => io.make_folders("t/exec"))
+      set_permissions("t/exec", theirs)
+      true
     })
-  }
+
+    if made != true { return }
+    expect outcome.exit_code is 1 | 3 and permissions_of("t/exec") == theirs
+    expect not snapshot().any((path, _) => path.contains("rehome"))
+  })
 }
 
 // Writes these files in a tree whose top has a currency and a time zone.
@@ -1802,19 +1791,14 @@ test "whatever fails, the folders are all pruned or all put back" with scenarios
 
 test "wherever pruning is killed, the tree is the old one or the pruned one" with scenarios {
   set_time_limit(120s)
-  var operation = 0, is_over = false
-  while not is_over {
-    operation += 1
-    with_tree(write_teams, () => {
-      set_permissions("t/us/north", Permissions { mode: 0o2770, user: 7, group: 8 })
-      (at_first, inode) = (snapshot(), inode_at("t/us/north"))
-      (_, killed) = sim.pause_at_file_operation(operation, 1m, move_and_prune, sim.kill)
-      is_over = killed is none
-      expect recover().exit_code == 0
-      expect (snapshot() == at_first and inode_at("t/us/north") == inode)
-        or snapshot().keys() == pruned_names
-    })
-  }
+  at_each_operation(write_teams, (edit pause) => {
+    set_permissions("t/us/north", Permissions { mode: 0o2770, user: 7, group: 8 })
+    (at_first, inode) = (snapshot(), inode_at("t/us/north"))
+    _ = pause.during(move_and_prune, sim.kill)
+    expect recover().exit_code == 0
+    expect (snapshot() == at_first and inode_at("t/us/north") == inode)
+      or snapshot().keys() == pruned_names
+  })
 }
 
 // What somebody saves in us/north during `move_and_prune`.
@@ -1826,29 +1810,25 @@ table Latecomer | name: Str {
 test "what's saved in an emptied folder meanwhile is never lost" with scenarios {
   set_time_limit(120s)
   latecomer = each(Latecomer.all)
-  var codes = List<Int>(), operation = 0, is_over = false
-  while not is_over {
-    operation += 1
-    with_tree(write_teams, () => {
-      (outcome, saved) = sim.pause_at_file_operation(operation, 1m, move_and_prune, _ => {
-        if inode_at("t/us/north") is none { return false }
-        write_file("t/us/north/{latecomer.name}", "mine")
-        true
-      })
-
-      is_over = saved != true
-      if is_over { return }
-      codes.push(outcome.exit_code)
-      expect read_file("t/us/north/{latecomer.name}") == "mine"
-      if latecomer is :dashboard {
-        shown = "us/north/late.dashboard\n  currency = CAD\n  timezone = UTC\n  week = monday\n"
-        expect run_command("show t").stdout.contains(shown)
-      } else {
-        expect pruning_lines(outcome) == north_kept
-        expect outcome.stderr == "rehome: us/north is kept, since us/north/todo.txt is in it\n"
-      }
+  var codes = List<Int>()
+  at_each_operation(write_teams, (edit pause) => {
+    (outcome, saved) = pause.during(move_and_prune, _ => {
+      if not exists("t/us/north") { return false }
+      write_file("t/us/north/{latecomer.name}", "mine")
+      true
     })
-  }
+
+    if saved != true { return }
+    codes.push(outcome.exit_code)
+    expect read_file("t/us/north/{latecomer.name}") == "mine"
+    if latecomer is :dashboard {
+      shown = "us/north/late.dashboard\n  currency = CAD\n  timezone = UTC\n  week = monday\n"
+      expect run_command("show t").stdout.contains(shown)
+    } else {
+      expect pruning_lines(outcome) == north_kept
+      expect outcome.stderr == "rehome: us/north is kept, since us/north/todo.txt is in it\n"
+    }
+  })
 
   // As without --prune, a new dashboard undoes a move that's under way, and another file doesn't.
   codes.dedup()
@@ -1865,31 +1845,6 @@ fn make_folder(path: Str) {
 
 fn remove_folder(path: Str) {
   main_host().run_function(() => io.Folder.open_to_edit("t").remove_tree(path))
-}
-
-// Runs a command on the tree from `set_up`, and calls `interfere` as soon as something is at
-// `path`. Then `check` gets the command's outcome.
-fn once_there(
-  path: Str,
-  set_up: fn(),
-  command: concurrent fn() -> CommandResult,
-  interfere: concurrent fn(Int),
-  check: fn(CommandResult),
-) {
-  var operation = 0, is_there = false
-  while not is_there {
-    operation += 1
-    with_tree(set_up, () => {
-      (outcome, found) = sim.pause_at_file_operation(operation, 1m, command, caller => {
-        if not snapshot().has(path) { return false }
-        interfere(caller)
-        true
-      })
-
-      is_there = found else panic("the command never got there")
-      if is_there { check(outcome) }
-    })
-  }
 }
 
 // These moves lift EUR into a new file in hub, once its own dashboard has left.
@@ -1912,8 +1867,8 @@ fn write_lone_new_folder() {
 test "an undo stops at a renamed folder that has the move's override in it" with scenarios {
   is_killed = each(false, true)
   at_first = seen_after(write_hub, snapshot)
-  once_there(
-    "y",
+  interrupt_when(
+    () => exists("t/y"),
     write_hub,
     move_listed,
     caller => {
@@ -1934,7 +1889,7 @@ test "an undo stops at a renamed folder that has the move's override in it" with
 }
 
 test "an undo stops at a new folder that has been renamed" with scenarios {
-  once_there("exec", write_lone_new_folder, move_listed, sim.kill, _ => {
+  interrupt_when(() => exists("t/exec"), write_lone_new_folder, move_listed, sim.kill, _ => {
     rename("exec", "board")
     expect recover() == cannot_undo("exec has been renamed to board, so rename it back")
     rename("board", "exec")
@@ -1944,7 +1899,7 @@ test "an undo stops at a new folder that has been renamed" with scenarios {
 
 test "an undo doesn't take another folder for the one that moved" with scenarios {
   at_first = seen_after(write_sales, snapshot)
-  once_there("eu/sales", write_sales, move_listed, sim.kill, _ => {
+  interrupt_when(() => exists("t/eu/sales"), write_sales, move_listed, sim.kill, _ => {
     rename("eu/sales", "eu/old")
     write_file("t/eu/sales/new.dashboard", "new")
     expect recover() == cannot_undo("eu/sales has been renamed to eu/old, so rename it back")
@@ -2035,62 +1990,47 @@ fn check_renamed(outcome: CommandResult, name: Str, is_replaced: Bool, at_first:
 // When somebody meddles with the overhaul.
 type Timing = during_move | after_kill | during_undo
 
-// Kills the overhaul at this operation, or lets `meddle` interrupt it or its undo there. Returns
-// the outcome of the command that met the meddling, and none for that if there wasn't any.
-fn meet(
-  timing: Timing,
-  operation: Int,
-  last_pending: Int,
-  meddle: concurrent fn() -> Bool,
-) -> (CommandResult, Bool?) {
-  match timing {
-    :during_move => sim.pause_at_file_operation(operation, 1m, move_and_prune, _ => meddle())
-    :after_kill => {
-      (_, killed) = sim.pause_at_file_operation(operation, 1m, move_and_prune, sim.kill)
-      meddled = killed.map(_ => meddle())
-      (recover(), meddled)
-    }
-    :during_undo => {
-      _ = sim.pause_at_file_operation(last_pending, 1m, move_and_prune, sim.kill)
-      sim.pause_at_file_operation(operation, 1m, recover, _ => meddle())
-    }
-  }
-}
-
-// The first file operation that finds all of the overhaul's changes made.
-fn once_overhauled() -> Int {
-  var operation = 0, is_there = false
-  while not is_there {
-    operation += 1
-    with_tree(write_overhaul, () => {
-      (_, found) = sim.pause_at_file_operation(operation, 1m, move_and_prune, _ => inode_at("t/us"))
-      is_there = (found else panic("us was never pruned")) is none
-    })
+// Tries `meddle` at each file operation of the overhaul, after a kill at each, or at each of its
+// undo's. Whenever that returns true, `check` gets the outcome of the command that met it.
+fn meddle_with_overhaul(timing: Timing, meddle: concurrent fn() -> Bool, check: fn(CommandResult)) {
+  once_pruned = if timing is :during_undo {
+    first_operation_where(() => not exists("t/us"), write_overhaul, move_and_prune)
+  } else {
+    0
   }
 
-  operation
+  at_each_operation(write_overhaul, (edit pause) => {
+    (outcome, has_meddled) = match timing {
+      :during_move => pause.during(move_and_prune, _ => meddle())
+      :after_kill => {
+        meddled = pause.during(move_and_prune, sim.kill).1.map(_ => meddle())
+        (recover(), meddled)
+      }
+      :during_undo => {
+        _ = interrupt_at(once_pruned, move_and_prune, sim.kill)
+        pause.during(recover, _ => meddle())
+      }
+    }
+
+    if has_meddled == true { check(outcome) }
+  })
 }
 
 test "whichever folder is renamed, and whenever, an undo is complete or names it" with scenarios {
   set_time_limit(120s)
   (name, is_replaced) = (overhauled_names[each(0..overhauled_names.size)], each(false, true))
-  timing = each(Timing.all)
   at_first = seen_after(write_overhaul, snapshot)
-  last_pending = if timing is :during_undo { once_overhauled() } else { 0 }
-  var operation = 0, is_over = false, times_stopped = 0
-  while not is_over {
-    operation += 1
-    with_tree(write_overhaul, () => {
-      (outcome, renamed) =
-        meet(timing, operation, last_pending, () => rename_away(name, is_replaced))
-      is_over = renamed is none
-
+  var times_stopped = 0
+  meddle_with_overhaul(
+    each(Timing.all),
+    () => rename_away(name, is_replaced),
+    outcome => {
       // A rename that comes after the final reading counts as made after the move.
-      if renamed != true or not outcome.stdout.is_empty() { return }
+      if not outcome.stdout.is_empty() { return }
       check_renamed(outcome, name, is_replaced, at_first)
       if outcome.exit_code == 4 { times_stopped += 1 }
-    })
-  }
+    },
+  )
 
   expect times_stopped > 0
 }
@@ -2122,34 +2062,30 @@ test "whichever folder is deleted after a kill, an empty one lets the undo finis
   set_time_limit(120s)
   (name, is_inode_reused) = (overhauled_names[each(0..overhauled_names.size)], each(false, true))
   at_first = seen_after(write_overhaul, snapshot)
-  var operation = 0, is_over = false
-  while not is_over {
-    operation += 1
-    with_tree(write_overhaul, () => {
-      is_over = sim.pause_at_file_operation(operation, 1m, move_and_prune, sim.kill).1 is none
-      if not is_pending() { return }
-      deleted = path_named(name) else return
-      if is_inode_reused { remove_folder(deleted) } else { move_to_trash(deleted) }
-      survivors = dashboard_names()
+  at_each_operation(write_overhaul, (edit pause) => {
+    _ = pause.during(move_and_prune, sim.kill)
+    if not is_pending() { return }
+    deleted = path_named(name) else return
+    if is_inode_reused { remove_folder(deleted) } else { move_to_trash(deleted) }
+    survivors = dashboard_names()
 
-      // It only asks again about what the kill caught on its way out of that folder. But if it
-      // takes the empty one for the old one, it asks about each thing that it needs in there.
-      var outcome = recover()
-      for _ in 0..(if is_inode_reused { 4 } else { 2 }) {
-        if outcome == was_undone() { break }
-        _ = stand_in_for(outcome)
-        outcome = recover()
-      }
+    // It only asks again about what the kill caught on its way out of that folder. But if it
+    // takes the empty one for the old one, it asks about each thing that it needs in there.
+    var outcome = recover()
+    for _ in 0..(if is_inode_reused { 4 } else { 2 }) {
+      if outcome == was_undone() { break }
+      _ = stand_in_for(outcome)
+      outcome = recover()
+    }
 
-      expect outcome == was_undone()
-      expect snapshot().all((path, found) => at_first.get(path) == found)
-      expect Set.of(dashboard_names()).has_all(Set.of(survivors))
-    })
-  }
+    expect outcome == was_undone()
+    expect snapshot().all((path, found) => at_first.get(path) == found)
+    expect Set.of(dashboard_names()).has_all(Set.of(survivors))
+  })
 }
 
 test "one empty folder stands in for all that was deleted with it" with scenarios {
-  once_there("spare", write_overhaul, move_listed, sim.kill, _ => {
+  interrupt_when(() => exists("t/spare"), write_overhaul, move_listed, sim.kill, _ => {
     for path in ["spare", "exec", "eu"] { move_to_trash(path) }
     expect stand_in_for(recover()) == "exec"
     expect stand_in_for(recover()) == "eu"
@@ -2162,7 +2098,7 @@ test "one empty folder stands in for all that was deleted with it" with scenario
 
 test "an undo doesn't take a folder that's in use for one that has left the tree" with scenarios {
   at_first = seen_after(write_sales, snapshot)
-  once_there("eu/sales", write_sales, move_listed, sim.kill, _ => {
+  interrupt_when(() => exists("t/eu/sales"), write_sales, move_listed, sim.kill, _ => {
     move_to_trash("eu/sales")
     write_file("t/eu/sales/{each("new.dashboard", "deep/notes.txt")}", "new")
     as_found = snapshot()
@@ -2178,7 +2114,7 @@ test "an undo doesn't take a folder that's in use for one that has left the tree
 
 test "a copy of the tree with its journal is undone by names" with scenarios {
   at_first = seen_after(write_overhaul, snapshot)
-  once_there("spare", write_overhaul, move_listed, sim.kill, _ => {
+  interrupt_when(() => exists("t/spare"), write_overhaul, move_listed, sim.kill, _ => {
     main_host().run_function(() => {
       io.rename("t", "original")
       (original, copied) = (io.Folder.open_to_read("original"), io.Folder.open_or_create("t"))
@@ -2204,7 +2140,7 @@ fn write_takeover() {
 }
 
 test "a stand-in isn't taken for another deleted folder whose inode it gets" with scenarios {
-  once_there("us/eu", write_takeover, move_listed, sim.kill, _ => {
+  interrupt_when(() => exists("t/us/eu"), write_takeover, move_listed, sim.kill, _ => {
     inode = inode_at("t/us/eu")
     remove_folder("us")
     for n in 0..10 {
@@ -2239,22 +2175,16 @@ test "a list that's run from the top moves and prunes as usual" with scenarios {
 test "a chmod or a chgrp of a file that's being rewritten undoes the move" with scenarios {
   mine = each(Permissions { mode: 0o600 }, Permissions { mode: 0o644, group: 50 })
   path = "t/us/sales/settings.conf"
-  var operation = 0, is_there = false
-  while not is_there {
-    operation += 1
-    with_company(() => {
-      (outcome, found) = sim.pause_at_file_operation(operation, 1m, move_sales, _ => {
-        if (read_file("{path}.rehome-draft") else "").is_empty() { return false }
-        set_permissions(path, mine)
-        true
-      })
-
-      is_there = found else panic("no draft was written")
-      if not is_there { return }
+  interrupt_when(
+    () => not (read_file("{path}.rehome-draft") else "").is_empty(),
+    write_company,
+    move_sales,
+    _ => set_permissions(path, mine),
+    outcome => {
       expect outcome == not_made("another program is changing us/sales/settings.conf")
       expect permissions_of(path) == mine
-    })
-  }
+    },
+  )
 }
 
 test "permissions that are set at any point of a move or its undo are kept" with scenarios {
@@ -2264,27 +2194,23 @@ test "permissions that are set at any point of a move or its undo are kept" with
     Permissions { mode: 0o644, group: 50 },
     Permissions { mode: 0o644, user: 1000 },
   )
-  (name, timing) = (each("q", "eu", "sales"), each(Timing.all))  // rewritten, untouched, created
-  last_pending = if timing is :during_undo { once_overhauled() } else { 0 }
-  var operation = 0, is_over = false
-  while not is_over {
-    operation += 1
-    with_tree(write_overhaul, () => {
-      (outcome, was_set) = meet(timing, operation, last_pending, () => {
-        path = settings_file_in(name)
-        if read_file(path) is none { return false }
-        set_permissions(path, mine)
-        true
-      })
-
-      is_over = was_set is none
-      if was_set != true { return }
+  name = each("q", "eu", "sales")  // rewritten, untouched, created
+  meddle_with_overhaul(
+    each(Timing.all),
+    () => set_if_present(settings_file_in(name), mine),
+    outcome => {
       expect outcome.exit_code is 0 | 3
-      is_undone = inode_at("t/us") is not none
+      is_undone = exists("t/us")
       expect permissions_of(settings_file_in(name))
         == if name == "sales" and is_undone { none } else { mine }
-    })
-  }
+    },
+  )
+}
+
+fn set_if_present(path: Str, to: Permissions) -> Bool {
+  if read_file(path) is none { return false }
+  set_permissions(path, to)
+  true
 }
 
 fn settings_file_in(name: Str) -> Text {
@@ -2299,8 +2225,8 @@ fn write_linked_overhaul() {
 
 test "a chmod that reaches a file after it was set aside undoes the move" with scenarios {
   mine = Permissions { mode: 0o600 }
-  once_there(
-    "spare",
+  interrupt_when(
+    () => exists("t/spare"),
     write_linked_overhaul,
     move_listed,
     _ => set_permissions("other", mine),
@@ -2317,7 +2243,7 @@ fn write_read_only_overhaul() {
 }
 
 test "an undo asks about new permissions that it can't give the original" with scenarios {
-  once_there("spare", write_read_only_overhaul, move_listed, sim.kill, _ => {
+  interrupt_when(() => exists("t/spare"), write_read_only_overhaul, move_listed, sim.kill, _ => {
     (path, mine) = ("us/sales/q/settings.conf", Permissions { mode: 0o400 })
     set_permissions("t/eu/sales/q/settings.conf", mine)
     expect recover()
@@ -2333,32 +2259,17 @@ fn write_pruned_settings() {
   write_file("t/us/settings.conf", "week = monday\n")
 }
 
-// Prunes us, while a program that's already in it saves a file at this operation. Returns none for
-// the second part if the move ended first.
-fn prune_with_late_save(name: Str, operation: Int) -> (CommandResult, Bool?) {
-  inode = inode_at("t/us")
-  sim.pause_at_file_operation(operation, 1m, move_and_prune, _ => {
-    for path in ["t/us", "t/.rehome-journal/pruned-0"] {
-      if inode_at(system.any_path(path)) != inode { continue }
-      write_file("{path}/{name}", "# Mine\n")
-      return true
-    }
-
-    false
-  })
+// Where a program that's already in us would save, until that folder has been removed.
+fn place_of_us() -> Str? {
+  if exists("t/us") { return "t/us" }
+  if exists("t/.rehome-journal/pruned-0") { "t/.rehome-journal/pruned-0" } else { none }
 }
 
-// Calls `check` after the last operation at which a save can still land in us.
-fn after_latest_save(name: Str, check: fn(CommandResult)) {
-  var operation = 0, is_saved = true
-  while is_saved {
-    operation += 1
-    with_tree(write_pruned_settings, () => {
-      is_saved = prune_with_late_save(name, operation).1 == true
-    })
-  }
-
-  with_tree(write_pruned_settings, () => check(prune_with_late_save(name, operation - 1).0))
+// Returns false if it's too late even for that.
+fn save_in_us(name: Str) -> Bool {
+  folder = place_of_us() else return false
+  write_file("{folder}/{name}", "# Mine\n")
+  true
 }
 
 fn left_in_journal(code: Int, heading: Str, file: Str) -> CommandResult {
@@ -2370,7 +2281,11 @@ fn left_in_journal(code: Int, heading: Str, file: Str) -> CommandResult {
 
 test "a save that comes after the commit is named, and the moves are said to be made"
     with scenarios {
-  after_latest_save("late.dashboard", outcome => {
+  once_removed =
+    first_operation_where(() => place_of_us() is none, write_pruned_settings, move_and_prune)
+  with_tree(write_pruned_settings, () => {
+    outcome =
+      interrupt_at(once_removed - 1, move_and_prune, _ => { _ = save_in_us("late.dashboard") })
     file = ".rehome-journal/pruned-0/late.dashboard, which was saved in us"
     expect outcome.exit_code == 0
     expect outcome.stderr == left_in_journal(0, "the moves were made", file).stderr
@@ -2378,7 +2293,7 @@ test "a save that comes after the commit is named, and the moves are said to be 
       == left_in_journal(4, "the moves were made by an earlier run", file)
 
     rename(".rehome-journal/pruned-0/late.dashboard", "late.dashboard")
-    expect recover() == CommandResult {} and inode_at("t/.rehome-journal") is none
+    expect recover() == CommandResult {} and not exists("t/.rehome-journal")
   })
 }
 
@@ -2401,8 +2316,8 @@ test "a late save of a pruned folder's settings file says which one to move away
   at_first = seen_after(write_pruned_settings, snapshot)
   late = ".rehome-journal/pruned-0/settings.conf"
   save = "t/{late}"
-  once_there(
-    ".rehome-journal/file-0",
+  interrupt_when(
+    () => exists("t/.rehome-journal/file-0"),
     write_pruned_settings,
     move_and_prune,
     _ => write_file(save, "# Mine\n"),
@@ -2421,33 +2336,29 @@ test "whenever a save lands in a pruned folder, what's said about it is true and
     with scenarios {
   set_time_limit(120s)
   name = each("late.dashboard", "settings.conf", "notes.txt")
-  var operation = 0, is_saved = true, times_stranded = 0
-  while is_saved {
-    operation += 1
-    with_tree(write_pruned_settings, () => {
-      (outcome, saved) = prune_with_late_save(name, operation)
-      is_saved = saved == true
-      if not is_saved { return }
+  var times_stranded = 0
+  at_each_operation(write_pruned_settings, (edit pause) => {
+    (outcome, saved) = pause.during(move_and_prune, _ => save_in_us(name))
+    if saved != true { return }
 
-      path = snapshot().keys().first_where(each => read_file("t/{each}") == "# Mine\n")
-        else panic("the save was lost")
-      if not path.starts_with(".rehome-journal/") { return }
+    path = snapshot().keys().first_where(each => read_file("t/{each}") == "# Mine\n")
+      else panic("the save was lost")
+    if not path.starts_with(".rehome-journal/") { return }
 
-      times_stranded += 1
-      is_made = not is_pending()
-      again = recover()
-      expect outcome.exit_code == (if is_made { 0 } else { 4 }) and again.exit_code == 4
-      for message in [outcome.stderr, again.stderr] {
-        expect message.contains(path) and message.contains("saved in us")
-        expect message.contains("the moves were made") == is_made
-        expect message.contains("can't be undone") != is_made
-      }
+    times_stranded += 1
+    is_made = not is_pending()
+    again = recover()
+    expect outcome.exit_code == (if is_made { 0 } else { 4 }) and again.exit_code == 4
+    for message in [outcome.stderr, again.stderr] {
+      expect message.contains(path) and message.contains("saved in us")
+      expect message.contains("the moves were made") == is_made
+      expect message.contains("can't be undone") != is_made
+    }
 
-      remove_file("t/{path}")
-      expect recover().exit_code == 0 and inode_at("t/.rehome-journal") is none
-      expect (inode_at("t/eu/sales") is not none) == is_made
-    })
-  }
+    remove_file("t/{path}")
+    expect recover().exit_code == 0 and not exists("t/.rehome-journal")
+    expect exists("t/eu/sales") == is_made
+  })
 
   expect times_stranded > 0
 }
