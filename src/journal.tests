@@ -8,11 +8,10 @@ const old_files: List<(Text, Text)> = [
   ("b/removed", "old"),
 ]
 
-const new_files: List<(Text, Text)> = [
-  ("a/created", "new"),
-  ("a/data", "B"),
-  ("b/data", "A"),
-  ("b/edited", "new"),
+const old_listing: List<Text> = ["a", "a/data=A", "a/edited=old", "b", "b/data=B", "b/removed=old"]
+
+const swapped_listing: List<Text> = [
+  "a", "a/created=new", "a/data=B", "b", "b/data=A", "b/edited=new",
 ]
 
 // Swapping two folders uses each name twice, so names alone can't tell how far it got.
@@ -35,43 +34,42 @@ with Fs, Disk, FileInfo, FileControl = old_disk()
 
 fn top() -> io.Folder { io.Folder.open_to_edit("t") }
 
-fn files() -> List<(Text, Text)> {
-  entries = top().walk(enter: _ => true).filter(entry => entry.stat.kind is :file)
-  entries.map(entry => (entry.name, top().read_text(entry.name)))
+// The path of everything in the tree, with each file's text.
+fn listing() -> List<Text> {
+  top().walk(enter: _ => true).map(entry => {
+    if entry.stat.kind is :file { "{entry.name}={top().read_text(entry.name)}" } else { entry.name }
+  })
 }
 
-fn complete() {
-  _ = apply(top(), swap_job)
+// Does the whole of `job`, and returns the folders that it kept.
+fn complete(job: Job) -> Map<Text, Text> {
+  kept = apply(top(), job)
+  check_pruned(top())
   commit(top())
   clean_up(top())
+  kept
 }
 
 test "a job is done, and leaves nothing else behind" {
-  complete()
-  expect files() == new_files and not top().exists(folder)
+  _ = complete(swap_job)
+  expect listing() == swapped_listing and not top().exists(folder)
 }
 
 test "a job that isn't committed is undone" {
   _ = apply(top(), swap_job)
   expect is_pending(top())
   undo(top())
-  expect files() == old_files and not top().exists(folder)
+  expect listing() == old_listing and not top().exists(folder)
 }
 
 test "a power cut at any point leaves the old tree or the new one" {
   changes = each(0..=70)
   Disk.power_loss_after = changes
-  is_done = {
-    complete()
-    true
-  } catch _ {
-    false
-  }
-
+  is_done = complete(swap_job).is_empty() catch _ { false }
   if changes == 70 { expect is_done }  // So no point was left out.
   Disk.restart(each(0..10))
   undo(top())
-  expect files() == new_files or (files() == old_files and not is_done)
+  expect listing() == swapped_listing or (listing() == old_listing and not is_done)
 }
 
 test "a power cut during an undo doesn't stop the next one" {
@@ -88,7 +86,7 @@ test "a power cut during an undo doesn't stop the next one" {
   if changes == 50 { expect is_done }
   Disk.restart(each(0..10))
   undo(top())
-  expect files() == old_files
+  expect listing() == old_listing
 }
 
 test "a committed edit outlasts a power cut, even where no folder moved" {
@@ -96,7 +94,7 @@ test "a committed edit outlasts a power cut, even where no folder moved" {
   commit(top())
   Disk.restart(each(0..10))
   undo(top())
-  expect files() == [("a/data", "A"), ("a/edited", "new"), ("b/created", "new"), ("b/data", "B")]
+  expect listing() == ["a", "a/data=A", "a/edited=new", "b", "b/created=new", "b/data=B"]
 }
 
 // Runs `work` with a disk that fails after this many changes. As after a kill, its last changes can
@@ -128,7 +126,7 @@ test "a commit that's stopped, and then a power cut, leave the old tree or the n
   is_done = stopped_after(changes, () => commit(top()))
   if changes == 4 { expect is_done }
   undo_with_power_cut(each(0..=12))
-  expect files() == new_files or (files() == old_files and not is_done)
+  expect listing() == swapped_listing or (listing() == old_listing and not is_done)
 }
 
 test "an undo that's stopped, and then a power cut, don't stop the next one" {
@@ -138,14 +136,14 @@ test "an undo that's stopped, and then a power cut, don't stop the next one" {
   is_done = stopped_after(changes, () => undo(top()))
   if changes == 40 { expect is_done }
   undo_with_power_cut(each(0..=8))  // By then it has synced what the first one left.
-  expect files() == old_files
+  expect listing() == old_listing
 }
 
 test "a folder that has gone, or a name that has been taken, doesn't stop the undo" {
   step = each(Step { from: "gone", to: "free" }, Step { from: "a", to: "b" })
   expect apply(top(), Job { ..swap_job, steps: swap_job.steps + [step] }) fails
   undo(top())
-  expect files() == old_files
+  expect listing() == old_listing
 }
 
 // A crash may be followed by an upgrade, so this is the job as earlier builds wrote it.
@@ -157,24 +155,24 @@ test "a job that an earlier build saved is undone" {
   _ = apply(top(), swap_job)
   top().save(job_path, saved_swap_job)
   undo(top())
-  expect files() == old_files
+  expect listing() == old_listing
 }
 
 test "a damaged job is kept, with the originals" {
   _ = apply(top(), swap_job)
   top().save(job_path, "\{")
-  as_found = files()
+  as_found = listing()
   expect undo(top()) fails Obstacle { .. }
-  expect files() == as_found
+  expect listing() == as_found
 }
 
 test "a file that has changed since it was read, or that's in the way, is kept" {
   path = each("a/edited", "b/removed", "b/created", "a/edited.rehome-{each("draft", "aside")}")
   top().save(path, "theirs")
-  theirs = files()
+  theirs = listing()
   expect apply(top(), swap_job) fails
   undo(top())
-  expect files() == theirs
+  expect listing() == theirs
 }
 
 test "a file that has become a link since it was read is put back" {
@@ -193,7 +191,7 @@ test "an edit made after a crash isn't overwritten" {
 
   top().remove("a/edited")
   undo(top())
-  expect files() == old_files
+  expect listing() == old_listing
 }
 
 test "a file that's restored by hand after a crash doesn't stop the undo" {
@@ -201,7 +199,7 @@ test "a file that's restored by hand after a crash doesn't stop the undo" {
   top().save(each("b/edited", "a/removed"), "old", durable: false)
   undo(top())
   Disk.restart(each(0..6))
-  expect files() == old_files
+  expect listing() == old_listing
 }
 
 test "an undo doesn't take a file away from a program that's writing to it" {
@@ -225,7 +223,7 @@ test "what's written to an open file outlasts an undo that's stopped, and a powe
   expect top().read_text(old_path) == "new and theirs"
   top().remove(old_path)
   undo(top())
-  expect files() == old_files
+  expect listing() == old_listing
 }
 
 test "a folder made after a crash isn't mistaken for the one that moved" {
@@ -235,7 +233,7 @@ test "a folder made after a crash isn't mistaken for the one that moved" {
 
   top().remove("c")
   undo(top())
-  expect files() == old_files
+  expect listing() == old_listing
 }
 
 // A new folder takes the name of one that has left, and another is made inside it. Its file has
@@ -253,15 +251,6 @@ const regroup_job = Job {
     Edit { path: "a/edited", old_text: none, new_text: "old", permissions_from: "b/data" },
   ],
 }
-
-// The path of everything in the tree, with each file's text.
-fn listing() -> List<Text> {
-  top().walk(enter: _ => true).map(entry => {
-    if entry.stat.kind is :file { "{entry.name}={top().read_text(entry.name)}" } else { entry.name }
-  })
-}
-
-const old_listing: List<Text> = ["a", "a/data=A", "a/edited=old", "b", "b/data=B", "b/removed=old"]
 
 const regrouped_listing: List<Text> = [
   "a",
@@ -378,20 +367,11 @@ const pruned_listing: List<Text> = ["one=A", "two=B"]
 
 fn inodes() -> List<Int> { top().walk(enter: _ => true).map(entry => entry.stat.inode) }
 
-// Does the whole of `job`, and returns the folders that it kept.
-fn kept_by(job: Job) -> Map<Text, Text> {
-  kept = apply(top(), job)
-  check_pruned(top())
-  commit(top())
-  clean_up(top())
-  kept
-}
-
 test "a power cut at any point leaves every folder pruned, or the very same ones as before" {
   at_first = inodes()
   changes = each(0..=110)
   Disk.power_loss_after = changes
-  is_done = kept_by(prune_job).is_empty() catch _ { false }
+  is_done = complete(prune_job).is_empty() catch _ { false }
   if changes == 110 { expect is_done }
   Disk.restart(each(0..10))
   undo(top())
@@ -412,7 +392,8 @@ test "an undo that's stopped, and then a power cut, lose no pruned folder" {
 test "a folder with anything else in it is kept, and so is its parent" {
   name = each("x.dashboard", "settings.conf")
   top().save("a/{name}", "theirs")
-  expect kept_by(prune_job) == Map.of_pairs([("b/a", "b/a/{name} is in it"), ("b", "b/a is in it")])
+  expect complete(prune_job)
+    == Map.of_pairs([("b/a", "b/a/{name} is in it"), ("b", "b/a is in it")])
   expect listing() == ["b", "b/a", "b/a/{name}=theirs", "b/settings.conf=new"] + pruned_listing
 }
 
@@ -422,7 +403,7 @@ test "a folder is kept if its settings file has changed, or is open for writing"
   top().save("c/settings.conf", "theirs")
   _writer: io.File? = if is_open { top().open_to_write("c/settings.conf") } else { none }
   prune = Prune { path: "c", text: if is_open { "theirs" } else { "old" } }
-  expect kept_by(Job { edits: [], steps: [], prunes: [prune] })
+  expect complete(Job { edits: [], steps: [], prunes: [prune] })
     == Map.of_pairs([("c", "another program is changing c/settings.conf")])
   expect listing() == old_listing + ["c", "c/settings.conf=theirs"]
 }
