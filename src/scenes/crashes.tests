@@ -2,7 +2,8 @@
 import sim
 import unix
 import server/scenarios {
-  check_all_or_nothing, main_host, read_file, remove_file, run_command, start_command, write_file,
+  CommandResult, check_all_or_nothing, main_host, read_file, remove_file, run_command,
+  start_command, write_file,
 }
 import ./helpers/machine {
   Permissions, all_files, inode_at, seen_after, set_permissions, snapshot, with_tree, write_link,
@@ -13,8 +14,8 @@ import ./helpers/runs {
   not_the_top, recover, was_undone,
 }
 import ./helpers/trees {
-  company_files_after, company_settings, pruned_names, sales_report, with_company, write_company,
-  write_teams,
+  company_files_after, company_settings, pruned_names, sales_report, with_company, with_files,
+  write_company, write_teams,
 }
 
 // Between them, these moves create, edit and remove a settings file, and reuse a name.
@@ -109,6 +110,35 @@ test "a signal never leaves a move or an undo half done" with scenarios {
     } else {
       expect has_sales_moved() and not all_files().any((path, _) => path.contains("rehome"))
     }
+  })
+}
+
+// The job of `us/sales -> eu/`, as the journal saves it.
+const saved_sales_job = `{"edits":[{"path":"us/sales/settings.conf","new_text":"currency = USD\n",`
+  + `"permissions_from":"settings.conf"}],"renames":[{"from":"us/sales","to":"eu/sales"}],`
+  + `"late_edits":[],"prunes":[]}`
+
+test "a move first undoes the one that was interrupted" with scenarios {
+  files: List<(Text, Text)> = [
+    ("settings.conf", "root\ncurrency = USD\n"),
+    ("eu/settings.conf", "currency = EUR\n"),
+    ("eu/vat.dashboard", "vat"),
+    ("us/home.dashboard", "home"),
+    ("eu/sales/settings.conf", "currency = USD\n"),
+    ("eu/sales/q1.dashboard", "q1"),
+    (".rehome-journal/job", saved_sales_job),
+    (".rehome-journal/move-0", ""),
+  ]
+  report = """
+    move us/sales -> eu/sales
+    inherit eu/sales/q1.dashboard
+      currency: "USD" -> "EUR"
+    1 move, 0 settings files touched, 1 dashboard changed
+
+    """
+  with_files(files, () => {
+    expect run_command("move t -", input: "us/sales -> eu/ inherit currency\n")
+      == CommandResult { ..was_undone(), stdout: report }
   })
 }
 

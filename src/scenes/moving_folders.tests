@@ -4,7 +4,7 @@ import server/scenarios { CommandResult, main_host, read_file, run_command, writ
 import ../main { with_machine }
 import ./helpers/machine { all_files }
 import ./helpers/runs { failure, misplaced_inherit, move_sales, not_made }
-import ./helpers/trees { sales_report, with_company }
+import ./helpers/trees { sales_report, with_company, with_files }
 
 test "a folder moves with the overrides that it needs, and sheds them on its way back"
     with scenarios {
@@ -17,6 +17,71 @@ test "a folder moves with the overrides that it needs, and sheds them on its way
 
     expect run_command("move t -", input: "eu/sales -> us/").exit_code == 0
     expect all_files() == at_first
+  })
+}
+
+test "two folders swap places across a lock, and a file keeps its comment" with scenarios {
+  files: List<(Text, Text)> = [
+    ("settings.conf", "root\ncurrency = USD\n"),
+    ("top.dashboard", "top"),
+    ("audit/settings.conf", "lock currency = CHF\n"),
+    ("audit/log.dashboard", "log"),
+    ("audit/old reports/a.dashboard", "a"),
+    ("live/settings.conf", "# Ask finance.\ncurrency = CHF\n"),
+    ("live/b.dashboard", "b"),
+  ]
+  list = """
+    # Swap the two.
+    'audit/old reports' -> spare
+
+    live -> "audit/old reports"  # under the lock
+    spare -> live
+
+    """
+  report = """
+    move audit/old reports -> spare
+    move live -> audit/old reports
+    move spare -> live
+    edit audit/old reports/settings.conf
+      - currency = CHF
+    create live/settings.conf
+      + currency = CHF
+    3 moves, 2 settings files touched, 0 dashboards changed
+
+    """
+  with_files(files, () => {
+    expect run_command("move t -", input: list) == CommandResult { stdout: report }
+    expect read_file("t/audit/old reports/settings.conf") == "# Ask finance.\n"
+  })
+}
+
+test "an unset key is lifted two levels once the odd folder out has left" with scenarios {
+  files: List<(Text, Text)> = [
+    ("settings.conf", "root\nfilter.region = us\n"),
+    ("top.dashboard", "top"),
+    ("world/eu/odd/o.dashboard", "o"),
+    ("world/eu/de/settings.conf", "unset filter.region\n"),
+    ("world/eu/de/d.dashboard", "d"),
+    ("world/eu/fr/settings.conf", "unset filter.region\nlanguage = fr\n"),
+    ("world/eu/fr/f.dashboard", "f"),
+    ("world/asia/settings.conf", "unset filter.region\n"),
+    ("world/asia/a.dashboard", "a"),
+  ]
+  report = """
+    move world/eu/odd -> odd
+    create world/settings.conf
+      + unset filter.region
+    remove world/asia/settings.conf
+      - unset filter.region
+    remove world/eu/de/settings.conf
+      - unset filter.region
+    edit world/eu/fr/settings.conf
+      - unset filter.region
+    1 move, 4 settings files touched, 0 dashboards changed
+
+    """
+  with_files(files, () => {
+    expect run_command("move t -", input: "world/eu/odd -> /\n") == CommandResult { stdout: report }
   })
 }
 

@@ -184,6 +184,36 @@ test "no repository, lock or comment is pruned" with scenarios {
   })
 }
 
+test "each folder that's kept has its reason, and its sibling is still pruned" with scenarios {
+  files: List<(Text, Text)> = [
+    ("settings.conf", "root\ncurrency = USD\n"),
+    ("us/east/settings.conf", "lock currency = USD\n"),
+    ("us/east/a.dashboard", "a"),
+    ("us/north/settings.conf", "currency = USD\n"),
+    ("us/north/b.dashboard", "b"),
+    ("us/west/settings.conf", "# Ask finance.\n"),
+    ("us/west/c.dashboard", "c"),
+  ]
+  list = "us/east/a.dashboard -> /\nus/north/b.dashboard -> /\nus/west/c.dashboard -> /\n"
+  report = """
+    move us/east/a.dashboard -> a.dashboard
+    move us/north/b.dashboard -> b.dashboard
+    move us/west/c.dashboard -> c.dashboard
+    keep us/east
+    prune us/north
+    keep us/west
+    remove us/north/settings.conf
+      - currency = USD
+    3 moves, 1 settings file touched, 0 dashboards changed
+
+    """
+  reasons: List<Text> = [
+    "us/east is kept, since us/east/settings.conf locks currency",
+    "us/west is kept, since us/west/settings.conf has a comment",
+  ]
+  with_files(files, () => { expect_pruning(list, report, reasons) })
+}
+
 test "a folder that a link needs is kept" with scenarios {
   target = each("us/east", "us/east/settings.conf", "us/east/../../b.dashboard", "/here/t/us/east/")
   with_files(
