@@ -4,6 +4,7 @@ import ./prune { EmptiedFolders, is_pruned }
 import ./settings { Settings, Values }
 import ./settings_file
 import ./tree { Id, Tree, effective, joined, path_of }
+import ./tree_path
 
 // A settings file to create, edit or remove. Its text is none when there's no file.
 pub data FileChange {
@@ -101,12 +102,12 @@ pub fn of_files(before: Tree, moved: Layout, after: Tree) -> List<FileChange> {
     if now.settings == was.settings { continue }
 
     old_id = find_old_folder(moved, id)
-    old_path = tree.join(old_paths[old_id], settings_file.name)
+    old_path = settings_file.path_in(old_paths[old_id])
     changes.push(FileChange {
       folder: id,
       old_path: if moved.histories[id].is_new() { none } else { old_path },
-      new_path: tree.join(new_paths[id], settings_file.name),
-      permissions_from: tree.join(old_paths[before.find_file(old_id)], settings_file.name),
+      new_path: settings_file.path_in(new_paths[id]),
+      permissions_from: settings_file.path_in(old_paths[before.find_file(old_id)]),
       old_text: was.text,
       new_text: settings_file.rewrite(was.text else "", now.settings),
       removed_lines: lines_only_in(was.settings, now.settings),
@@ -148,11 +149,11 @@ pub fn of_pruned(before: Tree, moved: Layout, emptied: EmptiedFolders) -> List<F
     was = moved.shape.folders[id]
     if folder.why_kept is not none or was.text is none { continue }
 
-    old_path = tree.join(old_paths[moved.histories[id].origin], settings_file.name)
+    old_path = settings_file.path_in(old_paths[moved.histories[id].origin])
     removals.push(FileChange {
       folder: id,
       old_path,
-      new_path: tree.join(folder.path, settings_file.name),
+      new_path: settings_file.path_in(folder.path),
       permissions_from: old_path,
       old_text: was.text,
       new_text: none,
@@ -261,7 +262,7 @@ pub fn of_dashboards(before: Tree, moved: Layout, after: Tree) -> List<Dashboard
     names = folder.dashboards.keys().sorted()
     changed = names.filter(name => old_values[history.start_of(name).folder].value != now)
     added = changed.map(name => DashboardChange {
-      path: tree.join(paths[id], name),
+      path: tree_path.join(paths[id], name),
       values: value_changes(old_values[history.start_of(name).folder].value, now),
     })
 

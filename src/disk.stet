@@ -1,9 +1,9 @@
 // Reads a tree from the disk. No link is followed, so nothing outside the tree is ever read.
 import io
-import ./journal
 import ./settings { Settings }
 import ./settings_file
 import ./tree { Dashboard, Folder, Id, Tree }
+import ./tree_path
 
 // A tree whose effective settings can't be worked out.
 pub data InvalidTree { message: Text }
@@ -11,11 +11,6 @@ pub data InvalidTree { message: Text }
 pub InvalidTree is Shown {
   fn text(self) -> Text { @message }
 }
-
-// Folders with these names aren't part of the tree.
-pub fn is_skipped(name: Str) -> Bool { name == ".git" or name == journal.folder }
-
-pub fn is_dashboard_name(name: Str) -> Bool { name.ends_with(".dashboard") }
 
 // Without the root line, the user may have named a subfolder of the real tree. The settings and
 // locks above it would then be missed, and a move could change its dashboards.
@@ -37,14 +32,14 @@ fn parse_settings(path: Str, text: Str, is_top: Bool) -> Settings {
 
 // Returns the folder, and the names of its subfolders.
 fn read_folder(root: io.Folder, path: Str, name: Str, parent: Id?) -> (Folder, List<Text>) {
-  settings_path = tree.join(path, settings_file.name)
+  settings_path = settings_file.path_in(path)
   var text: Text? = none
   var subfolders = List<Text>(), found = Map<Text, Dashboard>(), other_names = List<Text>()
   for entry in root.list(path) {
     if entry.name == settings_file.name {
       text = root.read_text(settings_path)
     } else if entry.stat.kind is :folder {
-      if is_skipped(entry.name) {
+      if tree_path.is_skipped(entry.name) {
         other_names.push(entry.name)
       } else {
         subfolders.push(entry.name)
@@ -52,7 +47,7 @@ fn read_folder(root: io.Folder, path: Str, name: Str, parent: Id?) -> (Folder, L
     } else if entry.stat.kind is :link {
       // It may lead to a dashboard, or to a folder of them, so it gets a dashboard's protection.
       found[entry.name] = :link(entry.stat.modified)
-    } else if is_dashboard_name(entry.name) {
+    } else if tree_path.is_dashboard_name(entry.name) {
       found[entry.name] = :file
     } else {
       other_names.push(entry.name)
@@ -75,7 +70,7 @@ pub fn read_tree(root: io.Folder) -> Tree {
   while unread.pop() is some(next) {
     (folder, subfolders) = read_folder(root, next.path, next.name, next.parent)
     for _, name in reverse subfolders {
-      unread.push(Unread { path: tree.join(next.path, name), name, parent: folders.size })
+      unread.push(Unread { path: tree_path.join(next.path, name), name, parent: folders.size })
     }
 
     folders.push(folder)
@@ -84,8 +79,8 @@ pub fn read_tree(root: io.Folder) -> Tree {
   found = Tree { folders }
   if found.lock_conflict() is some(conflict) {
     paths = found.paths()
-    file = tree.join(paths[conflict.folder], settings_file.name)
-    lock_file = tree.join(paths[conflict.locker], settings_file.name)
+    file = settings_file.path_in(paths[conflict.folder])
+    lock_file = settings_file.path_in(paths[conflict.locker])
     fail InvalidTree { message: "{file}: {conflict.key} contradicts the lock in {lock_file}" }
   }
 

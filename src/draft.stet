@@ -198,7 +198,7 @@ fn Draft.destination(self, move: Move) -> Place {
     fail refusal(move, "{path} can't go inside itself")
   }
 
-  if name == settings_file.name or disk.is_skipped(name) {
+  if name == settings_file.name or tree_path.is_skipped(name) {
     fail refusal(move, "the name {name} is reserved")
   }
 
@@ -297,7 +297,7 @@ fn Draft.move_dashboard(edit self, move: Move, from: Place) -> Placement {
   }
 
   dashboard = @folders[from.folder].dashboards[from.name]
-  if dashboard is :file and not disk.is_dashboard_name(to.name) {
+  if dashboard is :file and not tree_path.is_dashboard_name(to.name) {
     fail refusal(move, "a dashboard's new name has to end in .dashboard")
   }
 
@@ -344,7 +344,7 @@ fn Draft.apply(edit self, move: Move, at: Size) -> Placement {
   path = move.from else return @make_folder(move, at)
   from = path.split('/').list()
   name = Text(from[from.size - 1])
-  noun = if disk.is_dashboard_name(name) { "dashboard" } else { "folder" }
+  noun = if tree_path.is_dashboard_name(name) { "dashboard" } else { "folder" }
   missing = refusal(move, "there's no {noun} {path}")
   parent = @find(from[..from.size - 1]) else fail missing
   subfolder = @by_name.get((parent, name))

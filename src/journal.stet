@@ -21,15 +21,14 @@
 import file_details
 import io
 import json { Json }
-import ./moves { split_path }
 import ./new_folder
 import ./origins { Origins }
 import ./permissions { Permissions }
 import ./roster { Roster }
 import ./settings_file
-import ./tree
+import ./tree_path { name_of, parent_of }
 
-pub const folder = ".rehome-journal"
+const folder = tree_path.journal_folder
 const job_path = ".rehome-journal/job"
 const done_path = ".rehome-journal/done"
 const modes_path = ".rehome-journal/modes"
@@ -96,9 +95,6 @@ fn pruned_file_path(index: Int) -> Text { "{folder}/file-{index}" }
 
 // A prune counts as two steps: one for the folder, and then one for its settings file.
 fn Job.prune_step(self, index: Int) -> Int { @steps.size + 1 + 2 * index }
-
-fn parent_of(path: Str) -> Str { split_path(path).0 }
-fn name_of(path: Str) -> Str { split_path(path).1 }
 
 fn Edit.folder(self) -> Str { parent_of(@path) }
 fn Edit.name(self) -> Str { name_of(@path) }
@@ -227,8 +223,8 @@ fn make_folder(root: io.Folder, edit folders: Roster, index: Int, path: Str) {
 // `undo` takes whatever has these names for its own, so nothing of the user's may have one.
 fn check_spare_names(root: io.Folder, edits: [Edit]) {
   for change in edits {
-    check_is_free(root, tree.join(change.folder(), change.draft_name()))
-    check_is_free(root, tree.join(change.folder(), change.aside_name()))
+    check_is_free(root, tree_path.join(change.folder(), change.draft_name()))
+    check_is_free(root, tree_path.join(change.folder(), change.aside_name()))
   }
 }
 
@@ -237,7 +233,9 @@ fn replace_files(root: io.Folder, folders: Roster, batch: Batch) {
   for at, change in batch.edits {
     home = folders.open(change.folder(), batch.stage)
     if prepare(root, home, change) is some(found) { modes[batch.first_index + at] = found }
-    if change.new_text is not none { drafts.push(tree.join(change.folder(), change.draft_name())) }
+    if change.new_text is not none {
+      drafts.push(tree_path.join(change.folder(), change.draft_name()))
+    }
   }
 
   // Late edits have no originals, so this is only saved once.
@@ -259,19 +257,19 @@ fn replace_files(root: io.Folder, folders: Roster, batch: Batch) {
 fn set_aside(root: io.Folder, folders: Roster, job: Job, index: Int) -> Text? {
   Prune { path, text } = job.prunes[index]
   if root.list_names(path).first_where(name => name != settings_file.name) is some(name) {
-    return "{tree.join(path, name)} is in it"
+    return "{tree_path.join(path, name)} is in it"
   }
 
   (step, aside) = (job.prune_step(index), pruned_path(index))
   move(root, folders, step, path, aside)
   if text is some(expected) {
-    move(root, folders, step + 1, tree.join(aside, settings_file.name), pruned_file_path(index))
+    move(root, folders, step + 1, settings_file.path_in(aside), pruned_file_path(index))
     if not is_untouched(root, pruned_file_path(index), expected) {
-      return "another program is changing {tree.join(path, settings_file.name)}"
+      return "another program is changing {settings_file.path_in(path)}"
     }
   }
 
-  root.list_names(aside).first().map(name => "{tree.join(path, name)} is in it")
+  root.list_names(aside).first().map(name => "{tree_path.join(path, name)} is in it")
 }
 
 // Returns why each folder that has to stay does, by its path.
@@ -461,7 +459,7 @@ fn remove_new_folder(edit folders: Roster, index: Int, path: Str) {
     // While the draft is there, whatever has the folder's name is somebody else's.
     folders.forget_made(index)
     if not parent.remove_folder_if_empty(draft, durable: false) {
-      fail not_empty(tree.join(parent_of(path), draft))
+      fail not_empty(tree_path.join(parent_of(path), draft))
     }
   } else if folders.was_made(index)
       or (folders.goes_by_names and parent.stat(name_of(path))?.kind == :folder) {
@@ -489,7 +487,7 @@ fn put_back(root: io.Folder, edit folders: Roster, job: Job, index: Int) {
     fail Obstacle { message: "{path} has been made again since, so move it out of the way" }
   }
 
-  (file, file_aside) = (tree.join(aside, settings_file.name), pruned_file_path(index))
+  (file, file_aside) = (settings_file.path_in(aside), pruned_file_path(index))
   if root.stat(file_aside) is some(first)
       and root.stat(file) is some(second)
       and not second.is_same_file(first) {

@@ -2,13 +2,13 @@
 // here.
 part draft
 
-import ./disk
 import ./move_rule {
   loses_child, moves_of, names, rerouted, route_after, stays_in_parent, takes_from,
 }
 import ./moves { BadMove, Move }
 import ./settings_file
 import ./tree { Folder, Id, Route, Tree, route }
+import ./tree_path
 
 // A name in a folder, which goes by its origin.
 pub data Place { folder: Id, name: Text }

@@ -9,8 +9,8 @@ import io
 import system
 import ./changes { FileChange }
 import ./layout { History, Layout }
-import ./moves { split_path }
 import ./tree { Id, Tree }
+import ./tree_path { name_of, parent_of }
 
 // Linux gives up on a path after following this many links.
 const max_links = 40
@@ -38,12 +38,8 @@ fn Differences.add(edit self, path: Text, parent: Text, name: Text) {
   @arrivals[(parent, name)] = path
 }
 
-// No real path has a zero byte, so this one isn't mistaken for a folder whose name it takes.
-fn new_folder_path(origin: Id) -> Text { "\u{0}{origin}" }
-fn is_new_folder(path: Str) -> Bool { path.starts_with("\u{0}") }
-
 fn path_before(paths: [Text], history: History) -> Text {
-  if history.is_new() { new_folder_path(history.origin) } else { paths[history.origin] }
+  if history.is_new() { tree_path.made_up(history.origin) } else { paths[history.origin] }
 }
 
 fn differences_after(paths: [Text], moved: Layout, files: [FileChange]) -> Differences {
@@ -53,7 +49,7 @@ fn differences_after(paths: [Text], moved: Layout, files: [FileChange]) -> Diffe
     history = moved.histories[id]
     path = path_before(paths, history)
     for name, trip in history.arrivals {
-      found.add(tree.join(paths[trip.start.folder], trip.start.name), path, name)
+      found.add(tree_path.join(paths[trip.start.folder], trip.start.name), path, name)
     }
 
     if not history.is_moved { continue }
@@ -64,21 +60,22 @@ fn differences_after(paths: [Text], moved: Layout, files: [FileChange]) -> Diffe
   found
 }
 
-// The folder above the top is "..", until it's looked up.
-fn parent_of(path: Str) -> Text {
+// Where ".." leads from a folder that may be outside the tree. From the top, the answer is ".."
+// until it's looked up.
+fn folder_above(path: Str) -> Text {
   if path.is_empty() { return ".." }
-  above = split_path(path).0
+  above = parent_of(path)
   if above.is_empty() and path.starts_with("/") { "/" } else { above }
 }
 
 // Returns the path of what would have this name in `folder`, or none if that has been taken away.
 fn Differences.step(self, folder: Text, name: Text) -> Text? {
   if name == "/" { return name }
-  if name == ".." { return @new_places.get(folder)?.0 else parent_of(folder) }
+  if name == ".." { return @new_places.get(folder)?.0 else folder_above(folder) }
   if @arrivals.get((folder, name)) is some(path) { return path }
-  if is_new_folder(folder) { return none }
+  if tree_path.is_made_up(folder) { return none }
 
-  path: Text = if folder == "/" { "/{name}" } else { tree.join(folder, name) }
+  path: Text = if folder == "/" { "/{name}" } else { tree_path.join(folder, name) }
   if @new_places.has(path) or @removed_files.has(path) { none } else { path }
 }
 
@@ -104,11 +101,11 @@ fn look_outside(root: io.Folder, path: Str) -> Item {
 
 fn look(top: Path, root: io.Folder, path: Str) -> Item {
   {
-    if is_new_folder(path) { return :folder(path) }
-    if path == ".." { return look_outside(root, parent_of(io.real_path(top))) }
+    if tree_path.is_made_up(path) { return :folder(path) }
+    if path == ".." { return look_outside(root, folder_above(io.real_path(top))) }
     if path.starts_with("/") { look_outside(root, path) } else { look_inside(root, path) }
   } catch e {
-    if system.raw_name_bytes(split_path(path).1).size > moves.max_name_bytes { return :nothing }
+    if system.raw_name_bytes(name_of(path)).size > tree_path.max_name_bytes { return :nothing }
     if e.reason is :denied | :invalid { return :hidden }
     fail e
   }
@@ -204,12 +201,12 @@ pub fn check(
       start = history.start_of(name)
       destination = survey.follow(paths[start.folder], start.name, now) else continue
       if survey.follow(path_before(paths, history), name, then) != destination {
-        harmed.push(tree.join(paths[start.folder], start.name))
+        harmed.push(tree_path.join(paths[start.folder], start.name))
       }
 
       if not should_prune { continue }
       for path in survey.entered {
-        if not users.has(path) { users[path] = tree.join(new_paths[id], name) }
+        if not users.has(path) { users[path] = tree_path.join(new_paths[id], name) }
       }
     }
   }

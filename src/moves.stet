@@ -3,10 +3,7 @@
 import shlex
 import system
 import ./settings_file
-import ./tree
-
-// Linux has no longer name for a file or a folder.
-pub const max_name_bytes = 255
+import ./tree_path { max_name_bytes, name_of }
 
 // Both paths are relative to the top, and describe the tree as the earlier moves leave it.
 // `inherit` has patterns for the keys that what moves takes from its new parent. A line with no
@@ -29,14 +26,6 @@ pub fn matches(pattern: Str, key: Str) -> Bool {
 
 fn is_pattern(word: Str) -> Bool { word == "*" or settings_file.is_key(word.trim_suffix("*")) }
 
-// Returns the path of the folder that holds `path`, and the last name in it.
-pub fn split_path(path: Str) -> (Str, Str) {
-  match path.cut_last('/') {
-    (above, some(name)) => (above, name)
-    (_, none) => ("", path)
-  }
-}
-
 fn check_below_top(path: Str, line_number: Int) {
   if path.split('/').any(name => name is "" | "." | ".." or name.has(0)) {
     fail BadMove { line_number, message: "a path has to lead down from the top, as a/b does" }
@@ -58,7 +47,7 @@ fn check_new_name(name: Str, line_number: Int) {
 fn parse_new_folder(path: Str, line_number: Int) -> Move {
   to = path.trim_suffix("/")
   check_below_top(to, line_number)
-  check_new_name(split_path(to).1, line_number)
+  check_new_name(name_of(to), line_number)
   Move { line_number, from: none, to }
 }
 
@@ -74,14 +63,14 @@ fn parse_move(words: [Text], line_number: Int) -> Move {
 
   from = words[0].trim_suffix("/")
   to: Text = if words[2].strip_suffix("/") is some(parent) {
-    tree.join(parent, split_path(from).1)
+    tree_path.join(parent, name_of(from))
   } else {
     words[2]
   }
 
   check_below_top(from, line_number)
   check_below_top(to, line_number)
-  check_new_name(split_path(to).1, line_number)
+  check_new_name(name_of(to), line_number)
 
   inherit: List<Text> = if has_keys { words[4..] } else { [] }
   if inherit.first_where(word => not is_pattern(word)) is some(word) {

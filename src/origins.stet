@@ -3,8 +3,7 @@
 // The stage is the number of steps that have been made. A thing's origin is its path at stage 0,
 // or for a new folder a made-up one.
 import ./journal { Step }
-import ./moves { split_path }
-import ./tree
+import ./tree_path
 
 // The step at `index` brings this to some name.
 data Arrival { index: Int, origin: Text }
@@ -17,15 +16,11 @@ pub type Origins {
   last_places: Map<Text, Place> = Map(),        // of all that the steps move or make
 }
 
-// No real path has a zero byte.
-pub fn of_new_folder(index: Int) -> Text { "\u{0}{index}" }
-pub fn is_new(origin: Str) -> Bool { origin.starts_with("\u{0}") }
-
 pub fn Origins.new(steps: [Step]) -> Origins {
   var found = Origins {}
   for index, step in steps {
-    origin = if step.from is some(from) { found.of(from, index) } else { of_new_folder(index) }
-    (parent, name) = split_path(step.to)
+    origin = if step.from is some(from) { found.of(from, index) } else { tree_path.made_up(index) }
+    (parent, name) = tree_path.split(step.to)
     place = (found.of(parent, index), Text(name))
     found.last_places[origin] = place
     found.arrivals.get_or_insert(place, []).push(Arrival { index, origin })
@@ -38,7 +33,7 @@ pub fn Origins.new(steps: [Step]) -> Origins {
 pub fn Origins.of(self, path: Str, stage: Int) -> Text {
   var origin = ""
   for name in path.split('/') {
-    origin = @last_arrival((origin, Text(name)), stage) else tree.join(origin, name)
+    origin = @last_arrival((origin, Text(name)), stage) else tree_path.join(origin, name)
   }
 
   origin
@@ -52,8 +47,10 @@ fn Origins.last_arrival(self, place: Place, stage: Int) -> Text? {
 // Where the steps leave what has this origin.
 pub fn Origins.last_path(self, origin: Str) -> Text {
   if origin.is_empty() { return "" }
-  if @last_places.get(origin) is some((parent, name)) { return tree.join(@last_path(parent), name) }
+  if @last_places.get(origin) is some((parent, name)) {
+    return tree_path.join(@last_path(parent), name)
+  }
 
-  (parent, name) = split_path(origin)
-  tree.join(@last_path(parent), name)
+  (parent, name) = tree_path.split(origin)
+  tree_path.join(@last_path(parent), name)
 }

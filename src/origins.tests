@@ -18,7 +18,7 @@ fn random_steps(seed: u64) -> (List<Step>, List<Map<Text, Text>>) {
     now = stages[steps.size]
     paths = now.keys()
     from = paths[rng.below(paths.size)]
-    to = tree.join(paths[rng.below(paths.size)], names[rng.below(names.size)])
+    to = tree_path.join(paths[rng.below(paths.size)], names[rng.below(names.size)])
     if now.has(to) or to.starts_with("{from}/") { continue }
 
     var next = Map<Text, Text>()
@@ -27,7 +27,7 @@ fn random_steps(seed: u64) -> (List<Step>, List<Map<Text, Text>>) {
       next[if is_moved { "{to}{path[from.size..]}" } else { path }] = origin
     }
 
-    if from.is_empty() { next[to] = of_new_folder(steps.size) }
+    if from.is_empty() { next[to] = tree_path.made_up(steps.size) }
     steps.push(Step { from: if from.is_empty() { none } else { from }, to })
     stages.push(next)
   }

@@ -2,6 +2,7 @@
 import ./layout { Layout }
 import ./settings_file
 import ./tree { Folder, Id, Tree, is_child, is_within, path_of }
+import ./tree_path
 
 // A folder that the list has emptied, at its path after the moves. It's pruned unless it's kept.
 pub data Emptied { path: Text, why_kept: Text? }
@@ -84,9 +85,9 @@ fn occupied(folders: [Folder]) -> List<Bool> {
 fn reason_to_keep(folder: Folder, path: Str, link: Str?, is_working: Bool) -> Text? {
   claim (result is not none) == (has_keepsakes(folder) or link is not none or is_working)
 
-  if folder.other_names.first() is some(name) { return "{tree.join(path, name)} is in it" }
+  if folder.other_names.first() is some(name) { return "{tree_path.join(path, name)} is in it" }
 
-  file = tree.join(path, settings_file.name)
+  file = settings_file.path_in(path)
   for key, setting in folder.settings {
     if setting.is_locked { return "{file} locks {key}" }
   }

@@ -6,6 +6,7 @@ import ./plan { BreaksLock, Loss }
 import ./prune { Emptied, EmptiedFolders }
 import ./settings_file
 import ./tree { Tree }
+import ./tree_path
 
 // Names and values come from other people, so they mustn't add lines or control the terminal.
 fn add_line(edit output: Text, line: Str) { output.add(printf.replace_control_chars(line) + "\n") }
@@ -20,7 +21,7 @@ pub fn effective_settings(shown: Tree) -> Text {
     var lines = ""
     for key in in_effect.keys().sorted() { add_line(edit lines, "  {key} = {in_effect[key]}") }
     for name, _ in folder.dashboards {
-      add_line(edit output, tree.join(paths[id], name))
+      add_line(edit output, tree_path.join(paths[id], name))
       output.add(lines)
     }
   }
@@ -128,7 +129,7 @@ pub fn moves_made(
 // `shape` has the folders where the moves would have put them.
 pub fn broken_lock(shape: Tree, broken: BreaksLock) -> Text {
   paths = shape.paths()
-  lock_file = tree.join(paths[broken.locker], settings_file.name)
+  lock_file = settings_file.path_in(paths[broken.locker])
   verb = if broken.folder == broken.locker { "inherit" } else { "keep" }
   "{lock_file} locks {broken.key} as {describe(broken.locked)}, so "
     + "{paths[broken.folder]} can't {verb} it as {describe(broken.wanted)}"
@@ -138,7 +139,7 @@ pub fn broken_lock(shape: Tree, broken: BreaksLock) -> Text {
 pub fn lost_settings(before: Tree, losses: [Loss]) -> List<Text> {
   paths = before.paths()
   losses.map(loss => {
-    path = tree.join(paths[loss.trip.start.folder], loss.trip.start.name)
+    path = tree_path.join(paths[loss.trip.start.folder], loss.trip.start.name)
     change = "{loss.key}: {describe(loss.was)} -> {describe(loss.now)}"
     "line {loss.trip.line_number}: {path}: {change}"
   })

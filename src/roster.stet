@@ -10,21 +10,19 @@ import file_details
 import io
 import json { Json }
 import unix { FileControl, FileInfo }
-import ./disk
 import ./journal { Job, Obstacle }
-import ./moves { split_path }
 import ./new_folder
 import ./origins { Origins }
 import ./settings_file
-import ./tree
+import ./tree_path { journal_folder, name_of, parent_of }
 import ./working_folder
 
-const saved_path = "{journal.folder}/folders"
+const saved_path = "{journal_folder}/folders"
 
-fn made_path(index: Int) -> Text { "{journal.folder}/made-{index}" }
+fn made_path(index: Int) -> Text { "{journal_folder}/made-{index}" }
 
 fn stand_in_path(identity: Identity) -> Text {
-  "{journal.folder}/stand-in-{identity.inode}-{identity.created else 0}"
+  "{journal_folder}/stand-in-{identity.inode}-{identity.created else 0}"
 }
 
 // An inode's number is reused, but not with the same time of creation. The device is left out,
@@ -72,15 +70,15 @@ pub type Roster {
 // Saves which folders the job needs, before it changes any.
 pub fn record(root: io.Folder, job: Job) -> Roster {
   var roster = Roster { root, origins: Origins(job.steps), goes_by_names: false }
-  for change in job.edits { roster.add(split_path(change.path).0, 0) }
+  for change in job.edits { roster.add(parent_of(change.path), 0) }
   for index, step in job.steps {
     if step.from is some(from) { roster.add(from, index) }
-    roster.add(split_path(step.to).0, index)
+    roster.add(parent_of(step.to), index)
   }
 
   for prune in job.prunes { roster.add(prune.path, job.steps.size) }
 
-  saved = Saved { journal: identity_of(root.subfolder(journal.folder)), folders: roster.known }
+  saved = Saved { journal: identity_of(root.subfolder(journal_folder)), folders: roster.known }
   root.save(saved_path, json.encode(saved))
   roster
 }
@@ -88,22 +86,22 @@ pub fn record(root: io.Folder, job: Job) -> Roster {
 // Adds what's at `path` if it's an old folder, and the folders that it began in.
 fn Roster.add(edit self, path: Str, stage: Int) {
   var origin = @origins.of(path, stage)
-  while not (origin.is_empty() or origins.is_new(origin) or @known.has(origin)) {
+  while not (origin.is_empty() or tree_path.is_made_up(origin) or @known.has(origin)) {
     stat = @root.stat(origin) else fail @root.error(origin, :missing)
     if stat.kind is :folder { @known[origin] = identity_of(@root.subfolder(origin)) }
-    origin = Text(split_path(origin).0)
+    origin = Text(parent_of(origin))
   }
 }
 
 pub fn load(root: io.Folder, job: Job, working: Text?) -> Roster {
   by_names = Roster { root, origins: Origins(job.steps), goes_by_names: true, working }
   saved = journal.read_saved<Saved>(root, saved_path) else return by_names
-  if saved.journal != identity_of(root.subfolder(journal.folder)) { return by_names }
+  if saved.journal != identity_of(root.subfolder(journal_folder)) { return by_names }
 
   var known = take saved.folders
   for index, step in job.steps {
     if step.from is none and journal.read_saved<Identity>(root, made_path(index)) is some(made) {
-      known[origins.of_new_folder(index)] = made
+      known[tree_path.made_up(index)] = made
     }
   }
 
@@ -113,7 +111,7 @@ pub fn load(root: io.Folder, job: Job, working: Text?) -> Roster {
 pub fn Roster.add_made(edit self, index: Int, made: io.Folder) {
   identity = identity_of(made)
   @root.save(made_path(index), json.encode(identity))
-  @known[origins.of_new_folder(index)] = identity
+  @known[tree_path.made_up(index)] = identity
 }
 
 // For a roster that goes by names, which needs no identity.
@@ -125,7 +123,7 @@ pub fn Roster.was_made(self, index: Int) -> Bool { @root.exists(made_path(index)
 
 pub fn Roster.forget_made(edit self, index: Int) {
   @root.remove(made_path(index))
-  _ = @known.swap_remove(origins.of_new_folder(index))
+  _ = @known.swap_remove(tree_path.made_up(index))
 }
 
 fn Roster.expected(self, path: Str, stage: Int) -> Identity? {
@@ -156,8 +154,8 @@ fn all_folders(root: io.Folder) -> Map<Identity, Text> {
     folder = open_below(root, path)
     found[identity_of(folder)] = path
     for entry in folder.list() {
-      if entry.stat.kind is :folder and not disk.is_skipped(entry.name) {
-        unread.push(tree.join(path, entry.name))
+      if entry.stat.kind is :folder and not tree_path.is_skipped(entry.name) {
+        unread.push(tree_path.join(path, entry.name))
       }
     }
   }
@@ -194,7 +192,7 @@ pub fn Roster.is_stand_in(self, folder: io.Folder) -> Bool {
 // Whether an undo can move the folder, or change its settings, without harm to anybody's files.
 fn is_unused(folder: io.Folder) -> Bool {
   folder.walk(enter: _ => true).all(entry => {
-    entry.stat.kind is :folder or split_path(entry.name).1 == settings_file.name
+    entry.stat.kind is :folder or name_of(entry.name) == settings_file.name
   })
 }
 
@@ -209,7 +207,7 @@ fn Roster.open_if_ours(self, path: Str, stage: Int) -> io.Folder? {
 pub fn Roster.reclaim(edit self, path: Str, stage: Int) -> io.Folder {
   if @open_if_ours(path, stage) is some(ours) { return ours }
 
-  (above, name) = split_path(path)
+  (above, name) = tree_path.split(path)
   parent = @reclaim(above, stage)  // It may be a folder above that was renamed or deleted.
   @check_has_gone(path, stage)
   if not parent.exists(name) and @is_stand_in(parent) { new_folder.make(parent, name) }

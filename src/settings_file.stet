@@ -1,7 +1,10 @@
 // Reads and rewrites the text of a settings file.
 import ./settings { Setting, Settings }
+import ./tree_path
 
 pub const name = "settings.conf"
+
+pub fn path_in(folder_path: Str) -> Text { tree_path.join(folder_path, name) }
 
 // `is_root` is true if the file says that its folder is the top of a tree.
 pub data Contents { settings: Settings, is_root: Bool = false }

@@ -1,6 +1,7 @@
 // A tree of folders in memory, and the values that are in effect in each.
 import system { FileTime }
 import ./settings { Settings, Values, locks, overridden }
+import ./tree_path
 
 // A folder's position in its tree's list.
 pub type Id = Size
@@ -249,11 +250,7 @@ pub fn children_of(folders: [Folder]) -> List<List<Id>> {
   children
 }
 
-// Paths are relative to the top, whose own path is empty.
-pub fn join(folder_path: Str, name: Str) -> Text {
-  if folder_path.is_empty() { name } else { "{folder_path}/{name}" }
-}
-
+// What `tree_path.join` should return.
 pub spec fn joined(folder_path: [u8], name: [u8]) -> [u8] {
   if folder_path.is_empty() { name } else { folder_path + ['/'] + name }
 }
@@ -272,7 +269,9 @@ pub fn Tree.paths(self) -> List<Text> {
 
   var paths = List<Text>()
   for folder in @folders {
-    paths.push(if folder.parent is some(parent) { join(paths[parent], folder.name) } else { "" })
+    paths.push(
+      if folder.parent is some(parent) { tree_path.join(paths[parent], folder.name) } else { "" }
+    )
   }
 
   paths

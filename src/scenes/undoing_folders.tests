@@ -2,8 +2,7 @@
 import io
 import sim
 import server/scenarios { CommandResult, main_host, run_command, write_file }
-import ../moves
-import ../tree
+import ../tree_path { name_of, parent_of }
 import ./helpers/machine {
   exists, inode_at, make_folder, path_named, remove_folder, rename, seen_after, snapshot, with_tree,
 }
@@ -72,7 +71,7 @@ test "an undo doesn't take another folder for the one that moved" with scenarios
 
 const overhauled_names: List<Text> = ["us", "eu", "sales", "q", "exec", "spare"]
 
-fn beside(path: Str, name: Str) -> Text { tree.join(moves.split_path(path).0, name) }
+fn beside(path: Str, name: Str) -> Text { tree_path.join(parent_of(path), name) }
 
 // Renames a folder if a move is under way, and may make another in its place.
 fn rename_away(name: Str, is_replaced: Bool) -> Bool {
@@ -134,7 +133,7 @@ fn stand_in_for(outcome: CommandResult) -> Text {
 }
 
 fn dashboard_names() -> List<Text> {
-  names = snapshot().keys().map(path => Text(moves.split_path(path).1))
+  names = snapshot().keys().map(path => Text(name_of(path)))
   names.filter(name => name.ends_with(".dashboard"))
 }
 
@@ -143,7 +142,7 @@ fn dashboard_names() -> List<Text> {
 fn move_to_trash(path: Str) {
   main_host().run_function(() => {
     trash = io.Folder.open_or_create("trash")
-    io.Folder.open_to_edit("t").rename_new(path, moves.split_path(path).1, into: trash)
+    io.Folder.open_to_edit("t").rename_new(path, name_of(path), into: trash)
   })
 }
 

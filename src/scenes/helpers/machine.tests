@@ -5,7 +5,7 @@ import system
 import server/scenarios { main_host }
 import ../../linked_trees
 import ../../main { with_machine }
-import ../../moves
+import ../../tree_path { name_of }
 
 // Runs `scene` on a new machine, once `set_up` has written a tree there.
 pub fn with_tree(set_up: fn(), scene: fn()) {
@@ -46,7 +46,7 @@ pub fn exists(path: Str) -> Bool { inode_at(system.any_path(path)) is not none }
 pub fn path_named(name: Str) -> Text? {
   main_host().run_function(() => {
     found = io.Folder.open_to_read("t").walk(enter: path => path != ".rehome-journal")
-    found.first_where(entry => moves.split_path(entry.name).1 == name)?.name
+    found.first_where(entry => name_of(entry.name) == name)?.name
   })
 }
 
