@@ -1,6 +1,6 @@
 // Works out where each folder and dashboard ends up after a list of moves. No setting is changed
 // here.
-part draft
+part rehearsal
 
 import ./move_rule {
   loses_child, moves_of, names, rerouted, route_after, stays_in_parent, takes_from,
@@ -233,67 +233,69 @@ pub fn arrange(before: Tree, list: [Move]) -> Layout {
   }
 
   check_inherited_keys(before, list)
-  var draft = Draft.new(before), placements = List<Placement>()
+  var rehearsal = Rehearsal.new(before), placements = List<Placement>()
   for done, move in list {
-    invariant draft.folders.size
+    invariant rehearsal.folders.size
       == before.folders.size + list[..done].count(line => line.from is none)
-    invariant identical(draft.before, before)
+    invariant identical(rehearsal.before, before)
 
     invariant every id in 0..before.folders.size {
-      draft.routes[id] == route_after(route(before, id), list[..done])
+      rehearsal.routes[id] == route_after(route(before, id), list[..done])
     }
 
     invariant every id in 0..before.folders.size {
-      draft.histories[id].records(route(before, id), list[..done])
+      rehearsal.histories[id].records(route(before, id), list[..done])
     }
 
-    invariant every id in before.folders.size..draft.folders.size {
-      draft.histories[id].records_new(draft.routes[id], list[..done])
+    invariant every id in before.folders.size..rehearsal.folders.size {
+      rehearsal.histories[id].records_new(rehearsal.routes[id], list[..done])
     }
 
     invariant every at, line in list[..done] {
-      line.from is not none or any history in draft.histories { history.made_by == at }
+      line.from is not none or any history in rehearsal.histories { history.made_by == at }
     }
 
     invariant every start: Place {
       if is_dashboard(before.folders, start) {
-        draft.route_to(start) == route_after(route_to(before, start), list[..done])
-          and is_trip_of(draft.trip_of(start), route_to(before, start), list[..done])
+        rehearsal.route_to(start) == route_after(route_to(before, start), list[..done])
+          and is_trip_of(rehearsal.trip_of(start), route_to(before, start), list[..done])
       }
     }
 
     invariant placements.size == done
-    invariant every at, placed in placements { draft.tracks(placed, list[at], list[at + 1..done]) }
+    invariant every at, placed in placements {
+      rehearsal.tracks(placed, list[at], list[at + 1..done])
+    }
 
-    placements.push(draft.apply(move, done))
+    placements.push(rehearsal.apply(move, done))
   }
 
-  draft.check_parents(list, placements)
+  rehearsal.check_parents(list, placements)
 
-  moved = draft.finish()
+  moved = rehearsal.finish()
   prove every at, line in list {
     line.from is not none or any history in moved.histories { history.made_by == at }
   } by {
-    if draft.histories.find_where(history => history.made_by == at) is some(origin) {
-      is_in_layout(draft, moved, origin)
+    if rehearsal.histories.find_where(history => history.made_by == at) is some(origin) {
+      is_in_layout(rehearsal, moved, origin)
     }
   }
 
   prove every start: Place {
     if is_dashboard(before.folders, start) { moved.holds(start) }
   } by {
-    dashboard_is_kept(draft, moved, start)
+    dashboard_is_kept(rehearsal, moved, start)
   }
 
   prove every id, folder in moved.shape.folders {
     every name, _ in folder.dashboards {
       start = moved.histories[id].start_of(name)
       is_dashboard(before.folders, start)
-        and route(moved.shape, id) + [name.bytes] == draft.route_to(start)
-        and moved.histories[id].arrivals.get(name) == draft.trip_of(start)
+        and route(moved.shape, id) + [name.bytes] == rehearsal.route_to(start)
+        and moved.histories[id].arrivals.get(name) == rehearsal.trip_of(start)
     }
   } by {
-    dashboard_is_found(draft, moved, id, name)
+    dashboard_is_found(rehearsal, moved, id, name)
   }
 
   moved

@@ -3,7 +3,7 @@ part of layout
 
 // The tree partway through the moves. Folders keep their old Ids, so a parent may come after its
 // child.
-type Draft {
+type Rehearsal {
   folders: List<Folder>,
   histories: List<History>,
   by_name: Map<(Id, Text), Id>,
@@ -45,20 +45,20 @@ spec fn locate(whereabouts: Map<Place, Place>, start: Place) -> Place {
 }
 
 // Where the dashboard that started at `start` is now.
-spec fn Draft.route_to(self, start: Place) -> Route {
+spec fn Rehearsal.route_to(self, start: Place) -> Route {
   place = locate(@whereabouts, start)
   above = @routes.get(place.folder) else return []
   above + [place.name.bytes]
 }
 
-spec fn Draft.trip_of(self, start: Place) -> Trip? {
+spec fn Rehearsal.trip_of(self, start: Place) -> Trip? {
   place = locate(@whereabouts, start)
   history = @histories.get(place.folder) else return none
   history.arrivals.get(place.name)
 }
 
 // Whether each folder that was in `earlier` has had just what `move` does to it.
-spec fn Draft.has_folders_after(self, earlier: Draft, move: Move) -> Bool {
+spec fn Rehearsal.has_folders_after(self, earlier: Rehearsal, move: Move) -> Bool {
   earlier.folders.size <= @folders.size and every id, was in earlier.histories {
     (now, at) = (@histories[id], earlier.routes[id])
     @routes[id] == rerouted(at, move)
@@ -71,7 +71,7 @@ spec fn Draft.has_folders_after(self, earlier: Draft, move: Move) -> Bool {
 }
 
 // The same for each dashboard.
-spec fn Draft.has_dashboards_after(self, earlier: Draft, move: Move) -> Bool {
+spec fn Rehearsal.has_dashboards_after(self, earlier: Rehearsal, move: Move) -> Bool {
   identical(@before, earlier.before) and every start: Place {
     if is_dashboard(@before.folders, start) {
       (at, was) = (earlier.route_to(start), earlier.trip_of(start))
@@ -88,7 +88,7 @@ spec fn Draft.has_dashboards_after(self, earlier: Draft, move: Move) -> Bool {
   }
 }
 
-fn Draft.new(before: Tree) -> Draft {
+fn Rehearsal.new(before: Tree) -> Rehearsal {
   claim identical(result.folders, before.folders) and identical(result.before, before)
   claim result.whereabouts.is_empty()
   claim every id in 0..before.folders.size {
@@ -106,7 +106,7 @@ fn Draft.new(before: Tree) -> Draft {
 
   histories = List.filled_by(before.folders.size, id => History { origin: id })
   spec routes = range_list(0, before.folders.size).map(id => route(before, id))
-  Draft {
+  Rehearsal {
     folders: before.folders,
     histories,
     by_name,
@@ -116,7 +116,7 @@ fn Draft.new(before: Tree) -> Draft {
   }
 }
 
-fn Draft.find(self, path: [Str]) -> Id? {
+fn Rehearsal.find(self, path: [Str]) -> Id? {
   claim if result is some(id) { id < @folders.size and @routes[id] == path }
 
   var at = tree.top
@@ -125,7 +125,7 @@ fn Draft.find(self, path: [Str]) -> Id? {
   at
 }
 
-fn Draft.is_taken(self, parent: Id, name: Text) -> Bool {
+fn Rehearsal.is_taken(self, parent: Id, name: Text) -> Bool {
   folder = @folders[parent]
   @by_name.has((parent, name)) or folder.dashboards.has(name) or folder.other_names.has(name)
 }
@@ -135,28 +135,28 @@ fn refusal(move: Move, message: Text) -> BadMove {
 }
 
 // A path names only one folder.
-proof fn routes_differ(draft: Draft, a: Id, b: Id) {
-  require a < draft.folders.size and b < draft.folders.size
-  require draft.routes[a] == draft.routes[b]
+proof fn routes_differ(rehearsal: Rehearsal, a: Id, b: Id) {
+  require a < rehearsal.folders.size and b < rehearsal.folders.size
+  require rehearsal.routes[a] == rehearsal.routes[b]
   claim a == b
-  decreases draft.routes[a].size
+  decreases rehearsal.routes[a].size
 
-  if draft.folders[a].parent is some(above_a) and draft.folders[b].parent is some(above_b) {
-    routes_differ(draft, above_a, above_b)
+  if rehearsal.folders[a].parent is some(above_a) and rehearsal.folders[b].parent is some(above_b) {
+    routes_differ(rehearsal, above_a, above_b)
   }
 }
 
 // Nothing is at or below a name that no subfolder has.
-proof fn nothing_below(draft: Draft, place: Place, id: Id) {
-  require id < draft.folders.size and place.folder < draft.folders.size
-  require not draft.by_name.has((place.folder, place.name))
-  claim not (draft.routes[place.folder] + [place.name.bytes]).is_prefix_of(draft.routes[id])
-  decreases draft.routes[id].size
+proof fn nothing_below(rehearsal: Rehearsal, place: Place, id: Id) {
+  require id < rehearsal.folders.size and place.folder < rehearsal.folders.size
+  require not rehearsal.by_name.has((place.folder, place.name))
+  claim not (rehearsal.routes[place.folder] + [place.name.bytes]).is_prefix_of(rehearsal.routes[id])
+  decreases rehearsal.routes[id].size
 
-  if draft.folders[id].parent is some(parent) {
-    nothing_below(draft, place, parent)
-    if draft.routes[parent] == draft.routes[place.folder] {
-      routes_differ(draft, parent, place.folder)
+  if rehearsal.folders[id].parent is some(parent) {
+    nothing_below(rehearsal, place, parent)
+    if rehearsal.routes[parent] == rehearsal.routes[place.folder] {
+      routes_differ(rehearsal, parent, place.folder)
     }
   }
 }
@@ -167,7 +167,7 @@ type Item = folder(Id) | dashboard(Place)
 // What a move names, and the parent that it gives it.
 data Placement { item: Item, parent: Id }
 
-spec fn Draft.route_of(self, item: Item) -> Route? {
+spec fn Rehearsal.route_of(self, item: Item) -> Route? {
   match item {
     :folder(id) => @routes.get(id)
     :dashboard(start) => if is_dashboard(@before.folders, start) { @route_to(start) } else { none }
@@ -175,14 +175,14 @@ spec fn Draft.route_of(self, item: Item) -> Route? {
 }
 
 // Whether those two are where the `later` moves would take them from the end of `move`.
-spec fn Draft.tracks(self, placed: Placement, move: Move, later: [Move]) -> Bool {
+spec fn Rehearsal.tracks(self, placed: Placement, move: Move, later: [Move]) -> Bool {
   to = move.to.parts('/')
   @route_of(placed.item) == route_after(to, later)
     and @routes.get(placed.parent) == route_after(to[..to.size - 1], later)
 }
 
 // Returns the place that a line puts something in, which has to be free.
-fn Draft.destination(self, move: Move) -> Place {
+fn Rehearsal.destination(self, move: Move) -> Place {
   claim if succeeds {
     result.folder < @folders.size
       and @routes[result.folder] + [result.name.bytes] == move.to.parts('/')
@@ -206,7 +206,7 @@ fn Draft.destination(self, move: Move) -> Place {
   Place { folder: parent, name }
 }
 
-fn Draft.make_folder(edit self, line: Move, at: Size) -> Placement {
+fn Rehearsal.make_folder(edit self, line: Move, at: Size) -> Placement {
   proved require line.from is none
   claim if succeeds { @tracks(result, line, []) }
   claim if succeeds {
@@ -237,7 +237,7 @@ fn Draft.make_folder(edit self, line: Move, at: Size) -> Placement {
   Placement { item: :folder(id), parent }
 }
 
-fn Draft.move_folder(edit self, move: Move, id: Id) -> Placement {
+fn Rehearsal.move_folder(edit self, move: Move, id: Id) -> Placement {
   proved require id < @folders.size and names(move, @routes[id]) and not @histories[id].is_new()
   proved require @folders[id].parent is some(above)
     and not @folders[above].dashboards.has(@folders[id].name)
@@ -273,7 +273,7 @@ fn Draft.move_folder(edit self, move: Move, id: Id) -> Placement {
   Placement { item: :folder(id), parent }
 }
 
-fn Draft.move_dashboard(edit self, move: Move, from: Place) -> Placement {
+fn Rehearsal.move_dashboard(edit self, move: Move, from: Place) -> Placement {
   proved require is_dashboard(@folders, from) and not @by_name.has((from.folder, from.name))
   proved require names(move, @routes[from.folder] + [from.name.bytes])
   claim if succeeds {
@@ -324,7 +324,7 @@ fn Draft.move_dashboard(edit self, move: Move, from: Place) -> Placement {
 }
 
 // Makes the line of the list that's at position `at`.
-fn Draft.apply(edit self, move: Move, at: Size) -> Placement {
+fn Rehearsal.apply(edit self, move: Move, at: Size) -> Placement {
   claim if succeeds { @tracks(result, move, []) }
   claim if succeeds {
     @has_folders_after(old self, move) and @has_dashboards_after(old self, move)
@@ -363,7 +363,7 @@ fn Draft.apply(edit self, move: Move, at: Size) -> Placement {
 
 // What moves inherits from the parent that it ends in, so that has to be the one that the user
 // named.
-fn Draft.check_parents(self, list: [Move], placements: [Placement]) {
+fn Rehearsal.check_parents(self, list: [Move], placements: [Placement]) {
   proved require placements.size == list.size
   proved require every at, placed in placements { @tracks(placed, list[at], list[at + 1..]) }
   claim if succeeds {
@@ -389,20 +389,20 @@ spec fn is_reached(folders: [Folder], listed: [Id], id: Int) -> Bool {
   if folder.parent is some(parent) { listed.has(parent) } else { true }
 }
 
-proof fn all_are_listed(draft: Draft, listed: [Id], id: Id) {
-  require id < draft.folders.size
+proof fn all_are_listed(rehearsal: Rehearsal, listed: [Id], id: Id) {
+  require id < rehearsal.folders.size
   require every each: Id {
-    if is_reached(draft.folders, listed, each) { listed.has(each) }
+    if is_reached(rehearsal.folders, listed, each) { listed.has(each) }
   }
 
   claim listed.has(id)
-  decreases draft.routes[id].size
+  decreases rehearsal.routes[id].size
 
-  if draft.folders[id].parent is some(parent) { all_are_listed(draft, listed, parent) }
+  if rehearsal.folders[id].parent is some(parent) { all_are_listed(rehearsal, listed, parent) }
 }
 
 // Lists the folders in the order of their paths.
-fn Draft.in_order(self) -> List<Id> {
+fn Rehearsal.in_order(self) -> List<Id> {
   claim every id: Id {
     result.count_of(id) == if id < @folders.size { 1 } else { 0 }
   }
@@ -436,13 +436,18 @@ fn Draft.in_order(self) -> List<Id> {
   listed
 }
 
-// Whether folder `id` among `folders` is its origin in `draft`, with its parent's new Id.
-spec fn is_renumbered(draft: Draft, folders: [Folder], histories: [History], id: Int) -> Bool {
+// Whether folder `id` among `folders` is its origin in `rehearsal`, with its parent's new Id.
+spec fn is_renumbered(
+  rehearsal: Rehearsal,
+  folders: [Folder],
+  histories: [History],
+  id: Int,
+) -> Bool {
   now = folders.get(id) else return false
   history = histories.get(id) else return false
-  was = draft.folders.get(history.origin) else return false
+  was = rehearsal.folders.get(history.origin) else return false
   identical(now, Folder { ..was, parent: now.parent })
-    and identical(history, draft.histories[history.origin])
+    and identical(history, rehearsal.histories[history.origin])
     and if now.parent is some(parent) {
       parent < id and was.parent == histories[parent].origin
     } else {
@@ -450,57 +455,57 @@ spec fn is_renumbered(draft: Draft, folders: [Folder], histories: [History], id:
     }
 }
 
-proof fn route_is_kept(draft: Draft, moved: Layout, id: Id) {
+proof fn route_is_kept(rehearsal: Rehearsal, moved: Layout, id: Id) {
   require id < moved.histories.size
   require every each in 0..moved.histories.size {
-    is_renumbered(draft, moved.shape.folders, moved.histories, each)
+    is_renumbered(rehearsal, moved.shape.folders, moved.histories, each)
   }
 
-  claim route(moved.shape, id) == draft.routes[moved.histories[id].origin]
+  claim route(moved.shape, id) == rehearsal.routes[moved.histories[id].origin]
   decreases id
 
-  if moved.shape.folders[id].parent is some(parent) { route_is_kept(draft, moved, parent) }
+  if moved.shape.folders[id].parent is some(parent) { route_is_kept(rehearsal, moved, parent) }
 }
 
-spec fn Draft.is_finished_as(self, moved: Layout) -> Bool {
+spec fn Rehearsal.is_finished_as(self, moved: Layout) -> Bool {
   moved.has_each_once(@folders.size) and every id, history in moved.histories {
     is_renumbered(self, moved.shape.folders, moved.histories, id)
       and route(moved.shape, id) == @routes[history.origin]
   }
 }
 
-proof fn is_in_layout(draft: Draft, moved: Layout, origin: Id) {
-  require draft.is_finished_as(moved) and origin < draft.folders.size
+proof fn is_in_layout(rehearsal: Rehearsal, moved: Layout, origin: Id) {
+  require rehearsal.is_finished_as(moved) and origin < rehearsal.folders.size
   claim any history in moved.histories {
-    history.origin == origin and identical(history, draft.histories[origin])
+    history.origin == origin and identical(history, rehearsal.histories[origin])
   }
 }
 
-proof fn dashboard_is_kept(draft: Draft, moved: Layout, start: Place) {
-  require draft.is_finished_as(moved) and is_dashboard(draft.before.folders, start)
+proof fn dashboard_is_kept(rehearsal: Rehearsal, moved: Layout, start: Place) {
+  require rehearsal.is_finished_as(moved) and is_dashboard(rehearsal.before.folders, start)
   claim moved.holds(start)
 
-  place = locate(draft.whereabouts, start)
-  is_in_layout(draft, moved, place.folder)
+  place = locate(rehearsal.whereabouts, start)
+  is_in_layout(rehearsal, moved, place.folder)
 }
 
-proof fn dashboard_is_found(draft: Draft, moved: Layout, id: Id, name: Text) {
-  require draft.is_finished_as(moved)
+proof fn dashboard_is_found(rehearsal: Rehearsal, moved: Layout, id: Id, name: Text) {
+  require rehearsal.is_finished_as(moved)
     and is_dashboard(moved.shape.folders, Place { folder: id, name })
 
   spec start = moved.histories[id].start_of(name)
-  claim is_dashboard(draft.before.folders, start)
-  claim route(moved.shape, id) + [name.bytes] == draft.route_to(start)
-  claim moved.histories[id].arrivals.get(name) == draft.trip_of(start)
+  claim is_dashboard(rehearsal.before.folders, start)
+  claim route(moved.shape, id) + [name.bytes] == rehearsal.route_to(start)
+  claim moved.histories[id].arrivals.get(name) == rehearsal.trip_of(start)
 
   place = Place { folder: moved.histories[id].origin, name }
-  prove is_renumbered(draft, moved.shape.folders, moved.histories, id)
-  prove is_dashboard(draft.folders, place)
-  prove locate(draft.whereabouts, start) == place
+  prove is_renumbered(rehearsal, moved.shape.folders, moved.histories, id)
+  prove is_dashboard(rehearsal.folders, place)
+  prove locate(rehearsal.whereabouts, start) == place
 }
 
 // Numbers the folders again, in the order of their paths.
-fn Draft.finish(self) -> Layout {
+fn Rehearsal.finish(self) -> Layout {
   claim @is_finished_as(result)
 
   order = @in_order()
