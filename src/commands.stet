@@ -4,7 +4,9 @@ import sockets
 import system
 import ./changes { FileChange }
 import ./disk
-import ./journal { Edit, Job, Prune, Step }
+import ./journal
+import ./journal/job { Edit, Job, Prune, Step }
+import ./journal/obstacles { Obstacle }
 import ./layout
 import ./links
 import ./moves { Move }
@@ -86,7 +88,7 @@ fn apply_and_check(
 ) -> EmptiedFolders {
   emptied = prune.keeping(after, planned, journal.apply(root, job))
   if not after.is_same_as(disk.read_tree(root), prune.pruned_ids(emptied)) {
-    fail journal.Obstacle { message: "another program changed the tree meanwhile" }
+    fail Obstacle { message: "another program changed the tree meanwhile" }
   }
 
   journal.check_originals(root)

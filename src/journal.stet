@@ -21,10 +21,13 @@
 import file_details
 import io
 import json { Json }
+import ./journal/job { Edit, Job, Prune, Step }
+import ./journal/obstacles { Obstacle, being_changed, check_is_free, is_untouched }
+import ./journal/origins { Origins }
+import ./journal/reading { read_if_present, read_saved }
+import ./journal/roster { Roster }
 import ./new_folder
-import ./origins { Origins }
 import ./permissions { Permissions }
-import ./roster { Roster }
 import ./settings_file
 import ./tree_path { name_of, parent_of }
 
@@ -32,35 +35,6 @@ const folder = tree_path.journal_folder
 const job_path = ".rehome-journal/job"
 const done_path = ".rehome-journal/done"
 const modes_path = ".rehome-journal/modes"
-
-// The paths are from before the moves, except for a late edit's own. A text of none means that
-// there's no file.
-pub data Edit {
-  path: Text,
-  old_text: Text?,
-  new_text: Text?,
-  permissions_from: Text? = none,  // the file whose mode, group and owner it takes, or else its own
-}
-
-// A rename. With no `from`, it makes a new folder.
-pub data Step { from: Text?, to: Text }
-
-// A folder to remove, and what its settings file should hold once the rest of the job is done.
-pub data Prune { path: Text, text: Text? }
-
-// The late edits create the files in new folders. They count as one more step, after the others.
-// The prunes come last, with subfolders before their parents.
-pub data Job {
-  edits: List<Edit>,
-  steps: List<Step>,
-  late_edits: List<Edit> = [],
-  prunes: List<Prune> = [],
-}
-
-pub Job is Json {
-  is_saved = true
-  steps as "renames"
-}
 
 // The permissions that a file had when its draft was written, and those that the draft was given.
 // Any others that either of them is found with were set by somebody else.
@@ -70,13 +44,6 @@ data Modes { path: Text, original: Permissions, draft: Permissions? }
 data SavedModes { by_index: Map<Int, Modes> }
 
 SavedModes is Json { is_saved = true }
-
-// Something other than the disk is in the way.
-pub data Obstacle { message: Text }
-
-pub Obstacle is Shown {
-  fn text(self) -> Text { @message }
-}
 
 // What was saved in pruned folders too late for the move to notice. Each line says where a file is
 // now, and where it was saved.
@@ -93,17 +60,11 @@ fn mark_path(index: Int) -> Text { "{folder}/move-{index}" }
 fn pruned_path(index: Int) -> Text { "{folder}/pruned-{index}" }
 fn pruned_file_path(index: Int) -> Text { "{folder}/file-{index}" }
 
-// A prune counts as two steps: one for the folder, and then one for its settings file.
-fn Job.prune_step(self, index: Int) -> Int { @steps.size + 1 + 2 * index }
-
-fn Edit.folder(self) -> Str { parent_of(@path) }
-fn Edit.name(self) -> Str { name_of(@path) }
-
 // A draft is made beside its file, so that it's never on another disk.
-fn Edit.draft_name(self) -> Text { "{@name()}.rehome-draft" }
+fn draft_name(change: Edit) -> Text { "{change.name()}.rehome-draft" }
 
 // Where an undo puts the new file while it checks it. That's never on another disk.
-fn Edit.aside_name(self) -> Text { "{@name()}.rehome-aside" }
+fn aside_name(change: Edit) -> Text { "{change.name()}.rehome-aside" }
 
 // A new folder only gets its name once it has its permissions, and never takes over another.
 fn folder_draft_name(index: Int) -> Text { ".rehome-draft-{index}" }
@@ -113,27 +74,11 @@ fn edited_folders(edits: [Edit]) -> List<Text> { edits.map(each => Text(each.fol
 // The edits that are made together at one stage. They're numbered on from `first_index`.
 data Batch { edits: [Edit], first_index: Int, stage: Int }
 
-fn Job.early(self) -> Batch { Batch { edits: @edits, first_index: 0, stage: 0 } }
+fn early_batch(job: Job) -> Batch { Batch { edits: job.edits, first_index: 0, stage: 0 } }
 
-fn Job.late(self) -> Batch {
-  Batch { edits: @late_edits, first_index: @edits.size, stage: @steps.size }
+fn late_batch(job: Job) -> Batch {
+  Batch { edits: job.late_edits, first_index: job.edits.size, stage: job.steps.size }
 }
-
-// Whether removing a file that should hold `text` loses nobody's work. The file has to be set aside
-// first, so that nobody else can open it and the answer can't go out of date.
-fn is_untouched(root: io.Folder, path: Str, text: Str) -> Bool {
-  (root.is_open_for_writing(path) != true and root.read(path) == text.bytes) catch e {
-    // It was a readable file, so somebody has replaced it or changed its mode.
-    if e.reason is :link | :is_folder | :not_file | :denied { return false }
-    fail e
-  }
-}
-
-fn being_changed(path: Str) -> Obstacle {
-  Obstacle { message: "another program is changing {path}" }
-}
-
-fn Edit.source(self) -> Text { @permissions_from else @path }
 
 // Writes a new file in `home`, with the permissions of `source`.
 fn write_like(root: io.Folder, source: Str, home: io.Folder, name: Str, text: Str) {
@@ -148,14 +93,14 @@ fn write_like(root: io.Folder, source: Str, home: io.Folder, name: Str, text: St
 fn prepare(root: io.Folder, home: io.Folder, change: Edit) -> Modes? {
   original = permissions.of(home, change.name())
   if change.new_text is some(text) {
-    write_like(root, change.source(), home, change.draft_name(), text)
+    write_like(root, change.source(), home, draft_name(change), text)
   }
 
   if change.old_text is none { return none }
   Modes {
     path: change.path,
     original: original else fail being_changed(change.path),
-    draft: permissions.of(home, change.draft_name()),
+    draft: permissions.of(home, draft_name(change)),
   }
 }
 
@@ -172,17 +117,13 @@ fn replace_file(root: io.Folder, home: io.Folder, index: Int, change: Edit, mode
   }
 
   if change.new_text is not none {
-    home.rename_new(change.draft_name(), change.name(), durable: false)
+    home.rename_new(draft_name(change), change.name(), durable: false)
   }
 }
 
 fn mark(root: io.Folder, index: Int) {
   _ = root.create_new(mark_path(index), none)
   root.sync(folder)
-}
-
-fn check_is_free(root: io.Folder, path: Str) {
-  if root.exists(path) { fail root.error(path, :exists) }
 }
 
 // Renames something from one open folder to another. `ours` is that thing, if it's a folder.
@@ -223,8 +164,8 @@ fn make_folder(root: io.Folder, edit folders: Roster, index: Int, path: Str) {
 // `undo` takes whatever has these names for its own, so nothing of the user's may have one.
 fn check_spare_names(root: io.Folder, edits: [Edit]) {
   for change in edits {
-    check_is_free(root, tree_path.join(change.folder(), change.draft_name()))
-    check_is_free(root, tree_path.join(change.folder(), change.aside_name()))
+    check_is_free(root, tree_path.join(change.folder(), draft_name(change)))
+    check_is_free(root, tree_path.join(change.folder(), aside_name(change)))
   }
 }
 
@@ -234,7 +175,7 @@ fn replace_files(root: io.Folder, folders: Roster, batch: Batch) {
     home = folders.open(change.folder(), batch.stage)
     if prepare(root, home, change) is some(found) { modes[batch.first_index + at] = found }
     if change.new_text is not none {
-      drafts.push(tree_path.join(change.folder(), change.draft_name()))
+      drafts.push(tree_path.join(change.folder(), draft_name(change)))
     }
   }
 
@@ -310,7 +251,7 @@ pub fn apply(root: io.Folder, job: Job) -> Map<Text, Text> {
   var folders = roster.record(root, job)
   root.save(job_path, json.encode(job))
 
-  replace_files(root, folders, job.early())
+  replace_files(root, folders, early_batch(job))
   for index, step in job.steps {
     match step.from {
       some(from) => move(root, folders, index, from, step.to)
@@ -322,7 +263,7 @@ pub fn apply(root: io.Folder, job: Job) -> Map<Text, Text> {
     late_edits = with_moved_sources(job, folders.origins)
     check_spare_names(root, late_edits)
     mark(root, job.steps.size)
-    replace_files(root, folders, Batch { ..job.late(), edits: late_edits })
+    replace_files(root, folders, Batch { ..late_batch(job), edits: late_edits })
   }
 
   prune_folders(root, edit folders, job)
@@ -387,16 +328,6 @@ pub fn clean_up(root: io.Folder) {
 
 // Whether a job has begun, and has been neither committed nor undone.
 pub fn is_pending(root: io.Folder) -> Bool { root.exists(job_path) }
-
-fn read_if_present(root: io.Folder, path: Str) -> List<u8>? {
-  root.read(path) catch io.Error { reason: :missing, .. } { return none }
-}
-
-// Reads one of the journal's own files, if it's there.
-pub fn read_saved<T: Json + Owned>(root: io.Folder, path: Str) -> T? {
-  saved = try read_if_present(root, path)
-  json.decode_saved<T>(saved) catch e { fail Obstacle { message: "{path} is damaged: {e}" } }
-}
 
 fn move_back(root: io.Folder, edit folders: Roster, index: Int, from: Str, to: Str) {
   target = folders.reclaim(parent_of(to), index)
@@ -499,8 +430,8 @@ fn put_back(root: io.Folder, edit folders: Roster, job: Job, index: Int) {
   undo_step(root, edit folders, step, Step { from: path, to: aside })
 }
 
-fn Edit.edited_since(self) -> Obstacle {
-  Obstacle { message: "{@path} has been edited since, so move it out of the way" }
+fn edited_since(change: Edit) -> Obstacle {
+  Obstacle { message: "{change.path} has been edited since, so move it out of the way" }
 }
 
 // If somebody has set the permissions of the new file, which is at `aside`, its original gets them.
@@ -519,13 +450,13 @@ fn pass_on_permissions(
 
 // Removes the new file if it has been set aside, or puts it back if that would lose a change.
 fn discard_set_aside(root: io.Folder, home: io.Folder, index: Int, change: Edit, modes: Modes?) {
-  aside = change.aside_name()
+  aside = aside_name(change)
   text = change.new_text else return
   if not home.exists(aside) { return }
 
   if not is_untouched(home, aside, text) {
     home.rename_new(aside, change.name())
-    fail change.edited_since()
+    fail edited_since(change)
   }
 
   if modes is some(given) and not pass_on_permissions(root, home, aside, index, given) {
@@ -539,29 +470,29 @@ fn discard_set_aside(root: io.Folder, home: io.Folder, index: Int, change: Edit,
 
 fn restore_file(root: io.Folder, home: io.Folder, index: Int, change: Edit, modes: Modes?) {
   discard_set_aside(root, home, index, change, modes)  // A killed undo may have left it.
-  has_draft = home.exists(change.draft_name())
-  if has_draft { home.remove(change.draft_name(), durable: false) }
+  has_draft = home.exists(draft_name(change))
+  if has_draft { home.remove(draft_name(change), durable: false) }
 
   is_created = change.old_text is none
   original = original_path(index)
   if not is_created and not root.exists(original) { return }
 
   current = read_if_present(home, change.name())
-  if change.is_written(current) {
-    home.rename_new(change.name(), change.aside_name(), durable: false)
+  if is_written(change, current) {
+    home.rename_new(change.name(), aside_name(change), durable: false)
     discard_set_aside(root, home, index, change, modes)
   } else if current is not none {
     // Unless it was there before ours, it may be ours with an edit. Our overrides in it would then
     // change the old tree.
     if is_created and has_draft { return }
-    if current != read_if_present(root, original) { fail change.edited_since() }
+    if current != read_if_present(root, original) { fail edited_since(change) }
     home.sync(change.name())  // Somebody has put a copy of the original back.
     return
   }
 
   if is_created { return }
   root.rename_new(original, change.name(), durable: false, into: home) catch e {
-    if e.reason is :exists { fail change.edited_since() }
+    if e.reason is :exists { fail edited_since(change) }
     fail e
   }
 }
@@ -577,8 +508,8 @@ fn restore_files(root: io.Folder, edit folders: Roster, batch: Batch) {
 }
 
 // Whether a file holds just what this edit wrote.
-fn Edit.is_written(self, contents: List<u8>?) -> Bool {
-  @new_text is some(text) and contents is some(bytes) and bytes == text.bytes
+fn is_written(change: Edit, contents: List<u8>?) -> Bool {
+  change.new_text is some(text) and contents is some(bytes) and bytes == text.bytes
 }
 
 // An earlier build didn't note its new folders, but each was made if a later step has begun. The
@@ -604,12 +535,12 @@ pub fn undo(root: io.Folder, working: Text? = none) {
     if folders.goes_by_names { note_made_folders(root, folders, job) }
     for index in reverse 0..job.prunes.size { put_back(root, edit folders, job, index) }
     if root.exists(mark_path(job.steps.size)) {
-      restore_files(root, edit folders, job.late())
+      restore_files(root, edit folders, late_batch(job))
       root.remove(mark_path(job.steps.size))
     }
 
     for index, step in reverse job.steps { undo_step(root, edit folders, index, step) }
-    restore_files(root, edit folders, job.early())
+    restore_files(root, edit folders, early_batch(job))
     root.remove(job_path)
   }
 

@@ -10,12 +10,14 @@ import file_details
 import io
 import json { Json }
 import unix { FileControl, FileInfo }
-import ./journal { Job, Obstacle }
-import ./new_folder
+import ../new_folder
+import ../settings_file
+import ../tree_path { journal_folder, name_of, parent_of }
+import ../working_folder
+import ./job { Job }
+import ./obstacles { Obstacle }
 import ./origins { Origins }
-import ./settings_file
-import ./tree_path { journal_folder, name_of, parent_of }
-import ./working_folder
+import ./reading { read_saved }
 
 const saved_path = "{journal_folder}/folders"
 
@@ -95,12 +97,12 @@ fn Roster.add(edit self, path: Str, stage: Int) {
 
 pub fn load(root: io.Folder, job: Job, working: Text?) -> Roster {
   by_names = Roster { root, origins: Origins(job.steps), goes_by_names: true, working }
-  saved = journal.read_saved<Saved>(root, saved_path) else return by_names
+  saved = read_saved<Saved>(root, saved_path) else return by_names
   if saved.journal != identity_of(root.subfolder(journal_folder)) { return by_names }
 
   var known = take saved.folders
   for index, step in job.steps {
-    if step.from is none and journal.read_saved<Identity>(root, made_path(index)) is some(made) {
+    if step.from is none and read_saved<Identity>(root, made_path(index)) is some(made) {
       known[tree_path.made_up(index)] = made
     }
   }

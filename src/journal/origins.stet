@@ -2,8 +2,8 @@
 //
 // The stage is the number of steps that have been made. A thing's origin is its path at stage 0,
 // or for a new folder a made-up one.
-import ./journal { Step }
-import ./tree_path
+import ../tree_path
+import ./job { Step }
 
 // The step at `index` brings this to some name.
 data Arrival { index: Int, origin: Text }

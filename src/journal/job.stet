@@ -1,0 +1,40 @@
+// What a move has to change on the disk. The journal saves this, and a later release has to be able
+// to undo it.
+import json { Json }
+import ../tree_path { name_of, parent_of }
+
+// The paths are from before the moves, except for a late edit's own. A text of none means that
+// there's no file.
+pub data Edit {
+  path: Text,
+  old_text: Text?,
+  new_text: Text?,
+  permissions_from: Text? = none,  // the file whose mode, group and owner it takes, or else its own
+}
+
+pub fn Edit.folder(self) -> Str { parent_of(@path) }
+pub fn Edit.name(self) -> Str { name_of(@path) }
+pub fn Edit.source(self) -> Text { @permissions_from else @path }
+
+// A rename. With no `from`, it makes a new folder.
+pub data Step { from: Text?, to: Text }
+
+// A folder to remove, and what its settings file should hold once the rest of the job is done.
+pub data Prune { path: Text, text: Text? }
+
+// The late edits create the files in new folders. They count as one more step, after the others.
+// The prunes come last, with subfolders before their parents.
+pub data Job {
+  edits: List<Edit>,
+  steps: List<Step>,
+  late_edits: List<Edit> = [],
+  prunes: List<Prune> = [],
+}
+
+pub Job is Json {
+  is_saved = true
+  steps as "renames"
+}
+
+// A prune counts as two steps: one for the folder, and then one for its settings file.
+pub fn Job.prune_step(self, index: Int) -> Int { @steps.size + 1 + 2 * index }
