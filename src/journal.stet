@@ -23,9 +23,9 @@ import io
 import json { Json }
 import ./journal/job { Edit, Job, Prune, Step }
 import ./journal/obstacles { Obstacle, being_changed, check_is_free, is_untouched }
-import ./journal/origins { Origins }
 import ./journal/reading { read_if_present, read_saved }
 import ./journal/roster { Roster }
+import ./journal/timeline { Stage, Timeline, first_stage, last_stage, stage_after, stage_before }
 import ./new_folder
 import ./permissions { Permissions }
 import ./settings_file
@@ -41,9 +41,12 @@ const modes_path = ".rehome-journal/modes"
 data Modes { path: Text, original: Permissions, draft: Permissions? }
 
 // By the edits' numbers.
-data SavedModes { by_index: Map<Int, Modes> }
+data SavedModes { by_edit: Map<Int, Modes> }
 
-SavedModes is Json { is_saved = true }
+SavedModes is Json {
+  is_saved = true
+  by_edit as "by_index"
+}
 
 // What was saved in pruned folders too late for the move to notice. Each line says where a file is
 // now, and where it was saved.
@@ -55,10 +58,10 @@ pub LateSaves is Shown {
   }
 }
 
-fn original_path(index: Int) -> Text { "{folder}/old-{index}" }
-fn mark_path(index: Int) -> Text { "{folder}/move-{index}" }
-fn pruned_path(index: Int) -> Text { "{folder}/pruned-{index}" }
-fn pruned_file_path(index: Int) -> Text { "{folder}/file-{index}" }
+fn original_path(edit_number: Int) -> Text { "{folder}/old-{edit_number}" }
+fn mark_path(step_number: Int) -> Text { "{folder}/move-{step_number}" }
+fn pruned_path(prune_number: Int) -> Text { "{folder}/pruned-{prune_number}" }
+fn pruned_file_path(prune_number: Int) -> Text { "{folder}/file-{prune_number}" }
 
 // A draft is made beside its file, so that it's never on another disk.
 fn draft_name(change: Edit) -> Text { "{change.name()}.rehome-draft" }
@@ -67,17 +70,19 @@ fn draft_name(change: Edit) -> Text { "{change.name()}.rehome-draft" }
 fn aside_name(change: Edit) -> Text { "{change.name()}.rehome-aside" }
 
 // A new folder only gets its name once it has its permissions, and never takes over another.
-fn folder_draft_name(index: Int) -> Text { ".rehome-draft-{index}" }
+fn folder_draft_name(step_number: Int) -> Text { ".rehome-draft-{step_number}" }
 
 fn edited_folders(edits: [Edit]) -> List<Text> { edits.map(each => Text(each.folder())) + [folder] }
 
-// The edits that are made together at one stage. They're numbered on from `first_index`.
-data Batch { edits: [Edit], first_index: Int, stage: Int }
+// The edits that are made together at one stage. They're numbered on from `first_number`.
+data Batch { edits: [Edit], first_number: Int, stage: Stage }
 
-fn early_batch(job: Job) -> Batch { Batch { edits: job.edits, first_index: 0, stage: 0 } }
+fn early_batch(job: Job) -> Batch {
+  Batch { edits: job.edits, first_number: 0, stage: first_stage }
+}
 
 fn late_batch(job: Job) -> Batch {
-  Batch { edits: job.late_edits, first_index: job.edits.size, stage: job.steps.size }
+  Batch { edits: job.late_edits, first_number: job.edits.size, stage: last_stage(job) }
 }
 
 // Writes a new file in `home`, with the permissions of `source`.
@@ -104,16 +109,18 @@ fn prepare(root: io.Folder, home: io.Folder, change: Edit) -> Modes? {
   }
 }
 
-fn check_original(root: io.Folder, index: Int, modes: Modes) {
-  if permissions.of(root, original_path(index)) != modes.original { fail being_changed(modes.path) }
+fn check_original(root: io.Folder, edit_number: Int, modes: Modes) {
+  if permissions.of(root, original_path(edit_number)) != modes.original {
+    fail being_changed(modes.path)
+  }
 }
 
-fn replace_file(root: io.Folder, home: io.Folder, index: Int, change: Edit, modes: Modes?) {
+fn replace_file(root: io.Folder, home: io.Folder, edit_number: Int, change: Edit, modes: Modes?) {
   if change.old_text is some(text) {
-    original = original_path(index)
+    original = original_path(edit_number)
     home.rename_new(change.name(), original, durable: false, into: root)
     if not is_untouched(root, original, text) { fail being_changed(change.path) }
-    if modes is some(expected) { check_original(root, index, expected) }
+    if modes is some(expected) { check_original(root, edit_number, expected) }
   }
 
   if change.new_text is not none {
@@ -121,8 +128,8 @@ fn replace_file(root: io.Folder, home: io.Folder, index: Int, change: Edit, mode
   }
 }
 
-fn mark(root: io.Folder, index: Int) {
-  _ = root.create_new(mark_path(index), none)
+fn mark(root: io.Folder, step_number: Int) {
+  _ = root.create_new(mark_path(step_number), none)
   root.sync(folder)
 }
 
@@ -140,24 +147,26 @@ fn rename(source: io.Folder, from: Str, target: io.Folder, to: Str, ours: io.Fol
   }
 }
 
-fn move(root: io.Folder, folders: Roster, index: Int, from: Str, to: Str) {
-  (source, target) = (folders.open(parent_of(from), index), folders.open(parent_of(to), index))
+fn move(root: io.Folder, folders: Roster, step_number: Int, from: Str, to: Str) {
+  stage = stage_before(step_number)
+  (source, target) = (folders.open(parent_of(from), stage), folders.open(parent_of(to), stage))
 
   // `undo` tells whether a marked move happened by which of the two names exists.
   if not source.exists(name_of(from)) { fail root.error(from, :missing) }
   check_is_free(target, name_of(to))
-  mark(root, index)
-  ours: io.Folder? = if folders.knows(from, index) { folders.open(from, index) } else { none }
+  mark(root, step_number)
+  ours: io.Folder? = if folders.knows(from, stage) { folders.open(from, stage) } else { none }
   rename(source, from, target, to, ours)
 }
 
-fn make_folder(root: io.Folder, edit folders: Roster, index: Int, path: Str) {
-  (parent, draft) = (folders.open(parent_of(path), index), folder_draft_name(index))
+fn make_folder(root: io.Folder, edit folders: Roster, step_number: Int, path: Str) {
+  parent = folders.open(parent_of(path), stage_before(step_number))
+  draft = folder_draft_name(step_number)
   check_is_free(parent, draft)
   check_is_free(parent, name_of(path))
-  mark(root, index)
+  mark(root, step_number)
   new_folder.make(parent, draft)
-  folders.add_made(index, parent.subfolder(draft))
+  folders.add_made(step_number, parent.subfolder(draft))
   parent.rename_new(draft, name_of(path))
 }
 
@@ -173,7 +182,7 @@ fn replace_files(root: io.Folder, folders: Roster, batch: Batch) {
   var drafts = List<Text>(), modes = Map<Int, Modes>()
   for at, change in batch.edits {
     home = folders.open(change.folder(), batch.stage)
-    if prepare(root, home, change) is some(found) { modes[batch.first_index + at] = found }
+    if prepare(root, home, change) is some(found) { modes[batch.first_number + at] = found }
     if change.new_text is not none {
       drafts.push(tree_path.join(change.folder(), draft_name(change)))
     }
@@ -181,13 +190,13 @@ fn replace_files(root: io.Folder, folders: Roster, batch: Batch) {
 
   // Late edits have no originals, so this is only saved once.
   if not modes.is_empty() {
-    root.save(modes_path, json.encode(SavedModes { by_index: modes }))
+    root.save(modes_path, json.encode(SavedModes { by_edit: modes }))
   }
 
   root.sync_all(drafts)
   for at, change in batch.edits {
-    (home, index) = (folders.open(change.folder(), batch.stage), batch.first_index + at)
-    replace_file(root, home, index, change, modes.get(index))
+    (home, edit_number) = (folders.open(change.folder(), batch.stage), batch.first_number + at)
+    replace_file(root, home, edit_number, change, modes.get(edit_number))
   }
 
   root.sync_all(edited_folders(batch.edits))
@@ -195,17 +204,18 @@ fn replace_files(root: io.Folder, folders: Roster, batch: Batch) {
 
 // Renames a folder into the journal, so that an undo can bring back the very same one. Returns why
 // it has to stay, if it does, and then it has to be put back.
-fn set_aside(root: io.Folder, folders: Roster, job: Job, index: Int) -> Text? {
-  Prune { path, text } = job.prunes[index]
+fn set_aside(root: io.Folder, folders: Roster, job: Job, prune_number: Int) -> Text? {
+  Prune { path, text } = job.prunes[prune_number]
   if root.list_names(path).first_where(name => name != settings_file.name) is some(name) {
     return "{tree_path.join(path, name)} is in it"
   }
 
-  (step, aside) = (job.prune_step(index), pruned_path(index))
-  move(root, folders, step, path, aside)
+  (folder_step, file_step) = job.prune_steps(prune_number)
+  aside = pruned_path(prune_number)
+  move(root, folders, folder_step, path, aside)
   if text is some(expected) {
-    move(root, folders, step + 1, settings_file.path_in(aside), pruned_file_path(index))
-    if not is_untouched(root, pruned_file_path(index), expected) {
+    move(root, folders, file_step, settings_file.path_in(aside), pruned_file_path(prune_number))
+    if not is_untouched(root, pruned_file_path(prune_number), expected) {
       return "another program is changing {settings_file.path_in(path)}"
     }
   }
@@ -216,14 +226,14 @@ fn set_aside(root: io.Folder, folders: Roster, job: Job, index: Int) -> Text? {
 // Returns why each folder that has to stay does, by its path.
 fn prune_folders(root: io.Folder, edit folders: Roster, job: Job) -> Map<Text, Text> {
   var kept = Map<Text, Text>()
-  for index, prune in job.prunes {
-    why_kept = set_aside(root, folders, job, index) catch io.Error(e) {
+  for prune_number, prune in job.prunes {
+    why_kept = set_aside(root, folders, job, prune_number) catch io.Error(e) {
       if e.reason is not (:denied | :busy | :read_only | :cross_device) { fail e }
       "it can't be removed: {e.reason}"
     }
 
     if why_kept is some(reason) {
-      put_back(root, edit folders, job, index)
+      put_back(root, edit folders, job, prune_number)
       kept[prune.path] = reason
     }
   }
@@ -233,13 +243,13 @@ fn prune_folders(root: io.Folder, edit folders: Roster, job: Job) -> Map<Text, T
 
 // The late edits, with the paths that their sources of permissions have by then. A copy of those
 // made earlier wouldn't do, since the user may not be able to give a file in the journal its group.
-fn with_moved_sources(job: Job, places: Origins) -> List<Edit> {
+fn with_moved_sources(job: Job, timeline: Timeline) -> List<Edit> {
   var originals = Map<Text, Text>()
-  for index, change in job.edits { originals[change.path] = original_path(index) }
+  for edit_number, change in job.edits { originals[change.path] = original_path(edit_number) }
 
   job.late_edits.map(change => Edit {
     ..change,
-    permissions_from: originals.get(change.source()) else places.last_path(change.source()),
+    permissions_from: originals.get(change.source()) else timeline.last_path(change.source()),
   })
 }
 
@@ -252,17 +262,17 @@ pub fn apply(root: io.Folder, job: Job) -> Map<Text, Text> {
   root.save(job_path, json.encode(job))
 
   replace_files(root, folders, early_batch(job))
-  for index, step in job.steps {
+  for step_number, step in job.steps {
     match step.from {
-      some(from) => move(root, folders, index, from, step.to)
-      none => make_folder(root, edit folders, index, step.to)
+      some(from) => move(root, folders, step_number, from, step.to)
+      none => make_folder(root, edit folders, step_number, step.to)
     }
   }
 
   if not job.late_edits.is_empty() {
-    late_edits = with_moved_sources(job, folders.origins)
+    late_edits = with_moved_sources(job, folders.timeline)
     check_spare_names(root, late_edits)
-    mark(root, job.steps.size)
+    mark(root, job.late_step())
     replace_files(root, folders, Batch { ..late_batch(job), edits: late_edits })
   }
 
@@ -282,13 +292,13 @@ pub fn check_pruned(root: io.Folder) {
 }
 
 fn saved_modes(root: io.Folder) -> Map<Int, Modes> {
-  read_saved<SavedModes>(root, modes_path)?.by_index else Map()
+  read_saved<SavedModes>(root, modes_path)?.by_edit else Map()
 }
 
 // Fails unless the originals still have their permissions. A program that has one open can change
 // them.
 pub fn check_originals(root: io.Folder) {
-  for index, modes in saved_modes(root) { check_original(root, index, modes) }
+  for edit_number, modes in saved_modes(root) { check_original(root, edit_number, modes) }
 }
 
 fn not_empty(path: Str) -> Obstacle {
@@ -303,7 +313,7 @@ fn late_saves(root: io.Folder, asides: [Text]) -> LateSaves {
   // An earlier build didn't keep the job.
   var old_paths = Map<Text, Text>()
   if read_saved<Job>(root, done_path) is some(job) {
-    for index, prune in job.prunes { old_paths[pruned_path(index)] = prune.path }
+    for prune_number, prune in job.prunes { old_paths[pruned_path(prune_number)] = prune.path }
   }
 
   LateSaves {
@@ -329,15 +339,16 @@ pub fn clean_up(root: io.Folder) {
 // Whether a job has begun, and has been neither committed nor undone.
 pub fn is_pending(root: io.Folder) -> Bool { root.exists(job_path) }
 
-fn move_back(root: io.Folder, edit folders: Roster, index: Int, from: Str, to: Str) {
-  target = folders.reclaim(parent_of(to), index)
-  source = folders.reclaim(parent_of(from), index)
+fn move_back(root: io.Folder, edit folders: Roster, step_number: Int, from: Str, to: Str) {
+  (before, after) = (stage_before(step_number), stage_after(step_number))
+  target = folders.reclaim(parent_of(to), before)
+  source = folders.reclaim(parent_of(from), before)
   parents: List<Text> = [parent_of(from), parent_of(to)]
-  is_known = folders.knows(from, index)
+  is_known = folders.knows(from, before)
   rule = "what moved has to be at either {from} or {to}"
   match (source.stat(name_of(from)), target.stat(name_of(to))) {
     (none, some(_)) => {
-      ours: io.Folder? = if is_known { folders.reclaim(to, index + 1) } else { none }
+      ours: io.Folder? = if is_known { folders.reclaim(to, after) } else { none }
       folders.check_can_rename(to)
       rename(target, to, source, from, ours)
     }
@@ -350,7 +361,7 @@ fn move_back(root: io.Folder, edit folders: Roster, index: Int, from: Str, to: S
     }
     (some(_), some(_)) => fail Obstacle { message: "{rule}, and the other name free" }
     (none, none) => {
-      if folders.find(from, index) is some(now) {
+      if folders.find(from, before) is some(now) {
         fail Obstacle { message: "{rule}, but it has been renamed to {now}" }
       }
 
@@ -363,11 +374,11 @@ fn move_back(root: io.Folder, edit folders: Roster, index: Int, from: Str, to: S
     }
   }
 
-  if is_known { _ = folders.reclaim(from, index) }
+  if is_known { _ = folders.reclaim(from, before) }
 }
 
 // Removes a new folder that the job has given its name.
-fn remove_made(edit folders: Roster, parent: io.Folder, path: Str, stage: Int) {
+fn remove_made(edit folders: Roster, parent: io.Folder, path: Str, stage: Stage) {
   if folders.knows(path, stage) and not parent.exists(name_of(path)) {
     return folders.check_has_gone(path, stage)
   }
@@ -383,42 +394,43 @@ fn remove_made(edit folders: Roster, parent: io.Folder, path: Str, stage: Int) {
   if is_linked { folders.check_has_gone(path, stage) }
 }
 
-fn remove_new_folder(edit folders: Roster, index: Int, path: Str) {
-  (parent, draft) = (folders.reclaim(parent_of(path), index), folder_draft_name(index))
+fn remove_new_folder(edit folders: Roster, step_number: Int, path: Str) {
+  parent = folders.reclaim(parent_of(path), stage_before(step_number))
+  draft = folder_draft_name(step_number)
   new_folder.remove_mold(parent, draft)
   if parent.exists(draft) {
     // While the draft is there, whatever has the folder's name is somebody else's.
-    folders.forget_made(index)
+    folders.forget_made(step_number)
     if not parent.remove_folder_if_empty(draft, durable: false) {
       fail not_empty(tree_path.join(parent_of(path), draft))
     }
-  } else if folders.was_made(index)
+  } else if folders.was_made(step_number)
       or (folders.goes_by_names and parent.stat(name_of(path))?.kind == :folder) {
-    remove_made(edit folders, parent, path, index + 1)
+    remove_made(edit folders, parent, path, stage_after(step_number))
   }
 
   parent.sync()  // A killed run may have removed it without syncing.
 }
 
-fn undo_step(root: io.Folder, edit folders: Roster, index: Int, step: Step) {
-  if not root.exists(mark_path(index)) { return }
+fn undo_step(root: io.Folder, edit folders: Roster, step_number: Int, step: Step) {
+  if not root.exists(mark_path(step_number)) { return }
 
   match step.from {
-    some(from) => move_back(root, edit folders, index, from, step.to)
-    none => remove_new_folder(edit folders, index, step.to)
+    some(from) => move_back(root, edit folders, step_number, from, step.to)
+    none => remove_new_folder(edit folders, step_number, step.to)
   }
 
-  root.remove(mark_path(index))
+  root.remove(mark_path(step_number))
 }
 
 // Undoes as much of a prune as was done.
-fn put_back(root: io.Folder, edit folders: Roster, job: Job, index: Int) {
-  (path, step, aside) = (job.prunes[index].path, job.prune_step(index), pruned_path(index))
+fn put_back(root: io.Folder, edit folders: Roster, job: Job, prune_number: Int) {
+  (path, aside) = (job.prunes[prune_number].path, pruned_path(prune_number))
   if root.exists(aside) and root.exists(path) {
     fail Obstacle { message: "{path} has been made again since, so move it out of the way" }
   }
 
-  (file, file_aside) = (settings_file.path_in(aside), pruned_file_path(index))
+  (file, file_aside) = (settings_file.path_in(aside), pruned_file_path(prune_number))
   if root.stat(file_aside) is some(first)
       and root.stat(file) is some(second)
       and not second.is_same_file(first) {
@@ -426,8 +438,9 @@ fn put_back(root: io.Folder, edit folders: Roster, job: Job, index: Int) {
     fail Obstacle { message: "{saved}, and is now at {file}, so move that one away" }
   }
 
-  undo_step(root, edit folders, step + 1, Step { from: file, to: file_aside })
-  undo_step(root, edit folders, step, Step { from: path, to: aside })
+  (folder_step, file_step) = job.prune_steps(prune_number)
+  undo_step(root, edit folders, file_step, Step { from: file, to: file_aside })
+  undo_step(root, edit folders, folder_step, Step { from: path, to: aside })
 }
 
 fn edited_since(change: Edit) -> Obstacle {
@@ -440,16 +453,22 @@ fn pass_on_permissions(
   root: io.Folder,
   home: io.Folder,
   aside: Str,
-  index: Int,
+  edit_number: Int,
   modes: Modes,
 ) -> Bool {
   permissions.of(home, aside) == modes.draft
-    or not root.exists(original_path(index))
-    or permissions.copy_to(home.open(aside), root, original_path(index))
+    or not root.exists(original_path(edit_number))
+    or permissions.copy_to(home.open(aside), root, original_path(edit_number))
 }
 
 // Removes the new file if it has been set aside, or puts it back if that would lose a change.
-fn discard_set_aside(root: io.Folder, home: io.Folder, index: Int, change: Edit, modes: Modes?) {
+fn discard_set_aside(
+  root: io.Folder,
+  home: io.Folder,
+  edit_number: Int,
+  change: Edit,
+  modes: Modes?,
+) {
   aside = aside_name(change)
   text = change.new_text else return
   if not home.exists(aside) { return }
@@ -459,7 +478,7 @@ fn discard_set_aside(root: io.Folder, home: io.Folder, index: Int, change: Edit,
     fail edited_since(change)
   }
 
-  if modes is some(given) and not pass_on_permissions(root, home, aside, index, given) {
+  if modes is some(given) and not pass_on_permissions(root, home, aside, edit_number, given) {
     home.rename_new(aside, change.name())
     message = "{change.path} has new permissions that its original can't take, so move it away"
     fail Obstacle { message }
@@ -468,19 +487,19 @@ fn discard_set_aside(root: io.Folder, home: io.Folder, index: Int, change: Edit,
   home.remove(aside, durable: false)
 }
 
-fn restore_file(root: io.Folder, home: io.Folder, index: Int, change: Edit, modes: Modes?) {
-  discard_set_aside(root, home, index, change, modes)  // A killed undo may have left it.
+fn restore_file(root: io.Folder, home: io.Folder, edit_number: Int, change: Edit, modes: Modes?) {
+  discard_set_aside(root, home, edit_number, change, modes)  // A killed undo may have left it.
   has_draft = home.exists(draft_name(change))
   if has_draft { home.remove(draft_name(change), durable: false) }
 
   is_created = change.old_text is none
-  original = original_path(index)
+  original = original_path(edit_number)
   if not is_created and not root.exists(original) { return }
 
   current = read_if_present(home, change.name())
   if is_written(change, current) {
     home.rename_new(change.name(), aside_name(change), durable: false)
-    discard_set_aside(root, home, index, change, modes)
+    discard_set_aside(root, home, edit_number, change, modes)
   } else if current is not none {
     // Unless it was there before ours, it may be ours with an edit. Our overrides in it would then
     // change the old tree.
@@ -500,8 +519,8 @@ fn restore_file(root: io.Folder, home: io.Folder, index: Int, change: Edit, mode
 fn restore_files(root: io.Folder, edit folders: Roster, batch: Batch) {
   modes = saved_modes(root)
   for at, change in batch.edits {
-    (home, index) = (folders.reclaim(change.folder(), batch.stage), batch.first_index + at)
-    restore_file(root, home, index, change, modes.get(index))
+    (home, edit_number) = (folders.reclaim(change.folder(), batch.stage), batch.first_number + at)
+    restore_file(root, home, edit_number, change, modes.get(edit_number))
   }
 
   root.sync_all(edited_folders(batch.edits))
@@ -517,8 +536,8 @@ fn is_written(change: Edit, contents: List<u8>?) -> Bool {
 fn note_made_folders(root: io.Folder, folders: Roster, job: Job) {
   marks = root.list_names(folder).filter_map(name => name.strip_prefix("move-")?.to_int())
   last = marks.max() else return
-  for index, step in job.steps {
-    if step.from is none and index < last { folders.note_made(index) }
+  for step_number, step in job.steps {
+    if step.from is none and step_number < last { folders.note_made(step_number) }
   }
 }
 
@@ -533,13 +552,16 @@ pub fn undo(root: io.Folder, working: Text? = none) {
     // A killed run may have removed a mark without syncing.
     root.sync(folder)
     if folders.goes_by_names { note_made_folders(root, folders, job) }
-    for index in reverse 0..job.prunes.size { put_back(root, edit folders, job, index) }
-    if root.exists(mark_path(job.steps.size)) {
-      restore_files(root, edit folders, late_batch(job))
-      root.remove(mark_path(job.steps.size))
+    for prune_number in reverse 0..job.prunes.size {
+      put_back(root, edit folders, job, prune_number)
     }
 
-    for index, step in reverse job.steps { undo_step(root, edit folders, index, step) }
+    if root.exists(mark_path(job.late_step())) {
+      restore_files(root, edit folders, late_batch(job))
+      root.remove(mark_path(job.late_step()))
+    }
+
+    for step_number, step in reverse job.steps { undo_step(root, edit folders, step_number, step) }
     restore_files(root, edit folders, early_batch(job))
     root.remove(job_path)
   }

@@ -22,8 +22,11 @@ pub data Step { from: Text?, to: Text }
 // A folder to remove, and what its settings file should hold once the rest of the job is done.
 pub data Prune { path: Text, text: Text? }
 
-// The late edits create the files in new folders. They count as one more step, after the others.
-// The prunes come last, with subfolders before their parents.
+// The edits are made first, then the steps, then the late edits, which create the files in new
+// folders. The prunes come last, with subfolders before their parents.
+//
+// Edits, steps and prunes each have numbers of their own, which count from 0. The late edits are
+// numbered on from the others.
 pub data Job {
   edits: List<Edit>,
   steps: List<Step>,
@@ -36,5 +39,11 @@ pub Job is Json {
   steps as "renames"
 }
 
-// A prune counts as two steps: one for the folder, and then one for its settings file.
-pub fn Job.prune_step(self, index: Int) -> Int { @steps.size + 1 + 2 * index }
+// The late edits together have one more step number, after those of the list.
+pub fn Job.late_step(self) -> Int { @steps.size }
+
+// Each prune then has two: one for its folder, and then one for that folder's settings file.
+pub fn Job.prune_steps(self, prune_number: Int) -> (Int, Int) {
+  folder_step = @late_step() + 1 + 2 * prune_number
+  (folder_step, folder_step + 1)
+}

@@ -16,12 +16,12 @@ import ../tree_path { journal_folder, name_of, parent_of }
 import ../working_folder
 import ./job { Job }
 import ./obstacles { Obstacle }
-import ./origins { Origins }
 import ./reading { read_saved }
+import ./timeline { Stage, Timeline, first_stage, last_stage, stage_before }
 
 const saved_path = "{journal_folder}/folders"
 
-fn made_path(index: Int) -> Text { "{journal_folder}/made-{index}" }
+fn made_path(step_number: Int) -> Text { "{journal_folder}/made-{step_number}" }
 
 fn stand_in_path(identity: Identity) -> Text {
   "{journal_folder}/stand-in-{identity.inode}-{identity.created else 0}"
@@ -33,7 +33,7 @@ data Identity { inode: Int, created: Int? }
 
 Identity is Json { is_saved = true }
 
-// The folders go by their origins.
+// The folders go by their first paths.
 data Saved { journal: Identity, folders: Map<Text, Identity> }
 
 Saved is Json { is_saved = true }
@@ -59,10 +59,10 @@ fn open_below(root: io.Folder, path: Str) -> io.Folder {
   }
 }
 
-// A path here is as the job leaves it at the stage that's passed with it (see origins.stet).
+// A path here is as the job leaves it at the stage that's passed with it (see timeline.stet).
 pub type Roster {
   root: read io.Folder,
-  pub readonly origins: Origins,
+  pub readonly timeline: Timeline,
   pub readonly goes_by_names: Bool,
   working: Text? = none,  // the working folder's path
   known: Map<Text, Identity> = Map(),
@@ -71,14 +71,14 @@ pub type Roster {
 
 // Saves which folders the job needs, before it changes any.
 pub fn record(root: io.Folder, job: Job) -> Roster {
-  var roster = Roster { root, origins: Origins(job.steps), goes_by_names: false }
-  for change in job.edits { roster.add(parent_of(change.path), 0) }
-  for index, step in job.steps {
-    if step.from is some(from) { roster.add(from, index) }
-    roster.add(parent_of(step.to), index)
+  var roster = Roster { root, timeline: Timeline(job.steps), goes_by_names: false }
+  for change in job.edits { roster.add(change.folder(), first_stage) }
+  for step_number, step in job.steps {
+    if step.from is some(from) { roster.add(from, stage_before(step_number)) }
+    roster.add(parent_of(step.to), stage_before(step_number))
   }
 
-  for prune in job.prunes { roster.add(prune.path, job.steps.size) }
+  for prune in job.prunes { roster.add(prune.path, last_stage(job)) }
 
   saved = Saved { journal: identity_of(root.subfolder(journal_folder)), folders: roster.known }
   root.save(saved_path, json.encode(saved))
@@ -86,58 +86,61 @@ pub fn record(root: io.Folder, job: Job) -> Roster {
 }
 
 // Adds what's at `path` if it's an old folder, and the folders that it began in.
-fn Roster.add(edit self, path: Str, stage: Int) {
-  var origin = @origins.of(path, stage)
-  while not (origin.is_empty() or tree_path.is_made_up(origin) or @known.has(origin)) {
-    stat = @root.stat(origin) else fail @root.error(origin, :missing)
-    if stat.kind is :folder { @known[origin] = identity_of(@root.subfolder(origin)) }
-    origin = Text(parent_of(origin))
+fn Roster.add(edit self, path: Str, stage: Stage) {
+  var first_path = @timeline.first_path(path, stage)
+  while not (first_path.is_empty() or tree_path.is_made_up(first_path) or @known.has(first_path)) {
+    stat = @root.stat(first_path) else fail @root.error(first_path, :missing)
+    if stat.kind is :folder {
+      @known[first_path] = identity_of(@root.subfolder(first_path))
+    }
+
+    first_path = Text(parent_of(first_path))
   }
 }
 
 pub fn load(root: io.Folder, job: Job, working: Text?) -> Roster {
-  by_names = Roster { root, origins: Origins(job.steps), goes_by_names: true, working }
+  by_names = Roster { root, timeline: Timeline(job.steps), goes_by_names: true, working }
   saved = read_saved<Saved>(root, saved_path) else return by_names
   if saved.journal != identity_of(root.subfolder(journal_folder)) { return by_names }
 
   var known = take saved.folders
-  for index, step in job.steps {
-    if step.from is none and read_saved<Identity>(root, made_path(index)) is some(made) {
-      known[tree_path.made_up(index)] = made
+  for step_number, step in job.steps {
+    if step.from is none and read_saved<Identity>(root, made_path(step_number)) is some(made) {
+      known[tree_path.made_up(step_number)] = made
     }
   }
 
   Roster { ..by_names, goes_by_names: false, known }
 }
 
-pub fn Roster.add_made(edit self, index: Int, made: io.Folder) {
+pub fn Roster.add_made(edit self, step_number: Int, made: io.Folder) {
   identity = identity_of(made)
-  @root.save(made_path(index), json.encode(identity))
-  @known[tree_path.made_up(index)] = identity
+  @root.save(made_path(step_number), json.encode(identity))
+  @known[tree_path.made_up(step_number)] = identity
 }
 
 // For a roster that goes by names, which needs no identity.
-pub fn Roster.note_made(self, index: Int) {
-  if not @was_made(index) { @root.save(made_path(index), "") }
+pub fn Roster.note_made(self, step_number: Int) {
+  if not @was_made(step_number) { @root.save(made_path(step_number), "") }
 }
 
-pub fn Roster.was_made(self, index: Int) -> Bool { @root.exists(made_path(index)) }
+pub fn Roster.was_made(self, step_number: Int) -> Bool { @root.exists(made_path(step_number)) }
 
-pub fn Roster.forget_made(edit self, index: Int) {
-  @root.remove(made_path(index))
-  _ = @known.swap_remove(tree_path.made_up(index))
+pub fn Roster.forget_made(edit self, step_number: Int) {
+  @root.remove(made_path(step_number))
+  _ = @known.swap_remove(tree_path.made_up(step_number))
 }
 
-fn Roster.expected(self, path: Str, stage: Int) -> Identity? {
-  @known.get(@origins.of(path, stage))
+fn Roster.expected(self, path: Str, stage: Stage) -> Identity? {
+  @known.get(@timeline.first_path(path, stage))
 }
 
 // Whether the job has a folder at `path` that can be told from others.
-pub fn Roster.knows(self, path: Str, stage: Int) -> Bool { @expected(path, stage) is not none }
+pub fn Roster.knows(self, path: Str, stage: Stage) -> Bool { @expected(path, stage) is not none }
 
 // Opens a folder for the job to change. Only the inode is compared, since on overlayfs a folder's
 // first change gives it a new time of creation.
-pub fn Roster.open(self, path: Str, stage: Int) -> io.Folder {
+pub fn Roster.open(self, path: Str, stage: Stage) -> io.Folder {
   folder = open_below(@root, path)
   if @expected(path, stage) is some(ours) and folder.stat()?.inode != ours.inode {
     fail Obstacle { message: "another program has replaced {path}" }
@@ -166,7 +169,7 @@ fn all_folders(root: io.Folder) -> Map<Identity, Text> {
 }
 
 // Searches the tree for the folder that belongs at `path`, and returns where it is.
-pub fn Roster.find(edit self, path: Str, stage: Int) -> Text? {
+pub fn Roster.find(edit self, path: Str, stage: Stage) -> Text? {
   ours = try @expected(path, stage)
 
   // An undo changes where folders are, but brings none into the tree that has left it.
@@ -180,7 +183,7 @@ pub fn Roster.find(edit self, path: Str, stage: Int) -> Text? {
 }
 
 // Fails if the folder that belongs at `path` is anywhere in the tree.
-pub fn Roster.check_has_gone(edit self, path: Str, stage: Int) {
+pub fn Roster.check_has_gone(edit self, path: Str, stage: Stage) {
   if @find(path, stage) is some(now) {
     fail Obstacle { message: "{path} has been renamed to {now}, so rename it back" }
   }
@@ -198,7 +201,7 @@ fn is_unused(folder: io.Folder) -> Bool {
   })
 }
 
-fn Roster.open_if_ours(self, path: Str, stage: Int) -> io.Folder? {
+fn Roster.open_if_ours(self, path: Str, stage: Stage) -> io.Folder? {
   if @root.stat(path)?.kind != :folder { return none }
   present = open_below(@root, path)
   if @expected(path, stage) is some(ours) and identity_of(present) != ours { none } else { present }
@@ -206,7 +209,7 @@ fn Roster.open_if_ours(self, path: Str, stage: Int) -> io.Folder? {
 
 // Opens a folder for an undo to change, or fails with what the user has to do first. One that's
 // nowhere in the tree may only have been taken out of it, so the user has to supply a stand-in.
-pub fn Roster.reclaim(edit self, path: Str, stage: Int) -> io.Folder {
+pub fn Roster.reclaim(edit self, path: Str, stage: Stage) -> io.Folder {
   if @open_if_ours(path, stage) is some(ours) { return ours }
 
   (above, name) = tree_path.split(path)

@@ -1,14 +1,17 @@
 import random
 
 test "two folders that are swapped are told apart, with what's in them" {
-  swap =
-    Origins([Step { from: "a", to: "c" }, Step { from: "b", to: "a" }, Step { from: "c", to: "b" }])
-  expect [0, 2, 3].map(stage => swap.of("a/x", stage)) == ["a/x", "b/x", "b/x"]
-  expect [0, 1, 3].map(stage => swap.of("b", stage)) == ["b", "b", "a"]
-  expect swap.of("", 3) == ""
+  swap = Timeline([
+    Step { from: "a", to: "c" },
+    Step { from: "b", to: "a" },
+    Step { from: "c", to: "b" },
+  ])
+  expect [0, 2, 3].map(step => swap.first_path("a/x", stage_before(step))) == ["a/x", "b/x", "b/x"]
+  expect [0, 1, 3].map(step => swap.first_path("b", stage_before(step))) == ["b", "b", "a"]
+  expect swap.first_path("", stage_before(3)) == ""
 }
 
-// Returns random steps, and for each stage the origin of every path, found by plain renaming.
+// Returns random steps, and for each stage the first path of everything, found by plain renaming.
 fn random_steps(seed: u64) -> (List<Step>, List<Map<Text, Text>>) {
   names: List<Text> = ["a", "b", "c"]
   first: List<Text> = ["", "a", "a/a", "a/b", "b", "b/c"]
@@ -22,9 +25,9 @@ fn random_steps(seed: u64) -> (List<Step>, List<Map<Text, Text>>) {
     if now.has(to) or to.starts_with("{from}/") { continue }
 
     var next = Map<Text, Text>()
-    for path, origin in now {
+    for path, first_path in now {
       is_moved = not from.is_empty() and "{path}/".starts_with("{from}/")
-      next[if is_moved { "{to}{path[from.size..]}" } else { path }] = origin
+      next[if is_moved { "{to}{path[from.size..]}" } else { path }] = first_path
     }
 
     if from.is_empty() { next[to] = tree_path.made_up(steps.size) }
@@ -35,12 +38,14 @@ fn random_steps(seed: u64) -> (List<Step>, List<Map<Text, Text>>) {
   (steps, stages)
 }
 
-test "every path has the origin that plain renaming gives it" {
+test "every path has the first path that plain renaming gives it" {
   (steps, stages) = random_steps(u64(each(0..300)))
-  found = Origins(steps)
-  for stage, paths in stages {
-    for path, origin in paths { expect found.of(path, stage) == origin }
+  found = Timeline(steps)
+  for step_number, paths in stages {
+    for path, first_path in paths {
+      expect found.first_path(path, stage_before(step_number)) == first_path
+    }
   }
 
-  for path, origin in stages[steps.size] { expect found.last_path(origin) == path }
+  for path, first_path in stages[steps.size] { expect found.last_path(first_path) == path }
 }
