@@ -7,6 +7,7 @@ import ./disk
 import ./journal
 import ./journal/job { Edit, Job, Prune, Step }
 import ./journal/obstacles { Obstacle }
+import ./journal/prunes { LateSaves }
 import ./layout
 import ./links
 import ./moves { Move }
@@ -53,13 +54,13 @@ fn uninterrupted<E>(change: fn() fails E) {
 }
 
 fn undo_interrupted_move(root: io.Folder, working: Text?) {
-  // A pending job shows that this is the top, whose own file it may have set aside.
+  // A pending job shows that this is the top, whose own file it may have moved away.
   was_pending = journal.is_pending(root)
   if not was_pending { disk.check_top(root) }
 
   uninterrupted(() => journal.undo(root, working)) catch e {
     fail match e {
-      journal.LateSaves(late) => Failure {
+      LateSaves(late) => Failure {
         outcome: :unfinished,
         message: "the moves were made by an earlier run, but {late}",
         details: late.lines,
@@ -91,8 +92,7 @@ fn apply_and_check(
     fail Obstacle { message: "another program changed the tree meanwhile" }
   }
 
-  journal.check_originals(root)
-  journal.check_pruned(root)
+  journal.check_untouched(root)
   emptied
 }
 
@@ -153,7 +153,7 @@ fn carry_out(root: io.Folder, job: Job, after: Tree, planned: EmptiedFolders) ->
 
   journal.clean_up(root) catch e {
     match e {
-      journal.LateSaves(late) => warn("the moves were made, but {late}", late.lines)
+      LateSaves(late) => warn("the moves were made, but {late}", late.lines)
       else => warn("the moves are made, but the journal is left over: {e}")
     }
   }

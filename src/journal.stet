@@ -9,27 +9,24 @@
 //     done      the same, once it's committed
 //     old-N     the original of the Nth settings file, which was renamed to here
 //     modes     the permissions of each original, and of the file that replaces it
-//     move-N    a mark that the Nth step has begun, so all the earlier ones have finished
-//     pruned-N  the Nth folder to prune, which was renamed to here
-//     file-N    that folder's settings file
 //
-// It has the roster's files too. Changes are made through the open folders that the roster hands
-// out, so a rename by somebody else can't send them astray.
+// The modules in journal/ keep files there too. Changes are made through the open folders that the
+// roster hands out, so a rename by somebody else can't send them astray.
 //
-// A pruned folder is only ever removed while it's empty, and no other folder of the user's is put
-// there, so `clean_up` can't lose a dashboard. Callers have to hold the tree's lock.
-import file_details
+// Callers have to hold the tree's lock.
 import io
 import json { Json }
-import ./journal/job { Edit, Job, Prune, Step }
+import ./journal/job { Edit, Job }
+import ./journal/marks
+import ./journal/mkdirs
 import ./journal/obstacles { Obstacle, being_changed, check_is_free, is_untouched }
+import ./journal/prunes
 import ./journal/reading { read_if_present, read_saved }
+import ./journal/renames
 import ./journal/roster { Roster }
-import ./journal/timeline { Stage, Timeline, first_stage, last_stage, stage_after, stage_before }
-import ./new_folder
+import ./journal/timeline { Stage, Timeline, first_stage, last_stage }
 import ./permissions { Permissions }
-import ./settings_file
-import ./tree_path { name_of, parent_of }
+import ./tree_path
 
 const folder = tree_path.journal_folder
 const job_path = ".rehome-journal/job"
@@ -48,29 +45,13 @@ SavedModes is Json {
   by_edit as "by_index"
 }
 
-// What was saved in pruned folders too late for the move to notice. Each line says where a file is
-// now, and where it was saved.
-pub data LateSaves { lines: List<Text> }
-
-pub LateSaves is Shown {
-  fn text(self) -> Text {
-    "these files were saved too late, so move them out of the journal:"
-  }
-}
-
 fn original_path(edit_number: Int) -> Text { "{folder}/old-{edit_number}" }
-fn mark_path(step_number: Int) -> Text { "{folder}/move-{step_number}" }
-fn pruned_path(prune_number: Int) -> Text { "{folder}/pruned-{prune_number}" }
-fn pruned_file_path(prune_number: Int) -> Text { "{folder}/file-{prune_number}" }
 
 // A draft is made beside its file, so that it's never on another disk.
 fn draft_name(change: Edit) -> Text { "{change.name()}.rehome-draft" }
 
 // Where an undo puts the new file while it checks it. That's never on another disk.
 fn aside_name(change: Edit) -> Text { "{change.name()}.rehome-aside" }
-
-// A new folder only gets its name once it has its permissions, and never takes over another.
-fn folder_draft_name(step_number: Int) -> Text { ".rehome-draft-{step_number}" }
 
 fn edited_folders(edits: [Edit]) -> List<Text> { edits.map(each => Text(each.folder())) + [folder] }
 
@@ -128,48 +109,6 @@ fn replace_file(root: io.Folder, home: io.Folder, edit_number: Int, change: Edit
   }
 }
 
-fn mark(root: io.Folder, step_number: Int) {
-  _ = root.create_new(mark_path(step_number), none)
-  root.sync(folder)
-}
-
-// Renames something from one open folder to another. `ours` is that thing, if it's a folder.
-fn rename(source: io.Folder, from: Str, target: io.Folder, to: Str, ours: io.Folder?) {
-  source.rename_new(name_of(from), name_of(to), into: target)
-
-  // A rename takes whatever has the name by then. If ours is still here, that was somebody else's.
-  meant = ours?.stat() else return
-  if target.stat(name_of(to)) is some(moved)
-      and not moved.is_same_file(meant)
-      and source.list().any(entry => entry.stat.is_same_file(meant)) {
-    target.rename_new(name_of(to), name_of(from), into: source)
-    fail Obstacle { message: "another program has replaced {from}" }
-  }
-}
-
-fn move(root: io.Folder, folders: Roster, step_number: Int, from: Str, to: Str) {
-  stage = stage_before(step_number)
-  (source, target) = (folders.open(parent_of(from), stage), folders.open(parent_of(to), stage))
-
-  // `undo` tells whether a marked move happened by which of the two names exists.
-  if not source.exists(name_of(from)) { fail root.error(from, :missing) }
-  check_is_free(target, name_of(to))
-  mark(root, step_number)
-  ours: io.Folder? = if folders.knows(from, stage) { folders.open(from, stage) } else { none }
-  rename(source, from, target, to, ours)
-}
-
-fn make_folder(root: io.Folder, edit folders: Roster, step_number: Int, path: Str) {
-  parent = folders.open(parent_of(path), stage_before(step_number))
-  draft = folder_draft_name(step_number)
-  check_is_free(parent, draft)
-  check_is_free(parent, name_of(path))
-  mark(root, step_number)
-  new_folder.make(parent, draft)
-  folders.add_made(step_number, parent.subfolder(draft))
-  parent.rename_new(draft, name_of(path))
-}
-
 // `undo` takes whatever has these names for its own, so nothing of the user's may have one.
 fn check_spare_names(root: io.Folder, edits: [Edit]) {
   for change in edits {
@@ -202,45 +141,6 @@ fn replace_files(root: io.Folder, folders: Roster, batch: Batch) {
   root.sync_all(edited_folders(batch.edits))
 }
 
-// Renames a folder into the journal, so that an undo can bring back the very same one. Returns why
-// it has to stay, if it does, and then it has to be put back.
-fn set_aside(root: io.Folder, folders: Roster, job: Job, prune_number: Int) -> Text? {
-  Prune { path, text } = job.prunes[prune_number]
-  if root.list_names(path).first_where(name => name != settings_file.name) is some(name) {
-    return "{tree_path.join(path, name)} is in it"
-  }
-
-  (folder_step, file_step) = job.prune_steps(prune_number)
-  aside = pruned_path(prune_number)
-  move(root, folders, folder_step, path, aside)
-  if text is some(expected) {
-    move(root, folders, file_step, settings_file.path_in(aside), pruned_file_path(prune_number))
-    if not is_untouched(root, pruned_file_path(prune_number), expected) {
-      return "another program is changing {settings_file.path_in(path)}"
-    }
-  }
-
-  root.list_names(aside).first().map(name => "{tree_path.join(path, name)} is in it")
-}
-
-// Returns why each folder that has to stay does, by its path.
-fn prune_folders(root: io.Folder, edit folders: Roster, job: Job) -> Map<Text, Text> {
-  var kept = Map<Text, Text>()
-  for prune_number, prune in job.prunes {
-    why_kept = set_aside(root, folders, job, prune_number) catch io.Error(e) {
-      if e.reason is not (:denied | :busy | :read_only | :cross_device) { fail e }
-      "it can't be removed: {e.reason}"
-    }
-
-    if why_kept is some(reason) {
-      put_back(root, edit folders, job, prune_number)
-      kept[prune.path] = reason
-    }
-  }
-
-  kept
-}
-
 // The late edits, with the paths that their sources of permissions have by then. A copy of those
 // made earlier wouldn't do, since the user may not be able to give a file in the journal its group.
 fn with_moved_sources(job: Job, timeline: Timeline) -> List<Edit> {
@@ -264,184 +164,49 @@ pub fn apply(root: io.Folder, job: Job) -> Map<Text, Text> {
   replace_files(root, folders, early_batch(job))
   for step_number, step in job.steps {
     match step.from {
-      some(from) => move(root, folders, step_number, from, step.to)
-      none => make_folder(root, edit folders, step_number, step.to)
+      some(from) => renames.apply(root, folders, step_number, from, step.to)
+      none => mkdirs.apply(root, edit folders, step_number, step.to)
     }
   }
 
   if not job.late_edits.is_empty() {
     late_edits = with_moved_sources(job, folders.timeline)
     check_spare_names(root, late_edits)
-    mark(root, job.late_step())
+    marks.begin(root, job.late_step())
     replace_files(root, folders, Batch { ..late_batch(job), edits: late_edits })
   }
 
-  prune_folders(root, edit folders, job)
-}
-
-fn pruned_folders(root: io.Folder) -> List<Text> {
-  root.list_names(folder).filter(name => name.starts_with("pruned-")).map(name => "{folder}/{name}")
-}
-
-// Fails unless the pruned folders are still empty. A program that was already in one can save
-// there.
-pub fn check_pruned(root: io.Folder) {
-  if pruned_folders(root).any(path => not root.list_names(path).is_empty()) {
-    fail Obstacle { message: "another program is using a folder that was to be pruned" }
-  }
+  prunes.apply(root, edit folders, job)
 }
 
 fn saved_modes(root: io.Folder) -> Map<Int, Modes> {
   read_saved<SavedModes>(root, modes_path)?.by_edit else Map()
 }
 
-// Fails unless the originals still have their permissions. A program that has one open can change
-// them.
-pub fn check_originals(root: io.Folder) {
+// Fails if a program has changed what the journal holds, through a file or a folder that it had
+// open. The commit would lose that change.
+pub fn check_untouched(root: io.Folder) {
   for edit_number, modes in saved_modes(root) { check_original(root, edit_number, modes) }
-}
-
-fn not_empty(path: Str) -> Obstacle {
-  Obstacle { message: "something has been put in {path} since, so move it out of the way" }
+  prunes.check_still_empty(root)
 }
 
 // Makes the tree's present state final. If this fails, the job may or may not be committed.
 pub fn commit(root: io.Folder) { root.rename(job_path, done_path) }
 
-// `asides` are pruned folders that aren't empty.
-fn late_saves(root: io.Folder, asides: [Text]) -> LateSaves {
-  // An earlier build didn't keep the job.
-  var old_paths = Map<Text, Text>()
-  if read_saved<Job>(root, done_path) is some(job) {
-    for prune_number, prune in job.prunes { old_paths[pruned_path(prune_number)] = prune.path }
-  }
-
-  LateSaves {
-    lines: asides.flat_map(aside => root.list_names(aside).map(name => {
-      "{aside}/{name}, which was saved in {old_paths.get(aside) else "a pruned folder"}"
-    })),
-  }
-}
-
 // Removes what a committed job has left behind.
 pub fn clean_up(root: io.Folder) {
   // The originals mustn't go while a power cut could still bring the job back.
   root.sync(folder)
-  var in_use = List<Text>()
-  for path in pruned_folders(root) {
-    if not root.remove_folder_if_empty(path, durable: false) { in_use.push(path) }
+  in_use = prunes.remove_empty(root)
+  if not in_use.is_empty() {
+    fail prunes.late_saves(root, in_use, read_saved<Job>(root, done_path))
   }
 
-  if not in_use.is_empty() { fail late_saves(root, in_use) }
   root.remove_tree(folder)
 }
 
 // Whether a job has begun, and has been neither committed nor undone.
 pub fn is_pending(root: io.Folder) -> Bool { root.exists(job_path) }
-
-fn move_back(root: io.Folder, edit folders: Roster, step_number: Int, from: Str, to: Str) {
-  (before, after) = (stage_before(step_number), stage_after(step_number))
-  target = folders.reclaim(parent_of(to), before)
-  source = folders.reclaim(parent_of(from), before)
-  parents: List<Text> = [parent_of(from), parent_of(to)]
-  is_known = folders.knows(from, before)
-  rule = "what moved has to be at either {from} or {to}"
-  match (source.stat(name_of(from)), target.stat(name_of(to))) {
-    (none, some(_)) => {
-      ours: io.Folder? = if is_known { folders.reclaim(to, after) } else { none }
-      folders.check_can_rename(to)
-      rename(target, to, source, from, ours)
-    }
-    // A killed run may have moved it back without syncing.
-    (some(_), none) => root.sync_all(parents)
-    // A crash in the middle of a file's rename can leave it with both names.
-    (some(one), some(other)) if one.kind is not :folder and one.is_same_file(other) => {
-      root.sync_all(parents)
-      target.remove(name_of(to))
-    }
-    (some(_), some(_)) => fail Obstacle { message: "{rule}, and the other name free" }
-    (none, none) => {
-      if folders.find(from, before) is some(now) {
-        fail Obstacle { message: "{rule}, but it has been renamed to {now}" }
-      }
-
-      if not folders.is_stand_in(target) {
-        fail Obstacle { message: "{rule}, so put it back, or an empty one if it's deleted" }
-      }
-
-      // It was deleted with its parent, but earlier steps may need a folder in its place.
-      if is_known { new_folder.make(source, name_of(from)) }
-    }
-  }
-
-  if is_known { _ = folders.reclaim(from, before) }
-}
-
-// Removes a new folder that the job has given its name.
-fn remove_made(edit folders: Roster, parent: io.Folder, path: Str, stage: Stage) {
-  if folders.knows(path, stage) and not parent.exists(name_of(path)) {
-    return folders.check_has_gone(path, stage)
-  }
-
-  ours = folders.reclaim(path, stage)
-  if not parent.remove_folder_if_empty(name_of(path), durable: false) {
-    _ = folders.reclaim(path, stage)
-    fail not_empty(path)
-  }
-
-  // A removal too takes whatever has the name by then.
-  is_linked = (file_details.metadata_of(ours).links > 0) catch _ { true }
-  if is_linked { folders.check_has_gone(path, stage) }
-}
-
-fn remove_new_folder(edit folders: Roster, step_number: Int, path: Str) {
-  parent = folders.reclaim(parent_of(path), stage_before(step_number))
-  draft = folder_draft_name(step_number)
-  new_folder.remove_mold(parent, draft)
-  if parent.exists(draft) {
-    // While the draft is there, whatever has the folder's name is somebody else's.
-    folders.forget_made(step_number)
-    if not parent.remove_folder_if_empty(draft, durable: false) {
-      fail not_empty(tree_path.join(parent_of(path), draft))
-    }
-  } else if folders.was_made(step_number)
-      or (folders.goes_by_names and parent.stat(name_of(path))?.kind == :folder) {
-    remove_made(edit folders, parent, path, stage_after(step_number))
-  }
-
-  parent.sync()  // A killed run may have removed it without syncing.
-}
-
-fn undo_step(root: io.Folder, edit folders: Roster, step_number: Int, step: Step) {
-  if not root.exists(mark_path(step_number)) { return }
-
-  match step.from {
-    some(from) => move_back(root, edit folders, step_number, from, step.to)
-    none => remove_new_folder(edit folders, step_number, step.to)
-  }
-
-  root.remove(mark_path(step_number))
-}
-
-// Undoes as much of a prune as was done.
-fn put_back(root: io.Folder, edit folders: Roster, job: Job, prune_number: Int) {
-  (path, aside) = (job.prunes[prune_number].path, pruned_path(prune_number))
-  if root.exists(aside) and root.exists(path) {
-    fail Obstacle { message: "{path} has been made again since, so move it out of the way" }
-  }
-
-  (file, file_aside) = (settings_file.path_in(aside), pruned_file_path(prune_number))
-  if root.stat(file_aside) is some(first)
-      and root.stat(file) is some(second)
-      and not second.is_same_file(first) {
-    saved = "a second {settings_file.name} was saved in {path}"
-    fail Obstacle { message: "{saved}, and is now at {file}, so move that one away" }
-  }
-
-  (folder_step, file_step) = job.prune_steps(prune_number)
-  undo_step(root, edit folders, file_step, Step { from: file, to: file_aside })
-  undo_step(root, edit folders, folder_step, Step { from: path, to: aside })
-}
 
 fn edited_since(change: Edit) -> Obstacle {
   Obstacle { message: "{change.path} has been edited since, so move it out of the way" }
@@ -534,8 +299,7 @@ fn is_written(change: Edit, contents: List<u8>?) -> Bool {
 // An earlier build didn't note its new folders, but each was made if a later step has begun. The
 // undo will remove that step's mark first.
 fn note_made_folders(root: io.Folder, folders: Roster, job: Job) {
-  marks = root.list_names(folder).filter_map(name => name.strip_prefix("move-")?.to_int())
-  last = marks.max() else return
+  last = marks.last_begun(root) else return
   for step_number, step in job.steps {
     if step.from is none and step_number < last { folders.note_made(step_number) }
   }
@@ -552,16 +316,19 @@ pub fn undo(root: io.Folder, working: Text? = none) {
     // A killed run may have removed a mark without syncing.
     root.sync(folder)
     if folders.goes_by_names { note_made_folders(root, folders, job) }
-    for prune_number in reverse 0..job.prunes.size {
-      put_back(root, edit folders, job, prune_number)
+    prunes.undo(root, edit folders, job)
+    marks.undo_if_begun(
+      root,
+      job.late_step(),
+      () => restore_files(root, edit folders, late_batch(job)),
+    )
+    for step_number, step in reverse job.steps {
+      match step.from {
+        some(from) => renames.undo(root, edit folders, step_number, from, step.to)
+        none => mkdirs.undo(root, edit folders, step_number, step.to)
+      }
     }
 
-    if root.exists(mark_path(job.late_step())) {
-      restore_files(root, edit folders, late_batch(job))
-      root.remove(mark_path(job.late_step()))
-    }
-
-    for step_number, step in reverse job.steps { undo_step(root, edit folders, step_number, step) }
     restore_files(root, edit folders, early_batch(job))
     root.remove(job_path)
   }

@@ -1,5 +1,6 @@
 import file_details
 import system { FakeDisk }
+import ./journal/job { Prune, Step }
 
 const old_files: List<(Text, Text)> = [
   ("a/data", "A"),
@@ -44,7 +45,7 @@ fn listing() -> List<Text> {
 // Does the whole of `job`, and returns the folders that it kept.
 fn complete(job: Job) -> Map<Text, Text> {
   kept = apply(top(), job)
-  check_pruned(top())
+  check_untouched(top())
   commit(top())
   clean_up(top())
   kept
@@ -412,7 +413,7 @@ test "what's saved in a pruned folder, by a program that was already in it, is n
   theirs = top().subfolder("b")
   _ = apply(top(), prune_job)
   theirs.save("x.dashboard", "theirs")
-  expect check_pruned(top()) fails Obstacle { .. }
+  expect check_untouched(top()) fails Obstacle { .. }
   if each(false, true) {
     undo(top())
     expect listing() == old_listing + ["b/x.dashboard=theirs"]
@@ -421,8 +422,8 @@ test "what's saved in a pruned folder, by a program that was already in it, is n
 
   commit(top())
   lines: List<Text> = ["{folder}/pruned-1/x.dashboard, which was saved in b"]
-  expect clean_up(top()) fails LateSaves { lines }
-  expect undo(top()) fails LateSaves { lines }
+  expect clean_up(top()) fails prunes.LateSaves { lines }
+  expect undo(top()) fails prunes.LateSaves { lines }
   top().rename_new("{folder}/pruned-1/x.dashboard", "x.dashboard")
   undo(top())
   expect listing() == pruned_listing + ["x.dashboard=theirs"]
