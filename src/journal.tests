@@ -1,6 +1,7 @@
 import file_details
 import system { FakeDisk }
-import ./journal/job { Prune, Step }
+import ./journal/job { Edit, Prune, Step }
+import ./journal/obstacles { Obstacle }
 
 const old_files: List<(Text, Text)> = [
   ("a/data", "A"),
@@ -53,14 +54,14 @@ fn complete(job: Job) -> Map<Text, Text> {
 
 test "a job is done, and leaves nothing else behind" {
   _ = complete(swap_job)
-  expect listing() == swapped_listing and not top().exists(folder)
+  expect listing() == swapped_listing and not top().exists(journal_folder)
 }
 
 test "a job that isn't committed is undone" {
   _ = apply(top(), swap_job)
   expect is_pending(top())
   undo(top())
-  expect listing() == old_listing and not top().exists(folder)
+  expect listing() == old_listing and not top().exists(journal_folder)
 }
 
 test "a power cut at any point leaves the old tree or the new one" {
@@ -421,10 +422,10 @@ test "what's saved in a pruned folder, by a program that was already in it, is n
   }
 
   commit(top())
-  lines: List<Text> = ["{folder}/pruned-1/x.dashboard, which was saved in b"]
+  lines: List<Text> = ["{journal_folder}/pruned-1/x.dashboard, which was saved in b"]
   expect clean_up(top()) fails prunes.LateSaves { lines }
   expect undo(top()) fails prunes.LateSaves { lines }
-  top().rename_new("{folder}/pruned-1/x.dashboard", "x.dashboard")
+  top().rename_new("{journal_folder}/pruned-1/x.dashboard", "x.dashboard")
   undo(top())
   expect listing() == pruned_listing + ["x.dashboard=theirs"]
 }
@@ -446,7 +447,7 @@ test "an earlier build's journal misses a new folder that a later step shows was
     steps: [Step { from: none, to: "c" }, Step { from: "a", to: "d" }],
   })
 
-  for name in ["folders", "made-0"] { top().remove("{folder}/{name}") }
+  for name in ["folders", "made-0"] { top().remove("{journal_folder}/{name}") }
   top().rename_new("c", "renamed")
   message = "c has gone, so put it back, or make an empty folder there if it's deleted"
   for _ in 0..2 { expect undo(top()) fails Obstacle { message } }
