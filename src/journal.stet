@@ -12,13 +12,12 @@ import io
 import json
 import ./journal/file_edits
 import ./journal/job { Job }
-import ./journal/marks
 import ./journal/mkdirs
 import ./journal/originals
 import ./journal/prunes
 import ./journal/reading { read_saved }
 import ./journal/renames
-import ./journal/roster { Roster }
+import ./journal/roster
 import ./tree_path { journal_folder }
 
 const job_path = "{journal_folder}/job"
@@ -69,26 +68,14 @@ pub fn clean_up(root: io.Folder) {
   root.remove_tree(journal_folder)
 }
 
-// An earlier build didn't note its new folders, but each was made if a later step has begun. The
-// undo will remove that step's mark first.
-fn note_made_folders(root: io.Folder, folders: Roster, job: Job) {
-  last = marks.last_begun(root) else return
-  for step_number, step in job.steps {
-    if step.from is none and step_number < last { folders.note_made(step_number) }
-  }
-}
-
 // Undoes the pending job, if there is one, and removes the journal. It's safe to run again after a
 // failure or a crash. `working` is the working folder's path, if the job may have moved that.
 pub fn undo(root: io.Folder, working: Text? = none) {
   if not root.exists(journal_folder) { return }
 
   if read_saved<Job>(root, job_path) is some(job) {
-    var folders = roster.load(root, job, working)
-
-    // A killed run may have removed a mark without syncing.
-    root.sync(journal_folder)
-    if folders.goes_by_names { note_made_folders(root, folders, job) }
+    root.sync(journal_folder)  // A killed run may have removed a mark without syncing.
+    var folders = roster.resume(root, job, working)
     prunes.undo(root, edit folders, job)
     file_edits.undo_late(root, edit folders, job)
     for step_number, step in reverse job.steps {

@@ -456,3 +456,16 @@ test "an earlier build's journal misses a new folder that a later step shows was
   undo(top())
   expect listing() == old_listing
 }
+
+test "an empty made-N, from an earlier build's undo, still says that the folder was made" {
+  _ = apply(top(), Job { edits: [], steps: [Step { from: none, to: "c" }] })
+  top().remove("{journal_folder}/folders")
+  top().save("{journal_folder}/made-0", "")
+  top().rename_new("c", "renamed")
+  message = "c has gone, so put it back, or make an empty folder there if it's deleted"
+  expect undo(top()) fails Obstacle { message }
+
+  top().rename_new("renamed", "c")
+  undo(top())
+  expect listing() == old_listing
+}

@@ -204,9 +204,6 @@ pub fn undo_early(root: io.Folder, edit folders: Roster, job: Job) {
 }
 
 pub fn undo_late(root: io.Folder, edit folders: Roster, job: Job) {
-  marks.undo_if_begun(
-    root,
-    job.late_step(),
-    () => restore_files(root, edit folders, late_batch(job)),
-  )
+  batch = late_batch(job)
+  marks.undo_if_begun(root, job.late_step(), () => restore_files(root, edit folders, batch))
 }

@@ -53,8 +53,7 @@ fn remove_folder_or_draft(edit folders: Roster, step_number: Int, path: Str) {
     if not parent.remove_folder_if_empty(draft, durable: false) {
       fail not_empty(tree_path.join(parent_of(path), draft))
     }
-  } else if folders.was_made(step_number)
-      or (folders.goes_by_names and parent.stat(name_of(path))?.kind == :folder) {
+  } else if folders.was_made(step_number, parent, name_of(path)) {
     remove_made(edit folders, parent, path, stage_after(step_number))
   }
 

@@ -2,10 +2,12 @@
 // has its name isn't taken for it. It keeps these files in the journal's folder:
 //
 //     folders      the identity of each old folder that the job needs
-//     made-N       that of the folder that the Nth step makes, from before it has its name
+//     made-N       that of the folder that step N makes, from before it has its name
+//     presumed-N   a mark that step N must have made its folder, though there's no made-N
 //     stand-in-ID  a mark that an undo has accepted this folder in place of a deleted one
 //
-// Where `folders` is missing or was saved in another journal, as in a copy, it goes by names.
+// Where `folders` is missing or was saved in another journal, as in a copy, it goes by names. It
+// then reads no identity, and only asks whether a made-N is there. An earlier build's may be empty.
 import file_details
 import io
 import json { Json }
@@ -15,6 +17,7 @@ import ../settings_file
 import ../tree_path { journal_folder, name_of, parent_of }
 import ../working_folder
 import ./job { Job }
+import ./marks
 import ./obstacles { Obstacle }
 import ./reading { read_saved }
 import ./timeline { Stage, Timeline, first_stage, last_stage, stage_before }
@@ -22,6 +25,7 @@ import ./timeline { Stage, Timeline, first_stage, last_stage, stage_before }
 const saved_path = "{journal_folder}/folders"
 
 fn made_path(step_number: Int) -> Text { "{journal_folder}/made-{step_number}" }
+fn presumed_path(step_number: Int) -> Text { "{journal_folder}/presumed-{step_number}" }
 
 fn stand_in_path(identity: Identity) -> Text {
   "{journal_folder}/stand-in-{identity.inode}-{identity.created else 0}"
@@ -63,7 +67,7 @@ fn open_below(root: io.Folder, path: Str) -> io.Folder {
 pub type Roster {
   root: read io.Folder,
   pub readonly timeline: Timeline,
-  pub readonly goes_by_names: Bool,
+  goes_by_names: Bool,
   working: Text? = none,  // the working folder's path
   known: Map<Text, Identity> = Map(),
   last_seen: Map<Identity, Text>? = none,  // all the tree's folders, once one has been searched for
@@ -98,10 +102,21 @@ fn Roster.add(edit self, path: Str, stage: Stage) {
   }
 }
 
-pub fn load(root: io.Folder, job: Job, working: Text?) -> Roster {
-  by_names = Roster { root, timeline: Timeline(job.steps), goes_by_names: true, working }
-  saved = read_saved<Saved>(root, saved_path) else return by_names
-  if saved.journal != identity_of(root.subfolder(journal_folder)) { return by_names }
+// Returns the roster for an undo of the job.
+pub fn resume(root: io.Folder, job: Job, working: Text?) -> Roster {
+  timeline = Timeline(job.steps)
+  known = saved_identities(root, job) else {
+    presume_made(root, job)
+    return Roster { root, timeline, goes_by_names: true, working }
+  }
+
+  Roster { root, timeline, goes_by_names: false, working, known }
+}
+
+// Returns none unless they were saved in this very journal.
+fn saved_identities(root: io.Folder, job: Job) -> Map<Text, Identity>? {
+  saved = try read_saved<Saved>(root, saved_path)
+  if saved.journal != identity_of(root.subfolder(journal_folder)) { return none }
 
   var known = take saved.folders
   for step_number, step in job.steps {
@@ -110,7 +125,19 @@ pub fn load(root: io.Folder, job: Job, working: Text?) -> Roster {
     }
   }
 
-  Roster { ..by_names, goes_by_names: false, known }
+  known
+}
+
+// An earlier build didn't note its new folders, but each was made if a later step has begun. That
+// has to be saved, since the undo will remove the later step's mark first.
+fn presume_made(root: io.Folder, job: Job) {
+  last = marks.last_begun(root) else return
+  for step_number, step in job.steps {
+    if step.from is not none or step_number >= last { continue }
+    if not root.exists(made_path(step_number)) and not root.exists(presumed_path(step_number)) {
+      root.save(presumed_path(step_number), "")
+    }
+  }
 }
 
 pub fn Roster.add_made(edit self, step_number: Int, made: io.Folder) {
@@ -119,15 +146,17 @@ pub fn Roster.add_made(edit self, step_number: Int, made: io.Folder) {
   @known[tree_path.made_up(step_number)] = identity
 }
 
-// For a roster that goes by names, which needs no identity.
-pub fn Roster.note_made(self, step_number: Int) {
-  if not @was_made(step_number) { @root.save(made_path(step_number), "") }
+// Whether the step has made its folder, which is `name` in `parent`. By names, any folder that's
+// there is taken for it.
+pub fn Roster.was_made(self, step_number: Int, parent: io.Folder, name: Str) -> Bool {
+  if @root.exists(made_path(step_number)) { return true }
+  @goes_by_names
+    and (@root.exists(presumed_path(step_number)) or parent.stat(name)?.kind == :folder)
 }
-
-pub fn Roster.was_made(self, step_number: Int) -> Bool { @root.exists(made_path(step_number)) }
 
 pub fn Roster.forget_made(edit self, step_number: Int) {
   @root.remove(made_path(step_number))
+  if @goes_by_names { @root.remove(presumed_path(step_number)) }
   _ = @known.swap_remove(tree_path.made_up(step_number))
 }
 
