@@ -2,10 +2,11 @@
 import io
 import sockets
 import system
-import ./changes { FileChange }
+import ./changes
 import ./disk
+import ./job_builder { are_prunes_for, is_job_for }
 import ./journal
-import ./journal/job { Edit, Job, Prune, Step }
+import ./journal/job { Job }
 import ./journal/obstacles { Obstacle }
 import ./journal/prunes { LateSaves }
 import ./layout
@@ -159,65 +160,6 @@ fn carry_out(root: io.Folder, job: Job, after: Tree, planned: EmptiedFolders) ->
   }
 
   emptied
-}
-
-spec fn are_edits_for(edits: [Edit], files: [FileChange]) -> Bool {
-  edits.size == files.size and every at, file in files {
-    edits[at].path == (file.old_path else file.new_path)
-      and edits[at].permissions_from == file.permissions_from
-  }
-}
-
-// Whether the job changes just these files, and makes just these moves.
-spec fn is_job_for(job: Job, list: [Move], files: [FileChange]) -> Bool {
-  are_edits_for(job.edits, files.filter(file => file.old_path is not none))
-    and are_edits_for(job.late_edits, files.filter(file => file.old_path is none))
-    and job.steps.size == list.size
-    and every at, move in list {
-      job.steps[at].from == move.from and job.steps[at].to == move.to
-    }
-}
-
-fn edits_for(files: [FileChange]) -> List<Edit> {
-  claim are_edits_for(result, files)
-
-  files.map(file => Edit {
-    path: file.old_path else file.new_path,
-    old_text: file.old_text,
-    new_text: file.new_text,
-    permissions_from: file.permissions_from,
-  })
-}
-
-// Whether each of these is a folder that's to be pruned.
-spec fn are_prunes_for(prunes: [Prune], emptied: EmptiedFolders) -> Bool {
-  every each in prunes {
-    any _, folder in emptied { folder.path == each.path and folder.why_kept is none }
-  }
-}
-
-// A folder is pruned once the moves have changed its file as usual, so it can still be kept then.
-fn prunes_for(emptied: EmptiedFolders, after: Tree, files: [FileChange]) -> List<Prune> {
-  claim are_prunes_for(result, emptied)
-
-  if emptied.is_empty() { return [] }
-
-  new_texts = Map.of(files, file => (file.folder, file.new_text))
-  emptied.keys().filter(id => prune.is_pruned(emptied, id)).reversed().map(id => Prune {
-    path: emptied[id].path,
-    text: if new_texts.has(id) { new_texts[id] } else { after.folders[id].text },
-  })
-}
-
-fn job_for(list: [Move], files: [FileChange], take prunes: List<Prune>) -> Job {
-  claim is_job_for(result, list, files) and result.prunes == old prunes
-
-  Job {
-    edits: edits_for(files.filter(file => file.old_path is not none)),
-    steps: list.map(move => Step { from: move.from, to: move.to }),
-    late_edits: edits_for(files.filter(file => file.old_path is none)),
-    prunes,
-  }
 }
 
 // The working folder's path is the same for every line up to the first that would move it.
@@ -376,7 +318,7 @@ pub fn move_folders(top: Path, list: [Move], is_dry_run: Bool, should_prune: Boo
     return
   }
 
-  job = job_for(list, files, prunes_for(planned, after, files))
+  job = job_builder.build(list, files, after, planned)
   uninterrupted(() => {
     emptied = carry_out(root, job, after, planned)
     lock = none
