@@ -4,6 +4,7 @@ import sockets
 import system
 import ./changes
 import ./disk
+import ./failure { Failure, Outcome }
 import ./job_builder { are_prunes_for, is_job_for }
 import ./journal
 import ./journal/job { Job }
@@ -14,20 +15,10 @@ import ./links
 import ./moves { Move }
 import ./plan
 import ./prune { EmptiedFolders }
+import ./refusals
 import ./report
 import ./tree { Id, Tree }
 import ./working_folder
-
-pub table Outcome | exit_code: u8 {
-  refused         | 1
-  unreadable      | 2
-  not_made        | 3
-  unfinished      | 4
-  output_lost     | 5
-}
-
-// `details` are listed below the message.
-pub data Failure { outcome: Outcome, message: Text, details: List<Text> = [] }
 
 pub fn warn(message: Str, details: [Text] = []) {
   Log.line("rehome: {system.unquoted_line(message)}")
@@ -166,7 +157,7 @@ fn carry_out(root: io.Folder, job: Job, after: Tree, planned: EmptiedFolders) ->
 fn check_working_folder(list: [Move], working: Str?) {
   for move in list {
     reason = working_folder.obstacle(working, move.from else continue) else continue
-    fail Failure { outcome: :refused, message: "line {move.line_number}: {reason}" }
+    fail refusals.bad_line(move.line_number, reason)
   }
 }
 
@@ -284,25 +275,14 @@ pub fn move_folders(top: Path, list: [Move], is_dry_run: Bool, should_prune: Boo
   moved = layout.arrange(before, list)
   after = plan.make(before, moved) catch e {
     fail match e {
-      plan.BreaksLock(broken) => Failure {
-        outcome: :refused,
-        message: report.broken_lock(moved.shape, broken),
-      }
-      plan.LosesSettings(lost) => Failure {
-        outcome: :refused,
-        message: "these settings would change, so use `inherit` or a new folder for the dashboard:",
-        details: report.lost_settings(before, lost.losses),
-      }
+      plan.BreaksLock(broken) => refusals.broken_lock(moved.shape, broken)
+      plan.LosesSettings(lost) => refusals.lost_settings(before, lost.losses)
     }
   }
 
   files = changes.of_files(before, moved, after)
   links.Findings { harmed, needed } = links.check(top, root, before, moved, files, should_prune)
-  if not harmed.is_empty() {
-    message = "these links would no longer lead to the same file or folder:"
-    fail Failure { outcome: :refused, message, details: harmed }
-  }
-
+  if not harmed.is_empty() { fail refusals.harmed_links(harmed) }
   check_working_folder(list, working)
   dashboards = changes.of_dashboards(before, moved, after)
   planned = if should_prune { prune.find(before, moved, needed, working) } else { EmptiedFolders() }

@@ -1,9 +1,11 @@
 // rehome: moves folders through a tree of inherited settings. README.md describes the commands.
 import cli
 import io
-import ./commands { Failure }
+import ./commands
 import ./disk
+import ./failure { Failure }
 import ./moves { Move }
+import ./refusals
 
 // Moves folders and dashboards without changing any dashboard's settings.
 data Options { command: Command }
@@ -49,10 +51,7 @@ fn run(command: Command) {
   dispatch(command) catch e {
     fail match e {
       Failure(failure) => failure
-      moves.BadMove(bad) => Failure {
-        outcome: :refused,
-        message: "line {bad.line_number}: {bad.message}",
-      }
+      moves.BadMove(bad) => refusals.bad_line(bad.line_number, bad.message)
       io.Error(cause) => Failure { outcome: :unreadable, message: cause.unquoted() }
       disk.InvalidTree(cause) => Failure { outcome: :unreadable, message: cause.message }
     }

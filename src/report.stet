@@ -2,9 +2,7 @@
 import printf
 import ./changes { DashboardChange, FileChange }
 import ./moves { Move }
-import ./plan { BreaksLock, Loss }
 import ./prune { Emptied, EmptiedFolders }
-import ./settings_file
 import ./tree { Tree }
 import ./tree_path
 
@@ -29,7 +27,7 @@ pub fn effective_settings(shown: Tree) -> Text {
   output
 }
 
-fn describe(value: Str?) -> Text {
+pub fn describe(value: Str?) -> Text {
   if value is some(text) { "\"{text}\"" } else { "unset" }
 }
 
@@ -124,23 +122,4 @@ pub fn moves_made(
 
   lines.push(counts.join(", "))
   printable(lines)
-}
-
-// `shape` has the folders where the moves would have put them.
-pub fn broken_lock(shape: Tree, broken: BreaksLock) -> Text {
-  paths = shape.paths()
-  lock_file = settings_file.path_in(paths[broken.locker])
-  verb = if broken.folder == broken.locker { "inherit" } else { "keep" }
-  "{lock_file} locks {broken.key} as {describe(broken.locked)}, so "
-    + "{paths[broken.folder]} can't {verb} it as {describe(broken.wanted)}"
-}
-
-// Names each dashboard by its path in `before`.
-pub fn lost_settings(before: Tree, losses: [Loss]) -> List<Text> {
-  paths = before.paths()
-  losses.map(loss => {
-    path = tree_path.join(paths[loss.trip.start.folder], loss.trip.start.name)
-    change = "{loss.key}: {describe(loss.was)} -> {describe(loss.now)}"
-    "line {loss.trip.line_number}: {path}: {change}"
-  })
 }

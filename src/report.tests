@@ -1,4 +1,6 @@
 import ./layout
+import ./plan { BreaksLock }
+import ./refusals
 import ./samples { tree_of }
 
 fn reported(folders: [(Str, Str)], text: Str) -> Text {
@@ -6,7 +8,7 @@ fn reported(folders: [(Str, Str)], text: Str) -> Text {
   list = moves.parse(text)
   moved = layout.arrange(before, list)
   after = plan.make(before, moved) catch BreaksLock(broken) {
-    return broken_lock(moved.shape, broken)
+    return refusals.broken_lock(moved.shape, broken).message
   }
 
   moves_made(
