@@ -5,6 +5,7 @@ import system
 import ./changes
 import ./disk
 import ./failure { Failure, Outcome }
+import ./forecast { Forecast }
 import ./job_builder { are_prunes_for, is_job_for }
 import ./journal
 import ./journal/job { Job }
@@ -15,7 +16,6 @@ import ./links
 import ./moves { Move }
 import ./plan
 import ./prune { EmptiedFolders }
-import ./refusals
 import ./report
 import ./tree { Id, Tree }
 import ./working_folder
@@ -153,21 +153,20 @@ fn carry_out(root: io.Folder, job: Job, after: Tree, planned: EmptiedFolders) ->
   emptied
 }
 
-// The working folder's path is the same for every line up to the first that would move it.
-fn check_working_folder(list: [Move], working: Str?) {
-  for move in list {
-    reason = working_folder.obstacle(working, move.from else continue) else continue
-    fail refusals.bad_line(move.line_number, reason)
-  }
-}
-
-fn explain_kept(emptied: EmptiedFolders) {
+// `emptied` is what became of the emptied folders, which a real run may not have foreseen.
+fn print_report(list: [Move], planned: Forecast, emptied: EmptiedFolders, is_dry_run: Bool) {
   for _, folder in emptied {
     if folder.why_kept is some(reason) { warn("{folder.path} is kept, since {reason}") }
   }
+
+  touched = changes.after_pruning(planned.files, planned.removals, emptied)
+  var output = report.moves_made(list, emptied, touched, planned.dashboards)
+  if is_dry_run { output.add("This was a dry run, so nothing has changed.\n") }
+  print(output)
 }
 
-pub fn move_folders(top: Path, list: [Move], is_dry_run: Bool, should_prune: Bool) {
+// Makes the whole list, and prints its report. A dry run only prints that.
+pub fn move(top: Path, list: [Move], is_dry_run: Bool, should_prune: Bool) {
   // Only an accepted plan is carried out, and a dry run changes nothing.
   claim before carry_out(_, _, after_moves, _) {
     any plan.make(_, _) returned made { identical(made, after_moves) }
@@ -185,15 +184,7 @@ pub fn move_folders(top: Path, list: [Move], is_dry_run: Bool, should_prune: Boo
       }
   }
 
-  // The report compares that tree with the plan, and has every file that the job changes.
-  claim before changes.of_files(start, moved, planned) {
-    any plan.make(a, b) returned made { identical((a, b, made), (start, moved, planned)) }
-  }
-
-  claim before changes.of_dashboards(start, moved, planned) {
-    any plan.make(a, b) returned made { identical((a, b, made), (start, moved, planned)) }
-  }
-
+  // The report has what that plan changes, and every file that the job does.
   claim before changes.after_pruning(files, removals, _) {
     changes.of_files returned files and changes.of_pruned returned removals
   }
@@ -205,10 +196,6 @@ pub fn move_folders(top: Path, list: [Move], is_dry_run: Bool, should_prune: Boo
   }
 
   // Neither a move nor a dry run goes on unless the plan was found to harm no link.
-  claim before links.check(_, _, start, moved, files, _) {
-    any changes.of_files(a, b, _) returned made { identical((a, b, made), (start, moved, files)) }
-  }
-
   claim before report.moves_made(_, _, _, _) {
     last links.check returned found and found.harmed.is_empty()
   }
@@ -220,12 +207,6 @@ pub fn move_folders(top: Path, list: [Move], is_dry_run: Bool, should_prune: Boo
   }
 
   // The job only prunes what was found for these moves and links, and nothing without --prune.
-  claim before prune.find(start, moved, needed, _) {
-    any links.check(_, _, a, b, _, has_needed) returned found {
-      has_needed and identical((a, b, found.needed), (start, moved, needed))
-    }
-  }
-
   claim before carry_out(_, job, _, chosen) {
     are_prunes_for(job.prunes, chosen)
       and if should_prune {
@@ -236,12 +217,6 @@ pub fn move_folders(top: Path, list: [Move], is_dry_run: Bool, should_prune: Boo
   }
 
   // The report has the folders that really were pruned, and their files.
-  claim before changes.of_pruned(start, moved, chosen) {
-    not should_prune or any prune.find(a, b, _, _) returned made {
-      identical((a, b, made), (start, moved, chosen))
-    }
-  }
-
   claim before report.moves_made(_, emptied, _, _) {
     is_dry_run or list.is_empty() or (last carry_out returned done and identical(done, emptied))
   }
@@ -258,6 +233,13 @@ pub fn move_folders(top: Path, list: [Move], is_dry_run: Bool, should_prune: Boo
     after carry_out(_, _, _, _) returned _ { Signals.release never called }
   }
 
+  // Whatever `forecast.make` claims of these calls holds for all of them.
+  claim never uses changes.of_files except [forecast.make]
+  claim never uses changes.of_dashboards except [forecast.make]
+  claim never uses changes.of_pruned except [forecast.make]
+  claim never uses links.check except [forecast.make]
+  claim never uses prune.find except [forecast.make]
+
   claim never uses files except [
     files.read,
     io.Folder.open_to_edit,
@@ -271,40 +253,17 @@ pub fn move_folders(top: Path, list: [Move], is_dry_run: Bool, should_prune: Boo
   working = working_folder.find(top)
   if not is_dry_run { undo_interrupted_move(root, working) }
 
-  before = read_settled_tree(root)
-  moved = layout.arrange(before, list)
-  after = plan.make(before, moved) catch e {
-    fail match e {
-      plan.BreaksLock(broken) => refusals.broken_lock(moved.shape, broken)
-      plan.LosesSettings(lost) => refusals.lost_settings(before, lost.losses)
-    }
-  }
-
-  files = changes.of_files(before, moved, after)
-  links.Findings { harmed, needed } = links.check(top, root, before, moved, files, should_prune)
-  if not harmed.is_empty() { fail refusals.harmed_links(harmed) }
-  check_working_folder(list, working)
-  dashboards = changes.of_dashboards(before, moved, after)
-  planned = if should_prune { prune.find(before, moved, needed, working) } else { EmptiedFolders() }
-  removals = changes.of_pruned(before, moved, planned)
+  planned = forecast.make(top, root, read_settled_tree(root), list, should_prune, working)
   if is_dry_run or list.is_empty() {
     lock = none
-    touched = changes.after_pruning(files, removals, planned)
-    output = report.moves_made(list, planned, touched, dashboards)
-    explain_kept(planned)
-    print(
-      if is_dry_run { output + "This was a dry run, so nothing has changed.\n" } else { output }
-    )
-    return
+    return print_report(list, planned, planned.emptied, is_dry_run)
   }
 
-  job = job_builder.build(list, files, after, planned)
+  job = job_builder.build(list, planned.files, planned.after, planned.emptied)
   uninterrupted(() => {
-    emptied = carry_out(root, job, after, planned)
+    emptied = carry_out(root, job, planned.after, planned.emptied)
     lock = none
-    touched = changes.after_pruning(files, removals, emptied)
-    explain_kept(emptied)
-    print(report.moves_made(list, emptied, touched, dashboards))
+    print_report(list, planned, emptied, is_dry_run)
   })
 }
 

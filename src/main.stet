@@ -33,7 +33,7 @@ fn read_moves(file: cli.FileOrDash) -> List<Move> {
 
 fn dispatch(command: Command) {
   // Moves are only made by `move`, and only without --dry-run. It only prunes with --prune.
-  claim before commands.move_folders(_, _, is_dry_run, should_prune) {
+  claim before commands.move(_, _, is_dry_run, should_prune) {
     command is :move(_, _, options)
       and is_dry_run == options.dry_run
       and should_prune == options.prune
@@ -41,7 +41,7 @@ fn dispatch(command: Command) {
 
   match command {
     :move(top, file, options) =>
-      commands.move_folders(top.path(), read_moves(file), options.dry_run, options.prune)
+      commands.move(top.path(), read_moves(file), options.dry_run, options.prune)
     :show(top) => commands.show(top.path())
     :recover(top) => commands.recover(top.path())
   }
