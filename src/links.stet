@@ -153,12 +153,74 @@ fn Survey.follow(edit self, start: Text, name: Text, differences: Differences) -
   :path(folder)
 }
 
+// Returns the old paths of the links that the moves would harm. `paths` has the folders' old ones.
+// `on_route` is told of each link that works now: its folder and its name after the moves, and the
+// folders that its route then enters.
+fn harmed_links(
+  top: Path,
+  root: io.Folder,
+  paths: [Text],
+  moved: Layout,
+  files: [FileChange],
+  on_route: fn(Id, Str, [Text]),
+) -> List<Text> {
+  (now, then) = (Differences {}, differences_after(paths, moved, files))
+  var survey = Survey {
+    top,
+    root,
+    seen: Map(),
+    changed_files: Set.of(files.filter_map(file => file.old_path)),
+  }
+
+  var harmed = List<Text>()
+  for id, folder in moved.shape.folders {
+    history = moved.histories[id]
+    for name, dashboard in folder.dashboards {
+      if dashboard is :file { continue }
+      start = history.start_of(name)
+      destination = survey.follow(paths[start.folder], start.name, now) else continue
+      if survey.follow(path_before(paths, history), name, then) != destination {
+        harmed.push(tree_path.join(paths[start.folder], start.name))
+      }
+
+      on_route(id, name, survey.entered)
+    }
+  }
+
+  harmed.sorted()
+}
+
 // These are about the links that work now.
 pub data Findings {
   // Those that would lead to something else or to nothing after the moves.
   harmed: List<Text> = [],
   // The folders that their routes enter then, each with one such link. All are as after the moves.
   needed: Map<Id, Text> = Map(),
+}
+
+// Also finds the folders that pruning has to keep. It does so in the same pass, since following
+// the links is the slow part.
+fn findings_for_pruning(
+  top: Path,
+  root: io.Folder,
+  paths: [Text],
+  moved: Layout,
+  files: [FileChange],
+) -> Findings {
+  new_paths = moved.shape.paths()
+  var first_links = Map<Text, Text>()
+  harmed = harmed_links(top, root, paths, moved, files, (id, name, entered) => {
+    for path in entered {
+      if not first_links.has(path) { first_links[path] = tree_path.join(new_paths[id], name) }
+    }
+  })
+
+  var needed = Map<Id, Text>()
+  for id, history in moved.histories {
+    if first_links.get(path_before(paths, history)) is some(link) { needed[id] = link }
+  }
+
+  Findings { harmed, needed }
 }
 
 // Only pruning has a use for `needed`, which costs memory, so it's left empty otherwise.
@@ -184,37 +246,6 @@ pub fn check(
   }
 
   paths = before.paths()
-  (now, then) = (Differences {}, differences_after(paths, moved, files))
-  var survey = Survey {
-    top,
-    root,
-    seen: Map(),
-    changed_files: Set.of(files.filter_map(file => file.old_path)),
-  }
-
-  new_paths: List<Text> = if should_prune { moved.shape.paths() } else { [] }
-  var harmed = List<Text>(), users = Map<Text, Text>()
-  for id, folder in moved.shape.folders {
-    history = moved.histories[id]
-    for name, dashboard in folder.dashboards {
-      if dashboard is :file { continue }
-      start = history.start_of(name)
-      destination = survey.follow(paths[start.folder], start.name, now) else continue
-      if survey.follow(path_before(paths, history), name, then) != destination {
-        harmed.push(tree_path.join(paths[start.folder], start.name))
-      }
-
-      if not should_prune { continue }
-      for path in survey.entered {
-        if not users.has(path) { users[path] = tree_path.join(new_paths[id], name) }
-      }
-    }
-  }
-
-  var needed = Map<Id, Text>()
-  for id, history in moved.histories {
-    if users.get(path_before(paths, history)) is some(link) { needed[id] = link }
-  }
-
-  Findings { harmed: harmed.sorted(), needed }
+  if should_prune { return findings_for_pruning(top, root, paths, moved, files) }
+  Findings { harmed: harmed_links(top, root, paths, moved, files, (_, _, _) => {}) }
 }
