@@ -233,7 +233,8 @@ pub fn move(top: Path, list: [Move], is_dry_run: Bool, should_prune: Bool) {
     after carry_out(_, _, _, _) returned _ { Signals.release never called }
   }
 
-  // Whatever `forecast.make` claims of these calls holds for all of them.
+  // What `forecast.make` claims of its calls holds for the whole command.
+  claim before forecast.make(should_prune: is_asked) { is_asked == should_prune }
   claim never uses changes.of_files except [forecast.make]
   claim never uses changes.of_dashboards except [forecast.make]
   claim never uses changes.of_pruned except [forecast.make]
