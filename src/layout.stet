@@ -69,7 +69,6 @@ pub fn History.is_new(self) -> Bool { @made_by is not none }
 
 pub fn History.inherits_anew(self, key: Str) -> Bool {
   claim never panics
-  claim if @inherit.is_empty() { not result }
   claim result == any pattern in @inherit { moves.matches(pattern, key) }
 
   @inherit.any(pattern => moves.matches(pattern, key))

@@ -38,7 +38,8 @@ fn shared_keys(moved: Layout, values: AllValues, id: Id, children: [Id]) -> List
   })
 }
 
-// Marks the folders whose subfolders the moves have changed.
+// Marks the folders where lifts are first tried: those that are new, move or are carried along,
+// gain a subfolder, or lose a subfolder or a dashboard.
 fn affected_folders(moved: Layout) -> List<Bool> {
   claim result.size == moved.histories.size
   claim every id in 0..result.size { result[id] == is_affected(moved, id) }

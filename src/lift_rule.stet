@@ -70,7 +70,8 @@ pub spec fn takes_a_lift(before: Tree, moved: Layout, id: Int) -> Bool {
   any key: Text { is_due(before, moved, id, key) }
 }
 
-// Whether the folder moves, or loses or gains a subfolder.
+// Whether the folder is new, moves or is carried along, gains a subfolder, or loses a subfolder or
+// a dashboard.
 pub spec fn is_affected(moved: Layout, id: Int) -> Bool {
   history = moved.histories.get(id) else return false
   moved.is_carried(id) or history.has_lost_child or any child in 0..moved.histories.size {

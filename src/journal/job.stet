@@ -9,7 +9,7 @@ pub data Edit {
   path: Text,
   old_text: Text?,
   new_text: Text?,
-  permissions_from: Text? = none,  // the file whose mode, group and owner it takes, or else its own
+  permissions_from: Text? = none,  // whose mode, group, owner and ACL it takes, or else its own
 }
 
 pub fn Edit.folder(self) -> Str { parent_of(@path) }

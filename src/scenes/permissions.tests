@@ -148,7 +148,7 @@ fn write_linked_overhaul() {
   main_host().run_function(() => file_details.make_hard_link("t/us/sales/q/settings.conf", "other"))
 }
 
-test "a chmod that reaches a file after it was set aside undoes the move" with scenarios {
+test "a chmod that reaches an original in the journal undoes the move" with scenarios {
   mine = Permissions { mode: 0o600 }
   interrupt_when(
     () => exists("t/spare"),
