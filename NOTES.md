@@ -25,10 +25,8 @@ None.
   one isn't the same as unset. Each filter is a key of its own, so filters aren't merged.
 - A tree in which an override already contradicts a lock is refused as a whole, until that's mended.
 - Folders named .git or .rehome-journal aren't part of the tree. The top's .rehome-journal is the
-  program's own, and `move` and `recover` remove it with all that's in it, apart from a late save.
-- The whole tree is read, so an unreadable folder or a bad settings file anywhere stops every move.
-- A folder is taken to have dozens of keys in effect. More aren't refused, but cost memory.
-- What's moved, rewritten or pruned has to be on the same file system as the top. Nothing is copied.
+  program's own, and `move` and `recover` remove it with all that's in it, unless a file was saved
+  too late in a pruned folder there.
 
 ### The list
 - The new parent has to exist, and a move never replaces or merges with anything.
@@ -65,7 +63,8 @@ None.
 ### Files and permissions
 - A rewrite keeps comments, other lines, line ends and permissions. New keys go at the end. A file
   that would be blank is removed.
-- A file's permissions are its mode, group, owner and ACL. A change to those of a file that the
+- A file's permissions are its mode, group, owner and ACL. If I change them while a move rewrites
+  the file, the new one keeps my change or the move is undone. A change to those of a file that the
   move removes can undo the move too.
 - A created file takes the ACL and extended attributes of the file above it too, as a rewritten one
   keeps its own. If that file changes or goes just then, the move is undone.
@@ -96,9 +95,6 @@ None.
 ### The report
 - The report gives each file's path after the moves. A file that only travels with its folder isn't
   listed, and nor are those that an undo puts back.
-- The report is only printed, so after a kill, a failed commit or lost output, the moves may be made
-  and the report gone. A dry run beforehand prints the same one, except that it can't foresee a
-  folder that the system won't let go, or that another program is using.
 
 ### Other programs
 - Runs on one tree wait for each other. Once files start to change, Ctrl-C and SIGTERM are ignored
@@ -106,19 +102,24 @@ None.
 - If another program changes the tree's folders, settings, links or list of dashboards during a
   move, the move is undone. A change that comes after the final reading of its folder counts as made
   after the move.
+- The message about a file that was saved in a pruned folder too late says where it is, where it was
+  saved and whether the moves were made.
 
 ### An undo
 - An undo never overwrites an edit, and never leaves the move's overrides in an edited file. It
   stops to ask about a file that the move creates, rewrites or removes, if that was edited since,
   or is a new file that's open for writing. One that holds just what the move wrote is the move's.
-- It removes a created file whatever its permissions are.
+- It gives a rewritten file's original any permissions that I've set on the new one. It removes a
+  created file whatever its permissions are.
 - It needs each folder that the move made, moved or pruned, took something from or to, or changed a
   file in. It undoes the later steps before it stops at one, so the paths in its message are as the
   tree is then. A rename of any other folder doesn't stop it.
+- It stops at such a folder that has been renamed, even if another has taken its name, and says
+  where it is. It finishes once that's renamed back.
 - It can't tell a deleted folder from one that was taken out of the tree, so it stops at both,
   unless it only had to remove that folder. It accepts a stand-in that has nothing but folders and
   settings files in it, and makes the folders that it needs below that one itself.
-- It knows dashboards only by their names. It stops if one that moved has gone, unless the folder
-  that it moved to has a stand-in.
+- It stops if a dashboard that moved has gone, unless the folder that it moved to has a stand-in.
+- It stops to ask about a new folder that somebody has put anything in.
 - It brings back the very folders and files that were pruned. It stops to ask if something else has
   taken such a folder's name.
